@@ -3,9 +3,14 @@
 pub module
 
 import ./core/reads
+import ./core/rows
+import ./core/stack
 
 pub type Base = reads.Base
 pub type Change = reads.Change
 pub type Edit = reads.Edit
 pub type Reads = reads.Reads
 pub type BadRead = reads.BadRead
+
+pub type Pileup = stack.Pileup
+pub type Spacing = rows.Spacing

@@ -1,0 +1,44 @@
+import pileup { Pileup }
+import ./plain
+import ./samples { Read, pileup_of, random_reads }
+
+type SmallSpacing = Int where 1 <= it <= 4
+
+fn rows_in(stack: Pileup) -> List<Int> {
+  List.filled_by(stack.read_count(), index => stack.row_of(index))
+}
+
+test "no reads need no rows" { expect pileup_of([]).row_count() == 0 }
+
+test "a read takes the highest row that leaves enough space" {
+  sample = [(0, 10), (2, 6), (8, 20), (11, 15), (12, 13)].map(((start, end)) => Read { start, end })
+  expect rows_in(pileup_of(sample, spacing: 2)) == [0, 1, 1, 2, 0]
+  expect rows_in(pileup_of(sample, spacing: 1)) == [0, 1, 1, 0, 2]
+  expect rows_in(pileup_of(sample, spacing: 0xffff_ffff)) == [0, 1, 2, 3, 4]
+}
+
+test "reads in one row never overlap" (seed: u32, spacing: SmallSpacing) {
+  sample = random_reads(seed)
+  rows = rows_in(pileup_of(sample, spacing))
+  for index, each in sample {
+    for earlier in 0..index {
+      expect rows[earlier] != rows[index] or sample[earlier].end + spacing <= each.start
+    }
+  }
+}
+
+test "rows agree with the plain version" (seed: u32, spacing: SmallSpacing) {
+  sample = random_reads(seed, most: 300)
+  stack = pileup_of(sample, spacing)
+  expected = plain.rows_of(sample, spacing)
+  expect rows_in(stack) == expected
+  expect stack.row_count() == (expected.max() else -1) + 1
+}
+
+// Over 4,096 rows need a third level of bits.
+test "a deep stack refills its rows from the top, whatever order they came free in" {
+  first = List.filled_by(5000, index => Read { start: 0, end: 1 + index * 7919 % 90 })
+  second = List.filled(5001, Read { start: 100, end: 101 })
+  rows = rows_in(pileup_of(first + second))
+  expect rows == List.filled_by(5000, row => row) + List.filled_by(5001, row => row)
+}

@@ -1,0 +1,52 @@
+// Makes reads for the other tests.
+
+import pileup { Base, Change, Edit, Pileup, Reads, Spacing }
+import random
+
+pub data Read { start: Int, end: Int, edits: List<Edit> = [] }
+
+pub fn pileup_of(sample: [Read], spacing: Spacing = 2) -> Pileup {
+  var reads = Reads.new()
+  for each in sample { reads.add(each.start, each.end, each.edits) }
+  Pileup.new(reads, spacing)
+}
+
+// Each seed has its own mix: deep or sparse, short or long, clean or noisy, and at either end of
+// the range of positions. There are few kinds of change, so that they often recur and tie.
+pub fn random_reads(seed: u32, most: Int = 120) -> List<Read> {
+  var rng = random.new(seed), sample = List<Read>()
+  stride = [1, 2, 6, 40][rng.below(4)]
+  longest = [1, 8, 30, 150][rng.below(4)]
+  noise = [0.0, 0.02, 0.1, 0.6][rng.below(4)]
+  var start = if rng.chance(0.2) { 0xffff_ffff - most * (stride - 1) - longest } else { 0 }
+  for _ in 0..rng.below(most + 1) {
+    end = start + 1 + rng.below(longest)
+    sample.push(Read { start, end, edits: random_edits(edit rng, start, end, noise) })
+    start += rng.below(stride)
+  }
+
+  sample
+}
+
+fn random_edits(edit rng: random.Rng, start: Int, end: Int, noise: F64) -> List<Edit> {
+  var edits = List<Edit>(), position = start
+  while position <= end {
+    if rng.chance(noise / 3.0) {
+      edits.push(Edit { position, change: :insertion(["A", "C", "AC"][rng.below(3)]) })
+    }
+
+    var length = 1
+    if position < end and rng.chance(noise) {
+      if rng.chance(0.3) {
+        length = min([1, 2, 25][rng.below(3)], end - position)
+        edits.push(Edit { position, change: :gap(length) })
+      } else {
+        edits.push(Edit { position, change: :mismatch(Base.all[rng.below(5)]) })
+      }
+    }
+
+    position += length
+  }
+
+  edits
+}
