@@ -5,6 +5,7 @@ pub module
 import ./core/reads
 import ./core/rows
 import ./core/stack
+import ./core/window
 
 pub type Base = reads.Base
 pub type Change = reads.Change
@@ -14,3 +15,6 @@ pub type BadRead = reads.BadRead
 
 pub type Pileup = stack.Pileup
 pub type Spacing = rows.Spacing
+
+pub type Window = window.Window
+pub type BadWindow = window.BadWindow

@@ -1,0 +1,82 @@
+// Converts between letters of the reference and columns of pixels, with no rounding error.
+
+import ./reads { max_position }
+
+// The widest picture that PNG allows. It also keeps a position times a width within an Int.
+const max_width = 0x7fff_ffff
+
+// What to show: the letters from `start` up to, but not including, `end`, across `width` pixels.
+// The stack has room for `rows` rows, and can be scrolled down by raising `first_row`.
+pub data Window { start: Int, end: Int, width: Int, rows: Int = 60, first_row: Int = 0 }
+
+pub type BadWindow = out_of_range | empty | bad_width | negative_rows
+
+pub BadWindow is Shown {
+  fn text(self) -> Text {
+    match self {
+      :out_of_range => "the window isn't between positions 0 and {max_position}"
+      :empty => "the window doesn't end after it starts"
+      :bad_width => "the window's width isn't from 1 to {max_width} pixels"
+      :negative_rows => "the window's rows and first_row can't be negative"
+    }
+  }
+}
+
+// Columns or letters, from `start` up to, but not including, `end`.
+internal data Range { start: Int, end: Int }
+
+internal type Scale {
+  internal readonly start: Int,
+  internal readonly end: Int,
+  internal readonly width: Int,
+  // Once letters are four pixels wide, the first quarter of each is kept for an insertion before
+  // it. Otherwise no zoom could show both an insertion and the mismatch that follows it.
+  internal readonly slot: Int,
+}
+  where 0 <= start < end <= max_position + 1
+    and 1 <= width <= max_width
+    and slot == width / (end - start) / 4
+
+internal fn Scale.new(window: Window) -> Scale fails BadWindow {
+  if window.start < 0 or window.end > max_position + 1 { fail :out_of_range }
+  if window.end <= window.start { fail :empty }
+  if not 1 <= window.width <= max_width { fail :bad_width }
+  if window.rows < 0 or window.first_row < 0 { fail :negative_rows }
+  slot = window.width / (window.end - window.start) / 4
+  Scale { start: window.start, end: window.end, width: window.width, slot }
+}
+
+internal fn Scale.letter_count(self) -> Int { @end - @start }
+
+// The columns that a letter has, including its slot. That's just one if letters share pixels.
+internal fn Scale.columns_of(self, position: Int) -> Range {
+  require @start <= position < @end
+
+  // However far out the zoom is, every letter is somewhere in the picture.
+  claim 0 <= result.start < result.end <= @width
+
+  scaled = (position - @start) * @width
+  Range {
+    start: scaled / @letter_count(),
+    end: (scaled + max(@width, @letter_count())) / @letter_count(),
+  }
+}
+
+// The letters that a column shows. That's just one if letters are wider than pixels.
+internal fn Scale.letters_of(self, column: Int) -> Range {
+  require 0 <= column < @width
+
+  claim @start <= result.start < result.end <= @end
+
+  end = @start + ((column + 1) * @letter_count()).ceil_div(@width)
+  Range { start: min(@start + (column * @letter_count()).ceil_div(@width), end - 1), end }
+}
+
+// The depth graph goes from columns to letters, and the marks from letters to columns. They agree.
+pub proof fn both_directions_agree(scale: Scale, position: Int, column: Int) {
+  require scale.start <= position < scale.end, 0 <= column < scale.width
+
+  spec columns = scale.columns_of(position)
+  spec letters = scale.letters_of(column)
+  claim (columns.start <= column < columns.end) == (letters.start <= position < letters.end)
+}
