@@ -2,9 +2,11 @@
 
 pub module
 
+import ./core/depth
 import ./core/reads
 import ./core/rows
 import ./core/stack
+import ./core/view
 import ./core/window
 
 pub type Base = reads.Base
@@ -18,3 +20,5 @@ pub type Spacing = rows.Spacing
 
 pub type Window = window.Window
 pub type BadWindow = window.BadWindow
+pub type View = view.View
+pub type Depth = depth.Depth

@@ -1,5 +1,6 @@
 // A slow and obvious version of the package. It shares only its types with the real one.
 
+import pileup { Depth, Window }
 import ./samples { Read }
 
 // Tries each row from the top, and adds one if none has room.
@@ -13,4 +14,41 @@ pub fn rows_of(sample: [Read], spacing: Int) -> List<Int> {
   }
 
   rows
+}
+
+// A letter starts at its share of the width, rounded down, and always has at least one column.
+pub fn columns_of(window: Window, position: Int) -> (Int, Int) {
+  letter_count = window.end - window.start
+  left = (position - window.start) * window.width / letter_count
+  (left, max(left + 1, (position + 1 - window.start) * window.width / letter_count))
+}
+
+pub fn depths(sample: [Read], window: Window) -> List<Depth> {
+  var counts = List.filled(window.end - window.start, 0)
+  for each in sample {
+    for position in max(each.start, window.start)..min(each.end, window.end) {
+      counts[position - window.start] += 1
+    }
+  }
+
+  var positions = List.filled(window.width, List<Int>())
+  for position in window.start..window.end {
+    (left, right) = columns_of(window, position)
+    for column in left..right { positions[column].push(position) }
+  }
+
+  positions.map(shown => {
+    sorted = shown.map(position => counts[position - window.start]).sorted()
+    Depth {
+      start: shown[0],
+      end: shown[0] + shown.size,
+      lowest: sorted[0],
+      highest: sorted[sorted.size - 1],
+      total: sorted.sum(),
+    }
+  })
+}
+
+pub fn is_in(window: Window, each: Read) -> Bool {
+  each.start < window.end and window.start < each.end
 }

@@ -1,6 +1,6 @@
 // Makes reads for the other tests.
 
-import pileup { Base, Change, Edit, Pileup, Reads, Spacing }
+import pileup { Base, Change, Edit, Pileup, Reads, Spacing, Window }
 import random
 
 pub data Read { start: Int, end: Int, edits: List<Edit> = [] }
@@ -49,4 +49,20 @@ fn random_edits(edit rng: random.Rng, start: Int, end: Int, noise: F64) -> List<
   }
 
   edits
+}
+
+// A window over some or all of the reads, from hundreds of letters a pixel to dozens of pixels a
+// letter.
+pub fn random_window(seed: u32, sample: [Read]) -> Window {
+  var rng = random.stream(seed, 1)
+  first = sample.first()?.start else 0
+  extent = (sample.map(each => each.end).max() else 0) - first + 3
+  start = max(first - 2 + rng.below([3, extent][rng.below(2)]), 0)
+  Window {
+    start,
+    end: min(start + 1 + rng.below([6, 40, extent, 2 * extent][rng.below(4)]), 1 << 32),
+    width: 1 + rng.below([4, 30, 90][rng.below(3)]),
+    rows: rng.below([3, 40][rng.below(2)]),
+    first_row: [0, 0, 1, 7][rng.below(4)],
+  }
 }
