@@ -3,6 +3,7 @@
 pub module
 
 import ./core/depth
+import ./core/differences
 import ./core/reads
 import ./core/rows
 import ./core/stack
@@ -17,6 +18,7 @@ pub type BadRead = reads.BadRead
 
 pub type Pileup = stack.Pileup
 pub type Spacing = rows.Spacing
+pub type Difference = differences.Difference
 
 pub type Window = window.Window
 pub type BadWindow = window.BadWindow

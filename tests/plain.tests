@@ -1,6 +1,6 @@
 // A slow and obvious version of the package. It shares only its types with the real one.
 
-import pileup { Depth, Window }
+import pileup { Depth, Difference, Edit, Window }
 import ./samples { Read }
 
 // Tries each row from the top, and adds one if none has room.
@@ -51,4 +51,20 @@ pub fn depths(sample: [Read], window: Window) -> List<Depth> {
 
 pub fn is_in(window: Window, each: Read) -> Bool {
   each.start < window.end and window.start < each.end
+}
+
+pub fn supports(sample: [Read]) -> Map<Edit, Int> {
+  var counts = Map<Edit, Int>()
+  for each in sample {
+    for distinct, _ in Map.of(each.edits, one => (one, true)) { counts.increment(distinct) }
+  }
+
+  counts
+}
+
+// Strongest first, then from left to right, then as they were added.
+pub fn differences(sample: [Read]) -> List<Difference> {
+  supports(sample)
+    .map((one, support) => Difference { position: one.position, change: one.change, support })
+    .sorted_by(difference => (-difference.support, difference.position))
 }

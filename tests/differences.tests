@@ -1,0 +1,39 @@
+import pileup { Change, Difference, Edit, Pileup }
+import ./plain
+import ./samples { Read, pileup_of, random_reads }
+
+fn differences_in(stack: Pileup) -> List<Difference> {
+  List.filled_by(stack.difference_count(), rank => stack.difference(rank))
+}
+
+fn read_with(position: Int, change: Change) -> Read {
+  Read { start: 0, end: 20, edits: [Edit { position, change }] }
+}
+
+test "only the same change at the same position adds support" {
+  stack = pileup_of([
+    read_with(6, :mismatch(:t)),
+    read_with(5, :mismatch(:t)),
+    read_with(5, :gap(2)),
+    read_with(5, :insertion("AC")),
+    read_with(5, :mismatch(:a)),
+    read_with(5, :gap(3)),
+    read_with(5, :insertion("CA")),
+    read_with(5, :insertion("ac")),
+  ])
+
+  expect differences_in(stack) == [
+    Difference { position: 5, change: :insertion("AC"), support: 2 },
+    Difference { position: 5, change: :mismatch(:t), support: 1 },
+    Difference { position: 5, change: :gap(2), support: 1 },
+    Difference { position: 5, change: :mismatch(:a), support: 1 },
+    Difference { position: 5, change: :gap(3), support: 1 },
+    Difference { position: 5, change: :insertion("CA"), support: 1 },
+    Difference { position: 6, change: :mismatch(:t), support: 1 },
+  ]
+}
+
+test "differences agree with the plain version" (seed: u32) {
+  sample = random_reads(seed)
+  expect differences_in(pileup_of(sample)) == plain.differences(sample)
+}
