@@ -54,11 +54,39 @@ internal fn Scale.columns_of(self, position: Int) -> Range {
 
   // However far out the zoom is, every letter is somewhere in the picture.
   claim 0 <= result.start < result.end <= @width
+  claim result.start + @slot < result.end
 
   scaled = (position - @start) * @width
   Range {
     start: scaled / @letter_count(),
     end: (scaled + max(@width, @letter_count())) / @letter_count(),
+  }
+}
+
+// The columns in which to draw the letters from `start` up to `end`, or an insertion if the two are
+// equal. It's none if they're outside the window.
+internal fn Scale.columns_covered(self, start: u32, end: u32) -> Range? {
+  require start <= end
+
+  // Whatever is in the window gets at least one pixel, and nothing else gets any.
+  claim (result is not none) == (start < @end and (@start < end or @start <= start))
+  claim if result is some(columns) { 0 <= columns.start < columns.end <= @width }
+
+  if start >= @end or (start < @start and end <= @start) { return none }
+  if start == end {
+    letter = @columns_of(start)
+    return if @slot == 0 {
+      letter
+    } else {
+      Range { start: letter.start, end: letter.start + @slot }
+    }
+  }
+
+  last = min(Int(end), @end) - 1
+  proof columns_keep_order(self, max(Int(start), @start), last)
+  Range {
+    start: if start < @start { 0 } else { @columns_of(start).start + @slot },
+    end: @columns_of(last).end,
   }
 }
 
@@ -79,4 +107,10 @@ pub proof fn both_directions_agree(scale: Scale, position: Int, column: Int) {
   spec columns = scale.columns_of(position)
   spec letters = scale.letters_of(column)
   claim (columns.start <= column < columns.end) == (letters.start <= position < letters.end)
+}
+
+proof fn columns_keep_order(scale: Scale, earlier: Int, later: Int) {
+  require scale.start <= earlier <= later < scale.end
+
+  claim scale.columns_of(earlier).end <= scale.columns_of(later).end
 }

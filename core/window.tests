@@ -26,3 +26,10 @@ test "the largest window doesn't overflow" {
   expect scale.columns_of(max_position) == Range { start: max_width - 1, end: max_width }
   expect scale.letters_of(max_width - 1).end == max_position + 1
 }
+
+test "zoomed far in, an insertion goes between two letters" {
+  scale = scale_of(100, 103, 24)
+  expect scale.columns_covered(101, 101) == Range { start: 8, end: 10 }
+  expect scale.columns_covered(101, 102) == Range { start: 10, end: 16 }
+  expect scale.columns_covered(0, 500) == Range { start: 0, end: 24 }
+}

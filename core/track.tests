@@ -1,0 +1,39 @@
+import random
+import ./window { Window }
+
+fn winners_of(spans: [Span], scale: Scale) -> List<u32> {
+  var winners = List.filled(scale.width, blank)
+  Track.new(copy spans).compete(scale, edit winners)
+  winners
+}
+
+test "an empty track wins nothing" {
+  expect winners_of([], Scale.new(Window { start: 0, end: 9, width: 2 })) == [blank, blank]
+}
+
+test "a strong span just outside the window doesn't win through its node" {
+  spans = List.filled_by(100, at => Span { start: u32(at), end: u32(at + 1), rank: u32(at) })
+  expect winners_of(spans, Scale.new(Window { start: 3, end: 100, width: 1 })) == [3]
+}
+
+test "the tree finds what a visit to every span finds" (seed: u32) {
+  var rng = random.new(seed), spans = List<Span>(), start = 0
+  longest = [2, 4, 300][rng.below(3)]
+  for _ in 0..rng.below([20, 100, 1500][rng.below(3)]) {
+    length = rng.below(if rng.chance(0.05) { longest } else { 2 })
+    spans.push(Span { start: u32(start), end: u32(start + length), rank: u32(rng.below(1000)) })
+    start += rng.below(3)
+  }
+
+  first = rng.below(start / 2 + 1)
+  end = first + 1 + rng.below(start + 1)
+  scale = Scale.new(Window { start: first, end, width: 1 + rng.below([5, 200][rng.below(2)]) })
+
+  var expected = List.filled(scale.width, blank)
+  for span in spans {
+    columns = scale.columns_covered(span.start, span.end) else continue
+    for x in columns.start..columns.end { expected[x] = min(expected[x], span.rank) }
+  }
+
+  expect winners_of(spans, scale) == expected
+}
