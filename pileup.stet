@@ -24,3 +24,4 @@ pub type Window = window.Window
 pub type BadWindow = window.BadWindow
 pub type View = view.View
 pub type Depth = depth.Depth
+pub type Run = view.Run

@@ -1,23 +1,63 @@
 // Holds what's worked out once for a set of reads, so that any window is quick to draw.
 
+import parallel
 import ./depth { Profile }
 import ./differences { Difference, Ranking }
 import ./reads { Reads }
-import ./rows { EndOrder, Spacing }
-import ./view { View }
+import ./rows { EndOrder, Packing, Spacing }
+import ./track { Span, Track, matching }
+import ./view { Row, View }
 import ./window { BadWindow, Scale, Window }
 
-pub type Pileup { starts: List<u32>, packing: rows.Packing, profile: Profile, ranking: Ranking }
+pub type Pileup {
+  starts: List<u32>,
+  packing: Packing,
+  rows: List<Row>,
+  profile: Profile,
+  ranking: Ranking,
+  // Every difference once, whichever rows its reads are in.
+  summary: Track,
+}
 
 // Packs the reads into as many rows as they need. A window then shows as many as it has room for.
 pub fn Pileup.new(take reads: Reads, spacing: Spacing = 2) -> Pileup {
   by_end = EndOrder.new(reads.ends)
   packing = rows.pack(reads.starts, by_end, spacing)
   profile = Profile.new(reads.starts, by_end)
+
   census = differences.take_census(reads.edits, reads.changes.size)
   ranks = differences.ranks_of(census.tallies)
-  ranking = Ranking.new(census.tallies, ranks, reads.changes)
-  Pileup { starts: reads.starts, packing, profile, ranking }
+  marks = List.filled_by(ranks.size, at => {
+    tally = census.tallies[at]
+    end = tally.position + u32(reads.changes[tally.change_number].span())
+    Span { start: tally.position, end, rank: ranks[at] }
+  })
+
+  Pileup {
+    rows: fill_rows(reads, packing, marks, census.tally_of_edit),
+    ranking: Ranking.new(census.tallies, ranks, reads.changes),
+    summary: Track.new(marks),
+    starts: reads.starts,
+    packing,
+    profile,
+  }
+}
+
+fn fill_rows(reads: Reads, packing: Packing, marks: [Span], mark_of_edit: [u32]) -> List<Row> {
+  var row_reads = List.filled(packing.row_count, List<Span>())
+  var row_marks = List.filled(packing.row_count, List<Span>()), first_edit: u32 = 0
+  for index, row in packing.row_of_read {
+    row_reads[row].push(Span { start: reads.starts[index], end: reads.ends[index], rank: matching })
+    for mark in mark_of_edit[first_edit..reads.edit_ends[index]] {
+      row_marks[row].push(marks[mark])
+    }
+
+    first_edit = reads.edit_ends[index]
+  }
+
+  List.filled_by(packing.row_count, row => {
+    Row.new(Track.new(row_reads[row].take()), Track.new(row_marks[row].take()))
+  })
 }
 
 pub fn Pileup.read_count(self) -> Int { @packing.row_of_read.size }
@@ -48,7 +88,15 @@ pub fn Pileup.difference(self, rank: Int) -> Difference {
 // Works out what each pixel of a window shows.
 pub fn Pileup.view(self, window: Window) -> View fails BadWindow {
   scale = Scale.new(window)
-  View { depths: @profile.columns(scale), read_count: @count_reads_in(scale) }
+  shown = @rows[min(window.first_row, @rows.size)..].first_items(window.rows)
+  read_count = @count_reads_in(scale)
+  View {
+    depths: @profile.columns(scale),
+    summary: view.summary_runs(@summary, scale),
+    rows: parallel.map(shown, row => row.runs(scale)),
+    read_count,
+    left_out: read_count - shown.sum(row => row.count_reads_in(scale)),
+  }
 }
 
 // A read in the window either covers its first letter or starts at a later one.

@@ -1,10 +1,63 @@
-// Works out what each pixel of a window shows, without choosing any colors.
+// What each pixel of a window shows, before any colors are chosen.
 
 import ./depth { Depth }
+import ./track { Track, blank, matching }
+import ./window { Scale }
+
+// The columns from `left` up to, but not including, `right` all show the same thing. That's the
+// difference of this rank (see Pileup.difference), or if there's none, letters that match.
+pub data Run { left: u32, right: u32, rank: u32? }
 
 pub data View {
   // One for each column of pixels.
   depths: List<Depth>,
-  // How many reads cover some of the window, whether or not they're in a row that's shown.
+  // The strongest difference in each column, among all the reads and not just those in `rows`.
+  summary: List<Run>,
+  // The rows from the window's `first_row` down, as far as the window and the pileup both go. Each
+  // has its runs from left to right, and none where there's no read.
+  rows: List<List<Run>>,
+  // How many reads cover some of the window, and how many of those aren't in `rows`.
   read_count: Int,
+  left_out: Int,
+}
+
+internal type Row { reads: Track, marks: Track }
+
+internal fn Row.new(take reads: Track, take marks: Track) -> Row { Row { reads, marks } }
+
+internal fn Row.runs(self, scale: Scale) -> List<Run> {
+  var winners = List.filled(scale.width, blank)
+
+  // The marks go first, so that most of the reads beneath them can be skipped.
+  @marks.compete(scale, edit winners)
+  @reads.compete(scale, edit winners)
+  runs_of(winners)
+}
+
+// A row's reads don't overlap, so their ends are in order too.
+internal fn Row.count_reads_in(self, scale: Scale) -> Int {
+  @reads.spans.partition_point(span => span.start < scale.end)
+    - @reads.spans.partition_point(span => span.end <= scale.start)
+}
+
+internal fn summary_runs(summary: Track, scale: Scale) -> List<Run> {
+  var winners = List.filled(scale.width, blank)
+  summary.compete(scale, edit winners)
+  runs_of(winners)
+}
+
+fn runs_of(winners: [u32]) -> List<Run> {
+  var runs = List<Run>(), left = 0
+  while left < winners.size {
+    winner = winners[left]
+    right = left + (winners[left..].find_where(other => other != winner) else winners.size - left)
+    if winner != blank {
+      rank = if winner == matching { none } else { some(winner) }
+      runs.push(Run { left: u32(left), right: u32(right), rank })
+    }
+
+    left = right
+  }
+
+  runs
 }

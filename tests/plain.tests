@@ -1,6 +1,6 @@
 // A slow and obvious version of the package. It shares only its types with the real one.
 
-import pileup { Depth, Difference, Edit, Window }
+import pileup { Depth, Difference, Edit, Run, View, Window }
 import ./samples { Read }
 
 // Tries each row from the top, and adds one if none has room.
@@ -67,4 +67,99 @@ pub fn differences(sample: [Read]) -> List<Difference> {
   supports(sample)
     .map((one, support) => Difference { position: one.position, change: one.change, support })
     .sorted_by(difference => (-difference.support, difference.position))
+}
+
+// What a pixel shows.
+type Cell = nothing | matches | differs(Int)
+
+// Each letter's columns are split into a slot for an insertion before it, and the rest. If there's
+// no room for a slot, both have all of them.
+fn parts_of(window: Window, position: Int) -> (List<Int>, List<Int>) {
+  (left, right) = columns_of(window, position)
+  all = List.filled_by(right - left, offset => left + offset)
+  slot = window.width / (window.end - window.start) / 4
+  if slot == 0 { (all, all) } else { (copy all[..slot], copy all[slot..]) }
+}
+
+// A stretch of letters covers the slots between them, but not the one before its first.
+fn columns_under(window: Window, start: Int, end: Int) -> List<Int> {
+  var columns = List<Int>()
+  for position in max(start, window.start)..min(end, window.end) {
+    (slot, rest) = parts_of(window, position)
+    if position > start { columns.extend(slot) }
+    columns.extend(rest)
+  }
+
+  columns
+}
+
+pub fn columns_of_edit(window: Window, one: Edit) -> List<Int> {
+  match one.change {
+    :mismatch(_) => columns_under(window, one.position, one.position + 1)
+    :gap(length) => columns_under(window, one.position, one.position + length)
+    :insertion(_) if window.start <= one.position < window.end => parts_of(window, one.position).0
+    :insertion(_) => []
+  }
+}
+
+// Draws the weakest difference first, so that each stronger one covers it.
+fn draw_differences(edit cells: [Cell], window: Window, reads: [Read], ranked: [Difference]) {
+  present = Set.of(reads.flat_map(each => each.edits))
+  for rank, difference in reverse ranked {
+    one = Edit { position: difference.position, change: difference.change }
+    if not present.has(one) { continue }
+    for column in columns_of_edit(window, one) { cells[column] = :differs(rank) }
+  }
+}
+
+fn runs_of(cells: [Cell]) -> List<Run> {
+  var runs = List<Run>(), left = 0
+  for same in cells.chunks_by(cell => cell) {
+    run = Run { left: u32(left), right: u32(left + same.size), rank: none }
+    match same[0] {
+      :nothing => {}
+      :matches => runs.push(run)
+      :differs(rank) => runs.push(Run { ..run, rank: u32(rank) })
+    }
+
+    left += same.size
+  }
+
+  runs
+}
+
+pub fn view(sample: [Read], window: Window, spacing: Int) -> View {
+  ranked = differences(sample)
+  var summary = List.filled(window.width, Cell.nothing)
+  draw_differences(edit summary, window, sample, ranked)
+
+  var stack = List<List<Read>>()
+  for index, row in rows_of(sample, spacing) {
+    stack.grow_to(row + 1, [])
+    stack[row].push(sample[index])
+  }
+
+  var rows = List<List<Run>>(), left_out = 0
+  for row, reads in stack {
+    if not 0 <= row - window.first_row < window.rows {
+      left_out += reads.count(each => is_in(window, each))
+      continue
+    }
+
+    var cells = List.filled(window.width, Cell.nothing)
+    for each in reads {
+      for column in columns_under(window, each.start, each.end) { cells[column] = :matches }
+    }
+
+    draw_differences(edit cells, window, reads, ranked)
+    rows.push(runs_of(cells))
+  }
+
+  View {
+    depths: depths(sample, window),
+    summary: runs_of(summary),
+    rows,
+    read_count: sample.count(each => is_in(window, each)),
+    left_out,
+  }
 }

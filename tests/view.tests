@@ -1,0 +1,115 @@
+import pileup { Change, Edit, Pileup, Run, Window }
+import ./plain
+import ./samples { Read, pileup_of, random_reads, random_window }
+
+// Spells out a line of runs, with = for matching letters, - for a gap and + for an insertion.
+fn spell(stack: Pileup, runs: [Run], width: Int) -> Text {
+  var line = ""
+  for run in runs {
+    symbol: Text = match run.rank.map(rank => stack.difference(rank).change) {
+      none => "="
+      some(:mismatch(base)) => base.name.upper_ascii()
+      some(:gap(_)) => "-"
+      some(:insertion(_)) => "+"
+    }
+
+    line = line.pad_end(run.left) + symbol.repeat(run.right - run.left)
+  }
+
+  line.pad_end(width)
+}
+
+// The summary, and then each row.
+fn lines_of(sample: [Read], window: Window) -> List<Text> {
+  stack = pileup_of(sample)
+  view = stack.view(window)
+  [spell(stack, view.summary, window.width)]
+    + view.rows.map(runs => spell(stack, runs, window.width))
+}
+
+fn at(position: Int, change: Change) -> Edit { Edit { position, change } }
+
+fn three_reads() -> List<Read> {
+  [
+    Read { start: 0, end: 10, edits: [at(1, :mismatch(:a)), at(3, :mismatch(:t)), at(6, :gap(3))] },
+    Read { start: 2, end: 12, edits: [at(3, :mismatch(:t)), at(10, :insertion("GG"))] },
+    Read { start: 12, end: 16 },
+  ]
+}
+
+test "at one letter a pixel, everything shows" {
+  expect lines_of(three_reads(), Window { start: 0, end: 16, width: 16 }) == [
+    " A T  --- +     ",
+    "=A=T==---=  ====",
+    "  =T======+=    ",
+  ]
+}
+
+test "zoomed out, the difference with the most reads wins its pixel" {
+  expect lines_of(three_reads(), Window { start: 0, end: 16, width: 4 }) == ["T-- ", "T--=", "T=+ "]
+}
+
+test "reads that are left out still lend their support, and still reach the summary" {
+  window = Window { start: 0, end: 16, width: 16, rows: 1 }
+  expect lines_of(three_reads(), window) == [" A T  --- +     ", "=A=T==---=  ===="]
+  expect lines_of(three_reads(), Window { ..window, width: 1 }) == ["T", "T"]
+  expect pileup_of(three_reads()).view(window).left_out == 1
+}
+
+test "a window can scroll down, even past the last row" {
+  window = Window { start: 0, end: 16, width: 4, rows: Int.max_value(), first_row: 1 }
+  expect lines_of(three_reads(), window) == ["T-- ", "T=+ "]
+  expect lines_of(three_reads(), Window { ..window, first_row: Int.max_value() }) == ["T-- "]
+}
+
+test "zoomed in, an insertion and the mismatch after it both show" {
+  edits = [at(1, :insertion("A")), at(1, :mismatch(:c)), at(3, :insertion("A"))]
+  lines = lines_of([Read { start: 0, end: 3, edits }], Window { start: 0, end: 4, width: 16 })
+  expect lines[1] == " ===+CCC====+   "
+}
+
+test "a variant in two reads beats hundreds of errors at every zoom" {
+  errors = List.filled_by(700, position => {
+    at(position, :mismatch(if position == 555 { :g } else { :a }))
+  })
+
+  sample = [
+    Read { start: 0, end: 700, edits: errors },
+    Read { start: 555, end: 556, edits: [at(555, :mismatch(:g))] },
+  ]
+
+  for end in [700, 5000, 1 << 32] {
+    for width in [1, 2, 13, 699, 700, 701] {
+      lines = lines_of(sample, Window { start: 0, end, width })
+      expect lines.all(line => line[555 * width / end] == 'G')
+    }
+  }
+}
+
+// This goes by support alone, and not by the package's ranks or the plain version's.
+test "each read's difference shows, or loses to one with as much support" (seed: u32) {
+  sample = random_reads(seed, most: 40)
+  window = random_window(seed, sample)
+  stack = pileup_of(sample)
+  view = stack.view(window)
+  supports = plain.supports(sample)
+  for index, each in sample {
+    row = stack.row_of(index) - window.first_row
+    for runs in [view.summary, view.rows.get(row) else view.summary] {
+      for one in each.edits {
+        for column in plain.columns_of_edit(window, one) {
+          winner =
+            stack.difference(try (try runs.first_where(run => run.left <= column < run.right)).rank)
+          expect supports[at(winner.position, winner.change)] >= supports[one]
+        }
+      }
+    }
+  }
+}
+
+test "views agree with the plain version" (seed: u32, is_tight: Bool) {
+  sample = random_reads(seed)
+  window = random_window(seed, sample)
+  spacing = if is_tight { 1 } else { 2 }
+  expect pileup_of(sample, spacing).view(window) == plain.view(sample, window, spacing)
+}
