@@ -4,6 +4,7 @@ pub module
 
 import ./core/depth
 import ./core/differences
+import ./core/picture
 import ./core/reads
 import ./core/rows
 import ./core/stack
@@ -25,3 +26,6 @@ pub type BadWindow = window.BadWindow
 pub type View = view.View
 pub type Depth = depth.Depth
 pub type Run = view.Run
+
+pub type Picture = picture.Picture
+pub type Color = picture.Color

@@ -1,0 +1,102 @@
+// A grid of pixels, with rectangles and a little text to draw on it.
+
+// Red, green and blue, as 0xRRGGBB.
+pub type Color = u32 where it <= 0xff_ffff
+
+// The pixels go from left to right, and then from top to bottom.
+pub type Picture {
+  pub readonly width: Size,
+  pub readonly height: Size,
+  pub readonly pixels: List<Color>,
+} where pixels.size == width * height
+
+internal fn Picture.new(width: Size, height: Size, background: Color) -> Picture {
+  Picture { width, height, pixels: List.filled(width * height, background) }
+}
+
+pub fn Picture.line(self, y: Int) -> [Color] {
+  require 0 <= y < @height
+
+  @pixels.chunk(y, @width)
+}
+
+// Returns four bytes for each pixel, as a canvas or a texture takes them.
+pub fn Picture.rgba(self) -> List<u8> {
+  var bytes = List<u8>()
+  bytes.put_le32s(@pixels, color => ((color << 8) | 0xff).swap_bytes())
+  bytes
+}
+
+// `right` and `bottom` are just outside the rectangle.
+internal fn Picture.fill(edit self, left: Int, top: Int, right: Int, bottom: Int, color: Color) {
+  require 0 <= left <= right <= @width, 0 <= top <= bottom <= @height
+
+  for y in top..bottom { @pixels[y * @width + left..y * @width + right].fill(color) }
+}
+
+// Copies the line at `top` to each one below it, down to just above `bottom`.
+internal fn Picture.repeat_line(edit self, top: Int, bottom: Int) {
+  for y in top + 1..bottom { @pixels.copy_items(top * @width, y * @width, @width) }
+}
+
+// Mixes `percent` of one color with the rest of another.
+internal fn blend(color: Color, base: Color, percent: Int) -> Color {
+  require 0 <= percent <= 100
+
+  var mixed = 0
+  for shift in [0, 8, 16] {
+    sum = Int((color >> shift) & 0xff) * percent + Int((base >> shift) & 0xff) * (100 - percent)
+    mixed |= (sum / 100) << shift
+  }
+
+  u32(mixed)
+}
+
+internal const glyph_width = 5
+internal const glyph_height = 7
+
+internal fn text_width(text: Str) -> Int { text.size * (glyph_width + 1) - 1 }
+
+// Whatever doesn't fit in the picture is cut off.
+internal fn Picture.write(edit self, left: Int, top: Int, text: [u8], color: Color) {
+  for at, symbol in text {
+    for y, bits in glyph(symbol) {
+      for x in 0..glyph_width {
+        column = left + at * (glyph_width + 1) + x
+        if (bits & (0b10000 >> x)) != 0 and 0 <= column < @width and 0 <= top + y < @height {
+          @pixels[(top + y) * @width + column] = color
+        }
+      }
+    }
+  }
+}
+
+// Only the symbols that a pileup needs. Each number is a line of pixels, from the top.
+table glyph(symbol: u8) -> [u8; 7] {
+  ' '  => [0b00000, 0b00000, 0b00000, 0b00000, 0b00000, 0b00000, 0b00000]
+  ','  => [0b00000, 0b00000, 0b00000, 0b00000, 0b00100, 0b00100, 0b01000]
+  '0'  => [0b01110, 0b10001, 0b10011, 0b10101, 0b11001, 0b10001, 0b01110]
+  '1'  => [0b00100, 0b01100, 0b00100, 0b00100, 0b00100, 0b00100, 0b01110]
+  '2'  => [0b01110, 0b10001, 0b00001, 0b00010, 0b00100, 0b01000, 0b11111]
+  '3'  => [0b11110, 0b00001, 0b00001, 0b01110, 0b00001, 0b00001, 0b11110]
+  '4'  => [0b00010, 0b00110, 0b01010, 0b10010, 0b11111, 0b00010, 0b00010]
+  '5'  => [0b11111, 0b10000, 0b11110, 0b00001, 0b00001, 0b10001, 0b01110]
+  '6'  => [0b00110, 0b01000, 0b10000, 0b11110, 0b10001, 0b10001, 0b01110]
+  '7'  => [0b11111, 0b00001, 0b00010, 0b00100, 0b01000, 0b01000, 0b01000]
+  '8'  => [0b01110, 0b10001, 0b10001, 0b01110, 0b10001, 0b10001, 0b01110]
+  '9'  => [0b01110, 0b10001, 0b10001, 0b01111, 0b00001, 0b00010, 0b01100]
+  'A'  => [0b01110, 0b10001, 0b10001, 0b11111, 0b10001, 0b10001, 0b10001]
+  'C'  => [0b01110, 0b10001, 0b10000, 0b10000, 0b10000, 0b10001, 0b01110]
+  'D'  => [0b11110, 0b10001, 0b10001, 0b10001, 0b10001, 0b10001, 0b11110]
+  'E'  => [0b11111, 0b10000, 0b10000, 0b11110, 0b10000, 0b10000, 0b11111]
+  'G'  => [0b01110, 0b10001, 0b10000, 0b10111, 0b10001, 0b10001, 0b01111]
+  'H'  => [0b10001, 0b10001, 0b10001, 0b11111, 0b10001, 0b10001, 0b10001]
+  'M'  => [0b10001, 0b11011, 0b10101, 0b10101, 0b10001, 0b10001, 0b10001]
+  'N'  => [0b10001, 0b11001, 0b11001, 0b10101, 0b10011, 0b10011, 0b10001]
+  'O'  => [0b01110, 0b10001, 0b10001, 0b10001, 0b10001, 0b10001, 0b01110]
+  'P'  => [0b11110, 0b10001, 0b10001, 0b11110, 0b10000, 0b10000, 0b10000]
+  'R'  => [0b11110, 0b10001, 0b10001, 0b11110, 0b10100, 0b10010, 0b10001]
+  'S'  => [0b01111, 0b10000, 0b10000, 0b01110, 0b00001, 0b00001, 0b11110]
+  'T'  => [0b11111, 0b00100, 0b00100, 0b00100, 0b00100, 0b00100, 0b00100]
+  else => [0b11111, 0b10001, 0b10001, 0b10001, 0b10001, 0b10001, 0b11111]
+}
