@@ -4,6 +4,7 @@ pub module
 
 import ./core/depth
 import ./core/differences
+import ./core/paint
 import ./core/picture
 import ./core/reads
 import ./core/rows
@@ -27,5 +28,8 @@ pub type View = view.View
 pub type Depth = depth.Depth
 pub type Run = view.Run
 
+pub type Reference = paint.Reference
+pub type Style = paint.Style
+pub type Colors = paint.Colors
 pub type Picture = picture.Picture
 pub type Color = picture.Color

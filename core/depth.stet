@@ -11,6 +11,8 @@ const steps_per_block = 64
 // their depths, so the mean is `total` divided by `end - start`.
 pub data Depth { start: Int, end: Int, lowest: Int, highest: Int, total: Int }
 
+internal fn Depth.mean_rounded_up(self) -> Int { @total.ceil_div(@end - @start) }
+
 // The depth from this position up to the next step's.
 type Step { position: u32, depth: u32 }
 

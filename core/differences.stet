@@ -72,3 +72,9 @@ internal fn Ranking.difference(self, rank: Int) -> Difference {
   Tally { position, change_number, support } = @strongest_first[rank]
   Difference { position, change: @changes[change_number], support }
 }
+
+internal fn Ranking.support(self, rank: Int) -> Int { @strongest_first[rank].support }
+
+internal fn Ranking.change(self, rank: Int) -> read Change {
+  @changes[@strongest_first[rank].change_number]
+}

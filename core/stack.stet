@@ -3,6 +3,8 @@
 import parallel
 import ./depth { Profile }
 import ./differences { Difference, Ranking }
+import ./paint { Reference, Style }
+import ./picture { Picture }
 import ./reads { Reads }
 import ./rows { EndOrder, Packing, Spacing }
 import ./track { Span, Track, matching }
@@ -97,6 +99,12 @@ pub fn Pileup.view(self, window: Window) -> View fails BadWindow {
     read_count,
     left_out: read_count - shown.sum(row => row.count_reads_in(scale)),
   }
+}
+
+// Draws a window. The picture is as wide as the window, and as tall as its rows need.
+pub fn Pileup.draw(self, window: Window, reference: Reference, style: Style = Style {}) -> Picture
+    fails BadWindow {
+  paint.paint(@view(window), @ranking, Scale.new(window), reference, style)
 }
 
 // A read in the window either covers its first letter or starts at a later one.

@@ -1,0 +1,116 @@
+import pileup { Change, Color, Colors, Edit, Picture, Reference, Style, Window }
+import ./plain
+import ./samples { Read, pileup_of, random_reads, random_window }
+
+const colors = Colors {}
+
+fn draw(sample: [Read], window: Window, style: Style = Style {}) -> Picture {
+  pileup_of(sample).draw(window, Reference { letters: "" }, style)
+}
+
+fn color_of(change: Change) -> Color {
+  match change {
+    :mismatch(base) => colors.bases[Int(base)]
+    :gap(_) => colors.gap
+    :insertion(_) => colors.insertion
+  }
+}
+
+// How far apart two colors are.
+fn distance(a: Color, b: Color) -> Int {
+  [0, 8, 16].sum(shift => (Int((a >> shift) & 0xff) - Int((b >> shift) & 0xff)).abs())
+}
+
+type RowHeight = u16 where 1 <= it <= 12
+
+test "each row's pixels show what the plain version says" (seed: u32, row_height: RowHeight) {
+  sample = random_reads(seed, most: 40)
+  window = random_window(seed, sample)
+  style = Style { row_height, graph_height: 5 }
+  picture = draw(sample, window, style)
+  ranked = plain.differences(sample)
+  for row, runs in plain.view(sample, window, 2).rows {
+    // A gap's line is at the middle, and a letter is written over no more than part of a column.
+    top = style.row_top(row)
+    for x in 0..window.width {
+      column = List.filled_by(row_height, y => picture.line(top + y)[x])
+      shown = column.filter(color => color != colors.background)
+      expect shown.all(color => color == shown[0])
+      run = runs.first_where(each => each.left <= x < each.right) else {
+        expect shown.is_empty()
+        continue
+      }
+
+      match run.rank {
+        none => expect shown[0] == colors.matching
+        some(rank) if window.end - window.start <= window.width => {
+          expect shown[0] == color_of(ranked[rank].change)
+        }
+        some(rank) => {
+          full = color_of(ranked[rank].change)
+          expect shown[0] != colors.matching
+          expect distance(colors.matching, shown[0]) + distance(shown[0], full)
+            == distance(colors.matching, full)
+        }
+      }
+    }
+  }
+}
+
+test "each column of the graph is as tall as its highest depth" (seed: u32) {
+  sample = random_reads(seed, most: 40)
+  window = random_window(seed, sample)
+  depths = plain.depths(sample, window)
+
+  // With one line of pixels for each read, the picture can be read exactly.
+  style = Style { graph_height: u16(max(depths.map(depth => depth.highest).max() else 0, 1)) }
+  picture = draw(sample, window, style)
+  for x, depth in depths {
+    column = List.filled_by(style.graph_height, y => picture.line(style.graph_top() + y)[x])
+    expect column.count(color => color != colors.background) == depth.highest
+  }
+}
+
+test "zoomed out, a variant is solid and an error is faint, even in reads with no row" {
+  var sample = List.filled(30, Read { start: 0, end: 1000 })
+  sample[9].edits.push(Edit { position: 50, change: :mismatch(:t) })
+  for edit each in sample[15..] {
+    each.edits.push(Edit { position: 950, change: :mismatch(:t) })
+  }
+
+  picture = draw(sample, Window { start: 0, end: 1000, width: 10, rows: 2 })
+  summary = picture.line(Style {}.summary_top())
+  expect summary[9] == color_of(:mismatch(:t)) and summary[5] == colors.background
+  expect 0 < distance(summary[0], colors.matching) < distance(summary[0], summary[9]) / 4
+
+  // The variant's bar is half of the graph's 60 lines.
+  expect picture.line(Style {}.graph_top() + 29)[9] == colors.depth
+  expect picture.line(Style {}.graph_top() + 30)[9] == summary[9]
+}
+
+test "the reference's letters are drawn at their own positions" {
+  reference = Reference { letters: "AcGtR", start: 101 }
+  picture = pileup_of([]).draw(Window { start: 100, end: 107, width: 7 }, reference)
+  blank: List<Color> = [colors.background]
+  expect picture.line(Style {}.row_top(0) - 8) == blank + copy colors.bases[..] + blank
+}
+
+test "the picture says so if reads were left out" {
+  sample = List.filled(3, Read { start: 0, end: 9 })
+  for rows in [2, 3] {
+    picture = draw(sample, Window { start: 0, end: 9, width: 90, rows })
+    footer = picture.pixels[Style {}.row_top(rows) * picture.width..]
+    expect footer.has(colors.text) == (rows == 2)
+  }
+}
+
+test "any window is drawn or refused" (start: Int, end: Int, width: u8, rows: Int, first_row: Int) {
+  window = Window { start, end, width, rows, first_row }
+  reference = Reference { letters: "ACGTACGT", start: 3 }
+  picture = pileup_of(random_reads(1, most: 9)).draw(window, reference) catch _ {
+    expect not (0 <= start < end <= 1 << 32 and width > 0 and rows >= 0 and first_row >= 0)
+    return
+  }
+
+  expect picture.width == width
+}
