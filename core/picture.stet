@@ -1,5 +1,7 @@
 // A grid of pixels, with rectangles and a little text to draw on it.
 
+import ./png
+
 // Red, green and blue, as 0xRRGGBB.
 pub type Color = u32 where it <= 0xff_ffff
 
@@ -26,6 +28,9 @@ pub fn Picture.rgba(self) -> List<u8> {
   bytes.put_le32s(@pixels, color => ((color << 8) | 0xff).swap_bytes())
   bytes
 }
+
+// Returns the contents of a PNG file.
+pub fn Picture.png(self) -> List<u8> { png.encode(self) }
 
 // `right` and `bottom` are just outside the rectangle.
 internal fn Picture.fill(edit self, left: Int, top: Int, right: Int, bottom: Int, color: Color) {
