@@ -222,9 +222,11 @@ fn Painter.color_of(self, run: Run) -> Color {
 // would fill a wide window, and hide the differences that recur. One in a single read is faint, and
 // one in about a third of the reads is solid. The root lifts a rare variant above the errors.
 fn strength(support: Int, depth: Int) -> Int {
-  faintest = 15
-  range = 100 - faintest
-  faintest + min((3 * (support - 1) * range * range / max(depth, 1)).isqrt(), range)
+  // However deep the pixel is, a difference that recurs never looks like a lone error.
+  claim if support <= 1 { result == 15 } else { 30 <= result <= 100 }
+
+  if support <= 1 { return 15 }
+  30 + min((3 * (support - 2) * 70 * 70 / max(depth, 1)).isqrt(), 70)
 }
 
 fn Colors.of(self, change: Change) -> Color {

@@ -88,6 +88,15 @@ test "zoomed out, a variant is solid and an error is faint, even in reads with n
   expect picture.line(Style {}.graph_top() + 30)[9] == summary[9]
 }
 
+test "a difference in two reads of thousands is still bolder than one in a single read" {
+  var sample = List.filled(30_000, Read { start: 0, end: 4 })
+  for index, position in [0, 3, 3] { sample[index].edits.push(Edit { position, change: :gap(1) }) }
+
+  picture = draw(sample, Window { start: 0, end: 4, width: 2, rows: 0 })
+  summary = picture.line(Style {}.summary_top())
+  expect 2 * distance(summary[1], colors.matching) > 3 * distance(summary[0], colors.matching)
+}
+
 test "the reference's letters are drawn at their own positions" {
   reference = Reference { letters: "AcGtR", start: 101 }
   picture = pileup_of([]).draw(Window { start: 100, end: 107, width: 7 }, reference)
