@@ -73,6 +73,17 @@ fn Depth.join(edit self, next: Depth) {
   @total += next.total
 }
 
+// Returns how many of the blocks it took. It doesn't look at their steps, since each look would be
+// a cache miss.
+fn Depth.join_while_within(edit self, blocks: [Depth], end: Int) -> Int {
+  for at, block in blocks {
+    if block.start != @end or block.end > end { return at }
+    @join(block)
+  }
+
+  blocks.size
+}
+
 internal fn Profile.depth_at(self, position: Int) -> Int {
   if position < 0 { 0 } else { @steps[@step_at(position)].depth }
 }
@@ -94,12 +105,14 @@ internal fn Profile.columns(self, scale: Scale) -> List<Depth> {
     while sum.end < letters.end {
       // `at` only moves on when it has to, since the next column may show the same letter.
       if @end_of_step(at) <= sum.end { at += 1 }
-      if at % steps_per_block == 0
-          and @blocks.get(at / steps_per_block) is some(block)
-          and block.start == sum.end
-          and block.end <= letters.end {
-        sum.join(block)
-        at += steps_per_block - 1
+      joined = if at % steps_per_block == 0 {
+        sum.join_while_within(@blocks[at / steps_per_block..], letters.end)
+      } else {
+        0
+      }
+
+      if joined > 0 {
+        at += joined * steps_per_block - 1
       } else {
         sum.extend(min(@end_of_step(at), letters.end), @steps[at].depth)
       }

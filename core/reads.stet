@@ -49,8 +49,8 @@ internal data StoredEdit { position: u32, change_number: u32 }
 pub type Reads {
   internal readonly starts: List<u32> = [],
   internal readonly ends: List<u32> = [],
-  // Each read's edits end at this index of `edits`, and begin where the previous read's end.
-  internal readonly edit_ends: List<u32> = [],
+  // A read's edits go from the bound at its own index up to the next bound.
+  internal readonly edit_bounds: List<u32> = [0],
   internal readonly edits: List<StoredEdit> = [],
   // The five mismatches come first, in the order of Base.
   internal readonly changes: List<Change>,
@@ -86,7 +86,7 @@ pub fn Reads.add(edit self, start: Int, end: Int, edits: [Edit] = []) fails BadR
 
   @starts.push(u32(start))
   @ends.push(u32(end))
-  @edit_ends.push(u32(@edits.size))
+  @edit_bounds.push(u32(@edits.size))
 }
 
 // Edits that overlap would let one read support the same difference twice.

@@ -2,10 +2,10 @@
 
 import parallel
 import ./depth { Profile }
-import ./differences { Difference, Ranking }
+import ./differences { Difference, Ranking, Tally }
 import ./paint { Reference, Style }
 import ./picture { Picture }
-import ./reads { Reads }
+import ./reads { Change, Reads }
 import ./rows { EndOrder, Packing, Spacing }
 import ./track { Span, Track, matching }
 import ./view { Row, View }
@@ -23,43 +23,84 @@ pub type Pileup {
 
 // Packs the reads into as many rows as they need. A window then shows as many as it has room for.
 pub fn Pileup.new(take reads: Reads, spacing: Spacing = 2) -> Pileup {
-  by_end = EndOrder.new(reads.ends)
-  packing = rows.pack(reads.starts, by_end, spacing)
-  profile = Profile.new(reads.starts, by_end)
+  ((packing, profile), (census, ranks, marks)) = parallel.both_complete(
+    () => {
+      by_end = EndOrder.new(reads.ends)
+      parallel.both_complete(
+        () => rows.pack(reads.starts, by_end, spacing),
+        () => Profile.new(reads.starts, by_end),
+      )
+    },
+    () => {
+      census = differences.take_census(reads.edits, reads.changes.size)
+      ranks = differences.ranks_of(census.tallies)
+      marks = marks_of(census.tallies, ranks, reads.changes)
+      (census, ranks, marks)
+    },
+  )
 
-  census = differences.take_census(reads.edits, reads.changes.size)
-  ranks = differences.ranks_of(census.tallies)
-  marks = List.filled_by(ranks.size, at => {
-    tally = census.tallies[at]
-    end = tally.position + u32(reads.changes[tally.change_number].span())
-    Span { start: tally.position, end, rank: ranks[at] }
+  (rows_of_spans, ranking) = parallel.both_complete(
+    () => fill_rows(reads, packing, marks, census.tally_of_edit),
+    () => Ranking.new(census.tallies, ranks, reads.changes),
+  )
+
+  summary = Track.new(marks)
+  Pileup { starts: reads.starts, packing, rows: rows_of_spans, profile, ranking, summary }
+}
+
+fn marks_of(tallies: [Tally], ranks: [u32], changes: [Change]) -> List<Span> {
+  List.filled_by(tallies.size, at => {
+    start = tallies[at].position
+    Span { start, end: start + u32(changes[tallies[at].change_number].span()), rank: ranks[at] }
   })
-
-  Pileup {
-    rows: fill_rows(reads, packing, marks, census.tally_of_edit),
-    ranking: Ranking.new(census.tallies, ranks, reads.changes),
-    summary: Track.new(marks),
-    starts: reads.starts,
-    packing,
-    profile,
-  }
 }
 
 fn fill_rows(reads: Reads, packing: Packing, marks: [Span], mark_of_edit: [u32]) -> List<Row> {
   var row_reads = List.filled(packing.row_count, List<Span>())
-  var row_marks = List.filled(packing.row_count, List<Span>()), first_edit: u32 = 0
-  for index, row in packing.row_of_read {
-    row_reads[row].push(Span { start: reads.starts[index], end: reads.ends[index], rank: matching })
-    for mark in mark_of_edit[first_edit..reads.edit_ends[index]] {
-      row_marks[row].push(marks[mark])
-    }
+  var row_marks = List.filled(packing.row_count, List<Span>())
+  _ = parallel.both_complete(
+    () => {
+      deal(
+        packing,
+        edit row_reads,
+        _ => 1,
+        (index, edit spans) => {
+          spans.push(Span { start: reads.starts[index], end: reads.ends[index], rank: matching })
+        },
+      )
+    },
+    () => {
+      bounds = reads.edit_bounds
+      deal(
+        packing,
+        edit row_marks,
+        index => bounds[index + 1] - bounds[index],
+        (index, edit spans) => {
+          for mark in mark_of_edit[bounds[index]..bounds[index + 1]] { spans.push(marks[mark]) }
+        },
+      )
+    },
+  )
 
-    first_edit = reads.edit_ends[index]
-  }
-
-  List.filled_by(packing.row_count, row => {
-    Row.new(Track.new(row_reads[row].take()), Track.new(row_marks[row].take()))
+  var filled = List.filled_by(packing.row_count, _ => Row.new(Track.new([]), Track.new([])))
+  parallel.each_index(filled.size, row => {
+    filled[row] = Row.new(Track.new(row_reads[row].take()), Track.new(row_marks[row].take()))
   })
+
+  filled
+}
+
+// Has each read add its spans to its row. It counts them first, so that no list has to grow.
+fn deal(
+  packing: Packing,
+  edit by_row: [List<Span>],
+  count_spans: fn(Int) -> Int,
+  add_spans: fn(Int, edit List<Span>),
+) {
+  var counts = List.filled(by_row.size, 0)
+  for index, row in packing.row_of_read { counts[row] += count_spans(index) }
+  for row, count in counts { by_row[row].reserve_exact(count) }
+  for index, row in packing.row_of_read { add_spans(index, edit by_row[row]) }
 }
 
 pub fn Pileup.read_count(self) -> Int { @packing.row_of_read.size }
