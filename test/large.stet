@@ -1,0 +1,129 @@
+// Checks the rules on millions of reads, against counts that are kept letter by letter. The other
+// tests are too small to reach the trees' upper levels, and they run on one core.
+
+import pileup { Edit, Pileup, Reads, Reference, Run, Window }
+import ../demo/made_up { Genome, Sequencer }
+
+data Broken { rule: Text }
+
+// `edits` has each edit with the index of its read.
+type Sample {
+  spans: List<(Int, Int)> = [],
+  edits: List<(Int, Edit)> = [],
+  supports: Map<Edit, Int> = Map(),
+}
+
+fn main() {
+  check(made_up_sample(9_000_000, Sequencer {}), 9_000_000)
+  check(made_up_sample(400, Sequencer { depth: 500_000 }), 400)
+
+  // Long gaps that all differ and all overlap are the worst case for the summary.
+  var gaps = Sample {}
+  for start in 0..200_000 {
+    gaps.add(start, start + 100_002, [Edit { position: start + 1, change: :gap(100_000) }])
+  }
+
+  check(gaps, 300_002)
+}
+
+fn made_up_sample(size: Size, sequencer: Sequencer) -> Sample {
+  var sample = Sample {}
+  genome = Genome.new(size, spread: 1000, seed: 2)
+  genome.sequence(sequencer, (start, end, edits) => sample.add(start, end, edits))
+  sample
+}
+
+fn Sample.add(edit self, start: Int, end: Int, edits: [Edit]) {
+  for each in edits {
+    @edits.push((@spans.size, each))
+    @supports.increment(each)
+  }
+
+  @spans.push((start, end))
+}
+
+fn check(sample: Sample, size: Size) {
+  var reads = Reads.new(), next_edit = 0
+  for index, (start, end) in sample.spans {
+    var edits = List<Edit>()
+    while sample.edits.get(next_edit) is some((owner, each)) and owner == index {
+      edits.push(each)
+      next_edit += 1
+    }
+
+    reads.add(start, end, edits)
+  }
+
+  stack = Pileup.new(reads)
+  check_rows(sample, stack)
+  for (start, end, width) in [(0, size, 197), (size / 3, size / 2, 61), (7, size - 7, 1)] {
+    window = Window { start, end, width, rows: 25, first_row: 3 }
+    check_depths(sample, size, stack, window)
+    check_winners(sample, stack, window)
+    _ = stack.draw(window, Reference { letters: "" })
+  }
+}
+
+fn check_rows(sample: Sample, stack: Pileup) {
+  var row_ends = List.filled(stack.row_count(), 0)
+  for index, (start, end) in sample.spans {
+    if replace(edit row_ends[stack.row_of(index)], end) > start { fail Broken { rule: "overlap" } }
+  }
+}
+
+// The windows here have at least one letter for each pixel.
+fn column_of(window: Window, position: Int) -> Int {
+  (position - window.start) * window.width / (window.end - window.start)
+}
+
+fn check_depths(sample: Sample, size: Size, stack: Pileup, window: Window) {
+  var changes = List.filled(size + 1, 0)
+  for (start, end) in sample.spans {
+    changes[start] += 1
+    changes[end] -= 1
+  }
+
+  var expected = List.filled(window.width, (Int.max_value(), 0, 0)), depth = 0
+  for position in 0..window.end {
+    depth += changes[position]
+    if position < window.start { continue }
+    edit column = expected[column_of(window, position)]
+    column = (min(column.0, depth), max(column.1, depth), column.2 + depth)
+  }
+
+  depths = stack.view(window).depths.map(each => (each.lowest, each.highest, each.total))
+  if depths != expected { fail Broken { rule: "depth" } }
+}
+
+fn check_winners(sample: Sample, stack: Pileup, window: Window) {
+  var summary = List.filled(window.width, 0), rows = List.filled(window.rows, summary)
+  for (owner, each) in sample.edits {
+    first = max(each.position, window.start)
+    last = min(each.position + if each.change is :gap(length) { length } else { 1 }, window.end) - 1
+    if first > last { continue }
+    support = sample.supports[each]
+    for column in column_of(window, first)..=column_of(window, last) {
+      summary[column] = max(summary[column], support)
+      if edit rows.get(stack.row_of(owner) - window.first_row) is some(row) {
+        row[column] = max(row[column], support)
+      }
+    }
+  }
+
+  view = stack.view(window)
+  if supports_in(stack, view.summary, window) != summary { fail Broken { rule: "summary" } }
+  if view.rows.map(runs => supports_in(stack, runs, window)) != rows {
+    fail Broken { rule: "rows" }
+  }
+}
+
+fn supports_in(stack: Pileup, runs: [Run], window: Window) -> List<Int> {
+  var supports = List.filled(window.width, 0)
+  for run in runs {
+    if run.rank is some(rank) {
+      supports[run.left..run.right].fill(stack.difference(rank).support)
+    }
+  }
+
+  supports
+}
