@@ -1,4 +1,4 @@
-import pileup { Change, Color, Colors, Edit, Picture, Reference, Style, Window }
+import pileup { Base, Change, Color, Colors, Edit, Picture, Reference, Style, Window }
 import ./plain
 import ./samples { Read, pileup_of, random_reads, random_window }
 
@@ -122,4 +122,28 @@ test "any window is drawn or refused" (start: Int, end: Int, width: u8, rows: In
   }
 
   expect picture.width == width
+}
+
+test "a pixel's bar is in three shades, for its lowest, mean and highest depth" {
+  sample = [Read { start: 0, end: 4 }] + List.filled(4, Read { start: 1, end: 2 })
+  style = Style { graph_height: 5 }
+  picture = draw(sample, Window { start: 0, end: 4, width: 1 }, style)
+  column = List.filled_by(5, y => picture.line(style.graph_top() + y)[0])
+  expect column.chunks_by(color => color).map(same => same.size) == [3, 1, 1]
+  expect column[4] == colors.depth
+}
+
+test "a tick is over the letter that it numbers" {
+  picture = draw([], Window { start: 95, end: 115, width: 60 })
+  expect List.filled_by(60, x => x).filter(x => picture.line(12)[x] == colors.text) == [16]
+}
+
+// The middle line of each letter is enough to tell the five apart.
+test "zoomed in, a mismatch has its letter written on it" {
+  edits = Base.all.map(base => Edit { position: Int(base), change: :mismatch(base) })
+  picture = draw([Read { start: 0, end: 5, edits }], Window { start: 0, end: 5, width: 45 })
+  line = picture.line(Style {}.row_top(0) + 4)
+  expect line.chunks(9).map(cell => {
+    cell[3..8].map(color => if color == colors.background { "#" } else { "." }).join("")
+  }) == ["#####", "#....", "#.###", "..#..", "#.#.#"]
 }
