@@ -8,9 +8,22 @@
 
 ## Rules that must always hold
 1. Reads in one row never overlap.
-2. A read is only left out if no row above the limit has room for it.
+2. A read is only left out for lack of rows: it always gets the highest row that has room for it.
 3. The depth graph counts every read exactly, including those left out for lack of rows.
 4. Where differences compete for a pixel, the one supported by the most reads wins.
 5. No difference is lost at any zoom, except to one with at least as much support. That holds even if all of its reads are left out.
 6. Nothing is drawn that isn't in the reads.
 7. A read that makes no sense is refused, and changes nothing.
+
+## Other rules
+- Positions fit in 32 bits, and a pileup holds just under 2^32 reads and as many edits. One pileup is for one reference sequence.
+- Rows are chosen once for all the reads, so a read keeps its row as the window pans and zooms.
+- Neighbors in a row are at least one letter apart, but zoomed out they can share a pixel.
+- An insertion may be at either end of its read, and may have any ASCII letters, whose case is ignored. A read can't have two at one position.
+- Edits are taken as given. A mismatch isn't compared with the reference, and two gaps that touch aren't joined.
+- Once letters are four pixels wide, an insertion has its own columns between two letters. Below that, it competes for the columns of the letter after it.
+- A zoomed-out pixel shows a read if any of its letters has one. A gap of under four pixels is drawn solid.
+- The depth graph is scaled to the window's highest depth, which is written above it. Bars are rounded up to whole pixels, so one read always shows.
+- The ruler counts from 0, as the calls do.
+- A reference letter other than A, C, G or T is drawn as N, and nothing is drawn where no letters were given.
+- A picture is only as tall as the rows that the pileup has, even if the window allows more.

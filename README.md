@@ -1,3 +1,78 @@
 # pileup
 
-A Stet package that packs aligned DNA reads into rows and draws their mismatches, gaps and insertions at any zoom.
+A Stet package that packs millions of aligned DNA reads into rows, and draws their mismatches, gaps and insertions at any zoom. When many letters share a pixel, the difference with the most reads wins it, so real variants stay in sight and stray errors fade.
+
+![120 letters, with an insertion, a mismatch and a gap that recur](docs/close.png)
+![12,000 letters around the same place](docs/wide.png)
+
+## Use it
+Add it to your project with `stet add PATH/TO/THIS/FOLDER local/pileup`. Then:
+
+```stet
+import io
+import local/pileup { Edit, Pileup, Reads, Reference, Window }
+
+fn main() {
+  // Add reads in order of their starts. Positions count from 0, and a read stops before its end.
+  var reads = Reads.new()
+  reads.add(0, 14, [Edit { position: 6, change: :mismatch(:t) }])
+  reads.add(3, 20, [Edit { position: 6, change: :mismatch(:t) }, Edit { position: 11, change: :gap(2) }])
+  reads.add(16, 24, [Edit { position: 19, change: :insertion("GG") }])
+
+  // Pack them once, and then draw as many windows as you like.
+  stack = Pileup.new(reads)
+  window = Window { start: 0, end: 24, width: 480, rows: 50 }
+  picture = stack.draw(window, Reference { letters: "GATTACAGATTACAGATTACAGAT" })
+  io.save("pileup.png", picture.png())
+
+  best = stack.difference(0)
+  Console.print("{best.support} of {stack.depth_at(best.position)} reads differ at {best.position}")
+}
+```
+
+That saves a picture, and prints `2 of 2 reads differ at 6`. If your package.stet has a `limits` block, add `may edit pileup.png` to it. The package itself needs no permissions.
+
+| Call | What it does |
+|-|-|
+| `reads.add(start, end, edits)` | Adds a read, or fails with a `BadRead`. Edits go from left to right, at positions on the reference. An insertion comes before the letter at its position. |
+| `Pileup.new(reads, spacing)` | Gives each read the highest row with room, leaving `spacing` letters (2 by default) between neighbors. |
+| `stack.draw(window, reference, style)` | Returns a `Picture`, which has `pixels`, `rgba()` and `png()`, or fails with a `BadWindow`. The optional `Style` sets heights and colors, and its `row_top` says where a row is. |
+| `stack.view(window)` | Returns the same content as data, for your own renderer or a tooltip: each column's depth, each row's runs, and how many reads were left out. |
+| `stack.difference(rank)` | Returns a difference and its support. Rank 0 has the most, and there are `difference_count()`. |
+| `stack.depth_at(position)`, `row_of(index)`, `row_count()`, `read_count()` | Answer for the whole pileup. |
+
+A window's `rows` limits the stack, and its `first_row` scrolls it. The demo draws made-up reads at four zooms, into the current folder:
+
+    stet build demo/main.stet -o tmp/demo && tmp/demo
+
+## Reading the picture
+From the top:
+- **The depth graph** counts every read, with or without a row. Where letters share a pixel, it's darkest up to their lowest depth, paler up to their mean, and palest up to their highest. A colored bar is as tall as the support for that column's strongest difference.
+- **The summary** is that strongest difference, taken from all the reads, so one shows even if all of its reads are left out.
+- **The reference,** which is a plain line once letters share pixels.
+- **The stack.** Matching letters are gray. A is green, C blue, G orange, T red and N slate. Gaps are black, and insertions purple. Once letters share pixels, a difference in one read is faint, and one in about a third of the reads is solid.
+- **How many reads were left out** of the window, if any.
+
+## Speed
+These are from bench/main.stet on four cores, with pictures 1,920 pixels wide and up to 80 rows deep. It peaks at about 900 MB, including its own copy of the input.
+
+| Data | Add | Pack | Draw 200 letters | Draw all of it |
+|-|-:|-:|-:|-:|
+| 10 million short reads over 44 million letters | 0.27 s | 0.39 s | 0.7 ms | 11 ms |
+| 3.7 million reads in 1.1 million rows | 0.06 s | 0.22 s | 0.5 ms | 0.4 ms |
+| 33,000 long reads with 12 million edits | 0.15 s | 0.41 s | 0.5 ms | 6 ms |
+
+The slowest input that we know of is millions of long gaps that all differ and all overlap. Two million of those take about 90 ms a picture.
+
+## What's proved and what's tested
+Proved:
+- A read that's refused changes nothing. One that's accepted is in range, in order and not empty, and its start and end are stored as given. Which reads are accepted, and the checks on their edits, are only tested.
+- At any zoom, a read or a difference that reaches into the window maps to at least one column of the picture, and one that doesn't maps to none.
+- The mapping from letters to columns agrees with the one from columns to letters, which the depth graph uses.
+- When marks fade, one in two or more reads gets at least twice the share of color that one in a single read does.
+
+Only tested:
+- **The three main rules:** reads in a row never overlap, the depth counts every read, and the difference with the most reads wins its pixel. These, the choice of rows and the summary are compared with a slow, plain version on generated reads (tests/). The three rules and the summary are also checked on two million reads (test/large.stet).
+- The painted pixels, and the PNG files, which are read back by Python's zlib.
+
+Indexes and arithmetic that aren't proved safe are checked at run time.

@@ -1,4 +1,6 @@
 // Packs aligned DNA reads into rows, and draws their mismatches, gaps and insertions at any zoom.
+//
+// Add reads to a Reads, pack them once with Pileup.new, and then draw or view any Window.
 
 pub module
 
