@@ -83,7 +83,6 @@ internal fn Scale.columns_covered(self, start: u32, end: u32) -> Range? {
   }
 
   last = min(Int(end), @end) - 1
-  proof columns_keep_order(self, max(Int(start), @start), last)
   Range {
     start: if start < @start { 0 } else { @columns_of(start).start + @slot },
     end: @columns_of(last).end,
@@ -107,10 +106,4 @@ pub proof fn both_directions_agree(scale: Scale, position: Int, column: Int) {
   spec columns = scale.columns_of(position)
   spec letters = scale.letters_of(column)
   claim (columns.start <= column < columns.end) == (letters.start <= position < letters.end)
-}
-
-proof fn columns_keep_order(scale: Scale, earlier: Int, later: Int) {
-  require scale.start <= earlier <= later < scale.end
-
-  claim scale.columns_of(earlier).end <= scale.columns_of(later).end
 }
