@@ -24,9 +24,20 @@ pub fn Picture.line(self, y: Int) -> [Color] {
 
 // Returns four bytes for each pixel, as a canvas or a texture takes them.
 pub fn Picture.rgba(self) -> List<u8> {
-  var bytes = List<u8>()
-  bytes.put_le32s(@pixels, color => ((color << 8) | 0xff).swap_bytes())
+  var bytes = List.filled(4 * @pixels.size, u8(0))
+  bytes.parallel_chunks(4 * pixels_per_job, (at, edit part) => {
+    put_rgba(@pixels[at / 4..(at + part.size) / 4], edit part)
+  })
+
   bytes
+}
+
+const pixels_per_job = 1 << 14
+
+simd fn put_rgba(pixels: [Color], edit bytes: [u8]) {
+  require bytes.size == 4 * pixels.size
+
+  for at, color in pixels { bytes.store_le32(4 * at, ((color << 8) | 0xff).swap_bytes()) }
 }
 
 // Returns the contents of a PNG file.
