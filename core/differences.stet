@@ -4,7 +4,8 @@
 // is settled by taking the smaller of two numbers.
 
 import sorted/numbers
-import ./reads { Change, StoredEdit }
+import ./reads { Change }
+import ./stored { StoredEdit }
 
 // A change at one position, and how many reads have it.
 pub data Difference { position: Int, change: Change, support: Int }
@@ -25,7 +26,7 @@ internal fn take_census(edits: [StoredEdit], change_count: Int) -> Census {
   var tallies = List<Tally>(), tally_of_edit = List.filled(edits.size, u32(0))
   for key in keys {
     index = u32.wrap(key)
-    StoredEdit { position, change_number } = edits[index]
+    StoredEdit { position, change_number, .. } = edits[index]
     edit at = latest[change_number]
     if at < 0 or tallies[at].position != position {
       at = tallies.size

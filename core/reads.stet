@@ -1,4 +1,7 @@
-// Takes reads in, checks them, and keeps them in a few flat lists.
+// Takes reads in, checks them, and keeps them packed.
+
+import arrays
+import ./stored { StoredEdit, StoredEdits, StoredReads }
 
 // A place on the reference, counted from 0. It has 32 bits, as in the BAM format.
 pub const max_position = 0xffff_ffff
@@ -43,50 +46,126 @@ pub BadRead is Shown {
   }
 }
 
-// Equal changes get equal numbers, so that later steps never compare or copy their letters.
-internal data StoredEdit { position: u32, change_number: u32 }
-
 pub type Reads {
-  internal readonly starts: List<u32> = [],
-  internal readonly ends: List<u32> = [],
-  // A read's edits go from the bound at its own index up to the next bound.
-  internal readonly edit_bounds: List<u32> = [0],
-  internal readonly edits: List<StoredEdit> = [],
-  // The five mismatches come first, in the order of Base.
-  internal readonly changes: List<Change>,
+  spans: StoredReads = StoredReads.new(),
+  edits: StoredEdits = StoredEdits.new(),
+  // Equal changes get equal numbers, so that later steps never compare or copy their letters. The
+  // five mismatches come first, in the order of Base.
+  changes: List<Change>,
   change_numbers: Map<Change, u32> = Map(),
+  // The numbers of the short gaps and insertions by their `shortcut`, or 0 if they're yet to come.
+  short_numbers: [u32; 256] = [0; 256],
 }
 
 pub fn Reads.new() -> Reads {
   Reads { changes: Base.all.map(base => Change.mismatch(base)) }
 }
 
-pub fn Reads.size(self) -> Int { @starts.size }
+pub fn Reads.size(self) -> Int { @spans.size }
 
 // Adds a read that covers the reference from `start` up to, but not including, `end`. Reads have to
 // come in order of their starts, and a read's edits from left to right.
 pub fn Reads.add(edit self, start: Int, end: Int, edits: [Edit] = []) fails BadRead {
-  claim if fails { identical(self, old self) }
-  claim if succeeds { 0 <= start < end <= max_position }
-  claim if succeeds and (old @starts).last() is some(previous) { previous <= start }
-  claim if succeeds {
-    @starts == old @starts + [u32(start)] and @ends == old @ends + [u32(end)]
+  tested claim if fails { identical(self, old self) }
+  tested claim if succeeds { 0 <= start < end <= max_position }
+  tested claim if succeeds {
+    old @spans.last_start <= start and @spans.last_start == start
   }
+
+  tested claim if succeeds { @size() == (old self).size() + 1 }
 
   if start < 0 or end > max_position { fail :out_of_range }
   if end <= start { fail :empty }
-  if @starts.last() is some(previous) and start < previous { fail :not_sorted }
-  if @starts.size >= max_count or edits.size > max_count - @edits.size { fail :too_many }
-  check_edits(u32(start), u32(end), edits)
+  if start < @spans.last_start { fail :not_sorted }
+  if @spans.size >= max_count or edits.size > max_count - @edits.size() { fail :too_many }
 
-  for each in edits {
-    change_number = number_of(each.change, edit @changes, edit @change_numbers)
-    @edits.push(StoredEdit { position: u32(each.position), change_number })
+  owner = u32(@spans.size)
+  if not push_usual(u32(start), u32(end), edits, owner, @short_numbers, edit @edits.pending) {
+    check_edits(u32(start), u32(end), edits)
+    @push_checked(edits, owner)
   }
 
-  @starts.push(u32(start))
-  @ends.push(u32(end))
-  @edit_bounds.push(u32(@edits.size))
+  @edits.flush_if_full()
+  @spans.push(u32(start), u32(end))
+}
+
+// Checks and pushes the edits in one pass, if they're all in order and all mismatches or short
+// changes that have come before. Otherwise it pushes none, and returns false.
+inline fn push_usual(
+  start: u32,
+  end: u32,
+  edits: [Edit],
+  owner: u32,
+  short_numbers: [u32; 256],
+  edit pending: List<StoredEdit>,
+) -> Bool {
+  size_before = pending.size
+  var first_free = Int(start), last_insertion = -1
+  for each in edits {
+    position = each.position
+    var change_number: u32 = 0, span = 1, is_usual = true
+    if each.change is :mismatch(base) {
+      change_number = u32(Int(base))
+    } else {
+      change_number = short_numbers[shortcut(each.change)]
+      span = each.change.span()
+      is_usual = change_number != 0 and (span > 0 or position != last_insertion)
+      if span == 0 { last_insertion = position }
+    }
+
+    if not (is_usual and first_free <= position <= end - span) {
+      pending.truncate(size_before)
+      return false
+    }
+
+    pending.push(StoredEdit { position: u32(position), change_number, owner })
+    first_free = position + span
+  }
+
+  true
+}
+
+fn Reads.push_checked(edit self, edits: [Edit], owner: u32) {
+  for each in edits {
+    var change_number = @short_numbers[shortcut(each.change)]
+    if change_number == 0 {
+      change_number = number_of(each.change, edit @changes, edit @change_numbers)
+      if shortcut(each.change) != 0 { @short_numbers[shortcut(each.change)] = change_number }
+    }
+
+    @edits.pending.push(StoredEdit { position: u32(each.position), change_number, owner })
+  }
+}
+
+// A different byte for each gap of up to 127 letters, and each insertion of up to three letters
+// from A, C, G and T. It's 0 for any other change.
+inline fn shortcut(change: Change) -> u8 {
+  match change {
+    :mismatch(_) => 0
+    :gap(length) => if 1 <= length <= 127 { u8(128 + length) } else { 0 }
+    :insertion(letters) => {
+      if not 1 <= letters.size <= 3 { return 0 }
+
+      // The first, middle and last letters are all of them, and reading those takes no loop.
+      bytes = letters.bytes
+      (a, b, c) = (digits[bytes[0]], digits[bytes[bytes.size / 2]], digits[bytes[bytes.size - 1]])
+      if (a | b | c) > 3 { return 0 }
+      lead = u8(1) << (2 * bytes.size)
+      lead | ((c * 16 + b * 4 + a) & (lead - 1))
+    }
+  }
+}
+
+const digits: [u8; 256] = arrays.filled_by(byte => u8("ACGT".find(u8(byte) & 0xdf) else 4))
+
+// All that was added, packed and ready to be read back.
+internal data Intake { spans: StoredReads, edits: StoredEdits, changes: List<Change> }
+
+internal fn Reads.finish(take self) -> Intake {
+  var intake = Intake { spans: take @spans, edits: take @edits, changes: take @changes }
+  intake.spans.flush()
+  intake.edits.flush(intake.edits.pending.size)
+  intake
 }
 
 // Edits that overlap would let one read support the same difference twice.

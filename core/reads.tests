@@ -1,3 +1,6 @@
+import random
+import ./packed { Lanes, block_size }
+
 fn mismatch(position: Int) -> Edit { Edit { position, change: :mismatch(:t) } }
 fn gap(position: Int, length: Int) -> Edit { Edit { position, change: :gap(length) } }
 fn insertion(position: Int, letters: Str) -> Edit { Edit { position, change: :insertion(letters) } }
@@ -48,7 +51,7 @@ test "equal changes share a number, whatever their case" {
   var reads = Reads.new()
   reads.add(0, 9, [insertion(1, "ac"), gap(2, 2), mismatch(5)])
   reads.add(0, 9, [gap(1, 2), insertion(4, "AC"), gap(5, 3)])
-  expect reads.edits.map(stored => Int(stored.change_number)) == [5, 6, 3, 6, 5, 7]
+  expect reads.edits.pending.map(stored => Int(stored.change_number)) == [5, 6, 3, 6, 5, 7]
   expect reads.changes[5] == :insertion("AC") and reads.changes[3] == :mismatch(:t)
 }
 
@@ -63,5 +66,75 @@ test "any read is either added whole or refused without a trace" (
     return
   }
 
-  expect reads.size() == 1 and reads.edits.size == edits.size
+  expect reads.size() == 1 and reads.edits.size() == edits.size
+}
+
+// Numbers these changes, so that a later read with only them takes the short way.
+fn primed() -> Reads {
+  var reads = Reads.new()
+  reads.add(0, 9, [insertion(0, "A"), gap(0, 1), insertion(1, "AC"), gap(1, 3)])
+  reads
+}
+
+fn refusal(edit reads: Reads, edits: [Edit]) -> BadRead? {
+  reads.add(10, 14, edits) catch reason { return reason }
+  none
+}
+
+test "the short way accepts just the edits that the full check does" (seed: u32) {
+  var rng = random.new(seed), reads = primed()
+  changes: List<Change> = [:mismatch(:c), :gap(1), :gap(3), :gap(0), :gap(-127), :gap(257)]
+  all_changes = changes + ["A", "a", "aC", "", "!", "A#"].map(letters => Change.insertion(letters))
+  for _ in 0..40 {
+    edits = List.filled_by(rng.below(4), at => {
+      Edit { position: 9 + at + rng.below(4), change: all_changes[rng.below(all_changes.size)] }
+    })
+
+    before = copy reads
+    check_edits(10, 14, edits) catch reason {
+      expect refusal(edit reads, edits) == reason and reads == before
+      continue
+    }
+
+    reads.add(10, 14, edits)
+    expect reads.edits.size() == before.edits.size() + edits.size
+  }
+}
+
+test "no two changes share a shortcut" {
+  letters: List<Text> = ["A", "C", "G", "T"]
+  pairs = letters.flat_map(a => letters.map(b => a + b))
+  words = letters + pairs + pairs.flat_map(a => letters.map(b => a + b))
+  changes = words.map(word => Change.insertion(word)) + List.filled_by(127, n => Change.gap(n + 1))
+  shortcuts = Set.of(changes.map(change => shortcut(change)))
+  expect shortcuts.size == changes.size and not shortcuts.has(0)
+  expect shortcut(:insertion(each("N", "ANA", "ACGT"))) == 0 and shortcut(:gap(128)) == 0
+}
+
+test "reads and edits are read back as they were given" (seed: u32) {
+  var rng = random.new(seed), reads = Reads.new(), start = 0
+  var spans = List<(Int, Int)>(), edits = List<(Int, Edit)>()
+  for index in 0..rng.below(600) {
+    start += rng.below([2, 300, 5_000_000][seed % 3])
+    end = start + 2 + rng.below([1, 20, 1 << 30][seed / 3 % 3])
+    own = [insertion(start, "GATTACA"[..1 + rng.below(7)]), gap(start, 1), mismatch(end - 1)]
+    some_of = own[rng.below(4)..]
+    reads.add(start, end, some_of)
+    spans.push((start, end))
+    for each in some_of { edits.push((index, each)) }
+  }
+
+  intake = reads.finish()
+  var a: Lanes = [0; block_size], b: Lanes = [0; block_size], c: Lanes = [0; block_size]
+  for block, expected in spans.chunks(block_size) {
+    count = intake.spans.get(block, edit a, edit b)
+    expect List.filled_by(count, k => (Int(a[k]), Int(b[k]))) == expected
+  }
+
+  for block, expected in edits.chunks(block_size) {
+    count = intake.edits.get(block, edit a, edit b, edit c)
+    expect List.filled_by(count, k => {
+      (Int(c[k]), Edit { position: a[k], change: intake.changes[b[k]] })
+    }) == expected
+  }
 }

@@ -5,7 +5,9 @@ import ./depth { Profile }
 import ./differences { Difference, Ranking, Tally }
 import ./paint { Reference, Style }
 import ./picture { Picture }
+import ./packed { Lanes, block_size }
 import ./reads { Change, Reads }
+import ./stored { StoredEdit }
 import ./rows { EndOrder, Packing, Spacing }
 import ./track { Span, Track, matching }
 import ./view { Row, View }
@@ -23,6 +25,10 @@ pub type Pileup {
 
 // Packs the reads into as many rows as they need. A window then shows as many as it has room for.
 pub fn Pileup.new(take reads: Reads, spacing: Spacing = 2) -> Pileup {
+  Pileup.of(unpack(reads), spacing)
+}
+
+fn Pileup.of(take reads: Unpacked, spacing: Spacing) -> Pileup {
   ((packing, profile), (census, ranks, marks)) = parallel.both_complete(
     () => {
       by_end = EndOrder.new(reads.ends)
@@ -48,6 +54,36 @@ pub fn Pileup.new(take reads: Reads, spacing: Spacing = 2) -> Pileup {
   Pileup { starts: reads.starts, packing, rows: rows_of_spans, profile, ranking, summary }
 }
 
+// A read's edits go from the bound at its own index up to the next bound.
+type Unpacked {
+  starts: List<u32> = [],
+  ends: List<u32> = [],
+  edit_bounds: List<u32>,
+  edits: List<StoredEdit> = [],
+  changes: List<Change>,
+}
+
+fn unpack(take reads: Reads) -> Unpacked {
+  intake = reads.finish()
+  var all = Unpacked { edit_bounds: List.filled(intake.spans.size + 1, 0), changes: intake.changes }
+  var a: Lanes = [0; block_size], b: Lanes = [0; block_size], c: Lanes = [0; block_size]
+  for block in 0..intake.spans.blocks.size {
+    count = intake.spans.get(block, edit a, edit b)
+    all.starts.extend(a[..count])
+    all.ends.extend(b[..count])
+  }
+
+  for block in 0..intake.edits.blocks.size {
+    for k in 0..intake.edits.get(block, edit a, edit b, edit c) {
+      all.edits.push(StoredEdit { position: a[k], change_number: b[k], owner: c[k] })
+      all.edit_bounds[c[k] + 1] += 1
+    }
+  }
+
+  for index in 1..all.edit_bounds.size { all.edit_bounds[index] += all.edit_bounds[index - 1] }
+  all
+}
+
 fn marks_of(tallies: [Tally], ranks: [u32], changes: [Change]) -> List<Span> {
   List.filled_by(tallies.size, at => {
     start = tallies[at].position
@@ -55,7 +91,7 @@ fn marks_of(tallies: [Tally], ranks: [u32], changes: [Change]) -> List<Span> {
   })
 }
 
-fn fill_rows(reads: Reads, packing: Packing, marks: [Span], mark_of_edit: [u32]) -> List<Row> {
+fn fill_rows(reads: Unpacked, packing: Packing, marks: [Span], mark_of_edit: [u32]) -> List<Row> {
   var row_reads = List.filled(packing.row_count, List<Span>())
   var row_marks = List.filled(packing.row_count, List<Span>())
   _ = parallel.both_complete(
