@@ -1,11 +1,19 @@
 // Counts the reads over each letter. It never looks at rows, so it can't miss a read that has none.
+//
+// The depth is kept as steps, in packed blocks. Blocks and groups of blocks are summed up, so that
+// a column which covers one whole needn't look inside it.
 
 import parallel
-import ./rows { EndOrder }
+import sorted/numbers
+import ./packed { Lanes, block_size }
+import ./sections { Section }
+import ./stored { StoredReads }
 import ./window { Scale }
 
-// Larger blocks make a wide window quicker, but leave more single steps at each column's edges.
-const steps_per_block = 64
+const blocks_per_group = 16
+
+// Counting letter by letter beats sorting the reads' ends, up to this many letters for each read.
+const most_letters_to_count = 8
 
 // The depth of the letters from `start` up to, but not including, `end`. `total` is the sum of
 // their depths, so the mean is `total` divided by `end - start`.
@@ -13,113 +21,223 @@ pub data Depth { start: Int, end: Int, lowest: Int, highest: Int, total: Int }
 
 internal fn Depth.mean_rounded_up(self) -> Int { @total.ceil_div(@end - @start) }
 
-// The depth from this position up to the next step's.
-type Step { position: u32, depth: u32 }
+// Sums up the letters from the previous sum's end to this one's. For a block, `at` is where its
+// steps are in its group's bytes.
+type Sum { total: Int = 0, end: u32 = 0, lowest: u32 = 0xffff_ffff, highest: u32 = 0, at: u32 = 0 }
 
-// The first step is at 0, and the last has a depth of 0 and never ends. Each block sums up
-// `steps_per_block` steps, so that a column which covers them all needn't visit them.
-internal type Profile { steps: List<Step>, blocks: List<Depth> }
+type Group { sum: Sum, blocks: List<Sum>, bytes: List<u8> }
 
-internal fn Profile.new(starts: [u32], by_end: EndOrder) -> Profile {
-  steps = merge_into_steps(starts, by_end)
-  blocks = parallel.filled_by((steps.size - 1) / steps_per_block, block => {
-    sum_up(steps[block * steps_per_block..(block + 1) * steps_per_block + 1])
+// The depth is 0 before `start`, and after the last group.
+internal type Profile { start: Int, groups: List<Group> }
+
+internal fn Profile.new(reads: StoredReads) -> Profile {
+  parts = sections.divide(reads.blocks, sections.count_for(reads.blocks.size))
+  found = parallel.map(parts, section => {
+    is_dense =
+      section.end - section.start <= most_letters_to_count * block_size * section.blocks.size
+    groups_of(if is_dense { count_steps(reads, section) } else { sort_steps(reads, section) })
   })
 
-  Profile { steps, blocks }
+  var groups = List<Group>()
+  for some_groups in take found { groups.append(some_groups) }
+  Profile { start: parts.first()?.start else 0, groups }
 }
 
-// Whether a start or an end comes next is a coin toss, so the loop doesn't branch on it.
-fn merge_into_steps(starts: [u32], by_end: EndOrder) -> List<Step> {
-  var steps = List.filled(2 * starts.size + 1, Step { position: 0, depth: 0 })
-  var started = 0, ended = 0, last = 0, last_position: u32 = 0
-  while ended < starts.size {
-    next_start = if started < starts.size { starts[started] } else { u32.max_value() }
-    next_end = by_end.end(ended)
-    is_start = next_start < next_end
-    started += Int(is_start)
-    ended += Int(not is_start)
+// Each depth holds from the edge at its own index up to the next edge.
+type Steps { edges: List<u32>, depths: List<u32> }
 
-    position = min(next_start, next_end)
-    last += Int(position != last_position)
-    last_position = position
-    steps[last] = Step { position, depth: u32(started - ended) }
+simd fn count_steps(reads: StoredReads, section: Section) -> Steps {
+  (first, end) = (u32(section.start), u32(section.end))
+
+  // A depth can't be negative, but a change can, so these wrap.
+  var changes = List.filled(section.end - section.start + 1, u32(0))
+  var starts: Lanes = [0; block_size], ends: Lanes = [0; block_size]
+  for block in section.blocks {
+    for k in 0..reads.get(block, edit starts, edit ends) {
+      changes[starts[k].clamp(first, end) - first] +%= 1
+      changes[ends[k].clamp(first, end) - first] -%= 1
+    }
   }
 
-  steps.truncate(last + 1)
-  steps
+  // Each step's depth overwrites a change that's been read.
+  var edges = List.filled(changes.size, first), depth = changes[0], count = 1
+  for offset in 1..changes.size - 1 {
+    change = changes[offset]
+    depth +%= change
+    (edges[count], changes[count]) = (first +% u32.wrap(offset), depth)
+    count += Int(change != 0)
+  }
+
+  edges[count] = end
+  changes.truncate(count)
+  Steps { edges, depths: changes }
 }
 
-// The last of the steps only says where the one before it ends.
-fn sum_up(steps: [Step]) -> Depth {
-  var sum = Depth.before(steps[0].position)
-  for at in 1..steps.size { sum.extend(steps[at].position, steps[at - 1].depth) }
-  sum
+fn sort_steps(reads: StoredReads, section: Section) -> Steps {
+  (first, end) = (u32(section.start), u32(section.end))
+  var all_starts = List<u32>(), all_ends = List<u32>()
+  var starts: Lanes = [0; block_size], ends: Lanes = [0; block_size]
+  for block in section.blocks {
+    count = reads.get(block, edit starts, edit ends)
+    for k in 0..count {
+      (starts[k], ends[k]) = (starts[k].clamp(first, end), ends[k].clamp(first, end))
+    }
+
+    all_starts.extend(starts[..count])
+    all_ends.extend(ends[..count])
+  }
+
+  numbers.sort_u32s(edit all_ends)
+  all_starts.push(end)
+  all_ends.push(end)
+
+  // Whether a start or an end comes next is a coin toss, so the loop doesn't branch on it. A depth
+  // only wraps between two reads at one position, and then it's overwritten.
+  room = min(2 * all_starts.size, section.end - section.start + 1)
+  var edges = List.filled(room, first), depths = List.filled(room, u32(0))
+  var started = 0, ended = 0, last = 0, last_position = first
+  while last_position < end {
+    position = min(all_starts[started], all_ends[ended])
+    is_start = all_starts[started] < all_ends[ended]
+    started += Int(is_start)
+    ended += Int(not is_start)
+    last += Int(position != last_position)
+    last_position = position
+    (edges[last], depths[last]) = (position, u32.wrap(started - ended))
+  }
+
+  depths.truncate(last)
+  Steps { edges, depths }
 }
 
-// A Depth of no letters, which is only there to be extended.
-fn Depth.before(start: Int) -> Depth {
-  Depth { start, end: start, lowest: Int.max_value(), highest: 0, total: 0 }
+// A block has each step's end, less its index so that close steps pack tightly, and then its depth.
+simd fn groups_of(steps: Steps) -> List<Group> {
+  var groups = List<Group>(), bytes = List<u8>(), lanes: Lanes = [0; block_size]
+  steps_per_group = blocks_per_group * block_size
+  for first_step in 0..steps.depths.size by steps_per_group {
+    end_step = min(first_step + steps_per_group, steps.depths.size)
+    var blocks = List<Sum>(), whole = Sum {}
+    blocks.reserve_exact((end_step - first_step).ceil_div(block_size))
+    bytes.clear()
+    for first in first_step..end_step by block_size {
+      count = min(block_size, end_step - first)
+      depths = steps.depths[first..first + count]
+      (starts, ends) =
+        (steps.edges[first..first + count], steps.edges[first + 1..first + count + 1])
+      var total: u64 = 0, lowest = u32.max_value(), highest: u32 = 0
+      for k in 0..count {
+        // Fewer than 2^32 reads over fewer than 2^32 letters can't wrap.
+        total +%= u64(depths[k]) * u64(ends[k] -% starts[k])
+        (lowest, highest) = (min(lowest, depths[k]), max(highest, depths[k]))
+        lanes[k] = ends[k] -% u32(k)
+      }
+
+      sum = Sum { total: Int(total), end: ends[count - 1], lowest, highest, at: u32(bytes.size) }
+      blocks.push(sum)
+      whole.join(sum)
+      packed.put(edit bytes, lanes[..count])
+      packed.put(edit bytes, depths)
+    }
+
+    groups.push(Group { sum: whole, blocks, bytes: copy bytes[..] })
+  }
+
+  groups
 }
 
-fn Depth.extend(edit self, end: Int, depth: Int) {
-  @join(Depth { start: @end, end, lowest: depth, highest: depth, total: depth * (end - @end) })
-}
-
-fn Depth.join(edit self, next: Depth) {
+inline fn Sum.join(edit self, next: Sum) {
   @end = next.end
   @lowest = min(@lowest, next.lowest)
   @highest = max(@highest, next.highest)
   @total += next.total
 }
 
-// Returns how many of the blocks it took. It doesn't look at their steps, since each look would be
-// a cache miss.
-fn Depth.join_while_within(edit self, blocks: [Depth], end: Int) -> Int {
-  for at, block in blocks {
-    if block.start != @end or block.end > end { return at }
-    @join(block)
-  }
-
-  blocks.size
+// Returns how many steps the block has.
+inline fn Group.get(self, block: Sum, edit ends: Lanes, edit depths: Lanes) -> Int {
+  var at = Int(block.at)
+  packed.get(@bytes, edit at, edit ends)
+  for k in 0..block_size { ends[k] +%= u32(k) }
+  packed.get(@bytes, edit at, edit depths)
 }
 
 internal fn Profile.depth_at(self, position: Int) -> Int {
-  if position < 0 { 0 } else { @steps[@step_at(position)].depth }
+  if position < @start { return 0 }
+  group = @groups.get(@groups.partition_point(each => each.sum.end <= position)) else return 0
+  block = group.blocks[group.blocks.partition_point(each => each.end <= position)]
+  var ends: Lanes = [0; block_size], depths: Lanes = [0; block_size]
+  count = group.get(block, edit ends, edit depths)
+  depths[ends[..count].partition_point(end => end <= position)]
 }
 
-fn Profile.step_at(self, position: Int) -> Int {
-  @steps.partition_point(step => step.position <= position) - 1
-}
-
-fn Profile.end_of_step(self, at: Int) -> Int {
-  if at + 1 < @steps.size { @steps[at + 1].position } else { Int.max_value() }
-}
+const columns_per_job = 128
 
 // Returns the depth of each column.
 internal fn Profile.columns(self, scale: Scale) -> List<Depth> {
-  var columns = List<Depth>(), at = @step_at(scale.start)
-  for column in 0..scale.width {
-    letters = scale.letters_of(column)
-    var sum = Depth.before(letters.start)
-    while sum.end < letters.end {
-      // `at` only moves on when it has to, since the next column may show the same letter.
-      if @end_of_step(at) <= sum.end { at += 1 }
-      joined = if at % steps_per_block == 0 {
-        sum.join_while_within(@blocks[at / steps_per_block..], letters.end)
-      } else {
-        0
+  var columns =
+    List.filled(scale.width, Depth { start: 0, end: 0, lowest: 0, highest: 0, total: 0 })
+  columns.parallel_chunks(columns_per_job, (first, edit part) => @fill(scale, first, edit part))
+  columns
+}
+
+simd fn Profile.fill(self, scale: Scale, first_column: Int, edit columns: [Depth]) {
+  var position = scale.letters_of(first_column).start
+
+  // The group and the block that `position` is in. If `count` isn't 0, that block is unpacked, and
+  // `position` is in the step `step`.
+  var group = @groups.partition_point(each => each.sum.end <= position), block = 0
+  var ends: Lanes = [0; block_size], depths: Lanes = [0; block_size], count = 0, step = 0
+  if @groups.get(group) is some(own) and position >= @start {
+    block = own.blocks.partition_point(each => each.end <= position)
+    count = own.get(own.blocks[block], edit ends, edit depths)
+    step = ends[..count].partition_point(end => end <= position)
+  }
+
+  for offset in 0..columns.size {
+    (start, end) = (position, scale.letters_of(first_column + offset).end)
+    if end == start {
+      // Zoomed in, a column may show the same letter as the one before.
+      columns[offset] = columns[offset - 1]
+      continue
+    }
+
+    var sum = Sum {}
+    while position < end {
+      if position < @start or group == @groups.size {
+        sum.lowest = 0
+        position = if position < @start { min(@start, end) } else { end }
+        continue
       }
 
-      if joined > 0 {
-        at += joined * steps_per_block - 1
+      own = @groups[group]
+      if count > 0 {
+        while step < count and position < end {
+          (depth, step_end) = (depths[step], Int(ends[step]))
+          next = min(step_end, end)
+          sum.join(Sum { total: depth * (next - position), lowest: depth, highest: depth })
+          position = next
+          step += Int(step_end <= end)
+        }
+
+        if step == count { (count, block) = (0, block + 1) }
+      } else if block == own.blocks.size {
+        (group, block) = (group + 1, 0)
+      } else if block == 0 and own.sum.end <= end {
+        sum.join(own.sum)
+        (position, group) = (own.sum.end, group + 1)
+      } else if own.blocks[block].end <= end {
+        sum.join(own.blocks[block])
+        (position, block) = (own.blocks[block].end, block + 1)
       } else {
-        sum.extend(min(@end_of_step(at), letters.end), @steps[at].depth)
+        (count, step) = (own.get(own.blocks[block], edit ends, edit depths), 0)
       }
     }
 
-    columns.push(sum)
+    columns[offset] = Depth {
+      start,
+      end,
+      lowest: sum.lowest,
+      highest: sum.highest,
+      total: sum.total,
+    }
   }
-
-  columns
 }

@@ -3,47 +3,135 @@
 // No choice depends on a lower row. So the first k rows are just what a stack of only k rows would
 // hold, and one packing serves every window and every limit on rows.
 
+import masks
+import parallel
 import sorted/numbers
+import ./packed { Lanes, block_size }
+import ./stored { StoredReads }
 
 // The fewest blank letters between two reads in a row. With none, two reads would look like one,
 // and an insertion at the end of one would be drawn on the next.
 pub type Spacing = Int where 1 <= it <= 0xffff_ffff
 
-// The reads in order of their ends. Each is packed as its end and then its index, so that plain
-// numbers can be sorted.
-internal type EndOrder { keys: List<u64> }
+// The top rows are the bits of one word. A read that finds no room there is called deep.
+internal const top_rows = 64
 
-internal fn EndOrder.new(ends: [u32]) -> EndOrder {
-  var keys = List.filled_by(ends.size, index => (u64(ends[index]) << 32) | u64(index))
-  numbers.sort_u64s(edit keys)
-  EndOrder { keys }
+internal type Packing {
+  // Each read's row, or for a deep one, `top_rows` plus how many in its block were deep before it.
+  places: List<u8>,
+  // How many reads were deep before each block.
+  deep_before: List<u32>,
+  deep_rows: List<u32>,
+  internal readonly deep_starts: List<u32>,
+  internal readonly row_count: Int,
 }
 
-internal fn EndOrder.end(self, at: Int) -> u32 { u32(@keys[at] >> 32) }
+internal fn Packing.read_count(self) -> Int { @places.size }
 
-fn EndOrder.read_index(self, at: Int) -> u32 { u32.wrap(@keys[at]) }
+internal inline fn Packing.row_of(self, index: Int) -> u32 {
+  place = @places[index]
+  if place < top_rows { return place }
+  @deep_rows[@deep_before[index / block_size] + Int(place) - top_rows]
+}
 
-internal data Packing { row_of_read: List<u32>, row_count: Int }
+internal fn pack(reads: StoredReads, spacing: Spacing) -> Packing {
+  var places = List.filled(reads.size, u8(0)), deep = Deep {}
+  pack_top(reads, spacing, edit places, edit deep)
 
-internal fn pack(starts: [u32], by_end: EndOrder, spacing: Spacing) -> Packing {
-  var row_of_read = List.filled(starts.size, u32(0)), row_count = 0
-  var free = FreeRows.new(64), ended = 0
+  var deep_rows = List.filled(deep.starts.size, u32(0))
+  bounds = deep.cuts + [deep.starts.size]
+  counts = parallel.map_parts(edit deep_rows, bounds, (part, edit rows) => {
+    (first, end) = (bounds[part], bounds[part + 1])
+    pack_deep(deep.starts[first..end], deep.free_from[first..end], edit rows)
+  })
+
+  top_count = min((places.max().map(place => Int(place)) else -1) + 1, top_rows)
+  Packing {
+    places,
+    deep_before: deep.before,
+    deep_rows,
+    deep_starts: deep.starts,
+    row_count: top_count + (counts.max() else 0),
+  }
+}
+
+// The deep reads. At each of `cuts` all the deep rows are free, so the parts between them can be
+// packed on different cores.
+type Deep {
+  starts: List<u32> = [],
+  free_from: List<u32> = [],
+  before: List<u32> = [],
+  cuts: List<Int> = [0],
+  all_free_from: u32 = 0,
+}
+
+inline fn Deep.push(edit self, start: u32, free_from: u32) {
+  if @all_free_from <= start and @starts.size > 0 { @cuts.push(@starts.size) }
+  @all_free_from = max(@all_free_from, free_from)
+  @starts.push(start)
+  @free_from.push(free_from)
+}
+
+// Comparing all the rows just after storing one would wait for the store. So reads are compared
+// with a copy, and the rows taken since are masked out, until one of those comes free.
+simd fn pack_top(reads: StoredReads, spacing: Spacing, edit places: [u8], edit deep: Deep) {
+  var free_from = [u32(0); top_rows], known = [u32(0); top_rows]
+  var taken: u64 = 0, known_until = u32.max_value()
+  var starts: Lanes = [0; block_size], ends: Lanes = [0; block_size]
+  for block in 0..reads.blocks.size {
+    count = reads.get(block, edit starts, edit ends)
+    deep.before.push(u32(deep.starts.size))
+    edit own_places = places[block * block_size..block * block_size + count]
+    var deep_place = u8(top_rows)
+    for k in 0..count {
+      start = starts[k]
+      if start >= known_until {
+        (known, taken, known_until) = (free_from, 0, u32.max_value())
+      }
+
+      // No read starts at the highest u32, so a row that's free from there is never free.
+      after = ends[k].saturating_add(u32(spacing))
+      free = masks.bitmask_x64(row => known[row] <= start) & ~taken
+      if free == 0 {
+        deep.push(start, after)
+        own_places[k] = deep_place
+        deep_place += 1
+      } else {
+        row = masks.first_set_bit(free)
+        free_from[row] = after
+        taken |= u64(1) << row
+        known_until = min(known_until, after)
+        own_places[k] = u8(row)
+      }
+    }
+  }
+}
+
+// Returns how many rows it used.
+fn pack_deep(starts: [u32], free_from: [u32], edit rows: [u32]) -> Int {
+  // Each key is a position and then an index, so that plain numbers can be sorted.
+  var by_end = List.filled_by(starts.size, index => (u64(free_from[index]) << 32) | u64(index))
+  numbers.sort_u64s(edit by_end)
+
+  var free = FreeRows.new(64), ended = 0, row_count = 0
   for index, start in starts {
     // This read hasn't ended, so the loop stops before it runs out of reads.
-    while Int(by_end.end(ended)) + spacing <= start {
-      free.add(row_of_read[by_end.read_index(ended)])
+    while by_end[ended] >> 32 <= start {
+      free.add(rows[u32.wrap(by_end[ended])] - top_rows)
       ended += 1
     }
 
-    row_of_read[index] = free.take_first() else {
+    row = free.take_first() else {
       // The set is empty, so replacing it loses nothing.
       if row_count == free.capacity() { free = FreeRows.new(2 * row_count) }
       row_count += 1
       u32(row_count - 1)
     }
+
+    rows[index] = top_rows + row
   }
 
-  Packing { row_of_read, row_count }
+  row_count
 }
 
 // A set of rows, as a tree of bits. The first level has a bit for each row, and each later one has

@@ -6,9 +6,9 @@ import ./differences { Difference, Ranking, Tally }
 import ./paint { Reference, Style }
 import ./picture { Picture }
 import ./packed { Lanes, block_size }
-import ./reads { Change, Reads }
+import ./reads { Change, Intake, Reads }
 import ./stored { StoredEdit }
-import ./rows { EndOrder, Packing, Spacing }
+import ./rows { Packing, Spacing }
 import ./track { Span, Track, matching }
 import ./view { Row, View }
 import ./window { BadWindow, Scale, Window }
@@ -25,26 +25,17 @@ pub type Pileup {
 
 // Packs the reads into as many rows as they need. A window then shows as many as it has room for.
 pub fn Pileup.new(take reads: Reads, spacing: Spacing = 2) -> Pileup {
-  Pileup.of(unpack(reads), spacing)
+  intake = reads.finish()
+  (packing, profile) =
+    parallel.both_complete(() => rows.pack(intake.spans, spacing), () => Profile.new(intake.spans))
+
+  Pileup.of(unpack(intake), packing, profile)
 }
 
-fn Pileup.of(take reads: Unpacked, spacing: Spacing) -> Pileup {
-  ((packing, profile), (census, ranks, marks)) = parallel.both_complete(
-    () => {
-      by_end = EndOrder.new(reads.ends)
-      parallel.both_complete(
-        () => rows.pack(reads.starts, by_end, spacing),
-        () => Profile.new(reads.starts, by_end),
-      )
-    },
-    () => {
-      census = differences.take_census(reads.edits, reads.changes.size)
-      ranks = differences.ranks_of(census.tallies)
-      marks = marks_of(census.tallies, ranks, reads.changes)
-      (census, ranks, marks)
-    },
-  )
-
+fn Pileup.of(take reads: Unpacked, take packing: Packing, take profile: Profile) -> Pileup {
+  census = differences.take_census(reads.edits, reads.changes.size)
+  ranks = differences.ranks_of(census.tallies)
+  marks = marks_of(census.tallies, ranks, reads.changes)
   (rows_of_spans, ranking) = parallel.both_complete(
     () => fill_rows(reads, packing, marks, census.tally_of_edit),
     () => Ranking.new(census.tallies, ranks, reads.changes),
@@ -63,8 +54,7 @@ type Unpacked {
   changes: List<Change>,
 }
 
-fn unpack(take reads: Reads) -> Unpacked {
-  intake = reads.finish()
+fn unpack(intake: Intake) -> Unpacked {
   var all = Unpacked { edit_bounds: List.filled(intake.spans.size + 1, 0), changes: intake.changes }
   var a: Lanes = [0; block_size], b: Lanes = [0; block_size], c: Lanes = [0; block_size]
   for block in 0..intake.spans.blocks.size {
@@ -134,12 +124,12 @@ fn deal(
   add_spans: fn(Int, edit List<Span>),
 ) {
   var counts = List.filled(by_row.size, 0)
-  for index, row in packing.row_of_read { counts[row] += count_spans(index) }
+  for index in 0..packing.read_count() { counts[packing.row_of(index)] += count_spans(index) }
   for row, count in counts { by_row[row].reserve_exact(count) }
-  for index, row in packing.row_of_read { add_spans(index, edit by_row[row]) }
+  for index in 0..packing.read_count() { add_spans(index, edit by_row[packing.row_of(index)]) }
 }
 
-pub fn Pileup.read_count(self) -> Int { @packing.row_of_read.size }
+pub fn Pileup.read_count(self) -> Int { @packing.read_count() }
 
 // How many rows it would take to show every read.
 pub fn Pileup.row_count(self) -> Int { @packing.row_count }
@@ -148,7 +138,7 @@ pub fn Pileup.row_count(self) -> Int { @packing.row_count }
 pub fn Pileup.row_of(self, read_index: Int) -> Int {
   require 0 <= read_index < @read_count()
 
-  @packing.row_of_read[read_index]
+  @packing.row_of(read_index)
 }
 
 // How many reads cover a letter. A read covers the letters in its gaps too.

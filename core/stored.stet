@@ -34,13 +34,13 @@ internal inline fn StoredReads.push(edit self, start: u32, end: u32) {
 internal simd fn StoredReads.flush(edit self) {
   var starts: Lanes = [0; block_size], lengths: Lanes = [0; block_size]
   for spans in @pending.chunks(block_size) {
-    var last: u32 = 0
+    var end: u32 = 0
     for k, span in spans {
       (starts[k], lengths[k]) = (span.start, span.end - span.start)
-      last = max(last, span.end)
+      end = max(end, span.end)
     }
 
-    @blocks.push(Extent { at: @bytes.size, first: starts[0], last })
+    @blocks.push(Extent { at: @bytes.size, first: starts[0], last: end - 1 })
     packed.put(edit @bytes, starts[..spans.size])
     packed.put(edit @bytes, lengths[..spans.size])
   }

@@ -45,3 +45,14 @@ test "depths are exact wherever a column meets a block" {
     }
   }
 }
+
+test "depths agree with the plain version over many sections and groups" (seed: u32) {
+  sample = random_reads(seed, most: 3000).map(each => Read { start: each.start, end: each.end })
+  window = Window { ..random_window(seed, sample), width: 1 + seed % 300 }
+  stack = pileup_of(sample)
+  expected = plain.depths(sample, window)
+  expect stack.view(window).depths == expected
+  for depth in expected {
+    expect depth.lowest <= stack.depth_at(depth.start) <= depth.highest
+  }
+}

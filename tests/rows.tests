@@ -1,4 +1,5 @@
 import pileup { Pileup }
+import random
 import ./plain
 import ./samples { Read, pileup_of, random_reads }
 
@@ -41,4 +42,21 @@ test "a deep stack refills its rows from the top, whatever order they came free 
   second = List.filled(5001, Read { start: 100, end: 101 })
   rows = rows_in(pileup_of(first + second))
   expect rows == List.filled_by(5000, row => row) + List.filled_by(5001, row => row)
+}
+
+// The first 64 rows are packed in one way, and each cluster of reads below them in another.
+test "clusters of any depth agree with the plain version" (seed: u32, spacing: SmallSpacing) {
+  var rng = random.new(seed), sample = List<Read>(), start = 0
+  for _ in 0..4 {
+    for _ in 0..rng.below(250) {
+      start += Int(rng.chance(0.1))
+      sample.push(Read { start, end: start + 5 + rng.below(10) })
+    }
+
+    start += rng.below(20)
+  }
+
+  stack = pileup_of(sample, spacing)
+  expected = plain.rows_of(sample, spacing)
+  expect rows_in(stack) == expected and stack.row_count() == (expected.max() else -1) + 1
 }
