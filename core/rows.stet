@@ -34,6 +34,17 @@ internal inline fn Packing.row_of(self, index: Int) -> u32 {
   @deep_rows[@deep_before[index / block_size] + Int(place) - top_rows]
 }
 
+// The rows of the reads from `first` up to `end`.
+internal simd fn Packing.rows_of(self, first: Int, end: Int) -> List<u32> {
+  places = @places[first..end]
+  var rows = places.map(place => u32(place))
+  if places.any(place => place >= top_rows) {
+    for at, edit row in rows { row = @row_of(first + at) }
+  }
+
+  rows
+}
+
 internal fn pack(reads: StoredReads, spacing: Spacing) -> Packing {
   var places = List.filled(reads.size, u8(0)), deep = Deep {}
   pack_top(reads, spacing, edit places, edit deep)

@@ -1,6 +1,7 @@
 // Holds what's worked out once for a set of reads, so that any window is quick to draw.
 
 import parallel
+import ./cover { Cover }
 import ./depth { Profile }
 import ./differences { Difference, Ranking, Tally }
 import ./paint { Reference, Style }
@@ -8,15 +9,15 @@ import ./picture { Picture }
 import ./packed { Lanes, block_size }
 import ./reads { Change, Intake, Reads }
 import ./stored { StoredEdit }
-import ./rows { Packing, Spacing }
-import ./track { Span, Track, matching }
-import ./view { Row, View }
+import ./rows { Packing, Spacing, top_rows }
+import ./track { Span, Track }
+import ./view { View }
 import ./window { BadWindow, Scale, Window }
 
 pub type Pileup {
-  starts: List<u32>,
   packing: Packing,
-  rows: List<Row>,
+  cover: Cover,
+  rows: List<Track>,
   profile: Profile,
   ranking: Ranking,
   // Every difference once, whichever rows its reads are in.
@@ -29,10 +30,16 @@ pub fn Pileup.new(take reads: Reads, spacing: Spacing = 2) -> Pileup {
   (packing, profile) =
     parallel.both_complete(() => rows.pack(intake.spans, spacing), () => Profile.new(intake.spans))
 
-  Pileup.of(unpack(intake), packing, profile)
+  cover = Cover.new(intake.spans, packing)
+  Pileup.of(unpack(intake), packing, cover, profile)
 }
 
-fn Pileup.of(take reads: Unpacked, take packing: Packing, take profile: Profile) -> Pileup {
+fn Pileup.of(
+  take reads: Unpacked,
+  take packing: Packing,
+  take cover: Cover,
+  take profile: Profile,
+) -> Pileup {
   census = differences.take_census(reads.edits, reads.changes.size)
   ranks = differences.ranks_of(census.tallies)
   marks = marks_of(census.tallies, ranks, reads.changes)
@@ -42,27 +49,15 @@ fn Pileup.of(take reads: Unpacked, take packing: Packing, take profile: Profile)
   )
 
   summary = Track.new(marks)
-  Pileup { starts: reads.starts, packing, rows: rows_of_spans, profile, ranking, summary }
+  Pileup { packing, cover, rows: rows_of_spans, profile, ranking, summary }
 }
 
 // A read's edits go from the bound at its own index up to the next bound.
-type Unpacked {
-  starts: List<u32> = [],
-  ends: List<u32> = [],
-  edit_bounds: List<u32>,
-  edits: List<StoredEdit> = [],
-  changes: List<Change>,
-}
+type Unpacked { edit_bounds: List<u32>, edits: List<StoredEdit> = [], changes: List<Change> }
 
 fn unpack(intake: Intake) -> Unpacked {
   var all = Unpacked { edit_bounds: List.filled(intake.spans.size + 1, 0), changes: intake.changes }
   var a: Lanes = [0; block_size], b: Lanes = [0; block_size], c: Lanes = [0; block_size]
-  for block in 0..intake.spans.blocks.size {
-    count = intake.spans.get(block, edit a, edit b)
-    all.starts.extend(a[..count])
-    all.ends.extend(b[..count])
-  }
-
   for block in 0..intake.edits.blocks.size {
     for k in 0..intake.edits.get(block, edit a, edit b, edit c) {
       all.edits.push(StoredEdit { position: a[k], change_number: b[k], owner: c[k] })
@@ -81,38 +76,20 @@ fn marks_of(tallies: [Tally], ranks: [u32], changes: [Change]) -> List<Span> {
   })
 }
 
-fn fill_rows(reads: Unpacked, packing: Packing, marks: [Span], mark_of_edit: [u32]) -> List<Row> {
-  var row_reads = List.filled(packing.row_count, List<Span>())
+fn fill_rows(reads: Unpacked, packing: Packing, marks: [Span], mark_of_edit: [u32]) -> List<Track> {
   var row_marks = List.filled(packing.row_count, List<Span>())
-  _ = parallel.both_complete(
-    () => {
-      deal(
-        packing,
-        edit row_reads,
-        _ => 1,
-        (index, edit spans) => {
-          spans.push(Span { start: reads.starts[index], end: reads.ends[index], rank: matching })
-        },
-      )
-    },
-    () => {
-      bounds = reads.edit_bounds
-      deal(
-        packing,
-        edit row_marks,
-        index => bounds[index + 1] - bounds[index],
-        (index, edit spans) => {
-          for mark in mark_of_edit[bounds[index]..bounds[index + 1]] { spans.push(marks[mark]) }
-        },
-      )
+  bounds = reads.edit_bounds
+  deal(
+    packing,
+    edit row_marks,
+    index => bounds[index + 1] - bounds[index],
+    (index, edit spans) => {
+      for mark in mark_of_edit[bounds[index]..bounds[index + 1]] { spans.push(marks[mark]) }
     },
   )
 
-  var filled = List.filled_by(packing.row_count, _ => Row.new(Track.new([]), Track.new([])))
-  parallel.each_index(filled.size, row => {
-    filled[row] = Row.new(Track.new(row_reads[row].take()), Track.new(row_marks[row].take()))
-  })
-
+  var filled = List.filled_by(packing.row_count, _ => Track.new([]))
+  parallel.each_index(filled.size, row => { filled[row] = Track.new(row_marks[row].take()) })
   filled
 }
 
@@ -157,14 +134,17 @@ pub fn Pileup.difference(self, rank: Int) -> Difference {
 // Works out what each pixel of a window shows.
 pub fn Pileup.view(self, window: Window) -> View fails BadWindow {
   scale = Scale.new(window)
-  shown = @rows[min(window.first_row, @rows.size)..].first_items(window.rows)
-  read_count = @count_reads_in(scale)
+  first_row = min(window.first_row, @row_count())
+  shown = min(window.rows, @row_count() - first_row)
+  (read_count, left_out) = @count_reads_in(scale, first_row, shown)
   View {
     depths: @profile.columns(scale),
     summary: view.summary_runs(@summary, scale),
-    rows: parallel.map(shown, row => row.runs(scale)),
+    rows: parallel.filled_by(shown, at => {
+      view.row_runs(@cover, first_row + at, @rows[first_row + at], scale)
+    }),
     read_count,
-    left_out: read_count - shown.sum(row => row.count_reads_in(scale)),
+    left_out,
   }
 }
 
@@ -174,10 +154,18 @@ pub fn Pileup.draw(self, window: Window, reference: Reference, style: Style = St
   paint.paint(@view(window), @ranking, Scale.new(window), reference, style)
 }
 
+// How many reads cover some of the window, and how many of those aren't in the rows that are shown.
 // A read in the window either covers its first letter or starts at a later one.
-fn Pileup.count_reads_in(self, scale: Scale) -> Int {
-  later = @starts.partition_point(start => start < scale.end)
-    - @starts.partition_point(start => start <= scale.start)
+fn Pileup.count_reads_in(self, scale: Scale, first_row: Int, shown: Int) -> (Int, Int) {
+  all = @depth_at(scale.start) + @count_started(scale.end) - @count_started(scale.start + 1)
+  var left_out = all
+  for row in first_row..first_row + shown { left_out -= @cover.count_in(row, scale) }
+  (all, left_out)
+}
 
-  @depth_at(scale.start) + later
+// How many reads start before a position.
+fn Pileup.count_started(self, position: Int) -> Int {
+  var count = @packing.deep_starts.partition_point(start => start < position)
+  for row in 0..min(@row_count(), top_rows) { count += @cover.count_started(row, position) }
+  count
 }

@@ -1,5 +1,6 @@
 // What each pixel of a window shows, before any colors are chosen.
 
+import ./cover { Cover }
 import ./depth { Depth }
 import ./track { Track, blank, matching }
 import ./window { Scale }
@@ -21,23 +22,11 @@ pub data View {
   left_out: Int,
 }
 
-internal type Row { reads: Track, marks: Track }
-
-internal fn Row.new(take reads: Track, take marks: Track) -> Row { Row { reads, marks } }
-
-internal fn Row.runs(self, scale: Scale) -> List<Run> {
+internal fn row_runs(cover: Cover, row: Int, marks: Track, scale: Scale) -> List<Run> {
   var winners = List.filled(scale.width, blank)
-
-  // The marks go first, so that most of the reads beneath them can be skipped.
-  @marks.compete(scale, edit winners)
-  @reads.compete(scale, edit winners)
+  cover.fill(row, scale, edit winners)
+  marks.compete(scale, edit winners)
   runs_of(winners)
-}
-
-// A row's reads don't overlap, so their ends are in order too.
-internal fn Row.count_reads_in(self, scale: Scale) -> Int {
-  @reads.spans.partition_point(span => span.start < scale.end)
-    - @reads.spans.partition_point(span => span.end <= scale.start)
 }
 
 internal fn summary_runs(summary: Track, scale: Scale) -> List<Run> {

@@ -107,3 +107,36 @@ pub proof fn both_directions_agree(scale: Scale, position: Int, column: Int) {
   spec letters = scale.letters_of(column)
   claim (columns.start <= column < columns.end) == (letters.start <= position < letters.end)
 }
+
+// A quicker way from letters to columns, for when letters share pixels. It multiplies by the
+// columns for each letter, which it keeps as 64 bits after the point, rounded up.
+internal type Squeeze {
+  internal readonly start: u32,
+  internal readonly last: u32,
+  // Every column has at least this many letters.
+  internal readonly fewest_letters: Int,
+  high: u32,
+  low: u32,
+}
+
+// It's none if no two letters share a pixel.
+internal fn Scale.squeeze(self) -> Squeeze? {
+  if @letter_count() <= @width { return none }
+  scaled = u64(@width) << 32
+  count = u64(@letter_count())
+  ratio = ((scaled / count) << 32) + ((scaled % count) << 32).ceil_div(count)
+  Squeeze {
+    start: u32(@start),
+    last: u32(@end - 1),
+    fewest_letters: @letter_count() / @width,
+    high: u32(ratio >> 32),
+    low: u32.wrap(ratio),
+  }
+}
+
+// The column of a letter, or of the window's nearest letter if it's outside. The rounding adds less
+// than 2^-32 of a column, and a letter is never that close to the next column, so this is exact.
+internal inline fn Squeeze.column_of(self, position: u32) -> u32 {
+  offset = u64(min(max(position, @start), @last) -% @start)
+  u32((offset * u64(@high) + ((offset * u64(@low)) >> 32)) >> 32)
+}

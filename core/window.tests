@@ -1,3 +1,5 @@
+import random
+
 fn scale_of(start: Int, end: Int, width: Int) -> Scale { Scale.new(Window { start, end, width }) }
 
 test "a window has to be in range and not empty" {
@@ -32,4 +34,23 @@ test "zoomed far in, an insertion goes between two letters" {
   expect scale.columns_covered(101, 101) == Range { start: 8, end: 10 }
   expect scale.columns_covered(101, 102) == Range { start: 10, end: 16 }
   expect scale.columns_covered(0, 500) == Range { start: 0, end: 24 }
+}
+
+test "the quick way finds the same columns, even at their very edges" (seed: u32) {
+  var rng = random.new(seed)
+  letters = [1 << 32, (1 << 32) - 1, 2 + rng.below(1 << (1 + rng.below(31)))][rng.below(3)]
+  width = [1, letters - 1, 1 + rng.below(letters - 1), 1920][rng.below(4)].clamp(1, max_width)
+  start = rng.below((1 << 32) - letters + 1)
+  scale = scale_of(start, start + letters, width)
+  squeeze = scale.squeeze() else {
+    expect letters <= width
+    return
+  }
+
+  for column in [0, rng.below(width), rng.below(width), width - 1] {
+    own = scale.letters_of(column)
+    expect squeeze.column_of(u32(own.start)) == column
+    expect squeeze.column_of(u32(own.end - 1)) == column
+    expect own.end - own.start >= squeeze.fewest_letters
+  }
 }

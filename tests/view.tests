@@ -113,3 +113,9 @@ test "views agree with the plain version" (seed: u32, is_tight: Bool) {
   spacing = if is_tight { 1 } else { 2 }
   expect pileup_of(sample, spacing).view(window) == plain.view(sample, window, spacing)
 }
+
+test "rows of many blocks agree with the plain version" (seed: u32) {
+  sample = random_reads(seed, most: 1200).map(each => Read { start: each.start, end: each.end })
+  window = random_window(seed, sample)
+  expect pileup_of(sample).view(window) == plain.view(sample, window, 2)
+}

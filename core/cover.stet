@@ -1,0 +1,187 @@
+// Keeps each row's reads in packed blocks, and finds the columns that they cover.
+//
+// Zoomed out, a hole between two reads only shows if a whole column fits in it. Each block knows
+// its widest hole, so most are drawn as one stretch without being unpacked.
+
+import parallel
+import ./packed { Lanes, block_size }
+import ./rows { Packing }
+import ./sections
+import ./shelves { ByRow, Place, Shelves }
+import ./stored { Span, StoredReads }
+import ./track { matching }
+import ./window { Scale, Squeeze }
+
+// Its bytes have the hole before each read, and then each read's length. `through` is how many of
+// the row's reads are in this block or before it.
+type Block { place: Place, start: u32, end: u32, widest_hole: u32, through: u32 }
+
+internal type Cover { rows: List<List<Block>>, shelves: Shelves }
+
+internal fn Cover.new(reads: StoredReads, packing: Packing) -> Cover {
+  count = sections.count_for(reads.blocks.size, packing.row_count)
+  var shelved = parallel.filled_by(count, shelf => {
+    (first, end) = (reads.blocks.size * shelf / count, reads.blocks.size * (shelf + 1) / count)
+    shelve(deal_reads(reads, packing, first, end), packing.row_count, shelf)
+  })
+
+  rows = parallel.filled_by(packing.row_count, row => {
+    var blocks = List<Block>(), through: u32 = 0
+    blocks.reserve_exact(shelved.sum(each => each.blocks.of_row(row).size))
+    for each in shelved {
+      for block in each.blocks.of_row(row) {
+        through += block.through
+        blocks.push(Block { ..block, through })
+      }
+    }
+
+    blocks
+  })
+
+  Cover { rows, shelves: Shelves { bytes: List.filled_by(count, at => shelved[at].bytes.take()) } }
+}
+
+fn deal_reads(
+  reads: StoredReads,
+  packing: Packing,
+  first_block: Int,
+  end_block: Int,
+) -> ByRow<Span> {
+  first = first_block * block_size
+  rows = packing.rows_of(first, min(end_block * block_size, reads.size))
+  var starts: Lanes = [0; block_size], ends: Lanes = [0; block_size]
+  shelves.deal(rows, packing.row_count, Span { start: 0, end: 0 }, at => {
+    k = at % block_size
+    if k == 0 {
+      _ = reads.get(first_block + at / block_size, edit starts, edit ends)
+    }
+
+    Span { start: starts[k], end: ends[k] }
+  })
+}
+
+// Here a block's `through` counts only its own reads.
+type Shelved { blocks: ByRow<Block>, bytes: List<u8> }
+
+simd fn shelve(dealt: ByRow<Span>, row_count: Int, shelf: Int) -> Shelved {
+  var blocks = ByRow { items: List<Block>(), bounds: [0] }, bytes = List<u8>()
+  var holes: Lanes = [0; block_size], lengths: Lanes = [0; block_size]
+  bytes.reserve(3 * dealt.items.size)
+  for row in 0..row_count {
+    for spans in dealt.of_row(row).chunks(block_size) {
+      var widest_hole: u32 = 0
+      for k, span in spans { lengths[k] = span.end - span.start }
+      for k in 1..spans.size {
+        holes[k] = spans[k].start - spans[k - 1].end
+        widest_hole = max(widest_hole, holes[k])
+      }
+
+      blocks.items.push(Block {
+        place: shelves.place_of(shelf, bytes.size),
+        start: spans[0].start,
+        end: spans[spans.size - 1].end,
+        widest_hole,
+        through: u32(spans.size),
+      })
+
+      packed.put(edit bytes, holes[..spans.size])
+      packed.put(edit bytes, lengths[..spans.size])
+    }
+
+    blocks.bounds.push(u32(blocks.items.size))
+  }
+
+  Shelved { blocks, bytes: copy bytes[..] }
+}
+
+// Returns how many reads the block has.
+inline fn Cover.get(self, block: Block, edit starts: Lanes, edit ends: Lanes) -> Int {
+  bytes = @shelves.from(block.place)
+  var at = 0, position = block.start
+  packed.get(bytes, edit at, edit starts)
+  count = packed.get(bytes, edit at, edit ends)
+  for k in 0..count {
+    starts[k] += position
+    position = starts[k] + ends[k]
+    ends[k] = position
+  }
+
+  count
+}
+
+// A row's reads don't overlap, so their ends are in order too.
+fn Cover.blocks_in(self, row: Int, scale: Scale) -> [Block] {
+  later = @rows[row][@rows[row].partition_point(block => block.end <= scale.start)..]
+  later[..later.partition_point(block => block.start < scale.end)]
+}
+
+// Sets the columns that a row's reads cover to `matching`.
+internal simd fn Cover.fill(self, row: Int, scale: Scale, edit winners: [u32]) {
+  blocks = @blocks_in(row, scale)
+  if scale.squeeze() is some(squeeze) { return @fill_squeezed(blocks, squeeze, edit winners) }
+
+  var starts: Lanes = [0; block_size], ends: Lanes = [0; block_size]
+  for block in blocks {
+    for k in 0..@get(block, edit starts, edit ends) {
+      columns = scale.columns_covered(starts[k], ends[k]) else continue
+      winners[columns.start..columns.end].fill(matching)
+    }
+  }
+}
+
+inline fn Cover.fill_squeezed(self, blocks: [Block], squeeze: Squeeze, edit winners: [u32]) {
+  first = blocks.first() else return
+  var starts: Lanes = [0; block_size], ends: Lanes = [0; block_size]
+  var stretch = Span { start: first.start, end: first.start + 1 }
+  for block in blocks {
+    if block.widest_hole < squeeze.fewest_letters {
+      extend(edit stretch, Span { start: block.start, end: block.end }, squeeze, edit winners)
+    } else {
+      for k in 0..@get(block, edit starts, edit ends) {
+        extend(edit stretch, Span { start: starts[k], end: ends[k] }, squeeze, edit winners)
+      }
+    }
+  }
+
+  fill_stretch(stretch, squeeze, edit winners)
+}
+
+// Joins the next span to the stretch, or if the hole between them may show, begins a new stretch.
+inline fn extend(edit stretch: Span, next: Span, squeeze: Squeeze, edit winners: [u32]) {
+  if Int(next.start) - Int(stretch.end) >= squeeze.fewest_letters {
+    fill_stretch(stretch, squeeze, edit winners)
+    stretch.start = next.start
+  }
+
+  stretch.end = next.end
+}
+
+inline fn fill_stretch(stretch: Span, squeeze: Squeeze, edit winners: [u32]) {
+  if stretch.end <= squeeze.start or stretch.start > squeeze.last { return }
+  winners[squeeze.column_of(stretch.start)..Int(squeeze.column_of(stretch.end - 1)) + 1].fill(
+    matching
+  )
+}
+
+// How many of a row's reads start before a position.
+internal fn Cover.count_started(self, row: Int, position: Int) -> Int {
+  @count_before(row, (start, _) => start < position)
+}
+
+// How many of a row's reads cover some of the window.
+internal fn Cover.count_in(self, row: Int, scale: Scale) -> Int {
+  @count_started(row, scale.end) - @count_before(row, (_, end) => end <= scale.start)
+}
+
+// `is_before` has to be true of a row's first reads, and false of the rest.
+fn Cover.count_before(self, row: Int, is_before: fn(u32, u32) -> Bool) -> Int {
+  blocks = @rows[row]
+
+  // This asks about a read of one letter at each block's end, which the block's reads come before.
+  whole = blocks.partition_point(block => is_before(block.end - 1, block.end))
+  counted = if whole == 0 { 0 } else { Int(blocks[whole - 1].through) }
+  block = blocks.get(whole) else return counted
+  var starts: Lanes = [0; block_size], ends: Lanes = [0; block_size], more = 0
+  for k in 0..@get(block, edit starts, edit ends) { more += Int(is_before(starts[k], ends[k])) }
+  counted + more
+}
