@@ -1,81 +1,133 @@
-// Counts the reads that support each difference, and ranks the differences by that.
+// Ranks the differences by how many reads support them, and finds the strongest in each column.
 //
-// Rank 0 is the strongest, and no two differences share a rank. So every later contest for a pixel
-// is settled by taking the smaller of two numbers.
+// Rank 0 is the strongest, and no two differences share a rank. So every contest for a pixel is
+// settled by taking the smaller of two numbers.
 
-import sorted/numbers
-import ./reads { Change }
-import ./stored { StoredEdit }
+import parallel
+import ./census { Census, Tally }
+import ./lone { Store, Unpacked }
+import ./reads { Change, Shape }
+import ./rows { Packing }
+import ./sections
+import ./shelves { Shelves }
+import ./stored { StoredEdits }
+import ./track { Span, Track }
+import ./window { Scale }
 
 // A change at one position, and how many reads have it.
 pub data Difference { position: Int, change: Change, support: Int }
 
-internal data Tally { position: u32, change_number: u32, support: u32 }
+// The differences in one row, or in all of them.
+internal type Marks { recurring: Track, lone: List<lone.Block> }
 
-// The differences from left to right, and which of them each edit is.
-internal data Census { tallies: List<Tally>, tally_of_edit: List<u32> }
-
-internal fn take_census(edits: [StoredEdit], change_count: Int) -> Census {
-  // The edits' own order breaks ties, so one position's differences come as they were first added.
-  var keys = List.filled_by(edits.size, index => (u64(edits[index].position) << 32) | u64(index))
-  numbers.sort_u64s(edit keys)
-
-  // Each change's latest tally. If it's at an earlier position, this edit needs a new one, so no
-  // hashing or searching is needed, however many changes meet at a position.
-  var latest = List.filled(change_count, -1)
-  var tallies = List<Tally>(), tally_of_edit = List.filled(edits.size, u32(0))
-  for key in keys {
-    index = u32.wrap(key)
-    StoredEdit { position, change_number, .. } = edits[index]
-    edit at = latest[change_number]
-    if at < 0 or tallies[at].position != position {
-      at = tallies.size
-      tallies.push(Tally { position, change_number, support: 0 })
-    }
-
-    tallies[at].support += 1
-    tally_of_edit[index] = u32(at)
-  }
-
-  Census { tallies, tally_of_edit }
+internal type Differences {
+  // The differences that several reads have, by rank. The lone ones' ranks come after these.
+  internal readonly recurring: List<Tally>,
+  internal readonly size: Int,
+  internal readonly rows: List<Marks>,
+  // Every difference once, whichever rows its reads are in.
+  internal readonly summary: Marks,
+  internal readonly store: Store,
+  changes: List<Change>,
 }
 
-// Returns each tally's rank. It's a counting sort, which keeps ties in the order they came in.
-internal fn ranks_of(tallies: [Tally]) -> List<u32> {
-  most = tallies.max_by(tally => tally.support)?.support else 0
-  var next_rank = List.filled(Int(most) + 1, u32(0)), stronger: u32 = 0
-  for tally in tallies { next_rank[tally.support] += 1 }
+internal fn Differences.new(
+  take edits: StoredEdits,
+  take changes: List<Change>,
+  packing: Packing,
+) -> Differences {
+  shapes = changes.map(change => change.shape())
+  var censuses = take_censuses(edits, packing, shapes)
+  (recurring, spans) = rank(censuses, shapes)
+
+  var size = recurring.size, first_ranks = List<u32>()
+  for each in censuses {
+    first_ranks.push(u32(size))
+    size += each.lone_count
+  }
+
+  (summary, rows) = parallel.both_complete(
+    () => {
+      var blocks = List<lone.Block>()
+      blocks.reserve_exact(censuses.sum(each => each.lone.size))
+      for at, each in censuses { lone.join(edit blocks, each.lone, first_ranks[at]) }
+      Marks { recurring: Track.new(spans.flatten()), lone: blocks }
+    },
+    () => parallel.filled_by(packing.row_count, row => marks_in(row, censuses, spans, first_ranks)),
+  )
+
+  shelves = Shelves { bytes: List.filled_by(censuses.size, at => censuses[at].bytes.take()) }
+  Differences { recurring, size, rows, summary, store: Store { shelves, shapes }, changes }
+}
+
+fn take_censuses(take edits: StoredEdits, packing: Packing, shapes: [Shape]) -> List<Census> {
+  parts = sections.divide(edits.blocks, sections.count_for(edits.blocks.size, packing.row_count))
+  parallel.filled_by(parts.size, at => Census.new(edits, parts[at], at, packing, shapes))
+}
+
+// Returns the recurring differences by rank, and each section's from left to right. It's a counting
+// sort, which keeps ties in the order they came in.
+fn rank(censuses: [Census], shapes: [Shape]) -> (List<Tally>, List<List<Span>>) {
+  var next_rank = List<u32>(), stronger: u32 = 0
+  for each in censuses {
+    for tally in each.recurring {
+      next_rank.grow_to(Int(tally.support) + 1, 0)
+      next_rank[tally.support] += 1
+    }
+  }
+
   for support in reverse 0..next_rank.size {
     stronger += replace(edit next_rank[support], stronger)
   }
 
-  var ranks = List.filled(tallies.size, u32(0))
-  for at, tally in tallies {
-    ranks[at] = next_rank[tally.support]
+  var by_rank = List.filled(stronger, Tally { position: 0, change_number: 0, support: 0 })
+  spans = censuses.map(each => each.recurring.map(tally => {
+    own = next_rank[tally.support]
     next_rank[tally.support] += 1
+    by_rank[own] = tally
+    Span {
+      start: tally.position,
+      end: tally.position + shapes[tally.change_number].span(),
+      rank: own,
+    }
+  }))
+
+  (by_rank, spans)
+}
+
+fn marks_in(row: Int, censuses: [Census], spans: [List<Span>], first_ranks: [u32]) -> Marks {
+  var own_spans = List<Span>(), blocks = List<lone.Block>()
+  own_spans.reserve_exact(censuses.sum(each => each.recurring_by_row.of_row(row).size))
+  blocks.reserve_exact(censuses.sum(each => each.lone_by_row.of_row(row).size))
+  for at, each in censuses {
+    for index in each.recurring_by_row.of_row(row) { own_spans.push(spans[at][index]) }
+    lone.join(edit blocks, each.lone_by_row.of_row(row), first_ranks[at])
   }
 
-  ranks
+  Marks { recurring: Track.new(own_spans), lone: blocks }
 }
 
-internal type Ranking { strongest_first: List<Tally>, changes: List<Change> }
+internal fn Differences.get(self, rank: Int) -> Difference {
+  if @recurring.get(rank) is some(Tally { position, change_number, support }) {
+    return Difference { position, change: @changes[change_number], support }
+  }
 
-internal fn Ranking.new(tallies: [Tally], ranks: [u32], take changes: List<Change>) -> Ranking {
-  var strongest_first =
-    List.filled(tallies.size, Tally { position: 0, change_number: 0, support: 0 })
-  for at, tally in tallies { strongest_first[ranks[at]] = tally }
-  Ranking { strongest_first, changes }
+  block = @summary.lone[@summary.lone.partition_point(each => each.first_rank <= rank) - 1]
+  var marks = Unpacked {}
+  @store.get(block, edit marks)
+  k = rank - block.first_rank
+  Difference { position: marks.positions[k], change: @changes[marks.changes[k]], support: 1 }
 }
 
-internal fn Ranking.size(self) -> Int { @strongest_first.size }
-
-internal fn Ranking.difference(self, rank: Int) -> Difference {
-  Tally { position, change_number, support } = @strongest_first[rank]
-  Difference { position, change: @changes[change_number], support }
-}
-
-internal fn Ranking.support(self, rank: Int) -> Int { @strongest_first[rank].support }
-
-internal fn Ranking.change(self, rank: Int) -> read Change {
-  @changes[@strongest_first[rank].change_number]
+// Lowers each column's winner to the best rank of the marks that cover it. Where that's a lone
+// difference, it sets the column's kind too.
+internal fn Differences.compete(
+  self,
+  marks: Marks,
+  scale: Scale,
+  edit winners: [u32],
+  edit kinds: [u8],
+) {
+  marks.recurring.compete(scale, edit winners)
+  @store.compete(marks.lone, scale, edit winners, edit kinds)
 }

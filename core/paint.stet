@@ -1,7 +1,7 @@
 // Paints a view. From the top, there's a ruler, the depth graph, the summary of differences, the
 // reference, the stack, and a count of the reads that were left out.
 
-import ./differences { Ranking }
+import ./differences { Differences }
 import ./picture { Color, Picture, blend, glyph_height, glyph_width, text_width }
 import ./reads { Base, Change }
 import ./view { Run, View }
@@ -49,11 +49,11 @@ pub fn Style.row_top(self, row: Int) -> Int {
   @reference_top() + text_line + margin + row * @row_height
 }
 
-type Painter { view: read View, ranking: read Ranking, scale: Scale, style: Style }
+type Painter { view: read View, ranking: read Differences, scale: Scale, style: Style }
 
 internal fn paint(
   view: View,
-  ranking: Ranking,
+  ranking: Differences,
   scale: Scale,
   reference: Reference,
   style: Style,
@@ -128,11 +128,11 @@ fn Painter.graph(self, edit picture: Picture) {
 
   for run in @view.summary {
     rank = run.rank else continue
-    color = @style.colors.of(@ranking.change(rank))
+    color = @style.colors.of(@ranking.get(rank).change)
     for x in run.left..run.right {
       // An insertion at the end of its reads can have more support than the next letter has depth,
       // and the graph mustn't show more reads than there are.
-      @bar(edit picture, x, min(@ranking.support(rank), @view.depths[x].highest), peak, color)
+      @bar(edit picture, x, min(@ranking.get(rank).support, @view.depths[x].highest), peak, color)
     }
   }
 }
@@ -184,7 +184,7 @@ fn Painter.band(self, edit picture: Picture, runs: [Run], top: Int, height: Int)
 
   for run in runs {
     if run.right - run.left < narrowest_line or height < 3 { continue }
-    match @ranking.change(run.rank else continue) {
+    match @ranking.get(run.rank else continue).change {
       :gap(_) => {
         picture.fill(run.left, top, run.right, top + height, @style.colors.background)
         inset = (height - 1) / 2 - height / 8
@@ -212,10 +212,10 @@ fn write_base(edit picture: Picture, base: Base, cell: Range, top: Int, height: 
 
 fn Painter.color_of(self, run: Run) -> Color {
   rank = run.rank else return @style.colors.matching
-  color = @style.colors.of(@ranking.change(rank))
+  color = @style.colors.of(@ranking.get(rank).change)
   if not @letters_share_pixels() { return color }
   depth = @view.depths[run.left].mean_rounded_up()
-  blend(color, @style.colors.matching, strength(@ranking.support(rank), depth))
+  blend(color, @style.colors.matching, strength(@ranking.get(rank).support, depth))
 }
 
 // How much of its color a mark gets when letters share pixels, in percent. Otherwise stray errors

@@ -192,13 +192,30 @@ fn check_edits(start: u32, end: u32, edits: [Edit]) fails BadRead {
 }
 
 // How many of the reference's letters the change covers.
-internal fn Change.span(self) -> Int {
+fn Change.span(self) -> Int {
   match self {
     :mismatch(_) => 1
     :gap(length) => length
     :insertion(_) => 0
   }
 }
+
+// What drawing needs to know of a change. Its kind is a mismatch's Base, or one of the two below.
+// `overhang` is how many letters it covers after its first.
+internal data Shape { overhang: u32, kind: u8 }
+
+internal const gap_kind: u8 = 5
+internal const insertion_kind: u8 = 6
+
+internal fn Change.shape(self) -> Shape {
+  match self {
+    :mismatch(base) => Shape { overhang: 0, kind: u8(Int(base)) }
+    :gap(length) => Shape { overhang: u32(length - 1), kind: gap_kind }
+    :insertion(_) => Shape { overhang: 0, kind: insertion_kind }
+  }
+}
+
+internal fn Shape.span(self) -> u32 { @overhang + u32(Int(@kind != insertion_kind)) }
 
 fn number_of(change: Change, edit changes: List<Change>, edit numbers: Map<Change, u32>) -> u32 {
   standard: Change = match change {

@@ -35,9 +35,9 @@ internal inline fn Packing.row_of(self, index: Int) -> u32 {
 }
 
 // The rows of the reads from `first` up to `end`.
-internal simd fn Packing.rows_of(self, first: Int, end: Int) -> List<u32> {
+internal simd fn Packing.rows_of(self, first: Int, end: Int) -> List<Int> {
   places = @places[first..end]
-  var rows = places.map(place => u32(place))
+  var rows = places.map(place => Int(place))
   if places.any(place => place >= top_rows) {
     for at, edit row in rows { row = @row_of(first + at) }
   }

@@ -17,18 +17,18 @@ internal fn ByRow.of_row(self, row: Int) -> [T] { @items[@bounds[row]..@bounds[r
 
 // Sorts items by their rows, and keeps their order within each. It's a counting sort.
 internal inline fn deal<T: Plain>(
-  rows: [u32],
+  rows: [Int],
   row_count: Int,
   zero: T,
   item_at: fn(Int) -> T,
 ) -> ByRow<T> {
   var bounds = List.filled(row_count + 2, u32(0))
-  for row in rows { bounds[Int(row) + 2] += 1 }
+  for row in rows { bounds[row + 2] += 1 }
   for row in 2..bounds.size { bounds[row] += bounds[row - 1] }
 
   var items = List.filled(rows.size, zero)
   for at, row in rows {
-    edit next = bounds[Int(row) + 1]
+    edit next = bounds[row + 1]
     items[next] = item_at(at)
     next += 1
   }

@@ -1,97 +1,138 @@
 // Finds the strongest span in each column of pixels, without visiting most of the spans.
 //
-// The spans are the leaves of a tree, and each node knows its letters and its best rank. A node
-// that fits in one column enters its best rank there and is never opened. Nor is one that can't
-// beat what its columns already have. So the work goes by the window's width, and hardly by its
-// letters.
+// A span between two stronger ones can't win a column that's too wide to fit between those. So the
+// spans are sorted into tiers by how wide a column has to be to hide them, and a window skips the
+// tiers that it would hide. That usually leaves a few spans for each column, at any zoom.
 
-import ./window { Range, Scale }
-
-const fanout = 8
+import ./search
+import ./window { Scale, Squeeze }
 
 // The smaller rank wins a pixel. These two lose to every difference.
 internal const matching: u32 = 0xffff_fffe
 internal const blank: u32 = 0xffff_ffff
 
-// A read or a difference. An insertion covers no letters, so it ends where it starts.
+// How far to look on each side of a span for a stronger one.
+const neighbors = 8
+
+// A difference. An insertion covers no letters, so it ends where it starts.
 internal data Span { start: u32, end: u32, rank: u32 }
 
-// It has its last letter and not an end, since an insertion can be at the very last position.
-type Node { first: u32, last: u32, best: u32 }
-
-fn Span.node(self) -> Node {
-  Node { first: @start, last: max(@start, max(@end, 1) - 1), best: @rank }
+// An insertion competes for the letter after it.
+inline fn Span.last(self) -> u32 {
+  if @end > @start { @end - 1 } else { @start }
 }
 
-// The first level's nodes each stand for `fanout` spans, and so on up to a level of at most
-// `fanout` nodes. Spans may overlap, and are in order of their starts.
-internal type Track { internal readonly spans: List<Span>, levels: List<List<Node>> }
+// None of the spans wins a column of `hidden_from` letters or more, or is longer than `longest`.
+// They may overlap, and are in order of their starts.
+type Tier { spans: List<Span>, hidden_from: Int, longest: Int }
 
-internal fn Track.new(take spans: List<Span>) -> Track {
-  var levels = List<List<Node>>()
-  if spans.size > fanout { levels.push(parents_of(spans, span => span.node())) }
-  while levels.last() is some(top) and top.size > fanout {
-    levels.push(parents_of(top, node => node))
+fn Tier.new(take spans: List<Span>, hidden_from: Int) -> Tier {
+  var longest: u32 = 0
+  for span in spans { longest = max(longest, span.end - span.start) }
+  Tier { spans, hidden_from, longest }
+}
+
+internal type Track { tiers: List<Tier> }
+
+// It's quicker to visit `few` spans than to search another tier.
+internal fn Track.new(take spans: List<Span>, few: Int = 2048) -> Track {
+  var tiers = List<Tier>(), rest = spans
+  while rest.size > few {
+    // Columns that hold four spans each hide most of them.
+    letters = 2 + 4 * Int(rest[rest.size - 1].start - rest[0].start) / rest.size
+    is_hidden = find_hidden(rest, u32(min(letters, 0xffff_fffe)))
+    count = is_hidden.count(each => each)
+    if count <= rest.size / 8 { break }
+    (hidden, shown) = split(rest, is_hidden, count)
+    tiers.push(Tier.new(hidden, letters))
+    rest = shown
   }
 
-  Track { spans, levels }
+  if not rest.is_empty() {
+    tiers.reserve_exact(1)
+    tiers.push(Tier.new(rest, Int.max_value()))
+  }
+
+  Track { tiers }
 }
 
-fn parents_of<T: Plain>(children: [T], node_of: fn(T) -> Node) -> List<Node> {
-  List.filled_by(children.size.ceil_div(fanout), index => {
-    family = children.chunk_up_to(index, fanout)
-    var parent = node_of(family[0])
-    for child in family[1..] {
-      node = node_of(child)
-      parent.last = max(parent.last, node.last)
-      parent.best = min(parent.best, node.best)
+// Says of each span whether any column of this many letters that it touches has a stronger one.
+simd fn find_hidden(spans: [Span], letters: u32) -> List<Bool> {
+  var starts = List.filled(spans.size + 2 * neighbors, u32(0))
+  var ranks = List.filled(spans.size + 2 * neighbors, blank)
+  for at, span in spans {
+    (starts[at + neighbors], ranks[at + neighbors]) = (span.start, span.rank)
+  }
+
+  lasts = spans.map(span => span.last())
+  var is_hidden = List.filled(spans.size, false)
+  for at in 0..spans.size {
+    (start, rank) = (starts[at + neighbors], ranks[at + neighbors])
+    var left = u32.max_value(), right = u32.max_value()
+    for far in 0..neighbors {
+      (before, after) = (at + far, at + 2 * neighbors - far)
+      left = if ranks[before] < rank { start -% starts[before] } else { left }
+      is_beyond = (ranks[after] < rank) & (starts[after] >= lasts[at])
+      right = if is_beyond { starts[after] -% start } else { right }
     }
 
-    parent
-  })
+    is_hidden[at] = (left <= letters) & (right <= letters -% left)
+  }
+
+  is_hidden
 }
 
-// A node that couldn't be settled whole, and the columns that it may reach.
-type Open { index: Int, columns: Range, best: u32 }
+// Which side a span goes to is a coin toss, so it's written to both and kept by one.
+fn split(spans: [Span], is_hidden: [Bool], count: Int) -> (List<Span>, List<Span>) {
+  zero = Span { start: 0, end: 0, rank: 0 }
+  var hidden = List.filled(count + 1, zero), shown = List.filled(spans.size - count + 1, zero)
+  var hidden_count = 0
+  for at, span in spans {
+    (hidden[hidden_count], shown[at - hidden_count]) = (span, span)
+    hidden_count += Int(is_hidden[at])
+  }
+
+  hidden.pop()
+  shown.pop()
+  (hidden, shown)
+}
 
 // Lowers each column's winner to the best rank of the spans that cover it.
-//
-// It finishes a whole level before it opens the next, so that the columns are as strong as they can
-// be when it decides which nodes to skip.
-internal fn Track.compete(self, scale: Scale, edit winners: [u32]) {
+internal simd fn Track.compete(self, scale: Scale, edit winners: [u32]) {
   require winners.size == scale.width
 
-  var open = List<Open>(), next = List<Open>()
-  open.push(Open { index: 0, columns: Range { start: 0, end: scale.width }, best: 0 })
-  for nodes in reverse @levels {
-    for parent in open {
-      if not parent.can_win(winners) { continue }
-      for offset, node in nodes.chunk_up_to(parent.index, fanout) {
-        if node.last < scale.start or node.first >= scale.end { continue }
-        first = max(Int(node.first), scale.start)
-        last = min(Int(node.last), scale.end - 1)
-        columns = Range { start: scale.columns_of(first).start, end: scale.columns_of(last).end }
-        if columns.end - columns.start == 1 and first == node.first and last == node.last {
-          winners[columns.start] = min(winners[columns.start], node.best)
-        } else {
-          next.push(Open { index: parent.index * fanout + offset, columns, best: node.best })
-        }
+  for tier in @tiers {
+    if scale.squeeze() is some(squeeze) {
+      if squeeze.fewest_letters < tier.hidden_from {
+        compete_squeezed(tier.near(scale), squeeze, edit winners)
       }
-    }
-
-    swap(edit open, edit next)
-    next.clear()
-  }
-
-  for parent in open {
-    if not parent.can_win(winners) { continue }
-    for span in @spans.chunk_up_to(parent.index, fanout) {
-      columns = scale.columns_covered(span.start, span.end) else continue
-      for edit winner in winners[columns.start..columns.end] { winner = min(winner, span.rank) }
+    } else {
+      for span in tier.near(scale) {
+        columns = scale.columns_covered(span.start, span.end) else continue
+        lower(edit winners[columns.start..columns.end], span.rank)
+      }
     }
   }
 }
 
-fn Open.can_win(self, winners: [u32]) -> Bool {
-  winners[@columns.start..@columns.end].any(winner => @best < winner)
+// The spans that start in the window, or near enough to reach it.
+fn Tier.near(self, scale: Scale) -> [Span] {
+  later = @spans[@spans.partition_point(span => span.start < scale.start - @longest)..]
+  later[..search.gallop(later, span => span.start < scale.end)]
+}
+
+inline fn compete_squeezed(spans: [Span], squeeze: Squeeze, edit winners: [u32]) {
+  for span in spans {
+    if span.last() < squeeze.start { continue }
+    (left, right) = (squeeze.column_of(span.start), squeeze.column_of(span.last()))
+    if left == right {
+      winners[left] = min(winners[left], span.rank)
+    } else {
+      lower(edit winners[left..Int(right) + 1], span.rank)
+    }
+  }
+}
+
+inline fn lower(edit winners: [u32], rank: u32) {
+  for edit winner in winners { winner = min(winner, rank) }
 }

@@ -3,7 +3,7 @@ import ./window { Window }
 
 fn winners_of(spans: [Span], scale: Scale) -> List<u32> {
   var winners = List.filled(scale.width, blank)
-  Track.new(copy spans).compete(scale, edit winners)
+  Track.new(copy spans, few: 4).compete(scale, edit winners)
   winners
 }
 
@@ -11,12 +11,12 @@ test "an empty track wins nothing" {
   expect winners_of([], Scale.new(Window { start: 0, end: 9, width: 2 })) == [blank, blank]
 }
 
-test "a strong span just outside the window doesn't win through its node" {
+test "a strong span just outside the window doesn't win or hide one inside it" {
   spans = List.filled_by(100, at => Span { start: u32(at), end: u32(at + 1), rank: u32(at) })
   expect winners_of(spans, Scale.new(Window { start: 3, end: 100, width: 1 })) == [3]
 }
 
-test "the tree finds what a visit to every span finds" (seed: u32) {
+test "the tiers find what a visit to every span finds" (seed: u32) {
   var rng = random.new(seed), spans = List<Span>(), start = 0
   longest = [2, 4, 300][rng.below(3)]
   for _ in 0..rng.below([20, 100, 1500][rng.below(3)]) {

@@ -2,7 +2,8 @@
 
 import ./cover { Cover }
 import ./depth { Depth }
-import ./track { Track, blank, matching }
+import ./differences { Differences }
+import ./track { blank, matching }
 import ./window { Scale }
 
 // The columns from `left` up to, but not including, `right` all show the same thing. That's the
@@ -22,24 +23,32 @@ pub data View {
   left_out: Int,
 }
 
-internal fn row_runs(cover: Cover, row: Int, marks: Track, scale: Scale) -> List<Run> {
-  var winners = List.filled(scale.width, blank)
-  cover.fill(row, scale, edit winners)
-  marks.compete(scale, edit winners)
-  runs_of(winners)
+// One row, or the summary. A column's winner is a rank, `matching` or `blank`. Where it's the rank
+// of a lone difference, `kinds` has that one's kind.
+internal data Line { winners: List<u32>, kinds: List<u8> }
+
+fn Line.new(width: Int) -> Line {
+  Line { winners: List.filled(width, blank), kinds: List.filled(width, u8(0)) }
 }
 
-internal fn summary_runs(summary: Track, scale: Scale) -> List<Run> {
-  var winners = List.filled(scale.width, blank)
-  summary.compete(scale, edit winners)
-  runs_of(winners)
+internal fn Line.of_row(row: Int, cover: Cover, differences: Differences, scale: Scale) -> Line {
+  var line = Line.new(scale.width)
+  cover.fill(row, scale, edit line.winners)
+  differences.compete(differences.rows[row], scale, edit line.winners, edit line.kinds)
+  line
 }
 
-fn runs_of(winners: [u32]) -> List<Run> {
+internal fn Line.of_summary(differences: Differences, scale: Scale) -> Line {
+  var line = Line.new(scale.width)
+  differences.compete(differences.summary, scale, edit line.winners, edit line.kinds)
+  line
+}
+
+internal fn Line.runs(self) -> List<Run> {
   var runs = List<Run>(), left = 0
-  while left < winners.size {
-    winner = winners[left]
-    right = left + (winners[left..].find_where(other => other != winner) else winners.size - left)
+  while left < @winners.size {
+    winner = @winners[left]
+    right = left + (@winners[left..].find_where(other => other != winner) else @winners.size - left)
     if winner != blank {
       rank = if winner == matching { none } else { some(winner) }
       runs.push(Run { left: u32(left), right: u32(right), rank })

@@ -119,3 +119,13 @@ test "rows of many blocks agree with the plain version" (seed: u32) {
   window = random_window(seed, sample)
   expect pileup_of(sample).view(window) == plain.view(sample, window, 2)
 }
+
+// With this many edits, there are several sections, and several blocks of lone differences in a
+// row.
+test "noisy reads agree with the plain version" (seed: u32) {
+  set_time_limit(120s)
+  sample = random_reads(seed, most: 400)
+  stack = pileup_of(sample)
+  window = Window { ..random_window(seed, sample), rows: 3 }
+  expect stack.view(window) == plain.view(sample, window, 2)
+}

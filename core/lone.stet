@@ -1,0 +1,176 @@
+// Keeps the differences that only one read has, which are most of them, in packed blocks.
+//
+// They rank below all the others, and from left to right among themselves. So one only wins a
+// column that nothing else has, and a block whose columns are all taken is never unpacked.
+
+import masks
+import ./packed { Lanes, block_size }
+import ./reads { Shape }
+import ./search
+import ./shelves { Place, Shelves }
+import ./track { matching }
+import ./window { Scale, Squeeze }
+
+// `number` counts the differences of its kind in its section, from left to right.
+internal data Mark { position: u32, change_number: u32, number: u32 }
+
+// Its bytes have the marks' positions, their changes, and how many ranks have been skipped before
+// each. `reach` is the last letter of any mark in this block or an earlier one.
+internal data Block { place: Place, first: u32, reach: u32, first_rank: u32 }
+
+// Packs marks onto a shelf. Until `join`, a block's rank and reach only go by its own marks.
+internal simd fn shelve(
+  marks: [Mark],
+  shapes: [Shape],
+  shelf: Int,
+  edit bytes: List<u8>,
+  edit blocks: List<Block>,
+) {
+  var positions: Lanes = [0; block_size], changes: Lanes = [0; block_size]
+  var skipped: Lanes = [0; block_size]
+  for some_marks in marks.chunks(block_size) {
+    first = some_marks[0]
+    for k, mark in some_marks {
+      (positions[k], changes[k]) = (mark.position, mark.change_number)
+      skipped[k] = mark.number -% first.number -% u32(k)
+    }
+
+    var reach: u32 = 0
+    for k in 0..some_marks.size {
+      reach = max(reach, positions[k] + shapes[changes[k]].overhang)
+    }
+
+    place = shelves.place_of(shelf, bytes.size)
+    blocks.push(Block { place, first: first.position, reach, first_rank: first.number })
+    packed.put(edit bytes, positions[..some_marks.size])
+    packed.put(edit bytes, changes[..some_marks.size])
+    packed.put(edit bytes, skipped[..some_marks.size])
+  }
+}
+
+// Appends the next section's blocks. Its first lone difference has the rank `first_rank`.
+internal fn join(edit blocks: List<Block>, more: [Block], first_rank: u32) {
+  var reach = blocks.last()?.reach else 0
+  for block in more {
+    reach = max(reach, block.reach)
+    blocks.push(Block { ..block, reach, first_rank: first_rank + block.first_rank })
+  }
+}
+
+// What all the lists of blocks share.
+internal data Store { shelves: Shelves, shapes: List<Shape> }
+
+internal data Unpacked {
+  count: Int where 0 <= it <= block_size = 0,
+  positions: Lanes = [0; block_size],
+  changes: Lanes = [0; block_size],
+  ranks: Lanes = [0; block_size],
+}
+
+internal inline fn Store.get(self, block: Block, edit marks: Unpacked) {
+  bytes = @shelves.from(block.place)
+  var at = 0
+  packed.get(bytes, edit at, edit marks.positions)
+  packed.get(bytes, edit at, edit marks.changes)
+  marks.count = packed.get(bytes, edit at, edit marks.ranks)
+  for k in 0..block_size { marks.ranks[k] +%= block.first_rank +% u32(k) }
+}
+
+// Gives each column that has no difference yet to the first mark that covers it, and sets its kind.
+// It may set the kind of a column that a recurring difference has, too.
+internal simd fn Store.compete(
+  self,
+  blocks: [Block],
+  scale: Scale,
+  edit winners: [u32],
+  edit kinds: [u8],
+) {
+  require winners.size == scale.width, kinds.size == scale.width
+
+  var at = blocks.partition_point(block => block.reach < scale.start), marks = Unpacked {}
+
+  // No later mark can win a column before `open`, and none that covers letters one before `filled`.
+  var open = 0, filled = 0
+  squeezed = scale.squeeze()
+  while blocks.get(at) is some(block) and block.first < scale.end {
+    open = max(open, scale.columns_of(max(Int(block.first), scale.start)).start)
+    open += winners[open..].find_where(winner => winner >= matching) else return
+    letter = scale.letters_of(open).start
+    if block.reach < letter {
+      at += search.gallop(blocks[at..], each => each.reach < letter)
+      continue
+    }
+
+    @get(block, edit marks)
+    at += 1
+    if squeezed is some(squeeze) {
+      @compete_squeezed(marks, squeeze, edit filled, edit winners, edit kinds)
+    } else {
+      @compete_spread(marks, scale, edit filled, edit winners, edit kinds)
+    }
+  }
+}
+
+inline fn Store.compete_squeezed(
+  self,
+  marks: Unpacked,
+  squeeze: Squeeze,
+  edit filled: Int,
+  edit winners: [u32],
+  edit kinds: [u8],
+) {
+  var lasts: Lanes = [0; block_size], lefts: Lanes = [0; block_size]
+  for k in 0..marks.count {
+    lasts[k] = marks.positions[k] +% @shapes[marks.changes[k]].overhang
+  }
+
+  // Each mark's columns end at the next index, or at 0 if it has none.
+  var ends = [u32(0); block_size + 1]
+  for k in 0..block_size {
+    lefts[k] = squeeze.column_of(marks.positions[k])
+    is_in = (marks.positions[k] <= squeeze.last) & (lasts[k] >= squeeze.start)
+    ends[k + 1] = if is_in & (u32(k) < u32(marks.count)) {
+      squeeze.column_of(lasts[k]) +% 1
+    } else {
+      0
+    }
+  }
+
+  // A mark that goes no further than the one before it has no column of its own.
+  var going_further = masks.bitmask_x64(k => ends[k + 1] > ends[k])
+  while going_further != 0 {
+    k = masks.first_set_bit(going_further)
+    going_further = masks.clear_first_set_bit(going_further)
+    kind = @shapes[marks.changes[k]].kind
+    filled = max(filled, Int(lefts[k]))
+    while filled < ends[k + 1] {
+      (winners[filled], kinds[filled]) = (min(winners[filled], marks.ranks[k]), kind)
+      filled += 1
+    }
+  }
+}
+
+fn Store.compete_spread(
+  self,
+  marks: Unpacked,
+  scale: Scale,
+  edit filled: Int,
+  edit winners: [u32],
+  edit kinds: [u8],
+) {
+  for k in 0..marks.count {
+    (position, shape) = (marks.positions[k], @shapes[marks.changes[k]])
+    columns = scale.columns_covered(position, position + shape.span()) else continue
+
+    // An insertion's slot comes before the marks at its position, so it may be open still.
+    for x in (if shape.span() == 0 {
+      columns.start
+    } else {
+      max(columns.start, filled)
+    })..columns.end {
+      if marks.ranks[k] < winners[x] { (winners[x], kinds[x]) = (marks.ranks[k], shape.kind) }
+    }
+
+    filled = max(filled, columns.end)
+  }
+}
