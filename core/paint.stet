@@ -1,10 +1,18 @@
 // Paints a view. From the top, there's a ruler, the depth graph, the summary of differences, the
 // reference, the stack, and a count of the reads that were left out.
+//
+// Each of those, and each row, is a band of lines that one core works out and paints.
 
+import arrays
+import masks
+import parallel
+import ./cover { Cover }
+import ./depth { Depth }
 import ./differences { Differences }
-import ./picture { Color, Picture, blend, glyph_height, glyph_width, text_width }
-import ./reads { Base, Change }
-import ./view { Run, View }
+import ./picture { Color, Picture, Rectangle, blend, glyph_height, glyph_width, text_width }
+import ./reads { Base, gap_kind, insertion_kind }
+import ./track { blank, matching }
+import ./view { Line }
 import ./window { Range, Scale }
 
 const text_line = glyph_height + 4
@@ -49,51 +57,112 @@ pub fn Style.row_top(self, row: Int) -> Int {
   @reference_top() + text_line + margin + row * @row_height
 }
 
-type Painter { view: read View, ranking: read Differences, scale: Scale, style: Style }
-
-internal fn paint(
-  view: View,
-  ranking: Differences,
+// What to paint. `shown` is the rows in the stack.
+internal data Scene {
+  cover: read Cover,
+  differences: read Differences,
   scale: Scale,
-  reference: Reference,
-  style: Style,
-) -> Picture {
-  painter = Painter { view, ranking, scale, style }
-  footer_top = style.row_top(view.rows.size)
-  var picture = Picture.new(scale.width, footer_top + text_line, style.colors.background)
-  painter.ruler(edit picture)
-  painter.graph(edit picture)
-  painter.band(edit picture, view.summary, style.summary_top(), summary_height)
-  painter.reference(edit picture, reference)
-
-  read_height = if style.row_height >= 3 { style.row_height - 1 } else { style.row_height }
-  for row, runs in view.rows {
-    painter.band(edit picture, runs, style.row_top(row), read_height)
-  }
-
-  if view.left_out > 0 {
-    label = "{view.left_out.with_commas()} MORE {if view.left_out == 1 { "READ" } else { "READS" }}"
-    picture.write(2, footer_top + 2, label, style.colors.text)
-  }
-
-  picture
+  shown: Range,
+  depths: List<Depth>,
+  summary: Line,
+  left_out: Int,
 }
 
-fn Painter.ruler(self, edit picture: Picture) {
+// Each kind of change at each strength, from 0 to 100 percent.
+type Palette = [[Color; 101]; 7]
+
+type Painter {
+  scene: read Scene,
+  scale: Scale,
+  style: Style,
+  palette: Palette,
+  // Each column's mean depth, and the highest depth in the window.
+  means: List<u32>,
+  peak: Int,
+}
+
+// The bands above the stack.
+const header_bands = 4
+
+internal fn paint(scene: Scene, reference: Reference, style: Style) -> Picture {
+  painter = Painter.new(scene, style)
+  (width, row_count) = (scene.scale.width, scene.shown.end - scene.shown.start)
+  height = style.row_top(row_count) + text_line
+  var tops: List<Int> = [0, style.graph_top(), style.summary_top() - margin, style.reference_top()]
+  for row in 0..=row_count { tops.push(style.row_top(row)) }
+  tops.push(height)
+
+  // A list of zeros is the quickest to make, and every band paints all of its own pixels.
+  var pixels = List.filled(width * height, Color(0))
+  parallel.parts(edit pixels, tops.map(top => top * width), (index, edit band) => {
+    match index {
+      0 => painter.ruler(edit band)
+      1 => painter.graph(edit band)
+      2 => painter.summary(edit band)
+      3 => painter.reference(edit band, reference)
+      _ if index - header_bands < row_count => painter.row(edit band, index - header_bands)
+      else => painter.footer(edit band)
+    }
+  })
+
+  Picture.new(width, height, pixels)
+}
+
+simd fn Painter.new(scene: Scene, style: Style) -> Painter {
+  var palette: Palette = [[0; 101]; 7], peak = 0
+  for kind in 0..7 {
+    color = style.colors.of(u8(kind))
+    for percent in 0..101 {
+      palette[kind][percent] = blend(color, style.colors.matching, percent)
+    }
+  }
+
+  for depth in scene.depths { peak = max(peak, depth.highest) }
+  means = scene.depths.map(depth => u32(depth.mean_rounded_up()))
+  Painter { scene, scale: scene.scale, style, palette, means, peak }
+}
+
+fn Painter.fill(self, edit band: [Color], columns: Range, top: Int, bottom: Int, color: Color) {
+  area = Rectangle { left: columns.start, top, right: columns.end, bottom }
+  picture.fill(edit band, @scale.width, area, color)
+}
+
+fn Painter.write(self, edit band: [Color], left: Int, top: Int, text: Str) {
+  picture.write(edit band, @scale.width, left, top, text, @style.colors.text)
+}
+
+// The ruler, and under it the depth graph's label.
+fn Painter.ruler(self, edit band: [Color]) {
   color = @style.colors.text
-  picture.fill(0, ruler_height - 2, @scale.width, ruler_height - 1, color)
+  band.fill(@style.colors.background)
+  band.chunk(ruler_height - 2, @scale.width).fill(color)
 
   room = text_width(@scale.end.with_commas()) + 40
   step = round_step((room * @scale.letter_count()).ceil_div(@scale.width))
   for position in @scale.start.round_up(step)..@scale.end by step {
     cell = @cell_of(position)
     middle = (cell.start + cell.end - 1) / 2
-    picture.fill(middle, text_line, middle + 1, ruler_height - 2, color)
+    @fill(edit band, Range { start: middle, end: middle + 1 }, text_line, ruler_height - 2, color)
 
     // Part of a number would read as a different one.
     label = position.with_commas()
     left = middle - text_width(label) / 2
-    if 0 <= left <= @scale.width - text_width(label) { picture.write(left, 2, label, color) }
+    if 0 <= left <= @scale.width - text_width(label) { @write(edit band, left, 2, label) }
+  }
+
+  @write(edit band, 2, ruler_height + 2, "DEPTH {@peak.with_commas()}")
+}
+
+fn Painter.footer(self, edit band: [Color]) {
+  band.fill(@style.colors.background)
+  count = @scene.left_out
+  if count > 0 {
+    @write(
+      edit band,
+      2,
+      2,
+      "{count.with_commas()} MORE {if count == 1 { "READ" } else { "READS" }}",
+    )
   }
 }
 
@@ -112,57 +181,73 @@ fn Painter.cell_of(self, position: Int) -> Range {
 
 // Each column is darkest up to its lowest depth, paler up to its mean, and palest up to its
 // highest. Over that, the summary's difference is a bar as tall as its support.
-fn Painter.graph(self, edit picture: Picture) {
+simd fn Painter.graph(self, edit band: [Color]) {
   colors = @style.colors
-  peak = @view.depths.max_by(depth => depth.highest)?.highest else 0
-  picture.write(2, ruler_height + 2, "DEPTH {peak.with_commas()}", colors.text)
-  if peak == 0 { return }
+  if @peak == 0 { return band.fill(colors.background) }
+
+  width = @scale.width
+  var highests = List.filled(width, u32(0)), means = List.filled(width, u32(0))
+  var lowests = List.filled(width, u32(0)), supports = List.filled(width, u32(0))
+  var support_colors = List.filled(width, Color(0))
+  for x, depth in @scene.depths {
+    (highests[x], means[x]) = (@height_of(depth.highest), @height_of(@means[x]))
+    lowests[x] = @height_of(depth.lowest)
+    if @scene.summary.winners[x] < matching {
+      (support, kind) = @winner_at(@scene.summary, x)
+
+      // An insertion at the end of its reads can have more support than the next letter has depth,
+      // and the graph mustn't show more reads than there are.
+      supports[x] = @height_of(min(support, depth.highest))
+      support_colors[x] = @palette[kind][100]
+    }
+  }
 
   pale = blend(colors.depth, colors.background, 65)
   palest = blend(colors.depth, colors.background, 30)
-  for x, depth in @view.depths {
-    @bar(edit picture, x, depth.highest, peak, palest)
-    @bar(edit picture, x, depth.mean_rounded_up(), peak, pale)
-    @bar(edit picture, x, depth.lowest, peak, colors.depth)
-  }
-
-  for run in @view.summary {
-    rank = run.rank else continue
-    color = @style.colors.of(@ranking.get(rank).change)
-    for x in run.left..run.right {
-      // An insertion at the end of its reads can have more support than the next letter has depth,
-      // and the graph mustn't show more reads than there are.
-      @bar(edit picture, x, min(@ranking.get(rank).support, @view.depths[x].highest), peak, color)
+  for y in 0..@style.graph_height {
+    level = u32(@style.graph_height - y)
+    edit pixels = band.chunk(y, width)
+    for x in 0..width {
+      var color = if level <= highests[x] { palest } else { colors.background }
+      color = if level <= means[x] { pale } else { color }
+      color = if level <= lowests[x] { colors.depth } else { color }
+      pixels[x] = if level <= supports[x] { support_colors[x] } else { color }
     }
   }
 }
 
 // Heights are rounded up, so that one read shows beside a million.
-fn Painter.bar(self, edit picture: Picture, x: Int, count: Int, peak: Int, color: Color) {
-  bottom = @style.graph_top() + @style.graph_height
-  picture.fill(x, bottom - (count * @style.graph_height).ceil_div(peak), x + 1, bottom, color)
+fn Painter.height_of(self, count: Int) -> u32 { u32((count * @style.graph_height).ceil_div(@peak)) }
+
+// The support and the kind of the difference that has won a column.
+inline fn Painter.winner_at(self, line: Line, x: Int) -> (Int, u8) {
+  tally = @scene.differences.recurring.get(line.winners[x]) else return (1, line.kinds[x])
+  (tally.support, @scene.differences.store.shapes[tally.change_number].kind)
 }
 
-fn Painter.reference(self, edit picture: Picture, reference: Reference) {
-  top = @style.reference_top()
+fn Painter.reference(self, edit band: [Color], reference: Reference) {
+  band.fill(@style.colors.background)
   start = max(Int(reference.start), @scale.start)
   end = min(reference.start + reference.letters.size, @scale.end)
   if start >= end { return }
   if @letters_share_pixels() {
-    right = @cell_of(end - 1).end
-    picture.fill(@cell_of(start).start, top + 4, right, top + text_line - 4, @style.colors.text)
-    return
+    columns = Range { start: @cell_of(start).start, end: @cell_of(end - 1).end }
+    return @fill(edit band, columns, 4, text_line - 4, @style.colors.text)
   }
 
+  has_room = @has_room_for_letters(text_line)
   for position in start..end {
     base = base_of(reference.letters[position - reference.start])
-    color = @style.colors.of(:mismatch(base))
-    cell = @cell_of(position)
-    if @has_room_for_letters(text_line) {
-      write_base(edit picture, base, cell, top, text_line, color)
+    color = @style.colors.bases[Int(base)]
+    if has_room {
+      @write_base(edit band, Int(base), @cell_of(position), text_line, color)
     } else {
-      picture.fill(cell.start, top + 2, cell.end, top + text_line - 2, color)
+      @fill(edit band, @cell_of(position), 2, 3, color)
     }
+  }
+
+  if not has_room {
+    picture.repeat_line(edit band[2 * @scale.width..(text_line - 2) * @scale.width], @scale.width)
   }
 }
 
@@ -174,28 +259,91 @@ table base_of(letter: u8) -> Base {
   else       => :n
 }
 
-// Paints the runs on one line, copies that down, and then adds what differs from line to line.
-fn Painter.band(self, edit picture: Picture, runs: [Run], top: Int, height: Int) {
-  for run in runs {
-    picture.fill(run.left, top, run.right, top + 1, @color_of(run))
-  }
+fn Painter.summary(self, edit band: [Color]) {
+  (top, bottom) = (margin * @scale.width, (margin + summary_height) * @scale.width)
+  band[..top].fill(@style.colors.background)
+  @line(edit band[top..bottom], @scene.summary)
+  band[bottom..].fill(@style.colors.background)
+}
 
-  picture.repeat_line(top, top + height)
+fn Painter.row(self, edit band: [Color], index: Int) {
+  line = Line.of_row(@scene.shown.start + index, @scene.cover, @scene.differences, @scale)
+  bottom = if @style.row_height >= 3 { band.size - @scale.width } else { band.size }
+  @line(edit band[..bottom], line)
+  band[bottom..].fill(@style.colors.background)
+}
 
-  for run in runs {
-    if run.right - run.left < narrowest_line or height < 3 { continue }
-    match @ranking.get(run.rank else continue).change {
-      :gap(_) => {
-        picture.fill(run.left, top, run.right, top + height, @style.colors.background)
-        inset = (height - 1) / 2 - height / 8
-        picture.fill(run.left, top + inset, run.right, top + height - inset, @color_of(run))
+// Paints the colors on one line, copies that down, and then adds what differs from line to line.
+simd fn Painter.line(self, edit band: [Color], line: Line) {
+  width = @scale.width
+  @color_lone(edit band[..width], line)
+  @color_recurring(edit band[..width], line)
+  picture.repeat_line(edit band, width)
+
+  height = band.size / width
+  if height < 3 { return }
+  var right = 0
+  for first in 0..width by 64 {
+    winners = line.winners[first..first + 64 + narrowest_line]
+    var maybe_wide = masks.bitmask_x64(
+      k => (winners[k] < matching) & (winners[k] == winners[k + narrowest_line - 1])
+    )
+    while maybe_wide != 0 {
+      left = first + masks.first_set_bit(maybe_wide)
+      maybe_wide = masks.clear_first_set_bit(maybe_wide)
+      if left < right { continue }
+      right = line.end_of_run(left)
+      if right - left >= narrowest_line {
+        @decorate(edit band, Range { start: left, end: right }, height, @winner_at(line, left).1)
       }
-      :mismatch(base) if @has_room_for_letters(height) => {
-        cell = Range { start: run.left, end: run.right }
-        write_base(edit picture, base, cell, top, height, @style.colors.background)
-      }
-      else => {}
     }
+  }
+}
+
+// Colors every column as if its difference, if it has one, were in a single read.
+inline fn Painter.color_lone(self, edit pixels: [Color], line: Line) {
+  percent = if @letters_share_pixels() { strength(1, 0) } else { 100 }
+  var inks = [Color(0); 8]
+  for kind in 0..7 { inks[kind] = @palette[kind][percent] }
+
+  (background, gray) = (@style.colors.background, @style.colors.matching)
+  (winners, kinds) = (line.winners[..pixels.size], line.kinds[..pixels.size])
+  for x in 0..pixels.size {
+    plain = if winners[x] == blank { background } else { gray }
+    pixels[x] = if winners[x] < matching { inks[kinds[x] & 7] } else { plain }
+  }
+}
+
+// A run of columns with one winner all get the color of its first.
+inline fn Painter.color_recurring(self, edit pixels: [Color], line: Line) {
+  (recurring, shapes) = (@scene.differences.recurring[..], @scene.differences.store.shapes[..])
+  (count, fades) = (u32(recurring.size), @letters_share_pixels())
+  for first in 0..pixels.size by 64 {
+    winners = line.winners[first..first + 64]
+    var found = masks.bitmask_x64(k => winners[k] < count)
+    while found != 0 {
+      x = first + masks.first_set_bit(found)
+      found = masks.clear_first_set_bit(found)
+      if x > 0 and line.winners[x] == line.winners[x - 1] {
+        pixels[x] = pixels[x - 1]
+      } else {
+        tally = recurring[line.winners[x]]
+        percent = if fades { strength(tally.support, @means[x]) } else { 100 }
+        pixels[x] = @palette[shapes[tally.change_number].kind][percent]
+      }
+    }
+  }
+}
+
+// A wide gap is a thin line, and a wide mismatch has its letter on it.
+fn Painter.decorate(self, edit band: [Color], run: Range, height: Int, kind: u8) {
+  background = @style.colors.background
+  if kind == gap_kind {
+    inset = (height - 1) / 2 - height / 8
+    @fill(edit band, run, 0, inset, background)
+    @fill(edit band, run, height - inset, height, background)
+  } else if kind != insertion_kind and @has_room_for_letters(height) {
+    @write_base(edit band, kind, run, height, background)
   }
 }
 
@@ -205,17 +353,9 @@ fn Painter.has_room_for_letters(self, height: Int) -> Bool {
   @scale.width / @scale.letter_count() - @scale.slot > glyph_width and height >= glyph_height + 2
 }
 
-fn write_base(edit picture: Picture, base: Base, cell: Range, top: Int, height: Int, color: Color) {
-  left = (cell.start + cell.end - glyph_width) / 2
-  picture.write(left, top + (height - glyph_height) / 2, ["ACGTN"[Int(base)]], color)
-}
-
-fn Painter.color_of(self, run: Run) -> Color {
-  rank = run.rank else return @style.colors.matching
-  color = @style.colors.of(@ranking.get(rank).change)
-  if not @letters_share_pixels() { return color }
-  depth = @view.depths[run.left].mean_rounded_up()
-  blend(color, @style.colors.matching, strength(@ranking.get(rank).support, depth))
+fn Painter.write_base(self, edit band: [Color], base: Int, cell: Range, height: Int, color: Color) {
+  (left, top) = ((cell.start + cell.end - glyph_width) / 2, (height - glyph_height) / 2)
+  picture.write(edit band, @scale.width, left, top, ["ACGTN"[base]], color)
 }
 
 // How much of its color a mark gets when letters share pixels, in percent. Otherwise stray errors
@@ -226,13 +366,13 @@ fn strength(support: Int, depth: Int) -> Int {
   claim if support <= 1 { result == 15 } else { 30 <= result <= 100 }
 
   if support <= 1 { return 15 }
-  30 + min((3 * (support - 2) * 70 * 70 / max(depth, 1)).isqrt(), 70)
+  30 + roots[min(3 * (support - 2) * 70 * 70 / max(depth, 1), 70 * 70)]
 }
 
-fn Colors.of(self, change: Change) -> Color {
-  match change {
-    :mismatch(base) => @bases[Int(base)]
-    :gap(_) => @gap
-    :insertion(_) => @insertion
-  }
+type Root = u8 where it <= 70
+
+const roots: [Root; 70 * 70 + 1] = arrays.filled_by(square => u8(square.isqrt()))
+
+fn Colors.of(self, kind: u8) -> Color {
+  if kind == gap_kind { @gap } else if kind == insertion_kind { @insertion } else { @bases[kind] }
 }

@@ -1,5 +1,6 @@
 // A grid of pixels, with rectangles and a little text to draw on it.
 
+import masks
 import ./png
 
 // Red, green and blue, as 0xRRGGBB.
@@ -12,8 +13,8 @@ pub type Picture {
   pub readonly pixels: List<Color>,
 } where pixels.size == width * height
 
-internal fn Picture.new(width: Size, height: Size, background: Color) -> Picture {
-  Picture { width, height, pixels: List.filled(width * height, background) }
+internal fn Picture.new(width: Size, height: Size, take pixels: List<Color>) -> Picture {
+  Picture { width, height, pixels }
 }
 
 pub fn Picture.line(self, y: Int) -> [Color] {
@@ -43,16 +44,20 @@ simd fn put_rgba(pixels: [Color], edit bytes: [u8]) {
 // Returns the contents of a PNG file.
 pub fn Picture.png(self) -> List<u8> { png.encode(self) }
 
-// `right` and `bottom` are just outside the rectangle.
-internal fn Picture.fill(edit self, left: Int, top: Int, right: Int, bottom: Int, color: Color) {
-  require 0 <= left <= right <= @width, 0 <= top <= bottom <= @height
+// The functions below draw on a band of whole lines, so that cores can paint their own bands.
 
-  for y in top..bottom { @pixels[y * @width + left..y * @width + right].fill(color) }
+// `right` and `bottom` are just outside the rectangle.
+internal data Rectangle { left: Int, top: Int, right: Int, bottom: Int }
+
+internal fn fill(edit band: [Color], width: Int, area: Rectangle, color: Color) {
+  require 0 <= area.left <= area.right <= width
+
+  for y in area.top..area.bottom { band.chunk(y, width)[area.left..area.right].fill(color) }
 }
 
-// Copies the line at `top` to each one below it, down to just above `bottom`.
-internal fn Picture.repeat_line(edit self, top: Int, bottom: Int) {
-  for y in top + 1..bottom { @pixels.copy_items(top * @width, y * @width, @width) }
+// Copies the first line to each of the others.
+internal fn repeat_line(edit band: [Color], width: Int) {
+  for y in 1..band.size / width { band.copy_items(0, y * width, width) }
 }
 
 // Mixes `percent` of one color with the rest of another.
@@ -73,15 +78,16 @@ internal const glyph_height = 7
 
 internal fn text_width(text: Str) -> Int { text.size * (glyph_width + 1) - 1 }
 
-// Whatever doesn't fit in the picture is cut off.
-internal fn Picture.write(edit self, left: Int, top: Int, text: [u8], color: Color) {
+// Whatever doesn't fit in the band is cut off.
+internal fn write(edit band: [Color], width: Int, left: Int, top: Int, text: [u8], color: Color) {
   for at, symbol in text {
     for y, bits in glyph(symbol) {
-      for x in 0..glyph_width {
-        column = left + at * (glyph_width + 1) + x
-        if (bits & (0b10000 >> x)) != 0 and 0 <= column < @width and 0 <= top + y < @height {
-          @pixels[(top + y) * @width + column] = color
-        }
+      if not 0 <= (top + y) * width < band.size { continue }
+      var rest = u64(bits)
+      while rest != 0 {
+        column = left + at * (glyph_width + 1) + glyph_width - 1 - masks.first_set_bit(rest)
+        rest = masks.clear_first_set_bit(rest)
+        if 0 <= column < width { band[(top + y) * width + column] = color }
       }
     }
   }

@@ -5,16 +5,16 @@ fn spell(picture: Picture) -> List<Text> {
 }
 
 test "a rectangle and a repeated line stop just short of their far edges" {
-  var picture = Picture.new(4, 4, 0)
-  picture.fill(1, 0, 3, 2, 1)
-  picture.repeat_line(1, 3)
-  expect spell(picture) == [".##.", ".##.", ".##.", "...."]
+  var pixels = List.filled(16, Color(0))
+  fill(edit pixels, 4, Rectangle { left: 1, top: 0, right: 3, bottom: 2 }, 1)
+  repeat_line(edit pixels[4..12], 4)
+  expect spell(Picture.new(4, 4, pixels)) == [".##.", ".##.", ".##.", "...."]
 }
 
 test "text is cut off at the edges, and doesn't wrap to another line" {
-  var picture = Picture.new(7, 3, 0)
-  picture.write(-2, 0, "TT", 1)
-  expect spell(picture) == ["###.###", "#.....#", "#.....#"]
+  var pixels = List.filled(21, Color(0))
+  write(edit pixels, 7, -2, 0, "TT", 1)
+  expect spell(Picture.new(7, 3, pixels)) == ["###.###", "#.....#", "#.....#"]
 }
 
 test blend {
@@ -24,5 +24,5 @@ test blend {
 }
 
 test "bytes come as red, green, blue and alpha" {
-  expect Picture.new(2, 1, 0x010203).rgba() == [1, 2, 3, 255, 1, 2, 3, 255]
+  expect Picture.new(2, 1, [0x010203, 0x010203]).rgba() == [1, 2, 3, 255, 1, 2, 3, 255]
 }

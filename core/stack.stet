@@ -4,12 +4,12 @@ import parallel
 import ./cover { Cover }
 import ./depth { Profile }
 import ./differences { Difference, Differences }
-import ./paint { Reference, Style }
+import ./paint { Reference, Scene, Style }
 import ./picture { Picture }
 import ./reads { Intake, Reads }
 import ./rows { Packing, Spacing, top_rows }
 import ./view { Line, View }
-import ./window { BadWindow, Scale, Window }
+import ./window { BadWindow, Range, Scale, Window }
 
 pub type Pileup { packing: Packing, cover: Cover, profile: Profile, differences: Differences }
 
@@ -51,14 +51,13 @@ pub fn Pileup.difference(self, rank: Int) -> Difference {
 // Works out what each pixel of a window shows.
 pub fn Pileup.view(self, window: Window) -> View fails BadWindow {
   scale = Scale.new(window)
-  first_row = min(window.first_row, @row_count())
-  shown = min(window.rows, @row_count() - first_row)
-  (read_count, left_out) = @count_reads_in(scale, first_row, shown)
+  shown = @rows_in(window)
+  (read_count, left_out) = @count_reads_in(scale, shown)
   View {
     depths: @profile.columns(scale),
     summary: Line.of_summary(@differences, scale).runs(),
-    rows: parallel.filled_by(shown, at => {
-      Line.of_row(first_row + at, @cover, @differences, scale).runs()
+    rows: parallel.filled_by(shown.end - shown.start, at => {
+      Line.of_row(shown.start + at, @cover, @differences, scale).runs()
     }),
     read_count,
     left_out,
@@ -68,15 +67,41 @@ pub fn Pileup.view(self, window: Window) -> View fails BadWindow {
 // Draws a window. The picture is as wide as the window, and as tall as its rows need.
 pub fn Pileup.draw(self, window: Window, reference: Reference, style: Style = Style {}) -> Picture
     fails BadWindow {
-  paint.paint(@view(window), @differences, Scale.new(window), reference, style)
+  scale = Scale.new(window)
+  shown = @rows_in(window)
+  is_all_shown = shown.end - shown.start == @row_count()
+  ((summary, left_out), depths) = parallel.both_complete(
+    () => parallel.both_complete(
+      () => Line.of_summary(@differences, scale),
+      () => if is_all_shown { 0 } else { @count_reads_in(scale, shown).1 },
+    ),
+    () => @profile.columns(scale),
+  )
+
+  scene = Scene {
+    cover: @cover,
+    differences: @differences,
+    scale,
+    shown,
+    depths,
+    summary,
+    left_out,
+  }
+
+  paint.paint(scene, reference, style)
+}
+
+fn Pileup.rows_in(self, window: Window) -> Range {
+  start = min(window.first_row, @row_count())
+  Range { start, end: start + min(window.rows, @row_count() - start) }
 }
 
 // How many reads cover some of the window, and how many of those aren't in the rows that are shown.
 // A read in the window either covers its first letter or starts at a later one.
-fn Pileup.count_reads_in(self, scale: Scale, first_row: Int, shown: Int) -> (Int, Int) {
+fn Pileup.count_reads_in(self, scale: Scale, shown: Range) -> (Int, Int) {
   all = @depth_at(scale.start) + @count_started(scale.end) - @count_started(scale.start + 1)
   var left_out = all
-  for row in first_row..first_row + shown { left_out -= @cover.count_in(row, scale) }
+  for row in shown.start..shown.end { left_out -= @cover.count_in(row, scale) }
   (all, left_out)
 }
 

@@ -2,7 +2,7 @@
 
 import ./cover { Cover }
 import ./depth { Depth }
-import ./differences { Differences }
+import ./differences { Differences, Marks }
 import ./track { blank, matching }
 import ./window { Scale }
 
@@ -24,31 +24,35 @@ pub data View {
 }
 
 // One row, or the summary. A column's winner is a rank, `matching` or `blank`. Where it's the rank
-// of a lone difference, `kinds` has that one's kind.
-internal data Line { winners: List<u32>, kinds: List<u8> }
+// of a lone difference, `kinds` has that one's kind. Both lists go on past `width`, with blanks, so
+// that they can be read 64 columns at a time.
+internal data Line { width: Int, winners: List<u32>, kinds: List<u8> }
 
 fn Line.new(width: Int) -> Line {
-  Line { winners: List.filled(width, blank), kinds: List.filled(width, u8(0)) }
+  Line { width, winners: List.filled(width + 128, blank), kinds: List.filled(width + 128, u8(0)) }
 }
 
 internal fn Line.of_row(row: Int, cover: Cover, differences: Differences, scale: Scale) -> Line {
   var line = Line.new(scale.width)
-  cover.fill(row, scale, edit line.winners)
-  differences.compete(differences.rows[row], scale, edit line.winners, edit line.kinds)
+  cover.fill(row, scale, edit line.winners[..scale.width])
+  line.add(differences.rows[row], differences, scale)
   line
 }
 
 internal fn Line.of_summary(differences: Differences, scale: Scale) -> Line {
   var line = Line.new(scale.width)
-  differences.compete(differences.summary, scale, edit line.winners, edit line.kinds)
+  line.add(differences.summary, differences, scale)
   line
 }
 
-internal fn Line.runs(self) -> List<Run> {
+fn Line.add(edit self, marks: Marks, differences: Differences, scale: Scale) {
+  differences.compete(marks, scale, edit @winners[..scale.width], edit @kinds[..scale.width])
+}
+
+internal simd fn Line.runs(self) -> List<Run> {
   var runs = List<Run>(), left = 0
-  while left < @winners.size {
-    winner = @winners[left]
-    right = left + (@winners[left..].find_where(other => other != winner) else @winners.size - left)
+  while left < @width {
+    (winner, right) = (@winners[left], @end_of_run(left))
     if winner != blank {
       rank = if winner == matching { none } else { some(winner) }
       runs.push(Run { left: u32(left), right: u32(right), rank })
@@ -58,4 +62,10 @@ internal fn Line.runs(self) -> List<Run> {
   }
 
   runs
+}
+
+internal inline fn Line.end_of_run(self, left: Int) -> Int {
+  winner = @winners[left]
+  if @winners[left + 1] != winner { return left + 1 }
+  left + (@winners[left..@width].find_where(other => other != winner) else @width - left)
 }

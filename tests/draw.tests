@@ -1,5 +1,6 @@
 import pileup { Base, Change, Color, Colors, Edit, Picture, Reference, Style, Window }
 import ./plain
+import ./plain_paint
 import ./samples { Read, pileup_of, random_reads, random_window }
 
 const colors = Colors {}
@@ -146,4 +147,18 @@ test "zoomed in, a mismatch has its letter written on it" {
   expect line.chunks(9).map(cell => {
     cell[3..8].map(color => if color == colors.background { "#" } else { "." }).join("")
   }) == ["#####", "#....", "#.###", "..#..", "#.#.#"]
+}
+
+test "every pixel is the plain painter's" (seed: u32, row_height: RowHeight, is_wide: Bool) {
+  sample = random_reads(seed, most: 60)
+  some_window = random_window(seed, sample)
+  window = Window { ..some_window, width: some_window.width * if is_wide { 3 } else { 1 } }
+  reference = Reference {
+    letters: "GATtaca?".repeat(5),
+    start: u32(max(window.start - 1 + seed % 2, 0)),
+  }
+
+  style = Style { row_height, graph_height: 7, colors: Colors { background: 0x102030 } }
+  picture = pileup_of(sample).draw(window, reference, style)
+  expect picture.pixels == plain_paint.pixels(sample, window, reference, style)
 }
