@@ -6,6 +6,7 @@
 import parallel
 import ./packed { Lanes, block_size }
 import ./rows { Packing }
+import ./search
 import ./sections
 import ./shelves { ByRow, Place, Shelves }
 import ./stored { Span, StoredReads }
@@ -111,8 +112,9 @@ inline fn Cover.get(self, block: Block, edit starts: Lanes, edit ends: Lanes) ->
 
 // A row's reads don't overlap, so their ends are in order too.
 fn Cover.blocks_in(self, row: Int, scale: Scale) -> [Block] {
-  later = @rows[row][@rows[row].partition_point(block => block.end <= scale.start)..]
-  later[..later.partition_point(block => block.start < scale.end)]
+  blocks = @rows[row]
+  first = search.count_below(blocks, scale.start + 1, block => block.end)
+  blocks[first..search.count_below(blocks, scale.end, block => block.start)]
 }
 
 // Sets the columns that a row's reads cover to `matching`.
@@ -163,25 +165,23 @@ inline fn fill_stretch(stretch: Span, squeeze: Squeeze, edit winners: [u32]) {
   )
 }
 
-// How many of a row's reads start before a position.
-internal fn Cover.count_started(self, row: Int, position: Int) -> Int {
-  @count_before(row, (start, _) => start < position)
-}
+// How many of a row's reads cover some of the window, and how many of those start after its first
+// letter.
+internal simd fn Cover.count_in(self, row: Int, scale: Scale) -> (Int, Int) {
+  blocks = @blocks_in(row, scale)
+  if blocks.is_empty() { return (0, 0) }
 
-// How many of a row's reads cover some of the window.
-internal fn Cover.count_in(self, row: Int, scale: Scale) -> Int {
-  @count_started(row, scale.end) - @count_before(row, (_, end) => end <= scale.start)
-}
+  // Only the first block and the last can have reads outside the window.
+  var starts: Lanes = [0; block_size], ends: Lanes = [0; block_size], count = 0
+  var is_first_covered = false
+  for at in 0..blocks.size by max(blocks.size - 1, 1) {
+    for k in 0..@get(blocks[at], edit starts, edit ends) {
+      is_in = (starts[k] < scale.end) & (ends[k] > scale.start)
+      count += Int(is_in)
+      is_first_covered = is_first_covered | (is_in & (starts[k] <= scale.start))
+    }
+  }
 
-// `is_before` has to be true of a row's first reads, and false of the rest.
-fn Cover.count_before(self, row: Int, is_before: fn(u32, u32) -> Bool) -> Int {
-  blocks = @rows[row]
-
-  // This asks about a read of one letter at each block's end, which the block's reads come before.
-  whole = blocks.partition_point(block => is_before(block.end - 1, block.end))
-  counted = if whole == 0 { 0 } else { Int(blocks[whole - 1].through) }
-  block = blocks.get(whole) else return counted
-  var starts: Lanes = [0; block_size], ends: Lanes = [0; block_size], more = 0
-  for k in 0..@get(block, edit starts, edit ends) { more += Int(is_before(starts[k], ends[k])) }
-  counted + more
+  if blocks.size > 2 { count += blocks[blocks.size - 2].through - blocks[0].through }
+  (count, count - Int(is_first_covered))
 }

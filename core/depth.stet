@@ -6,6 +6,7 @@
 import parallel
 import sorted/numbers
 import ./packed { Lanes, block_size }
+import ./search
 import ./sections { Section }
 import ./stored { StoredReads }
 import ./window { Scale }
@@ -184,7 +185,7 @@ simd fn Profile.fill(self, scale: Scale, first_column: Int, edit columns: [Depth
 
   // The group and the block that `position` is in. If `count` isn't 0, that block is unpacked, and
   // `position` is in the step `step`.
-  var group = @groups.partition_point(each => each.sum.end <= position), block = 0
+  var group = search.count_below(@groups, position + 1, each => each.sum.end), block = 0
   var ends: Lanes = [0; block_size], depths: Lanes = [0; block_size], count = 0, step = 0
   if @groups.get(group) is some(own) and position >= @start {
     block = own.blocks.partition_point(each => each.end <= position)
@@ -210,12 +211,16 @@ simd fn Profile.fill(self, scale: Scale, first_column: Int, edit columns: [Depth
 
       own = @groups[group]
       if count > 0 {
-        while step < count and position < end {
+        if end - position < 8 {
           (depth, step_end) = (depths[step], Int(ends[step]))
           next = min(step_end, end)
           sum.join(Sum { total: depth * (next - position), lowest: depth, highest: depth })
-          position = next
-          step += Int(step_end <= end)
+          (position, step) = (next, step + Int(step_end <= end))
+        } else {
+          next = u32(min(Int(ends[count - 1]), end))
+          (more, passed) = sum_steps(ends, depths, count, u32(position), next)
+          sum.join(more)
+          (position, step) = (next, passed)
         }
 
         if step == count { (count, block) = (0, block + 1) }
@@ -240,4 +245,24 @@ simd fn Profile.fill(self, scale: Scale, first_column: Int, edit columns: [Depth
       total: sum.total,
     }
   }
+}
+
+// Sums up a block's letters from `start` up to `end`, and counts the steps that have ended by then.
+inline fn sum_steps(ends: Lanes, depths: Lanes, count: Int, start: u32, end: u32) -> (Sum, Int) {
+  var edges = [start; block_size + 1], passed: u32 = 0
+  for k in 0..block_size {
+    is_real = u32(k) < u32(count)
+    edges[k + 1] = if is_real { min(max(ends[k], start), end) } else { end }
+    passed +%= if is_real & (ends[k] <= end) { 1 } else { 0 }
+  }
+
+  var total: u64 = 0, lowest = u32.max_value(), highest: u32 = 0
+  for k in 0..block_size {
+    letters = edges[k + 1] -% edges[k]
+    total +%= u64(depths[k]) * u64(letters)
+    lowest = min(lowest, if letters == 0 { u32.max_value() } else { depths[k] })
+    highest = max(highest, if letters == 0 { 0 } else { depths[k] })
+  }
+
+  (Sum { total: Int(total), lowest, highest }, passed)
 }

@@ -17,17 +17,22 @@ import ./window { Scale }
 // A change at one position, and how many reads have it.
 pub data Difference { position: Int, change: Change, support: Int }
 
+// A look with this support stands for any that's at least as high.
+const most_in_look: u32 = 0x1fff
+
 // The differences in one row, or in all of them.
 internal type Marks { recurring: Track, lone: List<lone.Block> }
 
 internal type Differences {
   // The differences that several reads have, by rank. The lone ones' ranks come after these.
   internal readonly recurring: List<Tally>,
+  // Each one's support times 8 plus its kind. Painting looks these up at random, so they're small.
+  looks: List<u16>,
   internal readonly size: Int,
   internal readonly rows: List<Marks>,
   // Every difference once, whichever rows its reads are in.
   internal readonly summary: Marks,
-  internal readonly store: Store,
+  store: Store,
   changes: List<Change>,
 }
 
@@ -57,7 +62,11 @@ internal fn Differences.new(
   )
 
   shelves = Shelves { bytes: List.filled_by(censuses.size, at => censuses[at].bytes.take()) }
-  Differences { recurring, size, rows, summary, store: Store { shelves, shapes }, changes }
+  looks = recurring.map(tally => {
+    u16(min(tally.support, most_in_look) * 8 + shapes[tally.change_number].kind)
+  })
+
+  Differences { recurring, looks, size, rows, summary, store: Store { shelves, shapes }, changes }
 }
 
 fn take_censuses(take edits: StoredEdits, packing: Packing, shapes: [Shape]) -> List<Census> {
@@ -118,6 +127,15 @@ internal fn Differences.get(self, rank: Int) -> Difference {
   k = rank - block.first_rank
   Difference { position: marks.positions[k], change: @changes[marks.changes[k]], support: 1 }
 }
+
+// The support and the kind of a recurring difference.
+internal inline fn Differences.look_of(self, rank: u32) -> (Int, u8) {
+  look = @looks[rank]
+  support = if look / 8 < most_in_look { u32(look / 8) } else { @recurring[rank].support }
+  (support, u8(look % 8))
+}
+
+internal inline fn Differences.prefetch_look(self, rank: u32) { @looks.prefetch(rank) }
 
 // Lowers each column's winner to the best rank of the marks that cover it. Where that's a lone
 // difference, it sets the column's kind too.

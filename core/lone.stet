@@ -87,7 +87,7 @@ internal simd fn Store.compete(
 ) {
   require winners.size == scale.width, kinds.size == scale.width
 
-  var at = blocks.partition_point(block => block.reach < scale.start), marks = Unpacked {}
+  var at = search.count_below(blocks, scale.start, block => block.reach), marks = Unpacked {}
 
   // No later mark can win a column before `open`, and none that covers letters one before `filled`.
   var open = 0, filled = 0
@@ -97,8 +97,13 @@ internal simd fn Store.compete(
     open += winners[open..].find_where(winner => winner >= matching) else return
     letter = scale.letters_of(open).start
     if block.reach < letter {
-      at += search.gallop(blocks[at..], each => each.reach < letter)
+      at += search.count_below(blocks[at..], letter, each => each.reach)
       continue
+    }
+
+    // The next block is the likeliest to be needed after this one.
+    if blocks.get(at + 1) is some(next) and next.first < scale.end {
+      @shelves.prefetch(next.place, 6)
     }
 
     @get(block, edit marks)

@@ -221,8 +221,12 @@ fn Painter.height_of(self, count: Int) -> u32 { u32((count * @style.graph_height
 
 // The support and the kind of the difference that has won a column.
 inline fn Painter.winner_at(self, line: Line, x: Int) -> (Int, u8) {
-  tally = @scene.differences.recurring.get(line.winners[x]) else return (1, line.kinds[x])
-  (tally.support, @scene.differences.store.shapes[tally.change_number].kind)
+  rank = line.winners[x]
+  if rank < @scene.differences.recurring.size {
+    @scene.differences.look_of(rank)
+  } else {
+    (1, line.kinds[x])
+  }
 }
 
 fn Painter.reference(self, edit band: [Color], reference: Reference) {
@@ -316,20 +320,20 @@ inline fn Painter.color_lone(self, edit pixels: [Color], line: Line) {
 
 // A run of columns with one winner all get the color of its first.
 inline fn Painter.color_recurring(self, edit pixels: [Color], line: Line) {
-  (recurring, shapes) = (@scene.differences.recurring[..], @scene.differences.store.shapes[..])
-  (count, fades) = (u32(recurring.size), @letters_share_pixels())
+  differences = @scene.differences
+  (count, fades) = (u32(differences.recurring.size), @letters_share_pixels())
   for first in 0..pixels.size by 64 {
     winners = line.winners[first..first + 64]
     var found = masks.bitmask_x64(k => winners[k] < count)
     while found != 0 {
       x = first + masks.first_set_bit(found)
       found = masks.clear_first_set_bit(found)
+      differences.prefetch_look(line.winners[x + 64])
       if x > 0 and line.winners[x] == line.winners[x - 1] {
         pixels[x] = pixels[x - 1]
       } else {
-        tally = recurring[line.winners[x]]
-        percent = if fades { strength(tally.support, @means[x]) } else { 100 }
-        pixels[x] = @palette[shapes[tally.change_number].kind][percent]
+        (support, kind) = differences.look_of(line.winners[x])
+        pixels[x] = @palette[kind][if fades { strength(support, @means[x]) } else { 100 }]
       }
     }
   }

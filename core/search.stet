@@ -1,15 +1,36 @@
-// Like `partition_point`, but its cost goes by how far the answer is from the start. A search of a
-// long list from its middle would miss the cache at nearly every step.
-internal inline fn gallop<T: Any>(items: [T], is_before: fn(T) -> Bool) -> Int {
-  var known = 0, stride = 1
-  while known + stride <= items.size and is_before(items[known + stride - 1]) {
-    known += stride
-    stride *= 2
+// Searches that touch little memory. A picture's own pixels push everything else out of the cache,
+// so nearly every step of a plain binary search would have to wait.
+
+// How many items have a key below `limit`. The keys have to be in order.
+//
+// It guesses twice as if the keys were evenly spread, and then searches outward. So uneven keys
+// take at most about twice the steps of a binary search.
+internal inline fn count_below<T: Any>(items: [T], limit: Int, key_of: fn(T) -> u32) -> Int {
+  if items.is_empty() or limit <= key_of(items[0]) { return 0 }
+  (first, last) = (Int(key_of(items[0])), Int(key_of(items[items.size - 1])))
+  if limit > last { return items.size }
+
+  items_per_key = F64(items.size - 1) / F64(last - first)
+  var guess = (F64(limit - first) * items_per_key).to_int_clamped(0, items.size - 1)
+  correction = F64(limit - key_of(items[guess])) * items_per_key
+  guess = (F64(guess) + correction).to_int_clamped(0, items.size - 1)
+
+  // The answer is above `low`, and at most `high`.
+  var low = guess, high = guess, stride = 2
+  while key_of(items[low]) >= limit {
+    (low, high, stride) = (max(low - stride, 0), low, 2 * stride)
   }
 
-  known + items[known..min(known + stride - 1, items.size)].partition_point(is_before)
+  while key_of(items[high]) < limit {
+    (low, high, stride) = (high, min(high + stride, items.size - 1), 2 * stride)
+  }
+
+  low + 1 + items[low + 1..high].partition_point(item => key_of(item) < limit)
 }
 
-test "it finds what a plain search does" (numbers: List<u8>, limit: u8) {
-  expect gallop(numbers.sorted(), number => number < limit) == numbers.count(each => each < limit)
+test "it finds what a plain count does" (keys: List<u32>, crowd: List<u8>, limit: u32, at: u8) {
+  all = (keys + crowd.map(key => u32(key))).sorted()
+  for own in [Int(limit), Int(at), -1, 1 << 32, Int(all.get(at) else 0)] {
+    expect count_below(all, own, key => key) == all.count(key => key < own)
+  }
 }

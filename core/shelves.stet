@@ -10,6 +10,12 @@ internal data Shelves { bytes: List<List<u8>> }
 // The bytes from a place to the end of its shelf.
 internal fn Shelves.from(self, place: Place) -> [u8] { @bytes[place >> 40][place % (1 << 40)..] }
 
+// Starts to load this many cache lines from a place.
+internal inline fn Shelves.prefetch(self, place: Place, lines: Int) {
+  bytes = @from(place)
+  for line in 0..lines { bytes.prefetch(64 * line) }
+}
+
 // A section's items in order of their rows. A row's go from its own bound up to the next.
 internal data ByRow<T: Plain> { items: List<T>, bounds: List<u32> }
 

@@ -8,6 +8,7 @@ import ./paint { Reference, Scene, Style }
 import ./picture { Picture }
 import ./reads { Intake, Reads }
 import ./rows { Packing, Spacing, top_rows }
+import ./search
 import ./view { Line, View }
 import ./window { BadWindow, Range, Scale, Window }
 
@@ -99,15 +100,15 @@ fn Pileup.rows_in(self, window: Window) -> Range {
 // How many reads cover some of the window, and how many of those aren't in the rows that are shown.
 // A read in the window either covers its first letter or starts at a later one.
 fn Pileup.count_reads_in(self, scale: Scale, shown: Range) -> (Int, Int) {
-  all = @depth_at(scale.start) + @count_started(scale.end) - @count_started(scale.start + 1)
-  var left_out = all
-  for row in shown.start..shown.end { left_out -= @cover.count_in(row, scale) }
-  (all, left_out)
-}
+  var all = @depth_at(scale.start), shown_count = 0
+  all += search.count_below(@packing.deep_starts, scale.end, start => start)
+  all -= search.count_below(@packing.deep_starts, scale.start + 1, start => start)
+  for row in 0..min(@row_count(), top_rows) {
+    (count, later) = @cover.count_in(row, scale)
+    all += later
+    if shown.start <= row < shown.end { shown_count += count }
+  }
 
-// How many reads start before a position.
-fn Pileup.count_started(self, position: Int) -> Int {
-  var count = @packing.deep_starts.partition_point(start => start < position)
-  for row in 0..min(@row_count(), top_rows) { count += @cover.count_started(row, position) }
-  count
+  for row in max(shown.start, top_rows)..shown.end { shown_count += @cover.count_in(row, scale).0 }
+  (all, all - shown_count)
 }

@@ -4,6 +4,7 @@
 // spans are sorted into tiers by how wide a column has to be to hide them, and a window skips the
 // tiers that it would hide. That usually leaves a few spans for each column, at any zoom.
 
+import masks
 import ./search
 import ./window { Scale, Squeeze }
 
@@ -18,18 +19,24 @@ const neighbors = 8
 internal data Span { start: u32, end: u32, rank: u32 }
 
 // An insertion competes for the letter after it.
-inline fn Span.last(self) -> u32 {
-  if @end > @start { @end - 1 } else { @start }
+inline fn last_of(start: u32, end: u32) -> u32 {
+  if end > start { end -% 1 } else { start }
 }
 
-// None of the spans wins a column of `hidden_from` letters or more, or is longer than `longest`.
-// They may overlap, and are in order of their starts.
-type Tier { spans: List<Span>, hidden_from: Int, longest: Int }
+// Spans in order of their starts, which may overlap. Their starts come first in `numbers`, then
+// their ends and then their ranks, so that vector code can read them and a short tier is one
+// allocation. None wins a column of `hidden_from` letters or more, or is longer than `longest`.
+type Tier { numbers: List<u32>, hidden_from: Int, longest: Int }
 
-fn Tier.new(take spans: List<Span>, hidden_from: Int) -> Tier {
-  var longest: u32 = 0
-  for span in spans { longest = max(longest, span.end - span.start) }
-  Tier { spans, hidden_from, longest }
+fn Tier.new(spans: [Span], hidden_from: Int) -> Tier {
+  var numbers = List.filled(3 * spans.size, u32(0)), longest: u32 = 0
+  for at, span in spans {
+    (numbers[at], numbers[spans.size + at]) = (span.start, span.end)
+    numbers[2 * spans.size + at] = span.rank
+    longest = max(longest, span.end - span.start)
+  }
+
+  Tier { numbers, hidden_from, longest }
 }
 
 internal type Track { tiers: List<Tier> }
@@ -64,7 +71,7 @@ simd fn find_hidden(spans: [Span], letters: u32) -> List<Bool> {
     (starts[at + neighbors], ranks[at + neighbors]) = (span.start, span.rank)
   }
 
-  lasts = spans.map(span => span.last())
+  lasts = spans.map(span => last_of(span.start, span.end))
   var is_hidden = List.filled(spans.size, false)
   for at in 0..spans.size {
     (start, rank) = (starts[at + neighbors], ranks[at + neighbors])
@@ -101,35 +108,54 @@ fn split(spans: [Span], is_hidden: [Bool], count: Int) -> (List<Span>, List<Span
 internal simd fn Track.compete(self, scale: Scale, edit winners: [u32]) {
   require winners.size == scale.width
 
+  squeezed = scale.squeeze()
+  fewest_letters = squeezed?.fewest_letters else 0
   for tier in @tiers {
-    if scale.squeeze() is some(squeeze) {
-      if squeeze.fewest_letters < tier.hidden_from {
-        compete_squeezed(tier.near(scale), squeeze, edit winners)
+    if fewest_letters >= tier.hidden_from { continue }
+
+    // These are the spans that start in the window, or near enough to reach it.
+    count = tier.numbers.size / 3
+    first = search.count_below(tier.numbers[..count], scale.start - tier.longest, start => start)
+    end = search.count_below(tier.numbers[..count], scale.end, start => start)
+    (starts, ends) = (tier.numbers[first..end], tier.numbers[count + first..count + end])
+    ranks = tier.numbers[2 * count + first..2 * count + end]
+    if squeezed is some(squeeze) {
+      for at in 0..starts.size by 64 {
+        stop = min(at + 64, starts.size)
+        compete_squeezed(starts[at..stop], ends[at..stop], ranks[at..stop], squeeze, edit winners)
       }
     } else {
-      for span in tier.near(scale) {
-        columns = scale.columns_covered(span.start, span.end) else continue
-        lower(edit winners[columns.start..columns.end], span.rank)
+      for at, rank in ranks {
+        columns = scale.columns_covered(starts[at], ends[at]) else continue
+        lower(edit winners[columns.start..columns.end], rank)
       }
     }
   }
 }
 
-// The spans that start in the window, or near enough to reach it.
-fn Tier.near(self, scale: Scale) -> [Span] {
-  later = @spans[@spans.partition_point(span => span.start < scale.start - @longest)..]
-  later[..search.gallop(later, span => span.start < scale.end)]
-}
+inline fn compete_squeezed(
+  starts: [u32],
+  ends: [u32],
+  ranks: [u32],
+  squeeze: Squeeze,
+  edit winners: [u32],
+) {
+  require starts.size <= 64, ends.size == starts.size, ranks.size == starts.size
 
-inline fn compete_squeezed(spans: [Span], squeeze: Squeeze, edit winners: [u32]) {
-  for span in spans {
-    if span.last() < squeeze.start { continue }
-    (left, right) = (squeeze.column_of(span.start), squeeze.column_of(span.last()))
-    if left == right {
-      winners[left] = min(winners[left], span.rank)
-    } else {
-      lower(edit winners[left..Int(right) + 1], span.rank)
-    }
+  var lefts = [u32(0); 64], rights = [u32(0); 64], own_ranks = [blank; 64]
+  for k in 0..starts.size {
+    last = last_of(starts[k], ends[k])
+    (lefts[k], rights[k]) = (squeeze.column_of(starts[k]), squeeze.column_of(last))
+    own_ranks[k] = if last < squeeze.start { blank } else { ranks[k] }
+  }
+
+  for k in 0..starts.size { winners[lefts[k]] = min(winners[lefts[k]], own_ranks[k]) }
+
+  var wide = masks.bitmask_x64(k => lefts[k] != rights[k])
+  while wide != 0 {
+    k = masks.first_set_bit(wide)
+    wide = masks.clear_first_set_bit(wide)
+    lower(edit winners[Int(lefts[k]) + 1..Int(rights[k]) + 1], own_ranks[k])
   }
 }
 

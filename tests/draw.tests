@@ -162,3 +162,14 @@ test "every pixel is the plain painter's" (seed: u32, row_height: RowHeight, is_
   picture = pileup_of(sample).draw(window, reference, style)
   expect picture.pixels == plain_paint.pixels(sample, window, reference, style)
 }
+
+test "a bar is as tall as its support, even in tens of thousands of reads" {
+  var sample = List.filled(30_000, Read { start: 0, end: 1 })
+  for edit each in sample[..20_000] { each.edits.push(Edit { position: 0, change: :gap(1) }) }
+
+  picture = draw(sample, Window { start: 0, end: 1, width: 1, rows: 0 })
+  expect List
+      .filled_by(60, y => picture.line(Style {}.graph_top() + y)[0])
+      .count(color => color == colors.gap)
+    == 40
+}
