@@ -31,8 +31,7 @@ internal fn Census.new(
   packing: Packing,
   shapes: [Shape],
 ) -> Census {
-  var edits = gather(stored, section, packing)
-  edits.sort_by_int(each => each.position)
+  edits = sort(gather(stored, section, packing), section)
   (tallies, tally_of_edit) = count(edits, shapes.size)
   (lone_marks, recurring, numbers) = part(tallies)
 
@@ -91,6 +90,31 @@ fn gather(stored: StoredEdits, section: Section, packing: Packing) -> List<RowEd
 
   edits.truncate(kept)
   edits
+}
+
+// Sorts by position, and keeps the order at each. It's a radix sort with as few passes as will do.
+fn sort(take edits: List<RowEdit>, section: Section) -> List<RowEdit> {
+  if edits.size < 256 { return edits.sorted_by(each => each.position) }
+
+  start = u32(section.start)
+  all_bits = max((section.end - section.start - 1).bit_width(), 1)
+  bits = all_bits.ceil_div(all_bits.ceil_div(11))
+  mask = u32((1 << bits) - 1)
+  var from = edits, to = List.filled(from.size, RowEdit { position: 0, change_number: 0, row: 0 })
+  for shift in 0..all_bits by bits {
+    var next = [u32(0); 1 << 11], before: u32 = 0
+    for each in from { next[((each.position - start) >> shift) & mask] += 1 }
+    for edit own in next { before += replace(edit own, before) }
+    for each in from {
+      edit own = next[((each.position - start) >> shift) & mask]
+      to[own] = each
+      own += 1
+    }
+
+    swap(edit from, edit to)
+  }
+
+  from
 }
 
 // Returns the differences, and which of them each edit is.

@@ -83,39 +83,64 @@ inline fn Deep.push(edit self, start: u32, free_from: u32) {
   @free_from.push(free_from)
 }
 
-// Comparing all the rows just after storing one would wait for the store. So reads are compared
-// with a copy, and the rows taken since are masked out, until one of those comes free.
 simd fn pack_top(reads: StoredReads, spacing: Spacing, edit places: [u8], edit deep: Deep) {
-  var free_from = [u32(0); top_rows], known = [u32(0); top_rows]
-  var taken: u64 = 0, known_until = u32.max_value()
-  var starts: Lanes = [0; block_size], ends: Lanes = [0; block_size]
+  var free_from = [u32(0); top_rows], starts: Lanes = [0; block_size], ends: Lanes = [0; block_size]
   for block in 0..reads.blocks.size {
     count = reads.get(block, edit starts, edit ends)
-    deep.before.push(u32(deep.starts.size))
-    edit own_places = places[block * block_size..block * block_size + count]
-    var deep_place = u8(top_rows)
-    for k in 0..count {
-      start = starts[k]
-      if start >= known_until {
-        (known, taken, known_until) = (free_from, 0, u32.max_value())
-      }
 
-      // No read starts at the highest u32, so a row that's free from there is never free.
-      after = ends[k].saturating_add(u32(spacing))
-      free = masks.bitmask_x64(row => known[row] <= start) & ~taken
-      if free == 0 {
-        deep.push(start, after)
-        own_places[k] = deep_place
-        deep_place += 1
-      } else {
-        row = masks.first_set_bit(free)
-        free_from[row] = after
-        taken |= u64(1) << row
-        known_until = min(known_until, after)
-        own_places[k] = u8(row)
-      }
+    // No read starts at the highest u32, so a row that's free from there is never free.
+    for edit end in ends { end = end.saturating_add(u32(spacing)) }
+
+    var own_places = [u8(0); block_size], placed = 0
+    while placed < count {
+      placed = place_batch(starts[..count], ends, placed, edit free_from, edit own_places)
     }
+
+    deep.before.push(u32(deep.starts.size))
+    var left_over = masks.bitmask_x64(k => own_places[k] == top_rows), next_place = u8(top_rows)
+    while left_over != 0 {
+      k = masks.first_set_bit(left_over)
+      left_over = masks.clear_first_set_bit(left_over)
+      deep.push(starts[k], ends[k])
+      own_places[k] = next_place
+      next_place += 1
+    }
+
+    places[block * block_size..block * block_size + count].copy_from(own_places[..count])
   }
+}
+
+// Places the reads from `first` on, until a row that one of them took comes free again, and returns
+// where it stopped. Till then it's enough to know how far off each row was at the start, in a byte.
+inline fn place_batch(
+  starts: [u32],
+  frees: Lanes,
+  first: Int,
+  edit free_from: [u32; top_rows],
+  edit places: [u8; block_size],
+) -> Int {
+  require 0 <= first < starts.size <= block_size
+
+  base = starts[first]
+  var waits = [u8(0); top_rows]
+  for row in 0..top_rows { waits[row] = u8(min(max(free_from[row], base) - base, 255)) }
+
+  var at = first, untaken = u64.max_value(), until = base.saturating_add(255)
+  while at < starts.size and starts[at] < until {
+    distance = u8.wrap(starts[at] -% base)
+    free = masks.bitmask_x64(row => waits[row] <= distance) & untaken
+    places[at] = u8(free.trailing_zeros())
+    if free != 0 {
+      row = masks.first_set_bit(free)
+      free_from[row] = frees[at]
+      untaken ^= u64(1) << row
+      until = min(until, frees[at])
+    }
+
+    at += 1
+  }
+
+  at
 }
 
 // Returns how many rows it used.
