@@ -125,7 +125,11 @@ internal fn Differences.get(self, rank: Int) -> Difference {
   var marks = Unpacked {}
   @store.get(block, edit marks)
   k = rank - block.first_rank
-  Difference { position: marks.positions[k], change: @changes[marks.changes[k]], support: 1 }
+  Difference {
+    position: @store.mark_at(marks, k).0,
+    change: @changes[marks.changes[k]],
+    support: 1,
+  }
 }
 
 // The support and the kind of a recurring difference.

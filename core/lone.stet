@@ -14,8 +14,8 @@ import ./window { Scale, Squeeze }
 // `number` counts the differences of its kind in its section, from left to right.
 internal data Mark { position: u32, change_number: u32, number: u32 }
 
-// Its bytes have the marks' positions, their changes, and how many ranks have been skipped before
-// each. `reach` is the last letter of any mark in this block or an earlier one.
+// Its bytes have the marks' last letters, their changes, and how many ranks have been skipped
+// before each. `reach` is the last letter of any mark in this block or an earlier one.
 internal data Block { place: Place, first: u32, reach: u32, first_rank: u32 }
 
 // Packs marks onto a shelf. Until `join`, a block's rank and reach only go by its own marks.
@@ -26,23 +26,21 @@ internal simd fn shelve(
   edit bytes: List<u8>,
   edit blocks: List<Block>,
 ) {
-  var positions: Lanes = [0; block_size], changes: Lanes = [0; block_size]
+  var lasts: Lanes = [0; block_size], changes: Lanes = [0; block_size]
   var skipped: Lanes = [0; block_size]
   for some_marks in marks.chunks(block_size) {
     first = some_marks[0]
-    for k, mark in some_marks {
-      (positions[k], changes[k]) = (mark.position, mark.change_number)
-      skipped[k] = mark.number -% first.number -% u32(k)
-    }
-
     var reach: u32 = 0
-    for k in 0..some_marks.size {
-      reach = max(reach, positions[k] + shapes[changes[k]].overhang)
+    for k, mark in some_marks {
+      lasts[k] = mark.position + shapes[mark.change_number].overhang
+      reach = max(reach, lasts[k])
+      changes[k] = mark.change_number
+      skipped[k] = mark.number -% first.number -% u32(k)
     }
 
     place = shelves.place_of(shelf, bytes.size)
     blocks.push(Block { place, first: first.position, reach, first_rank: first.number })
-    packed.put(edit bytes, positions[..some_marks.size])
+    packed.put(edit bytes, lasts[..some_marks.size])
     packed.put(edit bytes, changes[..some_marks.size])
     packed.put(edit bytes, skipped[..some_marks.size])
   }
@@ -62,7 +60,7 @@ internal data Store { shelves: Shelves, shapes: List<Shape> }
 
 internal data Unpacked {
   count: Int where 0 <= it <= block_size = 0,
-  positions: Lanes = [0; block_size],
+  lasts: Lanes = [0; block_size],
   changes: Lanes = [0; block_size],
   ranks: Lanes = [0; block_size],
 }
@@ -70,10 +68,16 @@ internal data Unpacked {
 internal inline fn Store.get(self, block: Block, edit marks: Unpacked) {
   bytes = @shelves.from(block.place)
   var at = 0
-  packed.get(bytes, edit at, edit marks.positions)
+  packed.get(bytes, edit at, edit marks.lasts)
   packed.get(bytes, edit at, edit marks.changes)
   marks.count = packed.get(bytes, edit at, edit marks.ranks)
   for k in 0..block_size { marks.ranks[k] +%= block.first_rank +% u32(k) }
+}
+
+// A mark's position and shape.
+internal inline fn Store.mark_at(self, marks: Unpacked, k: Int) -> (u32, Shape) {
+  shape = @shapes[marks.changes[k]]
+  (marks.lasts[k] - shape.overhang, shape)
 }
 
 // Gives each column that has no difference yet to the first mark that covers it, and sets its kind.
@@ -124,21 +128,11 @@ inline fn Store.compete_squeezed(
   edit winners: [u32],
   edit kinds: [u8],
 ) {
-  var lasts: Lanes = [0; block_size], lefts: Lanes = [0; block_size]
-  for k in 0..marks.count {
-    lasts[k] = marks.positions[k] +% @shapes[marks.changes[k]].overhang
-  }
-
-  // Each mark's columns end at the next index, or at 0 if it has none.
+  // Each mark's columns end at the next index, or at 0 if it's before the window.
   var ends = [u32(0); block_size + 1]
   for k in 0..block_size {
-    lefts[k] = squeeze.column_of(marks.positions[k])
-    is_in = (marks.positions[k] <= squeeze.last) & (lasts[k] >= squeeze.start)
-    ends[k + 1] = if is_in & (u32(k) < u32(marks.count)) {
-      squeeze.column_of(lasts[k]) +% 1
-    } else {
-      0
-    }
+    is_in = (marks.lasts[k] >= squeeze.start) & (u32(k) < u32(marks.count))
+    ends[k + 1] = if is_in { squeeze.column_of(marks.lasts[k]) +% 1 } else { 0 }
   }
 
   // A mark that goes no further than the one before it has no column of its own.
@@ -146,10 +140,11 @@ inline fn Store.compete_squeezed(
   while going_further != 0 {
     k = masks.first_set_bit(going_further)
     going_further = masks.clear_first_set_bit(going_further)
-    kind = @shapes[marks.changes[k]].kind
-    filled = max(filled, Int(lefts[k]))
+    (position, shape) = @mark_at(marks, k)
+    if position > squeeze.last { return }
+    filled = max(filled, Int(squeeze.column_of(position)))
     while filled < ends[k + 1] {
-      (winners[filled], kinds[filled]) = (min(winners[filled], marks.ranks[k]), kind)
+      (winners[filled], kinds[filled]) = (min(winners[filled], marks.ranks[k]), shape.kind)
       filled += 1
     }
   }
@@ -164,7 +159,7 @@ fn Store.compete_spread(
   edit kinds: [u8],
 ) {
   for k in 0..marks.count {
-    (position, shape) = (marks.positions[k], @shapes[marks.changes[k]])
+    (position, shape) = @mark_at(marks, k)
     columns = scale.columns_covered(position, position + shape.span()) else continue
 
     // An insertion's slot comes before the marks at its position, so it may be open still.

@@ -53,8 +53,8 @@ pub type Reads {
   // five mismatches come first, in the order of Base.
   changes: List<Change>,
   change_numbers: Map<Change, u32> = Map(),
-  // The numbers of the short gaps and insertions by their `shortcut`, or 0 if they're yet to come.
-  short_numbers: [u32; 256] = [0; 256],
+  // The numbers of the short gaps and insertions by their `shortcut`.
+  short_numbers: [u32; 256] = [unnumbered; 256],
 }
 
 pub fn Reads.new() -> Reads {
@@ -79,61 +79,77 @@ pub fn Reads.add(edit self, start: Int, end: Int, edits: [Edit] = []) fails BadR
   if start < @spans.last_start { fail :not_sorted }
   if @spans.size >= max_count or edits.size > max_count - @edits.size() { fail :too_many }
 
+  size_before = @edits.pending.size
   owner = u32(@spans.size)
-  if not push_usual(u32(start), u32(end), edits, owner, @short_numbers, edit @edits.pending) {
+  has_unnumbered = push_edits(
+    u32(start),
+    u32(end),
+    edits,
+    owner,
+    @short_numbers,
+    edit @edits.pending,
+  ) else {
+    @edits.pending.truncate(size_before)
     check_edits(u32(start), u32(end), edits)
-    @push_checked(edits, owner)
+    panic("the two checks of a read's edits disagree")
   }
 
+  if has_unnumbered { @number(edits) }
   @edits.flush_if_full()
   @spans.push(u32(start), u32(end))
 }
 
-// Checks and pushes the edits in one pass, if they're all in order and all mismatches or short
-// changes that have come before. Otherwise it pushes none, and returns false.
-inline fn push_usual(
+// Stands for the number of a change that has no shortcut, or hasn't come before.
+const unnumbered: u32 = 0xffff_ffff
+
+// Checks and pushes the edits in one pass, and returns whether any is `unnumbered`. It's none if
+// check_edits would refuse them, which is slower but says why.
+inline fn push_edits(
   start: u32,
   end: u32,
   edits: [Edit],
   owner: u32,
   short_numbers: [u32; 256],
   edit pending: List<StoredEdit>,
-) -> Bool {
-  size_before = pending.size
-  var first_free = Int(start), last_insertion = -1
+) -> Bool? {
+  var first_free = Int(start), last_insertion = -1, has_unnumbered = false
   for each in edits {
     position = each.position
-    var change_number: u32 = 0, span = 1, is_usual = true
-    if each.change is :mismatch(base) {
-      change_number = u32(Int(base))
-    } else {
-      change_number = short_numbers[shortcut(each.change)]
-      span = each.change.span()
-      is_usual = change_number != 0 and (span > 0 or position != last_insertion)
-      if span == 0 { last_insertion = position }
+    var change_number: u32 = 0, span = 1
+    match each.change {
+      :mismatch(base) => change_number = u32(Int(base))
+      :gap(length) => {
+        if length <= 0 { return none }
+        (change_number, span) = (short_numbers[shortcut(each.change)], length)
+      }
+      :insertion(letters) => {
+        (change_number, span) = (short_numbers[shortcut(each.change)], 0)
+        if change_number == unnumbered and not are_letters(letters) { return none }
+        if replace(edit last_insertion, position) == position { return none }
+      }
     }
 
-    if not (is_usual and first_free <= position <= end - span) {
-      pending.truncate(size_before)
-      return false
-    }
-
+    if not first_free <= position <= end - span { return none }
     pending.push(StoredEdit { position: u32(position), change_number, owner })
+    has_unnumbered = has_unnumbered | (change_number == unnumbered)
     first_free = position + span
   }
 
-  true
+  has_unnumbered
 }
 
-fn Reads.push_checked(edit self, edits: [Edit], owner: u32) {
-  for each in edits {
-    var change_number = @short_numbers[shortcut(each.change)]
-    if change_number == 0 {
-      change_number = number_of(each.change, edit @changes, edit @change_numbers)
-      if shortcut(each.change) != 0 { @short_numbers[shortcut(each.change)] = change_number }
-    }
+fn are_letters(letters: Str) -> Bool {
+  not letters.is_empty() and letters.bytes.all(byte => byte.is_letter())
+}
 
-    @edits.pending.push(StoredEdit { position: u32(each.position), change_number, owner })
+// Fills in the numbers of the edits that were just pushed. It waits until the read is accepted, so
+// that one that's refused leaves no change behind.
+fn Reads.number(edit self, edits: [Edit]) {
+  for at, edit own in @edits.pending.last_items(edits.size) {
+    if own.change_number != unnumbered { continue }
+    change = edits[at].change
+    own.change_number = number_of(change, edit @changes, edit @change_numbers)
+    if shortcut(change) != 0 { @short_numbers[shortcut(change)] = own.change_number }
   }
 }
 
@@ -218,6 +234,7 @@ internal fn Change.shape(self) -> Shape {
 internal fn Shape.span(self) -> u32 { @overhang + u32(Int(@kind != insertion_kind)) }
 
 fn number_of(change: Change, edit changes: List<Change>, edit numbers: Map<Change, u32>) -> u32 {
+  if numbers.get(change) is some(number) { return number }
   standard: Change = match change {
     :mismatch(base) => return u32(Int(base))
     :gap(length) => :gap(length)

@@ -69,7 +69,7 @@ test "any read is either added whole or refused without a trace" (
   expect reads.size() == 1 and reads.edits.size() == edits.size
 }
 
-// Numbers these changes, so that a later read with only them takes the short way.
+// Numbers these changes, so that a later read with only them finds them by their shortcuts.
 fn primed() -> Reads {
   var reads = Reads.new()
   reads.add(0, 9, [insertion(0, "A"), gap(0, 1), insertion(1, "AC"), gap(1, 3)])
@@ -81,7 +81,7 @@ fn refusal(edit reads: Reads, edits: [Edit]) -> BadRead? {
   none
 }
 
-test "the short way accepts just the edits that the full check does" (seed: u32) {
+test "the quick check accepts just the edits that the full check does" (seed: u32) {
   var rng = random.new(seed), reads = primed()
   changes: List<Change> = [:mismatch(:c), :gap(1), :gap(3), :gap(0), :gap(-127), :gap(257)]
   all_changes = changes + ["A", "a", "aC", "", "!", "A#"].map(letters => Change.insertion(letters))
