@@ -66,13 +66,13 @@ pub fn Reads.size(self) -> Int { @spans.size }
 // Adds a read that covers the reference from `start` up to, but not including, `end`. Reads have to
 // come in order of their starts, and a read's edits from left to right.
 pub fn Reads.add(edit self, start: Int, end: Int, edits: [Edit] = []) fails BadRead {
-  tested claim if fails { identical(self, old self) }
-  tested claim if succeeds { 0 <= start < end <= max_position }
-  tested claim if succeeds {
+  claim if fails { identical(self, old self) }
+  claim if succeeds { 0 <= start < end <= max_position }
+  claim if succeeds {
     old @spans.last_start <= start and @spans.last_start == start
   }
 
-  tested claim if succeeds { @size() == (old self).size() + 1 }
+  claim if succeeds { @size() == (old self).size() + 1 }
 
   if start < 0 or end > max_position { fail :out_of_range }
   if end <= start { fail :empty }
