@@ -234,7 +234,6 @@ internal fn Change.shape(self) -> Shape {
 internal fn Shape.span(self) -> u32 { @overhang + u32(Int(@kind != insertion_kind)) }
 
 fn number_of(change: Change, edit changes: List<Change>, edit numbers: Map<Change, u32>) -> u32 {
-  if numbers.get(change) is some(number) { return number }
   standard: Change = match change {
     :mismatch(base) => return u32(Int(base))
     :gap(length) => :gap(length)

@@ -23,20 +23,32 @@ inline fn last_of(start: u32, end: u32) -> u32 {
   if end > start { end -% 1 } else { start }
 }
 
-// Spans in order of their starts, which may overlap. Their starts come first in `numbers`, then
-// their ends and then their ranks, so that vector code can read them and a short tier is one
-// allocation. None wins a column of `hidden_from` letters or more, or is longer than `longest`.
-type Tier { numbers: List<u32>, hidden_from: Int, longest: Int }
+const group_size = 64
+
+// `count` spans in order of their starts, which may overlap. None wins a column of `hidden_from`
+// letters or more, or is longer than `longest`.
+//
+// `numbers` has their starts, then their ends, then their ranks, and then each group's best rank
+// and last letter. So vector code can read them, and a short tier is only one allocation.
+type Tier { numbers: List<u32>, hidden_from: Int, count: u32, longest: u32 }
 
 fn Tier.new(spans: [Span], hidden_from: Int) -> Tier {
-  var numbers = List.filled(3 * spans.size, u32(0)), longest: u32 = 0
-  for at, span in spans {
-    (numbers[at], numbers[spans.size + at]) = (span.start, span.end)
-    numbers[2 * spans.size + at] = span.rank
-    longest = max(longest, span.end - span.start)
+  count = spans.size
+  var numbers = List.filled(3 * count + 2 * count.ceil_div(group_size), u32(0)), longest: u32 = 0
+  for group, own in spans.chunks(group_size) {
+    var best = blank, reach: u32 = 0
+    for k, span in own {
+      at = group * group_size + k
+      (numbers[at], numbers[count + at], numbers[2 * count + at]) =
+        (span.start, span.end, span.rank)
+      (best, reach) = (min(best, span.rank), max(reach, last_of(span.start, span.end)))
+      longest = max(longest, span.end - span.start)
+    }
+
+    (numbers[3 * count + 2 * group], numbers[3 * count + 2 * group + 1]) = (best, reach)
   }
 
-  Tier { numbers, hidden_from, longest }
+  Tier { numbers, hidden_from, count: u32(count), longest }
 }
 
 internal type Track { tiers: List<Tier> }
@@ -108,22 +120,32 @@ fn split(spans: [Span], is_hidden: [Bool], count: Int) -> (List<Span>, List<Span
 internal simd fn Track.compete(self, scale: Scale, edit winners: [u32]) {
   require winners.size == scale.width
 
+  // The strongest tiers go first, so that the most groups can be skipped.
   squeezed = scale.squeeze()
-  fewest_letters = squeezed?.fewest_letters else 0
-  for tier in @tiers {
-    if fewest_letters >= tier.hidden_from { continue }
+  for tier in reverse @tiers {
+    if (squeezed?.fewest_letters else 0) < tier.hidden_from {
+      tier.compete(scale, squeezed, edit winners)
+    }
+  }
+}
 
-    // These are the spans that start in the window, or near enough to reach it.
-    count = tier.numbers.size / 3
-    first = search.count_below(tier.numbers[..count], scale.start - tier.longest, start => start)
-    end = search.count_below(tier.numbers[..count], scale.end, start => start)
-    (starts, ends) = (tier.numbers[first..end], tier.numbers[count + first..count + end])
-    ranks = tier.numbers[2 * count + first..2 * count + end]
+inline fn Tier.compete(self, scale: Scale, squeezed: Squeeze?, edit winners: [u32]) {
+  count = Int(@count)
+
+  // These are the spans that start in the window, or near enough to reach it.
+  first = search.count_below(@numbers[..count], scale.start - @longest, start => start)
+  end = search.count_below(@numbers[..count], scale.end, start => start)
+  if first == end { return }
+
+  for group in first / group_size..end.ceil_div(group_size) {
+    (from, to) = (max(first, group * group_size), min(end, (group + 1) * group_size))
+    (best, reach) = (@numbers[3 * count + 2 * group], @numbers[3 * count + 2 * group + 1])
+    if not can_win(best, @numbers[from], reach, scale, winners) { continue }
+
+    (starts, ends) = (@numbers[from..to], @numbers[count + from..count + to])
+    ranks = @numbers[2 * count + from..2 * count + to]
     if squeezed is some(squeeze) {
-      for at in 0..starts.size by 64 {
-        stop = min(at + 64, starts.size)
-        compete_squeezed(starts[at..stop], ends[at..stop], ranks[at..stop], squeeze, edit winners)
-      }
+      compete_squeezed(starts, ends, ranks, squeeze, edit winners)
     } else {
       for at, rank in ranks {
         columns = scale.columns_covered(starts[at], ends[at]) else continue
@@ -131,6 +153,15 @@ internal simd fn Track.compete(self, scale: Scale, edit winners: [u32]) {
       }
     }
   }
+}
+
+// Whether a rank beats any column's winner from one letter to another. Where supports are tied, no
+// span has a stronger one to its right and the tiers hide nothing, so this is what saves the time.
+inline fn can_win(rank: u32, first: u32, last: u32, scale: Scale, winners: [u32]) -> Bool {
+  if last < scale.start { return false }
+  left = scale.columns_of(max(Int(first), scale.start)).start
+  right = scale.columns_of(min(Int(last), scale.end - 1)).end
+  winners[left..right].any(winner => rank < winner)
 }
 
 inline fn compete_squeezed(

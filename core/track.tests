@@ -37,3 +37,9 @@ test "the tiers find what a visit to every span finds" (seed: u32) {
 
   expect winners_of(spans, scale) == expected
 }
+
+test "spans that get weaker from left to right each win their own column" {
+  spans = List.filled_by(1000, at => Span { start: u32(at), end: u32(at + 1), rank: u32(at) })
+  scale = Scale.new(Window { start: 10, end: 1000, width: 3 })
+  expect winners_of(spans, scale) == [10, 340, 670]
+}
