@@ -18,6 +18,10 @@ internal fn count_for(block_count: Int, row_count: Int = 1) -> Int {
   max(min(wanted, 2 * block_count / max(row_count, 1)), 1)
 }
 
+internal fn is_too_deep_to_share(block_count: Int, row_count: Int) -> Bool {
+  count_for(block_count, row_count) < fewest_sections / 2
+}
+
 // Returns at most `count` sections, which follow each other and together hold all of the blocks.
 internal fn divide(extents: [Extent], count: Int) -> List<Section> {
   if extents.is_empty() { return [] }

@@ -9,6 +9,7 @@ import ./picture { Picture }
 import ./reads { Intake, Reads }
 import ./rows { Packing, Spacing, top_rows }
 import ./search
+import ./sections
 import ./view { Line, View }
 import ./window { BadWindow, Range, Scale, Window }
 
@@ -19,6 +20,17 @@ pub fn Pileup.new(take reads: Reads, spacing: Spacing = 2) -> Pileup {
   Intake { spans, edits, changes } = reads.finish()
   (packing, profile) =
     parallel.both_complete(() => rows.pack(spans, spacing), () => Profile.new(spans))
+
+  // A very deep stack has too few sections to keep the cores busy, so its two jobs run side by
+  // side. Otherwise they take turns, which frees the edits before the reads are dealt out.
+  if sections.is_too_deep_to_share(spans.blocks.size, packing.row_count) {
+    (own_differences, cover) = parallel.both_complete(
+      () => Differences.new(edits, changes, packing),
+      () => Cover.new(spans, packing),
+    )
+
+    return Pileup { packing, cover, profile, differences: own_differences }
+  }
 
   differences = Differences.new(edits, changes, packing)
   Pileup { cover: Cover.new(spans, packing), packing, profile, differences }

@@ -1,5 +1,5 @@
 // Checks the rules on millions of reads, against counts that are kept letter by letter. The other
-// tests are too small to reach the trees' upper levels, and they run on one core.
+// tests are too small to have full-sized sections or several tiers, and they run on one core.
 
 import pileup { Edit, Pileup, Reads, Reference, Run, Window }
 import ../demo/made_up { Genome, Sequencer }
@@ -24,6 +24,16 @@ fn main() {
   }
 
   check(gaps, 300_002)
+
+  // Differences that all have the same support hide nothing, whether they're short or long.
+  var pairs = Sample {}
+  for index in 0..400_000 {
+    start = index / 2 * 3
+    length = if start % 999 == 0 { 20_000 } else { 1 }
+    pairs.add(start, start + length + 2, [Edit { position: start + 1, change: :gap(length) }])
+  }
+
+  check(pairs, 620_002)
 }
 
 fn made_up_sample(size: Size, sequencer: Sequencer) -> Sample {
