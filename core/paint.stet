@@ -3,7 +3,6 @@
 //
 // Each of those, and each row, is a band of lines that one core works out and paints.
 
-import arrays
 import masks
 import parallel
 import ./cover { Cover }
@@ -375,7 +374,7 @@ fn strength(support: Int, depth: Int) -> Int {
 
 type Root = u8 where it <= 70
 
-const roots: [Root; 70 * 70 + 1] = arrays.filled_by(square => u8(square.isqrt()))
+const roots: List<Root> = List.filled_by(70 * 70 + 1, square => u8(square.isqrt()))
 
 fn Colors.of(self, kind: u8) -> Color {
   if kind == gap_kind { @gap } else if kind == insertion_kind { @insertion } else { @bases[kind] }

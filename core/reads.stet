@@ -1,6 +1,5 @@
 // Takes reads in, checks them, and keeps them packed.
 
-import arrays
 import ./stored { StoredEdit, StoredEdits, StoredReads }
 
 // A place on the reference, counted from 0. It has 32 bits, as in the BAM format.
@@ -172,7 +171,8 @@ inline fn shortcut(change: Change) -> u8 {
   }
 }
 
-const digits: [u8; 256] = arrays.filled_by(byte => u8("ACGT".find(u8(byte) & 0xdf) else 4))
+// A, C, G and T in either case are 0 to 3, and any other byte is 4.
+const digits: List<u8> = List.filled_by(256, byte => u8("ACGT".find(u8(byte) & 0xdf) else 4))
 
 // All that was added, packed and ready to be read back.
 internal data Intake { spans: StoredReads, edits: StoredEdits, changes: List<Change> }
