@@ -60,3 +60,12 @@ test "clusters of any depth agree with the plain version" (seed: u32, spacing: S
   expected = plain.rows_of(sample, spacing)
   expect rows_in(stack) == expected and stack.row_count() == (expected.max() else -1) + 1
 }
+
+// How far off a row is free is kept in a byte, counted from a recent read's start.
+test "a row is only taken once it's free, however far off that is" {
+  (free_from, distance) = (each(254, 255, 256, 257, 600), each(254, 255, 256, 257))
+  sample = List.filled(64, Read { start: 0, end: free_from + 8 })
+    + [Read { start: 10, end: 900 }, Read { start: 10 + distance, end: 900 }]
+
+  expect rows_in(pileup_of(sample)) == plain.rows_of(sample, 2)
+}

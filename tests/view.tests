@@ -129,3 +129,13 @@ test "noisy reads agree with the plain version" (seed: u32) {
   window = Window { ..random_window(seed, sample), rows: 3 }
   expect stack.view(window) == plain.view(sample, window, 2)
 }
+
+test "a lone gap shows far to the right of the blocks of differences around it" {
+  errors = List.filled_by(390, position => at(position + 2, :mismatch(:a)))
+  sample = [
+    Read { start: 0, end: 1000, edits: [at(150, :gap(850))] },
+    Read { start: 0, end: 400, edits: errors },
+  ]
+
+  expect lines_of(sample, Window { start: 900, end: 1100, width: 4 }) == ["--  ", "--  ", "    "]
+}
