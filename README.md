@@ -54,25 +54,26 @@ From the top:
 - **How many reads were left out** of the window, if any.
 
 ## Speed
-These are from bench/main.stet on four cores, with pictures 1,920 pixels wide and up to 80 rows deep. It peaks at about 900 MB, including its own copy of the input.
+These are from bench/sitting.stet on four cores. Each sample is added, packed, and browsed in 1,000 pictures at every zoom, 1,920 pixels wide and up to 80 rows deep. The whole sitting spends about 3.6 s in the package, and peaks at 380 MB, including its own reference of 64 MB.
 
-| Data | Add | Pack | Draw 200 letters | Draw all of it |
-|-|-:|-:|-:|-:|
-| 10 million short reads over 44 million letters | 0.27 s | 0.39 s | 0.7 ms | 11 ms |
-| 3.7 million reads in 1.1 million rows | 0.06 s | 0.22 s | 0.5 ms | 0.4 ms |
-| 33,000 long reads with 12 million edits | 0.15 s | 0.41 s | 0.5 ms | 6 ms |
+| Sample | Add | Pack | Draw a picture | Its RGBA bytes | Its PNG |
+|-|-:|-:|-:|-:|-:|
+| 20 million short reads over 64 million letters | 0.31 s | 0.22 s | 0.7 ms | 0.3 ms | 0.7 ms |
+| 4 million short reads in 500 deep stretches | 0.05 s | 0.08 s | 0.4 ms | 0.3 ms | 0.6 ms |
+| 40,000 long reads with 12 million edits | 0.14 s | 0.11 s | 0.6 ms | 0.2 ms | 0.6 ms |
 
-The slowest input that we know of is millions of long gaps that all differ and all overlap. Two million of those take about 90 ms a picture.
+    stet build bench/sitting.stet -o tmp/sitting && tmp/sitting
+
+A picture takes from 0.3 ms zoomed in to about 1.5 ms zoomed out. bench/main.stet has a harder shape too: 3.7 million reads in 1.1 million rows take 0.4 s to pack. The slowest pictures that we know of have millions of differences that all have the same support, and take about 10 ms.
 
 ## What's proved and what's tested
 Proved:
-- A read that's refused changes nothing. One that's accepted is in range, in order and not empty, and its start and end are stored as given. Which reads are accepted, and the checks on their edits, are only tested.
-- At any zoom, a read or a difference that reaches into the window maps to at least one column of the picture, and one that doesn't maps to none.
-- The mapping from letters to columns agrees with the one from columns to letters, which the depth graph uses.
-- When marks fade, one in two or more reads gets at least twice the share of color that one in a single read does.
+- A read that's refused changes nothing. One that's accepted is in range, in order and not empty, and adds one to the count of reads. Which reads are accepted, the checks on their edits, and that they're stored as given, are only tested.
+- In the exact mapping from letters to columns, a read or a difference that reaches into the window gets at least one column, and one that doesn't gets none. That mapping agrees with the one from columns to letters, which the depth graph uses. Once letters share pixels, the stack and the summary use a quicker mapping, and that it gives the same columns is only tested.
+- The rule for fading gives a mark in two or more reads at least twice the share of color that one in a single read gets. Looking up a mark's support is only tested.
 
 Only tested:
 - **The three main rules:** reads in a row never overlap, the depth counts every read, and the difference with the most reads wins its pixel. These, the choice of rows and the summary are compared with a slow, plain version on generated reads (tests/). The three rules and the summary are also checked on two million reads (test/large.stet).
-- The painted pixels, and the PNG files, which are read back by Python's zlib.
+- The painted pixels and the PNG files, which are compared with a plain painter's and a plain writer's. Python's zlib reads a file back too.
 
 Indexes and arithmetic that aren't proved safe are checked at run time.
