@@ -70,7 +70,16 @@ fn check(sample: Sample, size: Size) {
     window = Window { start, end, width, rows: 25, first_row: 3 }
     check_depths(sample, size, stack, window)
     check_winners(sample, stack, window)
+    check_counts(sample, stack, window)
     _ = stack.draw(window, Reference { letters: "" })
+  }
+
+  // Rows from the 64th down are packed and counted in another way.
+  for first_row in [55, stack.row_count() / 2] {
+    if first_row + 25 > stack.row_count() { continue }
+    window = Window { start: size / 3, end: size / 2, width: 61, rows: 25, first_row }
+    check_winners(sample, stack, window)
+    check_counts(sample, stack, window)
   }
 }
 
@@ -79,6 +88,18 @@ fn check_rows(sample: Sample, stack: Pileup) {
   for index, (start, end) in sample.spans {
     if replace(edit row_ends[stack.row_of(index)], end) > start { fail Broken { rule: "overlap" } }
   }
+}
+
+fn check_counts(sample: Sample, stack: Pileup, window: Window) {
+  var count = 0, left_out = 0
+  for index, (start, end) in sample.spans {
+    if end <= window.start or window.end <= start { continue }
+    count += 1
+    left_out += Int(not 0 <= stack.row_of(index) - window.first_row < window.rows)
+  }
+
+  view = stack.view(window)
+  if (view.read_count, view.left_out) != (count, left_out) { fail Broken { rule: "counts" } }
 }
 
 // The windows here have at least one letter for each pixel.

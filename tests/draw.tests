@@ -1,7 +1,7 @@
 import pileup { Base, Change, Color, Colors, Edit, Picture, Reference, Style, Window }
 import ./plain
 import ./plain_paint
-import ./samples { Read, pileup_of, random_reads, random_window }
+import ./samples { Read, deep_reads, deep_window, pileup_of, random_reads, random_window }
 
 const colors = Colors {}
 
@@ -159,6 +159,18 @@ test "every pixel is the plain painter's" (seed: u32, row_height: RowHeight, is_
   }
 
   style = Style { row_height, graph_height: 7, colors: Colors { background: 0x102030 } }
+  picture = pileup_of(sample).draw(window, reference, style)
+  expect picture.pixels == plain_paint.pixels(sample, window, reference, style)
+}
+
+test "every pixel is the plain painter's below the 64th row too" (seed: u32) {
+  set_time_limit(120s)
+  sample = deep_reads(seed)
+  some_window = deep_window(seed, sample)
+
+  // The picture is wide enough to show how many reads were left out.
+  window = Window { ..some_window, width: 20 + some_window.width }
+  (reference, style) = (Reference { letters: "" }, Style { row_height: 1, graph_height: 3 })
   picture = pileup_of(sample).draw(window, reference, style)
   expect picture.pixels == plain_paint.pixels(sample, window, reference, style)
 }

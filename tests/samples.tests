@@ -66,3 +66,30 @@ pub fn random_window(seed: u32, sample: [Read]) -> Window {
     first_row: [0, 0, 1, 7][rng.below(4)],
   }
 }
+
+// Clusters of reads that are 70 to 200 rows deep, so that rows below the 64th fill and come free.
+pub fn deep_reads(seed: u32) -> List<Read> {
+  var rng = random.new(seed), sample = List<Read>(), start = rng.below(3)
+  noise = [0.0, 0.03, 0.3][rng.below(3)]
+  for _ in 0..1 + rng.below(3) {
+    for _ in 0..110 + rng.below(150) {
+      start += Int(rng.chance(0.05))
+      end = start + 6 + rng.below(12)
+      sample.push(Read { start, end, edits: random_edits(edit rng, start, end, noise) })
+    }
+
+    start += rng.below(25)
+  }
+
+  sample
+}
+
+// A window whose rows begin just above the 64th, at it, or well below it.
+pub fn deep_window(seed: u32, sample: [Read]) -> Window {
+  var rng = random.stream(seed, 2)
+  Window {
+    ..random_window(seed, sample),
+    rows: [1, 2, 9, 300][rng.below(4)],
+    first_row: [0, 60, 63, 64, 65, 64 + rng.below(80)][rng.below(6)],
+  }
+}

@@ -1,6 +1,6 @@
 import pileup { Change, Edit, Pileup, Run, Window }
 import ./plain
-import ./samples { Read, pileup_of, random_reads, random_window }
+import ./samples { Read, deep_reads, deep_window, pileup_of, random_reads, random_window }
 
 // Spells out a line of runs, with = for matching letters, - for a gap and + for an insertion.
 fn spell(stack: Pileup, runs: [Run], width: Int) -> Text {
@@ -138,4 +138,25 @@ test "a lone gap shows far to the right of the blocks of differences around it" 
   ]
 
   expect lines_of(sample, Window { start: 900, end: 1100, width: 4 }) == ["--  ", "--  ", "    "]
+}
+
+// From row 64 down, reads are packed and counted in another way.
+test "each row below the 64th shows its own read, and only the others are left out" {
+  sample = List.filled_by(70, row => {
+    Read { start: 0, end: 8, edits: [at(row % 8, :mismatch(if row < 64 { :a } else { :c }))] }
+  })
+
+  window = Window { start: 0, end: 8, width: 8, rows: 4, first_row: 63 }
+  expect lines_of(sample, window)[1..] == ["=======A", "C=======", "=C======", "==C====="]
+  for (first_row, rows, left_out) in [(63, 4, 66), (65, 2, 68), (66, 9, 66), (0, 70, 0)] {
+    view = pileup_of(sample).view(Window { ..window, first_row, rows })
+    expect view.read_count == 70 and view.left_out == left_out
+  }
+}
+
+test "deep stacks agree with the plain version, however far down the window is" (seed: u32) {
+  set_time_limit(120s)
+  sample = deep_reads(seed)
+  window = deep_window(seed, sample)
+  expect pileup_of(sample).view(window) == plain.view(sample, window, 2)
 }
