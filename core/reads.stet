@@ -54,6 +54,8 @@ pub type Reads {
   change_numbers: Map<Change, u32> = Map(),
   // The numbers of the short gaps and insertions by their `shortcut`.
   short_numbers: [u32; 256] = [unnumbered; 256],
+  // How many reads there's room for, and as many edits. Only tests lower it.
+  capacity: Int where 0 <= it <= max_count = max_count,
 }
 
 pub fn Reads.new() -> Reads {
@@ -76,7 +78,7 @@ pub fn Reads.add(edit self, start: Int, end: Int, edits: [Edit] = []) fails BadR
   if start < 0 or end > max_position { fail :out_of_range }
   if end <= start { fail :empty }
   if start < @spans.last_start { fail :not_sorted }
-  if @spans.size >= max_count or edits.size > max_count - @edits.size() { fail :too_many }
+  if @spans.size >= @capacity or edits.size > @capacity - @edits.size() { fail :too_many }
 
   size_before = @edits.pending.size
   owner = u32(@spans.size)

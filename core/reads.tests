@@ -22,6 +22,28 @@ test "a read has to be in range, in order and not empty" {
   expect reads.size() == 2
 }
 
+test "a read is refused once there's no room for it" {
+  var reads = Reads { ..Reads.new(), capacity: 3 }
+  for _ in 0..3 { reads.add(0, 9) }
+  before = copy reads
+  expect reads.add(0, 9) fails :too_many
+  expect reads == before
+}
+
+// With room for 300, some of the edits have been packed by the time it runs out.
+test "a read is refused if there's no room for all of its edits" {
+  capacity = each(5, 300)
+  var reads = Reads { ..Reads.new(), capacity }
+  reads.add(0, 999, List.filled_by(capacity - 2, at => mismatch(at)))
+  before = copy reads
+  expect reads.add(0, 9, [mismatch(1), gap(2, 1), insertion(4, "A")]) fails :too_many
+  expect reads == before
+
+  reads.add(0, 9, [mismatch(1), gap(2, 1)])
+  expect reads.add(0, 9, [mismatch(1)]) fails :too_many
+  expect reads.add(0, 9) succeeds
+}
+
 test "edits may touch each other and both ends of their read" {
   expect add_from_10_to_20([insertion(10, "A"), mismatch(10), gap(11, 2), gap(13, 1)]) succeeds
   expect add_from_10_to_20([gap(10, 10), insertion(20, "ac")]) succeeds
