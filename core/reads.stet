@@ -57,8 +57,13 @@ pub type Reads {
   // How many reads there's room for, and as many edits. Only tests lower it.
   capacity: Int where 0 <= it <= max_count = max_count,
 }
+  // A change with no shortcut is never taken for one that was checked before.
+  claim @short_numbers[0] == unnumbered
 
 pub fn Reads.new() -> Reads {
+  claim result.size() == 0 and result.edits.size() == 0 and result.spans.last_start == 0
+  claim result.capacity == (1 << 32) - 3
+
   Reads { changes: Base.all.map(base => Change.mismatch(base)) }
 }
 
@@ -67,13 +72,22 @@ pub fn Reads.size(self) -> Int { @spans.size }
 // Adds a read that covers the reference from `start` up to, but not including, `end`. Reads have to
 // come in order of their starts, and a read's edits from left to right.
 pub fn Reads.add(edit self, start: Int, end: Int, edits: [Edit] = []) fails BadRead {
-  claim if fails { identical(self, old self) }
-  claim if succeeds { 0 <= start < end <= max_position }
-  claim if succeeds {
-    old @spans.last_start <= start and @spans.last_start == start
-  }
+  // A read is accepted if it makes sense and there's room for it, and otherwise changes nothing.
+  claim succeeds
+    == (0 <= start < end <= 0xffff_ffff
+      and old @spans.last_start <= start
+      and (old self).has_room_for(edits.size)
+      and edits_fit(start, end, edits))
 
+  claim fails :too_many
+    == (0 <= start < end <= 0xffff_ffff
+      and old @spans.last_start <= start
+      and not (old self).has_room_for(edits.size))
+
+  claim if fails { identical(self, old self) }
+  claim if succeeds { @spans.last_start == start and @capacity == old @capacity }
   claim if succeeds { @size() == (old self).size() + 1 }
+  claim if succeeds { @edits.size() == (old @edits).size() + edits.size }
 
   if start < 0 or end > max_position { fail :out_of_range }
   if end <= start { fail :empty }
@@ -92,12 +106,65 @@ pub fn Reads.add(edit self, start: Int, end: Int, edits: [Edit] = []) fails BadR
   ) else {
     @edits.pending.truncate(size_before)
     check_edits(u32(start), u32(end), edits)
+
+    // The two checks agree, so no read gets this far.
+    prove false
     panic("the two checks of a read's edits disagree")
   }
 
   if has_unnumbered { @number(edits) }
   @edits.flush_if_full()
   @spans.push(u32(start), u32(end))
+}
+
+spec fn Reads.has_room_for(self, edit_count: Int) -> Bool {
+  @size() + 1 <= @capacity and @edits.size() + edit_count <= @capacity
+}
+
+// Each edit has some letters and is inside its read, and they go from left to right.
+spec fn edits_fit(start: Int, end: Int, edits: [Edit]) -> Bool {
+  (every each in edits {
+    has_letters(each.change) and start <= each.position and end_of(each) <= end
+  }) and (every at in 1..edits.size { comes_after(edits[at], edits[at - 1]) })
+}
+
+spec fn has_letters(change: Change) -> Bool {
+  match change {
+    :mismatch(_) => true
+    :gap(length) => length > 0
+    :insertion(letters) => {
+      letters.size > 0 and every byte in letters.bytes { 'A' <= byte <= 'Z' or 'a' <= byte <= 'z' }
+    }
+  }
+}
+
+// The first letter of the reference that's after the edit.
+spec fn end_of(each: Edit) -> Int {
+  match each.change {
+    :mismatch(_) => each.position + 1
+    :gap(length) => each.position + length
+    :insertion(_) => each.position
+  }
+}
+
+// Two edits may touch, unless both are insertions.
+spec fn comes_after(next: Edit, previous: Edit) -> Bool {
+  if next.change is :insertion(_) and previous.change is :insertion(_) {
+    previous.position < next.position
+  } else {
+    end_of(previous) <= next.position
+  }
+}
+
+// What both checks of a read's edits remember about those that have passed.
+spec fn have_passed(edits: [Edit], start: Int, first_free: Int, last_insertion: Int) -> Bool {
+  last = edits.last() else return first_free == start and last_insertion < start
+  first_free == end_of(last)
+    and if last.change is :insertion(_) {
+      last_insertion == first_free
+    } else {
+      last_insertion < first_free
+    }
 }
 
 // Stands for the number of a change that has no shortcut, or hasn't come before.
@@ -113,8 +180,18 @@ inline fn push_edits(
   short_numbers: [u32; 256],
   edit pending: List<StoredEdit>,
 ) -> Bool? {
+  proved require short_numbers[0] == unnumbered
+  claim (result is not none) == edits_fit(start, end, edits)
+  claim (old pending).is_prefix_of(pending)
+  claim if result is not none { pending.size == old pending.size + edits.size }
+
+  spec before = pending
   var first_free = Int(start), last_insertion = -1, has_unnumbered = false
-  for each in edits {
+  for at, each in edits {
+    invariant edits_fit(start, end, edits[..at])
+    invariant have_passed(edits[..at], start, first_free, last_insertion)
+    invariant before.is_prefix_of(pending) and pending.size == before.size + at
+
     position = each.position
     var change_number: u32 = 0, span = 1
     match each.change {
@@ -146,7 +223,12 @@ fn are_letters(letters: Str) -> Bool {
 // Fills in the numbers of the edits that were just pushed. It waits until the read is accepted, so
 // that one that's refused leaves no change behind.
 fn Reads.number(edit self, edits: [Edit]) {
+  claim identical(@spans, old @spans) and @capacity == old @capacity
+  claim @edits.size() == (old @edits).size()
+
   for at, edit own in @edits.pending.last_items(edits.size) {
+    invariant @short_numbers[0] == unnumbered
+
     if own.change_number != unnumbered { continue }
     change = edits[at].change
     own.change_number = number_of(change, edit @changes, edit @change_numbers)
@@ -157,6 +239,8 @@ fn Reads.number(edit self, edits: [Edit]) {
 // A different byte for each gap of up to 127 letters, and each insertion of up to three letters
 // from A, C, G and T. It's 0 for any other change.
 inline fn shortcut(change: Change) -> u8 {
+  claim if result != 0 { has_letters(change) }
+
   match change {
     :mismatch(_) => 0
     :gap(length) => if 1 <= length <= 127 { u8(128 + length) } else { 0 }
@@ -188,8 +272,14 @@ internal fn Reads.finish(take self) -> Intake {
 
 // Edits that overlap would let one read support the same difference twice.
 fn check_edits(start: u32, end: u32, edits: [Edit]) fails BadRead {
+  claim succeeds == edits_fit(start, end, edits)
+  claim never fails :too_many
+
   var first_free = Int(start), last_insertion = -1
   for index, each in edits {
+    invariant edits_fit(start, end, edits[..index])
+    invariant have_passed(edits[..index], start, first_free, last_insertion)
+
     position = each.position
     if not start <= position <= end { fail :edit_outside_read(index) }
     if position < first_free { fail :edit_out_of_order(index) }

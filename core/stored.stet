@@ -64,7 +64,7 @@ internal type StoredEdits {
   internal readonly blocks: List<Extent> = [],
   // A read's edits are pushed here as they're checked, and taken back if it's refused.
   internal pending: List<StoredEdit> = [],
-  packed_count: Int = 0,
+  packed_count: Size = 0,
 }
 
 internal fn StoredEdits.new() -> StoredEdits { StoredEdits {} }
@@ -77,6 +77,8 @@ internal inline fn StoredEdits.flush_if_full(edit self) {
 
 // Packs the first `count` of the pending edits.
 internal simd fn StoredEdits.flush(edit self, count: Int) {
+  claim @size() == (old self).size()
+
   var positions: Lanes = [0; block_size], changes: Lanes = [0; block_size]
   var owners: Lanes = [0; block_size]
   for edits in @pending[..count].chunks(block_size) {
