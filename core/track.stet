@@ -6,7 +6,7 @@
 
 import masks
 import ./search
-import ./window { Scale, Squeeze }
+import ./window { Scale, Squeeze, last_of }
 
 // The smaller rank wins a pixel. These two lose to every difference.
 internal const matching: u32 = 0xffff_fffe
@@ -17,11 +17,6 @@ const neighbors = 8
 
 // A difference. An insertion covers no letters, so it ends where it starts.
 internal data Span { start: u32, end: u32, rank: u32 }
-
-// An insertion competes for the letter after it.
-inline fn last_of(start: u32, end: u32) -> u32 {
-  if end > start { end -% 1 } else { start }
-}
 
 const group_size = 64
 

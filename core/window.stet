@@ -108,6 +108,23 @@ pub proof fn both_directions_agree(scale: Scale, position: Int, column: Int) {
   claim (columns.start <= column < columns.end) == (letters.start <= position < letters.end)
 }
 
+// Whether the letters from `start` up to `end`, or an insertion if the two are equal, are drawn in
+// a column. Every claim about what a column shows is in these terms.
+internal spec fn Scale.covers(self, start: u32, end: u32, column: Int) -> Bool {
+  opaque
+
+  start <= end and @columns_covered(start, end) is some(own) and own.start <= column < own.end
+}
+
+// The first column of a letter, or of the window's nearest letter if it's outside.
+internal spec fn Scale.column_near(self, position: Int) -> Int {
+  opaque
+
+  claim 0 <= result < @width
+
+  @columns_of(min(max(position, @start), @end - 1)).start
+}
+
 // A quicker way from letters to columns, for when letters share pixels. It multiplies by the
 // columns for each letter, which it keeps as 64 bits after the point, rounded up.
 internal type Squeeze {
@@ -117,10 +134,23 @@ internal type Squeeze {
   internal readonly fewest_letters: Int,
   high: u32,
   low: u32,
+  internal readonly scale: ProofOnly<Scale>,
+}
+  claim @start == @scale.start and @last == @scale.end - 1
+  claim @scale.letter_count() > @scale.width
+  claim @fewest_letters == @scale.letter_count() / @scale.width
+  claim is_ratio((Int(@high) << 32) + @low, @scale.width, @scale.letter_count())
+
+// Whether `ratio` is `width / count`, as 64 bits after the point, rounded up.
+spec fn is_ratio(ratio: Int, width: Int, count: Int) -> Bool {
+  width << 64 <= ratio * count < (width << 64) + count
 }
 
 // It's none if no two letters share a pixel.
 internal fn Scale.squeeze(self) -> Squeeze? {
+  claim (result is none) == (@letter_count() <= @width)
+  claim if result is some(squeeze) { squeeze.scale == self }
+
   if @letter_count() <= @width { return none }
   scaled = u64(@width) << 32
   count = u64(@letter_count())
@@ -131,12 +161,93 @@ internal fn Scale.squeeze(self) -> Squeeze? {
     fewest_letters: @letter_count() / @width,
     high: u32(ratio >> 32),
     low: u32.wrap(ratio),
+    scale: proof_only(self),
   }
 }
 
 // The column of a letter, or of the window's nearest letter if it's outside. The rounding adds less
 // than 2^-32 of a column, and a letter is never that close to the next column, so this is exact.
 internal inline fn Squeeze.column_of(self, position: u32) -> u32 {
+  claim result == @scale.column_near(position)
+
   offset = u64(min(max(position, @start), @last) -% @start)
+  proof {
+    rounding_is_harmless(offset, (Int(@high) << 32) + @low, @scale.width, @scale.letter_count())
+    unfold @scale.column_near(position)
+  }
+
   u32((offset * u64(@high) + ((offset * u64(@low)) >> 32)) >> 32)
+}
+
+proof fn rounding_is_harmless(offset: Int, ratio: Int, width: Int, count: Int) {
+  require 0 <= offset < count <= 1 << 32, 0 < width, is_ratio(ratio, width, count)
+  claim offset * ratio / (1 << 64) == offset * width / count
+
+  column = offset * width / count
+  prove column * count <= offset * width <= column * count + count - 1
+  prove offset * (width << 64) <= offset * (ratio * count) <= offset * ((width << 64) + count)
+  prove offset * count < 1 << 64
+  prove (column << 64) * count <= (offset * ratio) * count < ((column + 1) << 64) * count
+  prove column << 64 <= offset * ratio < (column + 1) << 64
+}
+
+// An insertion competes for the letter after it.
+internal inline fn last_of(start: u32, end: u32) -> u32 {
+  if end > start { end -% 1 } else { start }
+}
+
+// Zoomed out, drawing goes from the column of a mark's first letter to that of its last. Those are
+// the columns that the exact mapping gives it, and those whose depth counts one of its letters.
+pub proof fn squeezing_is_exact(squeeze: Squeeze, start: u32, end: u32, column: Int) {
+  require start <= end, 0 <= column < squeeze.scale.width
+
+  spec last = last_of(start, end)
+  spec letters = squeeze.scale.letters_of(column)
+  spec is_in = start <= squeeze.last and squeeze.start <= last
+  spec is_drawn = is_in and squeeze.column_of(start) <= column <= squeeze.column_of(last)
+  claim is_drawn == squeeze.scale.covers(start, end, column)
+  claim is_drawn == (start < letters.end and letters.start <= last)
+  claim squeeze.column_of(start) <= squeeze.column_of(last) < squeeze.scale.width
+
+  covers_squeezed(squeeze.scale, start, end, column)
+  column_near_rises(squeeze.scale, start, last)
+  columns_and_letters(squeeze.scale, start, column)
+  columns_and_letters(squeeze.scale, last, column)
+}
+
+internal proof fn covers_squeezed(scale: Scale, start: u32, end: u32, column: Int) {
+  require start <= end, scale.letter_count() > scale.width
+
+  spec last = last_of(start, end)
+  claim scale.covers(start, end, column)
+    == (start < scale.end
+      and scale.start <= last
+      and scale.column_near(start) <= column <= scale.column_near(last))
+
+  unfold scale.covers(start, end, column)
+  unfold scale.column_near(start)
+  unfold scale.column_near(last)
+  prove scale.slot == 0
+  prove every position in scale.start..scale.end {
+    scale.columns_of(position).end == scale.columns_of(position).start + 1
+  }
+}
+
+internal proof fn column_near_rises(scale: Scale, left: Int, right: Int) {
+  require left <= right
+  claim scale.column_near(left) <= scale.column_near(right)
+
+  unfold scale.column_near(left)
+  unfold scale.column_near(right)
+}
+
+// Zoomed out, the columns share the letters out in order.
+internal proof fn columns_and_letters(scale: Scale, position: Int, column: Int) {
+  require 0 <= column < scale.width, scale.letter_count() > scale.width
+
+  spec near = min(max(position, scale.start), scale.end - 1)
+  claim (scale.column_near(position) <= column) == (near < scale.letters_of(column).end)
+  claim (column <= scale.column_near(position)) == (scale.letters_of(column).start <= near)
+
+  unfold scale.column_near(position)
 }
