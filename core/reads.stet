@@ -1,6 +1,6 @@
 // Takes reads in, checks them, and keeps them packed.
 
-import ./stored { StoredEdit, StoredEdits, StoredReads }
+import ./stored { Span, StoredEdit, StoredEdits, StoredReads }
 
 // A place on the reference, counted from 0. It has 32 bits, as in the BAM format.
 pub const max_position = 0xffff_ffff
@@ -59,9 +59,13 @@ pub type Reads {
 }
   // A change with no shortcut is never taken for one that was checked before.
   claim @short_numbers[0] == unnumbered
+  claim @spans.can_grow()
+
+// The start and the end of each read that has been added.
+internal spec fn Reads.all(self) -> [Span] { @spans.all }
 
 pub fn Reads.new() -> Reads {
-  claim result.size() == 0 and result.edits.size() == 0 and result.spans.last_start == 0
+  claim result.all() == [] and result.edits.size() == 0
   claim result.capacity == (1 << 32) - 3
 
   Reads { changes: Base.all.map(base => Change.mismatch(base)) }
@@ -85,6 +89,12 @@ pub fn Reads.add(edit self, start: Int, end: Int, edits: [Edit] = []) fails BadR
       and not (old self).has_room_for(edits.size))
 
   claim if fails { identical(self, old self) }
+
+  // Its start and end are stored as they were given, and the earlier reads stay as they were.
+  claim if succeeds {
+    @all() == (old self).all() + [Span { start: u32(start), end: u32(end) }]
+  }
+
   claim if succeeds { @spans.last_start == start and @capacity == old @capacity }
   claim if succeeds { @size() == (old self).size() + 1 }
   claim if succeeds { @edits.size() == (old @edits).size() + edits.size }
@@ -264,6 +274,8 @@ const digits: List<u8> = List.filled_by(256, byte => u8("ACGT".find(u8(byte) & 0
 internal data Intake { spans: StoredReads, edits: StoredEdits, changes: List<Change> }
 
 internal fn Reads.finish(take self) -> Intake {
+  claim result.spans.all == (old self).all() and result.spans.is_flushed()
+
   var intake = Intake { spans: take @spans, edits: take @edits, changes: take @changes }
   intake.spans.flush()
   intake.edits.flush(intake.edits.pending.size)

@@ -19,43 +19,176 @@ internal type StoredReads {
   pending: List<Span> = [],
   internal readonly size: Int = 0,
   internal readonly last_start: u32 = 0,
+  // Every read as it was given. The claims say that the other fields hold just these.
+  internal readonly all: ProofOnly<List<Span>> = proof_only([]),
+}
+  claim @size == @all.size and @size < 1 << 32 and are_in_order(@all)
+  claim @last_start == (@all.last()?.start else 0)
+  claim @pending.size <= @size and @pending == @all[@size - @pending.size..]
+  claim hold_reads(@bytes, @blocks, @all[..@size - @pending.size])
+
+// Code can't compare `all`, which the other fields decide anyway.
+pub StoredReads is Equal {
+  fn equals(self, other: StoredReads) -> Bool {
+    @bytes == other.bytes
+      and @blocks == other.blocks
+      and @pending == other.pending
+      and @size == other.size
+      and @last_start == other.last_start
+  }
 }
 
-internal fn StoredReads.new() -> StoredReads { StoredReads {} }
+internal spec fn are_in_order(reads: [Span]) -> Bool {
+  (every each in reads { each.start < each.end }) and every later in 0..reads.size {
+    every earlier in 0..later { reads[earlier].start <= reads[later].start }
+  }
+}
+
+// The items that belong in a block.
+internal spec fn in_block<T: Exact>(items: [T], block: Int) -> [T] {
+  require 0 <= block * block_size <= items.size
+
+  items[block * block_size..min((block + 1) * block_size, items.size)]
+}
+
+spec fn hold_reads(bytes: [u8], blocks: [Extent], reads: [Span]) -> Bool {
+  blocks.size == (reads.size + block_size - 1) / block_size
+    and every block in 0..blocks.size { holds_reads(bytes, blocks[block], in_block(reads, block)) }
+}
+
+spec fn holds_reads(bytes: [u8], extent: Extent, reads: [Span]) -> Bool {
+  opaque
+
+  (starts_at, lengths_at) = (extent.at, packed.after(bytes, extent.at))
+  packed.is_block(bytes, starts_at)
+    and packed.is_block(bytes, lengths_at)
+    and packed.count_at(bytes, starts_at) == reads.size
+    and packed.count_at(bytes, lengths_at) == reads.size
+    and every k in 0..reads.size {
+      packed.number_at(bytes, starts_at, k) == reads[k].start
+        and packed.number_at(bytes, lengths_at, k) == reads[k].end - reads[k].start
+        and extent.first <= reads[k].start
+        and reads[k].end <= extent.last + 1
+    }
+}
+
+proof fn reads_stay(bytes: [u8], longer: [u8], extent: Extent, reads: [Span]) {
+  require holds_reads(bytes, extent, reads), bytes.is_prefix_of(longer)
+  claim holds_reads(longer, extent, reads)
+
+  unfold holds_reads(bytes, extent, reads)
+  unfold holds_reads(longer, extent, reads)
+  packed.block_stays(bytes, longer, extent.at)
+  packed.block_stays(bytes, longer, packed.after(bytes, extent.at))
+}
+
+internal fn StoredReads.new() -> StoredReads {
+  claim result.all == [] and result.can_grow()
+
+  StoredReads {}
+}
+
+// No block is short, so more can follow.
+internal spec fn StoredReads.can_grow(self) -> Bool { (@size - @pending.size) % block_size == 0 }
+
+internal spec fn StoredReads.is_flushed(self) -> Bool { @pending.size == 0 }
 
 internal inline fn StoredReads.push(edit self, start: u32, end: u32) {
+  proved require @can_grow(), @last_start <= start < end, @size + 1 < 1 << 32
+  claim @all == old @all + [Span { start, end }] and @can_grow()
+
+  spec packed_before = @all[..@size - @pending.size]
   @pending.push(Span { start, end })
+  @all = proof_only(@all + [Span { start, end }])
   @size += 1
   @last_start = start
+  prove @all[..@size - @pending.size] == packed_before
   if @pending.size == most_pending { @flush() }
 }
 
 // Packs all that's pending. Only the last call may leave a block short.
 internal simd fn StoredReads.flush(edit self) {
-  var starts: Lanes = [0; block_size], lengths: Lanes = [0; block_size]
-  for spans in @pending.chunks(block_size) {
-    var end: u32 = 0
-    for k, span in spans {
-      (starts[k], lengths[k]) = (span.start, span.end - span.start)
-      end = max(end, span.end)
-    }
+  proved require @can_grow()
+  claim @all == old @all and @is_flushed()
 
-    @blocks.push(Extent { at: @bytes.size, first: starts[0], last: end - 1 })
-    packed.put(edit @bytes, starts[..spans.size])
-    packed.put(edit @bytes, lengths[..spans.size])
+  var starts: Lanes = [0; block_size], lengths: Lanes = [0; block_size]
+  spec done = @size - @pending.size
+  for index in 0..@pending.size.ceil_div(block_size) {
+    invariant hold_reads(@bytes, @blocks, @all[..min(done + index * block_size, @size)])
+
+    spans = @pending[index * block_size..min((index + 1) * block_size, @pending.size)]
+    spec (bytes_before, blocks_before) = (@bytes, @blocks)
+    spec (before, now) =
+      (@all[..done + index * block_size], @all[..done + index * block_size + spans.size])
+    extent = put_reads(edit @bytes, spans, edit starts, edit lengths)
+    @blocks.push(extent)
+    prove in_block(now, blocks_before.size) == spans
+    prove every block in 0..blocks_before.size {
+      holds_reads(@bytes, @blocks[block], in_block(now, block))
+    } by {
+      prove in_block(now, block) == in_block(before, block)
+      reads_stay(bytes_before, @bytes, @blocks[block], in_block(before, block))
+    }
   }
 
   @pending.clear()
+}
+
+inline fn put_reads(
+  edit bytes: List<u8>,
+  spans: [Span],
+  edit starts: Lanes,
+  edit lengths: Lanes,
+) -> Extent {
+  proved require 0 < spans.size <= block_size, every span in spans { spans[0].start <= span.start }
+  claim (old bytes).is_prefix_of(bytes) and holds_reads(bytes, result, spans)
+
+  var end: u32 = 0
+  for k, span in spans {
+    invariant every j in 0..k {
+      starts[j] == spans[j].start
+        and lengths[j] == spans[j].end - spans[j].start
+        and spans[j].end <= end
+    }
+
+    (starts[k], lengths[k]) = (span.start, span.end - span.start)
+    end = max(end, span.end)
+  }
+
+  extent = Extent { at: bytes.size, first: starts[0], last: end - 1 }
+  packed.put(edit bytes, starts[..spans.size])
+  spec with_starts = bytes
+  packed.put(edit bytes, lengths[..spans.size])
+  proof packed.block_stays(with_starts, bytes, extent.at)
+  proof unfold holds_reads(bytes, extent, spans)
+  extent
 }
 
 // Returns how many reads the block has.
 internal simd fn StoredReads.get(self, block: Int, edit starts: Lanes, edit ends: Lanes) -> Int {
   claim 0 <= result <= block_size
 
+  // The reads come back as they were given.
+  claim if @is_flushed() {
+    0 <= block and result == min(@size - block * block_size, block_size) and every k in 0..result {
+      starts[k] == @all[block * block_size + k].start
+        and ends[k] == @all[block * block_size + k].end
+    }
+  }
+
   var at = @blocks[block].at
+  proof unfold holds_reads(@bytes, @blocks[block], in_block(@all[..@size - @pending.size], block))
   packed.get(@bytes, edit at, edit starts)
   count = packed.get(@bytes, edit at, edit ends)
-  for k in 0..count { ends[k] += starts[k] }
+  spec lengths = ends
+  for k in 0..count {
+    invariant every j in 0..block_size {
+      ends[j] == lengths[j] + if j < k { starts[j] } else { 0 }
+    }
+
+    ends[k] += starts[k]
+  }
+
   count
 }
 
