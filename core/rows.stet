@@ -6,6 +6,7 @@
 import masks
 import parallel
 import sorted/numbers
+import ./free_rows { FreeRows }
 import ./packed { Lanes, block_size }
 import ./stored { StoredReads }
 
@@ -168,45 +169,4 @@ fn pack_deep(starts: [u32], free_from: [u32], edit rows: [u32]) -> Int {
   }
 
   row_count
-}
-
-// A set of rows, as a tree of bits. The first level has a bit for each row, and each later one has
-// a bit for each word of the level before that isn't zero. The last level is one word.
-type FreeRows { levels: List<List<u64>> }
-
-fn FreeRows.new(capacity: Int) -> FreeRows {
-  var levels = List<List<u64>>(), words = capacity
-  loop {
-    words = words.ceil_div(64)
-    levels.push(List.filled(words, u64(0)))
-    if words == 1 { return FreeRows { levels } }
-  }
-}
-
-fn FreeRows.capacity(self) -> Int { @levels[0].size * 64 }
-
-fn FreeRows.add(edit self, row: u32) {
-  var bit = row
-  for edit words in @levels {
-    words[bit / 64] |= u64(1) << (bit % 64)
-    bit /= 64
-  }
-}
-
-fn FreeRows.take_first(edit self) -> u32? {
-  var row: u32 = 0
-  for words in reverse @levels {
-    word = words[row]
-    if word == 0 { return none }
-    row = row * 64 + u32(word.trailing_zeros())
-  }
-
-  var bit = row
-  for edit words in @levels {
-    words[bit / 64] &= ~(u64(1) << (bit % 64))
-    if words[bit / 64] != 0 { break }
-    bit /= 64
-  }
-
-  row
 }
