@@ -10,14 +10,27 @@ import ./reads { Intake, Reads }
 import ./rows { Packing, Spacing, top_rows }
 import ./search
 import ./sections
+import ./stored { Span, are_in_order }
 import ./view { Line, View }
 import ./window { BadWindow, Range, Scale, Window }
 
-pub type Pileup { packing: Packing, cover: Cover, profile: Profile, differences: Differences }
+pub type Pileup {
+  packing: Packing,
+  cover: Cover,
+  profile: Profile,
+  differences: Differences,
+  // What it was made from, which the claims on its answers are about.
+  reads: ProofOnly<List<Span>>,
+  spacing: ProofOnly<Int>,
+}
+  claim @spacing >= 1 and are_in_order(@reads) and rows.is_packed(@reads, @spacing, @packing.rows())
 
 // Packs the reads into as many rows as they need. A window then shows as many as it has room for.
 pub fn Pileup.new(take reads: Reads, spacing: Spacing = 2) -> Pileup {
+  claim result.reads == (old reads).all() and result.spacing == spacing
+
   Intake { spans, edits, changes } = reads.finish()
+  all: ProofOnly<List<Span>> = proof_only(spans.all)
   (packing, profile) =
     parallel.both_complete(() => rows.pack(spans, spacing), () => Profile.new(spans))
 
@@ -29,11 +42,25 @@ pub fn Pileup.new(take reads: Reads, spacing: Spacing = 2) -> Pileup {
       () => Cover.new(spans, packing),
     )
 
-    return Pileup { packing, cover, profile, differences: own_differences }
+    return Pileup {
+      packing,
+      cover,
+      profile,
+      differences: own_differences,
+      reads: all,
+      spacing: proof_only(spacing),
+    }
   }
 
   differences = Differences.new(edits, changes, packing)
-  Pileup { cover: Cover.new(spans, packing), packing, profile, differences }
+  Pileup {
+    cover: Cover.new(spans, packing),
+    packing,
+    profile,
+    differences,
+    reads: all,
+    spacing: proof_only(spacing),
+  }
 }
 
 pub fn Pileup.read_count(self) -> Int { @packing.read_count() }
@@ -44,8 +71,32 @@ pub fn Pileup.row_count(self) -> Int { @packing.row_count }
 // Reads are numbered from 0 in the order they were added, and rows from 0 at the top.
 pub fn Pileup.row_of(self, read_index: Int) -> Int {
   require 0 <= read_index < @read_count()
+  claim never panics
+  claim result == @packing.rows()[read_index]
 
   @packing.row_of(read_index)
+}
+
+// Reads in one row never overlap, and there are at least `spacing` letters between them.
+pub proof fn reads_in_a_row_are_apart(stack: Pileup, earlier: Int, later: Int) {
+  require 0 <= earlier < later < stack.read_count()
+  claim stack.read_count() == stack.reads.size
+  claim if stack.row_of(earlier) == stack.row_of(later) {
+    stack.reads[earlier].end < stack.reads[later].start
+      and stack.reads[earlier].end + stack.spacing <= stack.reads[later].start
+  }
+}
+
+// Every read has a row, and it's only below another row if an earlier read is in its way there.
+pub proof fn a_read_has_the_highest_row_with_room(stack: Pileup, index: Int) {
+  require 0 <= index < stack.read_count()
+  claim 0 <= stack.row_of(index) < stack.row_count()
+  claim every row in 0..stack.row_of(index) {
+    any earlier in 0..index {
+      stack.row_of(earlier) == row
+        and stack.reads[index].start < stack.reads[earlier].end + stack.spacing
+    }
+  }
 }
 
 // How many reads cover a letter. A read covers the letters in its gaps too.
