@@ -6,6 +6,10 @@
 // It guesses twice as if the keys were evenly spread, and then searches outward. So uneven keys
 // take at most about twice the steps of a binary search.
 internal inline fn count_below<T: Any>(items: [T], limit: Int, key_of: fn(T) -> u32) -> Int {
+  claim 0 <= result <= items.size
+  claim result == 0 or key_of(items[result - 1]) < limit
+  claim result == items.size or limit <= key_of(items[result])
+
   if items.is_empty() or limit <= key_of(items[0]) { return 0 }
   (first, last) = (Int(key_of(items[0])), Int(key_of(items[items.size - 1])))
   if limit > last { return items.size }
@@ -18,10 +22,14 @@ internal inline fn count_below<T: Any>(items: [T], limit: Int, key_of: fn(T) -> 
   // The answer is above `low`, and at most `high`.
   var low = guess, high = guess, stride = 2
   while key_of(items[low]) >= limit {
+    invariant 0 <= low <= high < items.size and stride > 0
+
     (low, high, stride) = (max(low - stride, 0), low, 2 * stride)
   }
 
   while key_of(items[high]) < limit {
+    invariant 0 <= low <= high < items.size and stride > 0 and key_of(items[low]) < limit
+
     (low, high, stride) = (high, min(high + stride, items.size - 1), 2 * stride)
   }
 

@@ -26,6 +26,7 @@ internal type StoredReads {
   claim @last_start == (@all.last()?.start else 0)
   claim @pending.size <= @size and @pending == @all[@size - @pending.size..]
   claim hold_reads(@bytes, @blocks, @all[..@size - @pending.size])
+  claim every extent in @blocks { extent.first <= extent.last }
 
 // Code can't compare `all`, which the other fields decide anyway.
 pub StoredReads is Equal {
@@ -140,8 +141,10 @@ inline fn put_reads(
   edit starts: Lanes,
   edit lengths: Lanes,
 ) -> Extent {
-  proved require 0 < spans.size <= block_size, every span in spans { spans[0].start <= span.start }
+  proved require 0 < spans.size <= block_size,
+    every span in spans { spans[0].start <= span.start < span.end }
   claim (old bytes).is_prefix_of(bytes) and holds_reads(bytes, result, spans)
+  claim result.first <= result.last
 
   var end: u32 = 0
   for k, span in spans {
@@ -199,6 +202,7 @@ internal type StoredEdits {
   internal pending: List<StoredEdit> = [],
   packed_count: Size = 0,
 }
+  claim every extent in @blocks { extent.first <= extent.last }
 
 internal fn StoredEdits.new() -> StoredEdits { StoredEdits {} }
 
