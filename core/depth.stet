@@ -3,12 +3,14 @@
 // The depth is kept as steps, in packed blocks. Blocks and groups of blocks are summed up, so that
 // a column which covers one whole needn't look inside it.
 
+part proofs/depth
+
 import parallel
 import sorted/numbers
 import ./packed { Lanes, block_size }
 import ./search
-import ./sections { Section }
-import ./stored { StoredReads }
+import ./sections { Section, lists_blocks }
+import ./stored { Span, StoredReads }
 import ./window { Scale }
 
 const blocks_per_group = 16
@@ -19,6 +21,15 @@ const most_letters_to_count = 8
 // The depth of the letters from `start` up to, but not including, `end`. `total` is the sum of
 // their depths, so the mean is `total` divided by `end - start`.
 pub data Depth { start: Int, end: Int, lowest: Int, highest: Int, total: Int }
+
+// How many reads cover a letter.
+internal spec fn depth_of(reads: [Span], position: Int) -> Int {
+  opaque
+
+  claim 0 <= result <= reads.size
+
+  reads.count(each => each.start <= position < each.end)
+}
 
 internal fn Depth.mean_rounded_up(self) -> Int { @total.ceil_div(@end - @start) }
 
@@ -32,6 +43,8 @@ type Group { sum: Sum, blocks: List<Sum>, bytes: List<u8> }
 internal type Profile { start: Int, groups: List<Group> }
 
 internal fn Profile.new(reads: StoredReads) -> Profile {
+  proved require reads.is_flushed()
+
   parts = sections.divide(reads.blocks, sections.count_for(reads.blocks.size))
   found = parallel.map(parts, section => {
     is_dense =
@@ -47,22 +60,67 @@ internal fn Profile.new(reads: StoredReads) -> Profile {
 // Each depth holds from the edge at its own index up to the next edge.
 type Steps { edges: List<u32>, depths: List<u32> }
 
+// The steps give the depth of every letter from `start` up to `end`.
+spec fn Steps.span(self, reads: [Span], start: Int, end: Int) -> Bool {
+  @depths.size > 0
+    and are_flat(reads, @edges, @depths, @depths.size)
+    and @edges[0] == start
+    and @edges[@depths.size] == end
+}
+
 simd fn count_steps(reads: StoredReads, section: Section) -> Steps {
+  proved require reads.is_flushed(), lists_blocks(section, reads.blocks, reads.blocks.size)
+  claim result.span(reads.all, section.start, section.end)
+
   (first, end) = (u32(section.start), u32(section.end))
 
   // A depth can't be negative, but a change can, so these wrap.
   var changes = List.filled(section.end - section.start + 1, u32(0))
   var starts: Lanes = [0; block_size], ends: Lanes = [0; block_size]
-  for block in section.blocks {
+  for at, block in section.blocks {
+    invariant changes.size == end - first + 1
+    invariant are_changes(reads.all, reads_before(reads, section.after(at)), first, changes)
+
+    proof skipped_reads_miss(reads, section, at)
+    proof changes_skip(
+      reads.all,
+      reads_before(reads, section.after(at)),
+      reads_before(reads, block),
+      first,
+      changes,
+    )
     for k in 0..reads.get(block, edit starts, edit ends) {
+      invariant changes.size == end - first + 1
+      invariant are_changes(reads.all, block * block_size + k, first, changes)
+
+      spec before = changes
       changes[starts[k].clamp(first, end) - first] +%= 1
       changes[ends[k].clamp(first, end) - first] -%= 1
+      proof changes_grow(reads.all, block * block_size + k, first, before, changes)
     }
   }
 
+  proof skipped_reads_miss(reads, section, section.blocks.size)
+  proof changes_skip(
+    reads.all,
+    reads_before(reads, section.after(section.blocks.size)),
+    reads.size,
+    first,
+    changes,
+  )
+
   // Each step's depth overwrites a change that's been read.
+  spec all_changes = changes
+  proof depth_follows(reads.all, first, all_changes, 0)
   var edges = List.filled(changes.size, first), depth = changes[0], count = 1
   for offset in 1..changes.size - 1 {
+    invariant 1 <= count <= offset and edges.size == changes.size == all_changes.size
+    invariant every later in offset..changes.size { changes[later] == all_changes[later] }
+    invariant depth == depth_of(reads.all, first + offset - 1) and depth == changes[count - 1]
+    invariant edges[0] == first and are_flat(reads.all, edges, changes, count - 1)
+    invariant is_flat(reads.all, edges[count - 1], first + offset, depth)
+
+    proof depth_follows(reads.all, first, all_changes, offset)
     change = changes[offset]
     depth +%= change
     (edges[count], changes[count]) = (first +% u32.wrap(offset), depth)
@@ -75,31 +133,106 @@ simd fn count_steps(reads: StoredReads, section: Section) -> Steps {
 }
 
 fn sort_steps(reads: StoredReads, section: Section) -> Steps {
+  proved require reads.is_flushed(), lists_blocks(section, reads.blocks, reads.blocks.size)
+  claim result.span(reads.all, section.start, section.end)
+
   (first, end) = (u32(section.start), u32(section.end))
   var all_starts = List<u32>(), all_ends = List<u32>()
   var starts: Lanes = [0; block_size], ends: Lanes = [0; block_size]
-  for block in section.blocks {
+  for at, block in section.blocks {
+    invariant are_edges(
+      reads.all,
+      reads_before(reads, section.after(at)),
+      first,
+      end,
+      all_starts,
+      all_ends,
+    )
+
+    proof skipped_reads_miss(reads, section, at)
+    proof edges_skip(
+      reads.all,
+      reads_before(reads, section.after(at)),
+      reads_before(reads, block),
+      first,
+      end,
+      all_starts,
+      all_ends,
+    )
     count = reads.get(block, edit starts, edit ends)
+    spec (own_starts, own_ends) = (starts, ends)
     for k in 0..count {
+      invariant every j in 0..block_size {
+        starts[j] == (if j < k { own_starts[j].clamp(first, end) } else { own_starts[j] })
+          and ends[j] == if j < k { own_ends[j].clamp(first, end) } else { own_ends[j] }
+      }
+
       (starts[k], ends[k]) = (starts[k].clamp(first, end), ends[k].clamp(first, end))
     }
 
+    proof edges_grow(
+      reads.all,
+      block * block_size,
+      first,
+      end,
+      all_starts,
+      all_ends,
+      starts[..count],
+      ends[..count],
+    )
     all_starts.extend(starts[..count])
     all_ends.extend(ends[..count])
   }
 
+  proof skipped_reads_miss(reads, section, section.blocks.size)
+  proof edges_skip(
+    reads.all,
+    reads_before(reads, section.after(section.blocks.size)),
+    reads.size,
+    first,
+    end,
+    all_starts,
+    all_ends,
+  )
+  spec unsorted = all_ends
   numbers.sort_u32s(edit all_ends)
+  proof edges_sort(reads.all, first, end, all_starts, unsorted, all_ends)
   all_starts.push(end)
   all_ends.push(end)
+  merge(all_starts, all_ends, first, end, proof_only(reads.all))
+}
+
+// Goes through the reads' starts and ends together. Both lists are sorted, and finish with `end`.
+inline fn merge(
+  starts: [u32],
+  ends: [u32],
+  first: u32,
+  end: u32,
+  reads: ProofOnly<List<Span>>,
+) -> Steps {
+  proved require first < end,
+    reads.size < 1 << 32,
+    are_sorted_edges(reads, first, end, starts, ends)
+  claim result.span(reads, first, end)
 
   // Whether a start or an end comes next is a coin toss, so the loop doesn't branch on it. A depth
   // only wraps between two reads at one position, and then it's overwritten.
-  room = min(2 * all_starts.size, section.end - section.start + 1)
+  room = min(2 * starts.size, Int(end - first) + 1)
   var edges = List.filled(room, first), depths = List.filled(room, u32(0))
   var started = 0, ended = 0, last = 0, last_position = first
   while last_position < end {
-    position = min(all_starts[started], all_ends[ended])
-    is_start = all_starts[started] < all_ends[ended]
+    invariant 0 <= last < room and edges.size == room and depths.size == room
+    invariant first <= last_position <= end and edges[0] == first and edges[last] == last_position
+    invariant depths[last] == u32.wrap(started - ended) and are_flat(reads, edges, depths, last)
+    invariant last_position == end
+      or (is_between(starts, started, last_position) and is_between(ends, ended, last_position))
+
+    position = min(starts[started], ends[ended])
+    proof if position != last_position {
+      flat_until(reads, first, end, starts, ends, started, ended, last_position)
+    }
+
+    is_start = starts[started] < ends[ended]
     started += Int(is_start)
     ended += Int(not is_start)
     last += Int(position != last_position)

@@ -83,6 +83,24 @@ proof fn reads_stay(bytes: [u8], longer: [u8], extent: Extent, reads: [Span]) {
   packed.block_stays(bytes, longer, packed.after(bytes, extent.at))
 }
 
+// Each read is within its block's extent.
+internal proof fn extents_hold_reads(reads: StoredReads) {
+  require reads.is_flushed()
+  claim reads.blocks.size == (reads.size + block_size - 1) / block_size
+  claim every index, each in reads.all {
+    reads.blocks[index / block_size].first <= each.start
+      and each.end <= reads.blocks[index / block_size].last + 1
+  } by {
+    prove reads.all[..reads.size] == reads.all
+    unfold holds_reads(
+      reads.bytes,
+      reads.blocks[index / block_size],
+      in_block(reads.all, index / block_size),
+    )
+    prove in_block(reads.all, index / block_size)[index % block_size] == each
+  }
+}
+
 internal fn StoredReads.new() -> StoredReads {
   claim result.all == [] and result.can_grow()
 
