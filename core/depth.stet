@@ -31,30 +31,80 @@ internal spec fn depth_of(reads: [Span], position: Int) -> Int {
   reads.count(each => each.start <= position < each.end)
 }
 
+// These are the total, the lowest and the highest depth of the letters from `start` up to `end`.
+internal spec fn is_depth(
+  reads: [Span],
+  start: Int,
+  end: Int,
+  total: Int,
+  lowest: Int,
+  highest: Int,
+) -> Bool {
+  start < end
+    and total == range_list(start, end).sum(position => depth_of(reads, position))
+    and (every position in start..end { lowest <= depth_of(reads, position) <= highest })
+    and (any position in start..end { depth_of(reads, position) == lowest })
+    and (any position in start..end { depth_of(reads, position) == highest })
+}
+
 internal fn Depth.mean_rounded_up(self) -> Int { @total.ceil_div(@end - @start) }
 
 // Sums up the letters from the previous sum's end to this one's. For a block, `at` is where its
 // steps are in its group's bytes.
 type Sum { total: Int = 0, end: u32 = 0, lowest: u32 = 0xffff_ffff, highest: u32 = 0, at: u32 = 0 }
 
-type Group { sum: Sum, blocks: List<Sum>, bytes: List<u8> }
+type Group {
+  sum: Sum,
+  blocks: List<Sum>,
+  bytes: List<u8>,
+  reads: ProofOnly<List<Span>>,
+  start: ProofOnly<Int>,
+}
+  claim @blocks.size > 0
+    and @start < @sum.end
+    and are_blocks(@reads, @bytes, @blocks, @start, @sum.end)
+  claim sums_up(@reads, @start, @sum.end, @sum.total, @sum.lowest, @sum.highest)
 
 // The depth is 0 before `start`, and after the last group.
-internal type Profile { start: Int, groups: List<Group> }
+internal type Profile {
+  start: Int,
+  groups: List<Group>,
+  internal readonly reads: ProofOnly<List<Span>>,
+}
+  claim are_groups(@reads, @groups, @start)
+  claim every each in @reads {
+    @start <= each.start and each.end <= end_of(@groups, @groups.size, @start)
+  }
 
 internal fn Profile.new(reads: StoredReads) -> Profile {
   proved require reads.is_flushed()
+  claim result.reads == reads.all
 
   parts = sections.divide(reads.blocks, sections.count_for(reads.blocks.size))
-  found = parallel.map(parts, section => {
-    is_dense =
-      section.end - section.start <= most_letters_to_count * block_size * section.blocks.size
-    groups_of(if is_dense { count_steps(reads, section) } else { sort_steps(reads, section) })
-  })
-
+  found = parallel.filled_by(parts.size, at => groups_in(reads, parts[at]))
+  start = parts.first()?.start else 0
+  spec all_found = found
   var groups = List<Group>()
-  for some_groups in take found { groups.append(some_groups) }
-  Profile { start: parts.first()?.start else 0, groups }
+  for at, some_groups in take found {
+    invariant are_groups(reads.all, groups, start)
+    invariant end_of(groups, groups.size, start) == if at == 0 { start } else { parts[at - 1].end }
+
+    proof groups_join(reads.all, groups, some_groups, start)
+    groups.append(some_groups)
+  }
+
+  proof stored.extents_hold_reads(reads)
+  Profile { start, groups, reads: proof_only(reads.all) }
+}
+
+fn groups_in(reads: StoredReads, section: Section) -> List<Group> {
+  proved require reads.is_flushed(), lists_blocks(section, reads.blocks, reads.blocks.size)
+  claim are_groups(reads.all, result, section.start)
+  claim end_of(result, result.size, section.start) == section.end
+
+  is_dense = section.end - section.start <= most_letters_to_count * block_size * section.blocks.size
+  steps = if is_dense { count_steps(reads, section) } else { sort_steps(reads, section) }
+  groups_of(steps, proof_only(reads.all))
 }
 
 // Each depth holds from the edge at its own index up to the next edge.
@@ -244,39 +294,90 @@ inline fn merge(
   Steps { edges, depths }
 }
 
-// A block has each step's end, less its index so that close steps pack tightly, and then its depth.
-simd fn groups_of(steps: Steps) -> List<Group> {
+simd fn groups_of(steps: Steps, reads: ProofOnly<List<Span>>) -> List<Group> {
+  proved require are_flat(reads, steps.edges, steps.depths, steps.depths.size)
+  claim are_groups(reads, result, steps.edges[0])
+  claim end_of(result, result.size, steps.edges[0]) == steps.edges[steps.depths.size]
+
   var groups = List<Group>(), bytes = List<u8>(), lanes: Lanes = [0; block_size]
   steps_per_group = blocks_per_group * block_size
-  for first_step in 0..steps.depths.size by steps_per_group {
-    end_step = min(first_step + steps_per_group, steps.depths.size)
-    var blocks = List<Sum>(), whole = Sum {}
-    blocks.reserve_exact((end_step - first_step).ceil_div(block_size))
-    bytes.clear()
-    for first in first_step..end_step by block_size {
-      count = min(block_size, end_step - first)
-      depths = steps.depths[first..first + count]
-      (starts, ends) =
-        (steps.edges[first..first + count], steps.edges[first + 1..first + count + 1])
-      var total: u64 = 0, lowest = u32.max_value(), highest: u32 = 0
-      for k in 0..count {
-        // Fewer than 2^32 reads over fewer than 2^32 letters can't wrap.
-        total +%= u64(depths[k]) * u64(ends[k] -% starts[k])
-        (lowest, highest) = (min(lowest, depths[k]), max(highest, depths[k]))
-        lanes[k] = ends[k] -% u32(k)
-      }
+  for group in 0..steps.depths.size.ceil_div(steps_per_group) {
+    invariant are_groups(reads, groups, steps.edges[0])
+    invariant end_of(groups, groups.size, steps.edges[0])
+      == steps.edges[min(group * steps_per_group, steps.depths.size)]
 
-      sum = Sum { total: Int(total), end: ends[count - 1], lowest, highest, at: u32(bytes.size) }
+    first_step = group * steps_per_group
+    end_step = min(first_step + steps_per_group, steps.depths.size)
+    block_count = (end_step - first_step).ceil_div(block_size)
+    var blocks = List<Sum>(), whole = Sum {}
+    blocks.reserve_exact(block_count)
+    bytes.clear()
+    spec start = steps.edges[first_step]
+    for block in 0..block_count {
+      spec reached = steps.edges[min(first_step + block * block_size, end_step)]
+
+      invariant blocks.size == block and (block == 0 or start < whole.end == reached)
+      invariant are_blocks(reads, bytes, blocks, start, reached)
+      invariant sums_up(reads, start, reached, whole.total, whole.lowest, whole.highest)
+
+      first = first_step + block * block_size
+      end = min(first + block_size, end_step)
+      spec bytes_before = bytes
+      sum = put_steps(
+        edit bytes,
+        steps.edges[first..end + 1],
+        steps.depths[first..end],
+        edit lanes,
+        reads,
+      )
+      proof blocks_grow(reads, bytes_before, bytes, blocks, start, steps.edges[first], sum)
+      proof sums_join(reads, start, steps.edges[first], sum.end, whole, sum)
       blocks.push(sum)
       whole.join(sum)
-      packed.put(edit bytes, lanes[..count])
-      packed.put(edit bytes, depths)
     }
 
-    groups.push(Group { sum: whole, blocks, bytes: copy bytes[..] })
+    own = Group { sum: whole, blocks, bytes: copy bytes[..], reads, start: proof_only(start) }
+    proof groups_join(reads, groups, [own], steps.edges[0])
+    groups.push(own)
   }
 
   groups
+}
+
+// A block has each step's end, less its index so that close steps pack tightly, and then its depth.
+inline fn put_steps(
+  edit bytes: List<u8>,
+  edges: [u32],
+  depths: [u32],
+  edit lanes: Lanes,
+  reads: ProofOnly<List<Span>>,
+) -> Sum {
+  proved require 0 < depths.size <= block_size, are_flat(reads, edges, depths, depths.size)
+  claim (old bytes).is_prefix_of(bytes) and result.end == edges[depths.size]
+  claim holds_steps(reads, bytes, result, edges[0])
+
+  count = depths.size
+  (starts, ends) = (edges[..count], edges[1..count + 1])
+  var total: u64 = 0, lowest = u32.max_value(), highest: u32 = 0
+  for k in 0..count {
+    invariant sums_up(reads, edges[0], edges[k], total, lowest, highest)
+    invariant every j in 0..k { lanes[j] == ends[j] -% u32(j) }
+
+    // Fewer than 2^32 reads over fewer than 2^32 letters can't wrap.
+    proof sum_grows(reads, edges[0], starts[k], ends[k], total, lowest, highest, depths[k])
+    total +%= u64(depths[k]) * u64(ends[k] -% starts[k])
+    (lowest, highest) = (min(lowest, depths[k]), max(highest, depths[k]))
+    lanes[k] = ends[k] -% u32(k)
+  }
+
+  sum = Sum { total: Int(total), end: ends[count - 1], lowest, highest, at: u32(bytes.size) }
+  packed.put(edit bytes, lanes[..count])
+  spec with_ends = bytes
+  packed.put(edit bytes, depths)
+  proof packed.block_stays(with_ends, bytes, sum.at)
+  prove every k in 0..count { step_end(bytes, sum.at, k) == edges[k + 1] }
+  proof unfold holds_steps(reads, bytes, sum, edges[0])
+  sum
 }
 
 inline fn Sum.join(edit self, next: Sum) {
@@ -287,17 +388,35 @@ inline fn Sum.join(edit self, next: Sum) {
 }
 
 // Returns how many steps the block has.
-inline fn Group.get(self, block: Sum, edit ends: Lanes, edit depths: Lanes) -> Int {
-  var at = Int(block.at)
+inline fn Group.get(self, block: Int, edit ends: Lanes, edit depths: Lanes) -> Int {
+  claim 0 <= block < @blocks.size
+    and are_steps(@reads, start_of(@blocks, block, @start), ends, depths, result)
+  claim ends[result - 1] == @blocks[block].end
+
+  var at = Int(@blocks[block].at)
+  proof unfold holds_steps(@reads, @bytes, @blocks[block], start_of(@blocks, block, @start))
   packed.get(@bytes, edit at, edit ends)
-  for k in 0..block_size { ends[k] +%= u32(k) }
-  packed.get(@bytes, edit at, edit depths)
+  spec packed_ends = ends
+  for k in 0..block_size {
+    invariant every j in 0..block_size {
+      ends[j] == if j < k { packed_ends[j] +% u32(j) } else { packed_ends[j] }
+    }
+
+    ends[k] +%= u32(k)
+  }
+
+  count = packed.get(@bytes, edit at, edit depths)
+  prove every k in 0..count { ends[k] == step_end(@bytes, @blocks[block].at, k) }
+  count
 }
 
 internal fn Profile.depth_at(self, position: Int) -> Int {
+  claim result == depth_of(@reads, position)
+
+  proof nothing_is_outside(self, position)
   if position < @start { return 0 }
   group = @groups.get(@groups.partition_point(each => each.sum.end <= position)) else return 0
-  block = group.blocks[group.blocks.partition_point(each => each.end <= position)]
+  block = group.blocks.partition_point(each => each.end <= position)
   var ends: Lanes = [0; block_size], depths: Lanes = [0; block_size]
   count = group.get(block, edit ends, edit depths)
   depths[ends[..count].partition_point(end => end <= position)]
@@ -322,7 +441,7 @@ simd fn Profile.fill(self, scale: Scale, first_column: Int, edit columns: [Depth
   var ends: Lanes = [0; block_size], depths: Lanes = [0; block_size], count = 0, step = 0
   if @groups.get(group) is some(own) and position >= @start {
     block = own.blocks.partition_point(each => each.end <= position)
-    count = own.get(own.blocks[block], edit ends, edit depths)
+    count = own.get(block, edit ends, edit depths)
     step = ends[..count].partition_point(end => end <= position)
   }
 
@@ -366,7 +485,7 @@ simd fn Profile.fill(self, scale: Scale, first_column: Int, edit columns: [Depth
         sum.join(own.blocks[block])
         (position, block) = (own.blocks[block].end, block + 1)
       } else {
-        (count, step) = (own.get(own.blocks[block], edit ends, edit depths), 0)
+        (count, step) = (own.get(block, edit ends, edit depths), 0)
       }
     }
 

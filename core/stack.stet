@@ -24,6 +24,7 @@ pub type Pileup {
   spacing: ProofOnly<Int>,
 }
   claim @spacing >= 1 and are_in_order(@reads) and rows.is_packed(@reads, @spacing, @packing.rows())
+  claim @profile.reads == @reads
 
 // Packs the reads into as many rows as they need. A window then shows as many as it has room for.
 pub fn Pileup.new(take reads: Reads, spacing: Spacing = 2) -> Pileup {
@@ -100,7 +101,12 @@ pub proof fn a_read_has_the_highest_row_with_room(stack: Pileup, index: Int) {
 }
 
 // How many reads cover a letter. A read covers the letters in its gaps too.
-pub fn Pileup.depth_at(self, position: Int) -> Int { @profile.depth_at(position) }
+pub fn Pileup.depth_at(self, position: Int) -> Int {
+  claim result == @reads.count(each => each.start <= position < each.end)
+
+  proof unfold depth.depth_of(@reads, position)
+  @profile.depth_at(position)
+}
 
 pub fn Pileup.difference_count(self) -> Int { @differences.size }
 

@@ -267,3 +267,236 @@ proof fn flat_until(
 
   prove depth_of(reads, from) == started - ended
 }
+
+// Like `is_depth`, but with no letters, the numbers are those of an empty Sum.
+spec fn sums_up(
+  reads: [Span],
+  start: Int,
+  end: Int,
+  total: Int,
+  lowest: Int,
+  highest: Int,
+) -> Bool {
+  opaque
+
+  claim if result { start <= end }
+  claim if start == end {
+    result == (total == 0 and lowest == 0xffff_ffff and highest == 0)
+  }
+
+  if start == end { return total == 0 and lowest == 0xffff_ffff and highest == 0 }
+  0 <= lowest <= highest <= 0xffff_ffff and is_depth(reads, start, end, total, lowest, highest)
+}
+
+proof fn sums_join(reads: [Span], start: Int, middle: Int, end: Int, left: Sum, right: Sum) {
+  require sums_up(reads, start, middle, left.total, left.lowest, left.highest)
+  require sums_up(reads, middle, end, right.total, right.lowest, right.highest)
+  claim sums_up(
+    reads,
+    start,
+    end,
+    left.total + right.total,
+    min(left.lowest, right.lowest),
+    max(left.highest, right.highest),
+  )
+
+  numbers_join(
+    reads, start, middle, end, left.total, left.lowest, left.highest, right.total, right.lowest,
+    right.highest,
+  )
+}
+
+proof fn numbers_join(
+  reads: [Span],
+  start: Int,
+  middle: Int,
+  end: Int,
+  total: Int,
+  lowest: u32,
+  highest: u32,
+  next_total: Int,
+  next_lowest: u32,
+  next_highest: u32,
+) {
+  require sums_up(reads, start, middle, total, lowest, highest)
+  require sums_up(reads, middle, end, next_total, next_lowest, next_highest)
+  claim sums_up(
+    reads,
+    start,
+    end,
+    total + next_total,
+    min(lowest, next_lowest),
+    max(highest, next_highest),
+  )
+
+  unfold sums_up(reads, start, middle, total, lowest, highest)
+  unfold sums_up(reads, middle, end, next_total, next_lowest, next_highest)
+  unfold sums_up(
+    reads,
+    start,
+    end,
+    total + next_total,
+    min(lowest, next_lowest),
+    max(highest, next_highest),
+  )
+}
+
+proof fn flat_sums_up(reads: [Span], start: Int, end: Int, depth: u32) {
+  require is_flat(reads, start, end, depth)
+  claim sums_up(reads, start, end, depth * (end - start), depth, depth)
+
+  unfold sums_up(reads, start, end, depth * (end - start), depth, depth)
+  prove depth_of(reads, start) == depth
+  prove every to in start..end + 1 {
+    range_list(start, to).sum(position => depth_of(reads, position)) == depth * (to - start)
+  }
+}
+
+proof fn total_fits(reads: [Span], start: u32, end: u32, total: Int, lowest: Int, highest: Int) {
+  require sums_up(reads, start, end, total, lowest, highest)
+  claim 0 <= total < 1 << 64
+
+  unfold sums_up(reads, start, end, total, lowest, highest)
+  prove every to in Int(start)..end + 1 {
+    0
+      <= range_list(start, to).sum(position => depth_of(reads, position))
+      <= 0xffff_ffff * (to - start)
+  }
+}
+
+// Adds a step to a sum.
+proof fn sum_grows(
+  reads: [Span],
+  start: u32,
+  middle: u32,
+  end: u32,
+  total: Int,
+  lowest: u32,
+  highest: u32,
+  depth: u32,
+) {
+  require sums_up(reads, start, middle, total, lowest, highest), is_flat(reads, middle, end, depth)
+
+  spec more = total + depth * (end - middle)
+  claim sums_up(reads, start, end, more, min(lowest, depth), max(highest, depth)) and more < 1 << 64
+
+  flat_sums_up(reads, middle, end, depth)
+  numbers_join(
+    reads,
+    start,
+    middle,
+    end,
+    total,
+    lowest,
+    highest,
+    depth * (end - middle),
+    depth,
+    depth,
+  )
+  total_fits(reads, start, end, more, min(lowest, depth), max(highest, depth))
+}
+
+spec fn step_end(bytes: [u8], at: Int, k: Int) -> Int {
+  (packed.number_at(bytes, at, k) + k) % (1 << 32)
+}
+
+// A block's bytes and its sum both give the depth of its letters, which begin at `start`.
+spec fn holds_steps(reads: [Span], bytes: [u8], sum: Sum, start: Int) -> Bool {
+  opaque
+
+  claim if result {
+    start < sum.end and sums_up(reads, start, sum.end, sum.total, sum.lowest, sum.highest)
+  }
+
+  (depths_at, count) = (packed.after(bytes, sum.at), packed.count_at(bytes, sum.at))
+  packed.is_block(bytes, sum.at)
+    and packed.is_block(bytes, depths_at)
+    and 0 < count == packed.count_at(bytes, depths_at)
+    and start < sum.end == step_end(bytes, sum.at, count - 1)
+    and sums_up(reads, start, sum.end, sum.total, sum.lowest, sum.highest)
+    and every k in 0..count {
+      spec from = if k == 0 { start } else { step_end(bytes, sum.at, k - 1) }
+      is_flat(reads, from, step_end(bytes, sum.at, k), packed.number_at(bytes, depths_at, k))
+    }
+}
+
+// The same steps, unpacked.
+spec fn are_steps(reads: [Span], start: Int, ends: [u32], depths: [u32], count: Int) -> Bool {
+  0 < count <= min(ends.size, depths.size) and every k in 0..count {
+    is_flat(reads, step_start(ends, k, start), ends[k], depths[k])
+  }
+}
+
+spec fn step_start(ends: [u32], step: Int, start: Int) -> Int {
+  if 0 < step <= ends.size { ends[step - 1] } else { start }
+}
+
+spec fn start_of(blocks: [Sum], block: Int, start: Int) -> Int {
+  if 0 < block <= blocks.size { blocks[block - 1].end } else { start }
+}
+
+spec fn are_blocks(reads: [Span], bytes: [u8], blocks: [Sum], start: Int, end: Int) -> Bool {
+  start_of(blocks, blocks.size, start) == end and every block in 0..blocks.size {
+    holds_steps(reads, bytes, blocks[block], start_of(blocks, block, start))
+  }
+}
+
+proof fn steps_stay(reads: [Span], bytes: [u8], longer: [u8], sum: Sum, start: Int) {
+  require holds_steps(reads, bytes, sum, start), bytes.is_prefix_of(longer)
+  claim holds_steps(reads, longer, sum, start)
+
+  unfold holds_steps(reads, bytes, sum, start)
+  unfold holds_steps(reads, longer, sum, start)
+  packed.block_stays(bytes, longer, sum.at)
+  packed.block_stays(bytes, longer, packed.after(bytes, sum.at))
+}
+
+proof fn blocks_grow(
+  reads: [Span],
+  bytes: [u8],
+  longer: [u8],
+  blocks: [Sum],
+  start: Int,
+  end: Int,
+  next: Sum,
+) {
+  require are_blocks(reads, bytes, blocks, start, end), bytes.is_prefix_of(longer)
+  require holds_steps(reads, longer, next, end)
+  claim are_blocks(reads, longer, blocks + [next], start, next.end)
+
+  prove every block in 0..blocks.size {
+    holds_steps(reads, longer, blocks[block], start_of(blocks, block, start))
+  } by {
+    steps_stay(reads, bytes, longer, blocks[block], start_of(blocks, block, start))
+  }
+}
+
+// Where the first `count` groups end.
+spec fn end_of(groups: [Group], count: Int, start: Int) -> Int {
+  if 0 < count <= groups.size { groups[count - 1].sum.end } else { start }
+}
+
+spec fn are_groups(reads: [Span], groups: [Group], start: Int) -> Bool {
+  every at, group in groups {
+    group.reads == reads and group.start == end_of(groups, at, start) and start < group.sum.end
+  }
+}
+
+proof fn groups_join(reads: [Span], groups: [Group], more: [Group], start: Int) {
+  spec middle = end_of(groups, groups.size, start)
+
+  require are_groups(reads, groups, start), are_groups(reads, more, middle)
+
+  claim are_groups(reads, groups + more, start)
+  claim end_of(groups + more, groups.size + more.size, start) == end_of(more, more.size, middle)
+}
+
+proof fn nothing_is_outside(profile: Profile, position: Int) {
+  claim if not profile.start
+      <= position
+      < end_of(profile.groups, profile.groups.size, profile.start) {
+    depth_of(profile.reads, position) == 0
+  }
+
+  unfold depth_of(profile.reads, position)
+}
