@@ -11,7 +11,7 @@ import ./packed { Lanes, block_size }
 import ./search
 import ./sections { Section, lists_blocks }
 import ./stored { Span, StoredReads }
-import ./window { Scale }
+import ./window { Range, Scale }
 
 const blocks_per_group = 16
 
@@ -407,6 +407,11 @@ inline fn Group.get(self, block: Int, edit ends: Lanes, edit depths: Lanes) -> I
 
   count = packed.get(@bytes, edit at, edit depths)
   prove every k in 0..count { ends[k] == step_end(@bytes, @blocks[block].at, k) }
+  prove every k in 1..count { ends[k - 1] < ends[k] }
+  prove every later in 0..count {
+    every earlier in 0..later { ends[earlier] < ends[later] }
+  }
+
   count
 }
 
@@ -422,17 +427,37 @@ internal fn Profile.depth_at(self, position: Int) -> Int {
   depths[ends[..count].partition_point(end => end <= position)]
 }
 
+// A column's depth is that of just the letters which the column shows.
+internal spec fn is_column(reads: [Span], scale: Scale, column: Int, depth: Depth) -> Bool {
+  opaque
+
+  0 <= column < scale.width
+    and scale.letters_of(column) == Range { start: depth.start, end: depth.end }
+    and is_depth(reads, depth.start, depth.end, depth.total, depth.lowest, depth.highest)
+}
+
 const columns_per_job = 128
 
 // Returns the depth of each column.
 internal fn Profile.columns(self, scale: Scale) -> List<Depth> {
+  claim result.size == scale.width
+    and every x, depth in result { is_column(@reads, scale, x, depth) }
+
   var columns =
     List.filled(scale.width, Depth { start: 0, end: 0, lowest: 0, highest: 0, total: 0 })
-  columns.parallel_chunks(columns_per_job, (first, edit part) => @fill(scale, first, edit part))
+  columns.parallel_chunks(columns_per_job, (first, edit part) => {
+    invariant columns.size == scale.width
+    invariant every x in 0..min(first, columns.size) { is_column(@reads, scale, x, columns[x]) }
+
+    @fill(scale, first, edit part)
+  })
+
   columns
 }
 
 simd fn Profile.fill(self, scale: Scale, first_column: Int, edit columns: [Depth]) {
+  claim every offset, depth in columns { is_column(@reads, scale, first_column + offset, depth) }
+
   var position = scale.letters_of(first_column).start
 
   // The group and the block that `position` is in. If `count` isn't 0, that block is unpacked, and
@@ -446,7 +471,25 @@ simd fn Profile.fill(self, scale: Scale, first_column: Int, edit columns: [Depth
   }
 
   for offset in 0..columns.size {
+    invariant every earlier in 0..offset {
+      is_column(@reads, scale, first_column + earlier, columns[earlier])
+    }
+
+    invariant first_column + offset <= scale.width
+    invariant position
+      == if offset == 0 {
+        scale.letters_of(first_column).start
+      } else {
+        scale.letters_of(first_column + offset - 1).end
+      }
+
+    invariant @is_at(position, group, block, ends, depths, count, step)
+
     (start, end) = (position, scale.letters_of(first_column + offset).end)
+    proof if offset > 0 {
+      next_column(@reads, scale, first_column + offset, columns[offset - 1])
+    }
+
     if end == start {
       // Zoomed in, a column may show the same letter as the one before.
       columns[offset] = columns[offset - 1]
@@ -455,9 +498,15 @@ simd fn Profile.fill(self, scale: Scale, first_column: Int, edit columns: [Depth
 
     var sum = Sum {}
     while position < end {
+      invariant start <= position <= end
+      invariant sums_up(@reads, start, position, sum.total, sum.lowest, sum.highest)
+      invariant @is_at(position, group, block, ends, depths, count, step)
+
       if position < @start or group == @groups.size {
+        spec (from, before) = (position, sum)
         sum.lowest = 0
         position = if position < @start { min(@start, end) } else { end }
+        proof outside_adds_zero(self, start, from, position, before)
         continue
       }
 
@@ -466,11 +515,33 @@ simd fn Profile.fill(self, scale: Scale, first_column: Int, edit columns: [Depth
         if end - position < 8 {
           (depth, step_end) = (depths[step], Int(ends[step]))
           next = min(step_end, end)
+          proof flat_sums_up(@reads, position, next, depth)
+          proof numbers_join(
+            @reads,
+            start,
+            position,
+            next,
+            sum.total,
+            sum.lowest,
+            sum.highest,
+            depth * (next - position),
+            depth,
+            depth,
+          )
           sum.join(Sum { total: depth * (next - position), lowest: depth, highest: depth })
           (position, step) = (next, step + Int(step_end <= end))
         } else {
           next = u32(min(Int(ends[count - 1]), end))
-          (more, passed) = sum_steps(ends, depths, count, u32(position), next)
+          (more, passed) = sum_steps(
+            ends,
+            depths,
+            count,
+            u32(position),
+            next,
+            proof_only(@reads),
+            proof_only(start_of(own.blocks, block, own.start)),
+          )
+          proof sums_join(@reads, start, position, next, sum, more)
           sum.join(more)
           (position, step) = (next, passed)
         }
@@ -479,9 +550,11 @@ simd fn Profile.fill(self, scale: Scale, first_column: Int, edit columns: [Depth
       } else if block == own.blocks.size {
         (group, block) = (group + 1, 0)
       } else if block == 0 and own.sum.end <= end {
+        proof sums_join(@reads, start, position, own.sum.end, sum, own.sum)
         sum.join(own.sum)
         (position, group) = (own.sum.end, group + 1)
       } else if own.blocks[block].end <= end {
+        proof sums_join(@reads, start, position, own.blocks[block].end, sum, own.blocks[block])
         sum.join(own.blocks[block])
         (position, block) = (own.blocks[block].end, block + 1)
       } else {
@@ -496,13 +569,37 @@ simd fn Profile.fill(self, scale: Scale, first_column: Int, edit columns: [Depth
       highest: sum.highest,
       total: sum.total,
     }
+
+    proof unfold sums_up(@reads, start, end, sum.total, sum.lowest, sum.highest)
+    proof unfold is_column(@reads, scale, first_column + offset, columns[offset])
   }
 }
 
 // Sums up a block's letters from `start` up to `end`, and counts the steps that have ended by then.
-inline fn sum_steps(ends: Lanes, depths: Lanes, count: Int, start: u32, end: u32) -> (Sum, Int) {
+inline fn sum_steps(
+  ends: Lanes,
+  depths: Lanes,
+  count: Int,
+  start: u32,
+  end: u32,
+  reads: ProofOnly<List<Span>>,
+  block_start: ProofOnly<Int>,
+) -> (Sum, Int) {
+  proved require are_steps(reads, block_start, ends, depths, count)
+  proved require block_start <= start < end <= ends[count - 1]
+  claim sums_up(reads, start, end, result.0.total, result.0.lowest, result.0.highest)
+  claim 0 <= result.1 <= count and step_start(ends, result.1, block_start) <= end
+  claim if result.1 == count { end == ends[count - 1] } else { end < ends[result.1] }
+
   var edges = [start; block_size + 1], passed: u32 = 0
   for k in 0..block_size {
+    invariant edges[0] == start and every j in 0..k {
+      edges[j + 1] == if j < count { min(max(ends[j], start), end) } else { end }
+    }
+
+    invariant passed <= min(k, count)
+      and every j in 0..min(k, count) { (ends[j] <= end) == (j < passed) }
+
     is_real = u32(k) < u32(count)
     edges[k + 1] = if is_real { min(max(ends[k], start), end) } else { end }
     passed +%= if is_real & (ends[k] <= end) { 1 } else { 0 }
@@ -510,7 +607,15 @@ inline fn sum_steps(ends: Lanes, depths: Lanes, count: Int, start: u32, end: u32
 
   var total: u64 = 0, lowest = u32.max_value(), highest: u32 = 0
   for k in 0..block_size {
+    invariant sums_up(reads, start, edges[k], total, lowest, highest)
+
     letters = edges[k + 1] -% edges[k]
+    prove edges[k] <= edges[k + 1]
+    proof if letters != 0 {
+      prove is_flat(reads, step_start(ends, k, block_start), ends[k], depths[k])
+      sum_grows(reads, start, edges[k], edges[k + 1], total, lowest, highest, depths[k])
+    }
+
     total +%= u64(depths[k]) * u64(letters)
     lowest = min(lowest, if letters == 0 { u32.max_value() } else { depths[k] })
     highest = max(highest, if letters == 0 { 0 } else { depths[k] })

@@ -120,6 +120,14 @@ pub fn Pileup.difference(self, rank: Int) -> Difference {
 
 // Works out what each pixel of a window shows.
 pub fn Pileup.view(self, window: Window) -> View fails BadWindow {
+  claim succeeds == (Scale.new(window) succeeds)
+
+  // The depth counts every read, whichever rows the window has room for.
+  claim if succeeds {
+    result.depths.size == window.width
+      and every x, own in result.depths { depth.is_column(@reads, Scale.new(window), x, own) }
+  }
+
   scale = Scale.new(window)
   shown = @rows_in(window)
   (read_count, left_out) = @count_reads_in(scale, shown)

@@ -38,6 +38,15 @@ internal type Scale {
     and slot == width / (end - start) / 4
 
 internal fn Scale.new(window: Window) -> Scale fails BadWindow {
+  claim succeeds
+    == (0 <= window.start < window.end <= 1 << 32
+      and 0 < window.width < 1 << 31
+      and window.rows >= 0
+      and window.first_row >= 0)
+  claim if succeeds {
+    result.start == window.start and result.end == window.end and result.width == window.width
+  }
+
   if window.start < 0 or window.end > max_position + 1 { fail :out_of_range }
   if window.end <= window.start { fail :empty }
   if not 1 <= window.width <= max_width { fail :bad_width }
@@ -106,6 +115,14 @@ pub proof fn both_directions_agree(scale: Scale, position: Int, column: Int) {
   spec columns = scale.columns_of(position)
   spec letters = scale.letters_of(column)
   claim (columns.start <= column < columns.end) == (letters.start <= position < letters.end)
+}
+
+// A column shows the same letter as the one before, or the letters that come next.
+internal proof fn letters_follow(scale: Scale, column: Int) {
+  require 0 < column < scale.width
+
+  spec (left, right) = (scale.letters_of(column - 1), scale.letters_of(column))
+  claim left == right or left.end == right.start
 }
 
 // Whether the letters from `start` up to `end`, or an insertion if the two are equal, are drawn in

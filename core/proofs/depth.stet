@@ -422,9 +422,13 @@ spec fn holds_steps(reads: [Span], bytes: [u8], sum: Sum, start: Int) -> Bool {
 
 // The same steps, unpacked.
 spec fn are_steps(reads: [Span], start: Int, ends: [u32], depths: [u32], count: Int) -> Bool {
-  0 < count <= min(ends.size, depths.size) and every k in 0..count {
-    is_flat(reads, step_start(ends, k, start), ends[k], depths[k])
-  }
+  0 < count <= min(ends.size, depths.size)
+    and (every k in 0..count {
+      is_flat(reads, step_start(ends, k, start), ends[k], depths[k])
+    })
+    and every later in 0..count {
+      start < ends[later] and every earlier in 0..later { ends[earlier] < ends[later] }
+    }
 }
 
 spec fn step_start(ends: [u32], step: Int, start: Int) -> Int {
@@ -499,4 +503,61 @@ proof fn nothing_is_outside(profile: Profile, position: Int) {
   }
 
   unfold depth_of(profile.reads, position)
+}
+
+// What `fill` knows of where a position is.
+spec fn Profile.is_at(
+  self,
+  position: Int,
+  group: Int,
+  block: Int,
+  ends: [u32],
+  depths: [u32],
+  count: Int,
+  step: Int,
+) -> Bool {
+  if position < @start { return group == 0 and block == 0 and count == 0 }
+  own = @groups.get(group)
+    else return group == @groups.size and end_of(@groups, group, @start) <= position
+
+  block_start = start_of(own.blocks, block, own.start)
+  if count == 0 {
+    return 0 <= block <= own.blocks.size and position == block_start
+  }
+
+  0 <= block < own.blocks.size
+    and are_steps(@reads, block_start, ends, depths, count)
+    and ends[count - 1] == own.blocks[block].end
+    and 0 <= step < count
+    and block_start <= step_start(ends, step, block_start) <= position < ends[step]
+    and position < ends[count - 1]
+}
+
+proof fn outside_adds_zero(profile: Profile, start: Int, from: Int, to: Int, sum: Sum) {
+  require sums_up(profile.reads, start, from, sum.total, sum.lowest, sum.highest), from < to
+  require to <= profile.start or end_of(profile.groups, profile.groups.size, profile.start) <= from
+  claim sums_up(profile.reads, start, to, sum.total, 0, sum.highest)
+
+  prove every position in from..to { depth_of(profile.reads, position) == 0 } by {
+    nothing_is_outside(profile, position)
+  }
+
+  flat_sums_up(profile.reads, from, to, 0)
+  numbers_join(profile.reads, start, from, to, sum.total, sum.lowest, sum.highest, 0, 0, 0)
+}
+
+// A column shows the same letter as the one before, or else begins where that one ends.
+proof fn next_column(reads: [Span], scale: Scale, column: Int, before: Depth) {
+  require 0 < column < scale.width, is_column(reads, scale, column - 1, before)
+
+  spec (left, right) = (scale.letters_of(column - 1), scale.letters_of(column))
+  claim if left.end == right.end {
+    is_column(reads, scale, column, before)
+  } else {
+    left.end == right.start
+  }
+
+  window.letters_follow(scale, column)
+  unfold is_column(reads, scale, column - 1, before)
+  unfold is_column(reads, scale, column, before)
 }
