@@ -133,6 +133,16 @@ internal spec fn Scale.covers(self, start: u32, end: u32, column: Int) -> Bool {
   start <= end and @columns_covered(start, end) is some(own) and own.start <= column < own.end
 }
 
+internal proof fn covers_is(scale: Scale, start: u32, end: u32) {
+  require start <= end
+  claim every x: Int {
+    scale.covers(start, end, x)
+      == (scale.columns_covered(start, end) is some(own) and own.start <= x < own.end)
+  } by {
+    unfold scale.covers(start, end, x)
+  }
+}
+
 // The first column of a letter, or of the window's nearest letter if it's outside.
 internal spec fn Scale.column_near(self, position: Int) -> Int {
   opaque
@@ -140,6 +150,57 @@ internal spec fn Scale.column_near(self, position: Int) -> Int {
   claim 0 <= result < @width
 
   @columns_of(min(max(position, @start), @end - 1)).start
+}
+
+// The column after a letter's last, or after that of the window's nearest letter.
+internal spec fn Scale.column_after(self, position: Int) -> Int {
+  opaque
+
+  claim 0 < result <= @width
+
+  @columns_of(min(max(position, @start), @end - 1)).end
+}
+
+// A mark is only drawn in the columns of its own letters, and only if it reaches into the window.
+internal proof fn covers_within(scale: Scale, start: u32, end: u32, first: Int, last: Int) {
+  require first <= start, last_of(start, end) <= last
+  claim every x: Int {
+    if scale.covers(start, end, x) {
+      start < scale.end
+        and scale.start <= last_of(start, end)
+        and scale.column_near(first) <= x < scale.column_after(last)
+    }
+  } by {
+    unfold scale.covers(start, end, x)
+    column_near_rises(scale, first, start)
+    column_near_rises(scale, last_of(start, end), last)
+    unfold scale.column_near(start)
+    unfold scale.column_after(last_of(start, end))
+  }
+}
+
+// Zoomed out, no column has fewer letters than `fewest_letters`.
+internal proof fn columns_are_wide(scale: Scale, column: Int) {
+  require 0 <= column < scale.width, scale.letter_count() > scale.width
+
+  spec letters = scale.letters_of(column)
+  claim letters.end - letters.start >= scale.letter_count() / scale.width
+
+  spec (count, width) = (scale.letter_count(), scale.width)
+  prove ((column + 1) * count).ceil_div(width) >= (column * count).ceil_div(width) + count / width
+}
+
+// Zoomed out, a mark is in the columns that have one of its letters.
+internal proof fn covers_letters(scale: Scale, start: u32, end: u32, column: Int) {
+  require start <= end, 0 <= column < scale.width, scale.letter_count() > scale.width
+
+  spec letters = scale.letters_of(column)
+  claim scale.covers(start, end, column)
+    == (start < letters.end and letters.start <= last_of(start, end))
+
+  covers_squeezed(scale, start, end, column)
+  columns_and_letters(scale, start, column)
+  columns_and_letters(scale, last_of(start, end), column)
 }
 
 // A quicker way from letters to columns, for when letters share pixels. It multiplies by the
@@ -228,8 +289,7 @@ pub proof fn squeezing_is_exact(squeeze: Squeeze, start: u32, end: u32, column: 
 
   covers_squeezed(squeeze.scale, start, end, column)
   column_near_rises(squeeze.scale, start, last)
-  columns_and_letters(squeeze.scale, start, column)
-  columns_and_letters(squeeze.scale, last, column)
+  covers_letters(squeeze.scale, start, end, column)
 }
 
 internal proof fn covers_squeezed(scale: Scale, start: u32, end: u32, column: Int) {
@@ -253,7 +313,10 @@ internal proof fn covers_squeezed(scale: Scale, start: u32, end: u32, column: In
 internal proof fn column_near_rises(scale: Scale, left: Int, right: Int) {
   require left <= right
   claim scale.column_near(left) <= scale.column_near(right)
+  claim scale.column_after(left) <= scale.column_after(right)
 
+  unfold scale.column_after(left)
+  unfold scale.column_after(right)
   unfold scale.column_near(left)
   unfold scale.column_near(right)
 }
