@@ -5,7 +5,7 @@ import ./packed { Lanes, block_size }
 import ./reads { Shape }
 import ./rows { Packing }
 import ./sections { Section }
-import ./shelves { ByRow }
+import ./shelves { ByRow, Dealer }
 import ./stored { StoredEdits }
 
 internal data Tally { position: u32, change_number: u32, support: u32 }
@@ -40,16 +40,15 @@ internal fn Census.new(
     2 * Int(edits[at].row) + Int(tallies[tally_of_edit[at]].support > 1)
   })
 
-  dealt = shelves.deal(
-    bins,
-    2 * packing.row_count,
-    Mark { position: 0, change_number: 0, number: 0 },
-    at => {
-      RowEdit { position, change_number, .. } = edits[at]
-      Mark { position, change_number, number: numbers[tally_of_edit[at]] }
-    },
-  )
+  var dealer =
+    Dealer.new(bins, 2 * packing.row_count, Mark { position: 0, change_number: 0, number: 0 })
+  for at, RowEdit { position, change_number, .. } in edits {
+    invariant dealer.rows == bins and dealer.given.size == at
 
+    dealer.put(bins[at], Mark { position, change_number, number: numbers[tally_of_edit[at]] })
+  }
+
+  dealt = dealer.finish()
   var bytes = List<u8>(), all_lone = List<lone.Block>()
   bytes.reserve(10 * lone_marks.size)
   lone.shelve(lone_marks, shapes, shelf, edit bytes, edit all_lone)

@@ -4,11 +4,12 @@
 // its widest hole, so most are drawn as one stretch without being unpacked.
 
 import parallel
+import ./counting
 import ./packed { Lanes, block_size }
 import ./rows { Packing }
 import ./search
 import ./sections
-import ./shelves { ByRow, Place, Shelves }
+import ./shelves { ByRow, Dealer, Place, Shelves }
 import ./stored { Span, StoredReads }
 import ./track { matching }
 import ./window { Scale, Squeeze }
@@ -20,6 +21,8 @@ type Block { place: Place, start: u32, end: u32, widest_hole: u32, through: u32 
 internal type Cover { rows: List<List<Block>>, shelves: Shelves }
 
 internal fn Cover.new(reads: StoredReads, packing: Packing) -> Cover {
+  proved require reads.is_flushed(), packing.rows().size == reads.size
+
   count = sections.count_for(reads.blocks.size, packing.row_count)
   var shelved = parallel.filled_by(count, shelf => {
     (first, end) = (reads.blocks.size * shelf / count, reads.blocks.size * (shelf + 1) / count)
@@ -48,17 +51,31 @@ fn deal_reads(
   first_block: Int,
   end_block: Int,
 ) -> ByRow<Span> {
+  proved require reads.is_flushed(), packing.rows().size == reads.size, first_block <= end_block
+
+  spec from = first_block * block_size
+  spec to = min(end_block * block_size, reads.size)
+  claim 0 <= from <= to and every row in 0..packing.row_count {
+    counting.are_picked(packing.rows()[from..to], reads.all[from..to], row, result.row(row))
+  }
+
   first = first_block * block_size
   rows = packing.rows_of(first, min(end_block * block_size, reads.size))
   var starts: Lanes = [0; block_size], ends: Lanes = [0; block_size]
-  shelves.deal(rows, packing.row_count, Span { start: 0, end: 0 }, at => {
-    k = at % block_size
-    if k == 0 {
-      _ = reads.get(first_block + at / block_size, edit starts, edit ends)
-    }
+  var dealer = Dealer.new(rows, packing.row_count, Span { start: 0, end: 0 })
+  for block in first_block..end_block {
+    invariant dealer.rows == rows and dealer.row_count() == packing.row_count
+    invariant dealer.given == reads.all[first..min(block * block_size, reads.size)]
 
-    Span { start: starts[k], end: ends[k] }
-  })
+    for k in 0..reads.get(block, edit starts, edit ends) {
+      invariant dealer.rows == rows and dealer.row_count() == packing.row_count
+      invariant dealer.given == reads.all[first..block * block_size + k]
+
+      dealer.put(rows[block * block_size + k - first], Span { start: starts[k], end: ends[k] })
+    }
+  }
+
+  dealer.finish()
 }
 
 // Here a block's `through` counts only its own reads.
