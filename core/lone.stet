@@ -66,8 +66,8 @@ internal data Unpacked {
 }
 
 internal inline fn Store.get(self, block: Block, edit marks: Unpacked) {
-  bytes = @shelves.from(block.place)
-  var at = 0
+  bytes = @shelves.around(block.place)
+  var at = shelves.offset_of(block.place)
   packed.get(bytes, edit at, edit marks.lasts)
   packed.get(bytes, edit at, edit marks.changes)
   marks.count = packed.get(bytes, edit at, edit marks.ranks)

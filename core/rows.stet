@@ -63,6 +63,19 @@ internal spec fn is_packed(reads: [Span], spacing: Int, rows: [Int]) -> Bool {
   }
 }
 
+// No read is empty, and none overlaps an earlier one in its row.
+internal spec fn are_apart_in_rows(reads: [Span], rows: [Int]) -> Bool {
+  opaque
+
+  claim if result { rows.size == reads.size }
+
+  rows.size == reads.size and every later in 0..reads.size {
+    reads[later].start < reads[later].end and every earlier in 0..later {
+      rows[earlier] != rows[later] or reads[earlier].end <= reads[later].start
+    }
+  }
+}
+
 internal inline fn Packing.row_of(self, index: Int) -> u32 {
   claim 0 <= index < @rows().size and result == @rows()[index]
 
@@ -87,6 +100,9 @@ internal simd fn Packing.rows_of(self, first: Int, end: Int) -> List<Int> {
 internal fn pack(reads: StoredReads, spacing: Spacing) -> Packing {
   proved require reads.is_flushed()
   claim is_packed(reads.all, spacing, result.rows())
+  claim are_apart_in_rows(reads.all, result.rows()) by {
+    unfold are_apart_in_rows(reads.all, result.rows())
+  }
 
   var places = List.filled(reads.size, u8(0)), deep = Deep {}
   pack_top(reads, spacing, edit places, edit deep)

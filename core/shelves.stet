@@ -5,16 +5,24 @@ import ./counting { below, seen }
 // A shelf's number, and then an offset into it of 40 bits.
 internal type Place = Int
 
-internal fn place_of(shelf: Int, offset: Int) -> Place { (shelf << 40) + offset }
+internal fn place_of(shelf: Int, offset: Int) -> Place {
+  require shelf >= 0, 0 <= offset < 1 << 40
+  claim shelf_of(result) == shelf and offset_of(result) == offset
+
+  (shelf << 40) + offset
+}
+
+internal fn shelf_of(place: Place) -> Int { place >> 40 }
+internal fn offset_of(place: Place) -> Int { place % (1 << 40) }
 
 internal data Shelves { bytes: List<List<u8>> }
 
-// The bytes from a place to the end of its shelf.
-internal fn Shelves.from(self, place: Place) -> [u8] { @bytes[place >> 40][place % (1 << 40)..] }
+// The bytes of the shelf that a place is on.
+internal fn Shelves.around(self, place: Place) -> [u8] { @bytes[shelf_of(place)] }
 
 // Starts to load this many cache lines from a place.
 internal inline fn Shelves.prefetch(self, place: Place, lines: Int) {
-  bytes = @from(place)
+  bytes = @around(place)[offset_of(place)..]
   for line in 0..lines { bytes.prefetch(64 * line) }
 }
 
@@ -33,6 +41,29 @@ internal fn ByRow.of_row(self, row: Int) -> [T] {
 
   proof unfold @row(row)
   @items[@bounds[row]..@bounds[row + 1]]
+}
+
+// It has this many rows, and no items after them.
+internal spec fn ByRow.has_rows(self, count: Int) -> Bool {
+  0 <= count == @bounds.size - 1
+    and @bounds[count] == @items.size
+    and every bound in @bounds { bound <= @items.size }
+}
+
+// Ends a row, which has the items that were pushed since the last one.
+internal inline fn ByRow.end_row(edit self, before: ProofOnly<ByRow<T>>) {
+  proved require before.has_rows(@bounds.size - 1),
+    before.bounds == @bounds,
+    before.items.is_prefix_of(@items)
+  claim @has_rows(old @bounds.size) and identical(@items, old @items)
+  claim identical(@row(old @bounds.size - 1), @items[before.items.size..])
+  claim every row in 0..old @bounds.size - 1 { identical(@row(row), before.row(row)) } by {
+    unfold @row(row)
+    unfold before.row(row)
+  }
+
+  @bounds.push(u32(@items.size))
+  proof unfold @row(@bounds.size - 2)
 }
 
 // Sorts items by their rows, and keeps their order within each. It's a counting sort, so it has to
