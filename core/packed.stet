@@ -105,6 +105,31 @@ internal simd fn put(edit bytes: List<u8>, numbers: [u32]) {
   }
 }
 
+// Three blocks of this count start at `at`, one after another.
+internal spec fn are_three(bytes: [u8], at: Int, count: Int) -> Bool {
+  (second, third) = (after(bytes, at), after(bytes, after(bytes, at)))
+  is_block(bytes, at)
+    and is_block(bytes, second)
+    and is_block(bytes, third)
+    and count == count_at(bytes, at) == count_at(bytes, second) == count_at(bytes, third)
+}
+
+// Appends a block for each of three fields.
+internal inline fn put_three(edit bytes: List<u8>, first: [u32], second: [u32], third: [u32]) {
+  spec at = old bytes.size
+  claim (old bytes).is_prefix_of(bytes) and holds(bytes, at, first)
+  claim holds(bytes, after(bytes, at), second)
+    and holds(bytes, after(bytes, after(bytes, at)), third)
+
+  put(edit bytes, first)
+  spec with_one = bytes
+  put(edit bytes, second)
+  spec with_two = bytes
+  put(edit bytes, third)
+  proof block_stays(with_one, bytes, at)
+  proof block_stays(with_two, bytes, with_one.size)
+}
+
 inline fn put_any(edit bytes: List<u8>, numbers: [u32]) {
   proved require 0 < numbers.size <= block_size
   claim (old bytes).is_prefix_of(bytes) and after(bytes, old bytes.size) == bytes.size

@@ -1,5 +1,6 @@
 // Takes reads in, checks them, and keeps them packed.
 
+import ./numbering { Numbering, unnumbered }
 import ./stored { Span, StoredEdit, StoredEdits, StoredReads }
 
 // A place on the reference, counted from 0. It has 32 bits, as in the BAM format.
@@ -48,27 +49,35 @@ pub BadRead is Shown {
 pub type Reads {
   spans: StoredReads = StoredReads.new(),
   edits: StoredEdits = StoredEdits.new(),
-  // Equal changes get equal numbers, so that later steps never compare or copy their letters. The
-  // five mismatches come first, in the order of Base.
-  changes: List<Change>,
-  change_numbers: Map<Change, u32> = Map(),
-  // The numbers of the short gaps and insertions by their `shortcut`.
-  short_numbers: [u32; 256] = [unnumbered; 256],
+  numbering: Numbering = Numbering.new(),
   // How many reads there's room for, and as many edits. Only tests lower it.
   capacity: Int where 0 <= it <= max_count = max_count,
 }
-  // A change with no shortcut is never taken for one that was checked before.
-  claim @short_numbers[0] == unnumbered
-  claim @spans.can_grow()
+  claim @spans.can_grow() and @edits.can_grow()
+  claim are_edits(@edits.all(), @numbering.changes, @spans.size)
+
+// Each edit has a change and a read, and ends at a position.
+internal spec fn are_edits(edits: [StoredEdit], changes: [Change], read_count: Int) -> Bool {
+  every each in edits {
+    each.change_number < changes.size
+      and each.owner < read_count
+      and has_letters(changes[each.change_number])
+      and each.position + letters_under(changes[each.change_number]) <= max_position
+  }
+}
 
 // The start and the end of each read that has been added.
 internal spec fn Reads.all(self) -> [Span] { @spans.all }
+
+// Their edits, and the changes that those have the numbers of.
+internal spec fn Reads.all_edits(self) -> [StoredEdit] { @edits.all() }
+internal spec fn Reads.all_changes(self) -> [Change] { @numbering.changes }
 
 pub fn Reads.new() -> Reads {
   claim result.all() == [] and result.edits.size() == 0
   claim result.capacity == (1 << 32) - 3
 
-  Reads { changes: Base.all.map(base => Change.mismatch(base)) }
+  Reads {}
 }
 
 pub fn Reads.size(self) -> Int { @spans.size }
@@ -97,7 +106,14 @@ pub fn Reads.add(edit self, start: Int, end: Int, edits: [Edit] = []) fails BadR
 
   claim if succeeds { @spans.last_start == start and @capacity == old @capacity }
   claim if succeeds { @size() == (old self).size() + 1 }
-  claim if succeeds { @edits.size() == (old @edits).size() + edits.size }
+
+  // So are its edits, apart from the case of their letters.
+  spec before = (old self).all_edits()
+  claim if succeeds {
+    (old self).all_changes().is_prefix_of(@all_changes())
+      and before.is_prefix_of(@all_edits())
+      and are_stored(@all_edits()[before.size..], edits, (old self).size(), @numbering)
+  }
 
   if start < 0 or end > max_position { fail :out_of_range }
   if end <= start { fail :empty }
@@ -111,7 +127,7 @@ pub fn Reads.add(edit self, start: Int, end: Int, edits: [Edit] = []) fails BadR
     u32(end),
     edits,
     owner,
-    @short_numbers,
+    @numbering,
     edit @edits.pending,
   ) else {
     @edits.pending.truncate(size_before)
@@ -122,9 +138,71 @@ pub fn Reads.add(edit self, start: Int, end: Int, edits: [Edit] = []) fails BadR
     panic("the two checks of a read's edits disagree")
   }
 
-  if has_unnumbered { @number(edits) }
+  spec changes_before = @numbering.changes
+  if has_unnumbered {
+    number(edit @edits.pending[size_before..], edits, edit @numbering, proof_only(owner))
+  }
+
+  prove are_stored(@edits.pending[size_before..], edits, owner, @numbering)
+  prove @edits.all() == before + @edits.pending[size_before..]
+  proof edits_join(
+    before,
+    @edits.pending[size_before..],
+    edits,
+    changes_before,
+    @numbering,
+    owner,
+    start,
+    end,
+  )
   @edits.flush_if_full()
   @spans.push(u32(start), u32(end))
+}
+
+spec fn are_stored(stored: [StoredEdit], edits: [Edit], owner: Int, numbering: Numbering) -> Bool {
+  stored.size == edits.size and every at, each in stored {
+    each.position == edits[at].position
+      and each.owner == owner
+      and numbering.has(each.change_number, edits[at].change)
+  }
+}
+
+// The same, but some may be waiting for their numbers.
+spec fn are_pushed(
+  stored: [StoredEdit],
+  edits: [Edit],
+  owner: Int,
+  numbering: Numbering,
+  may_wait: Bool,
+) -> Bool {
+  stored.size == edits.size and every at, each in stored {
+    each.position == edits[at].position
+      and each.owner == owner
+      and if each.change_number == unnumbered {
+        may_wait
+      } else {
+        numbering.has(each.change_number, edits[at].change)
+      }
+  }
+}
+
+proof fn edits_join(
+  before: [StoredEdit],
+  stored: [StoredEdit],
+  edits: [Edit],
+  changes: [Change],
+  numbering: Numbering,
+  owner: Int,
+  start: Int,
+  end: Int,
+) {
+  require are_edits(before, changes, owner), changes.is_prefix_of(numbering.changes)
+  require are_stored(stored, edits, owner, numbering),
+    edits_fit(start, end, edits),
+    end <= max_position
+  claim are_edits(before + stored, numbering.changes, owner + 1)
+
+  prove are_edits(stored, numbering.changes, owner + 1)
 }
 
 spec fn Reads.has_room_for(self, edit_count: Int) -> Bool {
@@ -138,7 +216,7 @@ spec fn edits_fit(start: Int, end: Int, edits: [Edit]) -> Bool {
   }) and (every at in 1..edits.size { comes_after(edits[at], edits[at - 1]) })
 }
 
-spec fn has_letters(change: Change) -> Bool {
+internal spec fn has_letters(change: Change) -> Bool {
   match change {
     :mismatch(_) => true
     :gap(length) => length > 0
@@ -149,11 +227,14 @@ spec fn has_letters(change: Change) -> Bool {
 }
 
 // The first letter of the reference that's after the edit.
-spec fn end_of(each: Edit) -> Int {
-  match each.change {
-    :mismatch(_) => each.position + 1
-    :gap(length) => each.position + length
-    :insertion(_) => each.position
+spec fn end_of(each: Edit) -> Int { each.position + letters_under(each.change) }
+
+// How many of the reference's letters a change covers.
+internal spec fn letters_under(change: Change) -> Int {
+  match change {
+    :mismatch(_) => 1
+    :gap(length) => length
+    :insertion(_) => 0
   }
 }
 
@@ -177,9 +258,6 @@ spec fn have_passed(edits: [Edit], start: Int, first_free: Int, last_insertion: 
     }
 }
 
-// Stands for the number of a change that has no shortcut, or hasn't come before.
-const unnumbered: u32 = 0xffff_ffff
-
 // Checks and pushes the edits in one pass, and returns whether any is `unnumbered`. It's none if
 // check_edits would refuse them, which is slower but says why.
 inline fn push_edits(
@@ -187,31 +265,33 @@ inline fn push_edits(
   end: u32,
   edits: [Edit],
   owner: u32,
-  short_numbers: [u32; 256],
+  numbering: Numbering,
   edit pending: List<StoredEdit>,
 ) -> Bool? {
-  proved require short_numbers[0] == unnumbered
   claim (result is not none) == edits_fit(start, end, edits)
   claim (old pending).is_prefix_of(pending)
-  claim if result is not none { pending.size == old pending.size + edits.size }
+  claim if result is some(may_wait) {
+    are_pushed(pending[old pending.size..], edits, owner, numbering, may_wait)
+  }
 
   spec before = pending
   var first_free = Int(start), last_insertion = -1, has_unnumbered = false
   for at, each in edits {
     invariant edits_fit(start, end, edits[..at])
     invariant have_passed(edits[..at], start, first_free, last_insertion)
-    invariant before.is_prefix_of(pending) and pending.size == before.size + at
+    invariant before.is_prefix_of(pending)
+      and are_pushed(pending[before.size..], edits[..at], owner, numbering, has_unnumbered)
 
     position = each.position
     var change_number: u32 = 0, span = 1
     match each.change {
-      :mismatch(base) => change_number = u32(Int(base))
+      :mismatch(base) => change_number = numbering.of_base(base)
       :gap(length) => {
         if length <= 0 { return none }
-        (change_number, span) = (short_numbers[shortcut(each.change)], length)
+        (change_number, span) = (numbering.quick_number(each.change), length)
       }
       :insertion(letters) => {
-        (change_number, span) = (short_numbers[shortcut(each.change)], 0)
+        (change_number, span) = (numbering.quick_number(each.change), 0)
         if change_number == unnumbered and not are_letters(letters) { return none }
         if replace(edit last_insertion, position) == position { return none }
       }
@@ -232,51 +312,41 @@ fn are_letters(letters: Str) -> Bool {
 
 // Fills in the numbers of the edits that were just pushed. It waits until the read is accepted, so
 // that one that's refused leaves no change behind.
-fn Reads.number(edit self, edits: [Edit]) {
-  claim identical(@spans, old @spans) and @capacity == old @capacity
-  claim @edits.size() == (old @edits).size()
+fn number(
+  edit pushed: [StoredEdit],
+  edits: [Edit],
+  edit numbering: Numbering,
+  owner: ProofOnly<Int>,
+) {
+  proved require are_pushed(pushed, edits, owner, numbering, true),
+    every each in edits { has_letters(each.change) }
+  claim are_stored(pushed, edits, owner, numbering)
+    and (old numbering.changes).is_prefix_of(numbering.changes)
 
-  for at, edit own in @edits.pending.last_items(edits.size) {
-    invariant @short_numbers[0] == unnumbered
-
-    if own.change_number != unnumbered { continue }
-    change = edits[at].change
-    own.change_number = number_of(change, edit @changes, edit @change_numbers)
-    if shortcut(change) != 0 { @short_numbers[shortcut(change)] = own.change_number }
-  }
-}
-
-// A different byte for each gap of up to 127 letters, and each insertion of up to three letters
-// from A, C, G and T. It's 0 for any other change.
-inline fn shortcut(change: Change) -> u8 {
-  claim if result != 0 { has_letters(change) }
-
-  match change {
-    :mismatch(_) => 0
-    :gap(length) => if 1 <= length <= 127 { u8(128 + length) } else { 0 }
-    :insertion(letters) => {
-      if not 1 <= letters.size <= 3 { return 0 }
-
-      // The first, middle and last letters are all of them, and reading those takes no loop.
-      bytes = letters.bytes
-      (a, b, c) = (digits[bytes[0]], digits[bytes[bytes.size / 2]], digits[bytes[bytes.size - 1]])
-      if (a | b | c) > 3 { return 0 }
-      lead = u8(1) << (2 * bytes.size)
-      lead | ((c * 16 + b * 4 + a) & (lead - 1))
+  spec before = numbering.changes
+  for at, edit own in pushed {
+    invariant before.is_prefix_of(numbering.changes)
+    invariant every index, each in pushed {
+      each.position == edits[index].position
+        and each.owner == owner
+        and (numbering.has(each.change_number, edits[index].change)
+          or (index >= at and each.change_number == unnumbered))
     }
+
+    if own.change_number == unnumbered { own.change_number = numbering.number(edits[at].change) }
   }
 }
-
-// A, C, G and T in either case are 0 to 3, and any other byte is 4.
-const digits: List<u8> = List.filled_by(256, byte => u8("ACGT".find(u8(byte) & 0xdf) else 4))
 
 // All that was added, packed and ready to be read back.
 internal data Intake { spans: StoredReads, edits: StoredEdits, changes: List<Change> }
 
 internal fn Reads.finish(take self) -> Intake {
   claim result.spans.all == (old self).all() and result.spans.is_flushed()
+  claim result.edits.in_blocks == (old self).all_edits()
+    and result.changes == (old self).all_changes()
+  claim are_edits(result.edits.in_blocks, result.changes, result.spans.size)
 
-  var intake = Intake { spans: take @spans, edits: take @edits, changes: take @changes }
+  var intake = Intake { spans: take @spans, edits: take @edits, changes: @numbering.into_changes() }
   intake.spans.flush()
   intake.edits.flush(intake.edits.pending.size)
   intake
@@ -336,16 +406,3 @@ internal fn Change.shape(self) -> Shape {
 }
 
 internal fn Shape.span(self) -> u32 { @overhang + u32(Int(@kind != insertion_kind)) }
-
-fn number_of(change: Change, edit changes: List<Change>, edit numbers: Map<Change, u32>) -> u32 {
-  standard: Change = match change {
-    :mismatch(base) => return u32(Int(base))
-    :gap(length) => :gap(length)
-    :insertion(letters) => :insertion(letters.upper_ascii())
-  }
-
-  numbers.get_or_insert_by(standard, () => {
-    changes.push(standard)
-    u32(changes.size - 1)
-  })
-}

@@ -74,7 +74,8 @@ test "equal changes share a number, whatever their case" {
   reads.add(0, 9, [insertion(1, "ac"), gap(2, 2), mismatch(5)])
   reads.add(0, 9, [gap(1, 2), insertion(4, "AC"), gap(5, 3)])
   expect reads.edits.pending.map(stored => Int(stored.change_number)) == [5, 6, 3, 6, 5, 7]
-  expect reads.changes[5] == :insertion("AC") and reads.changes[3] == :mismatch(:t)
+  expect reads.numbering.changes[5] == :insertion("AC")
+    and reads.numbering.changes[3] == :mismatch(:t)
 }
 
 test "any read is either added whole or refused without a trace" (
@@ -121,16 +122,6 @@ test "the quick check accepts just the edits that the full check does" (seed: u3
     reads.add(10, 14, edits)
     expect reads.edits.size() == before.edits.size() + edits.size
   }
-}
-
-test "no two changes share a shortcut" {
-  letters: List<Text> = ["A", "C", "G", "T"]
-  pairs = letters.flat_map(a => letters.map(b => a + b))
-  words = letters + pairs + pairs.flat_map(a => letters.map(b => a + b))
-  changes = words.map(word => Change.insertion(word)) + List.filled_by(127, n => Change.gap(n + 1))
-  shortcuts = Set.of(changes.map(change => shortcut(change)))
-  expect shortcuts.size == changes.size and not shortcuts.has(0)
-  expect shortcut(:insertion(each("N", "ANA", "ACGT"))) == 0 and shortcut(:gap(128)) == 0
 }
 
 test "reads and edits are read back as they were given" (seed: u32) {

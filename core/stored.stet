@@ -1,5 +1,7 @@
 // Keeps reads and edits in the order they were added, in about two and four bytes each.
 
+part proofs/stored
+
 import ./packed { Lanes, block_size }
 
 // Where a block's numbers are, and the lowest and highest positions in it.
@@ -50,55 +52,6 @@ internal spec fn in_block<T: Exact>(items: [T], block: Int) -> [T] {
   require 0 <= block * block_size <= items.size
 
   items[block * block_size..min((block + 1) * block_size, items.size)]
-}
-
-spec fn hold_reads(bytes: [u8], blocks: [Extent], reads: [Span]) -> Bool {
-  blocks.size == (reads.size + block_size - 1) / block_size
-    and every block in 0..blocks.size { holds_reads(bytes, blocks[block], in_block(reads, block)) }
-}
-
-spec fn holds_reads(bytes: [u8], extent: Extent, reads: [Span]) -> Bool {
-  opaque
-
-  (starts_at, lengths_at) = (extent.at, packed.after(bytes, extent.at))
-  packed.is_block(bytes, starts_at)
-    and packed.is_block(bytes, lengths_at)
-    and packed.count_at(bytes, starts_at) == reads.size
-    and packed.count_at(bytes, lengths_at) == reads.size
-    and every k in 0..reads.size {
-      packed.number_at(bytes, starts_at, k) == reads[k].start
-        and packed.number_at(bytes, lengths_at, k) == reads[k].end - reads[k].start
-        and extent.first <= reads[k].start
-        and reads[k].end <= extent.last + 1
-    }
-}
-
-proof fn reads_stay(bytes: [u8], longer: [u8], extent: Extent, reads: [Span]) {
-  require holds_reads(bytes, extent, reads), bytes.is_prefix_of(longer)
-  claim holds_reads(longer, extent, reads)
-
-  unfold holds_reads(bytes, extent, reads)
-  unfold holds_reads(longer, extent, reads)
-  packed.block_stays(bytes, longer, extent.at)
-  packed.block_stays(bytes, longer, packed.after(bytes, extent.at))
-}
-
-// Each read is within its block's extent.
-internal proof fn extents_hold_reads(reads: StoredReads) {
-  require reads.is_flushed()
-  claim reads.blocks.size == (reads.size + block_size - 1) / block_size
-  claim every index, each in reads.all {
-    reads.blocks[index / block_size].first <= each.start
-      and each.end <= reads.blocks[index / block_size].last + 1
-  } by {
-    prove reads.all[..reads.size] == reads.all
-    unfold holds_reads(
-      reads.bytes,
-      reads.blocks[index / block_size],
-      in_block(reads.all, index / block_size),
-    )
-    prove in_block(reads.all, index / block_size)[index % block_size] == each
-  }
 }
 
 internal fn StoredReads.new() -> StoredReads {
@@ -219,38 +172,104 @@ internal type StoredEdits {
   // A read's edits are pushed here as they're checked, and taken back if it's refused.
   internal pending: List<StoredEdit> = [],
   packed_count: Size = 0,
+  // The edits that the blocks hold.
+  internal readonly in_blocks: ProofOnly<List<StoredEdit>> = proof_only([]),
 }
+  claim @packed_count == @in_blocks.size and hold_edits(@bytes, @blocks, @in_blocks)
   claim every extent in @blocks { extent.first <= extent.last }
 
-internal fn StoredEdits.new() -> StoredEdits { StoredEdits {} }
+pub StoredEdits is Equal {
+  fn equals(self, other: StoredEdits) -> Bool {
+    @bytes == other.bytes
+      and @blocks == other.blocks
+      and @pending == other.pending
+      and @packed_count == other.packed_count
+  }
+}
+
+internal fn StoredEdits.new() -> StoredEdits {
+  claim result.in_blocks == [] and result.pending == []
+
+  StoredEdits {}
+}
 
 internal fn StoredEdits.size(self) -> Int { @packed_count + @pending.size }
 
+internal spec fn StoredEdits.all(self) -> [StoredEdit] { @in_blocks + @pending }
+
+internal spec fn StoredEdits.can_grow(self) -> Bool { @in_blocks.size % block_size == 0 }
+
 internal inline fn StoredEdits.flush_if_full(edit self) {
+  proved require @can_grow()
+  claim @all() == (old self).all() and @can_grow()
+
   if @pending.size >= most_pending { @flush(@pending.size.round_down(block_size)) }
 }
 
 // Packs the first `count` of the pending edits.
 internal simd fn StoredEdits.flush(edit self, count: Int) {
-  claim @size() == (old self).size()
+  proved require @can_grow()
+  claim 0 <= count <= old @pending.size
+  claim @in_blocks == old @in_blocks + (old @pending)[..count]
+    and @pending == (old @pending)[count..]
 
   var positions: Lanes = [0; block_size], changes: Lanes = [0; block_size]
   var owners: Lanes = [0; block_size]
-  for edits in @pending[..count].chunks(block_size) {
-    var first = u32.max_value(), last: u32 = 0
-    for k, each in edits {
-      (positions[k], changes[k], owners[k]) = (each.position, each.change_number, each.owner)
-      (first, last) = (min(first, each.position), max(last, each.position))
-    }
+  edits = @pending[..count]
+  spec (done, all) = (@in_blocks.size, @in_blocks + edits)
+  prove all[..done] == @in_blocks
+  for index in 0..count.ceil_div(block_size) {
+    invariant hold_edits(@bytes, @blocks, all[..min(done + index * block_size, all.size)])
+    invariant every extent in @blocks { extent.first <= extent.last }
 
-    @blocks.push(Extent { at: @bytes.size, first, last })
-    packed.put(edit @bytes, positions[..edits.size])
-    packed.put(edit @bytes, changes[..edits.size])
-    packed.put(edit @bytes, owners[..edits.size])
+    own = edits[index * block_size..min((index + 1) * block_size, count)]
+    spec (bytes_before, blocks_before) = (@bytes, @blocks)
+    spec (before, now) =
+      (all[..done + index * block_size], all[..done + index * block_size + own.size])
+    extent = put_edits(edit @bytes, own, edit positions, edit changes, edit owners)
+    @blocks.push(extent)
+    prove in_block(now, blocks_before.size) == own
+    prove every block in 0..blocks_before.size {
+      holds_edits(@bytes, @blocks[block], in_block(now, block))
+    } by {
+      prove in_block(now, block) == in_block(before, block)
+      edits_stay(bytes_before, @bytes, @blocks[block], in_block(before, block))
+    }
   }
 
+  @in_blocks = proof_only(all)
   @pending.remove_range(0, count)
   @packed_count += count
+}
+
+inline fn put_edits(
+  edit bytes: List<u8>,
+  edits: [StoredEdit],
+  edit positions: Lanes,
+  edit changes: Lanes,
+  edit owners: Lanes,
+) -> Extent {
+  proved require 0 < edits.size <= block_size
+  claim (old bytes).is_prefix_of(bytes)
+    and holds_edits(bytes, result, edits)
+    and result.first <= result.last
+
+  var first = u32.max_value(), last: u32 = 0
+  for k, each in edits {
+    invariant every j in 0..k {
+      edits[j] == StoredEdit { position: positions[j], change_number: changes[j], owner: owners[j] }
+        and first <= edits[j].position <= last
+    }
+
+    (positions[k], changes[k], owners[k]) = (each.position, each.change_number, each.owner)
+    (first, last) = (min(first, each.position), max(last, each.position))
+  }
+
+  prove first <= edits[0].position <= last
+  extent = Extent { at: bytes.size, first, last }
+  packed.put_three(edit bytes, positions[..edits.size], changes[..edits.size], owners[..edits.size])
+  proof unfold holds_edits(bytes, extent, edits)
+  extent
 }
 
 // Returns how many edits the block has.
@@ -263,7 +282,15 @@ internal fn StoredEdits.get(
 ) -> Int {
   claim 0 <= result <= block_size
 
+  // The edits come back as they were stored.
+  claim 0 <= block and result == min(@in_blocks.size - block * block_size, block_size)
+  claim every k in 0..result {
+    @in_blocks[block * block_size + k]
+      == StoredEdit { position: positions[k], change_number: changes[k], owner: owners[k] }
+  }
+
   var at = @blocks[block].at
+  proof unfold holds_edits(@bytes, @blocks[block], in_block(@in_blocks, block))
   packed.get(@bytes, edit at, edit positions)
   packed.get(@bytes, edit at, edit changes)
   packed.get(@bytes, edit at, edit owners)
