@@ -1,14 +1,44 @@
 // Counts the reads that support each difference in one section, and deals the edits out to rows.
 
+part proofs/census
+
+import ./counting { below, seen }
 import ./lone { Mark }
 import ./packed { Lanes, block_size }
 import ./reads { Shape }
 import ./rows { Packing }
-import ./sections { Section }
+import ./sections { Section, lists_blocks }
 import ./shelves { ByRow, Dealer }
-import ./stored { StoredEdits }
+import ./stored { StoredEdit, StoredEdits, extents_hold_edits }
 
 internal data Tally { position: u32, change_number: u32, support: u32 }
+
+// How many of the edits are this change at this position.
+internal spec fn support_of(edits: [StoredEdit], position: Int, change_number: Int) -> Int {
+  opaque
+
+  claim result >= 0
+    and (result > 0) == any each in edits {
+      each.position == position and each.change_number == change_number
+    }
+
+  edits.count(each => each.position == position and each.change_number == change_number)
+}
+
+// Whether a read in this row has this change at this position. `placed` has each read's row.
+internal spec fn is_in_row(
+  edits: [StoredEdit],
+  placed: [Int],
+  row: Int,
+  position: Int,
+  change_number: Int,
+) -> Bool {
+  any each in edits {
+    each.position == position
+      and each.change_number == change_number
+      and placed.get(each.owner) == row
+  }
+}
 
 // Everything here goes from left to right, and at one position, as it was first added.
 internal data Census {
@@ -31,6 +61,8 @@ internal fn Census.new(
   packing: Packing,
   shapes: [Shape],
 ) -> Census {
+  proved require lists_blocks(section, stored.blocks, stored.blocks.size)
+
   edits = sort(gather(stored, section, packing), section)
   (tallies, tally_of_edit) = count(edits, shapes.size)
   (lone_marks, recurring, numbers) = part(tallies)
@@ -75,49 +107,114 @@ internal fn Census.new(
 
 // The section's edits, in the order they were added.
 fn gather(stored: StoredEdits, section: Section, packing: Packing) -> List<RowEdit> {
+  proved require lists_blocks(section, stored.blocks, stored.blocks.size)
+  claim has_edits(result, stored.in_blocks, packing.rows(), section.start, section.end)
+
+  spec (all, placed) = (stored.in_blocks, packing.rows())
   var edits =
     List.filled(section.blocks.size * block_size, RowEdit { position: 0, change_number: 0, row: 0 })
   var positions: Lanes = [0; block_size], changes: Lanes = [0; block_size]
   var owners: Lanes = [0; block_size], kept = 0
-  for block in section.blocks {
+  for at, block in section.blocks {
+    invariant 0 <= kept <= edits.size
+      and edits[..kept] == gathered(all, placed, section, edits_before(stored, section.after(at)))
+
+    proof skipped_edits_miss(stored, placed, section, at)
     for k in 0..stored.get(block, edit positions, edit changes, edit owners) {
+      invariant 0 <= kept <= edits.size
+        and edits[..kept] == gathered(all, placed, section, block * block_size + k)
+
       position = positions[k]
       edits[kept] = RowEdit { position, change_number: changes[k], row: packing.row_of(owners[k]) }
       kept += Int((section.start <= position) & (position < section.end))
     }
   }
 
+  proof skipped_edits_miss(stored, placed, section, section.blocks.size)
+  proof gathered_has_edits(all, placed, section, all.size)
+  prove all[..all.size] == all
   edits.truncate(kept)
   edits
 }
 
 // Sorts by position, and keeps the order at each. It's a radix sort with as few passes as will do.
 fn sort(take edits: List<RowEdit>, section: Section) -> List<RowEdit> {
+  proved require every each in edits { section.start <= each.position < section.end }
+  claim is_permutation(result, old edits) and go_right(result)
+
   if edits.size < 256 { return edits.sorted_by(each => each.position) }
 
   start = u32(section.start)
   all_bits = max((section.end - section.start - 1).bit_width(), 1)
   bits = all_bits.ceil_div(all_bits.ceil_div(11))
-  mask = u32((1 << bits) - 1)
+  spec unsorted = edits
   var from = edits, to = List.filled(from.size, RowEdit { position: 0, change_number: 0, row: 0 })
-  for shift in 0..all_bits by bits {
-    var next = [u32(0); 1 << 11], before: u32 = 0
-    for each in from { next[((each.position - start) >> shift) & mask] += 1 }
-    for edit own in next { before += replace(edit own, before) }
-    for each in from {
-      edit own = next[((each.position - start) >> shift) & mask]
-      to[own] = each
-      own += 1
-    }
+  var shift = 0
+  while shift < all_bits {
+    invariant shift >= 0 and to.size == from.size and is_permutation(from, unsorted)
+    invariant every each in from { section.start <= each.position < section.end }
+    invariant are_sorted_below(from, start, 1 << shift)
 
+    deal_by_digit(from, edit to, start, shift, bits)
+    proof one_more_digit(from, to, start, 1 << shift, 1 << bits)
+    prove (1 << shift) * (1 << bits) == 1 << (shift + bits)
     swap(edit from, edit to)
+    shift += bits
   }
 
+  prove section.end - section.start <= 1 << all_bits <= 1 << shift
+  proof all_digits(from, start, 1 << shift)
   from
+}
+
+inline fn deal_by_digit(from: [RowEdit], edit to: [RowEdit], start: u32, shift: Int, bits: Int) {
+  proved require 0 <= shift, 0 < bits <= 11, to.size == from.size
+
+  spec keys = digits_of(from, start, 1 << shift, 1 << bits)
+  claim counting.are_dealt(keys, from, from.size, to)
+
+  mask = u32((1 << bits) - 1)
+  var next = [u32(0); 1 << 11], before: u32 = 0
+  for at, each in from {
+    invariant every digit, own in next { own == seen(keys, at, digit) }
+
+    next[digit_of(each.position - start, shift, mask, proof_only(bits))] += 1
+  }
+
+  proof counting.below_next(keys, 0)
+  for digit, edit own in next {
+    invariant before == below(keys, digit)
+    invariant every other, each in next {
+      each == if other < digit { below(keys, other) } else { seen(keys, keys.size, other) }
+    }
+
+    proof counting.below_next(keys, digit)
+    before += replace(edit own, before)
+  }
+
+  for at, each in from {
+    invariant every digit, own in next { own == below(keys, digit) + seen(keys, at, digit) }
+    invariant counting.are_dealt(keys, from, at, to)
+
+    proof counting.slot_is_new(keys, at)
+    edit own = next[digit_of(each.position - start, shift, mask, proof_only(bits))]
+    to[own] = each
+    own += 1
+  }
+}
+
+inline fn digit_of(offset: u32, shift: Int, mask: u32, bits: ProofOnly<Int>) -> u32 {
+  proved require 0 <= shift, 0 < bits <= 11, mask == (1 << bits) - 1
+  claim result == offset / (1 << shift) % (1 << bits) by { cases bits }
+
+  (offset >> shift) & mask
 }
 
 // Returns the differences, and which of them each edit is.
 fn count(edits: [RowEdit], change_count: Int) -> (List<Tally>, List<u32>) {
+  proved require go_right(edits)
+  claim are_counted(edits, edits.size, result.0, result.0.size, result.1)
+
   // Each change's latest tally, counted from 1. If it's from before this position's first, this
   // edit needs a new one, so no hashing or searching is needed, however many changes meet at a
   // position.
@@ -125,8 +222,17 @@ fn count(edits: [RowEdit], change_count: Int) -> (List<Tally>, List<u32>) {
   var tallies = List.filled(edits.size, Tally { position: 0, change_number: 0, support: 0 })
   var tally_of_edit = List.filled(edits.size, u32(0)), tally_count: u32 = 0
   for at, each in edits {
+    invariant before_position <= tally_count <= at
+      and tallies.size == tally_of_edit.size == edits.size
+    invariant previous == if at == 0 { 0 } else { edits[at - 1].position }
+    invariant are_counted(edits, at, tallies, tally_count, tally_of_edit)
+    invariant every unused in Int(tally_count)..tallies.size { tallies[unused].support == 0 }
+    invariant are_latest(latest, tallies, tally_count, before_position, previous)
+
+    spec (old_tallies, old_count, old_tally_of) = (tallies, tally_count, tally_of_edit)
     before_position = max(before_position, tally_count * u32(Int(each.position != previous)))
     previous = each.position
+    prove are_latest(latest, tallies, tally_count, before_position, previous)
     is_new = u32(Int(latest[each.change_number] <= before_position))
     tally_count += is_new
     own = max(latest[each.change_number], tally_count * is_new)
@@ -134,6 +240,16 @@ fn count(edits: [RowEdit], change_count: Int) -> (List<Tally>, List<u32>) {
     support = tallies[own - 1].support + 1
     tallies[own - 1] = Tally { position: each.position, change_number: each.change_number, support }
     tally_of_edit[at] = own - 1
+    proof one_more_edit(
+      edits,
+      at,
+      old_tallies,
+      old_count,
+      old_tally_of,
+      own - 1,
+      tallies,
+      tally_of_edit,
+    )
   }
 
   tallies.truncate(tally_count)
@@ -143,12 +259,21 @@ fn count(edits: [RowEdit], change_count: Int) -> (List<Tally>, List<u32>) {
 // Returns the lone differences, the recurring ones, and each tally's index among its own kind. Each
 // is written to both lists and kept by one, since a branch would often be mispredicted.
 fn part(tallies: [Tally]) -> (List<Mark>, List<Tally>, List<u32>) {
+  claim are_parted(
+    tallies, tallies.size, result.0, result.0.size, result.1, result.1.size, result.2,
+  )
+
   lone_count = tallies.count(tally => tally.support == 1)
   var marks = List.filled(lone_count + 1, Mark { position: 0, change_number: 0, number: 0 })
   var recurring =
     List.filled(tallies.size - lone_count + 1, Tally { position: 0, change_number: 0, support: 0 })
   var numbers = List.filled(tallies.size, u32(0)), next = [u32(0); 2]
   for at, tally in tallies {
+    invariant marks.size == lone_count + 1 and recurring.size == tallies.size - lone_count + 1
+    invariant next[0] == tallies[..at].count(each => each.support == 1) and next[0] + next[1] == at
+    invariant are_parted(tallies, at, marks, next[0], recurring, next[1], numbers)
+
+    spec (old_marks, old_recurring, old_numbers) = (marks, recurring, numbers)
     marks[next[0]] = Mark {
       position: tally.position,
       change_number: tally.change_number,
@@ -158,6 +283,18 @@ fn part(tallies: [Tally]) -> (List<Mark>, List<Tally>, List<u32>) {
     recurring[next[1]] = tally
     is_lone = tally.support == 1
     numbers[at] = if is_lone { next[0] } else { next[1] }
+    proof one_more_tally(
+      tallies,
+      at,
+      old_marks,
+      next[0],
+      old_recurring,
+      next[1],
+      old_numbers,
+      marks,
+      recurring,
+      numbers,
+    )
     next = [next[0] + u32(Int(is_lone)), next[1] + u32(Int(not is_lone))]
   }
 

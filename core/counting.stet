@@ -192,3 +192,40 @@ internal spec fn are_picked<T: Exact>(keys: [Int], items: [T], key: Int, picked:
     })
     and every index in 0..keys.size { keys[index] != key or indexes.has(index) }
 }
+
+// Dealing all the items loses none, and repeats none.
+internal proof fn dealt_is_permutation<T: Exact>(keys: [Int], items: [T], slots: [T]) {
+  require items.size == keys.size, are_dealt(keys, items, items.size, slots)
+  claim is_permutation(slots, items)
+
+  spec targets = range_list(0, keys.size).map(index => slot_of(keys, index))
+  prove every later in 0..keys.size {
+    every earlier in 0..later { targets[earlier] != targets[later] }
+  } by {
+    slot_is_new(keys, later)
+  }
+
+  moved_is_permutation(items, targets, slots)
+}
+
+proof fn moved_is_permutation<T: Exact>(items: [T], targets: [Int], slots: [T]) {
+  require items.size == targets.size == slots.size
+  require every index, target in targets {
+    0 <= target < slots.size and identical(slots[target], items[index])
+  }
+
+  require every later in 0..targets.size {
+    every earlier in 0..later { targets[earlier] != targets[later] }
+  }
+
+  decreases items.size
+  claim is_permutation(slots, items)
+
+  if items.size > 0 {
+    spec (last, gone) = (items.size - 1, targets[items.size - 1])
+    spec others = targets[..last].map(target => if target < gone { target } else { target - 1 })
+    moved_is_permutation(items[..last], others, slots.without(gone))
+    prove is_permutation(slots, slots.without(gone) + [slots[gone]])
+    prove identical(items, items[..last] + [slots[gone]])
+  }
+}

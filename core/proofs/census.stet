@@ -1,0 +1,342 @@
+// Why a census has each difference of its section, with all of its support.
+
+part of census
+
+// How many of the first `count` edits are this change at this position.
+spec fn times_in(edits: [RowEdit], count: Int, position: Int, change_number: Int) -> Int {
+  claim result >= 0
+  claim if 0 <= count <= edits.size {
+    (result > 0) == any at in 0..count {
+      edits[at].position == position and edits[at].change_number == change_number
+    }
+  }
+
+  if not 0 < count <= edits.size { return 0 }
+  last = edits[count - 1]
+  times_in(edits, count - 1, position, change_number)
+    + Int(last.position == position and last.change_number == change_number)
+}
+
+spec fn times_of(edits: [RowEdit], position: Int, change_number: Int) -> Int {
+  edits.count(each => each.position == position and each.change_number == change_number)
+}
+
+spec fn with_row(each: StoredEdit, placed: [Int]) -> RowEdit {
+  RowEdit {
+    position: each.position,
+    change_number: each.change_number,
+    row: u32(min(max(placed.get(each.owner) else 0, 0), 0xffff_ffff)),
+  }
+}
+
+// `edits` has each edit from `start` up to `end` as often as `all` does, with its read's row.
+spec fn has_edits(
+  edits: [RowEdit],
+  all: [StoredEdit],
+  placed: [Int],
+  start: Int,
+  end: Int,
+) -> Bool {
+  (every each in edits {
+    start <= each.position < end and any own in all { with_row(own, placed) == each }
+  })
+    and (every own in all {
+      not start <= own.position < end or edits.has(with_row(own, placed))
+    })
+    and every position in start..end {
+      every change_number: u32 {
+        times_of(edits, position, change_number) == support_of(all, position, change_number)
+      }
+    }
+}
+
+// The section's edits among the first `count`.
+spec fn gathered(all: [StoredEdit], placed: [Int], section: Section, count: Int) -> [RowEdit] {
+  if not 0 < count <= all.size { return [] }
+  (before, last) = (gathered(all, placed, section, count - 1), all[count - 1])
+  if section.start <= last.position < section.end {
+    before + [with_row(last, placed)]
+  } else {
+    before
+  }
+}
+
+proof fn gathered_has_edits(all: [StoredEdit], placed: [Int], section: Section, count: Int) {
+  require 0 <= count <= all.size
+  decreases count
+
+  spec edits = gathered(all, placed, section, count)
+  claim has_edits(edits, all[..count], placed, section.start, section.end)
+
+  if count > 0 { gathered_has_edits(all, placed, section, count - 1) }
+  prove every position in section.start..section.end {
+    every change_number: u32 {
+      times_of(edits, position, change_number) == support_of(all[..count], position, change_number)
+    }
+  } by {
+    unfold support_of(all[..count], position, change_number)
+    if count > 0 { unfold support_of(all[..count - 1], position, change_number) }
+  }
+}
+
+spec fn edits_before(edits: StoredEdits, block: Int) -> Int {
+  min(block * block_size, edits.in_blocks.size)
+}
+
+// The edits between two blocks that a section lists are all outside it.
+proof fn skipped_edits_miss(edits: StoredEdits, placed: [Int], section: Section, at: Int) {
+  require lists_blocks(section, edits.blocks, edits.blocks.size), 0 <= at <= section.blocks.size
+
+  spec all = edits.in_blocks
+  spec from = edits_before(edits, section.after(at))
+  spec to = if at < section.blocks.size {
+    edits_before(edits, section.blocks[at])
+  } else {
+    all.size
+  }
+
+  claim gathered(all, placed, section, to) == gathered(all, placed, section, from)
+
+  unfold lists_blocks(section, edits.blocks, edits.blocks.size)
+  extents_hold_edits(edits)
+  prove every index in from..to { not section.start <= all[index].position < section.end }
+  prove every count in from..to + 1 {
+    gathered(all, placed, section, count) == gathered(all, placed, section, from)
+  }
+}
+
+spec fn go_right(edits: [RowEdit]) -> Bool {
+  every later in 0..edits.size {
+    every earlier in 0..later { edits[earlier].position <= edits[later].position }
+  }
+}
+
+// The digits of an edit's offset that are worth less than `unit`.
+spec fn low_part(each: RowEdit, start: Int, unit: Int) -> Int {
+  opaque
+
+  if unit > 0 { max(each.position - start, 0) % unit } else { 0 }
+}
+
+spec fn are_sorted_below(edits: [RowEdit], start: Int, unit: Int) -> Bool {
+  every later in 0..edits.size {
+    every earlier in 0..later {
+      low_part(edits[earlier], start, unit) <= low_part(edits[later], start, unit)
+    }
+  }
+}
+
+spec fn digits_of(edits: [RowEdit], start: Int, unit: Int, radix: Int) -> [Int] {
+  require unit > 0, radix > 0
+
+  edits.map(each => max(each.position - start, 0) / unit % radix)
+}
+
+proof fn digit_and_rest(each: RowEdit, start: Int, unit: Int, radix: Int) {
+  require unit > 0, radix > 0
+
+  spec offset = max(each.position - start, 0)
+  claim low_part(each, start, unit * radix)
+    == offset / unit % radix * unit + low_part(each, start, unit)
+  claim 0 <= low_part(each, start, unit) < unit
+
+  unfold low_part(each, start, unit)
+  unfold low_part(each, start, unit * radix)
+}
+
+proof fn one_more_digit(from: [RowEdit], to: [RowEdit], start: Int, unit: Int, radix: Int) {
+  require unit > 0, radix > 0, are_sorted_below(from, start, unit)
+
+  spec keys = digits_of(from, start, unit, radix)
+
+  require counting.are_dealt(keys, from, from.size, to)
+
+  claim is_permutation(to, from) and are_sorted_below(to, start, unit * radix)
+
+  counting.dealt_is_permutation(keys, from, to)
+  prove every later in 0..to.size {
+    every earlier in 0..later {
+      low_part(to[earlier], start, unit * radix) <= low_part(to[later], start, unit * radix)
+    }
+  } by {
+    counting.sources_in_order(keys, earlier, later)
+    spec (a, b) = (counting.source_of(keys, earlier), counting.source_of(keys, later))
+    prove to[earlier] == from[a] and to[later] == from[b]
+    digit_and_rest(from[a], start, unit, radix)
+    digit_and_rest(from[b], start, unit, radix)
+    prove keys[a] == keys[b] or (keys[a] + 1) * unit <= keys[b] * unit
+  }
+}
+
+proof fn all_digits(edits: [RowEdit], start: Int, unit: Int) {
+  require are_sorted_below(edits, start, unit),
+    every each in edits { 0 <= each.position - start < unit }
+  claim go_right(edits)
+
+  prove every each in edits { low_part(each, start, unit) == each.position - start } by {
+    unfold low_part(each, start, unit)
+  }
+}
+
+spec fn is_tally_of(tally: Tally, each: RowEdit) -> Bool {
+  tally.position == each.position and tally.change_number == each.change_number
+}
+
+// The first `tally_count` tallies count the first `count` edits.
+spec fn are_counted(
+  edits: [RowEdit],
+  count: Int,
+  tallies: [Tally],
+  tally_count: Int,
+  tally_of: [u32],
+) -> Bool {
+  0 <= count <= edits.size == tally_of.size
+    and 0 <= tally_count <= tallies.size
+    and (every at in 0..count {
+      tally_of[at] < tally_count and is_tally_of(tallies[tally_of[at]], edits[at])
+    })
+    and (every own in 0..tally_count {
+      0
+        < tallies[own].support
+        == times_in(edits, count, tallies[own].position, tallies[own].change_number)
+    })
+    and (every later in 0..tally_count {
+      every earlier in 0..later { tallies[earlier].position <= tallies[later].position }
+    })
+    and every later in 0..count {
+      tallies[tally_of[later]].support > 1
+        or every earlier in 0..later { tally_of[earlier] < tally_of[later] }
+    }
+}
+
+// The tallies from `first` on are those at this position, and each is the latest for its change.
+spec fn are_latest(
+  latest: [u32],
+  tallies: [Tally],
+  tally_count: Int,
+  first: Int,
+  position: Int,
+) -> Bool {
+  tally_count <= tallies.size
+    and (every change_number, own in latest {
+      own == 0 or (own <= tally_count and tallies[own - 1].change_number == change_number)
+    })
+    and every own in 0..tally_count {
+      if own < first {
+        tallies[own].position < position
+      } else {
+        tallies[own].position == position
+          and tallies[own].change_number < latest.size
+          and latest[tallies[own].change_number] == own + 1
+      }
+    }
+}
+
+proof fn one_more_edit(
+  edits: [RowEdit],
+  at: Int,
+  tallies: [Tally],
+  tally_count: Int,
+  tally_of: [u32],
+  own: u32,
+  next: [Tally],
+  next_tally_of: [u32],
+) {
+  require are_counted(edits, at, tallies, tally_count, tally_of),
+    at < edits.size,
+    own <= tally_count,
+    own < tallies.size
+  require every other in 0..tally_count {
+    tallies[other].position <= edits[at].position
+      and is_tally_of(tallies[other], edits[at]) == (other == own)
+  }
+
+  require own < tally_count or tallies[own].support == 0
+  require next.size == tallies.size,
+    every other in 0..next.size { other == own or next[other] == tallies[other] }
+  require is_tally_of(next[own], edits[at]), next[own].support == tallies[own].support + 1
+  require next_tally_of == tally_of.with_item_at(at, own)
+  claim are_counted(edits, at + 1, next, max(tally_count, own + 1), next_tally_of)
+
+  prove own < tally_count or times_in(edits, at, edits[at].position, edits[at].change_number) == 0
+}
+
+// The first `count` tallies are numbered in order, as lone marks or as recurring ones.
+spec fn are_parted(
+  tallies: [Tally],
+  count: Int,
+  marks: [Mark],
+  mark_count: Int,
+  recurring: [Tally],
+  recurring_count: Int,
+  numbers: [u32],
+) -> Bool {
+  count <= tallies.size == numbers.size
+    and 0 <= mark_count <= marks.size
+    and 0 <= recurring_count <= recurring.size
+    and (every at in 0..count {
+      spec (own, number) = (tallies[at], numbers[at])
+      if own.support == 1 {
+        number < mark_count
+          and marks[number]
+            == Mark { position: own.position, change_number: own.change_number, number }
+      } else {
+        number < recurring_count and recurring[number] == own
+      }
+    })
+    and (every k in 0..mark_count {
+      any at in 0..count {
+        tallies[at].support == 1 and numbers[at] == marks[k].number == k
+      }
+    })
+    and (every k in 0..recurring_count {
+      any at in 0..count {
+        tallies[at] == recurring[k] and tallies[at].support != 1 and numbers[at] == k
+      }
+    })
+    and every later in 0..count {
+      every earlier in 0..later {
+        (tallies[earlier].support == 1) != (tallies[later].support == 1)
+          or numbers[earlier] < numbers[later]
+      }
+    }
+}
+
+proof fn one_more_tally(
+  tallies: [Tally],
+  at: Int,
+  marks: [Mark],
+  mark_count: u32,
+  recurring: [Tally],
+  recurring_count: u32,
+  numbers: [u32],
+  next_marks: [Mark],
+  next_recurring: [Tally],
+  next_numbers: [u32],
+) {
+  require are_parted(tallies, at, marks, mark_count, recurring, recurring_count, numbers),
+    0 <= at < tallies.size
+  require mark_count < marks.size, recurring_count < recurring.size
+
+  spec own = tallies[at]
+
+  require next_marks == marks.with_item_at(mark_count, Mark {
+    position: own.position,
+    change_number: own.change_number,
+    number: mark_count,
+  })
+
+  require next_recurring == recurring.with_item_at(recurring_count, own)
+  require next_numbers
+    == numbers.with_item_at(at, if own.support == 1 { mark_count } else { recurring_count })
+
+  claim are_parted(
+    tallies,
+    at + 1,
+    next_marks,
+    mark_count + Int(own.support == 1),
+    next_recurring,
+    recurring_count + Int(own.support != 1),
+    next_numbers,
+  )
+}
