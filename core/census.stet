@@ -50,6 +50,112 @@ internal data Census {
   lone: List<lone.Block>,
   lone_by_row: ByRow<lone.Block>,
   bytes: List<u8>,
+  lone_marks: ProofOnly<List<Mark>>,
+}
+
+// Each of the census's differences is from `start` up to `end`, and has its true support.
+internal spec fn Census.has_supports(self, edits: [StoredEdit], start: Int, end: Int) -> Bool {
+  opaque
+
+  @lone_count == @lone_marks.size
+    and lone.are_in_order(@lone_marks)
+    and (every k, mark in @lone_marks {
+      mark.number == k
+        and start <= mark.position < end
+        and support_of(edits, mark.position, mark.change_number) == 1
+    })
+    and (every tally in @recurring {
+      start <= tally.position < end
+        and 1 < tally.support == support_of(edits, tally.position, tally.change_number)
+    })
+    and every later in 0..@recurring.size {
+      every earlier in 0..later { @recurring[earlier].position <= @recurring[later].position }
+    }
+}
+
+// A row lists just the differences that its reads have, from `start` up to `end`.
+internal spec fn Census.has_row(
+  self,
+  edits: [StoredEdit],
+  placed: [Int],
+  row: Int,
+  start: Int,
+  end: Int,
+) -> Bool {
+  is_row(
+    @recurring,
+    @lone_marks,
+    @recurring_by_row.row(row),
+    @lone_by_row.row(row),
+    edits,
+    placed,
+    row,
+    start,
+    end,
+  )
+}
+
+internal spec fn is_row(
+  recurring: [Tally],
+  marks: [Mark],
+  indexes: [u32],
+  blocks: [lone.Block],
+  edits: [StoredEdit],
+  placed: [Int],
+  row: Int,
+  start: Int,
+  end: Int,
+) -> Bool {
+  opaque
+
+  lone.are_in_line(blocks)
+    and (every index in indexes {
+      index < recurring.size
+        and is_in_row(edits, placed, row, recurring[index].position, recurring[index].change_number)
+    })
+    and (every later in 0..indexes.size {
+      every earlier in 0..later {
+        recurring[indexes[earlier]].position <= recurring[indexes[later]].position
+      }
+    })
+    and (every mark: Mark {
+      if lone.lists(blocks, mark) {
+        marks.get(mark.number) == mark
+          and is_in_row(edits, placed, row, mark.position, mark.change_number)
+      }
+    })
+    and every each in edits {
+      if start <= each.position < end and placed.get(each.owner) == row {
+        (any index in indexes {
+          recurring[index].position == each.position
+            and recurring[index].change_number == each.change_number
+        })
+          or any mark in marks {
+            mark.position == each.position
+              and mark.change_number == each.change_number
+              and lone.lists(blocks, mark)
+          }
+      }
+    }
+}
+
+// All that later steps rely on.
+internal spec fn Census.is_of(
+  self,
+  edits: [StoredEdit],
+  placed: [Int],
+  row_count: Int,
+  shapes: [Shape],
+  shelf: Int,
+  section: Section,
+) -> Bool {
+  @has_supports(edits, section.start, section.end)
+    and lone.are_on_shelf(@bytes, shelf, shapes, @lone)
+    and lone.have_marks(@lone, @lone_marks)
+    and every row in 0..row_count {
+      @has_row(edits, placed, row, section.start, section.end)
+        and lone.are_on_shelf(@bytes, shelf, shapes, @lone_by_row.row(row))
+    }
 }
 
 type RowEdit { position: u32, change_number: u32, row: u32 }
@@ -62,47 +168,122 @@ internal fn Census.new(
   shapes: [Shape],
 ) -> Census {
   proved require lists_blocks(section, stored.blocks, stored.blocks.size)
+  proved require every each in stored.in_blocks { each.owner < packing.rows().size }
+  claim result.is_of(stored.in_blocks, packing.rows(), packing.row_count, shapes, shelf, section)
 
-  edits = sort(gather(stored, section, packing), section)
+  spec (all, placed, start, end) = (stored.in_blocks, packing.rows(), section.start, section.end)
+  unsorted = gather(stored, section, packing)
+  spec gathered_edits = unsorted
+  edits = sort(unsorted, section)
+  proof sorting_keeps_edits(gathered_edits, edits, all, placed, start, end)
   (tallies, tally_of_edit) = count(edits, shapes.size)
   (lone_marks, recurring, numbers) = part(tallies)
+  proof supports_are_true(
+    edits, all, placed, start, end, tallies, tally_of_edit, lone_marks, recurring, numbers,
+  )
 
   // Each row has two bins, and the second is for its recurring differences.
   bins = List.filled_by(edits.size, at => {
     2 * Int(edits[at].row) + Int(tallies[tally_of_edit[at]].support > 1)
   })
 
+  prove every each in edits { each.row < packing.row_count }
   var dealer =
     Dealer.new(bins, 2 * packing.row_count, Mark { position: 0, change_number: 0, number: 0 })
   for at, RowEdit { position, change_number, .. } in edits {
-    invariant dealer.rows == bins and dealer.given.size == at
+    invariant dealer.rows == bins
+      and dealer.given.size == at
+      and dealer.row_count() == 2 * packing.row_count
+    invariant every done in 0..at {
+      dealer.given[done] == mark_of(edits[done], numbers[tally_of_edit[done]])
+    }
 
     dealer.put(bins[at], Mark { position, change_number, number: numbers[tally_of_edit[at]] })
   }
 
+  spec given = dealer.given
+  proof edits_are_binned(edits, tallies, tally_of_edit, lone_marks, recurring, numbers, bins, given)
   dealt = dealer.finish()
+
   var bytes = List<u8>(), all_lone = List<lone.Block>()
   bytes.reserve(10 * lone_marks.size)
   lone.shelve(lone_marks, shapes, shelf, edit bytes, edit all_lone)
+  prove all_lone[0..] == all_lone
 
   var lone_by_row = ByRow { items: List<lone.Block>(), bounds: [0] }
   var recurring_by_row = ByRow { items: List<u32>(), bounds: [0] }
   recurring_by_row.items.reserve_exact(edits.size - lone_marks.size)
   for row in 0..packing.row_count {
-    lone.shelve(dealt.of_row(2 * row), shapes, shelf, edit bytes, edit lone_by_row.items)
-    lone_by_row.bounds.push(u32(lone_by_row.items.size))
-    for mark in dealt.of_row(2 * row + 1) { recurring_by_row.items.push(mark.number) }
-    recurring_by_row.bounds.push(u32(recurring_by_row.items.size))
+    invariant lone_by_row.has_rows(row)
+      and recurring_by_row.has_rows(row)
+      and lone.are_on_shelf(bytes, shelf, shapes, all_lone)
+    invariant every done in 0..row {
+      is_row(
+        recurring,
+        lone_marks,
+        recurring_by_row.row(done),
+        lone_by_row.row(done),
+        all,
+        placed,
+        done,
+        start,
+        end,
+      ) and lone.are_on_shelf(bytes, shelf, shapes, lone_by_row.row(done))
+    }
+
+    (own_lone, own_recurring) = (dealt.of_row(2 * row), dealt.of_row(2 * row + 1))
+    lone_before: ProofOnly<ByRow<lone.Block>> = proof_only(lone_by_row)
+    spec bytes_before = bytes
+    proof lone_bin_is_in_order(edits, lone_marks, recurring, bins, given, row, own_lone)
+    lone.shelve(own_lone, shapes, shelf, edit bytes, edit lone_by_row.items)
+    lone_by_row.end_row(lone_before)
+    proof lone.blocks_stay(bytes_before, bytes, shelf, shapes, all_lone)
+    prove every done in 0..row {
+      lone.are_on_shelf(bytes, shelf, shapes, lone_before.row(done))
+    } by {
+      lone.blocks_stay(bytes_before, bytes, shelf, shapes, lone_before.row(done))
+    }
+
+    recurring_before: ProofOnly<ByRow<u32>> = proof_only(recurring_by_row)
+    for at, mark in own_recurring {
+      invariant recurring_by_row.bounds == recurring_before.bounds
+      invariant recurring_by_row.items
+        == recurring_before.items + own_recurring[..at].map(each => each.number)
+
+      recurring_by_row.items.push(mark.number)
+    }
+
+    recurring_by_row.end_row(recurring_before)
+    proof bins_make_a_row(
+      edits,
+      all,
+      placed,
+      start,
+      end,
+      lone_marks,
+      recurring,
+      bins,
+      given,
+      row,
+      own_lone,
+      own_recurring,
+      lone_by_row.row(row),
+      recurring_by_row.row(row),
+    )
   }
 
-  Census {
+  census = Census {
     recurring,
     recurring_by_row,
     lone_count: lone_marks.size,
     lone: all_lone,
     lone_by_row,
     bytes: copy bytes[..],
+    lone_marks: proof_only(lone_marks),
   }
+
+  proof unfold census.has_supports(all, start, end)
+  census
 }
 
 // The section's edits, in the order they were added.

@@ -41,6 +41,8 @@ internal fn Differences.new(
   take changes: List<Change>,
   packing: Packing,
 ) -> Differences {
+  proved require every each in edits.in_blocks { each.owner < packing.rows().size }
+
   shapes = changes.map(change => change.shape())
   var censuses = take_censuses(edits, packing, shapes)
   (recurring, spans) = rank(censuses, shapes)
@@ -70,6 +72,8 @@ internal fn Differences.new(
 }
 
 fn take_censuses(take edits: StoredEdits, packing: Packing, shapes: [Shape]) -> List<Census> {
+  proved require every each in edits.in_blocks { each.owner < packing.rows().size }
+
   parts = sections.divide(edits.blocks, sections.count_for(edits.blocks.size, packing.row_count))
   parallel.filled_by(parts.size, at => Census.new(edits, parts[at], at, packing, shapes))
 }

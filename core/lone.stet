@@ -3,12 +3,15 @@
 // They rank below all the others, and from left to right among themselves. So one only wins a
 // column that nothing else has, and a block whose columns are all taken is never unpacked.
 
+part proofs/lone
+
 import masks
 import ./packed { Lanes, block_size }
 import ./reads { Shape }
 import ./search
 import ./shelves { Place, Shelves }
 import ./track { matching }
+import ./stored
 import ./window { Scale, Squeeze }
 
 // `number` counts the differences of its kind in its section, from left to right.
@@ -16,7 +19,18 @@ internal data Mark { position: u32, change_number: u32, number: u32 }
 
 // Its bytes have the marks' last letters, their changes, and how many ranks have been skipped
 // before each. `reach` is the last letter of any mark in this block or an earlier one.
-internal data Block { place: Place, first: u32, reach: u32, first_rank: u32 }
+internal data Block {
+  place: Place,
+  first: u32,
+  reach: u32,
+  first_rank: u32,
+  marks: ProofOnly<List<Mark>>,
+}
+
+// Whether one of the blocks has this mark.
+internal spec fn lists(blocks: [Block], mark: Mark) -> Bool {
+  any block in blocks { block.marks.has(mark) }
+}
 
 // Packs marks onto a shelf. Until `join`, a block's rank and reach only go by its own marks.
 internal simd fn shelve(
@@ -26,12 +40,32 @@ internal simd fn shelve(
   edit bytes: List<u8>,
   edit blocks: List<Block>,
 ) {
+  proved require are_in_order(marks)
+
+  spec old_size = old blocks.size
+  claim (old bytes).is_prefix_of(bytes) and (old blocks).is_prefix_of(blocks)
+  claim are_on_shelf(bytes, shelf, shapes, blocks[old_size..])
+    and have_marks(blocks[old_size..], marks)
+
   var lasts: Lanes = [0; block_size], changes: Lanes = [0; block_size]
   var skipped: Lanes = [0; block_size]
-  for some_marks in marks.chunks(block_size) {
+  spec (bytes_before, blocks_before) = (bytes, blocks)
+  spec var so_far = List<Block>()
+  for index in 0..marks.size.ceil_div(block_size) {
+    invariant bytes_before.is_prefix_of(bytes) and blocks == blocks_before + so_far
+    invariant are_on_shelf(bytes, shelf, shapes, so_far) and are_chunks(so_far, marks, index)
+
+    some_marks = marks[index * block_size..min((index + 1) * block_size, marks.size)]
     first = some_marks[0]
     var reach: u32 = 0
     for k, mark in some_marks {
+      invariant every j in 0..k {
+        some_marks[j].change_number < shapes.size
+          and lasts[j] == last_letter(shapes, some_marks[j]) <= reach
+          and changes[j] == some_marks[j].change_number
+          and skipped[j] == some_marks[j].number -% first.number -% u32(j)
+      }
+
       lasts[k] = mark.position + shapes[mark.change_number].overhang
       reach = max(reach, lasts[k])
       changes[k] = mark.change_number
@@ -39,11 +73,25 @@ internal simd fn shelve(
     }
 
     place = shelves.place_of(shelf, bytes.size)
-    blocks.push(Block { place, first: first.position, reach, first_rank: first.number })
-    packed.put(edit bytes, lasts[..some_marks.size])
-    packed.put(edit bytes, changes[..some_marks.size])
-    packed.put(edit bytes, skipped[..some_marks.size])
+    block = Block {
+      place,
+      first: first.position,
+      reach,
+      first_rank: first.number,
+      marks: proof_only(some_marks),
+    }
+
+    blocks.push(block)
+    count = some_marks.size
+    spec earlier_bytes = bytes
+    packed.put_three(edit bytes, lasts[..count], changes[..count], skipped[..count])
+    proof unfold holds_marks(bytes, earlier_bytes.size, shapes, some_marks)
+    proof blocks_stay(earlier_bytes, bytes, shelf, shapes, so_far)
+    spec so_far = so_far + [block]
   }
+
+  prove blocks[blocks_before.size..] == so_far
+  proof chunks_have_marks(so_far, marks)
 }
 
 // Appends the next section's blocks. Its first lone difference has the rank `first_rank`.

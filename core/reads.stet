@@ -393,6 +393,7 @@ fn Change.span(self) -> Int {
 // What drawing needs to know of a change. Its kind is a mismatch's Base, or one of the two below.
 // `overhang` is how many letters it covers after its first.
 internal data Shape { overhang: u32, kind: u8 }
+  where kind <= insertion_kind and (kind == gap_kind or overhang == 0)
 
 internal const gap_kind: u8 = 5
 internal const insertion_kind: u8 = 6

@@ -28,7 +28,7 @@ internal type Packing {
   internal readonly deep_starts: List<u32>,
   internal readonly row_count: Int,
 }
-  claim @row_count >= 0
+  claim 0 <= @row_count <= 1 << 32
   claim every row in rows_from(@places, @deep_before, @deep_rows) { 0 <= row < @row_count }
 
 internal fn Packing.read_count(self) -> Int { @places.size }

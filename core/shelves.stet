@@ -83,7 +83,7 @@ internal type Dealer<T: Plain> {
   }
 
 internal inline fn Dealer.new(rows: [Int], row_count: Int, zero: T) -> Dealer<T> {
-  require row_count >= 0, every row in rows { 0 <= row < row_count }
+  proved require row_count >= 0, every row in rows { 0 <= row < row_count }
   claim result.rows == rows and result.given.size == 0 and result.row_count() == row_count
 
   var bounds = List.filled(row_count + 2, u32(0))

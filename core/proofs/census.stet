@@ -340,3 +340,195 @@ proof fn one_more_tally(
     next_numbers,
   )
 }
+
+proof fn times_in_all(edits: [RowEdit], position: Int, change_number: Int) {
+  claim times_in(edits, edits.size, position, change_number)
+    == times_of(edits, position, change_number)
+
+  prove every count in 0..edits.size + 1 {
+    times_in(edits, count, position, change_number)
+      == times_of(edits[..count], position, change_number)
+  }
+}
+
+proof fn sorting_keeps_edits(
+  edits: [RowEdit],
+  sorted: [RowEdit],
+  all: [StoredEdit],
+  placed: [Int],
+  start: Int,
+  end: Int,
+) {
+  require has_edits(edits, all, placed, start, end), is_permutation(sorted, edits)
+  claim has_edits(sorted, all, placed, start, end)
+
+  prove every each in sorted { edits.has(each) }
+  prove every each in edits { sorted.has(each) }
+  prove every position in start..end {
+    every change_number: u32 {
+      times_of(sorted, position, change_number) == times_of(edits, position, change_number)
+    }
+  }
+}
+
+proof fn supports_are_true(
+  edits: [RowEdit],
+  all: [StoredEdit],
+  placed: [Int],
+  start: Int,
+  end: Int,
+  tallies: [Tally],
+  tally_of: [u32],
+  marks: [Mark],
+  recurring: [Tally],
+  numbers: [u32],
+) {
+  require has_edits(edits, all, placed, start, end),
+    are_counted(edits, edits.size, tallies, tallies.size, tally_of)
+  require are_parted(tallies, tallies.size, marks, marks.size, recurring, recurring.size, numbers)
+  claim lone.are_in_order(marks)
+  claim every k, mark in marks {
+    mark.number == k
+      and start <= mark.position < end
+      and support_of(all, mark.position, mark.change_number) == 1
+  }
+
+  claim every tally in recurring {
+    start <= tally.position < end
+      and 1 < tally.support == support_of(all, tally.position, tally.change_number)
+  }
+
+  claim every later in 0..recurring.size {
+    every earlier in 0..later { recurring[earlier].position <= recurring[later].position }
+  }
+
+  prove every tally in tallies {
+    start <= tally.position < end
+      and 0 < tally.support == support_of(all, tally.position, tally.change_number)
+  } by {
+    times_in_all(edits, tally.position, tally.change_number)
+  }
+}
+
+spec fn mark_of(each: RowEdit, number: u32) -> Mark {
+  Mark { position: each.position, change_number: each.change_number, number }
+}
+
+// Each edit goes to one of its row's two bins, with its number among the differences of that kind.
+spec fn are_binned(
+  edits: [RowEdit],
+  marks: [Mark],
+  recurring: [Tally],
+  bins: [Int],
+  given: [Mark],
+) -> Bool {
+  go_right(edits)
+    and bins.size == edits.size == given.size
+    and (every at, each in edits {
+      spec number = given[at].number
+      given[at] == mark_of(each, number)
+        and if bins[at] == 2 * each.row {
+          marks.get(number) == given[at]
+        } else {
+          bins[at] == 2 * each.row + 1
+            and number < recurring.size
+            and is_tally_of(recurring[number], each)
+        }
+    })
+    and every later in 0..edits.size {
+      every earlier in 0..later {
+        bins[earlier] != bins[later]
+          or bins[later] % 2 == 1
+          or given[earlier].number < given[later].number
+      }
+    }
+}
+
+proof fn edits_are_binned(
+  edits: [RowEdit],
+  tallies: [Tally],
+  tally_of: [u32],
+  marks: [Mark],
+  recurring: [Tally],
+  numbers: [u32],
+  bins: [Int],
+  given: [Mark],
+) {
+  require go_right(edits), are_counted(edits, edits.size, tallies, tallies.size, tally_of)
+  require are_parted(tallies, tallies.size, marks, marks.size, recurring, recurring.size, numbers)
+  require bins.size == edits.size == given.size,
+    every at, each in edits {
+      bins[at] == 2 * each.row + Int(tallies[tally_of[at]].support > 1)
+        and given[at] == mark_of(each, numbers[tally_of[at]])
+    }
+
+  claim are_binned(edits, marks, recurring, bins, given)
+}
+
+proof fn lone_bin_is_in_order(
+  edits: [RowEdit],
+  marks: [Mark],
+  recurring: [Tally],
+  bins: [Int],
+  given: [Mark],
+  row: Int,
+  own: [Mark],
+) {
+  require are_binned(edits, marks, recurring, bins, given),
+    counting.are_picked(bins, given, 2 * row, own)
+  claim lone.are_in_order(own)
+}
+
+proof fn bins_make_a_row(
+  edits: [RowEdit],
+  all: [StoredEdit],
+  placed: [Int],
+  start: Int,
+  end: Int,
+  marks: [Mark],
+  recurring: [Tally],
+  bins: [Int],
+  given: [Mark],
+  row: Int,
+  own_lone: [Mark],
+  own_recurring: [Mark],
+  blocks: [lone.Block],
+  indexes: [u32],
+) {
+  require has_edits(edits, all, placed, start, end),
+    are_binned(edits, marks, recurring, bins, given)
+  require every each in all {
+    each.owner < placed.size and 0 <= placed[each.owner] < 1 << 32
+  }
+
+  require counting.are_picked(bins, given, 2 * row, own_lone),
+    counting.are_picked(bins, given, 2 * row + 1, own_recurring)
+  require lone.have_marks(blocks, own_lone), indexes == own_recurring.map(each => each.number)
+  claim is_row(recurring, marks, indexes, blocks, all, placed, row, start, end)
+
+  prove every each in edits {
+    is_in_row(all, placed, each.row, each.position, each.change_number)
+  }
+
+  prove every index in indexes {
+    index < recurring.size
+      and is_in_row(all, placed, row, recurring[index].position, recurring[index].change_number)
+  }
+
+  prove every mark in own_lone {
+    marks.get(mark.number) == mark
+      and is_in_row(all, placed, row, mark.position, mark.change_number)
+  }
+
+  prove every at, each in edits {
+    if each.row == row {
+      if bins[at] == 2 * row {
+        marks.has(given[at]) and lone.lists(blocks, given[at])
+      } else {
+        indexes.has(given[at].number)
+      }
+    }
+  }
+
+  unfold is_row(recurring, marks, indexes, blocks, all, placed, row, start, end)
+}
