@@ -53,12 +53,13 @@ internal data Census {
   lone_marks: ProofOnly<List<Mark>>,
 }
 
-// Each of the census's differences is from `start` up to `end`, and has its true support.
+// The census has just the differences from `start` up to `end`, and each has its true support.
 internal spec fn Census.has_supports(self, edits: [StoredEdit], start: Int, end: Int) -> Bool {
   opaque
 
   @lone_count == @lone_marks.size
     and lone.are_in_order(@lone_marks)
+    and are_all_found(edits, @lone_marks, @recurring, start, end)
     and (every k, mark in @lone_marks {
       mark.number == k
         and start <= mark.position < end
@@ -71,6 +72,25 @@ internal spec fn Census.has_supports(self, edits: [StoredEdit], start: Int, end:
     and every later in 0..@recurring.size {
       every earlier in 0..later { @recurring[earlier].position <= @recurring[later].position }
     }
+}
+
+internal spec fn are_all_found(
+  edits: [StoredEdit],
+  marks: [Mark],
+  recurring: [Tally],
+  start: Int,
+  end: Int,
+) -> Bool {
+  every each in edits {
+    if start <= each.position < end {
+      (any tally in recurring {
+        tally.position == each.position and tally.change_number == each.change_number
+      })
+        or any mark in marks {
+          mark.position == each.position and mark.change_number == each.change_number
+        }
+    }
+  }
 }
 
 // A row lists just the differences that its reads have, from `start` up to `end`.

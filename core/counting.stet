@@ -34,6 +34,7 @@ internal spec fn source_of(keys: [Int], slot: Int) -> Int {
 internal proof fn below_next(keys: [Int], key: Int) {
   claim below(keys, key + 1) == below(keys, key) + seen(keys, keys.size, key)
   claim if every each in keys { key <= each } { below(keys, key) == 0 }
+  claim if every each in keys { each < key } { below(keys, key) == keys.size }
 
   unfold below(keys, key)
   unfold below(keys, key + 1)

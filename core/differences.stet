@@ -3,15 +3,18 @@
 // Rank 0 is the strongest, and no two differences share a rank. So every contest for a pixel is
 // settled by taking the smaller of two numbers.
 
+part proofs/differences
+
 import parallel
-import ./census { Census, Tally }
-import ./lone { Store, Unpacked }
-import ./reads { Change, Shape }
+import ./census { Census, Tally, is_row, support_of }
+import ./counting { below, seen }
+import ./lone { Mark, Store, Unpacked }
+import ./reads { Change, Shape, are_edits }
 import ./rows { Packing }
-import ./sections
+import ./sections { Section }
 import ./shelves { Shelves }
-import ./stored { StoredEdits }
-import ./track { Span, Track }
+import ./stored { StoredEdit, StoredEdits }
+import ./track { Span, Track, matching }
 import ./window { Scale }
 
 // A change at one position, and how many reads have it.
@@ -33,7 +36,47 @@ internal type Differences {
   // Every difference once, whichever rows its reads are in.
   internal readonly summary: Marks,
   store: Store,
-  changes: List<Change>,
+  internal readonly changes: List<Change>,
+  internal readonly ranking: ProofOnly<Ranking>,
+}
+  claim @ranking.is_right() and @size == @ranking.tallies.size
+  claim @recurring == @ranking.tallies[..@ranking.recurring_count]
+  claim @store.shelves.bytes == @ranking.shelves and @store.shapes == @ranking.shapes
+  claim @changes.size == @ranking.shapes.size and every each in @ranking.edits {
+    @ranking.shapes[each.change_number].is_of(@changes[each.change_number])
+  }
+  claim @looks.size == @recurring.size and every rank, tally in @recurring {
+    @looks[rank]
+      == min(tally.support, most_in_look) * 8 + @ranking.shape_of(tally.change_number).kind
+  }
+  claim @ranking.are_marks(@summary, none) and @ranking.lists_all(@summary.lone, @size)
+  claim every row, marks in @rows { @ranking.are_marks(marks, row) }
+
+// What the claims on Differences are about: all the edits, each read's row, and every difference by
+// rank, including the lone ones.
+internal spec data Ranking {
+  edits: List<StoredEdit>,
+  placed: List<Int>,
+  tallies: List<Tally>,
+  recurring_count: Int,
+  shapes: List<Shape>,
+  shelves: List<List<u8>>,
+}
+
+// Each difference has its true support, and none has more than one with a better rank.
+internal spec fn Ranking.is_right(self) -> Bool {
+  0 <= @recurring_count <= @tallies.size <= matching
+    and (every each in @edits {
+      each.change_number < @shapes.size
+        and each.position + @letters_of(each.change_number) <= 0xffff_ffff
+    })
+    and (every rank, tally in @tallies {
+      0 < tally.support == support_of(@edits, tally.position, tally.change_number)
+        and (tally.support > 1) == (rank < @recurring_count)
+    })
+    and every later in 0..@tallies.size {
+      every earlier in 0..later { @tallies[earlier].support >= @tallies[later].support }
+    }
 }
 
 internal fn Differences.new(
@@ -41,83 +84,275 @@ internal fn Differences.new(
   take changes: List<Change>,
   packing: Packing,
 ) -> Differences {
-  proved require every each in edits.in_blocks { each.owner < packing.rows().size }
+  proved require are_edits(edits.in_blocks, changes, packing.rows().size)
+  claim result.ranking.edits == old edits.in_blocks and result.ranking.placed == packing.rows()
+  claim result.changes == old changes
 
+  spec all = edits.in_blocks
   shapes = changes.map(change => change.shape())
-  var censuses = take_censuses(edits, packing, shapes)
+  parts = sections.divide(edits.blocks, sections.count_for(edits.blocks.size, packing.row_count))
+  proof stored.extents_hold_edits(edits)
+  censuses = take_censuses(edits, parts, packing, shapes)
   (recurring, spans) = rank(censuses, shapes)
 
   var size = recurring.size, first_ranks = List<u32>()
-  for each in censuses {
+  spec var tallies = recurring
+  for at, each in censuses {
+    invariant size == tallies.size and recurring.is_prefix_of(tallies) and first_ranks.size == at
+    invariant are_lone_ranks(all, censuses, first_ranks, recurring.size, tallies)
+
+    proof unfold each.has_supports(all, parts[at].start, parts[at].end)
+    proof one_more_census(all, censuses, first_ranks, recurring.size, tallies)
     first_ranks.push(u32(size))
     size += each.lone_count
+    spec tallies = tallies + each.lone_marks.map(mark => tally_of(mark))
   }
 
+  if size > matching { panic("there are more differences than edits") }
+  ranking: ProofOnly<Ranking> = proof_only(
+    Ranking {
+      edits: all,
+      placed: packing.rows(),
+      tallies,
+      recurring_count: recurring.size,
+      shapes,
+      shelves: censuses.map(each => each.bytes),
+    }
+  )
+  known: ProofOnly<List<Section>> = proof_only(parts)
+  prove every tally in recurring {
+    1 < tally.support == support_of(all, tally.position, tally.change_number)
+  } by {
+    prove every at, each in censuses {
+      every own in each.recurring {
+        1 < own.support == support_of(all, own.position, own.change_number)
+      }
+    } by {
+      unfold each.has_supports(all, parts[at].start, parts[at].end)
+    }
+  }
+
+  prove ranking.is_right()
+  prove ranking.has_parts(censuses, parts, spans, first_ranks, packing.row_count)
   (summary, rows) = parallel.both_complete(
-    () => {
-      var blocks = List<lone.Block>()
-      blocks.reserve_exact(censuses.sum(each => each.lone.size))
-      for at, each in censuses { lone.join(edit blocks, each.lone, first_ranks[at]) }
-      Marks { recurring: Track.new(spans.flatten()), lone: blocks }
-    },
-    () => parallel.filled_by(packing.row_count, row => marks_in(row, censuses, spans, first_ranks)),
+    () => all_marks(censuses, spans, first_ranks, ranking, known),
+    () => parallel.filled_by(
+      packing.row_count,
+      row => marks_in(row, censuses, spans, first_ranks, ranking, known),
+    ),
   )
 
-  shelves = Shelves { bytes: List.filled_by(censuses.size, at => censuses[at].bytes.take()) }
+  var bytes = List<List<u8>>()
+  for at, each in take censuses {
+    invariant bytes == ranking.shelves[..at]
+
+    bytes.push(take each.bytes)
+  }
+
   looks = recurring.map(tally => {
     u16(min(tally.support, most_in_look) * 8 + shapes[tally.change_number].kind)
   })
 
-  Differences { recurring, looks, size, rows, summary, store: Store { shelves, shapes }, changes }
+  store = Store { shelves: Shelves { bytes }, shapes }
+  Differences { recurring, looks, size, rows, summary, store, changes, ranking }
 }
 
-fn take_censuses(take edits: StoredEdits, packing: Packing, shapes: [Shape]) -> List<Census> {
+// It takes the edits, so that they're freed as soon as they've been counted.
+fn take_censuses(
+  take edits: StoredEdits,
+  parts: [Section],
+  packing: Packing,
+  shapes: [Shape],
+) -> List<Census> {
   proved require every each in edits.in_blocks { each.owner < packing.rows().size }
+  proved require sections.are_sections(parts, edits.blocks)
+  claim result.size == parts.size and every at, each in result {
+    each.is_of(old edits.in_blocks, packing.rows(), packing.row_count, shapes, at, parts[at])
+  }
 
-  parts = sections.divide(edits.blocks, sections.count_for(edits.blocks.size, packing.row_count))
   parallel.filled_by(parts.size, at => Census.new(edits, parts[at], at, packing, shapes))
 }
 
 // Returns the recurring differences by rank, and each section's from left to right. It's a counting
 // sort, which keeps ties in the order they came in.
 fn rank(censuses: [Census], shapes: [Shape]) -> (List<Tally>, List<List<Span>>) {
+  claim every later in 0..result.0.size {
+    every earlier in 0..later { result.0[earlier].support >= result.0[later].support }
+  }
+
+  claim every tally in result.0 {
+    any each in censuses { each.recurring.has(tally) }
+  }
+
+  claim result.1.size == censuses.size
+    and every at, each in censuses { are_ranked(each.recurring, result.1[at], result.0, shapes) }
+
+  spec all = recurring_in(censuses, censuses.size)
+  spec keys = keys_of(all)
   var next_rank = List<u32>(), stronger: u32 = 0
-  for each in censuses {
-    for tally in each.recurring {
+  for at, each in censuses {
+    invariant are_supports_seen(keys, recurring_in(censuses, at).size, next_rank)
+
+    spec first = recurring_in(censuses, at).size
+    proof census_is_in_all(censuses, at, censuses.size)
+    for k, tally in each.recurring {
+      invariant are_supports_seen(keys, first + k, next_rank)
+
+      prove keys[first + k] == -Int(tally.support)
       next_rank.grow_to(Int(tally.support) + 1, 0)
       next_rank[tally.support] += 1
     }
   }
 
+  spec support_count = next_rank.size
+  proof counting.below_next(keys, 1 - support_count)
   for support in reverse 0..next_rank.size {
+    invariant next_rank.size == support_count and stronger == below(keys, 1 - support)
+    invariant every other, next in next_rank {
+      next == if other < support { seen(keys, keys.size, -other) } else { below(keys, -other) }
+    }
+
+    proof counting.below_next(keys, -support)
     stronger += replace(edit next_rank[support], stronger)
   }
 
+  proof counting.below_next(keys, 1)
   var by_rank = List.filled(stronger, Tally { position: 0, change_number: 0, support: 0 })
-  spans = censuses.map(each => each.recurring.map(tally => {
-    own = next_rank[tally.support]
-    next_rank[tally.support] += 1
-    by_rank[own] = tally
-    Span {
-      start: tally.position,
-      end: tally.position + shapes[tally.change_number].span(),
-      rank: own,
+  var spans = List<List<Span>>()
+  for at, each in censuses {
+    spec first = recurring_in(censuses, at).size
+
+    invariant are_ranks_given(all, first, next_rank, by_rank) and spans.size == at
+    invariant every done in 0..at {
+      are_slotted(
+        censuses[done].recurring,
+        spans[done],
+        keys,
+        recurring_in(censuses, done).size,
+        shapes,
+      )
     }
-  }))
+
+    proof census_is_in_all(censuses, at, censuses.size)
+    var own_spans = List<Span>()
+    own_spans.reserve_exact(each.recurring.size)
+    for k, tally in each.recurring {
+      invariant are_ranks_given(all, first + k, next_rank, by_rank)
+      invariant are_slotted(each.recurring[..k], own_spans, keys, first, shapes)
+
+      prove all[first + k] == tally and keys[first + k] == -Int(tally.support)
+      proof counting.slot_is_new(keys, first + k)
+      own = next_rank[tally.support]
+      next_rank[tally.support] += 1
+      by_rank[own] = tally
+      end = tally.position + shapes[tally.change_number].span()
+      own_spans.push(Span { start: tally.position, end, rank: own })
+    }
+
+    spans.push(own_spans)
+  }
+
+  prove every later in 0..by_rank.size {
+    every earlier in 0..later { by_rank[earlier].support >= by_rank[later].support }
+  } by {
+    counting.sources_in_order(keys, earlier, later)
+  }
+
+  prove every slot, tally in by_rank { all.has(tally) } by { counting.slot_has_source(keys, slot) }
+  prove every at, each in censuses { are_ranked(each.recurring, spans[at], by_rank, shapes) } by {
+    census_is_in_all(censuses, at, censuses.size)
+  }
 
   (by_rank, spans)
 }
 
-fn marks_in(row: Int, censuses: [Census], spans: [List<Span>], first_ranks: [u32]) -> Marks {
+fn all_marks(
+  censuses: [Census],
+  spans: [List<Span>],
+  first_ranks: [u32],
+  ranking: ProofOnly<Ranking>,
+  parts: ProofOnly<List<Section>>,
+) -> Marks {
+  proved require ranking.is_right(), ranking.has_parts(censuses, parts, spans, first_ranks, 0)
+  claim ranking.are_marks(result, none) and ranking.lists_all(result.lone, ranking.tallies.size)
+
+  var all_spans = List<Span>(), blocks = List<lone.Block>()
+  all_spans.reserve_exact(spans.sum(own => own.size))
+  blocks.reserve_exact(censuses.sum(each => each.lone.size))
+  for at, each in censuses {
+    invariant ranking.has_spans(all_spans, none, 0, edge(parts, at))
+    invariant ranking.has_blocks(blocks, none, edge(parts, at), ranking.rank_at(first_ranks, at))
+    invariant ranking.lists_all(blocks, ranking.rank_at(first_ranks, at))
+
+    spec (spans_before, blocks_before) = (all_spans, blocks)
+    all_spans.extend(spans[at])
+    lone.join(edit blocks, each.lone, first_ranks[at])
+    proof section_joins_summary(
+      ranking,
+      each,
+      at,
+      parts[at],
+      spans[at],
+      first_ranks[at],
+      spans_before,
+      blocks_before,
+      blocks,
+    )
+  }
+
+  proof unfold ranking.has_spans(all_spans, none, 0, edge(parts, parts.size))
+  marks = Marks { recurring: Track.new(all_spans), lone: blocks }
+  proof nothing_is_left(ranking, marks, none, edge(parts, parts.size))
+  marks
+}
+
+fn marks_in(
+  row: Int,
+  censuses: [Census],
+  spans: [List<Span>],
+  first_ranks: [u32],
+  ranking: ProofOnly<Ranking>,
+  parts: ProofOnly<List<Section>>,
+) -> Marks {
+  proved require row >= 0,
+    ranking.is_right(),
+    ranking.has_parts(censuses, parts, spans, first_ranks, row + 1)
+  claim ranking.are_marks(result, row)
+
   var own_spans = List<Span>(), blocks = List<lone.Block>()
   own_spans.reserve_exact(censuses.sum(each => each.recurring_by_row.of_row(row).size))
   blocks.reserve_exact(censuses.sum(each => each.lone_by_row.of_row(row).size))
   for at, each in censuses {
-    for index in each.recurring_by_row.of_row(row) { own_spans.push(spans[at][index]) }
+    invariant ranking.has_spans(own_spans, row, 0, edge(parts, at))
+    invariant ranking.has_blocks(blocks, row, edge(parts, at), ranking.rank_at(first_ranks, at))
+
+    spec (spans_before, blocks_before) = (own_spans, blocks)
+    indexes = each.recurring_by_row.of_row(row)
+    for k, index in indexes {
+      invariant own_spans == spans_before + chosen(spans[at], indexes[..k])
+
+      own_spans.push(spans[at][index])
+    }
+
     lone.join(edit blocks, each.lone_by_row.of_row(row), first_ranks[at])
+    proof section_joins_row(
+      ranking,
+      each,
+      at,
+      parts[at],
+      spans[at],
+      first_ranks[at],
+      row,
+      spans_before,
+      blocks_before,
+      blocks,
+    )
   }
 
-  Marks { recurring: Track.new(own_spans), lone: blocks }
+  proof unfold ranking.has_spans(own_spans, row, 0, edge(parts, parts.size))
+  marks = Marks { recurring: Track.new(own_spans), lone: blocks }
+  proof nothing_is_left(ranking, marks, row, edge(parts, parts.size))
+  marks
 }
 
 internal fn Differences.get(self, rank: Int) -> Difference {

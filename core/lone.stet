@@ -96,10 +96,17 @@ internal simd fn shelve(
 
 // Appends the next section's blocks. Its first lone difference has the rank `first_rank`.
 internal fn join(edit blocks: List<Block>, more: [Block], first_rank: u32) {
+  claim are_joined(old blocks, more, first_rank, blocks)
+
+  spec before = blocks
   var reach = blocks.last()?.reach else 0
-  for block in more {
+  for at, block in more {
+    invariant are_joined(before, more[..at], first_rank, blocks)
+      and reach == (blocks.last()?.reach else 0)
+
     reach = max(reach, block.reach)
-    blocks.push(Block { ..block, reach, first_rank: first_rank + block.first_rank })
+    marks: ProofOnly<List<Mark>> = proof_only(block.marks.map(mark => shifted(mark, first_rank)))
+    blocks.push(Block { ..block, reach, first_rank: first_rank + block.first_rank, marks })
   }
 }
 

@@ -398,7 +398,21 @@ internal data Shape { overhang: u32, kind: u8 }
 internal const gap_kind: u8 = 5
 internal const insertion_kind: u8 = 6
 
+internal spec fn Shape.is_of(self, change: Change) -> Bool {
+  @kind == kind_of(change) and @overhang + Int(@kind != insertion_kind) == letters_under(change)
+}
+
+internal spec fn kind_of(change: Change) -> Int {
+  match change {
+    :mismatch(base) => Int(base)
+    :gap(_) => gap_kind
+    :insertion(_) => insertion_kind
+  }
+}
+
 internal fn Change.shape(self) -> Shape {
+  claim if has_letters(self) { result.is_of(self) }
+
   match self {
     :mismatch(base) => Shape { overhang: 0, kind: u8(Int(base)) }
     :gap(length) => Shape { overhang: u32(length - 1), kind: gap_kind }

@@ -107,13 +107,8 @@ internal type Track { tiers: List<Tier>, internal readonly spans: ProofOnly<List
 
 // It's quicker to visit `few` spans than to search another tier.
 internal fn Track.new(take spans: List<Span>, few: Int = 2048) -> Track {
-  require every span in spans { span.start <= span.end }
-  require every at in 1..spans.size { spans[at - 1].start <= spans[at].start }
+  proved require are_spans(spans)
   claim result.spans == old spans
-
-  prove every later in 0..spans.size {
-    every earlier in 0..later { spans[earlier].start <= spans[later].start }
-  }
 
   all: ProofOnly<List<Span>> = proof_only(spans)
   var tiers = List<Tier>(), rest = spans

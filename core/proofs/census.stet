@@ -386,7 +386,7 @@ proof fn supports_are_true(
   require has_edits(edits, all, placed, start, end),
     are_counted(edits, edits.size, tallies, tallies.size, tally_of)
   require are_parted(tallies, tallies.size, marks, marks.size, recurring, recurring.size, numbers)
-  claim lone.are_in_order(marks)
+  claim lone.are_in_order(marks) and are_all_found(all, marks, recurring, start, end)
   claim every k, mark in marks {
     mark.number == k
       and start <= mark.position < end

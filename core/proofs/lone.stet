@@ -116,3 +116,117 @@ proof fn chunks_have_marks(blocks: [Block], marks: [Mark]) {
     every mark in block.marks { marks.has(mark) }
   }
 }
+
+internal spec fn shifted(mark: Mark, first_rank: u32) -> Mark {
+  Mark { ..mark, number: mark.number +% first_rank }
+}
+
+spec fn is_moved(block: Block, first_rank: u32, moved: Block) -> Bool {
+  moved.place == block.place
+    and moved.first == block.first
+    and moved.reach >= block.reach
+    and moved.first_rank == block.first_rank + first_rank
+    and moved.marks.size == block.marks.size
+    and every k, mark in moved.marks { mark == shifted(block.marks[k], first_rank) }
+}
+
+internal spec fn are_joined(
+  blocks: [Block],
+  more: [Block],
+  first_rank: u32,
+  joined: [Block],
+) -> Bool {
+  joined.size == blocks.size + more.size
+    and blocks.is_prefix_of(joined)
+    and every at in blocks.size..joined.size {
+      is_moved(more[at - blocks.size], first_rank, joined[at])
+        and (at == 0 or joined[at - 1].reach <= joined[at].reach)
+    }
+}
+
+spec fn is_shelved(all_bytes: [List<u8>], shapes: [Shape], block: Block) -> Bool {
+  shelf = shelves.shelf_of(block.place)
+  0 <= shelf < all_bytes.size and is_on_shelf(all_bytes[shelf], shelf, shapes, block)
+}
+
+// The blocks are ready to be searched and unpacked.
+internal spec fn is_line(all_bytes: [List<u8>], shapes: [Shape], blocks: [Block]) -> Bool {
+  opaque
+
+  claim if blocks.size == 0 { result }
+
+  are_in_line(blocks)
+    and (every block in blocks { is_shelved(all_bytes, shapes, block) })
+    and every at in 1..blocks.size { blocks[at - 1].reach <= blocks[at].reach }
+}
+
+// A section's marks all come after those of the sections before it.
+internal proof fn lines_join(
+  all_bytes: [List<u8>],
+  shapes: [Shape],
+  shelf: Int,
+  blocks: [Block],
+  more: [Block],
+  first_rank: u32,
+  joined: [Block],
+  start: Int,
+) {
+  require is_line(all_bytes, shapes, blocks),
+    are_joined(blocks, more, first_rank, joined),
+    are_in_line(more)
+  require 0 <= shelf < all_bytes.size, are_on_shelf(all_bytes[shelf], shelf, shapes, more)
+  require every mark: Mark {
+    if lists(blocks, mark) { mark.position <= start and mark.number < first_rank }
+  }
+
+  require every mark: Mark {
+    if lists(more, mark) {
+      start <= mark.position and mark.number + first_rank < 1 << 32
+    }
+  }
+
+  claim is_line(all_bytes, shapes, joined)
+  claim every mark: Mark {
+    if lists(blocks, mark) { lists(joined, mark) }
+  }
+
+  claim every mark: Mark {
+    if lists(more, mark) { lists(joined, shifted(mark, first_rank)) }
+  }
+
+  claim every mark: Mark {
+    if lists(joined, mark) {
+      lists(blocks, mark) or any own: Mark { lists(more, own) and mark == shifted(own, first_rank) }
+    }
+  }
+
+  claim if are_dense(blocks) and are_dense(more) { are_dense(joined) }
+
+  unfold is_line(all_bytes, shapes, blocks)
+  unfold is_line(all_bytes, shapes, joined)
+  unfold are_in_line(blocks)
+  unfold are_in_line(more)
+  unfold are_in_line(joined)
+  prove every block in more {
+    every mark in block.marks { lists(more, mark) }
+  }
+
+  prove every block in blocks {
+    every mark in block.marks { lists(blocks, mark) }
+  }
+
+  prove every at, block in more { is_moved(block, first_rank, joined[blocks.size + at]) }
+  prove every at in blocks.size..joined.size {
+    is_shelved(all_bytes, shapes, joined[at]) and starts_well(joined[at])
+  } by {
+    spec block = more[at - blocks.size]
+    unfold holds_marks(all_bytes[shelf], shelves.offset_of(block.place), shapes, block.marks)
+    unfold holds_marks(all_bytes[shelf], shelves.offset_of(block.place), shapes, joined[at].marks)
+  }
+
+  prove every at, block in more {
+    every k, mark in block.marks {
+      joined[blocks.size + at].marks[k] == shifted(mark, first_rank)
+    }
+  }
+}

@@ -1,0 +1,452 @@
+// Why the ranks go by support, and why each row and the summary have just their own differences.
+
+part of differences
+
+spec fn tally_of(mark: Mark) -> Tally {
+  Tally { position: mark.position, change_number: mark.change_number, support: 1 }
+}
+
+internal spec fn is_tally_of(tally: Tally, each: StoredEdit) -> Bool {
+  tally.position == each.position and tally.change_number == each.change_number
+}
+
+internal spec fn Ranking.shape_of(self, change_number: Int) -> Shape {
+  @shapes.get(change_number) else Shape { overhang: 0, kind: 0 }
+}
+
+spec fn Ranking.letters_of(self, change_number: Int) -> Int { letters_in(@shape_of(change_number)) }
+
+spec fn letters_in(shape: Shape) -> Int { shape.overhang + Int(shape.kind != reads.insertion_kind) }
+
+// The recurring differences of the first `count` sections.
+spec fn recurring_in(censuses: [Census], count: Int) -> [Tally] {
+  claim every tally in result {
+    any each in censuses { each.recurring.has(tally) }
+  }
+
+  if 0 < count <= censuses.size {
+    recurring_in(censuses, count - 1) + censuses[count - 1].recurring
+  } else {
+    []
+  }
+}
+
+proof fn census_is_in_all(censuses: [Census], at: Int, count: Int) {
+  require 0 <= at < count <= censuses.size
+  decreases count
+
+  spec first = recurring_in(censuses, at).size
+  spec all = recurring_in(censuses, count)
+  claim recurring_in(censuses, at + 1).size == first + censuses[at].recurring.size <= all.size
+  claim every k, tally in censuses[at].recurring { all[first + k] == tally }
+
+  if at + 1 < count { census_is_in_all(censuses, at, count - 1) }
+}
+
+// The most support sorts first.
+spec fn keys_of(tallies: [Tally]) -> [Int] { tallies.map(tally => -Int(tally.support)) }
+
+spec fn are_supports_seen(keys: [Int], count: Int, counts: [u32]) -> Bool {
+  count <= keys.size
+    and (every index in 0..count { -keys[index] < counts.size })
+    and every support: u32 {
+      (counts.get(support) else 0) == seen(keys, count, -Int(support))
+    }
+    and counts.size <= 1 << 32
+}
+
+spec fn are_ranks_given(all: [Tally], count: Int, next_rank: [u32], by_rank: [Tally]) -> Bool {
+  keys = keys_of(all)
+  counting.are_dealt(keys, all, count, by_rank) and every support, next in next_rank {
+    next == below(keys, -support) + seen(keys, count, -support)
+  }
+}
+
+spec fn is_span_of(span: Span, tally: Tally, shapes: [Shape]) -> Bool {
+  tally.change_number < shapes.size
+    and span.start == tally.position
+    and span.end == span.start + letters_in(shapes[tally.change_number])
+}
+
+spec fn are_slotted(
+  tallies: [Tally],
+  spans: [Span],
+  keys: [Int],
+  first: Int,
+  shapes: [Shape],
+) -> Bool {
+  spans.size == tallies.size and every k, span in spans {
+    is_span_of(span, tallies[k], shapes) and span.rank == counting.slot_of(keys, first + k)
+  }
+}
+
+spec fn are_ranked(tallies: [Tally], spans: [Span], by_rank: [Tally], shapes: [Shape]) -> Bool {
+  spans.size == tallies.size and every k, span in spans {
+    is_span_of(span, tallies[k], shapes)
+      and span.rank < by_rank.size
+      and by_rank[span.rank] == tallies[k]
+  }
+}
+
+spec fn has_lone_ranks(marks: [Mark], first_rank: Int, tallies: [Tally]) -> Bool {
+  0 <= first_rank <= tallies.size - marks.size
+    and every k, mark in marks { tallies[first_rank + k] == tally_of(mark) }
+}
+
+// Each section's lone differences take the ranks after the section before it.
+spec fn are_lone_ranks(
+  edits: [StoredEdit],
+  censuses: [Census],
+  first_ranks: [u32],
+  recurring_count: Int,
+  tallies: [Tally],
+) -> Bool {
+  first_ranks.size <= censuses.size
+    and 0 <= recurring_count == (first_ranks.get(0).map(first => Int(first)) else tallies.size)
+    and (every at, first in first_ranks {
+      recurring_count <= first
+        and has_lone_ranks(censuses[at].lone_marks, first, tallies)
+        and first + censuses[at].lone_marks.size
+          == if at + 1 < first_ranks.size { first_ranks[at + 1] } else { tallies.size }
+    })
+    and every rank in recurring_count..tallies.size {
+      tallies[rank].support
+        == 1
+        == support_of(edits, tallies[rank].position, tallies[rank].change_number)
+    }
+}
+
+proof fn one_more_census(
+  edits: [StoredEdit],
+  censuses: [Census],
+  first_ranks: [u32],
+  recurring_count: Int,
+  tallies: [Tally],
+) {
+  require are_lone_ranks(edits, censuses, first_ranks, recurring_count, tallies),
+    first_ranks.size < censuses.size
+
+  spec marks = censuses[first_ranks.size].lone_marks
+
+  require every mark in marks { support_of(edits, mark.position, mark.change_number) == 1 }
+
+  claim if tallies.size < 1 << 32 {
+    are_lone_ranks(
+      edits,
+      censuses,
+      first_ranks + [u32(tallies.size)],
+      recurring_count,
+      tallies + marks.map(mark => tally_of(mark)),
+    )
+  }
+}
+
+// Where the first `count` sections end.
+spec fn edge(parts: [Section], count: Int) -> Int {
+  if 0 < count <= parts.size { parts[count - 1].end } else { parts.first()?.start else 0 }
+}
+
+spec fn Ranking.rank_at(self, first_ranks: [u32], at: Int) -> Int {
+  if 0 <= at < first_ranks.size { first_ranks[at] } else { @tallies.size }
+}
+
+spec fn Ranking.has_part(
+  self,
+  census: Census,
+  shelf: Int,
+  part: Section,
+  spans: [Span],
+  first_rank: Int,
+  row_count: Int,
+) -> Bool {
+  0 <= @recurring_count <= first_rank
+    and 0 <= part.start <= part.end
+    and @shelves.get(shelf) == census.bytes
+    and census.is_of(@edits, @placed, row_count, @shapes, shelf, part)
+    and are_ranked(census.recurring, spans, @tallies, @shapes)
+    and has_lone_ranks(census.lone_marks, first_rank, @tallies)
+}
+
+spec fn Ranking.has_parts(
+  self,
+  censuses: [Census],
+  parts: [Section],
+  spans: [List<Span>],
+  first_ranks: [u32],
+  row_count: Int,
+) -> Bool {
+  censuses.size == parts.size == spans.size == first_ranks.size
+    and @rank_at(first_ranks, 0) == @recurring_count
+    and (every each in @edits { edge(parts, 0) <= each.position < edge(parts, parts.size) })
+    and every at, census in censuses {
+      @has_part(census, at, parts[at], spans[at], first_ranks[at], row_count)
+        and parts[at].start == edge(parts, at)
+        and first_ranks[at] + census.lone_marks.size == @rank_at(first_ranks, at + 1)
+    }
+}
+
+// An edit is in a row if its read is, and every edit is in the summary, whose row is none.
+internal spec fn is_in_line(each: StoredEdit, placed: [Int], row: Int?) -> Bool {
+  row is none or placed.get(each.owner) == row
+}
+
+// One of the line's edits is the difference of this rank.
+internal spec fn Ranking.has_rank(self, row: Int?, rank: Int) -> Bool {
+  0 <= rank < @tallies.size and any each in @edits {
+    is_in_line(each, @placed, row) and is_tally_of(@tallies[rank], each)
+  }
+}
+
+spec fn Ranking.is_wanted(
+  self,
+  each: StoredEdit,
+  row: Int?,
+  start: Int,
+  end: Int,
+  is_lone: Bool,
+) -> Bool {
+  is_in_line(each, @placed, row)
+    and start <= each.position < end
+    and (support_of(@edits, each.position, each.change_number) == 1) == is_lone
+}
+
+// The spans are just the line's recurring differences from `start` up to `end`.
+spec fn Ranking.has_spans(self, spans: [Span], row: Int?, start: Int, end: Int) -> Bool {
+  opaque
+
+  claim if spans.size == 0 and every each in @edits { end <= each.position } { result }
+
+  track.are_spans(spans)
+    and (every span in spans {
+      start <= span.start < end
+        and span.rank < @recurring_count
+        and @has_rank(row, span.rank)
+        and is_span_of(span, @tallies[span.rank], @shapes)
+    })
+    and every each in @edits {
+      if @is_wanted(each, row, start, end, false) {
+        any span in spans { is_tally_of(@tallies[span.rank], each) }
+      }
+    }
+}
+
+// The blocks have just the line's lone differences before `end`, whose ranks are below `end_rank`.
+spec fn Ranking.has_blocks(self, blocks: [lone.Block], row: Int?, end: Int, end_rank: Int) -> Bool {
+  opaque
+
+  claim if blocks.size == 0 and every each in @edits { end <= each.position } { result }
+
+  lone.is_line(@shelves, @shapes, blocks)
+    and (every mark: Mark {
+      if lone.lists(blocks, mark) {
+        mark.position < end
+          and @recurring_count <= mark.number < end_rank
+          and @has_rank(row, mark.number)
+          and @tallies[mark.number] == tally_of(mark)
+      }
+    })
+    and every each in @edits {
+      if @is_wanted(each, row, 0, end, true) {
+        any mark: Mark {
+          lone.lists(blocks, mark) and is_tally_of(tally_of(mark), each)
+        }
+      }
+    }
+}
+
+spec fn Ranking.are_marks(self, marks: Marks, row: Int?) -> Bool {
+  @has_spans(marks.recurring.spans, row, 0, 1 << 32)
+    and @has_blocks(marks.lone, row, 1 << 32, @tallies.size)
+}
+
+// The blocks have every lone rank below `end_rank`.
+spec fn Ranking.lists_all(self, blocks: [lone.Block], end_rank: Int) -> Bool {
+  lone.are_dense(blocks) and every rank in @recurring_count..end_rank {
+    any mark: Mark { lone.lists(blocks, mark) and mark.number == rank }
+  }
+}
+
+proof fn nothing_is_left(ranking: Ranking, marks: Marks, row: Int?, end: Int) {
+  require ranking.has_spans(marks.recurring.spans, row, 0, end),
+    ranking.has_blocks(marks.lone, row, end, ranking.tallies.size)
+  require every each in ranking.edits { each.position < end }
+  claim ranking.are_marks(marks, row)
+
+  unfold ranking.has_spans(marks.recurring.spans, row, 0, end)
+  unfold ranking.has_spans(marks.recurring.spans, row, 0, 1 << 32)
+  unfold ranking.has_blocks(marks.lone, row, end, ranking.tallies.size)
+  unfold ranking.has_blocks(marks.lone, row, 1 << 32, ranking.tallies.size)
+}
+
+proof fn spans_join(
+  ranking: Ranking,
+  spans: [Span],
+  more: [Span],
+  row: Int?,
+  middle: Int,
+  end: Int,
+) {
+  require 0 <= middle <= end,
+    ranking.has_spans(spans, row, 0, middle),
+    ranking.has_spans(more, row, middle, end)
+  claim ranking.has_spans(spans + more, row, 0, end)
+
+  unfold ranking.has_spans(spans, row, 0, middle)
+  unfold ranking.has_spans(more, row, middle, end)
+  unfold ranking.has_spans(spans + more, row, 0, end)
+  prove every span in spans { (spans + more).has(span) }
+  prove every span in more { (spans + more).has(span) }
+}
+
+// `more` has just the line's lone differences in one section, numbered from that section's first.
+spec fn Ranking.are_more_blocks(
+  self,
+  more: [lone.Block],
+  row: Int?,
+  part: Section,
+  first_rank: Int,
+  end_rank: Int,
+) -> Bool {
+  (every mark: Mark {
+    spec rank = first_rank + mark.number
+    if lone.lists(more, mark) {
+      part.start <= mark.position < part.end
+        and rank < end_rank
+        and @has_rank(row, rank)
+        and @tallies[rank] == tally_of(mark)
+    }
+  })
+    and every each in @edits {
+      if @is_wanted(each, row, part.start, part.end, true) {
+        any mark: Mark { lone.lists(more, mark) and is_tally_of(tally_of(mark), each) }
+      }
+    }
+}
+
+proof fn blocks_join(
+  ranking: Ranking,
+  shelf: Int,
+  part: Section,
+  row: Int?,
+  first_rank: u32,
+  end_rank: Int,
+  blocks: [lone.Block],
+  more: [lone.Block],
+  joined: [lone.Block],
+) {
+  require ranking.recurring_count <= first_rank <= end_rank <= matching, part.start <= part.end
+  require ranking.has_blocks(blocks, row, part.start, first_rank),
+    ranking.are_more_blocks(more, row, part, first_rank, end_rank)
+  require lone.are_joined(blocks, more, first_rank, joined), lone.are_in_line(more)
+  require 0 <= shelf < ranking.shelves.size,
+    lone.are_on_shelf(ranking.shelves[shelf], shelf, ranking.shapes, more)
+  claim ranking.has_blocks(joined, row, part.end, end_rank)
+  claim every mark: Mark {
+    if lone.lists(blocks, mark) { lone.lists(joined, mark) }
+  }
+
+  claim every mark: Mark {
+    if lone.lists(more, mark) { lone.lists(joined, lone.shifted(mark, first_rank)) }
+  }
+
+  claim if lone.are_dense(blocks) and lone.are_dense(more) { lone.are_dense(joined) }
+
+  unfold ranking.has_blocks(blocks, row, part.start, first_rank)
+  unfold ranking.has_blocks(joined, row, part.end, end_rank)
+  lone.lines_join(
+    ranking.shelves, ranking.shapes, shelf, blocks, more, first_rank, joined, part.start,
+  )
+}
+
+proof fn section_joins_summary(
+  ranking: Ranking,
+  census: Census,
+  shelf: Int,
+  part: Section,
+  more: [Span],
+  first_rank: u32,
+  spans: [Span],
+  blocks: [lone.Block],
+  joined: [lone.Block],
+) {
+  require ranking.is_right(), ranking.has_part(census, shelf, part, more, first_rank, 0)
+  require ranking.has_spans(spans, none, 0, part.start),
+    ranking.has_blocks(blocks, none, part.start, first_rank)
+  require ranking.lists_all(blocks, first_rank),
+    lone.are_joined(blocks, census.lone, first_rank, joined)
+
+  spec end_rank = first_rank + census.lone_marks.size
+  claim ranking.has_spans(spans + more, none, 0, part.end)
+    and ranking.has_blocks(joined, none, part.end, end_rank)
+  claim ranking.lists_all(joined, end_rank)
+
+  unfold census.has_supports(ranking.edits, part.start, part.end)
+  prove ranking.has_spans(more, none, part.start, part.end) by {
+    unfold ranking.has_spans(more, none, part.start, part.end)
+  }
+
+  spans_join(ranking, spans, more, none, part.start, part.end)
+  prove every mark in census.lone_marks { lone.lists(census.lone, mark) }
+  blocks_join(ranking, shelf, part, none, first_rank, end_rank, blocks, census.lone, joined)
+  prove every rank in Int(first_rank)..end_rank {
+    any mark: Mark { lone.lists(joined, mark) and mark.number == rank }
+  } by {
+    prove lone.lists(joined, lone.shifted(census.lone_marks[rank - first_rank], first_rank))
+  }
+}
+
+spec fn chosen(spans: [Span], indexes: [u32]) -> [Span] {
+  indexes.map(index => spans.get(index) else Span { start: 0, end: 0, rank: 0 })
+}
+
+proof fn section_joins_row(
+  ranking: Ranking,
+  census: Census,
+  shelf: Int,
+  part: Section,
+  all_spans: [Span],
+  first_rank: u32,
+  row: Int,
+  spans: [Span],
+  blocks: [lone.Block],
+  joined: [lone.Block],
+) {
+  spec more = chosen(all_spans, census.recurring_by_row.row(row))
+  spec more_blocks = census.lone_by_row.row(row)
+  spec end_rank = first_rank + census.lone_marks.size
+
+  require row >= 0,
+    ranking.is_right(),
+    ranking.has_part(census, shelf, part, all_spans, first_rank, row + 1)
+  require ranking.has_spans(spans, row, 0, part.start),
+    ranking.has_blocks(blocks, row, part.start, first_rank)
+  require lone.are_joined(blocks, more_blocks, first_rank, joined)
+
+  claim ranking.has_spans(spans + more, row, 0, part.end)
+    and ranking.has_blocks(joined, row, part.end, end_rank)
+
+  unfold census.has_supports(ranking.edits, part.start, part.end)
+  prove census.has_row(ranking.edits, ranking.placed, row, part.start, part.end)
+  unfold is_row(
+    census.recurring,
+    census.lone_marks,
+    census.recurring_by_row.row(row),
+    more_blocks,
+    ranking.edits,
+    ranking.placed,
+    row,
+    part.start,
+    part.end,
+  )
+  prove every k, index in census.recurring_by_row.row(row) {
+    index < all_spans.size and more[k] == all_spans[index]
+  }
+
+  prove ranking.has_spans(more, row, part.start, part.end) by {
+    unfold ranking.has_spans(more, row, part.start, part.end)
+  }
+
+  spans_join(ranking, spans, more, row, part.start, part.end)
+  prove ranking.are_more_blocks(more_blocks, row, part, first_rank, end_rank)
+  blocks_join(ranking, shelf, part, row, first_rank, end_rank, blocks, more_blocks, joined)
+}
