@@ -24,7 +24,7 @@ pub data Difference { position: Int, change: Change, support: Int }
 const most_in_look: u32 = 0x1fff
 
 // The differences in one row, or in all of them.
-internal type Marks { recurring: Track, lone: List<lone.Block> }
+type Marks { recurring: Track, lone: List<lone.Block> }
 
 internal type Differences {
   // The differences that several reads have, by rank. The lone ones' ranks come after these.
@@ -32,9 +32,9 @@ internal type Differences {
   // Each one's support times 8 plus its kind. Painting looks these up at random, so they're small.
   looks: List<u16>,
   internal readonly size: Int,
-  internal readonly rows: List<Marks>,
+  rows: List<Marks>,
   // Every difference once, whichever rows its reads are in.
-  internal readonly summary: Marks,
+  summary: Marks,
   store: Store,
   internal readonly changes: List<Change>,
   internal readonly ranking: ProofOnly<Ranking>,
@@ -356,11 +356,19 @@ fn marks_in(
 }
 
 internal fn Differences.get(self, rank: Int) -> Difference {
+  proved require 0 <= rank < @size
+
+  spec tally = @ranking.tallies[rank]
+  claim result.position == tally.position and result.support == tally.support
+  claim tally.change_number < @changes.size and result.change == @changes[tally.change_number]
+
   if @recurring.get(rank) is some(Tally { position, change_number, support }) {
     return Difference { position, change: @changes[change_number], support }
   }
 
-  block = @summary.lone[@summary.lone.partition_point(each => each.first_rank <= rank) - 1]
+  at = @summary.lone.partition_point(each => each.first_rank <= rank) - 1
+  block = @summary.lone[at]
+  proof lone_rank_is_found(@ranking, @summary, rank, at)
   var marks = Unpacked {}
   @store.get(block, edit marks)
   k = rank - block.first_rank
@@ -373,6 +381,10 @@ internal fn Differences.get(self, rank: Int) -> Difference {
 
 // The support and the kind of a recurring difference.
 internal inline fn Differences.look_of(self, rank: u32) -> (Int, u8) {
+  claim rank < @recurring.size
+    and result.0 == @ranking.tallies[rank].support
+    and result.1 == @ranking.kind_of(rank)
+
   look = @looks[rank]
   support = if look / 8 < most_in_look { u32(look / 8) } else { @recurring[rank].support }
   (support, u8(look % 8))
@@ -380,15 +392,73 @@ internal inline fn Differences.look_of(self, rank: u32) -> (Int, u8) {
 
 internal inline fn Differences.prefetch_look(self, rank: u32) { @looks.prefetch(rank) }
 
-// Lowers each column's winner to the best rank of the marks that cover it. Where that's a lone
-// difference, it sets the column's kind too.
+internal spec fn Ranking.kind_of(self, rank: Int) -> Int {
+  @shape_of(@tallies.get(rank)?.change_number else 0).kind
+}
+
+internal spec fn Ranking.is_drawn(self, scale: Scale, each: StoredEdit, column: Int) -> Bool {
+  lone.is_drawn(scale, each.position, @shape_of(each.change_number), column)
+}
+
+// A column's winner is one of the line's differences that are drawn there, and none of those has
+// more support. If there are none, it's `otherwise`.
+internal spec fn Ranking.is_winner(
+  self,
+  row: Int?,
+  scale: Scale,
+  column: Int,
+  winner: u32,
+  otherwise: u32,
+) -> Bool {
+  opaque
+
+  claim if result { winner == otherwise or winner < @tallies.size }
+
+  if winner >= matching {
+    return winner == otherwise and every each in @edits {
+      not (is_in_line(each, @placed, row) and @is_drawn(scale, each, column))
+    }
+  }
+
+  winner < @tallies.size
+    and (any each in @edits {
+      is_in_line(each, @placed, row)
+        and @is_drawn(scale, each, column)
+        and is_tally_of(@tallies[winner], each)
+    })
+    and every each in @edits {
+      if is_in_line(each, @placed, row) and @is_drawn(scale, each, column) {
+        support_of(@edits, each.position, each.change_number) <= @tallies[winner].support
+      }
+    }
+}
+
+// Gives each column to the strongest difference that covers it, in a row or, if that's none, in all
+// of them. Where that's a lone difference, it sets the column's kind too.
 internal fn Differences.compete(
   self,
-  marks: Marks,
+  row: Int?,
   scale: Scale,
   edit winners: [u32],
   edit kinds: [u8],
 ) {
+  proved require every winner in winners { winner >= matching }
+  claim every x, winner in winners { @ranking.is_winner(row, scale, x, winner, (old winners)[x]) }
+  claim every x, winner in winners {
+    if @recurring.size <= winner < matching { kinds[x] == @ranking.kind_of(winner) }
+  }
+
+  marks = if row is some(own) { @rows[own] } else { @summary }
+  prove @ranking.are_marks(marks, row)
+  spec before = winners
   marks.recurring.compete(scale, edit winners)
+  spec with_recurring = winners
+  proof lone_can_compete(@ranking, marks, row, scale, before, winners)
   @store.compete(marks.lone, scale, edit winners, edit kinds)
+  prove every x, winner in winners {
+    @ranking.is_winner(row, scale, x, winner, before[x])
+      and if @recurring.size <= winner < matching { kinds[x] == @ranking.kind_of(winner) }
+  } by {
+    strongest_wins(@ranking, marks, row, scale, before, with_recurring, winners, kinds, x)
+  }
 }

@@ -7,7 +7,7 @@ part proofs/lone
 
 import masks
 import ./packed { Lanes, block_size }
-import ./reads { Shape }
+import ./reads { Shape, insertion_kind }
 import ./search
 import ./shelves { Place, Shelves }
 import ./track { matching }
@@ -121,18 +121,34 @@ internal data Unpacked {
 }
 
 internal inline fn Store.get(self, block: Block, edit marks: Unpacked) {
+  proved require is_shelved(@shelves.bytes, @shapes, block), starts_well(block)
+  claim are_unpacked(@shapes, block.marks, marks)
+
   bytes = @shelves.around(block.place)
   var at = shelves.offset_of(block.place)
+  proof unfold holds_marks(bytes, at, @shapes, block.marks)
   packed.get(bytes, edit at, edit marks.lasts)
   packed.get(bytes, edit at, edit marks.changes)
   marks.count = packed.get(bytes, edit at, edit marks.ranks)
-  for k in 0..block_size { marks.ranks[k] +%= block.first_rank +% u32(k) }
+  spec skipped = marks.ranks
+  for k in 0..block_size {
+    invariant every j in 0..block_size {
+      marks.ranks[j] == if j < k { skipped[j] +% (block.first_rank +% u32(j)) } else { skipped[j] }
+    }
+
+    marks.ranks[k] +%= block.first_rank +% u32(k)
+  }
 }
 
 // A mark's position and shape.
 internal inline fn Store.mark_at(self, marks: Unpacked, k: Int) -> (u32, Shape) {
   shape = @shapes[marks.changes[k]]
   (marks.lasts[k] - shape.overhang, shape)
+}
+
+// Whether a change at a position is drawn in a column.
+internal spec fn is_drawn(scale: Scale, position: u32, shape: Shape, column: Int) -> Bool {
+  scale.covers(position, end_of(position, shape), column)
 }
 
 // Gives each column that has no difference yet to the first mark that covers it, and sets its kind.
@@ -145,18 +161,76 @@ internal simd fn Store.compete(
   edit kinds: [u8],
 ) {
   require winners.size == scale.width, kinds.size == scale.width
+  proved require is_line(@shelves.bytes, @shapes, blocks)
+  proved require every mark: Mark {
+    if lists(blocks, mark) {
+      can_be_drawn(@shapes, mark)
+        and every winner in winners { winner < mark.number or winner >= matching }
+    }
+  }
+
+  claim every block in blocks {
+    are_beaten(scale, @shapes, block.marks, block.marks.size, winners)
+  }
+
+  claim are_won(scale, @shapes, blocks, old winners, winners, kinds)
+
+  spec before = winners
+  proof line_is_sorted(@shelves.bytes, @shapes, blocks)
+  prove every block in blocks {
+    every mark in block.marks { lists(blocks, mark) }
+  }
 
   var at = search.count_below(blocks, scale.start, block => block.reach), marks = Unpacked {}
+  prove every done in 0..at {
+    are_beaten(scale, @shapes, blocks[done].marks, blocks[done].marks.size, winners)
+  } by {
+    are_outside(scale, @shapes, blocks[done], winners)
+  }
 
   // No later mark can win a column before `open`, and none that covers letters one before `filled`.
   var open = 0, filled = 0
   squeezed = scale.squeeze()
   while blocks.get(at) is some(block) and block.first < scale.end {
+    invariant 0 <= at <= blocks.size and 0 <= open <= scale.width and 0 <= filled <= scale.width
+    invariant every done in 0..at {
+      are_beaten(scale, @shapes, blocks[done].marks, blocks[done].marks.size, winners)
+    }
+
+    invariant are_won(scale, @shapes, blocks, before, winners, kinds)
+    invariant every x in filled..winners.size { winners[x] == before[x] }
+    invariant at == blocks.size
+      or is_ready(scale, winners, filled, blocks[at].first, blocks[at].first_rank)
+    invariant at == blocks.size or are_closed(scale, winners, open, blocks[at].first)
+
+    proof unfold scale.column_near(block.first)
     open = max(open, scale.columns_of(max(Int(block.first), scale.start)).start)
-    open += winners[open..].find_where(winner => winner >= matching) else return
+    open += winners[open..].find_where(winner => winner >= matching) else {
+      prove are_closed(scale, winners, scale.width, block.first)
+      prove every later in at..blocks.size {
+        are_beaten(scale, @shapes, blocks[later].marks, blocks[later].marks.size, winners)
+      } by {
+        closed_columns_are_won(scale, @shapes, block, blocks[later], winners, filled, scale.width)
+      }
+
+      return
+    }
+
+    prove are_closed(scale, winners, open, block.first)
     letter = scale.letters_of(open).start
+    spec from = at
     if block.reach < letter {
       at += search.count_below(blocks[at..], letter, each => each.reach)
+      prove every later in from..at {
+        are_beaten(scale, @shapes, blocks[later].marks, blocks[later].marks.size, winners)
+      } by {
+        closed_columns_are_won(scale, @shapes, block, blocks[later], winners, filled, open)
+      }
+
+      proof if at < blocks.size {
+        window.column_near_rises(scale, block.first, blocks[at].first)
+      }
+
       continue
     }
 
@@ -167,11 +241,27 @@ internal simd fn Store.compete(
 
     @get(block, edit marks)
     at += 1
+    spec (old_winners, old_kinds, old_filled) = (winners, kinds, filled)
     if squeezed is some(squeeze) {
-      @compete_squeezed(marks, squeeze, edit filled, edit winners, edit kinds)
+      @compete_squeezed(marks, squeeze, edit filled, edit winners, edit kinds, block.marks)
     } else {
-      @compete_spread(marks, scale, edit filled, edit winners, edit kinds)
+      @compete_spread(marks, scale, edit filled, edit winners, edit kinds, block.marks)
     }
+
+    proof one_more_block(
+      scale, @shapes, blocks, from, before, old_winners, old_kinds, old_filled, winners, kinds,
+      filled,
+    )
+    proof if at < blocks.size {
+      window.column_near_rises(scale, block.first, blocks[at].first)
+      window.column_near_rises(scale, block.marks[block.marks.size - 1].position, blocks[at].first)
+    }
+  }
+
+  prove every later in at..blocks.size {
+    are_beaten(scale, @shapes, blocks[later].marks, blocks[later].marks.size, winners)
+  } by {
+    are_outside(scale, @shapes, blocks[later], winners)
   }
 }
 
@@ -182,27 +272,93 @@ inline fn Store.compete_squeezed(
   edit filled: Int,
   edit winners: [u32],
   edit kinds: [u8],
+  own: ProofOnly<List<Mark>>,
 ) {
+  spec scale = squeeze.scale
+  proved require can_compete(scale, @shapes, own, marks, winners, kinds, filled)
+  claim are_beaten(scale, @shapes, own, own.size, winners)
+    and is_ready_after(scale, own, own.size, winners, filled)
+  claim are_taken(scale, @shapes, own, old winners, old kinds, old filled, winners, kinds, filled)
+
+  spec (old_winners, old_kinds, old_filled) = (winners, kinds, filled)
+
   // Each mark's columns end at the next index, or at 0 if it's before the window.
   var ends = [u32(0); block_size + 1]
   for k in 0..block_size {
+    invariant every j in 0..k + 1 { ends[j] == end_column(scale, @shapes, own, j - 1) }
+
     is_in = (marks.lasts[k] >= squeeze.start) & (u32(k) < u32(marks.count))
     ends[k + 1] = if is_in { squeeze.column_of(marks.lasts[k]) +% 1 } else { 0 }
   }
 
   // A mark that goes no further than the one before it has no column of its own.
   var going_further = masks.bitmask_x64(k => ends[k + 1] > ends[k])
+  spec var from = 0
   while going_further != 0 {
+    invariant 0 <= from <= own.size and ends[from] <= filled
+    invariant every j in 0..64 {
+      has_bit(going_further, j) == (j >= from and ends[j + 1] > ends[j])
+    }
+
+    invariant are_beaten(scale, @shapes, own, from, winners)
+      and is_ready_after(scale, own, from, winners, filled)
+    invariant are_taken(
+      scale, @shapes, own, old_winners, old_kinds, old_filled, winners, kinds, filled,
+    )
+
     k = masks.first_set_bit(going_further)
+    prove from <= k < own.size
+    prove every j in from..k {
+      end_column(scale, @shapes, own, j) <= end_column(scale, @shapes, own, j - 1)
+    } by {
+      prove not has_bit(going_further, j)
+    }
+
+    proof passed_marks_lose(scale, @shapes, own, from, k, winners, filled)
     going_further = masks.clear_first_set_bit(going_further)
     (position, shape) = @mark_at(marks, k)
-    if position > squeeze.last { return }
+    if position > squeeze.last {
+      proof rest_are_outside(scale, @shapes, own, k, winners, filled)
+      return
+    }
+
+    spec (last_winners, last_kinds, last_filled) = (winners, kinds, filled)
     filled = max(filled, Int(squeeze.column_of(position)))
+    spec left = filled
     while filled < ends[k + 1] {
+      invariant left <= filled <= max(left, ends[k + 1])
+      invariant are_painted(
+        last_winners,
+        last_kinds,
+        left,
+        filled,
+        own[k].number,
+        shape.kind,
+        winners,
+        kinds,
+      )
+
       (winners[filled], kinds[filled]) = (min(winners[filled], marks.ranks[k]), shape.kind)
       filled += 1
     }
+
+    proof one_squeezed(
+      scale, @shapes, own, k, last_winners, last_kinds, last_filled, winners, kinds, filled,
+    )
+    proof takings_join(
+      scale, @shapes, own, old_winners, old_kinds, old_filled, last_winners, last_kinds,
+      last_filled, winners, kinds, filled,
+    )
+    spec from = k + 1
   }
+
+  prove every j in from..own.size {
+    end_column(scale, @shapes, own, j) <= end_column(scale, @shapes, own, j - 1)
+  } by {
+    prove not has_bit(going_further, j)
+  }
+
+  proof passed_marks_lose(scale, @shapes, own, from, own.size, winners, filled)
 }
 
 fn Store.compete_spread(
@@ -212,20 +368,49 @@ fn Store.compete_spread(
   edit filled: Int,
   edit winners: [u32],
   edit kinds: [u8],
+  own: ProofOnly<List<Mark>>,
 ) {
+  proved require can_compete(scale, @shapes, own, marks, winners, kinds, filled)
+  claim are_beaten(scale, @shapes, own, own.size, winners)
+    and is_ready_after(scale, own, own.size, winners, filled)
+  claim are_taken(scale, @shapes, own, old winners, old kinds, old filled, winners, kinds, filled)
+
+  spec (old_winners, old_kinds, old_filled) = (winners, kinds, filled)
   for k in 0..marks.count {
+    invariant are_beaten(scale, @shapes, own, k, winners)
+      and is_ready_after(scale, own, k, winners, filled)
+    invariant are_taken(
+      scale, @shapes, own, old_winners, old_kinds, old_filled, winners, kinds, filled,
+    )
+
     (position, shape) = @mark_at(marks, k)
+    proof ready_for_next(scale, own, k, winners, filled)
+    proof window.covers_is(scale, position, end_of(position, shape))
+    proof window.covers_from_edge(scale, position, end_of(position, shape))
     columns = scale.columns_covered(position, position + shape.span()) else continue
 
     // An insertion's slot comes before the marks at its position, so it may be open still.
-    for x in (if shape.span() == 0 {
-      columns.start
-    } else {
-      max(columns.start, filled)
-    })..columns.end {
+    left = if shape.span() == 0 { columns.start } else { max(columns.start, filled) }
+    spec (last_winners, last_kinds, last_filled) = (winners, kinds, filled)
+    for x in left..columns.end {
+      invariant every other, winner in winners {
+        if left <= other < x and own[k].number < last_winners[other] {
+          winner == own[k].number and kinds[other] == shape.kind
+        } else {
+          winner == last_winners[other] and kinds[other] == last_kinds[other]
+        }
+      }
+
       if marks.ranks[k] < winners[x] { (winners[x], kinds[x]) = (marks.ranks[k], shape.kind) }
     }
 
     filled = max(filled, columns.end)
+    prove are_taken(
+      scale, @shapes, own, last_winners, last_kinds, last_filled, winners, kinds, filled,
+    )
+    proof takings_join(
+      scale, @shapes, own, old_winners, old_kinds, old_filled, last_winners, last_kinds,
+      last_filled, winners, kinds, filled,
+    )
   }
 }

@@ -24,6 +24,7 @@ pub type Pileup {
   spacing: ProofOnly<Int>,
 }
   claim @spacing >= 1 and are_in_order(@reads) and rows.is_packed(@reads, @spacing, @packing.rows())
+  claim @differences.ranking.placed == @packing.rows()
   claim @profile.reads == @reads and @cover.reads == @reads and @cover.placed == @packing.rows()
 
 // Packs the reads into as many rows as they need. A window then shows as many as it has room for.

@@ -2,7 +2,7 @@
 
 import ./cover { Cover }
 import ./depth { Depth }
-import ./differences { Differences, Marks }
+import ./differences { Differences }
 import ./track { blank, matching }
 import ./window { Scale }
 
@@ -35,18 +35,14 @@ fn Line.new(width: Int) -> Line {
 internal fn Line.of_row(row: Int, cover: Cover, differences: Differences, scale: Scale) -> Line {
   var line = Line.new(scale.width)
   cover.fill(row, scale, edit line.winners[..scale.width])
-  line.add(differences.rows[row], differences, scale)
+  differences.compete(row, scale, edit line.winners[..scale.width], edit line.kinds[..scale.width])
   line
 }
 
 internal fn Line.of_summary(differences: Differences, scale: Scale) -> Line {
   var line = Line.new(scale.width)
-  line.add(differences.summary, differences, scale)
+  differences.compete(none, scale, edit line.winners[..scale.width], edit line.kinds[..scale.width])
   line
-}
-
-fn Line.add(edit self, marks: Marks, differences: Differences, scale: Scale) {
-  differences.compete(marks, scale, edit @winners[..scale.width], edit @kinds[..scale.width])
 }
 
 internal simd fn Line.runs(self) -> List<Run> {

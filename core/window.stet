@@ -203,6 +203,45 @@ internal proof fn covers_letters(scale: Scale, start: u32, end: u32, column: Int
   columns_and_letters(scale, last_of(start, end), column)
 }
 
+// Where a stretch of letters that starts here is drawn from.
+internal spec fn Scale.left_edge(self, position: Int) -> Int {
+  if position < @start { 0 } else { @column_near(position) + @slot }
+}
+
+// Only an insertion with a slot of its own is drawn before its left edge, and it ends there.
+internal proof fn covers_from_edge(scale: Scale, start: u32, end: u32) {
+  require start <= end
+  claim if scale.columns_covered(start, end) is some(own) {
+    if start == end and scale.slot > 0 {
+      own.end == scale.left_edge(start)
+    } else {
+      own.start == scale.left_edge(start)
+    }
+  }
+
+  unfold scale.column_near(start)
+}
+
+// A mark that ends before a column's first letter is only in earlier columns.
+internal proof fn covers_before(scale: Scale, start: u32, end: u32, column: Int) {
+  require 0 <= column < scale.width, last_of(start, end) < scale.letters_of(column).start
+
+  claim every x: Int {
+    if scale.covers(start, end, x) { x < column }
+  }
+
+  spec (last, letter) = (last_of(start, end), scale.letters_of(column).start)
+  covers_within(scale, start, end, start, last)
+  if scale.start <= last {
+    both_directions_agree(scale, last, column)
+    both_directions_agree(scale, letter, column)
+    column_near_rises(scale, last, letter)
+    unfold scale.column_near(last)
+    unfold scale.column_near(letter)
+    unfold scale.column_after(last)
+  }
+}
+
 // A quicker way from letters to columns, for when letters share pixels. It multiplies by the
 // columns for each letter, which it keeps as 64 bits after the point, rounded up.
 internal type Squeeze {

@@ -450,3 +450,102 @@ proof fn section_joins_row(
   prove ranking.are_more_blocks(more_blocks, row, part, first_rank, end_rank)
   blocks_join(ranking, shelf, part, row, first_rank, end_rank, blocks, more_blocks, joined)
 }
+
+proof fn lone_rank_is_found(ranking: Ranking, summary: Marks, rank: Int, at: Int) {
+  spec blocks = summary.lone
+
+  require ranking.are_marks(summary, none), ranking.lists_all(blocks, ranking.tallies.size)
+  require ranking.recurring_count <= rank < ranking.tallies.size,
+    0 <= at < blocks.size,
+    blocks[at].first_rank <= rank
+  require at + 1 == blocks.size or rank < blocks[at + 1].first_rank
+
+  spec k = rank - blocks[at].first_rank
+  claim lone.is_shelved(ranking.shelves, ranking.shapes, blocks[at])
+    and lone.starts_well(blocks[at])
+  claim k < blocks[at].marks.size and ranking.tallies[rank] == tally_of(blocks[at].marks[k])
+
+  unfold ranking.has_blocks(blocks, none, 1 << 32, ranking.tallies.size)
+  lone.line_is_sorted(ranking.shelves, ranking.shapes, blocks)
+  prove any mark in blocks[at].marks { mark.number == rank }
+  prove lone.lists(blocks, blocks[at].marks[k])
+}
+
+proof fn lone_can_compete(
+  ranking: Ranking,
+  marks: Marks,
+  row: Int?,
+  scale: Scale,
+  before: [u32],
+  winners: [u32],
+) {
+  require ranking.is_right(),
+    ranking.are_marks(marks, row),
+    every winner in before { winner >= matching }
+  require track.is_lowered(scale, marks.recurring.spans, before, winners)
+  claim lone.is_line(ranking.shelves, ranking.shapes, marks.lone)
+  claim every mark: Mark {
+    if lone.lists(marks.lone, mark) {
+      lone.can_be_drawn(ranking.shapes, mark)
+        and every winner in winners { winner < mark.number or winner >= matching }
+    }
+  }
+
+  unfold ranking.has_spans(marks.recurring.spans, row, 0, 1 << 32)
+  unfold ranking.has_blocks(marks.lone, row, 1 << 32, ranking.tallies.size)
+}
+
+proof fn strongest_wins(
+  ranking: Ranking,
+  marks: Marks,
+  row: Int?,
+  scale: Scale,
+  before: [u32],
+  with_recurring: [u32],
+  winners: [u32],
+  kinds: [u8],
+  x: Int,
+) {
+  spec spans = marks.recurring.spans
+
+  require ranking.is_right(),
+    ranking.are_marks(marks, row),
+    0 <= x < before.size,
+    before[x] >= matching
+  require track.is_lowered(scale, spans, before, with_recurring),
+    every span in spans { track.is_beaten(scale, span, with_recurring) }
+  require lone.are_won(scale, ranking.shapes, marks.lone, with_recurring, winners, kinds)
+  require every block in marks.lone {
+    lone.are_beaten(scale, ranking.shapes, block.marks, block.marks.size, winners)
+  }
+
+  claim ranking.is_winner(row, scale, x, winners[x], before[x])
+  claim if ranking.recurring_count <= winners[x] < matching {
+    kinds[x] == ranking.kind_of(winners[x])
+  }
+
+  unfold ranking.has_spans(spans, row, 0, 1 << 32)
+  unfold ranking.has_blocks(marks.lone, row, 1 << 32, ranking.tallies.size)
+  prove every block in marks.lone {
+    every mark in block.marks { lone.lists(marks.lone, mark) }
+  }
+
+  prove every each in ranking.edits {
+    if is_in_line(each, ranking.placed, row) and ranking.is_drawn(scale, each, x) {
+      any rank in Int(winners[x])..ranking.tallies.size { is_tally_of(ranking.tallies[rank], each) }
+    }
+  } by {
+    cases support_of(ranking.edits, each.position, each.change_number) == 1
+  }
+
+  prove winners[x] == before[x]
+      or (winners[x] < ranking.tallies.size and any each in ranking.edits {
+        is_in_line(each, ranking.placed, row)
+          and ranking.is_drawn(scale, each, x)
+          and is_tally_of(ranking.tallies[winners[x]], each)
+      }) by {
+    cases winners[x] == with_recurring[x]
+  }
+
+  unfold ranking.is_winner(row, scale, x, winners[x], before[x])
+}

@@ -60,7 +60,7 @@ internal proof fn blocks_stay(
   }
 }
 
-spec fn starts_well(block: Block) -> Bool {
+internal spec fn starts_well(block: Block) -> Bool {
   block.marks.size > 0
     and block.first == block.marks[0].position
     and block.first_rank == block.marks[0].number
@@ -144,7 +144,7 @@ internal spec fn are_joined(
     }
 }
 
-spec fn is_shelved(all_bytes: [List<u8>], shapes: [Shape], block: Block) -> Bool {
+internal spec fn is_shelved(all_bytes: [List<u8>], shapes: [Shape], block: Block) -> Bool {
   shelf = shelves.shelf_of(block.place)
   0 <= shelf < all_bytes.size and is_on_shelf(all_bytes[shelf], shelf, shapes, block)
 }
@@ -229,4 +229,438 @@ internal proof fn lines_join(
       joined[blocks.size + at].marks[k] == shifted(mark, first_rank)
     }
   }
+}
+
+spec fn shape_of(shapes: [Shape], mark: Mark) -> Shape {
+  shapes.get(mark.change_number) else Shape { overhang: 0, kind: 0 }
+}
+
+internal spec fn end_of(position: u32, shape: Shape) -> u32 {
+  u32(min(position + shape.overhang + Int(shape.kind != insertion_kind), 0xffff_ffff))
+}
+
+// Its end is a position, and its rank beats letters that match.
+internal spec fn can_be_drawn(shapes: [Shape], mark: Mark) -> Bool {
+  mark.number < matching
+    and mark.change_number < shapes.size
+    and last_letter(shapes, mark) + Int(shape_of(shapes, mark).kind != insertion_kind)
+      <= 0xffff_ffff
+}
+
+spec fn is_in(scale: Scale, shapes: [Shape], mark: Mark, x: Int) -> Bool {
+  is_drawn(scale, mark.position, shape_of(shapes, mark), x)
+}
+
+internal spec fn are_unpacked(shapes: [Shape], own: [Mark], marks: Unpacked) -> Bool {
+  marks.count == own.size and every k, mark in own {
+    marks.lasts[k] == last_letter(shapes, mark)
+      and marks.changes[k] == mark.change_number
+      and marks.ranks[k] == mark.number
+  }
+}
+
+// Each column of the first `count` marks has gone to that mark, or to a stronger difference.
+internal spec fn are_beaten(
+  scale: Scale,
+  shapes: [Shape],
+  marks: [Mark],
+  count: Int,
+  winners: [u32],
+) -> Bool {
+  count <= marks.size and every k in 0..count {
+    every x, winner in winners {
+      if is_in(scale, shapes, marks[k], x) { winner <= marks[k].number }
+    }
+  }
+}
+
+spec fn has_taken(
+  scale: Scale,
+  shapes: [Shape],
+  marks: [Mark],
+  x: Int,
+  winner: u32,
+  kind: u8,
+) -> Bool {
+  any mark in marks {
+    mark.number == winner and shape_of(shapes, mark).kind == kind and is_in(scale, shapes, mark, x)
+  }
+}
+
+// A column has only changed hands if a stronger mark that covers it has taken it, and set its kind.
+internal spec fn are_won(
+  scale: Scale,
+  shapes: [Shape],
+  blocks: [Block],
+  before: [u32],
+  winners: [u32],
+  kinds: [u8],
+) -> Bool {
+  before.size == winners.size == kinds.size and every x, winner in winners {
+    winner == before[x]
+      or (winner < before[x]
+        and any block in blocks { has_taken(scale, shapes, block.marks, x, winner, kinds[x]) })
+  }
+}
+
+// The same of one block's marks, which only write before `filled`.
+spec fn are_taken(
+  scale: Scale,
+  shapes: [Shape],
+  own: [Mark],
+  old_winners: [u32],
+  old_kinds: [u8],
+  old_filled: Int,
+  winners: [u32],
+  kinds: [u8],
+  filled: Int,
+) -> Bool {
+  old_winners.size == old_kinds.size == winners.size == kinds.size
+    and 0 <= old_filled <= filled <= winners.size
+    and every x, winner in winners {
+      if winner == old_winners[x] {
+        x >= old_filled or kinds[x] == old_kinds[x]
+      } else {
+        winner < old_winners[x]
+          and x < filled
+          and has_taken(scale, shapes, own, x, winner, kinds[x])
+      }
+    }
+}
+
+proof fn takings_join(
+  scale: Scale,
+  shapes: [Shape],
+  own: [Mark],
+  first: [u32],
+  first_kinds: [u8],
+  first_filled: Int,
+  second: [u32],
+  second_kinds: [u8],
+  second_filled: Int,
+  third: [u32],
+  third_kinds: [u8],
+  third_filled: Int,
+) {
+  require are_taken(
+    scale, shapes, own, first, first_kinds, first_filled, second, second_kinds, second_filled,
+  )
+  require are_taken(
+    scale, shapes, own, second, second_kinds, second_filled, third, third_kinds, third_filled,
+  )
+  claim are_taken(
+    scale, shapes, own, first, first_kinds, first_filled, third, third_kinds, third_filled,
+  )
+}
+
+proof fn one_more_block(
+  scale: Scale,
+  shapes: [Shape],
+  blocks: [Block],
+  at: Int,
+  before: [u32],
+  old_winners: [u32],
+  old_kinds: [u8],
+  old_filled: Int,
+  winners: [u32],
+  kinds: [u8],
+  filled: Int,
+) {
+  require 0 <= at < blocks.size, are_won(scale, shapes, blocks, before, old_winners, old_kinds)
+  require are_taken(
+    scale,
+    shapes,
+    blocks[at].marks,
+    old_winners,
+    old_kinds,
+    old_filled,
+    winners,
+    kinds,
+    filled,
+  )
+  require every x in old_filled..winners.size { old_winners[x] == before[x] }
+  claim are_won(scale, shapes, blocks, before, winners, kinds)
+}
+
+// The marks still to come have at least this position and rank. A column that has a difference is
+// lost to them, and so is each that they cover before `filled`, apart from an insertion's slot.
+spec fn is_ready(scale: Scale, winners: [u32], filled: Int, position: Int, rank: Int) -> Bool {
+  every x, winner in winners {
+    winner < rank or (winner >= matching and (x >= filled or x < scale.left_edge(position)))
+  }
+}
+
+spec fn is_ready_after(scale: Scale, own: [Mark], count: Int, winners: [u32], filled: Int) -> Bool {
+  0 <= count <= own.size
+    and own.size > 0
+    and if count == 0 {
+      is_ready(scale, winners, filled, own[0].position, own[0].number)
+    } else {
+      is_ready(scale, winners, filled, own[count - 1].position, own[count - 1].number + 1)
+    }
+}
+
+proof fn ready_for_next(scale: Scale, own: [Mark], k: Int, winners: [u32], filled: Int) {
+  require are_in_order(own), k < own.size, is_ready_after(scale, own, k, winners, filled)
+  claim is_ready(scale, winners, filled, own[k].position, own[k].number)
+
+  if k > 0 {
+    window.column_near_rises(scale, own[k - 1].position, own[k].position)
+  }
+}
+
+spec fn can_compete(
+  scale: Scale,
+  shapes: [Shape],
+  own: [Mark],
+  marks: Unpacked,
+  winners: [u32],
+  kinds: [u8],
+  filled: Int,
+) -> Bool {
+  are_in_order(own)
+    and are_unpacked(shapes, own, marks)
+    and (every mark in own { can_be_drawn(shapes, mark) })
+    and winners.size == kinds.size == scale.width
+    and 0 <= filled <= scale.width
+    and is_ready_after(scale, own, 0, winners, filled)
+}
+
+// Each column before `open` has a difference, or is before this position's.
+spec fn are_closed(scale: Scale, winners: [u32], open: Int, position: Int) -> Bool {
+  every x, winner in winners {
+    x >= open or winner < matching or x < scale.column_near(position)
+  }
+}
+
+spec fn is_bounded(shapes: [Shape], block: Block) -> Bool {
+  every mark in block.marks {
+    block.first <= mark.position
+      and block.first_rank <= mark.number
+      and last_letter(shapes, mark) <= block.reach
+  }
+}
+
+internal proof fn line_is_sorted(all_bytes: [List<u8>], shapes: [Shape], blocks: [Block]) {
+  require is_line(all_bytes, shapes, blocks)
+  claim every block in blocks {
+    is_shelved(all_bytes, shapes, block) and starts_well(block) and is_bounded(shapes, block)
+  }
+
+  claim every later in 0..blocks.size {
+    every earlier in 0..later {
+      spec (left, right) = (blocks[earlier], blocks[later])
+      left.reach <= right.reach
+        and left.first <= right.first
+        and left.first_rank < right.first_rank
+        and every mark in left.marks {
+          mark.position <= right.first and mark.number < right.first_rank
+        }
+    }
+  }
+
+  unfold is_line(all_bytes, shapes, blocks)
+  unfold are_in_line(blocks)
+  prove every later in 0..blocks.size {
+    every earlier in 0..later { blocks[earlier].reach <= blocks[later].reach }
+  }
+}
+
+proof fn are_outside(scale: Scale, shapes: [Shape], block: Block, winners: [u32]) {
+  require is_bounded(shapes, block), block.reach < scale.start or scale.end <= block.first
+  claim are_beaten(scale, shapes, block.marks, block.marks.size, winners)
+
+  prove every mark in block.marks {
+    every x: Int { not is_in(scale, shapes, mark, x) }
+  } by {
+    window.covers_within(
+      scale,
+      mark.position,
+      end_of(mark.position, shape_of(shapes, mark)),
+      block.first,
+      block.reach,
+    )
+  }
+}
+
+// A block that ends before the first open column can be skipped, and so can all if there's none.
+proof fn closed_columns_are_won(
+  scale: Scale,
+  shapes: [Shape],
+  next: Block,
+  block: Block,
+  winners: [u32],
+  filled: Int,
+  open: Int,
+) {
+  require winners.size == scale.width,
+    is_bounded(shapes, block),
+    next.first <= block.first,
+    next.first_rank <= block.first_rank
+  require is_ready(scale, winners, filled, next.first, next.first_rank),
+    are_closed(scale, winners, open, next.first)
+  require open == scale.width
+    or (0 <= open < scale.width and block.reach < scale.letters_of(open).start)
+  claim are_beaten(scale, shapes, block.marks, block.marks.size, winners)
+
+  prove every mark in block.marks {
+    every x: Int {
+      if is_in(scale, shapes, mark, x) { scale.column_near(next.first) <= x < open }
+    }
+  } by {
+    spec end = end_of(mark.position, shape_of(shapes, mark))
+    window.covers_within(scale, mark.position, end, next.first, block.reach)
+    if open < scale.width { window.covers_before(scale, mark.position, end, open) }
+  }
+}
+
+// Zoomed out, the column after a mark's last, or 0 if it's before the window.
+spec fn end_column(scale: Scale, shapes: [Shape], own: [Mark], k: Int) -> Int {
+  mark = own.get(k) else return 0
+  if last_letter(shapes, mark) < scale.start {
+    0
+  } else {
+    scale.column_near(last_letter(shapes, mark)) + 1
+  }
+}
+
+proof fn is_in_squeezed(scale: Scale, shapes: [Shape], own: [Mark], k: Int) {
+  require scale.letter_count() > scale.width, 0 <= k < own.size, can_be_drawn(shapes, own[k])
+
+  spec position = own[k].position
+  claim scale.left_edge(position) == scale.column_near(position) by {
+    unfold scale.column_near(position)
+  }
+
+  claim every x: Int {
+    is_in(scale, shapes, own[k], x)
+      == (position < scale.end
+        and scale.column_near(position) <= x < end_column(scale, shapes, own, k))
+  } by {
+    window.covers_squeezed(scale, position, end_of(position, shape_of(shapes, own[k])), x)
+  }
+}
+
+// Marks that go no further than the one before them have lost all of their columns already.
+proof fn passed_marks_lose(
+  scale: Scale,
+  shapes: [Shape],
+  own: [Mark],
+  from: Int,
+  to: Int,
+  winners: [u32],
+  filled: Int,
+) {
+  require scale.letter_count() > scale.width,
+    are_in_order(own),
+    every mark in own { can_be_drawn(shapes, mark) }
+  require from <= to <= own.size,
+    are_beaten(scale, shapes, own, from, winners),
+    is_ready_after(scale, own, from, winners, filled)
+  require end_column(scale, shapes, own, from - 1) <= filled
+  require every k in from..to {
+    end_column(scale, shapes, own, k) <= end_column(scale, shapes, own, k - 1)
+  }
+
+  decreases to - from
+  claim are_beaten(scale, shapes, own, to, winners)
+    and is_ready_after(scale, own, to, winners, filled)
+
+  if from < to {
+    ready_for_next(scale, own, from, winners, filled)
+    is_in_squeezed(scale, shapes, own, from)
+    passed_marks_lose(scale, shapes, own, from + 1, to, winners, filled)
+  }
+}
+
+proof fn rest_are_outside(
+  scale: Scale,
+  shapes: [Shape],
+  own: [Mark],
+  k: Int,
+  winners: [u32],
+  filled: Int,
+) {
+  require are_in_order(own),
+    are_beaten(scale, shapes, own, k, winners),
+    is_ready_after(scale, own, k, winners, filled)
+  require k < own.size, scale.end <= own[k].position
+  claim are_beaten(scale, shapes, own, own.size, winners)
+    and is_ready_after(scale, own, own.size, winners, filled)
+
+  ready_for_next(scale, own, k, winners, filled)
+  window.column_near_rises(scale, own[k].position, own[own.size - 1].position)
+  prove every j in k..own.size {
+    every x: Int { not is_in(scale, shapes, own[j], x) }
+  } by {
+    window.covers_within(
+      scale,
+      own[j].position,
+      end_of(own[j].position, shape_of(shapes, own[j])),
+      0,
+      1 << 32,
+    )
+  }
+}
+
+spec fn are_painted(
+  old_winners: [u32],
+  old_kinds: [u8],
+  left: Int,
+  right: Int,
+  rank: u32,
+  kind: u8,
+  winners: [u32],
+  kinds: [u8],
+) -> Bool {
+  old_winners.size == old_kinds.size == winners.size == kinds.size and every x, winner in winners {
+    if left <= x < right {
+      winner == min(old_winners[x], rank) and kinds[x] == kind
+    } else {
+      winner == old_winners[x] and kinds[x] == old_kinds[x]
+    }
+  }
+}
+
+proof fn one_squeezed(
+  scale: Scale,
+  shapes: [Shape],
+  own: [Mark],
+  k: Int,
+  old_winners: [u32],
+  old_kinds: [u8],
+  old_filled: Int,
+  winners: [u32],
+  kinds: [u8],
+  filled: Int,
+) {
+  require scale.letter_count() > scale.width,
+    are_in_order(own),
+    0 <= k < own.size,
+    can_be_drawn(shapes, own[k])
+  require are_beaten(scale, shapes, own, k, old_winners),
+    is_ready_after(scale, own, k, old_winners, old_filled)
+
+  spec left = max(old_filled, scale.column_near(own[k].position))
+
+  require own[k].position < scale.end,
+    0 <= old_filled <= winners.size == scale.width,
+    filled == max(left, end_column(scale, shapes, own, k))
+  require are_painted(
+    old_winners,
+    old_kinds,
+    left,
+    filled,
+    own[k].number,
+    shape_of(shapes, own[k]).kind,
+    winners,
+    kinds,
+  )
+
+  claim are_beaten(scale, shapes, own, k + 1, winners)
+    and is_ready_after(scale, own, k + 1, winners, filled)
+  claim are_taken(scale, shapes, own, old_winners, old_kinds, old_filled, winners, kinds, filled)
+
+  ready_for_next(scale, own, k, old_winners, old_filled)
+  is_in_squeezed(scale, shapes, own, k)
 }
