@@ -1,18 +1,21 @@
 // Holds what's worked out once for a set of reads, so that any window is quick to draw.
 
 import parallel
+import ./census { support_of }
 import ./cover { Cover }
 import ./depth { Profile }
-import ./differences { Difference, Differences }
+import ./differences { Difference, Differences, is_in_line }
+import ./lone
 import ./paint { Reference, Scene, Style }
 import ./picture { Picture }
 import ./reads { Intake, Reads }
 import ./rows { Packing, Spacing, top_rows }
 import ./search
 import ./sections
-import ./stored { Span, are_in_order }
-import ./view { Line, View }
-import ./window { BadWindow, Range, Scale, Window }
+import ./stored { Span, StoredEdit, are_in_order }
+import ./track
+import ./view { Line, Run, View, are_runs, is_shown, winner_in }
+import ./window { BadWindow, Range, Scale, Window, covers_from_edge, covers_is }
 
 pub type Pileup {
   packing: Packing,
@@ -27,9 +30,13 @@ pub type Pileup {
   claim @differences.ranking.placed == @packing.rows()
   claim @profile.reads == @reads and @cover.reads == @reads and @cover.placed == @packing.rows()
 
+spec fn Pileup.edits(self) -> [StoredEdit] { @differences.ranking.edits }
+
 // Packs the reads into as many rows as they need. A window then shows as many as it has room for.
 pub fn Pileup.new(take reads: Reads, spacing: Spacing = 2) -> Pileup {
   claim result.reads == (old reads).all() and result.spacing == spacing
+  claim result.edits() == (old reads).all_edits()
+    and result.differences.changes == (old reads).all_changes()
 
   Intake { spans, edits, changes } = reads.finish()
   all: ProofOnly<List<Span>> = proof_only(spans.all)
@@ -116,6 +123,12 @@ pub fn Pileup.difference_count(self) -> Int { @differences.size }
 pub fn Pileup.difference(self, rank: Int) -> Difference {
   require 0 <= rank < @difference_count()
 
+  // It's a change that some read has there, and its support counts every edit that's the same.
+  spec tally = @differences.ranking.tallies[rank]
+  claim result.position == tally.position
+    and result.change == @differences.changes[tally.change_number]
+  claim 0 < result.support == support_of(@edits(), tally.position, tally.change_number)
+
   @differences.get(rank)
 }
 
@@ -129,18 +142,104 @@ pub fn Pileup.view(self, window: Window) -> View fails BadWindow {
       and every x, own in result.depths { depth.is_column(@reads, Scale.new(window), x, own) }
   }
 
+  // The summary and each row that the window asks for show their own strongest differences.
+  claim if succeeds { @are_shown(result.summary, none, Scale.new(window)) }
+  claim if succeeds {
+    result.rows.size == max(min(window.rows, @row_count() - window.first_row), 0)
+      and every at, runs in result.rows {
+        @are_shown(runs, window.first_row + at, Scale.new(window))
+      }
+  }
+
   scale = Scale.new(window)
   shown = @rows_in(window)
   (read_count, left_out) = @count_reads_in(scale, shown)
   View {
     depths: @profile.columns(scale),
     summary: Line.of_summary(@differences, scale).runs(),
-    rows: parallel.filled_by(shown.end - shown.start, at => {
-      Line.of_row(shown.start + at, @cover, @differences, scale).runs()
-    }),
+    rows: parallel.filled_by(shown.end - shown.start, at => @runs_of(shown.start + at, scale)),
     read_count,
     left_out,
   }
+}
+
+fn Pileup.runs_of(self, row: Int, scale: Scale) -> List<Run> {
+  claim @are_shown(result, row, scale)
+
+  Line.of_row(row, @cover, @differences, scale).runs()
+}
+
+spec fn Pileup.are_shown(self, runs: [Run], row: Int?, scale: Scale) -> Bool {
+  are_runs(runs, scale.width) and every x in 0..scale.width {
+    is_shown(@differences.ranking, @reads, row, scale, x, winner_in(runs, x))
+  }
+}
+
+// No difference is lost at any zoom, except to one with at least as much support. That holds in the
+// summary for every read, and in its own row for each read that's shown.
+pub proof fn no_difference_is_lost(stack: Pileup, window: Window, each: StoredEdit) {
+  require stack.edits().has(each), window.start <= each.position < window.end
+
+  spec support = support_of(stack.edits(), each.position, each.change_number)
+  claim if stack.view(window) returns shown {
+    stack.has_rival(shown.summary, Scale.new(window), each, support)
+      and every at, runs in shown.rows {
+        if stack.packing.rows().get(each.owner) == window.first_row + at {
+          stack.has_rival(runs, Scale.new(window), each, support)
+        }
+      }
+  }
+
+  if stack.view(window) returns shown {
+    stack_has_rival(stack, shown.summary, none, Scale.new(window), each)
+    prove every at, runs in shown.rows {
+      if stack.packing.rows().get(each.owner) == window.first_row + at {
+        stack.has_rival(runs, Scale.new(window), each, support)
+      }
+    } by {
+      stack_has_rival(stack, runs, window.first_row + at, Scale.new(window), each)
+    }
+  }
+}
+
+// In one of the columns of the edit's first letter, a run shows a difference with this much
+// support.
+spec fn Pileup.has_rival(self, runs: [Run], scale: Scale, each: StoredEdit, support: Int) -> Bool {
+  tallies = @differences.ranking.tallies
+  any run in runs {
+    run.left < scale.column_after(each.position)
+      and scale.column_near(each.position) < run.right
+      and run.rank is some(rank)
+      and rank < tallies.size
+      and tallies[rank].support >= support
+  }
+}
+
+proof fn stack_has_rival(stack: Pileup, runs: [Run], row: Int?, scale: Scale, each: StoredEdit) {
+  spec ranking = stack.differences.ranking
+
+  require stack.are_shown(runs, row, scale),
+    stack.edits().has(each),
+    scale.start <= each.position < scale.end
+  require is_in_line(each, ranking.placed, row)
+
+  claim stack.has_rival(
+    runs,
+    scale,
+    each,
+    support_of(stack.edits(), each.position, each.change_number),
+  )
+
+  spec end = lone.end_of(each.position, ranking.shape_of(each.change_number))
+  spec x = scale.column_near(each.position) + if end == each.position { 0 } else { scale.slot }
+  covers_is(scale, each.position, end)
+  covers_from_edge(scale, each.position, end)
+  unfold scale.column_near(each.position)
+  unfold scale.column_after(each.position)
+  prove ranking.is_drawn(scale, each, x) and 0 <= x < scale.width
+  prove is_shown(ranking, stack.reads, row, scale, x, winner_in(runs, x))
+  unfold ranking.is_winner(row, scale, x, winner_in(runs, x), track.blank)
+  unfold ranking.is_winner(row, scale, x, winner_in(runs, x), track.matching)
 }
 
 // Draws a window. The picture is as wide as the window, and as tall as its rows need.

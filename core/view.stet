@@ -1,8 +1,9 @@
 // What each pixel of a window shows, before any colors are chosen.
 
-import ./cover { Cover }
+import ./cover { Cover, has_read }
 import ./depth { Depth }
-import ./differences { Differences }
+import ./differences { Differences, Ranking }
+import ./stored { Span }
 import ./track { blank, matching }
 import ./window { Scale }
 
@@ -28,11 +29,60 @@ pub data View {
 // that they can be read 64 columns at a time.
 internal data Line { width: Int, winners: List<u32>, kinds: List<u8> }
 
+// What a row, or the summary if that's none, has to show in a column: the strongest difference
+// that's drawn there, or else letters that match if one of the row's reads is there, or else
+// nothing.
+internal spec fn is_shown(
+  ranking: Ranking,
+  reads: [Span],
+  row: Int?,
+  scale: Scale,
+  column: Int,
+  winner: u32,
+) -> Bool {
+  has_a_read = row is some(own) and has_read(reads, ranking.placed, own, scale, column)
+  ranking.is_winner(row, scale, column, winner, if has_a_read { matching } else { blank })
+}
+
+internal spec fn Line.shows(
+  self,
+  ranking: Ranking,
+  reads: [Span],
+  row: Int?,
+  scale: Scale,
+) -> Bool {
+  @width == scale.width and @winners.size == @kinds.size == @width + 128 and every x in 0..@width {
+    is_shown(ranking, reads, row, scale, x, @winners[x])
+      and if ranking.recurring_count <= @winners[x] < matching {
+        @kinds[x] == ranking.kind_of(@winners[x])
+      }
+  }
+}
+
+// The winner of a column, going by a line's runs.
+internal spec fn winner_in(runs: [Run], column: Int) -> u32 {
+  run = runs.first_where(each => each.left <= column < each.right) else return blank
+  run.rank else matching
+}
+
+// The runs go from left to right, and no two share a column.
+internal spec fn are_runs(runs: [Run], width: Int) -> Bool {
+  every later, run in runs {
+    run.left < run.right <= width
+      and (run.rank else 0) < matching
+      and every earlier in 0..later { runs[earlier].right <= run.left }
+  }
+}
+
 fn Line.new(width: Int) -> Line {
   Line { width, winners: List.filled(width + 128, blank), kinds: List.filled(width + 128, u8(0)) }
 }
 
 internal fn Line.of_row(row: Int, cover: Cover, differences: Differences, scale: Scale) -> Line {
+  claim if cover.placed == differences.ranking.placed {
+    result.shows(differences.ranking, cover.reads, row, scale)
+  }
+
   var line = Line.new(scale.width)
   cover.fill(row, scale, edit line.winners[..scale.width])
   differences.compete(row, scale, edit line.winners[..scale.width], edit line.kinds[..scale.width])
@@ -40,14 +90,28 @@ internal fn Line.of_row(row: Int, cover: Cover, differences: Differences, scale:
 }
 
 internal fn Line.of_summary(differences: Differences, scale: Scale) -> Line {
+  claim result.shows(differences.ranking, [], none, scale)
+
   var line = Line.new(scale.width)
   differences.compete(none, scale, edit line.winners[..scale.width], edit line.kinds[..scale.width])
   line
 }
 
 internal simd fn Line.runs(self) -> List<Run> {
+  proved require 0 <= @width <= @winners.size
+  claim are_runs(result, @width) and every x in 0..@width { winner_in(result, x) == @winners[x] }
+
   var runs = List<Run>(), left = 0
   while left < @width {
+    invariant 0 <= left <= @width and are_runs(runs, left)
+    invariant every run in runs {
+      every x in Int(run.left)..run.right { @winners[x] == (run.rank else matching) }
+    }
+
+    invariant every x in 0..left {
+      @winners[x] == blank or any run in runs { run.left <= x < run.right }
+    }
+
     (winner, right) = (@winners[left], @end_of_run(left))
     if winner != blank {
       rank = if winner == matching { none } else { some(winner) }
@@ -61,6 +125,10 @@ internal simd fn Line.runs(self) -> List<Run> {
 }
 
 internal inline fn Line.end_of_run(self, left: Int) -> Int {
+  claim if left < @width {
+    left < result <= @width and every x in left..result { @winners[x] == @winners[left] }
+  }
+
   winner = @winners[left]
   if @winners[left + 1] != winner { return left + 1 }
   left + (@winners[left..@width].find_where(other => other != winner) else @width - left)
