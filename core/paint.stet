@@ -3,15 +3,18 @@
 //
 // Each of those, and each row, is a band of lines that one core works out and paints.
 
+part proofs/paint
+
 import masks
 import parallel
 import ./cover { Cover }
 import ./depth { Depth }
 import ./differences { Differences }
-import ./picture { Color, Picture, Rectangle, blend, glyph_height, glyph_width, text_width }
-import ./reads { Base, gap_kind, insertion_kind }
+import ./picture { Color, Picture, Rectangle, blend, glyph_height, glyph_width, is_mix, text_width }
+import ./reads { Base, Change, gap_kind, insertion_kind }
+import ./stored { Span }
 import ./track { blank, matching }
-import ./view { Line }
+import ./view { Line, is_shown }
 import ./window { Range, Scale }
 
 const text_line = glyph_height + 4
@@ -67,6 +70,82 @@ internal data Scene {
   left_out: Int,
 }
 
+// The pixel has the color of the column's winner. Once letters share pixels, a difference in one
+// read has 15% of its color, and one in more reads has at least twice that.
+internal spec fn is_painted(
+  differences: Differences,
+  colors: Colors,
+  scale: Scale,
+  winner: u32,
+  pixel: Color,
+) -> Bool {
+  opaque
+
+  tally = differences.ranking.tallies.get(winner)
+    else return pixel == if winner == blank { colors.background } else { colors.matching }
+  change = differences.changes.get(tally.change_number) else return false
+  color = color_for(colors, change)
+  if scale.letter_count() <= scale.width { return pixel == color }
+  if tally.support == 1 { return is_mix(pixel, color, colors.matching, 15) }
+  any percent in 30..101 { is_mix(pixel, color, colors.matching, percent) }
+}
+
+spec fn color_for(colors: Colors, change: Change) -> Color {
+  match change {
+    :mismatch(base) => colors.bases[Int(base)]
+    :gap(_) => colors.gap
+    :insertion(_) => colors.insertion
+  }
+}
+
+// The line of pixels that begins at `at` shows a row, or the summary if that's none.
+internal spec fn is_line_painted(
+  differences: Differences,
+  reads: [Span],
+  row: Int?,
+  colors: Colors,
+  scale: Scale,
+  pixels: [Color],
+  at: Int,
+) -> Bool {
+  0 <= at <= pixels.size - scale.width and every x in 0..scale.width {
+    any winner: u32 {
+      is_shown(differences.ranking, reads, row, scale, x, winner)
+        and is_painted(differences, colors, scale, winner, pixels[at + x])
+    }
+  }
+}
+
+// The middle line of the summary shows it, and so does that of each row in `shown`. A gap is only a
+// thin line, so the others may have the background.
+internal spec fn is_stack_painted(
+  differences: Differences,
+  reads: [Span],
+  shown: Range,
+  style: Style,
+  scale: Scale,
+  pixels: [Color],
+) -> Bool {
+  is_line_painted(
+    differences,
+    reads,
+    none,
+    style.colors,
+    scale,
+    pixels,
+    (style.summary_top() + summary_height / 2) * scale.width,
+  )
+    and every row in shown.start..shown.end {
+      spec y = style.row_top(0) + (row - shown.start) * style.row_height + middle_of_row(style)
+      is_line_painted(differences, reads, row, style.colors, scale, pixels, y * scale.width)
+    }
+}
+
+spec fn middle_of_row(style: Style) -> Int { (style.row_height - Int(style.row_height >= 3)) / 2 }
+
+// Letters are too narrow to have their names written over them.
+internal spec fn is_unlettered(scale: Scale) -> Bool { scale.width / scale.letter_count() < 7 }
+
 // Each kind of change at each strength, from 0 to 100 percent.
 type Palette = [[Color; 101]; 7]
 
@@ -79,39 +158,124 @@ type Painter {
   means: List<u32>,
   peak: Int,
 }
+  claim every kind in 0..7 {
+    every percent in 0..101 {
+      is_mix(
+        @palette[kind][percent],
+        color_of_kind(@style.colors, kind),
+        @style.colors.matching,
+        percent,
+      )
+    }
+  }
 
 // The bands above the stack.
 const header_bands = 4
 
 internal fn paint(scene: Scene, reference: Reference, style: Style) -> Picture {
+  proved require scene.cover.placed == scene.differences.ranking.placed,
+    scene.shown.start <= scene.shown.end
+  proved require scene.summary.shows(scene.differences.ranking, [], none, scene.scale)
+  claim result.width == scene.scale.width
+  claim if is_unlettered(scene.scale) {
+    is_stack_painted(
+      scene.differences, scene.cover.reads, scene.shown, style, scene.scale, result.pixels,
+    )
+  }
+
   painter = Painter.new(scene, style)
   (width, row_count) = (scene.scale.width, scene.shown.end - scene.shown.start)
   height = style.row_top(row_count) + text_line
-  var tops: List<Int> = [0, style.graph_top(), style.summary_top() - margin, style.reference_top()]
-  for row in 0..=row_count { tops.push(style.row_top(row)) }
-  tops.push(height)
+  bounds = band_bounds(style, width, row_count, height)
 
   // A list of zeros is the quickest to make, and every band paints all of its own pixels.
-  var pixels = List.filled(width * height, Color(0))
-  parallel.parts(edit pixels, tops.map(top => top * width), (index, edit band) => {
-    match index {
-      0 => painter.ruler(edit band)
-      1 => painter.graph(edit band)
-      2 => painter.summary(edit band)
-      3 => painter.reference(edit band, reference)
-      _ if index - header_bands < row_count => painter.row(edit band, index - header_bands)
-      else => painter.footer(edit band)
+  var pixels = List.filled(bounds[bounds.size - 1], Color(0))
+  parallel.parts(edit pixels, bounds, (index, edit band) => {
+    invariant pixels.size == bounds[bounds.size - 1]
+    invariant every done in 0..index {
+      painter.has_band(done, pixels[bounds[done]..bounds[done + 1]])
     }
+
+    painter.band(edit band, index, reference)
   })
 
+  proof if is_unlettered(scene.scale) { bands_make_the_stack(painter, bounds, pixels) }
   Picture.new(width, height, pixels)
 }
 
+// Where each band's pixels begin, and then where the last one's end.
+fn band_bounds(style: Style, width: Int, row_count: Int, height: Int) -> List<Int> {
+  proved require width > 0,
+    row_count >= 0,
+    height >= style.row_top(0) + row_count * style.row_height
+  claim are_bounds(result, style, width, row_count)
+
+  var tops: List<Int> = [0, style.graph_top(), style.summary_top() - margin, style.reference_top()]
+  spec header_tops = tops
+  for row in 0..row_count + 1 {
+    invariant tops.size == header_bands + row and header_tops.is_prefix_of(tops)
+    invariant every done in 0..row {
+      tops[header_bands + done] == style.row_top(0) + done * style.row_height
+    }
+
+    tops.push(style.row_top(row))
+  }
+
+  tops.push(height)
+  prove every at in 1..tops.size { 0 <= tops[at - 1] <= tops[at] }
+  bounds = tops.map(top => top * width)
+  prove every at in 1..tops.size { 0 <= bounds[at - 1] <= bounds[at] }
+  prove every later in 0..bounds.size {
+    every earlier in 0..later { bounds[earlier] <= bounds[later] }
+  }
+
+  prove every row in 0..row_count { bounds[header_bands + row] == row_at(style, width, row) } by {
+    unfold row_at(style, width, row)
+  }
+
+  bounds
+}
+
+fn Painter.band(self, edit band: [Color], index: Int, reference: Reference) {
+  proved require index >= 0, @scene.cover.placed == @scene.differences.ranking.placed
+  proved require @scene.summary.shows(@scene.differences.ranking, [], none, @scale)
+  claim @has_band(index, band) by { unfold @has_band(index, band) }
+
+  row = index - header_bands
+  match index {
+    0 => @ruler(edit band)
+    1 => @graph(edit band)
+    2 => @summary(edit band)
+    3 => @reference(edit band, reference)
+    _ if row < @scene.shown.end - @scene.shown.start => @row(edit band, row)
+    else => @footer(edit band)
+  }
+}
+
 simd fn Painter.new(scene: Scene, style: Style) -> Painter {
+  claim identical(result.scene, scene) and result.scale == scene.scale and result.style == style
+
   var palette: Palette = [[0; 101]; 7], peak = 0
   for kind in 0..7 {
+    invariant every done in 0..kind {
+      every percent in 0..101 {
+        is_mix(
+          palette[done][percent],
+          color_of_kind(style.colors, done),
+          style.colors.matching,
+          percent,
+        )
+      }
+    }
+
     color = style.colors.of(u8(kind))
+    spec before = palette
     for percent in 0..101 {
+      invariant every done in 0..kind { palette[done] == before[done] }
+      invariant every done in 0..percent {
+        is_mix(palette[kind][done], color, style.colors.matching, done)
+      }
+
       palette[kind][percent] = blend(color, style.colors.matching, percent)
     }
   }
@@ -263,35 +427,74 @@ table base_of(letter: u8) -> Base {
 }
 
 fn Painter.summary(self, edit band: [Color]) {
+  proved require @scene.summary.shows(@scene.differences.ranking, [], none, @scale)
+  claim if is_unlettered(@scale) { @has_line(none, [], band, margin + summary_height / 2) }
+
   (top, bottom) = (margin * @scale.width, (margin + summary_height) * @scale.width)
   band[..top].fill(@style.colors.background)
-  @line(edit band[top..bottom], @scene.summary)
+  proof winners_are_ranks(@scene.differences, [], none, @scale, @scene.summary)
+  @line(edit band[top..bottom], @scene.summary, summary_height)
   band[bottom..].fill(@style.colors.background)
+  prove every x in 0..@scale.width {
+    if is_unlettered(@scale) {
+      @is_ink(@scene.summary.winners[x], band[(margin + summary_height / 2) * @scale.width + x])
+    }
+  }
 }
 
 fn Painter.row(self, edit band: [Color], index: Int) {
-  line = Line.of_row(@scene.shown.start + index, @scene.cover, @scene.differences, @scale)
-  bottom = if @style.row_height >= 3 { band.size - @scale.width } else { band.size }
-  @line(edit band[..bottom], line)
+  proved require @scene.cover.placed == @scene.differences.ranking.placed
+  claim if is_unlettered(@scale) {
+    @has_line(@scene.shown.start + index, @scene.cover.reads, band, middle_of_row(@style))
+  }
+
+  row = @scene.shown.start + index
+  line = Line.of_row(row, @scene.cover, @scene.differences, @scale)
+  height = Int(if @style.row_height >= 3 { @style.row_height - 1 } else { @style.row_height })
+  bottom = height * @scale.width
+  proof winners_are_ranks(@scene.differences, @scene.cover.reads, row, @scale, line)
+  @line(edit band[..bottom], line, height)
   band[bottom..].fill(@style.colors.background)
+  prove 0 <= height / 2 * @scale.width <= bottom - @scale.width
+  prove every x in 0..@scale.width {
+    if is_unlettered(@scale) {
+      @is_ink(line.winners[x], band[height / 2 * @scale.width + x])
+    }
+  }
 }
 
 // Paints the colors on one line, copies that down, and then adds what differs from line to line.
-simd fn Painter.line(self, edit band: [Color], line: Line) {
+simd fn Painter.line(self, edit band: [Color], line: Line, height: Int) {
+  spec middle = height / 2 * @scale.width
+  proved require height > 0,
+    band.size == height * @scale.width,
+    can_be_painted(@scene.differences, @scale, line)
+  claim 0 <= middle <= band.size - @scale.width
+  claim if is_unlettered(@scale) {
+    every x in 0..@scale.width { @is_ink(line.winners[x], band[middle + x]) }
+  }
+
   width = @scale.width
   @color_lone(edit band[..width], line)
   @color_recurring(edit band[..width], line)
+  spec colored = band.first_items(width)
+  prove band.size / width == height
   picture.repeat_line(edit band, width)
+  prove picture.has_line(band, height / 2, colored)
 
-  height = band.size / width
   if height < 3 { return }
   var right = 0
-  for first in 0..width by 64 {
+  for group in 0..width.ceil_div(64) {
+    invariant if is_unlettered(@scale) { picture.has_line(band, height / 2, colored) }
+
+    first = 64 * group
     winners = line.winners[first..first + 64 + narrowest_line]
     var maybe_wide = masks.bitmask_x64(
       k => (winners[k] < matching) & (winners[k] == winners[k + narrowest_line - 1])
     )
     while maybe_wide != 0 {
+      invariant if is_unlettered(@scale) { picture.has_line(band, height / 2, colored) }
+
       left = first + masks.first_set_bit(maybe_wide)
       maybe_wide = masks.clear_first_set_bit(maybe_wide)
       if left < right { continue }
@@ -305,34 +508,74 @@ simd fn Painter.line(self, edit band: [Color], line: Line) {
 
 // Colors every column as if its difference, if it has one, were in a single read.
 inline fn Painter.color_lone(self, edit pixels: [Color], line: Line) {
+  proved require pixels.size == @scale.width, can_be_painted(@scene.differences, @scale, line)
+  claim every x, pixel in pixels {
+    line.winners[x] < @scene.differences.recurring.size or @is_ink(line.winners[x], pixel)
+  }
+
   percent = if @letters_share_pixels() { strength(1, 0) } else { 100 }
   var inks = [Color(0); 8]
   for kind in 0..7 { inks[kind] = @palette[kind][percent] }
+  prove every kind in 0..7 { inks[kind] == @palette[kind][percent] }
 
   (background, gray) = (@style.colors.background, @style.colors.matching)
   (winners, kinds) = (line.winners[..pixels.size], line.kinds[..pixels.size])
   for x in 0..pixels.size {
+    invariant every done in 0..x {
+      winners[done] < @scene.differences.recurring.size or @is_ink(winners[done], pixels[done])
+    }
+
     plain = if winners[x] == blank { background } else { gray }
     pixels[x] = if winners[x] < matching { inks[kinds[x] & 7] } else { plain }
+    proof if @scene.differences.recurring.size <= winners[x] < matching {
+      palette_has_ink(self, winners[x], percent)
+    } else {
+      unfold is_painted(@scene.differences, @style.colors, @scale, winners[x], plain)
+    }
   }
 }
 
 // A run of columns with one winner all get the color of its first.
 inline fn Painter.color_recurring(self, edit pixels: [Color], line: Line) {
+  proved require every x, pixel in pixels {
+    line.winners.get(x) is some(winner)
+      and (winner < @scene.differences.recurring.size or @is_ink(winner, pixel))
+  }
+
+  claim every x, pixel in pixels { @is_ink(line.winners[x], pixel) }
+
   differences = @scene.differences
   (count, fades) = (u32(differences.recurring.size), @letters_share_pixels())
-  for first in 0..pixels.size by 64 {
+  for group in 0..pixels.size.ceil_div(64) {
+    invariant every x, pixel in pixels {
+      (x >= 64 * group and line.winners[x] < count) or @is_ink(line.winners[x], pixel)
+    }
+
+    first = 64 * group
     winners = line.winners[first..first + 64]
     var found = masks.bitmask_x64(k => winners[k] < count)
     while found != 0 {
+      invariant every k in 0..64 {
+        if has_bit(found, k) { winners[k] < count }
+      }
+
+      invariant every other, pixel in pixels {
+        has_bit(found, other - first)
+          or (other >= first + 64 and line.winners[other] < count)
+          or @is_ink(line.winners[other], pixel)
+      }
+
       x = first + masks.first_set_bit(found)
+      prove not has_bit(found, x - 1 - first)
       found = masks.clear_first_set_bit(found)
       differences.prefetch_look(line.winners[x + 64])
       if x > 0 and line.winners[x] == line.winners[x - 1] {
         pixels[x] = pixels[x - 1]
       } else {
         (support, kind) = differences.look_of(line.winners[x])
-        pixels[x] = @palette[kind][if fades { strength(support, @means[x]) } else { 100 }]
+        percent = if fades { strength(support, @means[x]) } else { 100 }
+        proof palette_has_ink(self, line.winners[x], percent)
+        pixels[x] = @palette[kind][percent]
       }
     }
   }
@@ -340,9 +583,20 @@ inline fn Painter.color_recurring(self, edit pixels: [Color], line: Line) {
 
 // A wide gap is a thin line, and a wide mismatch has its letter on it.
 fn Painter.decorate(self, edit band: [Color], run: Range, height: Int, kind: u8) {
+  proved require height >= 3
+
+  spec middle = height / 2 * @scale.width
+  claim if is_unlettered(@scale) {
+    every at, pixel in band {
+      not middle <= at < middle + @scale.width or pixel == (old band)[at]
+    }
+  }
+
   background = @style.colors.background
   if kind == gap_kind {
     inset = (height - 1) / 2 - height / 8
+    prove inset * @scale.width <= middle
+      and middle + @scale.width <= (height - inset) * @scale.width
     @fill(edit band, run, 0, inset, background)
     @fill(edit band, run, height - inset, height, background)
   } else if kind != insertion_kind and @has_room_for_letters(height) {

@@ -51,26 +51,75 @@ internal data Rectangle { left: Int, top: Int, right: Int, bottom: Int }
 
 internal fn fill(edit band: [Color], width: Int, area: Rectangle, color: Color) {
   require 0 <= area.left <= area.right <= width
+  claim every at, pixel in band {
+    area.top * width <= at < area.bottom * width or pixel == (old band)[at]
+  }
 
-  for y in area.top..area.bottom { band.chunk(y, width)[area.left..area.right].fill(color) }
+  spec before = band
+  for y in area.top..area.bottom {
+    invariant every at, pixel in band {
+      area.top * width <= at < area.bottom * width or pixel == before[at]
+    }
+
+    prove area.top * width <= y * width and (y + 1) * width <= area.bottom * width
+    band.chunk(y, width)[area.left..area.right].fill(color)
+  }
+}
+
+// Line `y` of the band has these pixels.
+internal spec fn has_line(band: [Color], y: Int, pixels: [Color]) -> Bool {
+  at = y * pixels.size
+  0 <= at <= band.size - pixels.size and every x, pixel in pixels { band[at + x] == pixel }
 }
 
 // Copies the first line to each of the others.
 internal fn repeat_line(edit band: [Color], width: Int) {
-  for y in 1..band.size / width { band.copy_items(0, y * width, width) }
+  claim if width > 0 {
+    every y in 0..band.size / width { has_line(band, y, (old band).first_items(width)) }
+  }
+
+  spec first = band.first_items(max(width, 0))
+  for y in 1..band.size / width {
+    invariant if width > 0 and width <= band.size {
+      every done in 0..y { has_line(band, done, first) }
+    }
+
+    prove every done in 0..y { 0 <= done * width <= y * width - width or width <= 0 }
+    band.copy_items(0, y * width, width)
+  }
+}
+
+// Its red, its green and its blue are each `percent` of the way from the base's to the color's.
+internal spec fn is_mix(mixed: Color, color: Color, base: Color, percent: Int) -> Bool {
+  opaque
+
+  claim if percent == 100 and result { mixed == color }
+
+  is_part_mixed(mixed % 0x100, color % 0x100, base % 0x100, percent)
+    and is_part_mixed(mixed / 0x100 % 0x100, color / 0x100 % 0x100, base / 0x100 % 0x100, percent)
+    and is_part_mixed(mixed / 0x1_0000, color / 0x1_0000, base / 0x1_0000, percent)
+}
+
+spec fn is_part_mixed(mixed: Int, color: Int, base: Int, percent: Int) -> Bool {
+  mixed == (color * percent + base * (100 - percent)) / 100
 }
 
 // Mixes `percent` of one color with the rest of another.
 internal fn blend(color: Color, base: Color, percent: Int) -> Color {
   require 0 <= percent <= 100
+  claim is_mix(result, color, base, percent)
 
-  var mixed = 0
-  for shift in [0, 8, 16] {
-    sum = Int((color >> shift) & 0xff) * percent + Int((base >> shift) & 0xff) * (100 - percent)
-    mixed |= (sum / 100) << shift
-  }
+  red = blend_part(color >> 16, base >> 16, percent)
+  green = blend_part((color >> 8) & 0xff, (base >> 8) & 0xff, percent)
+  blue = blend_part(color & 0xff, base & 0xff, percent)
+  red * 0x1_0000 + green * 0x100 + blue
+}
 
-  u32(mixed)
+inline fn blend_part(color: u32, base: u32, percent: Int) -> u32 {
+  proved require color <= 0xff, base <= 0xff, 0 <= percent <= 100
+  claim result <= 0xff and is_part_mixed(result, color, base, percent)
+
+  u32((Int(color) * percent + Int(base) * (100 - percent)) / 100)
 }
 
 internal const glyph_width = 5

@@ -245,6 +245,24 @@ proof fn stack_has_rival(stack: Pileup, runs: [Run], row: Int?, scale: Scale, ea
 // Draws a window. The picture is as wide as the window, and as tall as its rows need.
 pub fn Pileup.draw(self, window: Window, reference: Reference, style: Style = Style {}) -> Picture
     fails BadWindow {
+  claim succeeds == (Scale.new(window) succeeds)
+
+  // The summary and each row that the window asks for have the colors of their strongest
+  // differences.
+  spec first = min(window.first_row, @row_count())
+  spec wanted = Range { start: first, end: min(first + window.rows, @row_count()) }
+  claim if succeeds and paint.is_unlettered(Scale.new(window)) {
+    result.width == window.width
+      and paint.is_stack_painted(
+        @differences,
+        @reads,
+        wanted,
+        style,
+        Scale.new(window),
+        result.pixels,
+      )
+  }
+
   scale = Scale.new(window)
   shown = @rows_in(window)
   is_all_shown = shown.end - shown.start == @row_count()

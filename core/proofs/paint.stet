@@ -1,0 +1,167 @@
+// Why each pixel of the stack has the color of its column's winner.
+
+part of paint
+
+spec fn color_of_kind(colors: Colors, kind: Int) -> Color {
+  if 0 <= kind < 5 {
+    colors.bases[kind]
+  } else if kind == gap_kind {
+    colors.gap
+  } else {
+    colors.insertion
+  }
+}
+
+spec fn Painter.is_ink(self, winner: u32, pixel: Color) -> Bool {
+  is_painted(@scene.differences, @style.colors, @scale, winner, pixel)
+}
+
+spec fn Painter.has_line(self, row: Int?, reads: [Span], band: [Color], y: Int) -> Bool {
+  is_line_painted(@scene.differences, reads, row, @style.colors, @scale, band, y * @scale.width)
+}
+
+spec fn Painter.has_band(self, index: Int, band: [Color]) -> Bool {
+  opaque
+
+  if not is_unlettered(@scale) { return true }
+  if index == 2 {
+    return @has_line(none, [], band, margin + summary_height / 2)
+  }
+
+  row = @scene.shown.start + index - header_bands
+  not @scene.shown.start <= row < @scene.shown.end
+    or @has_line(row, @scene.cover.reads, band, middle_of_row(@style))
+}
+
+spec fn are_bounds(bounds: [Int], style: Style, width: Int, row_count: Int) -> Bool {
+  row_count >= 0
+    and bounds.size == header_bands + row_count + 2
+    and bounds[0] == 0
+    and (every later in 0..bounds.size {
+      every earlier in 0..later { bounds[earlier] <= bounds[later] }
+    })
+    and bounds[2] == (style.summary_top() - margin) * width
+    and every row in 0..row_count { bounds[header_bands + row] == row_at(style, width, row) }
+}
+
+spec fn row_at(style: Style, width: Int, row: Int) -> Int {
+  opaque
+
+  (style.row_top(0) + row * style.row_height) * width
+}
+
+proof fn bands_make_the_stack(painter: Painter, bounds: [Int], pixels: [Color]) {
+  spec scene = painter.scene
+  spec style = painter.style
+  spec scale = painter.scale
+
+  require is_unlettered(scale),
+    are_bounds(bounds, style, scale.width, scene.shown.end - scene.shown.start)
+  require pixels.size == bounds[bounds.size - 1]
+  require every index in 0..bounds.size - 1 {
+    painter.has_band(index, pixels[bounds[index]..bounds[index + 1]])
+  }
+
+  claim is_stack_painted(scene.differences, scene.cover.reads, scene.shown, style, scale, pixels)
+
+  spec (differences, reads, width) = (scene.differences, scene.cover.reads, scale.width)
+  unfold painter.has_band(2, pixels[bounds[2]..bounds[3]])
+  line_is_in_picture(
+    differences,
+    [],
+    none,
+    style.colors,
+    scale,
+    pixels,
+    bounds[2],
+    bounds[3],
+    (margin + summary_height / 2) * width,
+  )
+  prove every row in scene.shown.start..scene.shown.end {
+    spec y = style.row_top(0) + (row - scene.shown.start) * style.row_height + middle_of_row(style)
+    is_line_painted(differences, reads, row, style.colors, scale, pixels, y * width)
+  } by {
+    spec index = header_bands + row - scene.shown.start
+    spec (start, end) = (bounds[index], bounds[index + 1])
+    unfold painter.has_band(index, pixels[start..end])
+    unfold row_at(style, width, row - scene.shown.start)
+    line_is_in_picture(
+      differences,
+      reads,
+      row,
+      style.colors,
+      scale,
+      pixels,
+      start,
+      end,
+      middle_of_row(style) * width,
+    )
+  }
+}
+
+proof fn line_is_in_picture(
+  differences: Differences,
+  reads: [Span],
+  row: Int?,
+  colors: Colors,
+  scale: Scale,
+  pixels: [Color],
+  start: Int,
+  end: Int,
+  at: Int,
+) {
+  require 0 <= start <= end <= pixels.size,
+    is_line_painted(differences, reads, row, colors, scale, pixels[start..end], at)
+  claim is_line_painted(differences, reads, row, colors, scale, pixels, start + at)
+
+  prove every x in 0..scale.width { pixels[start + at + x] == pixels[start..end][at + x] }
+}
+
+// Each winner is a rank or nothing, and each lone one has its kind.
+spec fn can_be_painted(differences: Differences, scale: Scale, line: Line) -> Bool {
+  ranking = differences.ranking
+  line.winners.size == line.kinds.size == scale.width + 128 and every x in 0..scale.width {
+    spec winner = line.winners[x]
+    winner >= matching
+      or winner < ranking.recurring_count
+      or (winner < ranking.tallies.size and line.kinds[x] == ranking.kind_of(winner))
+  }
+}
+
+proof fn winners_are_ranks(
+  differences: Differences,
+  reads: [Span],
+  row: Int?,
+  scale: Scale,
+  line: Line,
+) {
+  require line.shows(differences.ranking, reads, row, scale)
+  claim can_be_painted(differences, scale, line)
+}
+
+proof fn palette_has_ink(painter: Painter, winner: u32, percent: Int) {
+  spec ranking = painter.scene.differences.ranking
+
+  require winner < ranking.tallies.size
+  require if painter.scale.letter_count() <= painter.scale.width {
+    percent == 100
+  } else if ranking.tallies[winner].support == 1 {
+    percent == 15
+  } else {
+    30 <= percent <= 100
+  }
+
+  claim painter.is_ink(winner, painter.palette[ranking.kind_of(winner)][percent])
+
+  spec (differences, colors) = (painter.scene.differences, painter.style.colors)
+  prove ranking.tallies[winner].change_number < differences.changes.size
+  prove color_of_kind(colors, ranking.kind_of(winner))
+    == color_for(colors, differences.changes[ranking.tallies[winner].change_number])
+  unfold is_painted(
+    differences,
+    colors,
+    painter.scale,
+    winner,
+    painter.palette[ranking.kind_of(winner)][percent],
+  )
+}
