@@ -216,6 +216,21 @@ spec fn edits_fit(start: Int, end: Int, edits: [Edit]) -> Bool {
   }) and (every at in 1..edits.size { comes_after(edits[at], edits[at - 1]) })
 }
 
+// No read that's accepted has the same kind of change twice at one position. So the number of equal
+// edits is the number of reads that have that edit.
+pub proof fn no_read_counts_twice(start: Int, end: Int, edits: [Edit], earlier: Int, later: Int) {
+  require edits_fit(start, end, edits), 0 <= earlier < later < edits.size
+  claim edits[earlier].position < edits[later].position
+    or (edits[earlier].change is :insertion(_) and edits[later].change is not :insertion(_))
+
+  prove every at in earlier + 1..later + 1 {
+    edits[earlier].position < edits[at].position
+      or (edits[earlier].position == edits[at].position
+        and edits[earlier].change is :insertion(_)
+        and edits[at].change is not :insertion(_))
+  }
+}
+
 internal spec fn has_letters(change: Change) -> Bool {
   match change {
     :mismatch(_) => true

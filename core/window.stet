@@ -143,6 +143,50 @@ internal proof fn covers_is(scale: Scale, start: u32, end: u32) {
   }
 }
 
+// At any zoom, a mark is drawn in just the columns whose depth counts one of its letters. The one
+// exception is its first letter's slot, which an insertion has in place of the rest.
+pub proof fn marks_are_over_their_letters(scale: Scale, start: u32, end: u32, column: Int) {
+  require start <= end, 0 <= column < scale.width
+
+  spec letters = scale.letters_of(column)
+  spec is_over = start < letters.end and letters.start <= last_of(start, end)
+  spec is_in_slot =
+    scale.start <= start < scale.end and column < scale.columns_of(start).start + scale.slot
+  claim scale.covers(start, end, column)
+    == (is_over and (scale.slot == 0 or is_in_slot == (start == end)))
+
+  if scale.letter_count() > scale.width {
+    prove scale.slot == 0
+    covers_letters(scale, start, end, column)
+  } else {
+    covers_is(scale, start, end)
+    letters_are_apart(scale, start, column)
+    letters_are_apart(scale, last_of(start, end), column)
+  }
+}
+
+// Zoomed in, a column has one letter, and the letters share the columns out in order.
+proof fn letters_are_apart(scale: Scale, position: Int, column: Int) {
+  require 0 <= column < scale.width, scale.letter_count() <= scale.width
+
+  spec letter = scale.letters_of(column).start
+  spec near = min(max(position, scale.start), scale.end - 1)
+  claim scale.letters_of(column).end == letter + 1
+  claim (column < scale.columns_of(near).start) == (letter < near)
+  claim (column < scale.columns_of(near).end) == (letter <= near)
+
+  spec (count, width) = (scale.letter_count(), scale.width)
+  prove ((column + 1) * count).ceil_div(width) <= (column * count).ceil_div(width) + 1
+  both_directions_agree(scale, letter, column)
+  prove if letter < near { scale.columns_of(letter).end <= scale.columns_of(near).start } by {
+    prove (letter - scale.start) * width + width <= (near - scale.start) * width
+  }
+
+  prove if near < letter { scale.columns_of(near).end <= scale.columns_of(letter).start } by {
+    prove (near - scale.start) * width + width <= (letter - scale.start) * width
+  }
+}
+
 // The first column of a letter, or of the window's nearest letter if it's outside.
 internal spec fn Scale.column_near(self, position: Int) -> Int {
   opaque
