@@ -69,6 +69,16 @@ test "a gap or an insertion has to have letters" {
   expect add_from_10_to_20([insertion(12, each("A-", "é"))]) fails :edit_not_letters(0)
 }
 
+test "a refusal names the first edit that's at fault" {
+  good = [mismatch(10), gap(11, 2)]
+  expect add_from_10_to_20(good + [mismatch(20), gap(5, 0)]) fails :edit_outside_read(2)
+  expect add_from_10_to_20(good + [gap(15, 0), mismatch(20)]) fails :edit_empty(2)
+  expect add_from_10_to_20(good + [insertion(15, ""), mismatch(20)]) fails :edit_empty(2)
+  expect add_from_10_to_20(good + [insertion(15, "1"), mismatch(20)]) fails :edit_not_letters(2)
+  expect add_from_10_to_20(good + [gap(15, 6), mismatch(9)]) fails :edit_outside_read(2)
+  expect "{BadRead.edit_empty(2)}" == "edit 2 is a gap or an insertion of no letters"
+}
+
 test "equal changes share a number, whatever their case" {
   var reads = Reads.new()
   reads.add(0, 9, [insertion(1, "ac"), gap(2, 2), mismatch(5)])

@@ -1,4 +1,5 @@
 import pileup { Change, Difference, Edit, Pileup }
+import random
 import ./plain
 import ./samples { Read, pileup_of, random_reads }
 
@@ -35,5 +36,19 @@ test "only the same change at the same position adds support" {
 
 test "differences agree with the plain version" (seed: u32) {
   sample = random_reads(seed)
+  expect differences_in(pileup_of(sample)) == plain.differences(sample)
+}
+
+// Each section here has enough edits for the radix sort, and letters for one to three passes.
+test "ties go to the leftmost and then the first added, among thousands of edits" (seed: u32) {
+  var rng = random.new(seed)
+  stride = [1, 5_000, 40_000_000][rng.below(3)]
+  changes: List<Change> = [:mismatch(:a), :mismatch(:c), :gap(1), :insertion("T")]
+  sample = List.filled_by(3000, _ => {
+    change = changes[rng.below(changes.size)]
+    position = rng.below(100) * stride + rng.below(8)
+    Read { start: 0, end: 0xffff_ffff, edits: [Edit { position, change }] }
+  })
+
   expect differences_in(pileup_of(sample)) == plain.differences(sample)
 }

@@ -160,3 +160,19 @@ test "deep stacks agree with the plain version, however far down the window is" 
   window = deep_window(seed, sample)
   expect pileup_of(sample).view(window) == plain.view(sample, window, 2)
 }
+
+// The blocks in the middle of a row are counted without being unpacked.
+test "reads are counted exactly in deep rows of many blocks" {
+  sample =
+    List.filled_by(70 * 300, index => Read { start: index / 70 * 5, end: index / 70 * 5 + 3 })
+  stack = pileup_of(sample)
+  for (start, end) in [(0, 1500), (2, 1496), (3, 1495), (319, 962), (640, 641), (643, 645)] {
+    for (first_row, rows) in [(0, 64), (62, 5), (64, 1), (67, 9)] {
+      window = Window { start, end, width: 7, rows, first_row }
+      in_each_row = sample.count(each => plain.is_in(window, each)) / 70
+      view = stack.view(window)
+      expect view.read_count == 70 * in_each_row
+      expect view.left_out == (70 - min(rows, 70 - first_row)) * in_each_row
+    }
+  }
+}
