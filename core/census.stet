@@ -53,112 +53,6 @@ internal data Census {
   lone_marks: ProofOnly<List<Mark>>,
 }
 
-// The census has just the differences from `start` up to `end`, and each has its true support.
-internal spec fn Census.has_supports(self, edits: [StoredEdit], start: Int, end: Int) -> Bool {
-  opaque
-
-  @lone_count == @lone_marks.size
-    and lone.are_in_order(@lone_marks)
-    and are_all_found(edits, @lone_marks, @recurring, start, end)
-    and (every k, mark in @lone_marks {
-      mark.number == k
-        and start <= mark.position < end
-        and support_of(edits, mark.position, mark.change_number) == 1
-    })
-    and (every tally in @recurring {
-      start <= tally.position < end
-        and 1 < tally.support == support_of(edits, tally.position, tally.change_number)
-    })
-    and every later in 0..@recurring.size {
-      every earlier in 0..later { @recurring[earlier].position <= @recurring[later].position }
-    }
-}
-
-internal spec fn are_all_found(
-  edits: [StoredEdit],
-  marks: [Mark],
-  recurring: [Tally],
-  start: Int,
-  end: Int,
-) -> Bool {
-  every each in edits {
-    if start <= each.position < end {
-      (any tally in recurring {
-        tally.position == each.position and tally.change_number == each.change_number
-      })
-        or any mark in marks {
-          mark.position == each.position and mark.change_number == each.change_number
-        }
-    }
-  }
-}
-
-// A row lists just the differences that its reads have, from `start` up to `end`.
-internal spec fn Census.has_row(
-  self,
-  edits: [StoredEdit],
-  placed: [Int],
-  row: Int,
-  start: Int,
-  end: Int,
-) -> Bool {
-  is_row(
-    @recurring,
-    @lone_marks,
-    @recurring_by_row.row(row),
-    @lone_by_row.row(row),
-    edits,
-    placed,
-    row,
-    start,
-    end,
-  )
-}
-
-internal spec fn is_row(
-  recurring: [Tally],
-  marks: [Mark],
-  indexes: [u32],
-  blocks: [lone.Block],
-  edits: [StoredEdit],
-  placed: [Int],
-  row: Int,
-  start: Int,
-  end: Int,
-) -> Bool {
-  opaque
-
-  lone.are_in_line(blocks)
-    and (every index in indexes {
-      index < recurring.size
-        and is_in_row(edits, placed, row, recurring[index].position, recurring[index].change_number)
-    })
-    and (every later in 0..indexes.size {
-      every earlier in 0..later {
-        recurring[indexes[earlier]].position <= recurring[indexes[later]].position
-      }
-    })
-    and (every mark: Mark {
-      if lone.lists(blocks, mark) {
-        marks.get(mark.number) == mark
-          and is_in_row(edits, placed, row, mark.position, mark.change_number)
-      }
-    })
-    and every each in edits {
-      if start <= each.position < end and placed.get(each.owner) == row {
-        (any index in indexes {
-          recurring[index].position == each.position
-            and recurring[index].change_number == each.change_number
-        })
-          or any mark in marks {
-            mark.position == each.position
-              and mark.change_number == each.change_number
-              and lone.lists(blocks, mark)
-          }
-      }
-    }
-}
-
 // All that later steps rely on.
 internal spec fn Census.is_of(
   self,

@@ -392,6 +392,19 @@ internal inline fn Differences.look_of(self, rank: u32) -> (Int, u8) {
 
 internal inline fn Differences.prefetch_look(self, rank: u32) { @looks.prefetch(rank) }
 
+// An edit is in a row if its read is, and every edit is in the summary, whose row is none.
+internal spec fn is_in_line(each: StoredEdit, placed: [Int], row: Int?) -> Bool {
+  row is none or placed.get(each.owner) == row
+}
+
+internal spec fn is_tally_of(tally: Tally, each: StoredEdit) -> Bool {
+  tally.position == each.position and tally.change_number == each.change_number
+}
+
+internal spec fn Ranking.shape_of(self, change_number: Int) -> Shape {
+  @shapes.get(change_number) else Shape { overhang: 0, kind: 0 }
+}
+
 internal spec fn Ranking.kind_of(self, rank: Int) -> Int {
   @shape_of(@tallies.get(rank)?.change_number else 0).kind
 }

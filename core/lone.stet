@@ -146,6 +146,10 @@ internal inline fn Store.mark_at(self, marks: Unpacked, k: Int) -> (u32, Shape) 
   (marks.lasts[k] - shape.overhang, shape)
 }
 
+internal spec fn end_of(position: u32, shape: Shape) -> u32 {
+  u32(min(position + shape.overhang + Int(shape.kind != insertion_kind), 0xffff_ffff))
+}
+
 // Whether a change at a position is drawn in a column.
 internal spec fn is_drawn(scale: Scale, position: u32, shape: Shape, column: Int) -> Bool {
   scale.covers(position, end_of(position, shape), column)

@@ -1,5 +1,7 @@
 // Takes reads in, checks them, and keeps them packed.
 
+part proofs/reads
+
 import ./numbering { Numbering, unnumbered }
 import ./stored { Span, StoredEdit, StoredEdits, StoredReads }
 
@@ -167,44 +169,6 @@ spec fn are_stored(stored: [StoredEdit], edits: [Edit], owner: Int, numbering: N
   }
 }
 
-// The same, but some may be waiting for their numbers.
-spec fn are_pushed(
-  stored: [StoredEdit],
-  edits: [Edit],
-  owner: Int,
-  numbering: Numbering,
-  may_wait: Bool,
-) -> Bool {
-  stored.size == edits.size and every at, each in stored {
-    each.position == edits[at].position
-      and each.owner == owner
-      and if each.change_number == unnumbered {
-        may_wait
-      } else {
-        numbering.has(each.change_number, edits[at].change)
-      }
-  }
-}
-
-proof fn edits_join(
-  before: [StoredEdit],
-  stored: [StoredEdit],
-  edits: [Edit],
-  changes: [Change],
-  numbering: Numbering,
-  owner: Int,
-  start: Int,
-  end: Int,
-) {
-  require are_edits(before, changes, owner), changes.is_prefix_of(numbering.changes)
-  require are_stored(stored, edits, owner, numbering),
-    edits_fit(start, end, edits),
-    end <= max_position
-  claim are_edits(before + stored, numbering.changes, owner + 1)
-
-  prove are_edits(stored, numbering.changes, owner + 1)
-}
-
 spec fn Reads.has_room_for(self, edit_count: Int) -> Bool {
   @size() + 1 <= @capacity and @edits.size() + edit_count <= @capacity
 }
@@ -260,17 +224,6 @@ spec fn comes_after(next: Edit, previous: Edit) -> Bool {
   } else {
     end_of(previous) <= next.position
   }
-}
-
-// What both checks of a read's edits remember about those that have passed.
-spec fn have_passed(edits: [Edit], start: Int, first_free: Int, last_insertion: Int) -> Bool {
-  last = edits.last() else return first_free == start and last_insertion < start
-  first_free == end_of(last)
-    and if last.change is :insertion(_) {
-      last_insertion == first_free
-    } else {
-      last_insertion < first_free
-    }
 }
 
 // Checks and pushes the edits in one pass, and returns whether any is `unnumbered`. It's none if

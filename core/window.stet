@@ -1,5 +1,7 @@
 // Converts between letters of the reference and columns of pixels, with no rounding error.
 
+part proofs/window
+
 import ./reads { max_position }
 
 // The widest picture that PNG allows. It also keeps a position times a width within an Int.
@@ -117,30 +119,12 @@ pub proof fn both_directions_agree(scale: Scale, position: Int, column: Int) {
   claim (columns.start <= column < columns.end) == (letters.start <= position < letters.end)
 }
 
-// A column shows the same letter as the one before, or the letters that come next.
-internal proof fn letters_follow(scale: Scale, column: Int) {
-  require 0 < column < scale.width
-
-  spec (left, right) = (scale.letters_of(column - 1), scale.letters_of(column))
-  claim left == right or left.end == right.start
-}
-
 // Whether the letters from `start` up to `end`, or an insertion if the two are equal, are drawn in
 // a column. Every claim about what a column shows is in these terms.
 internal spec fn Scale.covers(self, start: u32, end: u32, column: Int) -> Bool {
   opaque
 
   start <= end and @columns_covered(start, end) is some(own) and own.start <= column < own.end
-}
-
-internal proof fn covers_is(scale: Scale, start: u32, end: u32) {
-  require start <= end
-  claim every x: Int {
-    scale.covers(start, end, x)
-      == (scale.columns_covered(start, end) is some(own) and own.start <= x < own.end)
-  } by {
-    unfold scale.covers(start, end, x)
-  }
 }
 
 // At any zoom, a mark is drawn in just the columns whose depth counts one of its letters. The one
@@ -165,28 +149,6 @@ pub proof fn marks_are_over_their_letters(scale: Scale, start: u32, end: u32, co
   }
 }
 
-// Zoomed in, a column has one letter, and the letters share the columns out in order.
-proof fn letters_are_apart(scale: Scale, position: Int, column: Int) {
-  require 0 <= column < scale.width, scale.letter_count() <= scale.width
-
-  spec letter = scale.letters_of(column).start
-  spec near = min(max(position, scale.start), scale.end - 1)
-  claim scale.letters_of(column).end == letter + 1
-  claim (column < scale.columns_of(near).start) == (letter < near)
-  claim (column < scale.columns_of(near).end) == (letter <= near)
-
-  spec (count, width) = (scale.letter_count(), scale.width)
-  prove ((column + 1) * count).ceil_div(width) <= (column * count).ceil_div(width) + 1
-  both_directions_agree(scale, letter, column)
-  prove if letter < near { scale.columns_of(letter).end <= scale.columns_of(near).start } by {
-    prove (letter - scale.start) * width + width <= (near - scale.start) * width
-  }
-
-  prove if near < letter { scale.columns_of(near).end <= scale.columns_of(letter).start } by {
-    prove (near - scale.start) * width + width <= (letter - scale.start) * width
-  }
-}
-
 // The first column of a letter, or of the window's nearest letter if it's outside.
 internal spec fn Scale.column_near(self, position: Int) -> Int {
   opaque
@@ -194,96 +156,6 @@ internal spec fn Scale.column_near(self, position: Int) -> Int {
   claim 0 <= result < @width
 
   @columns_of(min(max(position, @start), @end - 1)).start
-}
-
-// The column after a letter's last, or after that of the window's nearest letter.
-internal spec fn Scale.column_after(self, position: Int) -> Int {
-  opaque
-
-  claim 0 < result <= @width
-
-  @columns_of(min(max(position, @start), @end - 1)).end
-}
-
-// A mark is only drawn in the columns of its own letters, and only if it reaches into the window.
-internal proof fn covers_within(scale: Scale, start: u32, end: u32, first: Int, last: Int) {
-  require first <= start, last_of(start, end) <= last
-  claim every x: Int {
-    if scale.covers(start, end, x) {
-      start < scale.end
-        and scale.start <= last_of(start, end)
-        and scale.column_near(first) <= x < scale.column_after(last)
-    }
-  } by {
-    unfold scale.covers(start, end, x)
-    column_near_rises(scale, first, start)
-    column_near_rises(scale, last_of(start, end), last)
-    unfold scale.column_near(start)
-    unfold scale.column_after(last_of(start, end))
-  }
-}
-
-// Zoomed out, no column has fewer letters than `fewest_letters`.
-internal proof fn columns_are_wide(scale: Scale, column: Int) {
-  require 0 <= column < scale.width, scale.letter_count() > scale.width
-
-  spec letters = scale.letters_of(column)
-  claim letters.end - letters.start >= scale.letter_count() / scale.width
-
-  spec (count, width) = (scale.letter_count(), scale.width)
-  prove ((column + 1) * count).ceil_div(width) >= (column * count).ceil_div(width) + count / width
-}
-
-// Zoomed out, a mark is in the columns that have one of its letters.
-internal proof fn covers_letters(scale: Scale, start: u32, end: u32, column: Int) {
-  require start <= end, 0 <= column < scale.width, scale.letter_count() > scale.width
-
-  spec letters = scale.letters_of(column)
-  claim scale.covers(start, end, column)
-    == (start < letters.end and letters.start <= last_of(start, end))
-
-  covers_squeezed(scale, start, end, column)
-  columns_and_letters(scale, start, column)
-  columns_and_letters(scale, last_of(start, end), column)
-}
-
-// Where a stretch of letters that starts here is drawn from.
-internal spec fn Scale.left_edge(self, position: Int) -> Int {
-  if position < @start { 0 } else { @column_near(position) + @slot }
-}
-
-// Only an insertion with a slot of its own is drawn before its left edge, and it ends there.
-internal proof fn covers_from_edge(scale: Scale, start: u32, end: u32) {
-  require start <= end
-  claim if scale.columns_covered(start, end) is some(own) {
-    if start == end and scale.slot > 0 {
-      own.end == scale.left_edge(start)
-    } else {
-      own.start == scale.left_edge(start)
-    }
-  }
-
-  unfold scale.column_near(start)
-}
-
-// A mark that ends before a column's first letter is only in earlier columns.
-internal proof fn covers_before(scale: Scale, start: u32, end: u32, column: Int) {
-  require 0 <= column < scale.width, last_of(start, end) < scale.letters_of(column).start
-
-  claim every x: Int {
-    if scale.covers(start, end, x) { x < column }
-  }
-
-  spec (last, letter) = (last_of(start, end), scale.letters_of(column).start)
-  covers_within(scale, start, end, start, last)
-  if scale.start <= last {
-    both_directions_agree(scale, last, column)
-    both_directions_agree(scale, letter, column)
-    column_near_rises(scale, last, letter)
-    unfold scale.column_near(last)
-    unfold scale.column_near(letter)
-    unfold scale.column_after(last)
-  }
 }
 
 // A quicker way from letters to columns, for when letters share pixels. It multiplies by the
@@ -340,18 +212,6 @@ internal inline fn Squeeze.column_of(self, position: u32) -> u32 {
   u32((offset * u64(@high) + ((offset * u64(@low)) >> 32)) >> 32)
 }
 
-proof fn rounding_is_harmless(offset: Int, ratio: Int, width: Int, count: Int) {
-  require 0 <= offset < count <= 1 << 32, 0 < width, is_ratio(ratio, width, count)
-  claim offset * ratio / (1 << 64) == offset * width / count
-
-  column = offset * width / count
-  prove column * count <= offset * width <= column * count + count - 1
-  prove offset * (width << 64) <= offset * (ratio * count) <= offset * ((width << 64) + count)
-  prove offset * count < 1 << 64
-  prove (column << 64) * count <= (offset * ratio) * count < ((column + 1) << 64) * count
-  prove column << 64 <= offset * ratio < (column + 1) << 64
-}
-
 // An insertion competes for the letter after it.
 internal inline fn last_of(start: u32, end: u32) -> u32 {
   if end > start { end -% 1 } else { start }
@@ -373,44 +233,4 @@ pub proof fn squeezing_is_exact(squeeze: Squeeze, start: u32, end: u32, column: 
   covers_squeezed(squeeze.scale, start, end, column)
   column_near_rises(squeeze.scale, start, last)
   covers_letters(squeeze.scale, start, end, column)
-}
-
-internal proof fn covers_squeezed(scale: Scale, start: u32, end: u32, column: Int) {
-  require start <= end, scale.letter_count() > scale.width
-
-  spec last = last_of(start, end)
-  claim scale.covers(start, end, column)
-    == (start < scale.end
-      and scale.start <= last
-      and scale.column_near(start) <= column <= scale.column_near(last))
-
-  unfold scale.covers(start, end, column)
-  unfold scale.column_near(start)
-  unfold scale.column_near(last)
-  prove scale.slot == 0
-  prove every position in scale.start..scale.end {
-    scale.columns_of(position).end == scale.columns_of(position).start + 1
-  }
-}
-
-internal proof fn column_near_rises(scale: Scale, left: Int, right: Int) {
-  require left <= right
-  claim scale.column_near(left) <= scale.column_near(right)
-  claim scale.column_after(left) <= scale.column_after(right)
-
-  unfold scale.column_after(left)
-  unfold scale.column_after(right)
-  unfold scale.column_near(left)
-  unfold scale.column_near(right)
-}
-
-// Zoomed out, the columns share the letters out in order.
-internal proof fn columns_and_letters(scale: Scale, position: Int, column: Int) {
-  require 0 <= column < scale.width, scale.letter_count() > scale.width
-
-  spec near = min(max(position, scale.start), scale.end - 1)
-  claim (scale.column_near(position) <= column) == (near < scale.letters_of(column).end)
-  claim (column <= scale.column_near(position)) == (scale.letters_of(column).start <= near)
-
-  unfold scale.column_near(position)
 }

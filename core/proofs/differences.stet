@@ -6,14 +6,6 @@ spec fn tally_of(mark: Mark) -> Tally {
   Tally { position: mark.position, change_number: mark.change_number, support: 1 }
 }
 
-internal spec fn is_tally_of(tally: Tally, each: StoredEdit) -> Bool {
-  tally.position == each.position and tally.change_number == each.change_number
-}
-
-internal spec fn Ranking.shape_of(self, change_number: Int) -> Shape {
-  @shapes.get(change_number) else Shape { overhang: 0, kind: 0 }
-}
-
 spec fn Ranking.letters_of(self, change_number: Int) -> Int { letters_in(@shape_of(change_number)) }
 
 spec fn letters_in(shape: Shape) -> Int { shape.overhang + Int(shape.kind != reads.insertion_kind) }
@@ -183,11 +175,6 @@ spec fn Ranking.has_parts(
         and parts[at].start == edge(parts, at)
         and first_ranks[at] + census.lone_marks.size == @rank_at(first_ranks, at + 1)
     }
-}
-
-// An edit is in a row if its read is, and every edit is in the summary, whose row is none.
-internal spec fn is_in_line(each: StoredEdit, placed: [Int], row: Int?) -> Bool {
-  row is none or placed.get(each.owner) == row
 }
 
 // One of the line's edits is the difference of this rank.

@@ -235,10 +235,6 @@ spec fn shape_of(shapes: [Shape], mark: Mark) -> Shape {
   shapes.get(mark.change_number) else Shape { overhang: 0, kind: 0 }
 }
 
-internal spec fn end_of(position: u32, shape: Shape) -> u32 {
-  u32(min(position + shape.overhang + Int(shape.kind != insertion_kind), 0xffff_ffff))
-}
-
 // Its end is a position, and its rank beats letters that match.
 internal spec fn can_be_drawn(shapes: [Shape], mark: Mark) -> Bool {
   mark.number < matching
