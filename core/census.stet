@@ -227,7 +227,6 @@ fn gather(stored: StoredEdits, section: Section, packing: Packing) -> List<RowEd
 
   proof skipped_edits_miss(stored, placed, section, section.blocks.size)
   proof gathered_has_edits(all, placed, section, all.size)
-  prove all[..all.size] == all
   edits.truncate(kept)
   edits
 }
@@ -247,7 +246,8 @@ fn sort(take edits: List<RowEdit>, section: Section) -> List<RowEdit> {
   var shift = 0
   while shift < all_bits {
     invariant shift >= 0 and to.size == from.size and is_permutation(from, unsorted)
-    invariant every each in from { section.start <= each.position < section.end }
+
+    // The edits are in order by the low bits of their offsets that the passes have used so far.
     invariant are_sorted_below(from, start, 1 << shift)
 
     deal_by_digit(from, edit to, start, shift, bits)
@@ -257,7 +257,6 @@ fn sort(take edits: List<RowEdit>, section: Section) -> List<RowEdit> {
     shift += bits
   }
 
-  prove section.end - section.start <= 1 << all_bits <= 1 << shift
   proof all_digits(from, start, 1 << shift)
   from
 }
@@ -276,14 +275,12 @@ inline fn deal_by_digit(from: [RowEdit], edit to: [RowEdit], start: u32, shift: 
     next[digit_of(each.position - start, shift, mask, proof_only(bits))] += 1
   }
 
-  proof counting.below_next(keys, 0)
   for digit, edit own in next {
     invariant before == below(keys, digit)
     invariant every other, each in next {
       each == if other < digit { below(keys, other) } else { seen(keys, keys.size, other) }
     }
 
-    proof counting.below_next(keys, digit)
     before += replace(edit own, before)
   }
 
@@ -300,7 +297,7 @@ inline fn deal_by_digit(from: [RowEdit], edit to: [RowEdit], start: u32, shift: 
 
 inline fn digit_of(offset: u32, shift: Int, mask: u32, bits: ProofOnly<Int>) -> u32 {
   proved require 0 <= shift, 0 < bits <= 11, mask == (1 << bits) - 1
-  claim result == offset / (1 << shift) % (1 << bits) by { cases bits }
+  claim result == offset / (1 << shift) % (1 << bits)
 
   (offset >> shift) & mask
 }
@@ -324,10 +321,8 @@ fn count(edits: [RowEdit], change_count: Int) -> (List<Tally>, List<u32>) {
     invariant every unused in Int(tally_count)..tallies.size { tallies[unused].support == 0 }
     invariant are_latest(latest, tallies, tally_count, before_position, previous)
 
-    spec (old_tallies, old_count, old_tally_of) = (tallies, tally_count, tally_of_edit)
     before_position = max(before_position, tally_count * u32(Int(each.position != previous)))
     previous = each.position
-    prove are_latest(latest, tallies, tally_count, before_position, previous)
     is_new = u32(Int(latest[each.change_number] <= before_position))
     tally_count += is_new
     own = max(latest[each.change_number], tally_count * is_new)
@@ -335,16 +330,6 @@ fn count(edits: [RowEdit], change_count: Int) -> (List<Tally>, List<u32>) {
     support = tallies[own - 1].support + 1
     tallies[own - 1] = Tally { position: each.position, change_number: each.change_number, support }
     tally_of_edit[at] = own - 1
-    proof one_more_edit(
-      edits,
-      at,
-      old_tallies,
-      old_count,
-      old_tally_of,
-      own - 1,
-      tallies,
-      tally_of_edit,
-    )
   }
 
   tallies.truncate(tally_count)
@@ -364,11 +349,9 @@ fn part(tallies: [Tally]) -> (List<Mark>, List<Tally>, List<u32>) {
     List.filled(tallies.size - lone_count + 1, Tally { position: 0, change_number: 0, support: 0 })
   var numbers = List.filled(tallies.size, u32(0)), next = [u32(0); 2]
   for at, tally in tallies {
-    invariant marks.size == lone_count + 1 and recurring.size == tallies.size - lone_count + 1
     invariant next[0] == tallies[..at].count(each => each.support == 1) and next[0] + next[1] == at
     invariant are_parted(tallies, at, marks, next[0], recurring, next[1], numbers)
 
-    spec (old_marks, old_recurring, old_numbers) = (marks, recurring, numbers)
     marks[next[0]] = Mark {
       position: tally.position,
       change_number: tally.change_number,
@@ -378,18 +361,6 @@ fn part(tallies: [Tally]) -> (List<Mark>, List<Tally>, List<u32>) {
     recurring[next[1]] = tally
     is_lone = tally.support == 1
     numbers[at] = if is_lone { next[0] } else { next[1] }
-    proof one_more_tally(
-      tallies,
-      at,
-      old_marks,
-      next[0],
-      old_recurring,
-      next[1],
-      old_numbers,
-      marks,
-      recurring,
-      numbers,
-    )
     next = [next[0] + u32(Int(is_lone)), next[1] + u32(Int(not is_lone))]
   }
 

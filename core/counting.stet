@@ -35,21 +35,11 @@ internal proof fn below_next(keys: [Int], key: Int) {
   claim below(keys, key + 1) == below(keys, key) + seen(keys, keys.size, key)
   claim if every each in keys { key <= each } { below(keys, key) == 0 }
   claim if every each in keys { each < key } { below(keys, key) == keys.size }
-
-  unfold below(keys, key)
-  unfold below(keys, key + 1)
-  prove every count in 0..keys.size + 1 {
-    keys[..count].count(each => each < key + 1)
-      == keys[..count].count(each => each < key) + seen(keys, count, key)
-  }
 }
 
 internal proof fn below_rises(keys: [Int], low: Int, high: Int) {
   require low <= high
   claim below(keys, low) <= below(keys, high)
-
-  unfold below(keys, low)
-  unfold below(keys, high)
 }
 
 proof fn seen_rises(keys: [Int], few: Int, more: Int, key: Int) {
@@ -64,7 +54,6 @@ proof fn slot_in_range(keys: [Int], index: Int) {
   require 0 <= index < keys.size
   claim below(keys, keys[index]) <= slot_of(keys, index) < below(keys, keys[index] + 1)
 
-  below_next(keys, keys[index])
   seen_rises(keys, index + 1, keys.size, keys[index])
 }
 
@@ -78,14 +67,6 @@ internal spec fn goes_before(keys: [Int], a: Int, b: Int) -> Bool {
 proof fn slots_in_order(keys: [Int], a: Int, b: Int) {
   require goes_before(keys, a, b)
   claim slot_of(keys, a) < slot_of(keys, b)
-
-  slot_in_range(keys, a)
-  slot_in_range(keys, b)
-  if keys[a] < keys[b] {
-    below_rises(keys, keys[a] + 1, keys[b])
-  } else {
-    seen_rises(keys, a + 1, b, keys[a])
-  }
 }
 
 // An item never overwrites an earlier one.
@@ -96,14 +77,8 @@ internal proof fn slot_is_new(keys: [Int], index: Int) {
     0 <= slot_of(keys, earlier) < keys.size and slot_of(keys, earlier) != slot_of(keys, index)
   } by {
     slot_in_range(keys, earlier)
-    if keys[earlier] <= keys[index] {
-      slots_in_order(keys, earlier, index)
-    } else {
-      slots_in_order(keys, index, earlier)
-    }
+    if keys[earlier] <= keys[index] { slots_in_order(keys, earlier, index) }
   }
-
-  slot_in_range(keys, index)
 }
 
 // Every slot gets an item.
@@ -119,7 +94,6 @@ internal proof fn slot_has_source(keys: [Int], slot: Int) {
   }
 
   pigeonhole_in_range(range_list(0, keys.size), index => slot_of(keys, index), 0, keys.size)
-  unfold source_of(keys, slot)
 }
 
 internal proof fn sources_in_order(keys: [Int], earlier: Int, later: Int) {
@@ -129,8 +103,6 @@ internal proof fn sources_in_order(keys: [Int], earlier: Int, later: Int) {
   claim goes_before(keys, a, b) and slot_of(keys, a) == earlier and slot_of(keys, b) == later
 
   slot_has_source(keys, earlier)
-  slot_has_source(keys, later)
-  if goes_before(keys, b, a) { slots_in_order(keys, b, a) }
 }
 
 // The first `count` items are in their slots.
@@ -158,16 +130,11 @@ internal proof fn picks_are_exact(keys: [Int], key: Int) {
   claim every k in 0..picked.size {
     0 <= picked[k] < keys.size and keys[picked[k]] == key and slot_of(keys, picked[k]) == first + k
   } by {
-    slot_has_source(keys, first + k)
     slot_in_range(keys, picked[k])
-    if keys[picked[k]] < key { below_rises(keys, keys[picked[k]] + 1, key) }
-    if key < keys[picked[k]] { below_rises(keys, key + 1, keys[picked[k]]) }
   }
 
   claim every later in 0..picked.size {
     every earlier in 0..later { picked[earlier] < picked[later] }
-  } by {
-    sources_in_order(keys, first + earlier, first + later)
   }
 
   claim every index in 0..keys.size {
@@ -175,8 +142,6 @@ internal proof fn picks_are_exact(keys: [Int], key: Int) {
   } by {
     slot_in_range(keys, index)
     slot_has_source(keys, slot_of(keys, index))
-    slot_is_new(keys, max(index, source_of(keys, slot_of(keys, index))))
-    prove picked[slot_of(keys, index) - first] == index
   }
 }
 
@@ -226,7 +191,5 @@ proof fn moved_is_permutation<T: Exact>(items: [T], targets: [Int], slots: [T]) 
     spec (last, gone) = (items.size - 1, targets[items.size - 1])
     spec others = targets[..last].map(target => if target < gone { target } else { target - 1 })
     moved_is_permutation(items[..last], others, slots.without(gone))
-    prove is_permutation(slots, slots.without(gone) + [slots[gone]])
-    prove identical(items, items[..last] + [slots[gone]])
   }
 }

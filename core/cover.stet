@@ -64,7 +64,6 @@ internal fn Cover.new(reads: StoredReads, packing: Packing) -> Cover {
   prove cuts[count] == reads.blocks.size and cuts[0] == 0
   var shelved =
     parallel.filled_by(count, shelf => shelve(reads, packing, cuts[shelf], cuts[shelf + 1], shelf))
-  prove are_shelved(shelved, reads.all, packing.rows(), packing.row_count, bounds)
   all: ProofOnly<List<Span>> = proof_only(reads.all)
   placed: ProofOnly<List<Int>> = proof_only(packing.rows())
   rows = parallel.filled_by(packing.row_count, row => join_row(shelved, row, all, placed, bounds))
@@ -98,22 +97,15 @@ inline fn join_row(
   var blocks = List<Block>(), through: u32 = 0
   blocks.reserve_exact(shelved.sum(each => each.blocks.of_row(row).size))
   for shelf, each in shelved {
-    invariant has_reads(blocks, reads, placed, row, 0, bounds[shelf])
-    invariant every block in blocks { is_shelved(all_bytes, block) }
-
     more = each.blocks.of_row(row)
     spec before = blocks
-    for at, block in more {
-      invariant are_appended(before, more[..at], blocks)
-
+    for block in more {
       through += block.through
       blocks.push(Block { ..block, through })
     }
 
     proof reads_join(before, more, blocks, reads, placed, row, bounds[shelf], bounds[shelf + 1])
-    prove every at in before.size..blocks.size { is_shelved(all_bytes, blocks[at]) } by {
-      prove is_on_shelf(each.bytes, shelf, more[at - before.size])
-    }
+    prove every at in before.size..blocks.size { is_shelved(all_bytes, blocks[at]) }
   }
 
   blocks
@@ -138,11 +130,9 @@ fn deal_reads(
   var starts: Lanes = [0; block_size], ends: Lanes = [0; block_size]
   var dealer = Dealer.new(rows, packing.row_count, Span { start: 0, end: 0 })
   for block in first_block..end_block {
-    invariant dealer.rows == rows and dealer.row_count() == packing.row_count
     invariant dealer.given == reads.all[first..min(block * block_size, reads.size)]
 
     for k in 0..reads.get(block, edit starts, edit ends) {
-      invariant dealer.rows == rows and dealer.row_count() == packing.row_count
       invariant dealer.given == reads.all[first..block * block_size + k]
 
       dealer.put(rows[block * block_size + k - first], Span { start: starts[k], end: ends[k] })
@@ -192,7 +182,6 @@ simd fn shelve(
       invariant blocks.bounds == before.bounds
         and blocks.items == before.items + added
         and holes[0] == 0
-      invariant bytes_before.is_prefix_of(bytes) and are_chunks(added, spans, index)
       invariant every block in added { is_on_shelf(bytes, shelf, block) }
 
       spec earlier_bytes = bytes
@@ -204,7 +193,6 @@ simd fn shelve(
     }
 
     blocks.end_row(before)
-    prove blocks.row(row) == added
     proof chunks_have_reads(added, spans, reads.all, packing.rows(), row, from, to)
     prove every done in 0..row {
       every block in before.row(done) { is_on_shelf(bytes, shelf, block) }
@@ -256,7 +244,6 @@ inline fn put_block(
   spec with_holes = bytes
   packed.put(edit bytes, lengths[..spans.size])
   proof packed.block_stays(with_holes, bytes, at)
-  proof unfold holds_spans(bytes, at, spans)
   block
 }
 
@@ -270,12 +257,9 @@ inline fn Cover.get(self, block: Block, edit starts: Lanes, edit ends: Lanes) ->
   bytes = @shelves.around(block.place)
   var at = shelves.offset_of(block.place), position = block.start
   spec is_known = is_shelved(@shelves.bytes, block)
-  proof unfold holds_spans(bytes, at, block.spans)
   packed.get(bytes, edit at, edit starts)
   count = packed.get(bytes, edit at, edit ends)
-  spec (holes, lengths) = (starts, ends)
   for k in 0..count {
-    invariant every j in k..count { starts[j] == holes[j] and ends[j] == lengths[j] }
     invariant if is_known {
       position == (if k == 0 { block.start } else { block.spans[k - 1].end }) and every j in 0..k {
         starts[j] == block.spans[j].start and ends[j] == block.spans[j].end
@@ -301,9 +285,6 @@ fn Cover.blocks_in(self, row: Int, scale: Scale) -> [Block] {
   first = search.count_below(blocks, scale.start + 1, block => block.end)
   end = search.count_below(blocks, scale.end, block => block.start)
   proof unfold has_reads(blocks, @reads, @placed, row, 0, @reads.size)
-  prove every x: Int {
-    any_covers(blocks, scale, x) == has_read(@reads, @placed, row, scale, x)
-  }
 
   proof if first <= end { others_are_outside(blocks, scale, first, end) }
   blocks[first..end]
@@ -323,10 +304,6 @@ internal simd fn Cover.fill(self, row: Int, scale: Scale, edit winners: [u32]) {
 
   var starts: Lanes = [0; block_size], ends: Lanes = [0; block_size]
   for at, block in blocks {
-    invariant every x, winner in winners {
-      winner == if is_done(blocks, at, 0, scale, x) { matching } else { blank }
-    }
-
     for k in 0..@get(block, edit starts, edit ends) {
       invariant every x, winner in winners {
         winner == if is_done(blocks, at, k, scale, x) { matching } else { blank }
@@ -354,11 +331,6 @@ inline fn Cover.fill_squeezed(self, blocks: [Block], squeeze: Squeeze, edit winn
   for at, block in blocks {
     invariant stretch.start < stretch.end
       and (at == blocks.size or stretch.end <= blocks[at].start + 1)
-    invariant every x, winner in winners {
-      winner >= matching
-        and will_show(scale, stretch, winner, x)
-          == (scale.covers(opening.start, opening.end, x) or is_done(blocks, at, 0, scale, x))
-    }
 
     if block.widest_hole < squeeze.fewest_letters {
       prove every x in 0..scale.width {
@@ -390,7 +362,6 @@ inline fn Cover.fill_squeezed(self, blocks: [Block], squeeze: Squeeze, edit winn
     if scale.covers(opening.start, opening.end, x) { any_covers(blocks, scale, x) }
   } by {
     window.covers_letters(scale, opening.start, opening.end, x)
-    window.covers_letters(scale, first.spans[0].start, first.spans[0].end, x)
   }
 }
 

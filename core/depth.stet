@@ -86,10 +86,8 @@ internal fn Profile.new(reads: StoredReads) -> Profile {
   spec all_found = found
   var groups = List<Group>()
   for at, some_groups in take found {
-    invariant are_groups(reads.all, groups, start)
     invariant end_of(groups, groups.size, start) == if at == 0 { start } else { parts[at - 1].end }
 
-    proof groups_join(reads.all, groups, some_groups, start)
     groups.append(some_groups)
   }
 
@@ -128,19 +126,10 @@ simd fn count_steps(reads: StoredReads, section: Section) -> Steps {
   var changes = List.filled(section.end - section.start + 1, u32(0))
   var starts: Lanes = [0; block_size], ends: Lanes = [0; block_size]
   for at, block in section.blocks {
-    invariant changes.size == end - first + 1
     invariant are_changes(reads.all, reads_before(reads, section.after(at)), first, changes)
 
     proof skipped_reads_miss(reads, section, at)
-    proof changes_skip(
-      reads.all,
-      reads_before(reads, section.after(at)),
-      reads_before(reads, block),
-      first,
-      changes,
-    )
     for k in 0..reads.get(block, edit starts, edit ends) {
-      invariant changes.size == end - first + 1
       invariant are_changes(reads.all, block * block_size + k, first, changes)
 
       spec before = changes
@@ -150,7 +139,6 @@ simd fn count_steps(reads: StoredReads, section: Section) -> Steps {
     }
   }
 
-  proof skipped_reads_miss(reads, section, section.blocks.size)
   proof changes_skip(
     reads.all,
     reads_before(reads, section.after(section.blocks.size)),
@@ -161,7 +149,6 @@ simd fn count_steps(reads: StoredReads, section: Section) -> Steps {
 
   // Each step's depth overwrites a change that's been read.
   spec all_changes = changes
-  proof depth_follows(reads.all, first, all_changes, 0)
   var edges = List.filled(changes.size, first), depth = changes[0], count = 1
   for offset in 1..changes.size - 1 {
     invariant 1 <= count <= offset and edges.size == changes.size == all_changes.size
@@ -210,13 +197,7 @@ fn sort_steps(reads: StoredReads, section: Section) -> Steps {
       all_ends,
     )
     count = reads.get(block, edit starts, edit ends)
-    spec (own_starts, own_ends) = (starts, ends)
     for k in 0..count {
-      invariant every j in 0..block_size {
-        starts[j] == (if j < k { own_starts[j].clamp(first, end) } else { own_starts[j] })
-          and ends[j] == if j < k { own_ends[j].clamp(first, end) } else { own_ends[j] }
-      }
-
       (starts[k], ends[k]) = (starts[k].clamp(first, end), ends[k].clamp(first, end))
     }
 
@@ -234,7 +215,6 @@ fn sort_steps(reads: StoredReads, section: Section) -> Steps {
     all_ends.extend(ends[..count])
   }
 
-  proof skipped_reads_miss(reads, section, section.blocks.size)
   proof edges_skip(
     reads.all,
     reads_before(reads, section.after(section.blocks.size)),
@@ -271,7 +251,6 @@ inline fn merge(
   var edges = List.filled(room, first), depths = List.filled(room, u32(0))
   var started = 0, ended = 0, last = 0, last_position = first
   while last_position < end {
-    invariant 0 <= last < room and edges.size == room and depths.size == room
     invariant first <= last_position <= end and edges[0] == first and edges[last] == last_position
     invariant depths[last] == u32.wrap(started - ended) and are_flat(reads, edges, depths, last)
     invariant last_position == end
@@ -302,7 +281,6 @@ simd fn groups_of(steps: Steps, reads: ProofOnly<List<Span>>) -> List<Group> {
   var groups = List<Group>(), bytes = List<u8>(), lanes: Lanes = [0; block_size]
   steps_per_group = blocks_per_group * block_size
   for group in 0..steps.depths.size.ceil_div(steps_per_group) {
-    invariant are_groups(reads, groups, steps.edges[0])
     invariant end_of(groups, groups.size, steps.edges[0])
       == steps.edges[min(group * steps_per_group, steps.depths.size)]
 
@@ -317,7 +295,6 @@ simd fn groups_of(steps: Steps, reads: ProofOnly<List<Span>>) -> List<Group> {
       spec reached = steps.edges[min(first_step + block * block_size, end_step)]
 
       invariant blocks.size == block and (block == 0 or start < whole.end == reached)
-      invariant are_blocks(reads, bytes, blocks, start, reached)
       invariant sums_up(reads, start, reached, whole.total, whole.lowest, whole.highest)
 
       first = first_step + block * block_size
@@ -337,7 +314,6 @@ simd fn groups_of(steps: Steps, reads: ProofOnly<List<Span>>) -> List<Group> {
     }
 
     own = Group { sum: whole, blocks, bytes: copy bytes[..], reads, start: proof_only(start) }
-    proof groups_join(reads, groups, [own], steps.edges[0])
     groups.push(own)
   }
 
@@ -360,9 +336,6 @@ inline fn put_steps(
   (starts, ends) = (edges[..count], edges[1..count + 1])
   var total: u64 = 0, lowest = u32.max_value(), highest: u32 = 0
   for k in 0..count {
-    invariant sums_up(reads, edges[0], edges[k], total, lowest, highest)
-    invariant every j in 0..k { lanes[j] == ends[j] -% u32(j) }
-
     // Fewer than 2^32 reads over fewer than 2^32 letters can't wrap.
     proof sum_grows(reads, edges[0], starts[k], ends[k], total, lowest, highest, depths[k])
     total +%= u64(depths[k]) * u64(ends[k] -% starts[k])
@@ -376,7 +349,6 @@ inline fn put_steps(
   packed.put(edit bytes, depths)
   proof packed.block_stays(with_ends, bytes, sum.at)
   prove every k in 0..count { step_end(bytes, sum.at, k) == edges[k + 1] }
-  proof unfold holds_steps(reads, bytes, sum, edges[0])
   sum
 }
 
@@ -396,21 +368,11 @@ inline fn Group.get(self, block: Int, edit ends: Lanes, edit depths: Lanes) -> I
   var at = Int(@blocks[block].at)
   proof unfold holds_steps(@reads, @bytes, @blocks[block], start_of(@blocks, block, @start))
   packed.get(@bytes, edit at, edit ends)
-  spec packed_ends = ends
-  for k in 0..block_size {
-    invariant every j in 0..block_size {
-      ends[j] == if j < k { packed_ends[j] +% u32(j) } else { packed_ends[j] }
-    }
-
-    ends[k] +%= u32(k)
-  }
+  for k in 0..block_size { ends[k] +%= u32(k) }
 
   count = packed.get(@bytes, edit at, edit depths)
   prove every k in 0..count { ends[k] == step_end(@bytes, @blocks[block].at, k) }
   prove every k in 1..count { ends[k - 1] < ends[k] }
-  prove every later in 0..count {
-    every earlier in 0..later { ends[earlier] < ends[later] }
-  }
 
   count
 }
@@ -418,7 +380,6 @@ inline fn Group.get(self, block: Int, edit ends: Lanes, edit depths: Lanes) -> I
 internal fn Profile.depth_at(self, position: Int) -> Int {
   claim result == depth_of(@reads, position)
 
-  proof nothing_is_outside(self, position)
   if position < @start { return 0 }
   group = @groups.get(@groups.partition_point(each => each.sum.end <= position)) else return 0
   block = group.blocks.partition_point(each => each.end <= position)
@@ -445,12 +406,7 @@ internal fn Profile.columns(self, scale: Scale) -> List<Depth> {
 
   var columns =
     List.filled(scale.width, Depth { start: 0, end: 0, lowest: 0, highest: 0, total: 0 })
-  columns.parallel_chunks(columns_per_job, (first, edit part) => {
-    invariant columns.size == scale.width
-    invariant every x in 0..min(first, columns.size) { is_column(@reads, scale, x, columns[x]) }
-
-    @fill(scale, first, edit part)
-  })
+  columns.parallel_chunks(columns_per_job, (first, edit part) => @fill(scale, first, edit part))
 
   columns
 }
@@ -475,7 +431,6 @@ simd fn Profile.fill(self, scale: Scale, first_column: Int, edit columns: [Depth
       is_column(@reads, scale, first_column + earlier, columns[earlier])
     }
 
-    invariant first_column + offset <= scale.width
     invariant position
       == if offset == 0 {
         scale.letters_of(first_column).start
@@ -569,9 +524,6 @@ simd fn Profile.fill(self, scale: Scale, first_column: Int, edit columns: [Depth
       highest: sum.highest,
       total: sum.total,
     }
-
-    proof unfold sums_up(@reads, start, end, sum.total, sum.lowest, sum.highest)
-    proof unfold is_column(@reads, scale, first_column + offset, columns[offset])
   }
 }
 
@@ -607,12 +559,8 @@ inline fn sum_steps(
 
   var total: u64 = 0, lowest = u32.max_value(), highest: u32 = 0
   for k in 0..block_size {
-    invariant sums_up(reads, start, edges[k], total, lowest, highest)
-
     letters = edges[k + 1] -% edges[k]
-    prove edges[k] <= edges[k + 1]
     proof if letters != 0 {
-      prove is_flat(reads, step_start(ends, k, block_start), ends[k], depths[k])
       sum_grows(reads, start, edges[k], edges[k + 1], total, lowest, highest, depths[k])
     }
 

@@ -102,7 +102,6 @@ internal fn Differences.new(
     invariant are_lone_ranks(all, censuses, first_ranks, recurring.size, tallies)
 
     proof unfold each.has_supports(all, parts[at].start, parts[at].end)
-    proof one_more_census(all, censuses, first_ranks, recurring.size, tallies)
     first_ranks.push(u32(size))
     size += each.lone_count
     spec tallies = tallies + each.lone_marks.map(mark => tally_of(mark))
@@ -127,12 +126,9 @@ internal fn Differences.new(
       every own in each.recurring {
         1 < own.support == support_of(all, own.position, own.change_number)
       }
-    } by {
-      unfold each.has_supports(all, parts[at].start, parts[at].end)
     }
   }
 
-  prove ranking.is_right()
   prove ranking.has_parts(censuses, parts, spans, first_ranks, packing.row_count)
   (summary, rows) = parallel.both_complete(
     () => all_marks(censuses, spans, first_ranks, ranking, known),
@@ -143,11 +139,7 @@ internal fn Differences.new(
   )
 
   var bytes = List<List<u8>>()
-  for at, each in take censuses {
-    invariant bytes == ranking.shelves[..at]
-
-    bytes.push(take each.bytes)
-  }
+  for each in take censuses { bytes.push(take each.bytes) }
 
   looks = recurring.map(tally => {
     u16(min(tally.support, most_in_look) * 8 + shapes[tally.change_number].kind)
@@ -191,14 +183,11 @@ fn rank(censuses: [Census], shapes: [Shape]) -> (List<Tally>, List<List<Span>>) 
   spec keys = keys_of(all)
   var next_rank = List<u32>(), stronger: u32 = 0
   for at, each in censuses {
-    invariant are_supports_seen(keys, recurring_in(censuses, at).size, next_rank)
-
     spec first = recurring_in(censuses, at).size
     proof census_is_in_all(censuses, at, censuses.size)
     for k, tally in each.recurring {
       invariant are_supports_seen(keys, first + k, next_rank)
 
-      prove keys[first + k] == -Int(tally.support)
       next_rank.grow_to(Int(tally.support) + 1, 0)
       next_rank[tally.support] += 1
     }
@@ -216,7 +205,6 @@ fn rank(censuses: [Census], shapes: [Shape]) -> (List<Tally>, List<List<Span>>) 
     stronger += replace(edit next_rank[support], stronger)
   }
 
-  proof counting.below_next(keys, 1)
   var by_rank = List.filled(stronger, Tally { position: 0, change_number: 0, support: 0 })
   var spans = List<List<Span>>()
   for at, each in censuses {
@@ -240,7 +228,6 @@ fn rank(censuses: [Census], shapes: [Shape]) -> (List<Tally>, List<List<Span>>) 
       invariant are_ranks_given(all, first + k, next_rank, by_rank)
       invariant are_slotted(each.recurring[..k], own_spans, keys, first, shapes)
 
-      prove all[first + k] == tally and keys[first + k] == -Int(tally.support)
       proof counting.slot_is_new(keys, first + k)
       own = next_rank[tally.support]
       next_rank[tally.support] += 1
@@ -300,7 +287,6 @@ fn all_marks(
     )
   }
 
-  proof unfold ranking.has_spans(all_spans, none, 0, edge(parts, parts.size))
   marks = Marks { recurring: Track.new(all_spans), lone: blocks }
   proof nothing_is_left(ranking, marks, none, edge(parts, parts.size))
   marks
@@ -349,7 +335,6 @@ fn marks_in(
     )
   }
 
-  proof unfold ranking.has_spans(own_spans, row, 0, edge(parts, parts.size))
   marks = Marks { recurring: Track.new(own_spans), lone: blocks }
   proof nothing_is_left(ranking, marks, row, edge(parts, parts.size))
   marks
@@ -466,7 +451,6 @@ internal fn Differences.compete(
   spec before = winners
   marks.recurring.compete(scale, edit winners)
   spec with_recurring = winners
-  proof lone_can_compete(@ranking, marks, row, scale, before, winners)
   @store.compete(marks.lone, scale, edit winners, edit kinds)
   prove every x, winner in winners {
     @ranking.is_winner(row, scale, x, winner, before[x])

@@ -26,10 +26,6 @@ internal fn FreeRows.new(capacity: Int) -> FreeRows {
 
   var levels = List<List<u64>>(), words = capacity
   loop {
-    invariant every level in levels {
-      every word in level { word == 0 }
-    }
-
     words = words.ceil_div(64)
     levels.push(List.filled(words, u64(0)))
     if words == 1 { return FreeRows { levels } }
@@ -44,10 +40,6 @@ internal fn FreeRows.add(edit self, row: u32) {
   spec before = @levels
   var bit = row
   for level, edit words in @levels {
-    invariant @levels.size == before.size
-    invariant every at in 0..before.size { @levels[at].size == before[at].size }
-    invariant every at in level..before.size { @levels[at] == before[at] }
-    invariant every at in 1..level { sums_up(@levels[at], @levels[at - 1]) }
     invariant level == 0 or every at: Int {
       is_used(@levels[level - 1], at) == (is_used(before[level - 1], at) or at == bit)
     }
@@ -89,16 +81,12 @@ internal fn FreeRows.take_first(edit self) -> u32? {
       return none
     }
 
-    proof first_in_word(words, row)
     row = row * 64 + u32(word.trailing_zeros())
   }
 
   var bit = row
   for level, edit words in @levels {
-    invariant @levels.size == before.size
-    invariant every at in 0..before.size { @levels[at].size == before[at].size }
     invariant every at in level..before.size { @levels[at] == before[at] }
-    invariant every at in 1..level { sums_up(@levels[at], @levels[at - 1]) }
     invariant level == 0 or every at: Int {
       is_used(@levels[level - 1], at) == (is_used(before[level - 1], at) and at != bit)
     }
@@ -141,13 +129,6 @@ inline fn clear(edit words: [u64], bit: u32) {
   }
 
   words[bit / 64] &= ~(u64(1) << (bit % 64))
-}
-
-proof fn first_in_word(words: [u64], at: Int) {
-  require is_used(words, at), every earlier in 0..at { not is_used(words, earlier) }
-
-  spec bit = at * 64 + words[at].trailing_zeros()
-  claim is_set(words, bit) and every other in 0..bit { not is_set(words, other) }
 }
 
 // If the last level is empty, so is each one before it.

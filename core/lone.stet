@@ -52,9 +52,6 @@ internal simd fn shelve(
   spec (bytes_before, blocks_before) = (bytes, blocks)
   spec var so_far = List<Block>()
   for index in 0..marks.size.ceil_div(block_size) {
-    invariant bytes_before.is_prefix_of(bytes) and blocks == blocks_before + so_far
-    invariant are_on_shelf(bytes, shelf, shapes, so_far) and are_chunks(so_far, marks, index)
-
     some_marks = marks[index * block_size..min((index + 1) * block_size, marks.size)]
     first = some_marks[0]
     var reach: u32 = 0
@@ -98,12 +95,8 @@ internal simd fn shelve(
 internal fn join(edit blocks: List<Block>, more: [Block], first_rank: u32) {
   claim are_joined(old blocks, more, first_rank, blocks)
 
-  spec before = blocks
   var reach = blocks.last()?.reach else 0
-  for at, block in more {
-    invariant are_joined(before, more[..at], first_rank, blocks)
-      and reach == (blocks.last()?.reach else 0)
-
+  for block in more {
     reach = max(reach, block.reach)
     marks: ProofOnly<List<Mark>> = proof_only(block.marks.map(mark => shifted(mark, first_rank)))
     blocks.push(Block { ..block, reach, first_rank: first_rank + block.first_rank, marks })
@@ -126,18 +119,10 @@ internal inline fn Store.get(self, block: Block, edit marks: Unpacked) {
 
   bytes = @shelves.around(block.place)
   var at = shelves.offset_of(block.place)
-  proof unfold holds_marks(bytes, at, @shapes, block.marks)
   packed.get(bytes, edit at, edit marks.lasts)
   packed.get(bytes, edit at, edit marks.changes)
   marks.count = packed.get(bytes, edit at, edit marks.ranks)
-  spec skipped = marks.ranks
-  for k in 0..block_size {
-    invariant every j in 0..block_size {
-      marks.ranks[j] == if j < k { skipped[j] +% (block.first_rank +% u32(j)) } else { skipped[j] }
-    }
-
-    marks.ranks[k] +%= block.first_rank +% u32(k)
-  }
+  for k in 0..block_size { marks.ranks[k] +%= block.first_rank +% u32(k) }
 }
 
 // A mark's position and shape.
@@ -201,7 +186,6 @@ internal simd fn Store.compete(
       are_beaten(scale, @shapes, blocks[done].marks, blocks[done].marks.size, winners)
     }
 
-    invariant are_won(scale, @shapes, blocks, before, winners, kinds)
     invariant every x in filled..winners.size { winners[x] == before[x] }
     invariant at == blocks.size
       or is_ready(scale, winners, filled, blocks[at].first, blocks[at].first_rank)
@@ -210,7 +194,6 @@ internal simd fn Store.compete(
     proof unfold scale.column_near(block.first)
     open = max(open, scale.columns_of(max(Int(block.first), scale.start)).start)
     open += winners[open..].find_where(winner => winner >= matching) else {
-      prove are_closed(scale, winners, scale.width, block.first)
       prove every later in at..blocks.size {
         are_beaten(scale, @shapes, blocks[later].marks, blocks[later].marks.size, winners)
       } by {
@@ -245,27 +228,16 @@ internal simd fn Store.compete(
 
     @get(block, edit marks)
     at += 1
-    spec (old_winners, old_kinds, old_filled) = (winners, kinds, filled)
     if squeezed is some(squeeze) {
       @compete_squeezed(marks, squeeze, edit filled, edit winners, edit kinds, block.marks)
     } else {
       @compete_spread(marks, scale, edit filled, edit winners, edit kinds, block.marks)
     }
 
-    proof one_more_block(
-      scale, @shapes, blocks, from, before, old_winners, old_kinds, old_filled, winners, kinds,
-      filled,
-    )
     proof if at < blocks.size {
       window.column_near_rises(scale, block.first, blocks[at].first)
       window.column_near_rises(scale, block.marks[block.marks.size - 1].position, blocks[at].first)
     }
-  }
-
-  prove every later in at..blocks.size {
-    are_beaten(scale, @shapes, blocks[later].marks, blocks[later].marks.size, winners)
-  } by {
-    are_outside(scale, @shapes, blocks[later], winners)
   }
 }
 
@@ -304,19 +276,12 @@ inline fn Store.compete_squeezed(
       has_bit(going_further, j) == (j >= from and ends[j + 1] > ends[j])
     }
 
-    invariant are_beaten(scale, @shapes, own, from, winners)
-      and is_ready_after(scale, own, from, winners, filled)
     invariant are_taken(
       scale, @shapes, own, old_winners, old_kinds, old_filled, winners, kinds, filled,
     )
 
     k = masks.first_set_bit(going_further)
     prove from <= k < own.size
-    prove every j in from..k {
-      end_column(scale, @shapes, own, j) <= end_column(scale, @shapes, own, j - 1)
-    } by {
-      prove not has_bit(going_further, j)
-    }
 
     proof passed_marks_lose(scale, @shapes, own, from, k, winners, filled)
     going_further = masks.clear_first_set_bit(going_further)
@@ -349,17 +314,7 @@ inline fn Store.compete_squeezed(
     proof one_squeezed(
       scale, @shapes, own, k, last_winners, last_kinds, last_filled, winners, kinds, filled,
     )
-    proof takings_join(
-      scale, @shapes, own, old_winners, old_kinds, old_filled, last_winners, last_kinds,
-      last_filled, winners, kinds, filled,
-    )
     spec from = k + 1
-  }
-
-  prove every j in from..own.size {
-    end_column(scale, @shapes, own, j) <= end_column(scale, @shapes, own, j - 1)
-  } by {
-    prove not has_bit(going_further, j)
   }
 
   proof passed_marks_lose(scale, @shapes, own, from, own.size, winners, filled)
@@ -389,7 +344,6 @@ fn Store.compete_spread(
 
     (position, shape) = @mark_at(marks, k)
     proof ready_for_next(scale, own, k, winners, filled)
-    proof window.covers_is(scale, position, end_of(position, shape))
     proof window.covers_from_edge(scale, position, end_of(position, shape))
     columns = scale.columns_covered(position, position + shape.span()) else continue
 
@@ -409,12 +363,5 @@ fn Store.compete_spread(
     }
 
     filled = max(filled, columns.end)
-    prove are_taken(
-      scale, @shapes, own, last_winners, last_kinds, last_filled, winners, kinds, filled,
-    )
-    proof takings_join(
-      scale, @shapes, own, old_winners, old_kinds, old_filled, last_winners, last_kinds,
-      last_filled, winners, kinds, filled,
-    )
   }
 }

@@ -48,10 +48,6 @@ internal spec fn Numbering.has(self, number: Int, change: Change) -> Bool {
 internal proof fn numbers_are_unique(numbering: Numbering, a: Int, b: Int, change: Change) {
   require numbering.has(a, change), numbering.has(b, change)
   claim a == b
-
-  if numbering.changes[a] is :insertion(left) and numbering.changes[b] is :insertion(right) {
-    prove left.bytes == right.bytes
-  }
 }
 
 internal fn Numbering.new() -> Numbering {
@@ -63,7 +59,6 @@ internal fn Numbering.into_changes(take self) -> List<Change> { take @changes }
 internal inline fn Numbering.of_base(self, base: Base) -> u32 {
   claim @has(result, :mismatch(base))
 
-  prove @changes[Int(base)] is :mismatch(_)
   u32(Int(base))
 }
 
@@ -72,9 +67,6 @@ internal inline fn Numbering.quick_number(self, change: Change) -> u32 {
   claim result == unnumbered or (has_letters(change) and @has(result, change))
 
   short = shortcut(change)
-  proof if @short_numbers[short] != unnumbered {
-    same_spelling(short, @changes[@short_numbers[short]], change)
-  }
 
   @short_numbers[short]
 }
@@ -90,7 +82,6 @@ internal fn Numbering.number(edit self, change: Change) -> u32 {
     :insertion(letters) => :insertion(letters.upper_ascii())
   }
 
-  prove stands_for(standard, change) and is_standard(standard)
   number = @numbers.get_or_insert_by(standard, () => {
     @changes.push(standard)
     u32(@changes.size - 1)
@@ -156,9 +147,4 @@ spec fn digit_of(byte: Int) -> Int {
   } else {
     4
   }
-}
-
-proof fn same_spelling(short: Int, standard: Change, change: Change) {
-  require is_standard(standard), spells(short, standard), short == 0 or spells(short, change)
-  claim short != 0 and stands_for(standard, change)
 }

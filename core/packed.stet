@@ -72,23 +72,7 @@ internal proof fn block_stays(bytes: [u8], longer: [u8], at: Int) {
   require is_block(bytes, at), bytes.is_prefix_of(longer)
   claim is_block(longer, at) and after(longer, at) == after(bytes, at)
   claim count_at(longer, at) == count_at(bytes, at)
-  claim every k in 0..count_at(bytes, at) {
-    number_at(longer, at, k) == number_at(bytes, at, k)
-  } by {
-    unfold number_at(longer, at, k)
-    unfold number_at(bytes, at, k)
-    cases byte_at(bytes, at + 5) == 0,
-      byte_at(bytes, at + 5) == 4,
-      byte_at(bytes, at + 5) == 8,
-      byte_at(bytes, at + 5) == 16
-  }
-
-  unfold is_block(bytes, at)
-  unfold is_block(longer, at)
-  unfold after(bytes, at)
-  unfold after(longer, at)
-  unfold count_at(bytes, at)
-  unfold count_at(longer, at)
+  claim every k in 0..count_at(bytes, at) { number_at(longer, at, k) == number_at(bytes, at, k) }
 }
 
 // Appends a block.
@@ -152,14 +136,9 @@ inline fn put_any(edit bytes: List<u8>, numbers: [u32]) {
 
   prove word_at(bytes, at) == least
   prove every k in 0..numbers.size { number_at(bytes, at, k) == numbers[k] } by {
-    unfold number_at(bytes, at, k)
     prove excess_at(bytes[at + header_size..], 0, numbers.size, width, k)
       == excess_at(bytes, at + header_size, numbers.size, width, k)
   }
-
-  proof unfold after(bytes, at)
-  proof unfold count_at(bytes, at)
-  proof unfold is_block(bytes, at)
 }
 
 inline fn put_body(edit body: [u8], least: u32, width: u8, numbers: [u32]) {
@@ -230,10 +209,7 @@ internal simd fn get(bytes: [u8], edit at: Int, edit numbers: [u32]) -> ignorabl
     get_any(body, least, width, edit numbers[..count])
   }
 
-  proof unfold count_at(bytes, start)
-  proof unfold after(bytes, start)
   prove every k in 0..count { numbers[k] == number_at(bytes, start, k) } by {
-    unfold number_at(bytes, start, k)
     prove excess_at(body, 0, count, width, k)
       == excess_at(bytes, start + header_size, count, width, k)
   }

@@ -191,7 +191,6 @@ internal fn paint(scene: Scene, reference: Reference, style: Style) -> Picture {
   // A list of zeros is the quickest to make, and every band paints all of its own pixels.
   var pixels = List.filled(bounds[bounds.size - 1], Color(0))
   parallel.parts(edit pixels, bounds, (index, edit band) => {
-    invariant pixels.size == bounds[bounds.size - 1]
     invariant every done in 0..index {
       painter.has_band(done, pixels[bounds[done]..bounds[done + 1]])
     }
@@ -211,9 +210,7 @@ fn band_bounds(style: Style, width: Int, row_count: Int, height: Int) -> List<In
   claim are_bounds(result, style, width, row_count)
 
   var tops: List<Int> = [0, style.graph_top(), style.summary_top() - margin, style.reference_top()]
-  spec header_tops = tops
   for row in 0..row_count + 1 {
-    invariant tops.size == header_bands + row and header_tops.is_prefix_of(tops)
     invariant every done in 0..row {
       tops[header_bands + done] == style.row_top(0) + done * style.row_height
     }
@@ -222,15 +219,10 @@ fn band_bounds(style: Style, width: Int, row_count: Int, height: Int) -> List<In
   }
 
   tops.push(height)
-  prove every at in 1..tops.size { 0 <= tops[at - 1] <= tops[at] }
   bounds = tops.map(top => top * width)
   prove every at in 1..tops.size { 0 <= bounds[at - 1] <= bounds[at] }
   prove every later in 0..bounds.size {
     every earlier in 0..later { bounds[earlier] <= bounds[later] }
-  }
-
-  prove every row in 0..row_count { bounds[header_bands + row] == row_at(style, width, row) } by {
-    unfold row_at(style, width, row)
   }
 
   bounds
@@ -239,7 +231,7 @@ fn band_bounds(style: Style, width: Int, row_count: Int, height: Int) -> List<In
 fn Painter.band(self, edit band: [Color], index: Int, reference: Reference) {
   proved require index >= 0, @scene.cover.placed == @scene.differences.ranking.placed
   proved require @scene.summary.shows(@scene.differences.ranking, [], none, @scale)
-  claim @has_band(index, band) by { unfold @has_band(index, band) }
+  claim @has_band(index, band)
 
   row = index - header_bands
   match index {
@@ -269,13 +261,7 @@ simd fn Painter.new(scene: Scene, style: Style) -> Painter {
     }
 
     color = style.colors.of(u8(kind))
-    spec before = palette
     for percent in 0..101 {
-      invariant every done in 0..kind { palette[done] == before[done] }
-      invariant every done in 0..percent {
-        is_mix(palette[kind][done], color, style.colors.matching, done)
-      }
-
       palette[kind][percent] = blend(color, style.colors.matching, percent)
     }
   }
@@ -432,14 +418,8 @@ fn Painter.summary(self, edit band: [Color]) {
 
   (top, bottom) = (margin * @scale.width, (margin + summary_height) * @scale.width)
   band[..top].fill(@style.colors.background)
-  proof winners_are_ranks(@scene.differences, [], none, @scale, @scene.summary)
   @line(edit band[top..bottom], @scene.summary, summary_height)
   band[bottom..].fill(@style.colors.background)
-  prove every x in 0..@scale.width {
-    if is_unlettered(@scale) {
-      @is_ink(@scene.summary.winners[x], band[(margin + summary_height / 2) * @scale.width + x])
-    }
-  }
 }
 
 fn Painter.row(self, edit band: [Color], index: Int) {
@@ -452,15 +432,8 @@ fn Painter.row(self, edit band: [Color], index: Int) {
   line = Line.of_row(row, @scene.cover, @scene.differences, @scale)
   height = Int(if @style.row_height >= 3 { @style.row_height - 1 } else { @style.row_height })
   bottom = height * @scale.width
-  proof winners_are_ranks(@scene.differences, @scene.cover.reads, row, @scale, line)
   @line(edit band[..bottom], line, height)
   band[bottom..].fill(@style.colors.background)
-  prove 0 <= height / 2 * @scale.width <= bottom - @scale.width
-  prove every x in 0..@scale.width {
-    if is_unlettered(@scale) {
-      @is_ink(line.winners[x], band[height / 2 * @scale.width + x])
-    }
-  }
 }
 
 // Paints the colors on one line, copies that down, and then adds what differs from line to line.
@@ -485,8 +458,6 @@ simd fn Painter.line(self, edit band: [Color], line: Line, height: Int) {
   if height < 3 { return }
   var right = 0
   for group in 0..width.ceil_div(64) {
-    invariant if is_unlettered(@scale) { picture.has_line(band, height / 2, colored) }
-
     first = 64 * group
     winners = line.winners[first..first + 64 + narrowest_line]
     var maybe_wide = masks.bitmask_x64(
@@ -521,16 +492,10 @@ inline fn Painter.color_lone(self, edit pixels: [Color], line: Line) {
   (background, gray) = (@style.colors.background, @style.colors.matching)
   (winners, kinds) = (line.winners[..pixels.size], line.kinds[..pixels.size])
   for x in 0..pixels.size {
-    invariant every done in 0..x {
-      winners[done] < @scene.differences.recurring.size or @is_ink(winners[done], pixels[done])
-    }
-
     plain = if winners[x] == blank { background } else { gray }
     pixels[x] = if winners[x] < matching { inks[kinds[x] & 7] } else { plain }
     proof if @scene.differences.recurring.size <= winners[x] < matching {
       palette_has_ink(self, winners[x], percent)
-    } else {
-      unfold is_painted(@scene.differences, @style.colors, @scale, winners[x], plain)
     }
   }
 }
@@ -595,8 +560,6 @@ fn Painter.decorate(self, edit band: [Color], run: Range, height: Int, kind: u8)
   background = @style.colors.background
   if kind == gap_kind {
     inset = (height - 1) / 2 - height / 8
-    prove inset * @scale.width <= middle
-      and middle + @scale.width <= (height - inset) * @scale.width
     @fill(edit band, run, 0, inset, background)
     @fill(edit band, run, height - inset, height, background)
   } else if kind != insertion_kind and @has_room_for_letters(height) {

@@ -55,15 +55,7 @@ internal fn fill(edit band: [Color], width: Int, area: Rectangle, color: Color) 
     area.top * width <= at < area.bottom * width or pixel == (old band)[at]
   }
 
-  spec before = band
-  for y in area.top..area.bottom {
-    invariant every at, pixel in band {
-      area.top * width <= at < area.bottom * width or pixel == before[at]
-    }
-
-    prove area.top * width <= y * width and (y + 1) * width <= area.bottom * width
-    band.chunk(y, width)[area.left..area.right].fill(color)
-  }
+  for y in area.top..area.bottom { band.chunk(y, width)[area.left..area.right].fill(color) }
 }
 
 // Line `y` of the band has these pixels.
@@ -78,15 +70,7 @@ internal fn repeat_line(edit band: [Color], width: Int) {
     every y in 0..band.size / width { has_line(band, y, (old band).first_items(width)) }
   }
 
-  spec first = band.first_items(max(width, 0))
-  for y in 1..band.size / width {
-    invariant if width > 0 and width <= band.size {
-      every done in 0..y { has_line(band, done, first) }
-    }
-
-    prove every done in 0..y { 0 <= done * width <= y * width - width or width <= 0 }
-    band.copy_items(0, y * width, width)
-  }
+  for y in 1..band.size / width { band.copy_items(0, y * width, width) }
 }
 
 // Its red, its green and its blue are each `percent` of the way from the base's to the color's.

@@ -140,23 +140,10 @@ pub fn Reads.add(edit self, start: Int, end: Int, edits: [Edit] = []) fails BadR
     panic("the two checks of a read's edits disagree")
   }
 
-  spec changes_before = @numbering.changes
   if has_unnumbered {
     number(edit @edits.pending[size_before..], edits, edit @numbering, proof_only(owner))
   }
 
-  prove are_stored(@edits.pending[size_before..], edits, owner, @numbering)
-  prove @edits.all() == before + @edits.pending[size_before..]
-  proof edits_join(
-    before,
-    @edits.pending[size_before..],
-    edits,
-    changes_before,
-    @numbering,
-    owner,
-    start,
-    end,
-  )
   @edits.flush_if_full()
   @spans.push(u32(start), u32(end))
 }
@@ -186,13 +173,6 @@ pub proof fn no_read_counts_twice(start: Int, end: Int, edits: [Edit], earlier: 
   require edits_fit(start, end, edits), 0 <= earlier < later < edits.size
   claim edits[earlier].position < edits[later].position
     or (edits[earlier].change is :insertion(_) and edits[later].change is not :insertion(_))
-
-  prove every at in earlier + 1..later + 1 {
-    edits[earlier].position < edits[at].position
-      or (edits[earlier].position == edits[at].position
-        and edits[earlier].change is :insertion(_)
-        and edits[at].change is not :insertion(_))
-  }
 }
 
 internal spec fn has_letters(change: Change) -> Bool {
@@ -242,13 +222,9 @@ inline fn push_edits(
     are_pushed(pending[old pending.size..], edits, owner, numbering, may_wait)
   }
 
-  spec before = pending
   var first_free = Int(start), last_insertion = -1, has_unnumbered = false
   for at, each in edits {
-    invariant edits_fit(start, end, edits[..at])
     invariant have_passed(edits[..at], start, first_free, last_insertion)
-    invariant before.is_prefix_of(pending)
-      and are_pushed(pending[before.size..], edits[..at], owner, numbering, has_unnumbered)
 
     position = each.position
     var change_number: u32 = 0, span = 1
@@ -291,16 +267,7 @@ fn number(
   claim are_stored(pushed, edits, owner, numbering)
     and (old numbering.changes).is_prefix_of(numbering.changes)
 
-  spec before = numbering.changes
   for at, edit own in pushed {
-    invariant before.is_prefix_of(numbering.changes)
-    invariant every index, each in pushed {
-      each.position == edits[index].position
-        and each.owner == owner
-        and (numbering.has(each.change_number, edits[index].change)
-          or (index >= at and each.change_number == unnumbered))
-    }
-
     if own.change_number == unnumbered { own.change_number = numbering.number(edits[at].change) }
   }
 }
@@ -327,7 +294,6 @@ fn check_edits(start: u32, end: u32, edits: [Edit]) fails BadRead {
 
   var first_free = Int(start), last_insertion = -1
   for index, each in edits {
-    invariant edits_fit(start, end, edits[..index])
     invariant have_passed(edits[..index], start, first_free, last_insertion)
 
     position = each.position

@@ -100,9 +100,7 @@ internal simd fn Packing.rows_of(self, first: Int, end: Int) -> List<Int> {
 internal fn pack(reads: StoredReads, spacing: Spacing) -> Packing {
   proved require reads.is_flushed()
   claim is_packed(reads.all, spacing, result.rows())
-  claim are_apart_in_rows(reads.all, result.rows()) by {
-    unfold are_apart_in_rows(reads.all, result.rows())
-  }
+  claim are_apart_in_rows(reads.all, result.rows())
 
   var places = List.filled(reads.size, u8(0)), deep = Deep {}
   pack_top(reads, spacing, edit places, edit deep)
@@ -110,7 +108,6 @@ internal fn pack(reads: StoredReads, spacing: Spacing) -> Packing {
   var deep_rows = List.filled(deep.starts.size, u32(0))
   bounds = copy deep.cuts + [deep.starts.size]
   parallel.parts(edit deep_rows, bounds, (part, edit rows) => {
-    invariant deep_rows.size == deep.starts.size
     invariant every index in 0..bounds[part] {
       fits_deep(deep.free_from, deep_rows, 0, index, deep.starts[index])
     }
@@ -168,7 +165,6 @@ simd fn pack_top(reads: StoredReads, spacing: Spacing, edit places: [u8], edit d
     spec first = min(block * block_size, reads.size)
 
     invariant free_from == frees_after(all, spacing, first) and deep.before.size == block
-    invariant has_places(all, spacing, places, deep.before, first)
     invariant has_deep(all, spacing, deep.starts, deep.free_from, first)
 
     count = reads.get(block, edit starts, edit ends)
@@ -179,7 +175,6 @@ simd fn pack_top(reads: StoredReads, spacing: Spacing, edit places: [u8], edit d
 
     var own_places = [u8(0); block_size], placed = 0
     while placed < count {
-      invariant 0 <= placed <= count and free_from == frees_after(all, spacing, first + placed)
       invariant are_placed(all, spacing, first, own_places, placed)
 
       placed = place_batch(
@@ -214,35 +209,17 @@ simd fn pack_top(reads: StoredReads, spacing: Spacing, edit places: [u8], edit d
 
       k = masks.first_set_bit(left_over)
       prove from <= k < count
-      prove every index in first + from..first + k { top_row(all, spacing, index) < top_rows } by {
-        prove not has_bit(left_over, index - first)
-      }
 
       proof none_are_deep(all, spacing, deep.starts, deep.free_from, first + from, first + k)
-      spec (starts_before, frees_before) = (deep.starts, deep.free_from)
       left_over = masks.clear_first_set_bit(left_over)
       deep.push(starts[k], ends[k])
-      proof one_is_deep(
-        all,
-        spacing,
-        starts_before,
-        frees_before,
-        deep.starts,
-        deep.free_from,
-        first + k,
-      )
       own_places[k] = next_place
       next_place += 1
       spec from = k + 1
     }
 
-    prove every index in first + from..first + count {
-      top_row(all, spacing, index) < top_rows
-    } by {
-      prove not has_bit(left_over, index - first)
-    }
+    prove every index in first + from..first + count { top_row(all, spacing, index) < top_rows }
 
-    proof none_are_deep(all, spacing, deep.starts, deep.free_from, first + from, first + count)
     places[block * block_size..block * block_size + count].copy_from(own_places[..count])
   }
 }
@@ -274,7 +251,6 @@ inline fn place_batch(
   while at < starts.size and starts[at] < until {
     invariant first <= at <= starts.size and until <= base + 255
     invariant free_from == frees_after(all, spacing, offset + at)
-    invariant are_placed(all, spacing, offset, places, at)
     invariant every row in 0..top_rows {
       if has_bit(untaken, row) {
         waits[row] == min(max(free_from[row], base) - base, 255)
@@ -285,9 +261,7 @@ inline fn place_batch(
 
     distance = u8.wrap(starts[at] -% base)
     free = masks.bitmask_x64(row => waits[row] <= distance) & untaken
-    prove base <= starts[at] and distance == starts[at] - base
     prove every row in 0..top_rows { has_bit(free, row) == (free_from[row] <= starts[at]) }
-    prove free.trailing_zeros() == masks.first_set_bit(free)
     proof next_top_row(all, spacing, offset + at, masks.first_set_bit(free))
     places[at] = u8(free.trailing_zeros())
     if free != 0 {
@@ -321,13 +295,14 @@ fn pack_deep(starts: [u32], free_from: [u32], edit rows: [u32]) {
     invariant holders.size == row_count and has_passed(by_end, ended, limit)
     invariant limit <= ((if index == 0 { 0 } else { starts[index - 1] }) + 1) << 32
       and (index > 0 or limit == 0)
+
+    // The free rows are just those whose holders have ended.
     invariant are_holders(free_from, rows, index, limit, holders, free)
     invariant every earlier in 0..index { fits_deep(free_from, rows, 0, earlier, starts[earlier]) }
 
     // This read hasn't ended, so the loop stops before it runs out of reads.
     while by_end[ended] >> 32 <= start {
       invariant has_passed(by_end, ended, limit) and limit <= (start + 1) << 32
-      invariant are_holders(free_from, rows, index, limit, holders, free)
 
       spec (key, was_free) = (by_end[ended], free)
       free.add(rows[u32.wrap(by_end[ended])] - top_rows)
@@ -337,7 +312,6 @@ fn pack_deep(starts: [u32], free_from: [u32], edit rows: [u32]) {
       ended += 1
     }
 
-    proof next_key(free_from, by_end, ended, limit)
     spec (was_free, rows_before) = (free, rows)
     row = free.take_first() else {
       // The set is empty, so replacing it loses nothing.

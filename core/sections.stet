@@ -53,9 +53,6 @@ proof fn one_more_block(section: Section, next: Section, extents: [Extent], bloc
   require next.blocks == section.blocks + [u32(block)]
     or (next.blocks == section.blocks and section.misses(extents[block]))
   claim lists_blocks(next, extents, block + 1)
-
-  unfold lists_blocks(section, extents, block)
-  unfold lists_blocks(next, extents, block + 1)
 }
 
 // How many sections suit this many blocks. There's a cost for each row in each section, so a deep
@@ -82,7 +79,6 @@ internal fn divide(extents: [Extent], count: Int) -> List<Section> {
   var fewer = min(count, extents.size)
   loop {
     decreases fewer
-    invariant fewer > 0
 
     if try_dividing(extents, fewer) is some(sections) { return sections }
     if fewer <= 1 { panic("one section reads each block once") }
@@ -113,28 +109,21 @@ fn try_dividing(extents: [Extent], count: Int) -> List<Section>? {
 
   var cuts = List.filled_by(count, k => Int(if k == 0 { first } else { sample[16 * k] }))
   prove every each in sample { first <= each <= last }
-  prove every at in 1..count { cuts[at - 1] <= cuts[at] } by {
-    prove sample[16 * (at - 1)] <= sample[16 * at]
-  }
+  prove every at in 1..count { cuts[at - 1] <= cuts[at] }
 
   prove every cut in cuts { first <= cut <= last }
   cuts.push(Int(last) + 1)
-  prove every at in 1..cuts.size { cuts[at - 1] <= cuts[at] }
-  prove every cut in cuts { first <= cut <= last + 1 }
   prove cuts[0] == first and cuts.has(first) and cuts.has(last + 1)
   cuts.dedup()
-  prove every at in 1..cuts.size { cuts[at - 1] < cuts[at] }
   prove every later in 0..cuts.size {
     every earlier in 0..later { cuts[earlier] < cuts[later] }
   }
 
   prove cuts.has(first) and cuts.has(last + 1)
   prove every cut in cuts { first <= cut <= last + 1 }
-  prove cuts[0] == first and cuts[cuts.size - 1] == last + 1
   var sections = List.filled_by(cuts.size - 1, k => Section { start: cuts[k], end: cuts[k + 1] })
   var visits = 0, at = 0
   for block, extent in extents {
-    invariant sections.size == cuts.size - 1
     invariant every k, section in sections {
       section.start == cuts[k]
         and section.end == cuts[k + 1]

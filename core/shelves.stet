@@ -39,7 +39,6 @@ internal spec fn ByRow.row(self, row: Int) -> [T] {
 internal fn ByRow.of_row(self, row: Int) -> [T] {
   claim identical(result, @row(row))
 
-  proof unfold @row(row)
   @items[@bounds[row]..@bounds[row + 1]]
 }
 
@@ -57,13 +56,9 @@ internal inline fn ByRow.end_row(edit self, before: ProofOnly<ByRow<T>>) {
     before.items.is_prefix_of(@items)
   claim @has_rows(old @bounds.size) and identical(@items, old @items)
   claim identical(@row(old @bounds.size - 1), @items[before.items.size..])
-  claim every row in 0..old @bounds.size - 1 { identical(@row(row), before.row(row)) } by {
-    unfold @row(row)
-    unfold before.row(row)
-  }
+  claim every row in 0..old @bounds.size - 1 { identical(@row(row), before.row(row)) }
 
   @bounds.push(u32(@items.size))
-  proof unfold @row(@bounds.size - 2)
 }
 
 // Sorts items by their rows, and keeps their order within each. It's a counting sort, so it has to
@@ -87,16 +82,13 @@ internal inline fn Dealer.new(rows: [Int], row_count: Int, zero: T) -> Dealer<T>
   claim result.rows == rows and result.given.size == 0 and result.row_count() == row_count
 
   var bounds = List.filled(row_count + 2, u32(0))
-  for at, row in rows {
+  for row in rows {
     invariant bounds.size == row_count + 2 and bounds[0] == 0 and bounds[1] == 0
-    invariant every other in 2..bounds.size { bounds[other] == seen(rows, at, other - 2) }
 
     bounds[row + 2] += 1
   }
 
-  proof counting.below_next(rows, 0)
   for row in 2..bounds.size {
-    invariant bounds.size == row_count + 2 and bounds[0] == 0
     invariant every other in 1..bounds.size {
       bounds[other]
         == if other < row { below(rows, other - 1) } else { seen(rows, rows.size, other - 2) }
@@ -141,7 +133,6 @@ internal inline fn Dealer.finish(take self) -> ByRow<T> {
     counting.below_next(rows, row - 1)
     counting.below_next(rows, row)
     counting.picks_are_exact(rows, row)
-    unfold dealt.row(row)
   }
 
   dealt

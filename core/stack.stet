@@ -112,7 +112,6 @@ pub proof fn a_read_has_the_highest_row_with_room(stack: Pileup, index: Int) {
 pub fn Pileup.depth_at(self, position: Int) -> Int {
   claim result == @reads.count(each => each.start <= position < each.end)
 
-  proof unfold depth.depth_of(@reads, position)
   @profile.depth_at(position)
 }
 
@@ -191,7 +190,6 @@ pub proof fn no_difference_is_lost(stack: Pileup, window: Window, each: StoredEd
   }
 
   if stack.view(window) returns shown {
-    stack_has_rival(stack, shown.summary, none, Scale.new(window), each)
     prove every at, runs in shown.rows {
       if stack.packing.rows().get(each.owner) == window.first_row + at {
         stack.has_rival(runs, Scale.new(window), each, support)
@@ -233,13 +231,8 @@ proof fn stack_has_rival(stack: Pileup, runs: [Run], row: Int?, scale: Scale, ea
   spec end = lone.end_of(each.position, ranking.shape_of(each.change_number))
   spec x = scale.column_near(each.position) + if end == each.position { 0 } else { scale.slot }
   covers_is(scale, each.position, end)
-  covers_from_edge(scale, each.position, end)
   unfold scale.column_near(each.position)
-  unfold scale.column_after(each.position)
-  prove ranking.is_drawn(scale, each, x) and 0 <= x < scale.width
   prove is_shown(ranking, stack.reads, row, scale, x, winner_in(runs, x))
-  unfold ranking.is_winner(row, scale, x, winner_in(runs, x), track.blank)
-  unfold ranking.is_winner(row, scale, x, winner_in(runs, x), track.matching)
 }
 
 // Draws a window. The picture is as wide as the window, and as tall as its rows need.

@@ -69,12 +69,10 @@ internal inline fn StoredReads.push(edit self, start: u32, end: u32) {
   proved require @can_grow(), @last_start <= start < end, @size + 1 < 1 << 32
   claim @all == old @all + [Span { start, end }] and @can_grow()
 
-  spec packed_before = @all[..@size - @pending.size]
   @pending.push(Span { start, end })
   @all = proof_only(@all + [Span { start, end }])
   @size += 1
   @last_start = start
-  prove @all[..@size - @pending.size] == packed_before
   if @pending.size == most_pending { @flush() }
 }
 
@@ -94,11 +92,9 @@ internal simd fn StoredReads.flush(edit self) {
       (@all[..done + index * block_size], @all[..done + index * block_size + spans.size])
     extent = put_reads(edit @bytes, spans, edit starts, edit lengths)
     @blocks.push(extent)
-    prove in_block(now, blocks_before.size) == spans
     prove every block in 0..blocks_before.size {
       holds_reads(@bytes, @blocks[block], in_block(now, block))
     } by {
-      prove in_block(now, block) == in_block(before, block)
       reads_stay(bytes_before, @bytes, @blocks[block], in_block(before, block))
     }
   }
@@ -119,12 +115,6 @@ inline fn put_reads(
 
   var end: u32 = 0
   for k, span in spans {
-    invariant every j in 0..k {
-      starts[j] == spans[j].start
-        and lengths[j] == spans[j].end - spans[j].start
-        and spans[j].end <= end
-    }
-
     (starts[k], lengths[k]) = (span.start, span.end - span.start)
     end = max(end, span.end)
   }
@@ -134,7 +124,6 @@ inline fn put_reads(
   spec with_starts = bytes
   packed.put(edit bytes, lengths[..spans.size])
   proof packed.block_stays(with_starts, bytes, extent.at)
-  proof unfold holds_reads(bytes, extent, spans)
   extent
 }
 
@@ -151,17 +140,9 @@ internal simd fn StoredReads.get(self, block: Int, edit starts: Lanes, edit ends
   }
 
   var at = @blocks[block].at
-  proof unfold holds_reads(@bytes, @blocks[block], in_block(@all[..@size - @pending.size], block))
   packed.get(@bytes, edit at, edit starts)
   count = packed.get(@bytes, edit at, edit ends)
-  spec lengths = ends
-  for k in 0..count {
-    invariant every j in 0..block_size {
-      ends[j] == lengths[j] + if j < k { starts[j] } else { 0 }
-    }
-
-    ends[k] += starts[k]
-  }
+  for k in 0..count { ends[k] += starts[k] }
 
   count
 }
@@ -217,10 +198,8 @@ internal simd fn StoredEdits.flush(edit self, count: Int) {
   var owners: Lanes = [0; block_size]
   edits = @pending[..count]
   spec (done, all) = (@in_blocks.size, @in_blocks + edits)
-  prove all[..done] == @in_blocks
   for index in 0..count.ceil_div(block_size) {
     invariant hold_edits(@bytes, @blocks, all[..min(done + index * block_size, all.size)])
-    invariant every extent in @blocks { extent.first <= extent.last }
 
     own = edits[index * block_size..min((index + 1) * block_size, count)]
     spec (bytes_before, blocks_before) = (@bytes, @blocks)
@@ -228,11 +207,9 @@ internal simd fn StoredEdits.flush(edit self, count: Int) {
       (all[..done + index * block_size], all[..done + index * block_size + own.size])
     extent = put_edits(edit @bytes, own, edit positions, edit changes, edit owners)
     @blocks.push(extent)
-    prove in_block(now, blocks_before.size) == own
     prove every block in 0..blocks_before.size {
       holds_edits(@bytes, @blocks[block], in_block(now, block))
     } by {
-      prove in_block(now, block) == in_block(before, block)
       edits_stay(bytes_before, @bytes, @blocks[block], in_block(before, block))
     }
   }
@@ -256,19 +233,12 @@ inline fn put_edits(
 
   var first = u32.max_value(), last: u32 = 0
   for k, each in edits {
-    invariant every j in 0..k {
-      edits[j] == StoredEdit { position: positions[j], change_number: changes[j], owner: owners[j] }
-        and first <= edits[j].position <= last
-    }
-
     (positions[k], changes[k], owners[k]) = (each.position, each.change_number, each.owner)
     (first, last) = (min(first, each.position), max(last, each.position))
   }
 
-  prove first <= edits[0].position <= last
   extent = Extent { at: bytes.size, first, last }
   packed.put_three(edit bytes, positions[..edits.size], changes[..edits.size], owners[..edits.size])
-  proof unfold holds_edits(bytes, extent, edits)
   extent
 }
 
@@ -290,7 +260,6 @@ internal fn StoredEdits.get(
   }
 
   var at = @blocks[block].at
-  proof unfold holds_edits(@bytes, @blocks[block], in_block(@in_blocks, block))
   packed.get(@bytes, edit at, edit positions)
   packed.get(@bytes, edit at, edit changes)
   packed.get(@bytes, edit at, edit owners)

@@ -82,9 +82,6 @@ fn Tier.new(spans: [Span], hidden_from: Int) -> Tier {
       invariant numbers.size == size
         and are_stored(numbers, spans, at, longest)
         and are_summed_up(numbers, spans, done)
-      invariant every span_at in done..at {
-        best <= spans[span_at].rank and last_of(spans[span_at].start, spans[span_at].end) <= reach
-      }
 
       span = spans[at]
       (numbers[at], numbers[count + at], numbers[2 * count + at]) =
@@ -113,7 +110,6 @@ internal fn Track.new(take spans: List<Span>, few: Int = 2048) -> Track {
   all: ProofOnly<List<Span>> = proof_only(spans)
   var tiers = List<Tier>(), rest = spans
   while rest.size > few {
-    invariant are_spans(rest) and are_tiers(tiers, all) and every span in rest { all.has(span) }
     invariant every span in all {
       rest.has(span) or any tier in tiers { tier.spans.has(span) }
     }
@@ -150,18 +146,12 @@ simd fn find_hidden(spans: [Span], letters: u32) -> List<Bool> {
   var starts = List.filled(spans.size + 2 * neighbors, u32(0))
   var ranks = List.filled(spans.size + 2 * neighbors, blank)
   for at, span in spans {
-    invariant are_padded(starts, ranks, spans, at)
-
     (starts[at + neighbors], ranks[at + neighbors]) = (span.start, span.rank)
   }
 
   lasts = spans.map(span => last_of(span.start, span.end))
   var is_hidden = List.filled(spans.size, false)
   for at in 0..spans.size {
-    invariant is_hidden.size == spans.size and every done in 0..at {
-      if is_hidden[done] { is_hemmed_in(spans, spans[done], letters) }
-    }
-
     (start, rank) = (starts[at + neighbors], ranks[at + neighbors])
     var left = u32.max_value(), right = u32.max_value()
     spec var left_at = 0
@@ -203,24 +193,14 @@ fn split(spans: [Span], is_hidden: [Bool], count: Int) -> (List<Span>, List<Span
   var hidden = List.filled(count + 1, zero), shown = List.filled(spans.size - count + 1, zero)
   var hidden_count = 0
   for at, span in spans {
-    invariant hidden.size == count + 1 and shown.size == spans.size - count + 1
     invariant hidden_count == is_hidden[..at].count(each => each)
       and 0 <= hidden_count <= count
       and 0 <= at - hidden_count < shown.size
     invariant is_side(spans, is_hidden, at, true, hidden[..hidden_count])
     invariant is_side(spans, is_hidden, at, false, shown[..at - hidden_count])
 
-    spec (hidden_before, shown_before) = (hidden[..hidden_count], shown[..at - hidden_count])
     (hidden[hidden_count], shown[at - hidden_count]) = (span, span)
     hidden_count += Int(is_hidden[at])
-    prove is_hidden[..at + 1].count(each => each)
-        <= count
-        <= is_hidden[..at + 1].count(each => each) + spans.size - at - 1 by {
-      prove is_hidden == is_hidden[..at + 1] + is_hidden[at + 1..]
-    }
-
-    proof side_grows(spans, is_hidden, at, true, hidden_before, hidden[..hidden_count])
-    proof side_grows(spans, is_hidden, at, false, shown_before, shown[..at + 1 - hidden_count])
   }
 
   hidden.pop()
@@ -234,12 +214,10 @@ internal simd fn Track.compete(self, scale: Scale, edit winners: [u32]) {
   claim is_lowered(scale, @spans, old winners, winners)
   claim every span in @spans { is_beaten(scale, span, winners) }
 
-  spec before = winners
-
   // The strongest tiers go first, so that the most groups can be skipped.
   squeezed = scale.squeeze()
   for at, tier in reverse @tiers {
-    invariant is_lowered(scale, @spans, before, winners)
+    // Only a skipped tier can have a span that hasn't had its chance.
     invariant every done in @tiers[at..] {
       is_skipped(done, scale) or every span in done.spans { is_beaten(scale, span, winners) }
     }
@@ -260,7 +238,6 @@ inline fn Tier.compete(self, scale: Scale, squeezed: Squeeze?, edit winners: [u3
   claim is_lowered(scale, @spans, old winners, winners)
   claim every span in @spans { is_beaten(scale, span, winners) }
 
-  spec before = winners
   count = Int(@count)
 
   // These are the spans that start in the window, or near enough to reach it.
@@ -269,14 +246,11 @@ inline fn Tier.compete(self, scale: Scale, squeezed: Squeeze?, edit winners: [u3
   prove every at in 0..count { @numbers[at] == @spans[at].start }
   prove every at, span in @spans {
     first <= at < end or every x: Int { not scale.covers(span.start, span.end, x) }
-  } by {
-    window.covers_within(scale, span.start, span.end, span.start, last_of(span.start, span.end))
   }
 
   if first == end { return }
 
   for group in first / group_size..end.ceil_div(group_size) {
-    invariant is_lowered(scale, @spans, before, winners)
     invariant every at in 0..min(group * group_size, count) {
       is_beaten(scale, @spans[at], winners)
     }
@@ -295,16 +269,10 @@ inline fn Tier.compete(self, scale: Scale, squeezed: Squeeze?, edit winners: [u3
     (starts, ends) = (@numbers[from..to], @numbers[count + from..count + to])
     ranks = @numbers[2 * count + from..2 * count + to]
     own: ProofOnly<List<Span>> = proof_only(@spans[from..to])
-    spec earlier = winners
     if squeezed is some(squeeze) {
       compete_squeezed(starts, ends, ranks, squeeze, edit winners, own)
     } else {
       compete_spread(starts, ends, ranks, scale, edit winners, own)
-    }
-
-    proof lowerings_join(scale, @spans, from, to, before, earlier, winners)
-    prove every at in from..to { is_beaten(scale, @spans[at], winners) } by {
-      prove own[at - from] == @spans[at]
     }
   }
 }
@@ -316,8 +284,6 @@ inline fn can_win(rank: u32, first: u32, last: u32, scale: Scale, winners: [u32]
     or last < scale.start
     or every x in scale.column_near(first)..scale.column_after(last) { winners[x] <= rank }
 
-  proof unfold scale.column_near(first)
-  proof unfold scale.column_after(last)
   if last < scale.start { return false }
   left = scale.columns_of(max(Int(first), scale.start)).start
   right = scale.columns_of(min(Int(last), scale.end - 1)).end
@@ -336,12 +302,7 @@ inline fn compete_spread(
   claim is_lowered(scale, spans, old winners, winners)
   claim every span in spans { is_beaten(scale, span, winners) }
 
-  spec before = winners
   for at, rank in ranks {
-    invariant is_lowered(scale, spans, before, winners)
-    invariant every done in 0..at { is_beaten(scale, spans[done], winners) }
-
-    proof window.covers_is(scale, starts[at], ends[at])
     columns = scale.columns_covered(starts[at], ends[at]) else continue
     lower(edit winners, columns.start, columns.end, rank)
   }
@@ -368,12 +329,9 @@ inline fn compete_squeezed(
       is_squeezed(scale, spans[j], lefts[j], rights[j], own_ranks[j])
     }
 
-    invariant every j in k..64 { lefts[j] == rights[j] }
-
     last = last_of(starts[k], ends[k])
     (lefts[k], rights[k]) = (squeeze.column_of(starts[k]), squeeze.column_of(last))
     own_ranks[k] = if last < squeeze.start { blank } else { ranks[k] }
-    proof window.column_near_rises(scale, starts[k], last)
     prove every x: Int {
       scale.covers(starts[k], ends[k], x) == (squeeze.start <= last and lefts[k] <= x <= rights[k])
     } by {
@@ -382,7 +340,6 @@ inline fn compete_squeezed(
   }
 
   for k in 0..starts.size {
-    invariant is_lowered(scale, spans, before, winners)
     invariant every j in 0..k { winners[lefts[j]] <= own_ranks[j] }
 
     winners[lefts[k]] = min(winners[lefts[k]], own_ranks[k])
@@ -391,7 +348,6 @@ inline fn compete_squeezed(
   var wide = masks.bitmask_x64(k => lefts[k] != rights[k])
   while wide != 0 {
     invariant is_lowered(scale, spans, before, winners)
-    invariant every j in starts.size..64 { not has_bit(wide, j) }
     invariant every j in 0..starts.size {
       winners[lefts[j]] <= own_ranks[j]
         and (has_bit(wide, j)

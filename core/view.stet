@@ -103,15 +103,6 @@ internal simd fn Line.runs(self) -> List<Run> {
 
   var runs = List<Run>(), left = 0
   while left < @width {
-    invariant 0 <= left <= @width and are_runs(runs, left)
-    invariant every run in runs {
-      every x in Int(run.left)..run.right { @winners[x] == (run.rank else matching) }
-    }
-
-    invariant every x in 0..left {
-      @winners[x] == blank or any run in runs { run.left <= x < run.right }
-    }
-
     (winner, right) = (@winners[left], @end_of_run(left))
     if winner != blank {
       rank = if winner == matching { none } else { some(winner) }

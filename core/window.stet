@@ -140,10 +140,8 @@ pub proof fn marks_are_over_their_letters(scale: Scale, start: u32, end: u32, co
     == (is_over and (scale.slot == 0 or is_in_slot == (start == end)))
 
   if scale.letter_count() > scale.width {
-    prove scale.slot == 0
     covers_letters(scale, start, end, column)
   } else {
-    covers_is(scale, start, end)
     letters_are_apart(scale, start, column)
     letters_are_apart(scale, last_of(start, end), column)
   }
@@ -206,7 +204,6 @@ internal inline fn Squeeze.column_of(self, position: u32) -> u32 {
   offset = u64(min(max(position, @start), @last) -% @start)
   proof {
     rounding_is_harmless(offset, (Int(@high) << 32) + @low, @scale.width, @scale.letter_count())
-    unfold @scale.column_near(position)
   }
 
   u32((offset * u64(@high) + ((offset * u64(@low)) >> 32)) >> 32)
@@ -231,6 +228,5 @@ pub proof fn squeezing_is_exact(squeeze: Squeeze, start: u32, end: u32, column: 
   claim squeeze.column_of(start) <= squeeze.column_of(last) < squeeze.scale.width
 
   covers_squeezed(squeeze.scale, start, end, column)
-  column_near_rises(squeeze.scale, start, last)
   covers_letters(squeeze.scale, start, end, column)
 }

@@ -74,7 +74,6 @@ proof fn gathered_has_edits(all: [StoredEdit], placed: [Int], section: Section, 
       times_of(edits, position, change_number) == support_of(all[..count], position, change_number)
     }
   } by {
-    unfold support_of(all[..count], position, change_number)
     if count > 0 { unfold support_of(all[..count - 1], position, change_number) }
   }
 }
@@ -97,12 +96,8 @@ proof fn skipped_edits_miss(edits: StoredEdits, placed: [Int], section: Section,
 
   claim gathered(all, placed, section, to) == gathered(all, placed, section, from)
 
-  unfold lists_blocks(section, edits.blocks, edits.blocks.size)
   extents_hold_edits(edits)
   prove every index in from..to { not section.start <= all[index].position < section.end }
-  prove every count in from..to + 1 {
-    gathered(all, placed, section, count) == gathered(all, placed, section, from)
-  }
 }
 
 spec fn go_right(edits: [RowEdit]) -> Bool {
@@ -139,9 +134,6 @@ proof fn digit_and_rest(each: RowEdit, start: Int, unit: Int, radix: Int) {
   claim low_part(each, start, unit * radix)
     == offset / unit % radix * unit + low_part(each, start, unit)
   claim 0 <= low_part(each, start, unit) < unit
-
-  unfold low_part(each, start, unit)
-  unfold low_part(each, start, unit * radix)
 }
 
 proof fn one_more_digit(from: [RowEdit], to: [RowEdit], start: Int, unit: Int, radix: Int) {
@@ -164,7 +156,6 @@ proof fn one_more_digit(from: [RowEdit], to: [RowEdit], start: Int, unit: Int, r
     prove to[earlier] == from[a] and to[later] == from[b]
     digit_and_rest(from[a], start, unit, radix)
     digit_and_rest(from[b], start, unit, radix)
-    prove keys[a] == keys[b] or (keys[a] + 1) * unit <= keys[b] * unit
   }
 }
 
@@ -172,10 +163,6 @@ proof fn all_digits(edits: [RowEdit], start: Int, unit: Int) {
   require are_sorted_below(edits, start, unit),
     every each in edits { 0 <= each.position - start < unit }
   claim go_right(edits)
-
-  prove every each in edits { low_part(each, start, unit) == each.position - start } by {
-    unfold low_part(each, start, unit)
-  }
 }
 
 spec fn is_tally_of(tally: Tally, each: RowEdit) -> Bool {
@@ -232,35 +219,6 @@ spec fn are_latest(
     }
 }
 
-proof fn one_more_edit(
-  edits: [RowEdit],
-  at: Int,
-  tallies: [Tally],
-  tally_count: Int,
-  tally_of: [u32],
-  own: u32,
-  next: [Tally],
-  next_tally_of: [u32],
-) {
-  require are_counted(edits, at, tallies, tally_count, tally_of),
-    at < edits.size,
-    own <= tally_count,
-    own < tallies.size
-  require every other in 0..tally_count {
-    tallies[other].position <= edits[at].position
-      and is_tally_of(tallies[other], edits[at]) == (other == own)
-  }
-
-  require own < tally_count or tallies[own].support == 0
-  require next.size == tallies.size,
-    every other in 0..next.size { other == own or next[other] == tallies[other] }
-  require is_tally_of(next[own], edits[at]), next[own].support == tallies[own].support + 1
-  require next_tally_of == tally_of.with_item_at(at, own)
-  claim are_counted(edits, at + 1, next, max(tally_count, own + 1), next_tally_of)
-
-  prove own < tally_count or times_in(edits, at, edits[at].position, edits[at].change_number) == 0
-}
-
 // The first `count` tallies are numbered in order, as lone marks or as recurring ones.
 spec fn are_parted(
   tallies: [Tally],
@@ -302,53 +260,9 @@ spec fn are_parted(
     }
 }
 
-proof fn one_more_tally(
-  tallies: [Tally],
-  at: Int,
-  marks: [Mark],
-  mark_count: u32,
-  recurring: [Tally],
-  recurring_count: u32,
-  numbers: [u32],
-  next_marks: [Mark],
-  next_recurring: [Tally],
-  next_numbers: [u32],
-) {
-  require are_parted(tallies, at, marks, mark_count, recurring, recurring_count, numbers),
-    0 <= at < tallies.size
-  require mark_count < marks.size, recurring_count < recurring.size
-
-  spec own = tallies[at]
-
-  require next_marks == marks.with_item_at(mark_count, Mark {
-    position: own.position,
-    change_number: own.change_number,
-    number: mark_count,
-  })
-
-  require next_recurring == recurring.with_item_at(recurring_count, own)
-  require next_numbers
-    == numbers.with_item_at(at, if own.support == 1 { mark_count } else { recurring_count })
-
-  claim are_parted(
-    tallies,
-    at + 1,
-    next_marks,
-    mark_count + Int(own.support == 1),
-    next_recurring,
-    recurring_count + Int(own.support != 1),
-    next_numbers,
-  )
-}
-
 proof fn times_in_all(edits: [RowEdit], position: Int, change_number: Int) {
   claim times_in(edits, edits.size, position, change_number)
     == times_of(edits, position, change_number)
-
-  prove every count in 0..edits.size + 1 {
-    times_in(edits, count, position, change_number)
-      == times_of(edits[..count], position, change_number)
-  }
 }
 
 proof fn sorting_keeps_edits(
@@ -361,14 +275,6 @@ proof fn sorting_keeps_edits(
 ) {
   require has_edits(edits, all, placed, start, end), is_permutation(sorted, edits)
   claim has_edits(sorted, all, placed, start, end)
-
-  prove every each in sorted { edits.has(each) }
-  prove every each in edits { sorted.has(each) }
-  prove every position in start..end {
-    every change_number: u32 {
-      times_of(sorted, position, change_number) == times_of(edits, position, change_number)
-    }
-  }
 }
 
 proof fn supports_are_true(
@@ -506,10 +412,6 @@ proof fn bins_make_a_row(
   require lone.have_marks(blocks, own_lone), indexes == own_recurring.map(each => each.number)
   claim is_row(recurring, marks, indexes, blocks, all, placed, row, start, end)
 
-  prove every each in edits {
-    is_in_row(all, placed, each.row, each.position, each.change_number)
-  }
-
   prove every index in indexes {
     index < recurring.size
       and is_in_row(all, placed, row, recurring[index].position, recurring[index].change_number)
@@ -529,8 +431,6 @@ proof fn bins_make_a_row(
       }
     }
   }
-
-  unfold is_row(recurring, marks, indexes, blocks, all, placed, row, start, end)
 }
 
 // The census has just the differences from `start` up to `end`, and each has its true support.

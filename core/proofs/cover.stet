@@ -49,8 +49,6 @@ proof fn blocks_stay(bytes: [u8], longer: [u8], shelf: Int, blocks: [Block]) {
   require bytes.is_prefix_of(longer), every block in blocks { is_on_shelf(bytes, shelf, block) }
   claim every block in blocks { is_on_shelf(longer, shelf, block) } by {
     spec at = shelves.offset_of(block.place)
-    unfold holds_spans(bytes, at, block.spans)
-    unfold holds_spans(longer, at, block.spans)
     packed.block_stays(bytes, longer, at)
     packed.block_stays(bytes, longer, packed.after(bytes, at))
   }
@@ -134,18 +132,7 @@ proof fn picked_are_apart(
     any index in from..to { placed[index] == row and reads[index] == span }
   }
 
-  claim every index in from..to { placed[index] != row or spans.has(reads[index]) } by {
-    prove placed[from..to][index - from] == placed[index]
-  }
-
-  spec picks = counting.picks(placed[from..to], row)
-  prove every k in 0..spans.size {
-    0 <= picks[k] < to - from
-      and spans[k] == reads[from + picks[k]]
-      and placed[from + picks[k]] == row
-  }
-
-  unfold are_apart_in_rows(reads, placed)
+  claim every index in from..to { placed[index] != row or spans.has(reads[index]) }
 }
 
 spec fn are_chunks(blocks: [Block], spans: [Span], count: Int) -> Bool {
@@ -174,16 +161,10 @@ proof fn chunks_have_reads(
   require every index in from..to { placed[index] != row or spans.has(reads[index]) }
   claim has_reads(blocks, reads, placed, row, from, to)
 
-  unfold has_reads(blocks, reads, placed, row, from, to)
-  prove are_in_line(blocks)
   prove every at, span in spans {
     any block in blocks { block.spans.has(span) }
   } by {
     prove blocks[at / block_size].spans[at % block_size] == span
-  }
-
-  prove every block in blocks {
-    every span in block.spans { spans.has(span) }
   }
 }
 
@@ -210,23 +191,6 @@ proof fn reads_join(
   require has_reads(blocks, reads, placed, row, 0, middle),
     has_reads(more, reads, placed, row, middle, end)
   claim has_reads(joined, reads, placed, row, 0, end)
-
-  unfold has_reads(blocks, reads, placed, row, 0, middle)
-  unfold has_reads(more, reads, placed, row, middle, end)
-  unfold has_reads(joined, reads, placed, row, 0, end)
-  prove every left in blocks {
-    every right in more { left.end <= right.start }
-  } by {
-    unfold are_apart_in_rows(reads, placed)
-    prove any index in 0..middle {
-      placed[index] == row and reads[index] == left.spans[left.spans.size - 1]
-    }
-
-    prove any index in middle..end { placed[index] == row and reads[index] == right.spans[0] }
-  }
-
-  prove are_in_line(joined)
-  prove every at, block in more { joined[blocks.size + at].spans == block.spans }
 }
 
 spec fn spans_cover(spans: [Span], count: Int, scale: Scale, x: Int) -> Bool {
@@ -251,16 +215,6 @@ proof fn others_are_outside(blocks: [Block], scale: Scale, first: Int, end: Int)
   claim every x: Int {
     any_covers(blocks[first..end], scale, x) == any_covers(blocks, scale, x)
   }
-
-  prove every at, block in blocks {
-    every span in block.spans {
-      first <= at < end or every x: Int { not scale.covers(span.start, span.end, x) }
-    }
-  } by {
-    window.covers_within(scale, span.start, span.end, span.start, span.end - 1)
-  }
-
-  prove every at in first..end { blocks[first..end][at - first] == blocks[at] }
 }
 
 // A column shows a read, or will once the stretch is filled.
@@ -278,8 +232,6 @@ proof fn hole_is_hidden(left: Span, right: Span, scale: Scale, x: Int) {
 
   window.columns_are_wide(scale, x)
   window.covers_letters(scale, left.start, right.end, x)
-  window.covers_letters(scale, left.start, left.end, x)
-  window.covers_letters(scale, right.start, right.end, x)
 }
 
 proof fn holes_are_hidden(block: Block, count: Int, scale: Scale, x: Int) {

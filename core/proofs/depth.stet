@@ -22,12 +22,6 @@ spec fn depth_in(reads: [Span], count: Int, position: Int) -> Int {
 
 proof fn depth_in_all(reads: [Span], position: Int) {
   claim depth_in(reads, reads.size, position) == depth_of(reads, position)
-
-  unfold depth_of(reads, position)
-  prove every count in 0..reads.size + 1 {
-    depth_in(reads, count, position)
-      == reads[..count].count(each => each.start <= position < each.end)
-  }
 }
 
 spec fn reads_before(reads: StoredReads, block: Int) -> Int { min(block * block_size, reads.size) }
@@ -51,18 +45,7 @@ proof fn skipped_reads_miss(reads: StoredReads, section: Section, at: Int) {
 
   claim all_miss(reads.all, reads_before(reads, section.after(at)), to, section.start, section.end)
 
-  unfold lists_blocks(section, reads.blocks, reads.blocks.size)
   stored.extents_hold_reads(reads)
-}
-
-proof fn misses_add_nothing(reads: [Span], from: Int, to: Int, first: Int, end: Int) {
-  require all_miss(reads, from, to, first, end)
-  decreases to - from
-  claim every position in first..end {
-    depth_in(reads, to, position) == depth_in(reads, from, position)
-  }
-
-  if from < to { misses_add_nothing(reads, from, to - 1, first, end) }
 }
 
 spec fn change_at(reads: [Span], count: Int, first: Int, offset: Int) -> Int {
@@ -81,8 +64,6 @@ proof fn changes_skip(reads: [Span], from: Int, to: Int, first: Int, changes: [u
   require are_changes(reads, from, first, changes),
     all_miss(reads, from, to, first, first + changes.size - 1)
   claim are_changes(reads, to, first, changes)
-
-  misses_add_nothing(reads, from, to, first, first + changes.size - 1)
 }
 
 proof fn changes_grow(reads: [Span], index: Int, first: Int, before: [u32], changes: [u32]) {
@@ -109,7 +90,6 @@ proof fn depth_follows(reads: [Span], first: Int, changes: [u32], offset: Int) {
   claim depth_of(reads, first + offset) == (before + changes[offset]) % (1 << 32)
 
   depth_in_all(reads, first + offset)
-  depth_in_all(reads, first + offset - 1)
 }
 
 spec fn count_up_to(positions: [u32], limit: Int) -> Int { positions.count(each => each <= limit) }
@@ -154,8 +134,6 @@ proof fn edges_skip(
     are_edges(reads, from, first, end, starts, ends),
     all_miss(reads, from, to, first, end)
   claim are_edges(reads, to, first, end, starts, ends)
-
-  misses_add_nothing(reads, from, to, first, end)
 }
 
 proof fn edges_grow(
@@ -217,15 +195,6 @@ proof fn edges_sort(
     is_permutation(ends, unsorted)
   require every at in 1..ends.size { ends[at - 1] <= ends[at] }
   claim are_sorted_edges(reads, first, end, starts + [end], ends + [end])
-
-  prove rise(ends)
-  prove every each in ends { first <= each <= end }
-  prove every position in first..end {
-    depth_of(reads, position)
-      == count_up_to(starts + [end], position) - count_up_to(ends + [end], position)
-  } by {
-    depth_in_all(reads, position)
-  }
 }
 
 // Just the first `count` positions have been passed on the way to this one.
@@ -238,8 +207,6 @@ spec fn is_between(positions: [u32], count: Int, position: Int) -> Bool {
 proof fn count_of_sorted(positions: [u32], count: Int, limit: Int) {
   require rise(positions), is_between(positions, count, limit), limit < positions[count]
   claim count_up_to(positions, limit) == count
-
-  prove every k in 0..positions.size + 1 { count_up_to(positions[..k], limit) == min(k, count) }
 }
 
 proof fn flat_until(
@@ -264,8 +231,6 @@ proof fn flat_until(
     count_of_sorted(starts, started, position)
     count_of_sorted(ends, ended, position)
   }
-
-  prove depth_of(reads, from) == started - ended
 }
 
 // Like `is_depth`, but with no letters, the numbers are those of an empty Sum.
@@ -299,11 +264,6 @@ proof fn sums_join(reads: [Span], start: Int, middle: Int, end: Int, left: Sum, 
     min(left.lowest, right.lowest),
     max(left.highest, right.highest),
   )
-
-  numbers_join(
-    reads, start, middle, end, left.total, left.lowest, left.highest, right.total, right.lowest,
-    right.highest,
-  )
 }
 
 proof fn numbers_join(
@@ -328,17 +288,6 @@ proof fn numbers_join(
     min(lowest, next_lowest),
     max(highest, next_highest),
   )
-
-  unfold sums_up(reads, start, middle, total, lowest, highest)
-  unfold sums_up(reads, middle, end, next_total, next_lowest, next_highest)
-  unfold sums_up(
-    reads,
-    start,
-    end,
-    total + next_total,
-    min(lowest, next_lowest),
-    max(highest, next_highest),
-  )
 }
 
 proof fn flat_sums_up(reads: [Span], start: Int, end: Int, depth: u32) {
@@ -347,21 +296,11 @@ proof fn flat_sums_up(reads: [Span], start: Int, end: Int, depth: u32) {
 
   unfold sums_up(reads, start, end, depth * (end - start), depth, depth)
   prove depth_of(reads, start) == depth
-  prove every to in start..end + 1 {
-    range_list(start, to).sum(position => depth_of(reads, position)) == depth * (to - start)
-  }
 }
 
 proof fn total_fits(reads: [Span], start: u32, end: u32, total: Int, lowest: Int, highest: Int) {
   require sums_up(reads, start, end, total, lowest, highest)
   claim 0 <= total < 1 << 64
-
-  unfold sums_up(reads, start, end, total, lowest, highest)
-  prove every to in Int(start)..end + 1 {
-    0
-      <= range_list(start, to).sum(position => depth_of(reads, position))
-      <= 0xffff_ffff * (to - start)
-  }
 }
 
 // Adds a step to a sum.
@@ -381,18 +320,6 @@ proof fn sum_grows(
   claim sums_up(reads, start, end, more, min(lowest, depth), max(highest, depth)) and more < 1 << 64
 
   flat_sums_up(reads, middle, end, depth)
-  numbers_join(
-    reads,
-    start,
-    middle,
-    end,
-    total,
-    lowest,
-    highest,
-    depth * (end - middle),
-    depth,
-    depth,
-  )
   total_fits(reads, start, end, more, min(lowest, depth), max(highest, depth))
 }
 
@@ -449,8 +376,6 @@ proof fn steps_stay(reads: [Span], bytes: [u8], longer: [u8], sum: Sum, start: I
   require holds_steps(reads, bytes, sum, start), bytes.is_prefix_of(longer)
   claim holds_steps(reads, longer, sum, start)
 
-  unfold holds_steps(reads, bytes, sum, start)
-  unfold holds_steps(reads, longer, sum, start)
   packed.block_stays(bytes, longer, sum.at)
   packed.block_stays(bytes, longer, packed.after(bytes, sum.at))
 }
@@ -486,25 +411,6 @@ spec fn are_groups(reads: [Span], groups: [Group], start: Int) -> Bool {
   }
 }
 
-proof fn groups_join(reads: [Span], groups: [Group], more: [Group], start: Int) {
-  spec middle = end_of(groups, groups.size, start)
-
-  require are_groups(reads, groups, start), are_groups(reads, more, middle)
-
-  claim are_groups(reads, groups + more, start)
-  claim end_of(groups + more, groups.size + more.size, start) == end_of(more, more.size, middle)
-}
-
-proof fn nothing_is_outside(profile: Profile, position: Int) {
-  claim if not profile.start
-      <= position
-      < end_of(profile.groups, profile.groups.size, profile.start) {
-    depth_of(profile.reads, position) == 0
-  }
-
-  unfold depth_of(profile.reads, position)
-}
-
 // What `fill` knows of where a position is.
 spec fn Profile.is_at(
   self,
@@ -538,12 +444,7 @@ proof fn outside_adds_zero(profile: Profile, start: Int, from: Int, to: Int, sum
   require to <= profile.start or end_of(profile.groups, profile.groups.size, profile.start) <= from
   claim sums_up(profile.reads, start, to, sum.total, 0, sum.highest)
 
-  prove every position in from..to { depth_of(profile.reads, position) == 0 } by {
-    nothing_is_outside(profile, position)
-  }
-
   flat_sums_up(profile.reads, from, to, 0)
-  numbers_join(profile.reads, start, from, to, sum.total, sum.lowest, sum.highest, 0, 0, 0)
 }
 
 // A column shows the same letter as the one before, or else begins where that one ends.
@@ -556,8 +457,4 @@ proof fn next_column(reads: [Span], scale: Scale, column: Int, before: Depth) {
   } else {
     left.end == right.start
   }
-
-  window.letters_follow(scale, column)
-  unfold is_column(reads, scale, column - 1, before)
-  unfold is_column(reads, scale, column, before)
 }

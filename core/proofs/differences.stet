@@ -108,31 +108,6 @@ spec fn are_lone_ranks(
     }
 }
 
-proof fn one_more_census(
-  edits: [StoredEdit],
-  censuses: [Census],
-  first_ranks: [u32],
-  recurring_count: Int,
-  tallies: [Tally],
-) {
-  require are_lone_ranks(edits, censuses, first_ranks, recurring_count, tallies),
-    first_ranks.size < censuses.size
-
-  spec marks = censuses[first_ranks.size].lone_marks
-
-  require every mark in marks { support_of(edits, mark.position, mark.change_number) == 1 }
-
-  claim if tallies.size < 1 << 32 {
-    are_lone_ranks(
-      edits,
-      censuses,
-      first_ranks + [u32(tallies.size)],
-      recurring_count,
-      tallies + marks.map(mark => tally_of(mark)),
-    )
-  }
-}
-
 // Where the first `count` sections end.
 spec fn edge(parts: [Section], count: Int) -> Int {
   if 0 < count <= parts.size { parts[count - 1].end } else { parts.first()?.start else 0 }
@@ -258,31 +233,6 @@ proof fn nothing_is_left(ranking: Ranking, marks: Marks, row: Int?, end: Int) {
     ranking.has_blocks(marks.lone, row, end, ranking.tallies.size)
   require every each in ranking.edits { each.position < end }
   claim ranking.are_marks(marks, row)
-
-  unfold ranking.has_spans(marks.recurring.spans, row, 0, end)
-  unfold ranking.has_spans(marks.recurring.spans, row, 0, 1 << 32)
-  unfold ranking.has_blocks(marks.lone, row, end, ranking.tallies.size)
-  unfold ranking.has_blocks(marks.lone, row, 1 << 32, ranking.tallies.size)
-}
-
-proof fn spans_join(
-  ranking: Ranking,
-  spans: [Span],
-  more: [Span],
-  row: Int?,
-  middle: Int,
-  end: Int,
-) {
-  require 0 <= middle <= end,
-    ranking.has_spans(spans, row, 0, middle),
-    ranking.has_spans(more, row, middle, end)
-  claim ranking.has_spans(spans + more, row, 0, end)
-
-  unfold ranking.has_spans(spans, row, 0, middle)
-  unfold ranking.has_spans(more, row, middle, end)
-  unfold ranking.has_spans(spans + more, row, 0, end)
-  prove every span in spans { (spans + more).has(span) }
-  prove every span in more { (spans + more).has(span) }
 }
 
 // `more` has just the line's lone differences in one section, numbered from that section's first.
@@ -338,8 +288,6 @@ proof fn blocks_join(
 
   claim if lone.are_dense(blocks) and lone.are_dense(more) { lone.are_dense(joined) }
 
-  unfold ranking.has_blocks(blocks, row, part.start, first_rank)
-  unfold ranking.has_blocks(joined, row, part.end, end_rank)
   lone.lines_join(
     ranking.shelves, ranking.shapes, shelf, blocks, more, first_rank, joined, part.start,
   )
@@ -368,18 +316,9 @@ proof fn section_joins_summary(
   claim ranking.lists_all(joined, end_rank)
 
   unfold census.has_supports(ranking.edits, part.start, part.end)
-  prove ranking.has_spans(more, none, part.start, part.end) by {
-    unfold ranking.has_spans(more, none, part.start, part.end)
-  }
 
-  spans_join(ranking, spans, more, none, part.start, part.end)
   prove every mark in census.lone_marks { lone.lists(census.lone, mark) }
   blocks_join(ranking, shelf, part, none, first_rank, end_rank, blocks, census.lone, joined)
-  prove every rank in Int(first_rank)..end_rank {
-    any mark: Mark { lone.lists(joined, mark) and mark.number == rank }
-  } by {
-    prove lone.lists(joined, lone.shifted(census.lone_marks[rank - first_rank], first_rank))
-  }
 }
 
 spec fn chosen(spans: [Span], indexes: [u32]) -> [Span] {
@@ -414,27 +353,7 @@ proof fn section_joins_row(
 
   unfold census.has_supports(ranking.edits, part.start, part.end)
   prove census.has_row(ranking.edits, ranking.placed, row, part.start, part.end)
-  unfold is_row(
-    census.recurring,
-    census.lone_marks,
-    census.recurring_by_row.row(row),
-    more_blocks,
-    ranking.edits,
-    ranking.placed,
-    row,
-    part.start,
-    part.end,
-  )
-  prove every k, index in census.recurring_by_row.row(row) {
-    index < all_spans.size and more[k] == all_spans[index]
-  }
 
-  prove ranking.has_spans(more, row, part.start, part.end) by {
-    unfold ranking.has_spans(more, row, part.start, part.end)
-  }
-
-  spans_join(ranking, spans, more, row, part.start, part.end)
-  prove ranking.are_more_blocks(more_blocks, row, part, first_rank, end_rank)
   blocks_join(ranking, shelf, part, row, first_rank, end_rank, blocks, more_blocks, joined)
 }
 
@@ -452,34 +371,7 @@ proof fn lone_rank_is_found(ranking: Ranking, summary: Marks, rank: Int, at: Int
     and lone.starts_well(blocks[at])
   claim k < blocks[at].marks.size and ranking.tallies[rank] == tally_of(blocks[at].marks[k])
 
-  unfold ranking.has_blocks(blocks, none, 1 << 32, ranking.tallies.size)
   lone.line_is_sorted(ranking.shelves, ranking.shapes, blocks)
-  prove any mark in blocks[at].marks { mark.number == rank }
-  prove lone.lists(blocks, blocks[at].marks[k])
-}
-
-proof fn lone_can_compete(
-  ranking: Ranking,
-  marks: Marks,
-  row: Int?,
-  scale: Scale,
-  before: [u32],
-  winners: [u32],
-) {
-  require ranking.is_right(),
-    ranking.are_marks(marks, row),
-    every winner in before { winner >= matching }
-  require track.is_lowered(scale, marks.recurring.spans, before, winners)
-  claim lone.is_line(ranking.shelves, ranking.shapes, marks.lone)
-  claim every mark: Mark {
-    if lone.lists(marks.lone, mark) {
-      lone.can_be_drawn(ranking.shapes, mark)
-        and every winner in winners { winner < mark.number or winner >= matching }
-    }
-  }
-
-  unfold ranking.has_spans(marks.recurring.spans, row, 0, 1 << 32)
-  unfold ranking.has_blocks(marks.lone, row, 1 << 32, ranking.tallies.size)
 }
 
 proof fn strongest_wins(
@@ -511,8 +403,6 @@ proof fn strongest_wins(
     kinds[x] == ranking.kind_of(winners[x])
   }
 
-  unfold ranking.has_spans(spans, row, 0, 1 << 32)
-  unfold ranking.has_blocks(marks.lone, row, 1 << 32, ranking.tallies.size)
   prove every block in marks.lone {
     every mark in block.marks { lone.lists(marks.lone, mark) }
   }
@@ -526,13 +416,9 @@ proof fn strongest_wins(
   }
 
   prove winners[x] == before[x]
-      or (winners[x] < ranking.tallies.size and any each in ranking.edits {
-        is_in_line(each, ranking.placed, row)
-          and ranking.is_drawn(scale, each, x)
-          and is_tally_of(ranking.tallies[winners[x]], each)
-      }) by {
-    cases winners[x] == with_recurring[x]
-  }
-
-  unfold ranking.is_winner(row, scale, x, winners[x], before[x])
+    or (winners[x] < ranking.tallies.size and any each in ranking.edits {
+      is_in_line(each, ranking.placed, row)
+        and ranking.is_drawn(scale, each, x)
+        and is_tally_of(ranking.tallies[winners[x]], each)
+    })
 }

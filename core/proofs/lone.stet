@@ -53,7 +53,6 @@ internal proof fn blocks_stay(
   prove every block in blocks { is_on_shelf(longer, shelf, shapes, block) } by {
     spec at = shelves.offset_of(block.place)
     unfold holds_marks(bytes, at, shapes, block.marks)
-    unfold holds_marks(longer, at, shapes, block.marks)
     packed.block_stays(bytes, longer, at)
     packed.block_stays(bytes, longer, packed.after(bytes, at))
     packed.block_stays(bytes, longer, packed.after(bytes, packed.after(bytes, at)))
@@ -107,13 +106,8 @@ proof fn chunks_have_marks(blocks: [Block], marks: [Mark]) {
   require are_chunks(blocks, marks, (marks.size + block_size - 1) / block_size), are_in_order(marks)
   claim have_marks(blocks, marks)
 
-  unfold are_in_line(blocks)
   prove every at, mark in marks { lists(blocks, mark) } by {
     prove blocks[at / block_size].marks[at % block_size] == mark
-  }
-
-  prove every block in blocks {
-    every mark in block.marks { marks.has(mark) }
   }
 }
 
@@ -202,11 +196,6 @@ internal proof fn lines_join(
 
   claim if are_dense(blocks) and are_dense(more) { are_dense(joined) }
 
-  unfold is_line(all_bytes, shapes, blocks)
-  unfold is_line(all_bytes, shapes, joined)
-  unfold are_in_line(blocks)
-  unfold are_in_line(more)
-  unfold are_in_line(joined)
   prove every block in more {
     every mark in block.marks { lists(more, mark) }
   }
@@ -218,10 +207,6 @@ internal proof fn lines_join(
   prove every at, block in more { is_moved(block, first_rank, joined[blocks.size + at]) }
   prove every at in blocks.size..joined.size {
     is_shelved(all_bytes, shapes, joined[at]) and starts_well(joined[at])
-  } by {
-    spec block = more[at - blocks.size]
-    unfold holds_marks(all_bytes[shelf], shelves.offset_of(block.place), shapes, block.marks)
-    unfold holds_marks(all_bytes[shelf], shelves.offset_of(block.place), shapes, joined[at].marks)
   }
 
   prove every at, block in more {
@@ -324,60 +309,6 @@ spec fn are_taken(
     }
 }
 
-proof fn takings_join(
-  scale: Scale,
-  shapes: [Shape],
-  own: [Mark],
-  first: [u32],
-  first_kinds: [u8],
-  first_filled: Int,
-  second: [u32],
-  second_kinds: [u8],
-  second_filled: Int,
-  third: [u32],
-  third_kinds: [u8],
-  third_filled: Int,
-) {
-  require are_taken(
-    scale, shapes, own, first, first_kinds, first_filled, second, second_kinds, second_filled,
-  )
-  require are_taken(
-    scale, shapes, own, second, second_kinds, second_filled, third, third_kinds, third_filled,
-  )
-  claim are_taken(
-    scale, shapes, own, first, first_kinds, first_filled, third, third_kinds, third_filled,
-  )
-}
-
-proof fn one_more_block(
-  scale: Scale,
-  shapes: [Shape],
-  blocks: [Block],
-  at: Int,
-  before: [u32],
-  old_winners: [u32],
-  old_kinds: [u8],
-  old_filled: Int,
-  winners: [u32],
-  kinds: [u8],
-  filled: Int,
-) {
-  require 0 <= at < blocks.size, are_won(scale, shapes, blocks, before, old_winners, old_kinds)
-  require are_taken(
-    scale,
-    shapes,
-    blocks[at].marks,
-    old_winners,
-    old_kinds,
-    old_filled,
-    winners,
-    kinds,
-    filled,
-  )
-  require every x in old_filled..winners.size { old_winners[x] == before[x] }
-  claim are_won(scale, shapes, blocks, before, winners, kinds)
-}
-
 // The marks still to come have at least this position and rank. A column that has a difference is
 // lost to them, and so is each that they cover before `filled`, apart from an insertion's slot.
 spec fn is_ready(scale: Scale, winners: [u32], filled: Int, position: Int, rank: Int) -> Bool {
@@ -399,10 +330,6 @@ spec fn is_ready_after(scale: Scale, own: [Mark], count: Int, winners: [u32], fi
 proof fn ready_for_next(scale: Scale, own: [Mark], k: Int, winners: [u32], filled: Int) {
   require are_in_order(own), k < own.size, is_ready_after(scale, own, k, winners, filled)
   claim is_ready(scale, winners, filled, own[k].position, own[k].number)
-
-  if k > 0 {
-    window.column_near_rises(scale, own[k - 1].position, own[k].position)
-  }
 }
 
 spec fn can_compete(
@@ -454,29 +381,11 @@ internal proof fn line_is_sorted(all_bytes: [List<u8>], shapes: [Shape], blocks:
         }
     }
   }
-
-  unfold is_line(all_bytes, shapes, blocks)
-  unfold are_in_line(blocks)
-  prove every later in 0..blocks.size {
-    every earlier in 0..later { blocks[earlier].reach <= blocks[later].reach }
-  }
 }
 
 proof fn are_outside(scale: Scale, shapes: [Shape], block: Block, winners: [u32]) {
   require is_bounded(shapes, block), block.reach < scale.start or scale.end <= block.first
   claim are_beaten(scale, shapes, block.marks, block.marks.size, winners)
-
-  prove every mark in block.marks {
-    every x: Int { not is_in(scale, shapes, mark, x) }
-  } by {
-    window.covers_within(
-      scale,
-      mark.position,
-      end_of(mark.position, shape_of(shapes, mark)),
-      block.first,
-      block.reach,
-    )
-  }
 }
 
 // A block that ends before the first open column can be skipped, and so can all if there's none.
@@ -524,9 +433,7 @@ proof fn is_in_squeezed(scale: Scale, shapes: [Shape], own: [Mark], k: Int) {
   require scale.letter_count() > scale.width, 0 <= k < own.size, can_be_drawn(shapes, own[k])
 
   spec position = own[k].position
-  claim scale.left_edge(position) == scale.column_near(position) by {
-    unfold scale.column_near(position)
-  }
+  claim scale.left_edge(position) == scale.column_near(position)
 
   claim every x: Int {
     is_in(scale, shapes, own[k], x)
@@ -583,20 +490,6 @@ proof fn rest_are_outside(
   require k < own.size, scale.end <= own[k].position
   claim are_beaten(scale, shapes, own, own.size, winners)
     and is_ready_after(scale, own, own.size, winners, filled)
-
-  ready_for_next(scale, own, k, winners, filled)
-  window.column_near_rises(scale, own[k].position, own[own.size - 1].position)
-  prove every j in k..own.size {
-    every x: Int { not is_in(scale, shapes, own[j], x) }
-  } by {
-    window.covers_within(
-      scale,
-      own[j].position,
-      end_of(own[j].position, shape_of(shapes, own[j])),
-      0,
-      1 << 32,
-    )
-  }
 }
 
 spec fn are_painted(

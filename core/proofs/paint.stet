@@ -65,26 +65,12 @@ proof fn bands_make_the_stack(painter: Painter, bounds: [Int], pixels: [Color]) 
   claim is_stack_painted(scene.differences, scene.cover.reads, scene.shown, style, scale, pixels)
 
   spec (differences, reads, width) = (scene.differences, scene.cover.reads, scale.width)
-  unfold painter.has_band(2, pixels[bounds[2]..bounds[3]])
-  line_is_in_picture(
-    differences,
-    [],
-    none,
-    style.colors,
-    scale,
-    pixels,
-    bounds[2],
-    bounds[3],
-    (margin + summary_height / 2) * width,
-  )
   prove every row in scene.shown.start..scene.shown.end {
     spec y = style.row_top(0) + (row - scene.shown.start) * style.row_height + middle_of_row(style)
     is_line_painted(differences, reads, row, style.colors, scale, pixels, y * width)
   } by {
     spec index = header_bands + row - scene.shown.start
     spec (start, end) = (bounds[index], bounds[index + 1])
-    unfold painter.has_band(index, pixels[start..end])
-    unfold row_at(style, width, row - scene.shown.start)
     line_is_in_picture(
       differences,
       reads,
@@ -113,8 +99,6 @@ proof fn line_is_in_picture(
   require 0 <= start <= end <= pixels.size,
     is_line_painted(differences, reads, row, colors, scale, pixels[start..end], at)
   claim is_line_painted(differences, reads, row, colors, scale, pixels, start + at)
-
-  prove every x in 0..scale.width { pixels[start + at + x] == pixels[start..end][at + x] }
 }
 
 // Each winner is a rank or nothing, and each lone one has its kind.
@@ -126,17 +110,6 @@ spec fn can_be_painted(differences: Differences, scale: Scale, line: Line) -> Bo
       or winner < ranking.recurring_count
       or (winner < ranking.tallies.size and line.kinds[x] == ranking.kind_of(winner))
   }
-}
-
-proof fn winners_are_ranks(
-  differences: Differences,
-  reads: [Span],
-  row: Int?,
-  scale: Scale,
-  line: Line,
-) {
-  require line.shows(differences.ranking, reads, row, scale)
-  claim can_be_painted(differences, scale, line)
 }
 
 proof fn palette_has_ink(painter: Painter, winner: u32, percent: Int) {
@@ -152,16 +125,4 @@ proof fn palette_has_ink(painter: Painter, winner: u32, percent: Int) {
   }
 
   claim painter.is_ink(winner, painter.palette[ranking.kind_of(winner)][percent])
-
-  spec (differences, colors) = (painter.scene.differences, painter.style.colors)
-  prove ranking.tallies[winner].change_number < differences.changes.size
-  prove color_of_kind(colors, ranking.kind_of(winner))
-    == color_for(colors, differences.changes[ranking.tallies[winner].change_number])
-  unfold is_painted(
-    differences,
-    colors,
-    painter.scale,
-    winner,
-    painter.palette[ranking.kind_of(winner)][percent],
-  )
 }

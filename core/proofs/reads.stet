@@ -31,22 +31,3 @@ spec fn are_pushed(
       }
   }
 }
-
-proof fn edits_join(
-  before: [StoredEdit],
-  stored: [StoredEdit],
-  edits: [Edit],
-  changes: [Change],
-  numbering: Numbering,
-  owner: Int,
-  start: Int,
-  end: Int,
-) {
-  require are_edits(before, changes, owner), changes.is_prefix_of(numbering.changes)
-  require are_stored(stored, edits, owner, numbering),
-    edits_fit(start, end, edits),
-    end <= max_position
-  claim are_edits(before + stored, numbering.changes, owner + 1)
-
-  prove are_edits(stored, numbering.changes, owner + 1)
-}

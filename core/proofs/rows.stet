@@ -46,9 +46,6 @@ proof fn fit_stays(
   require fits_deep(free_from, rows, first, index, start), rows.size == later_rows.size
   require every at in 0..rows.size { at > index or later_rows[at] == rows[at] }
   claim fits_deep(free_from, later_rows, first, index, start)
-
-  unfold fits_deep(free_from, rows, first, index, start)
-  unfold fits_deep(free_from, later_rows, first, index, start)
 }
 
 spec fn key_of(free_from: [u32], index: Int) -> Int {
@@ -77,21 +74,13 @@ proof fn keys_are_sorted(free_from: [u32], keys: [u64], by_end: [u64]) {
   require every at in 1..by_end.size { by_end[at - 1] <= by_end[at] }
   claim are_sorted_keys(free_from, by_end)
 
-  unfold are_sorted_keys(free_from, by_end)
   prove every later in 0..keys.size {
     every earlier in 0..later { keys[earlier] != keys[later] }
   }
 
-  prove every later in 0..by_end.size {
-    every earlier in 0..later { by_end[earlier] != by_end[later] }
-  }
-
-  prove every at in 1..by_end.size { by_end[at - 1] < by_end[at] }
   prove every key in keys {
     key % (1 << 32) < free_from.size and key == key_of(free_from, key % (1 << 32))
   }
-
-  prove every index in 0..keys.size { by_end.has(keys[index]) }
 }
 
 spec fn has_passed(by_end: [u64], ended: Int, limit: Int) -> Bool {
@@ -107,8 +96,6 @@ proof fn next_key(free_from: [u32], by_end: [u64], ended: Int, limit: Int) {
     and key % (1 << 32) < free_from.size
     and key == key_of(free_from, key % (1 << 32))
   claim every index in 0..free_from.size { not limit <= key_of(free_from, index) < key }
-
-  unfold are_sorted_keys(free_from, by_end)
 }
 
 // A row is free once its holder has ended, and every read that hasn't ended is its row's holder.
@@ -189,12 +176,10 @@ proof fn one_starts(
   claim are_holders(free_from, rows, index + 1, limit, with_holder(holders, row, index), free)
   claim fits_deep(free_from, rows, 0, index, start)
 
-  unfold fits_deep(free_from, rows, 0, index, start)
   prove every other in top_rows..top_rows + row {
     is_held(free_from, rows, 0, index, other, start)
   } by {
     prove not was_free.has(other - top_rows)
-    prove rows[holders[other - top_rows]] == other and start < free_from[holders[other - top_rows]]
   }
 }
 
@@ -256,9 +241,6 @@ proof fn next_top_row(reads: [Span], spacing: Int, index: Int, row: Int) {
     } else {
       before.with_item_at(row, free_of(reads[index], spacing))
     }
-
-  unfold top_row(reads, spacing, index)
-  unfold frees_after(reads, spacing, index + 1)
 }
 
 // `starts` and `frees` are those of the reads from `offset` on.
@@ -337,24 +319,6 @@ proof fn none_are_deep(
   }
 }
 
-proof fn one_is_deep(
-  reads: [Span],
-  spacing: Int,
-  starts: [u32],
-  free_from: [u32],
-  more_starts: [u32],
-  more_free_from: [u32],
-  index: Int,
-) {
-  require are_in_order(reads),
-    has_deep(reads, spacing, starts, free_from, index),
-    index < reads.size
-  require top_row(reads, spacing, index) == top_rows, more_starts == starts + [reads[index].start]
-  require more_free_from.size == more_starts.size, free_from.is_prefix_of(more_free_from)
-  require more_free_from[starts.size] == free_of(reads[index], spacing)
-  claim has_deep(reads, spacing, more_starts, more_free_from, index + 1)
-}
-
 spec fn row_from(places: [u8], before: [u32], deep_rows: [u32], index: Int) -> Int {
   place = places.get(index) else 0
   if place < top_rows { return place }
@@ -403,12 +367,6 @@ proof fn taken_on_top(
 
   if count > 0 {
     taken_on_top(reads, spacing, rows, deep_rows, count - 1, row, start)
-    next_top_row(
-      reads,
-      spacing,
-      count - 1,
-      first_free(frees_after(reads, spacing, count - 1), reads[count - 1].start),
-    )
   }
 }
 
@@ -459,43 +417,17 @@ proof fn halves_join(
   claim are_rows(reads, spacing, rows, deep_rows)
   claim is_packed(reads, spacing, rows)
 
-  prove every at in 0..starts.size { deep_rows[at] >= top_rows } by {
-    unfold fits_deep(free_from, deep_rows, 0, at, starts[at])
-  }
-
-  prove are_rows(reads, spacing, rows, deep_rows) by {
-    prove every index in 0..reads.size {
-      top_row(reads, spacing, index) < top_rows or places[index] >= top_rows
-    } by {
-      deep_count_rises(reads, spacing, index / block_size * block_size, index)
-    }
-  }
+  prove every at in 0..starts.size { deep_rows[at] >= top_rows }
 
   prove every index in 0..reads.size {
     every row in 0..rows[index] + 1 {
       is_taken(reads, spacing, rows, index, row, reads[index].start) == (row < rows[index])
     }
   } by {
-    unfold top_row(reads, spacing, index)
     if row < top_rows {
       taken_on_top(reads, spacing, rows, deep_rows, index, row, reads[index].start)
     } else {
       taken_deep(reads, spacing, rows, starts, free_from, deep_rows, index, row, reads[index].start)
-      unfold fits_deep(
-        free_from,
-        deep_rows,
-        0,
-        deep_count(reads, spacing, index),
-        reads[index].start,
-      )
     }
   }
-}
-
-proof fn deep_count_rises(reads: [Span], spacing: Int, from: Int, to: Int) {
-  require from <= to
-  decreases to - from
-  claim deep_count(reads, spacing, from) <= deep_count(reads, spacing, to)
-
-  if from < to { deep_count_rises(reads, spacing, from, to - 1) }
 }

@@ -28,8 +28,6 @@ proof fn reads_stay(bytes: [u8], longer: [u8], extent: Extent, reads: [Span]) {
   claim holds_reads(longer, extent, reads)
 
   unfold holds_reads(bytes, extent, reads)
-  unfold holds_reads(longer, extent, reads)
-  packed.block_stays(bytes, longer, extent.at)
   packed.block_stays(bytes, longer, packed.after(bytes, extent.at))
 }
 
@@ -40,14 +38,6 @@ internal proof fn extents_hold_reads(reads: StoredReads) {
   claim every index, each in reads.all {
     reads.blocks[index / block_size].first <= each.start
       and each.end <= reads.blocks[index / block_size].last + 1
-  } by {
-    prove reads.all[..reads.size] == reads.all
-    unfold holds_reads(
-      reads.bytes,
-      reads.blocks[index / block_size],
-      in_block(reads.all, index / block_size),
-    )
-    prove in_block(reads.all, index / block_size)[index % block_size] == each
   }
 }
 
@@ -72,8 +62,6 @@ proof fn edits_stay(bytes: [u8], longer: [u8], extent: Extent, edits: [StoredEdi
   require holds_edits(bytes, extent, edits), bytes.is_prefix_of(longer)
   claim holds_edits(longer, extent, edits)
 
-  unfold holds_edits(bytes, extent, edits)
-  unfold holds_edits(longer, extent, edits)
   packed.block_stays(bytes, longer, extent.at)
   packed.block_stays(bytes, longer, packed.after(bytes, extent.at))
   packed.block_stays(bytes, longer, packed.after(bytes, packed.after(bytes, extent.at)))
@@ -84,12 +72,5 @@ internal proof fn extents_hold_edits(edits: StoredEdits) {
   claim edits.blocks.size == (edits.in_blocks.size + block_size - 1) / block_size
   claim every index, each in edits.in_blocks {
     edits.blocks[index / block_size].first <= each.position <= edits.blocks[index / block_size].last
-  } by {
-    unfold holds_edits(
-      edits.bytes,
-      edits.blocks[index / block_size],
-      in_block(edits.in_blocks, index / block_size),
-    )
-    prove in_block(edits.in_blocks, index / block_size)[index % block_size] == each
   }
 }

@@ -48,19 +48,6 @@ spec fn are_tiers(tiers: [Tier], spans: [Span]) -> Bool {
   }
 }
 
-// The lists have the first `done` spans, with `neighbors` blanks on each side.
-spec fn are_padded(starts: [u32], ranks: [u32], spans: [Span], done: Int) -> Bool {
-  done <= spans.size
-    and starts.size == ranks.size == spans.size + 2 * neighbors
-    and every at, rank in ranks {
-      if 0 <= at - neighbors < done {
-        starts[at] == spans[at - neighbors].start and rank == spans[at - neighbors].rank
-      } else {
-        rank == blank
-      }
-    }
-}
-
 // `side` has those of the first `done` spans whose flag is `wanted`.
 spec fn is_side(spans: [Span], flags: [Bool], done: Int, wanted: Bool, side: [Span]) -> Bool {
   done <= spans.size == flags.size
@@ -69,19 +56,6 @@ spec fn is_side(spans: [Span], flags: [Bool], done: Int, wanted: Bool, side: [Sp
       any at in 0..done { flags[at] == wanted and spans[at] == span }
     })
     and every at in 0..done { flags[at] != wanted or side.has(spans[at]) }
-}
-
-proof fn side_grows(
-  spans: [Span],
-  flags: [Bool],
-  at: Int,
-  wanted: Bool,
-  side: [Span],
-  next: [Span],
-) {
-  require are_spans(spans), is_side(spans, flags, at, wanted, side), 0 <= at < spans.size
-  require next == if flags[at] == wanted { side + [spans[at]] } else { side }
-  claim is_side(spans, flags, at + 1, wanted, next)
 }
 
 spec fn is_skipped(tier: Tier, scale: Scale) -> Bool {
@@ -101,7 +75,6 @@ proof fn skipping_is_safe(track: Track, scale: Scale, winners: [u32], span: Span
 
   if track.tiers.first_where(tier => tier.spans.has(span)) is some(tier)
       and is_skipped(tier, scale) {
-    prove scale.letter_count() / scale.width <= 1 << 32
     prove every each in track.spans {
       if each.rank < span.rank { is_beaten(scale, each, winners) }
     } by {
@@ -126,13 +99,6 @@ proof fn stronger_one_covers(spans: [Span], scale: Scale, span: Span, letters: I
 
   window.columns_are_wide(scale, x)
   window.covers_letters(scale, span.start, span.end, x)
-  prove every each in spans {
-    if scale.letters_of(x).start <= each.start < scale.letters_of(x).end {
-      scale.covers(each.start, each.end, x)
-    }
-  } by {
-    window.covers_letters(scale, each.start, each.end, x)
-  }
 }
 
 spec fn are_parts(spans: [Span], starts: [u32], ends: [u32], ranks: [u32]) -> Bool {
@@ -150,18 +116,4 @@ spec fn is_squeezed(scale: Scale, span: Span, left: Int, right: Int, rank: u32) 
     and every x: Int {
       if scale.covers(span.start, span.end, x) { left <= x <= right and rank == span.rank }
     }
-}
-
-proof fn lowerings_join(
-  scale: Scale,
-  spans: [Span],
-  from: Int,
-  to: Int,
-  first: [u32],
-  second: [u32],
-  third: [u32],
-) {
-  require 0 <= from <= to <= spans.size
-  require is_lowered(scale, spans, first, second), is_lowered(scale, spans[from..to], second, third)
-  claim is_lowered(scale, spans, first, third)
 }

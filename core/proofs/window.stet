@@ -15,8 +15,6 @@ internal proof fn covers_is(scale: Scale, start: u32, end: u32) {
   claim every x: Int {
     scale.covers(start, end, x)
       == (scale.columns_covered(start, end) is some(own) and own.start <= x < own.end)
-  } by {
-    unfold scale.covers(start, end, x)
   }
 }
 
@@ -38,11 +36,6 @@ internal proof fn column_near_rises(scale: Scale, left: Int, right: Int) {
   require left <= right
   claim scale.column_near(left) <= scale.column_near(right)
   claim scale.column_after(left) <= scale.column_after(right)
-
-  unfold scale.column_after(left)
-  unfold scale.column_after(right)
-  unfold scale.column_near(left)
-  unfold scale.column_near(right)
 }
 
 // A mark is only drawn in the columns of its own letters, and only if it reaches into the window.
@@ -55,11 +48,8 @@ internal proof fn covers_within(scale: Scale, start: u32, end: u32, first: Int, 
         and scale.column_near(first) <= x < scale.column_after(last)
     }
   } by {
-    unfold scale.covers(start, end, x)
     column_near_rises(scale, first, start)
     column_near_rises(scale, last_of(start, end), last)
-    unfold scale.column_near(start)
-    unfold scale.column_after(last_of(start, end))
   }
 }
 
@@ -73,8 +63,6 @@ internal proof fn covers_from_edge(scale: Scale, start: u32, end: u32) {
       own.start == scale.left_edge(start)
     }
   }
-
-  unfold scale.column_near(start)
 }
 
 // A mark that ends before a column's first letter is only in earlier columns.
@@ -86,14 +74,10 @@ internal proof fn covers_before(scale: Scale, start: u32, end: u32, column: Int)
   }
 
   spec (last, letter) = (last_of(start, end), scale.letters_of(column).start)
-  covers_within(scale, start, end, start, last)
   if scale.start <= last {
     both_directions_agree(scale, last, column)
     both_directions_agree(scale, letter, column)
     column_near_rises(scale, last, letter)
-    unfold scale.column_near(last)
-    unfold scale.column_near(letter)
-    unfold scale.column_after(last)
   }
 }
 
@@ -106,17 +90,6 @@ proof fn letters_are_apart(scale: Scale, position: Int, column: Int) {
   claim scale.letters_of(column).end == letter + 1
   claim (column < scale.columns_of(near).start) == (letter < near)
   claim (column < scale.columns_of(near).end) == (letter <= near)
-
-  spec (count, width) = (scale.letter_count(), scale.width)
-  prove ((column + 1) * count).ceil_div(width) <= (column * count).ceil_div(width) + 1
-  both_directions_agree(scale, letter, column)
-  prove if letter < near { scale.columns_of(letter).end <= scale.columns_of(near).start } by {
-    prove (letter - scale.start) * width + width <= (near - scale.start) * width
-  }
-
-  prove if near < letter { scale.columns_of(near).end <= scale.columns_of(letter).start } by {
-    prove (near - scale.start) * width + width <= (letter - scale.start) * width
-  }
 }
 
 internal proof fn covers_squeezed(scale: Scale, start: u32, end: u32, column: Int) {
@@ -128,10 +101,6 @@ internal proof fn covers_squeezed(scale: Scale, start: u32, end: u32, column: In
       and scale.start <= last
       and scale.column_near(start) <= column <= scale.column_near(last))
 
-  unfold scale.covers(start, end, column)
-  unfold scale.column_near(start)
-  unfold scale.column_near(last)
-  prove scale.slot == 0
   prove every position in scale.start..scale.end {
     scale.columns_of(position).end == scale.columns_of(position).start + 1
   }
@@ -144,8 +113,6 @@ internal proof fn columns_and_letters(scale: Scale, position: Int, column: Int) 
   spec near = min(max(position, scale.start), scale.end - 1)
   claim (scale.column_near(position) <= column) == (near < scale.letters_of(column).end)
   claim (column <= scale.column_near(position)) == (scale.letters_of(column).start <= near)
-
-  unfold scale.column_near(position)
 }
 
 // Zoomed out, a mark is in the columns that have one of its letters.
@@ -177,9 +144,6 @@ proof fn rounding_is_harmless(offset: Int, ratio: Int, width: Int, count: Int) {
   claim offset * ratio / (1 << 64) == offset * width / count
 
   column = offset * width / count
-  prove column * count <= offset * width <= column * count + count - 1
   prove offset * (width << 64) <= offset * (ratio * count) <= offset * ((width << 64) + count)
-  prove offset * count < 1 << 64
   prove (column << 64) * count <= (offset * ratio) * count < ((column + 1) << 64) * count
-  prove column << 64 <= offset * ratio < (column + 1) << 64
 }
