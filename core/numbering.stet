@@ -45,7 +45,7 @@ internal spec fn Numbering.has(self, number: Int, change: Change) -> Bool {
 }
 
 // A change has only one number, so all the reads that have it are counted together.
-internal proof fn numbers_are_unique(numbering: Numbering, a: Int, b: Int, change: Change) {
+pub proof fn numbers_are_unique(numbering: Numbering, a: Int, b: Int, change: Change) {
   require numbering.has(a, change), numbering.has(b, change)
   claim a == b
 }

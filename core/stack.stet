@@ -115,7 +115,11 @@ pub fn Pileup.depth_at(self, position: Int) -> Int {
   @profile.depth_at(position)
 }
 
-pub fn Pileup.difference_count(self) -> Int { @differences.size }
+pub fn Pileup.difference_count(self) -> Int {
+  claim result == @differences.ranking.tallies.size
+
+  @differences.size
+}
 
 // Differences are ranked from 0, by how many reads support them. Of two with equal support, the one
 // further left comes first, and at one position, the one that was added first.
@@ -129,6 +133,14 @@ pub fn Pileup.difference(self, rank: Int) -> Difference {
   claim 0 < result.support == support_of(@edits(), tally.position, tally.change_number)
 
   @differences.get(rank)
+}
+
+// A better rank never has less support.
+pub proof fn ranks_go_by_support(stack: Pileup, better: Int, worse: Int) {
+  require 0 <= better < worse < stack.difference_count()
+  claim if stack.difference(better) returns first and stack.difference(worse) returns second {
+    first.support >= second.support
+  }
 }
 
 // Works out what each pixel of a window shows.
