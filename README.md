@@ -67,13 +67,24 @@ These are from bench/sitting.stet on four cores. Each sample is added, packed, a
 A picture takes from 0.3 ms zoomed in to about 1.5 ms zoomed out. bench/main.stet has a harder shape too: 3.7 million reads in 1.1 million rows take 0.4 s to pack. The slowest pictures that we know of have millions of differences that all have the same support, and take about 10 ms.
 
 ## What's proved and what's tested
-Proved:
-- A read that's refused changes nothing. One that's accepted is in range, in order and not empty, and adds one to the count of reads. Which reads are accepted, the checks on their edits, and that they're stored as given, are only tested.
-- In the exact mapping from letters to columns, a read or a difference that reaches into the window gets at least one column, and one that doesn't gets none. That mapping agrees with the one from columns to letters, which the depth graph uses. Once letters share pixels, the stack and the summary use a quicker mapping, and that it gives the same columns is only tested.
-- The rule for fading gives a mark in two or more reads at least twice the share of color that one in a single read gets. Looking up a mark's support is only tested.
+These are proved of the code that ships, with its packed blocks and shortcuts, from `reads.add` to each answer. The claims are in core/reads.stet, core/stack.stet and core/window.stet.
+- **Adding.** A read is accepted just when it's in range, in order and not empty, there's room for it, and its edits have letters, lie inside it and go from left to right without overlapping. Its start, end and edits are stored as given, apart from the case of their letters. A read that's refused changes nothing.
+- **Rows.** Reads in one row never overlap, and are at least `spacing` letters apart. Each read has the highest row with room for it.
+- **Depth.** `depth_at` counts every read that covers the letter. Each column of a view has the exact lowest, highest and total depth of its letters, whichever rows are shown.
+- **Support.** A difference is one that some read has, and its support is the number of reads that have it. No difference has more support than one with a better rank.
+- **Winners.** A view has just the rows that its window asks for. In each column, a row shows one of its own reads' differences there, and none of the others there has more support. If there's none, it shows matching letters just where it has a read. The summary does the same for the differences of all the reads. So no difference is lost, except to one with at least as much support.
+- **Columns.** At any zoom, a read or a difference that reaches into the window gets at least one column, and one that doesn't gets none. It gets just the columns whose depth counts one of its letters, apart from the slot that's kept for an insertion. The quicker mapping that's used zoomed out gives the same columns.
+- **Pixels.** While letters are under seven pixels wide, each pixel on the middle line of a row or of the summary has the color of such a winner. Once letters share pixels, a difference in one read gets 15% of its color, and one in more reads gets from 30% to all of it.
+- **Windows.** `view` and `draw` refuse a window just when it's out of range or empty, its width is out of range, or its `rows` or `first_row` is negative.
 
-Only tested:
-- **The three main rules:** reads in a row never overlap, the depth counts every read, and the difference with the most reads wins its pixel. These, the choice of rows and the summary are compared with a slow, plain version on generated reads (tests/). The three rules and the summary are also checked on two million reads (test/large.stet).
-- The painted pixels and the PNG files, which are compared with a plain painter's and a plain writer's. Python's zlib reads a file back too.
+The proofs are about calls that return. That none panics on valid input is only tested, and indexes and arithmetic that aren't proved safe are checked at run time. So are two limits that no input should reach: on the size of a shelf of packed blocks, and on the number of differences.
 
-Indexes and arithmetic that aren't proved safe are checked at run time.
+Only tested, mostly against a slow, plain version on generated reads (tests/):
+- Which reason a refusal gives, other than `too_many`.
+- Who wins a tie, and that no difference is listed under two ranks.
+- That `row_count` has no rows to spare.
+- A view's `read_count` and `left_out`, and that neighboring runs with one winner are joined.
+- The rest of the picture: the depth graph's bars, the ruler, the reference, the count of reads left out, a row's other lines, and the whole stack once letters are seven pixels wide. So is how a recurring difference's share of color goes with the depth.
+- The RGBA bytes and the PNG files. Python's zlib reads a file back too.
+
+The tests also cover what's proved, including windows below row 64, where rows are packed and counted in another way. test/large.stet checks the three main rules and the counts on two million reads, on several cores.
