@@ -22,6 +22,18 @@ fn distance(a: Color, b: Color) -> Int {
   [0, 8, 16].sum(shift => (Int((a >> shift) & 0xff) - Int((b >> shift) & 0xff)).abs())
 }
 
+// The pixels above the depth graph.
+fn ruler_of(sample: [Read], width: Int) -> List<Color> {
+  picture = draw(sample, Window { start: 0, end: 9, width, rows: 0 })
+  copy picture.pixels[..Style {}.graph_top() * width]
+}
+
+// The pixels below a stack that has no room for any rows.
+fn footer_of(sample: [Read], width: Int) -> List<Color> {
+  picture = draw(sample, Window { start: 0, end: 9, width, rows: 0 })
+  copy picture.pixels[Style {}.row_top(0) * width..]
+}
+
 type RowHeight = u16 where 1 <= it <= 12
 
 test "each row's pixels show what the plain version says" (seed: u32, row_height: RowHeight) {
@@ -112,6 +124,16 @@ test "the picture says so if reads were left out" {
     footer = picture.pixels[Style {}.row_top(rows) * picture.width..]
     expect footer.has(colors.text) == (rows == 2)
   }
+}
+
+test "a narrow picture doesn't label a depth of 123 as 12" {
+  ruler_of_12 = ruler_of(List.filled(12, Read { start: 0, end: 9 }), width: 50)
+  expect ruler_of(List.filled(123, Read { start: 0, end: 9 }), width: 50) != ruler_of_12
+}
+
+test "a narrow picture doesn't say 12 when 123 reads were left out" {
+  footer_of_12 = footer_of(List.filled(12, Read { start: 0, end: 9 }), width: 14)
+  expect footer_of(List.filled(123, Read { start: 0, end: 9 }), width: 14) != footer_of_12
 }
 
 test "any window is drawn or refused" (start: Int, end: Int, width: u8, rows: Int, first_row: Int) {
