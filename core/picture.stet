@@ -109,10 +109,12 @@ inline fn blend_part(color: u32, base: u32, percent: Int) -> u32 {
 internal const glyph_width = 5
 internal const glyph_height = 7
 
-internal fn text_width(text: Str) -> Int { text.size * (glyph_width + 1) - 1 }
+internal fn text_width(text: [u8]) -> Int { text.size * (glyph_width + 1) - 1 }
 
-// Whatever doesn't fit in the band is cut off.
+// All of the text has to fit in the band, since part of a number would read as a different one.
 internal fn write(edit band: [Color], width: Int, left: Int, top: Int, text: [u8], color: Color) {
+  require 0 <= left <= width - text_width(text), 0 <= top, (top + glyph_height) * width <= band.size
+
   for at, symbol in text {
     for y, bits in glyph(symbol) {
       if not 0 <= (top + y) * width < band.size { continue }

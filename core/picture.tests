@@ -11,10 +11,10 @@ test "a rectangle and a repeated line stop just short of their far edges" {
   expect spell(Picture.new(4, 4, pixels)) == [".##.", ".##.", ".##.", "...."]
 }
 
-test "text is cut off at the edges, and doesn't wrap to another line" {
-  var pixels = List.filled(21, Color(0))
-  write(edit pixels, 7, -2, 0, "TT", 1)
-  expect spell(Picture.new(7, 3, pixels)) == ["###.###", "#.....#", "#.....#"]
+test "text can reach every edge of its band" {
+  var pixels = List.filled(77, Color(0))
+  write(edit pixels, 11, 0, 0, "TT", 1)
+  expect spell(Picture.new(11, 7, pixels)) == ["#####.#####"] + List<Text>.filled(6, "..#.....#..")
 }
 
 test blend {
