@@ -24,6 +24,7 @@
 - Once letters are four pixels wide, an insertion has its own columns between two letters. Below that, it competes for the columns of the letter after it.
 - A zoomed-out pixel shows a read if any of its letters has one. A gap of under four pixels is drawn solid.
 - The depth graph is scaled to the window's highest depth, which is written above it. Bars are rounded up to whole pixels, so one read always shows.
+- A number is never cut off. In a narrow picture, the highest depth and the count of reads left out lose their words, and then aren't written at all.
 - The ruler counts from 0, as the calls do.
 - A reference letter other than A, C, G or T is drawn as N, and nothing is drawn where no letters were given.
 - A picture is only as tall as the rows that the pileup has, even if the window allows more.

@@ -280,6 +280,15 @@ fn Painter.write(self, edit band: [Color], left: Int, top: Int, text: Str) {
   picture.write(edit band, @scale.width, left, top, text, @style.colors.text)
 }
 
+// Writes a count at the left, with its words if there's room for them, or not at all if there's
+// none for its digits.
+fn Painter.write_count(self, edit band: [Color], top: Int, before: Str, count: Int, after: Str) {
+  (left, digits) = (2, count.with_commas())
+  for text in [before + digits + after, digits] {
+    if left + text_width(text) <= @scale.width { return @write(edit band, left, top, text) }
+  }
+}
+
 // The ruler, and under it the depth graph's label.
 fn Painter.ruler(self, edit band: [Color]) {
   color = @style.colors.text
@@ -293,25 +302,19 @@ fn Painter.ruler(self, edit band: [Color]) {
     middle = (cell.start + cell.end - 1) / 2
     @fill(edit band, Range { start: middle, end: middle + 1 }, text_line, ruler_height - 2, color)
 
-    // Part of a number would read as a different one.
     label = position.with_commas()
     left = middle - text_width(label) / 2
     if 0 <= left <= @scale.width - text_width(label) { @write(edit band, left, 2, label) }
   }
 
-  @write(edit band, 2, ruler_height + 2, "DEPTH {@peak.with_commas()}")
+  @write_count(edit band, ruler_height + 2, "DEPTH ", @peak, "")
 }
 
 fn Painter.footer(self, edit band: [Color]) {
   band.fill(@style.colors.background)
   count = @scene.left_out
   if count > 0 {
-    @write(
-      edit band,
-      2,
-      2,
-      "{count.with_commas()} MORE {if count == 1 { "READ" } else { "READS" }}",
-    )
+    @write_count(edit band, 2, "", count, if count == 1 { " MORE READ" } else { " MORE READS" })
   }
 }
 

@@ -117,12 +117,11 @@ internal fn write(edit band: [Color], width: Int, left: Int, top: Int, text: [u8
 
   for at, symbol in text {
     for y, bits in glyph(symbol) {
-      if not 0 <= (top + y) * width < band.size { continue }
       var rest = u64(bits)
       while rest != 0 {
         column = left + at * (glyph_width + 1) + glyph_width - 1 - masks.first_set_bit(rest)
         rest = masks.clear_first_set_bit(rest)
-        if 0 <= column < width { band[(top + y) * width + column] = color }
+        band[(top + y) * width + column] = color
       }
     }
   }

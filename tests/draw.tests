@@ -34,6 +34,15 @@ fn footer_of(sample: [Read], width: Int) -> List<Color> {
   copy picture.pixels[Style {}.row_top(0) * width..]
 }
 
+// The first column that's to the right of all the text in these lines.
+fn end_of_text(pixels: [Color], width: Int) -> Int {
+  pixels.chunks(width)
+      .filter_map(line => line.find_last_where(color => color == colors.text))
+      .map(x => x + 1)
+      .max()
+    else 0
+}
+
 type RowHeight = u16 where 1 <= it <= 12
 
 test "each row's pixels show what the plain version says" (seed: u32, row_height: RowHeight) {
@@ -134,6 +143,22 @@ test "a narrow picture doesn't label a depth of 123 as 12" {
 test "a narrow picture doesn't say 12 when 123 reads were left out" {
   footer_of_12 = footer_of(List.filled(12, Read { start: 0, end: 9 }), width: 14)
   expect footer_of(List.filled(123, Read { start: 0, end: 9 }), width: 14) != footer_of_12
+}
+
+// "123" is 17 pixels wide, "DEPTH 123" 53 and "123 MORE READS" 83, after a margin of 2.
+test "a count keeps its words while they fit, and then its digits while those do" {
+  sample = List.filled(123, Read { start: 0, end: 9 })
+  for (width, depth_end, left_out_end) in [
+    (18, 0, 0),
+    (19, 19, 19),
+    (54, 19, 19),
+    (55, 55, 19),
+    (84, 55, 19),
+    (85, 55, 85),
+  ] {
+    expect end_of_text(ruler_of(sample, width).last_items(11 * width), width) == depth_end
+    expect end_of_text(footer_of(sample, width), width) == left_out_end
+  }
 }
 
 test "any window is drawn or refused" (start: Int, end: Int, width: u8, rows: Int, first_row: Int) {

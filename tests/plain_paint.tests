@@ -36,10 +36,18 @@ pub fn pixels(sample: [Read], window: Window, reference: Reference, style: Style
 
   if view.left_out > 0 {
     label = "{view.left_out.with_commas()} MORE {if view.left_out == 1 { "READ" } else { "READS" }}"
-    picture.write(2, footer_top + 2, label, style.colors.text)
+    painter.label(edit picture, footer_top + 2, label, view.left_out)
   }
 
   picture.lines.flatten()
+}
+
+fn Painter.label(self, edit picture: Canvas, top: Int, label: Str, count: Int) {
+  if 2 + text_width(label) <= @window.width {
+    picture.write(2, top, label, @style.colors.text)
+  } else if 2 + text_width(count.with_commas()) <= @window.width {
+    picture.write(2, top, count.with_commas(), @style.colors.text)
+  }
 }
 
 fn Painter.ruler(self, edit picture: Canvas) {
@@ -75,7 +83,7 @@ fn Painter.slot(self) -> Int { @window.width / (@window.end - @window.start) / 4
 fn Painter.graph(self, edit picture: Canvas) {
   colors = @style.colors
   peak = @view.depths.max_by(depth => depth.highest)?.highest else 0
-  picture.write(2, ruler_height + 2, "DEPTH {peak.with_commas()}", colors.text)
+  @label(edit picture, ruler_height + 2, "DEPTH {peak.with_commas()}", peak)
   if peak == 0 { return }
 
   pale = blend(colors.depth, colors.background, 65)
@@ -198,7 +206,7 @@ fn Canvas.write(edit self, left: Int, top: Int, text: [u8], color: Color) {
   for at, symbol in text {
     for y, bits in glyph(symbol) {
       for x in 0..glyph_width {
-        edit pixel = @lines[top + y].get(left + at * (glyph_width + 1) + x) else continue
+        edit pixel = @lines[top + y][left + at * (glyph_width + 1) + x]
         if (bits & (0b10000 >> x)) != 0 { pixel = color }
       }
     }
