@@ -119,6 +119,27 @@ test "a difference in two reads of thousands is still bolder than one in a singl
   expect 2 * distance(summary[1], colors.matching) > 3 * distance(summary[0], colors.matching)
 }
 
+// The summary's pixel, in a picture that's one pixel wide.
+fn summary_pixel(sample: [Read], start: Int, end: Int) -> Color {
+  draw(sample, Window { start, end, width: 1, rows: 0 }).line(Style {}.summary_top() + 4)[0]
+}
+
+test "an error in a deep target stays faint when the pixel takes in the empty letters around it" {
+  var sample = List.filled(2000, Read { start: 500, end: 650 })
+  for edit each in sample[..7] {
+    each.edits.push(Edit { position: 510, change: :mismatch(:a) })
+  }
+
+  pixel = summary_pixel(sample, 0, 100_000)
+  expect distance(pixel, colors.matching) < distance(pixel, color_of(:mismatch(:a)))
+}
+
+test "a variant in all of its reads stays solid when it shares a pixel with a deep stack" {
+  variant = Read { start: 0, end: 50, edits: [Edit { position: 10, change: :mismatch(:t) }] }
+  sample = List.filled(30, variant) + List.filled(10_000, Read { start: 50, end: 100 })
+  expect summary_pixel(sample, 0, 100) == color_of(:mismatch(:t))
+}
+
 test "the reference's letters are drawn at their own positions" {
   reference = Reference { letters: "AcGtR", start: 101 }
   picture = pileup_of([]).draw(Window { start: 100, end: 107, width: 7 }, reference)
