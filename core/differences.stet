@@ -8,6 +8,7 @@ part proofs/differences
 import parallel
 import ./census { Census, Tally, is_row, support_of }
 import ./counting { below, seen }
+import ./depth { depth_of }
 import ./lone { Mark, Store, Unpacked }
 import ./reads { Change, Shape, are_edits }
 import ./rows { Packing }
@@ -38,6 +39,7 @@ internal type Differences {
   store: Store,
   internal readonly changes: List<Change>,
   internal readonly ranking: ProofOnly<Ranking>,
+  internal readonly reads: ProofOnly<List<stored.Span>>,
 }
   claim @ranking.is_right() and @size == @ranking.tallies.size
   claim @recurring == @ranking.tallies[..@ranking.recurring_count]
@@ -79,14 +81,38 @@ internal spec fn Ranking.is_right(self) -> Bool {
     }
 }
 
+// Whether a recurring difference may have this much of its color once letters share pixels. That
+// goes by its share of the reads at its own position, whatever else is in the pixel. It's solid
+// just when a third of them have it, and two more, and it's under half if one in a hundred does.
+internal spec fn is_strength(
+  reads: [stored.Span],
+  tally: Tally,
+  change: Change,
+  percent: Int,
+) -> Bool {
+  opaque
+
+  here = depth_of(reads, tally.position)
+  depth = if change is :insertion(_) {
+    max(depth_of(reads, tally.position - 1), here)
+  } else {
+    here
+  }
+
+  30 <= percent <= 100
+    and (percent == 100) == (3 * (tally.support - 2) >= depth)
+    and if 100 * tally.support <= depth { percent < 50 }
+}
+
 internal fn Differences.new(
   take edits: StoredEdits,
   take changes: List<Change>,
   packing: Packing,
+  reads: ProofOnly<List<stored.Span>>,
 ) -> Differences {
   proved require are_edits(edits.in_blocks, changes, packing.rows().size)
   claim result.ranking.edits == old edits.in_blocks and result.ranking.placed == packing.rows()
-  claim result.changes == old changes
+  claim result.changes == old changes and result.reads == reads
 
   spec all = edits.in_blocks
   shapes = changes.map(change => change.shape())
@@ -146,7 +172,7 @@ internal fn Differences.new(
   })
 
   store = Store { shelves: Shelves { bytes }, shapes }
-  Differences { recurring, looks, size, rows, summary, store, changes, ranking }
+  Differences { recurring, looks, size, rows, summary, store, changes, ranking, reads }
 }
 
 // It takes the edits, so that they're freed as soon as they've been counted.

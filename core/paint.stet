@@ -9,7 +9,7 @@ import masks
 import parallel
 import ./cover { Cover }
 import ./depth { Depth }
-import ./differences { Differences }
+import ./differences { Differences, is_strength }
 import ./picture { Color, Picture, Rectangle, blend, glyph_height, glyph_width, is_mix, text_width }
 import ./reads { Base, Change, gap_kind, insertion_kind }
 import ./stored { Span }
@@ -71,7 +71,7 @@ internal data Scene {
 }
 
 // The pixel has the color of the column's winner. Once letters share pixels, a difference in one
-// read has 15% of its color, and one in more reads has at least twice that.
+// read has 15% of its color, and one in more reads has what its share of them calls for.
 internal spec fn is_painted(
   differences: Differences,
   colors: Colors,
@@ -87,7 +87,10 @@ internal spec fn is_painted(
   color = color_for(colors, change)
   if scale.letter_count() <= scale.width { return pixel == color }
   if tally.support == 1 { return is_mix(pixel, color, colors.matching, 15) }
-  any percent in 30..101 { is_mix(pixel, color, colors.matching, percent) }
+  any percent in 30..101 {
+    is_strength(differences.reads, tally, change, percent)
+      and is_mix(pixel, color, colors.matching, percent)
+  }
 }
 
 spec fn color_for(colors: Colors, change: Change) -> Color {

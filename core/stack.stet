@@ -27,7 +27,7 @@ pub type Pileup {
   spacing: ProofOnly<Int>,
 }
   claim @spacing >= 1 and are_in_order(@reads) and rows.is_packed(@reads, @spacing, @packing.rows())
-  claim @differences.ranking.placed == @packing.rows()
+  claim @differences.ranking.placed == @packing.rows() and @differences.reads == @reads
   claim @profile.reads == @reads and @cover.reads == @reads and @cover.placed == @packing.rows()
 
 spec fn Pileup.edits(self) -> [StoredEdit] { @differences.ranking.edits }
@@ -47,7 +47,7 @@ pub fn Pileup.new(take reads: Reads, spacing: Spacing = 2) -> Pileup {
   // side. Otherwise they take turns, which frees the edits before the reads are dealt out.
   if sections.is_too_deep_to_share(spans.blocks.size, packing.row_count) {
     (own_differences, cover) = parallel.both_complete(
-      () => Differences.new(edits, changes, packing),
+      () => Differences.new(edits, changes, packing, all),
       () => Cover.new(spans, packing),
     )
 
@@ -61,7 +61,7 @@ pub fn Pileup.new(take reads: Reads, spacing: Spacing = 2) -> Pileup {
     }
   }
 
-  differences = Differences.new(edits, changes, packing)
+  differences = Differences.new(edits, changes, packing, all)
   Pileup {
     cover: Cover.new(spans, packing),
     packing,

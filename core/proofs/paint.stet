@@ -113,15 +113,20 @@ spec fn can_be_painted(differences: Differences, scale: Scale, line: Line) -> Bo
 }
 
 proof fn palette_has_ink(painter: Painter, winner: u32, percent: Int) {
-  spec ranking = painter.scene.differences.ranking
+  spec differences = painter.scene.differences
+  spec ranking = differences.ranking
 
   require winner < ranking.tallies.size
+
+  spec tally = ranking.tallies[winner]
+
   require if painter.scale.letter_count() <= painter.scale.width {
     percent == 100
-  } else if ranking.tallies[winner].support == 1 {
+  } else if tally.support == 1 {
     percent == 15
   } else {
     30 <= percent <= 100
+      and is_strength(differences.reads, tally, differences.changes[tally.change_number], percent)
   }
 
   claim painter.is_ink(winner, painter.palette[ranking.kind_of(winner)][percent])
