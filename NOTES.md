@@ -23,6 +23,7 @@
 - Edits are taken as given. A mismatch isn't compared with the reference, and two gaps that touch aren't joined.
 - Once letters are four pixels wide, an insertion has its own columns between two letters. Below that, it competes for the columns of the letter after it.
 - A zoomed-out pixel shows a read if any of its letters has one. A gap of under four pixels is drawn solid.
+- A difference's share of the reads, which sets how bold it is zoomed out, is the same at every zoom. It's taken at a gap's first letter, and at the deeper of the two letters beside an insertion. Any difference in just two reads has 30% of its color, even if those are all the reads there.
 - The depth graph is scaled to the window's highest depth, which is written above it. Bars are rounded up to whole pixels, so one read always shows.
 - A number is never cut off. In a narrow picture, the highest depth and the count of reads left out lose their words, and then aren't written at all.
 - The ruler counts from 0, as the calls do.

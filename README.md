@@ -50,7 +50,7 @@ From the top:
 - **The depth graph** counts every read, with or without a row. Where letters share a pixel, it's darkest up to their lowest depth, paler up to their mean, and palest up to their highest. A colored bar is as tall as the support for that column's strongest difference.
 - **The summary** is that strongest difference, taken from all the reads, so one shows even if all of its reads are left out.
 - **The reference,** which is a plain line once letters share pixels.
-- **The stack.** Matching letters are gray. A is green, C blue, G orange, T red and N slate. Gaps are black, and insertions purple. Once letters share pixels, a difference in one read is faint, and one in about a third of the reads is solid.
+- **The stack.** Matching letters are gray. A is green, C blue, G orange, T red and N slate. Gaps are black, and insertions purple. Once letters share pixels, a difference in one read is faint, and one in about a third of the reads at its position is solid.
 - **How many reads were left out** of the window, if any.
 
 ## Speed
@@ -74,7 +74,7 @@ These are proved of the code that ships, with its packed blocks and shortcuts, f
 - **Support.** A difference is one that some read has, and its support is the number of reads that have it. No difference has more support than one with a better rank.
 - **Winners.** A view has just the rows that its window asks for. In each column, a row shows one of its own reads' differences there, and none of the others there has more support. If there's none, it shows matching letters just where it has a read. The summary does the same for the differences of all the reads. So no difference is lost, except to one with at least as much support.
 - **Columns.** At any zoom, a read or a difference that reaches into the window gets at least one column, and one that doesn't gets none. It gets just the columns whose depth counts one of its letters, apart from the slot that's kept for an insertion. The quicker mapping that's used zoomed out gives the same columns.
-- **Pixels.** While letters are under seven pixels wide, each pixel on the middle line of a row or of the summary has the color of such a winner. Once letters share pixels, a difference in one read gets 15% of its color, and one in more reads gets from 30% to all of it.
+- **Pixels.** While letters are under seven pixels wide, each pixel on the middle line of a row or of the summary has the color of such a winner. Once letters share pixels, a difference in one read gets 15% of its color, and one in more reads gets from 30% to all of it. That's all of it just when a third of the reads at its position have it, and two more, and under half when one in a hundred does, or fewer.
 - **Windows.** `view` and `draw` refuse a window just when it's out of range or empty, its width is out of range, or its `rows` or `first_row` is negative.
 
 The proofs are about calls that return. That none panics on valid input is only tested, and indexes and arithmetic that aren't proved safe are checked at run time. So are two limits that no input should reach: on the size of a shelf of packed blocks, and on the number of differences.
@@ -84,7 +84,7 @@ Only tested, mostly against a slow, plain version on generated reads (tests/):
 - Who wins a tie, and that no difference is listed under two ranks.
 - That `row_count` has no rows to spare.
 - A view's `read_count` and `left_out`, and that neighboring runs with one winner are joined.
-- The rest of the picture: the depth graph's bars, the ruler, the reference, the count of reads left out, a row's other lines, and the whole stack once letters are seven pixels wide. So is how a recurring difference's share of color goes with the depth.
+- The rest of the picture: the depth graph's bars, the ruler, the reference, the count of reads left out, a row's other lines, and the whole stack once letters are seven pixels wide. So is a recurring difference's exact share of color between those limits.
 - The RGBA bytes and the PNG files. Python's zlib reads a file back too.
 
 The tests also cover what's proved, including windows below row 64, where rows are packed and counted in another way. test/large.stet checks the three main rules and the counts on two million reads, on several cores.

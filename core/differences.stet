@@ -8,7 +8,7 @@ part proofs/differences
 import parallel
 import ./census { Census, Tally, is_row, support_of }
 import ./counting { below, seen }
-import ./depth { depth_of }
+import ./depth { Profile, depth_of }
 import ./lone { Mark, Store, Unpacked }
 import ./reads { Change, Shape, are_edits }
 import ./rows { Packing }
@@ -21,8 +21,9 @@ import ./window { Scale }
 // A change at one position, and how many reads have it.
 pub data Difference { position: Int, change: Change, support: Int }
 
-// A look with this support stands for any that's at least as high.
-const most_in_look: u32 = 0x1fff
+// A recurring difference's kind, and how much of its color it gets once letters share pixels.
+// Painting looks these up at random, so they're small.
+internal data Look { kind: u8, percent: u8 }
 
 // The differences in one row, or in all of them.
 type Marks { recurring: Track, lone: List<lone.Block> }
@@ -30,8 +31,7 @@ type Marks { recurring: Track, lone: List<lone.Block> }
 internal type Differences {
   // The differences that several reads have, by rank. The lone ones' ranks come after these.
   internal readonly recurring: List<Tally>,
-  // Each one's support times 8 plus its kind. Painting looks these up at random, so they're small.
-  looks: List<u16>,
+  internal readonly looks: List<Look>,
   internal readonly size: Int,
   rows: List<Marks>,
   // Every difference once, whichever rows its reads are in.
@@ -48,8 +48,8 @@ internal type Differences {
     @ranking.shapes[each.change_number].is_of(@changes[each.change_number])
   }
   claim @looks.size == @recurring.size and every rank, tally in @recurring {
-    @looks[rank]
-      == min(tally.support, most_in_look) * 8 + @ranking.shape_of(tally.change_number).kind
+    @looks[rank].kind == @ranking.shape_of(tally.change_number).kind
+      and is_strength(@reads, tally, @changes[tally.change_number], @looks[rank].percent)
   }
   claim @ranking.are_marks(@summary, none) and @ranking.lists_all(@summary.lone, @size)
   claim every row, marks in @rows { @ranking.are_marks(marks, row) }
@@ -108,11 +108,11 @@ internal fn Differences.new(
   take edits: StoredEdits,
   take changes: List<Change>,
   packing: Packing,
-  reads: ProofOnly<List<stored.Span>>,
+  profile: Profile,
 ) -> Differences {
   proved require are_edits(edits.in_blocks, changes, packing.rows().size)
   claim result.ranking.edits == old edits.in_blocks and result.ranking.placed == packing.rows()
-  claim result.changes == old changes and result.reads == reads
+  claim result.changes == old changes and result.reads == profile.reads
 
   spec all = edits.in_blocks
   shapes = changes.map(change => change.shape())
@@ -167,12 +167,40 @@ internal fn Differences.new(
   var bytes = List<List<u8>>()
   for each in take censuses { bytes.push(take each.bytes) }
 
-  looks = recurring.map(tally => {
-    u16(min(tally.support, most_in_look) * 8 + shapes[tally.change_number].kind)
+  looks = parallel.map(recurring, tally => {
+    percent = strength(tally, changes[tally.change_number], profile)
+    Look { kind: shapes[tally.change_number].kind, percent }
   })
 
   store = Store { shelves: Shelves { bytes }, shapes }
-  Differences { recurring, looks, size, rows, summary, store, changes, ranking, reads }
+  Differences {
+    recurring,
+    looks,
+    size,
+    rows,
+    summary,
+    store,
+    changes,
+    ranking,
+    reads: proof_only(profile.reads),
+  }
+}
+
+// How much of its color a recurring difference gets once letters share pixels, in percent.
+fn strength(tally: Tally, change: Change, profile: Profile) -> u8 {
+  proved require tally.support > 1
+  claim is_strength(profile.reads, tally, change, result)
+
+  // An insertion is between two letters, and may be at the end of its reads.
+  var depth = profile.depth_at(tally.position)
+  if change is :insertion(_) {
+    depth = max(depth, profile.depth_at(Int(tally.position) - 1))
+  }
+
+  // The root lifts a rare variant above the errors, and even the rarest has twice the color of a
+  // lone one.
+  share = min(3 * (Int(tally.support) - 2) * 70 * 70 / depth, 70 * 70)
+  u8(30 + share.isqrt())
 }
 
 // It takes the edits, so that they're freed as soon as they've been counted.
@@ -389,19 +417,6 @@ internal fn Differences.get(self, rank: Int) -> Difference {
     support: 1,
   }
 }
-
-// The support and the kind of a recurring difference.
-internal inline fn Differences.look_of(self, rank: u32) -> (Int, u8) {
-  claim rank < @recurring.size
-    and result.0 == @ranking.tallies[rank].support
-    and result.1 == @ranking.kind_of(rank)
-
-  look = @looks[rank]
-  support = if look / 8 < most_in_look { u32(look / 8) } else { @recurring[rank].support }
-  (support, u8(look % 8))
-}
-
-internal inline fn Differences.prefetch_look(self, rank: u32) { @looks.prefetch(rank) }
 
 // An edit is in a row if its read is, and every edit is in the summary, whose row is none.
 internal spec fn is_in_line(each: StoredEdit, placed: [Int], row: Int?) -> Bool {

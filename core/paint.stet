@@ -25,6 +25,10 @@ const margin = 3
 // Narrower than this, a gap is drawn solid, since a thin line would be too small to see.
 const narrowest_line = 4
 
+// How much of its color a difference in one read gets once letters share pixels. Otherwise stray
+// errors would fill a wide window, and hide the differences that recur.
+const lone_percent = 15
+
 // The reference's letters from `start` on, in either case. It can be just the part that's on show.
 pub data Reference { letters: [u8], start: u32 = 0 }
 
@@ -157,8 +161,7 @@ type Painter {
   scale: Scale,
   style: Style,
   palette: Palette,
-  // Each column's mean depth, and the highest depth in the window.
-  means: List<u32>,
+  // The highest depth in the window.
   peak: Int,
 }
   claim every kind in 0..7 {
@@ -270,8 +273,7 @@ simd fn Painter.new(scene: Scene, style: Style) -> Painter {
   }
 
   for depth in scene.depths { peak = max(peak, depth.highest) }
-  means = scene.depths.map(depth => u32(depth.mean_rounded_up()))
-  Painter { scene, scale: scene.scale, style, palette, means, peak }
+  Painter { scene, scale: scene.scale, style, palette, peak }
 }
 
 fn Painter.fill(self, edit band: [Color], columns: Range, top: Int, bottom: Int, color: Color) {
@@ -345,15 +347,15 @@ simd fn Painter.graph(self, edit band: [Color]) {
   var lowests = List.filled(width, u32(0)), supports = List.filled(width, u32(0))
   var support_colors = List.filled(width, Color(0))
   for x, depth in @scene.depths {
-    (highests[x], means[x]) = (@height_of(depth.highest), @height_of(@means[x]))
+    (highests[x], means[x]) = (@height_of(depth.highest), @height_of(depth.mean_rounded_up()))
     lowests[x] = @height_of(depth.lowest)
     if @scene.summary.winners[x] < matching {
-      (support, kind) = @winner_at(@scene.summary, x)
+      support = @scene.differences.recurring.get(@scene.summary.winners[x])?.support else 1
 
       // An insertion at the end of its reads can have more support than the next letter has depth,
       // and the graph mustn't show more reads than there are.
       supports[x] = @height_of(min(support, depth.highest))
-      support_colors[x] = @palette[kind][100]
+      support_colors[x] = @palette[@kind_at(@scene.summary, x)][100]
     }
   }
 
@@ -374,14 +376,9 @@ simd fn Painter.graph(self, edit band: [Color]) {
 // Heights are rounded up, so that one read shows beside a million.
 fn Painter.height_of(self, count: Int) -> u32 { u32((count * @style.graph_height).ceil_div(@peak)) }
 
-// The support and the kind of the difference that has won a column.
-inline fn Painter.winner_at(self, line: Line, x: Int) -> (Int, u8) {
-  rank = line.winners[x]
-  if rank < @scene.differences.recurring.size {
-    @scene.differences.look_of(rank)
-  } else {
-    (1, line.kinds[x])
-  }
+// The kind of the difference that has won a column.
+inline fn Painter.kind_at(self, line: Line, x: Int) -> u8 {
+  @scene.differences.looks.get(line.winners[x])?.kind else line.kinds[x]
 }
 
 fn Painter.reference(self, edit band: [Color], reference: Reference) {
@@ -477,7 +474,7 @@ simd fn Painter.line(self, edit band: [Color], line: Line, height: Int) {
       if left < right { continue }
       right = line.end_of_run(left)
       if right - left >= narrowest_line {
-        @decorate(edit band, Range { start: left, end: right }, height, @winner_at(line, left).1)
+        @decorate(edit band, Range { start: left, end: right }, height, @kind_at(line, left))
       }
     }
   }
@@ -490,7 +487,7 @@ inline fn Painter.color_lone(self, edit pixels: [Color], line: Line) {
     line.winners[x] < @scene.differences.recurring.size or @is_ink(line.winners[x], pixel)
   }
 
-  percent = if @letters_share_pixels() { strength(1, 0) } else { 100 }
+  percent = if @letters_share_pixels() { lone_percent } else { 100 }
   var inks = [Color(0); 8]
   for kind in 0..7 { inks[kind] = @palette[kind][percent] }
   prove every kind in 0..7 { inks[kind] == @palette[kind][percent] }
@@ -506,7 +503,6 @@ inline fn Painter.color_lone(self, edit pixels: [Color], line: Line) {
   }
 }
 
-// A run of columns with one winner all get the color of its first.
 inline fn Painter.color_recurring(self, edit pixels: [Color], line: Line) {
   proved require every x, pixel in pixels {
     line.winners.get(x) is some(winner)
@@ -537,17 +533,12 @@ inline fn Painter.color_recurring(self, edit pixels: [Color], line: Line) {
       }
 
       x = first + masks.first_set_bit(found)
-      prove not has_bit(found, x - 1 - first)
       found = masks.clear_first_set_bit(found)
-      differences.prefetch_look(line.winners[x + 64])
-      if x > 0 and line.winners[x] == line.winners[x - 1] {
-        pixels[x] = pixels[x - 1]
-      } else {
-        (support, kind) = differences.look_of(line.winners[x])
-        percent = if fades { strength(support, @means[x]) } else { 100 }
-        proof palette_has_ink(self, line.winners[x], percent)
-        pixels[x] = @palette[kind][percent]
-      }
+      differences.looks.prefetch(line.winners[x + 64])
+      look = differences.looks[line.winners[x]]
+      percent = if fades { Int(look.percent) } else { 100 }
+      proof palette_has_ink(self, line.winners[x], percent)
+      pixels[x] = @palette[look.kind][percent]
     }
   }
 }
@@ -583,21 +574,6 @@ fn Painter.write_base(self, edit band: [Color], base: Int, cell: Range, height: 
   (left, top) = ((cell.start + cell.end - glyph_width) / 2, (height - glyph_height) / 2)
   picture.write(edit band, @scale.width, left, top, ["ACGTN"[base]], color)
 }
-
-// How much of its color a mark gets when letters share pixels, in percent. Otherwise stray errors
-// would fill a wide window, and hide the differences that recur. One in a single read is faint, and
-// one in about a third of the reads is solid. The root lifts a rare variant above the errors.
-fn strength(support: Int, depth: Int) -> Int {
-  // However deep the pixel is, a difference that recurs never looks like a lone error.
-  claim if support <= 1 { result == 15 } else { 30 <= result <= 100 }
-
-  if support <= 1 { return 15 }
-  30 + roots[min(3 * (support - 2) * 70 * 70 / max(depth, 1), 70 * 70)]
-}
-
-type Root = u8 where it <= 70
-
-const roots: List<Root> = List.filled_by(70 * 70 + 1, square => u8(square.isqrt()))
 
 fn Colors.of(self, kind: u8) -> Color {
   if kind == gap_kind { @gap } else if kind == insertion_kind { @insertion } else { @bases[kind] }

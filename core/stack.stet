@@ -47,7 +47,7 @@ pub fn Pileup.new(take reads: Reads, spacing: Spacing = 2) -> Pileup {
   // side. Otherwise they take turns, which frees the edits before the reads are dealt out.
   if sections.is_too_deep_to_share(spans.blocks.size, packing.row_count) {
     (own_differences, cover) = parallel.both_complete(
-      () => Differences.new(edits, changes, packing, all),
+      () => Differences.new(edits, changes, packing, profile),
       () => Cover.new(spans, packing),
     )
 
@@ -61,7 +61,7 @@ pub fn Pileup.new(take reads: Reads, spacing: Spacing = 2) -> Pileup {
     }
   }
 
-  differences = Differences.new(edits, changes, packing, all)
+  differences = Differences.new(edits, changes, packing, profile)
   Pileup {
     cover: Cover.new(spans, packing),
     packing,

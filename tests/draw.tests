@@ -140,6 +140,16 @@ test "a variant in all of its reads stays solid when it shares a pixel with a de
   expect summary_pixel(sample, 0, 100) == color_of(:mismatch(:t))
 }
 
+test "an insertion at either end of its reads is as bold as one in their middle" {
+  pixels = [10, 15, 20].map(position => {
+    var sample = List.filled(300, Read { start: 10, end: 20 })
+    for edit each in sample[..5] { each.edits.push(Edit { position, change: :insertion("A") }) }
+    summary_pixel(sample, 0, 30)
+  })
+
+  expect pixels[0] == pixels[1] == pixels[2] and pixels[0] != colors.insertion
+}
+
 test "the reference's letters are drawn at their own positions" {
   reference = Reference { letters: "AcGtR", start: 101 }
   picture = pileup_of([]).draw(Window { start: 100, end: 107, width: 7 }, reference)

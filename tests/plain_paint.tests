@@ -14,11 +14,17 @@ const narrowest_line = 4
 
 type Range { start: Int, end: Int }
 
-type Painter { view: View, ranked: List<Difference>, window: Window, style: Style }
+type Painter {
+  sample: List<Read>,
+  view: View,
+  ranked: List<Difference>,
+  window: Window,
+  style: Style,
+}
 
 pub fn pixels(sample: [Read], window: Window, reference: Reference, style: Style) -> List<Color> {
   view = plain.view(sample, window, 2)
-  painter = Painter { view, ranked: plain.differences(sample), window, style }
+  painter = Painter { sample, view, ranked: plain.differences(sample), window, style }
   footer_top = style.row_top(view.rows.size)
   var picture = Canvas {
     lines: List.filled(footer_top + text_line, List.filled(window.width, style.colors.background)),
@@ -177,13 +183,18 @@ fn Painter.color_of(self, run: Run) -> Color {
   rank = run.rank else return @style.colors.matching
   color = @ink(@ranked[rank].change)
   if not @letters_share_pixels() { return color }
-  depth = mean(@view.depths[run.left])
-  blend(color, @style.colors.matching, strength(@ranked[rank].support, depth))
+  Difference { position, change, support } = @ranked[rank]
+  before = if change is :insertion(_) { @depth_at(position - 1) } else { 0 }
+  blend(color, @style.colors.matching, strength(support, max(before, @depth_at(position))))
+}
+
+fn Painter.depth_at(self, position: Int) -> Int {
+  @sample.count(each => each.start <= position < each.end)
 }
 
 fn strength(support: Int, depth: Int) -> Int {
   if support <= 1 { return 15 }
-  30 + min((3 * (support - 2) * 70 * 70 / max(depth, 1)).isqrt(), 70)
+  30 + min((3 * (support - 2) * 70 * 70 / depth).isqrt(), 70)
 }
 
 fn Painter.ink(self, change: Change) -> Color {
