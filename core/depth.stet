@@ -19,8 +19,8 @@ const blocks_per_group = 16
 const most_letters_to_count = 8
 
 // The depth of the letters from `start` up to, but not including, `end`. `total` is the sum of
-// their depths, so the mean is `total` divided by `end - start`.
-pub data Depth { start: Int, end: Int, lowest: Int, highest: Int, total: Int }
+// their depths, so the mean is `total` divided by `end - start`. It can be too large for an Int.
+pub data Depth { start: Int, end: Int, lowest: Int, highest: Int, total: u64 }
 
 // How many reads cover a letter.
 internal spec fn depth_of(reads: [Span], position: Int) -> Int {
@@ -47,11 +47,11 @@ internal spec fn is_depth(
     and (any position in start..end { depth_of(reads, position) == highest })
 }
 
-internal fn Depth.mean_rounded_up(self) -> Int { @total.ceil_div(@end - @start) }
+internal fn Depth.mean_rounded_up(self) -> Int { Int(@total.ceil_div(u64(@end - @start))) }
 
 // Sums up the letters from the previous sum's end to this one's. For a block, `at` is where its
 // steps are in its group's bytes.
-type Sum { total: Int = 0, end: u32 = 0, lowest: u32 = 0xffff_ffff, highest: u32 = 0, at: u32 = 0 }
+type Sum { total: u64 = 0, end: u32 = 0, lowest: u32 = 0xffff_ffff, highest: u32 = 0, at: u32 = 0 }
 
 type Group {
   sum: Sum,
@@ -343,7 +343,7 @@ inline fn put_steps(
     lanes[k] = ends[k] -% u32(k)
   }
 
-  sum = Sum { total: Int(total), end: ends[count - 1], lowest, highest, at: u32(bytes.size) }
+  sum = Sum { total, end: ends[count - 1], lowest, highest, at: u32(bytes.size) }
   packed.put(edit bytes, lanes[..count])
   spec with_ends = bytes
   packed.put(edit bytes, depths)
@@ -483,7 +483,7 @@ simd fn Profile.fill(self, scale: Scale, first_column: Int, edit columns: [Depth
             depth,
             depth,
           )
-          sum.join(Sum { total: depth * (next - position), lowest: depth, highest: depth })
+          sum.join(Sum { total: u64(depth) * u64(next - position), lowest: depth, highest: depth })
           (position, step) = (next, step + Int(step_end <= end))
         } else {
           next = u32(min(Int(ends[count - 1]), end))
@@ -569,5 +569,5 @@ inline fn sum_steps(
     highest = max(highest, if letters == 0 { 0 } else { depths[k] })
   }
 
-  (Sum { total: Int(total), lowest, highest }, passed)
+  (Sum { total, lowest, highest }, passed)
 }

@@ -122,7 +122,7 @@ fn check_depths(sample: Sample, size: Size, stack: Pileup, window: Window) {
     column = (min(column.0, depth), max(column.1, depth), column.2 + depth)
   }
 
-  depths = stack.view(window).depths.map(each => (each.lowest, each.highest, each.total))
+  depths = stack.view(window).depths.map(each => (each.lowest, each.highest, Int(each.total)))
   if depths != expected { fail Broken { rule: "depth" } }
 }
 

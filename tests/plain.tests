@@ -44,7 +44,7 @@ pub fn depths(sample: [Read], window: Window) -> List<Depth> {
       end: shown[0] + shown.size,
       lowest: sorted[0],
       highest: sorted[sorted.size - 1],
-      total: sorted.sum(),
+      total: u64(sorted.sum()),
     }
   })
 }

@@ -205,7 +205,7 @@ fn Painter.ink(self, change: Change) -> Color {
   }
 }
 
-fn mean(depth: Depth) -> Int { depth.total.ceil_div(depth.end - depth.start) }
+fn mean(depth: Depth) -> Int { Int(depth.total).ceil_div(depth.end - depth.start) }
 
 type Canvas { lines: List<List<Color>> }
 
