@@ -30,14 +30,16 @@ internal type StoredReads {
   claim hold_reads(@bytes, @blocks, @all[..@size - @pending.size])
   claim every extent in @blocks { extent.first <= extent.last }
 
-// Code can't compare `all`, which the other fields decide anyway.
+// Code can't compare `all`, which the other fields decide anyway. The pattern names every field, so
+// that a new one can't be forgotten.
 pub StoredReads is Equal {
   fn equals(self, other: StoredReads) -> Bool {
-    @bytes == other.bytes
-      and @blocks == other.blocks
-      and @pending == other.pending
-      and @size == other.size
-      and @last_start == other.last_start
+    StoredReads { bytes, blocks, pending, size, last_start, all: _ } = other
+    @bytes == bytes
+      and @blocks == blocks
+      and @pending == pending
+      and @size == size
+      and @last_start == last_start
   }
 }
 
@@ -161,10 +163,8 @@ internal type StoredEdits {
 
 pub StoredEdits is Equal {
   fn equals(self, other: StoredEdits) -> Bool {
-    @bytes == other.bytes
-      and @blocks == other.blocks
-      and @pending == other.pending
-      and @packed_count == other.packed_count
+    StoredEdits { bytes, blocks, pending, packed_count, in_blocks: _ } = other
+    @bytes == bytes and @blocks == blocks and @pending == pending and @packed_count == packed_count
   }
 }
 
