@@ -5,6 +5,8 @@
 - **What's the depth of a pixel that many letters share?** Here it's three exact numbers: the lowest depth of those letters, the highest, and their total. So neither a hole nor a spike is averaged away.
 - **Which reads support a difference?** Here, every read with the same change at the same position, even one that's left out for lack of rows. A gap that an aligner put at two places in a repeat is two differences.
 - **Who wins a tie?** Here, the difference that starts furthest left, and at one position the one that was added first.
+- **Should a window show an insertion just after its last letter?** Here it doesn't, since an insertion goes with the letter after it. So one at the very end of the reference only shows in a window that goes a letter further. It could have the last column instead.
+- **Should a huge window be refused?** Here it isn't, so the caller has to limit `width` and `rows`. A million rows at 1,920 pixels would take 77 GB, and PNG doesn't allow 2^31 lines or more. A `BadWindow` for too many pixels would need a limit.
 
 ## Rules that must always hold
 1. Reads in one row never overlap.
@@ -26,6 +28,7 @@
 - A difference's share of the reads, which sets how bold it is zoomed out, is the same at every zoom. It's taken at a gap's first letter, and at the deeper of the two letters beside an insertion. Any difference in just two reads has 30% of its color, even if those are all the reads there.
 - The depth graph is scaled to the window's highest depth, which is written above it. Bars are rounded up to whole pixels, so one read always shows.
 - A number is never cut off. In a narrow picture, the highest depth and the count of reads left out lose their words, and then aren't written at all.
+- An insertion at the end of its reads is over the next letter's depth, so it has no bar in the graph if no read covers that letter. The summary still shows it.
 - The ruler counts from 0, as the calls do.
 - A reference letter other than A, C, G or T is drawn as N, and nothing is drawn where no letters were given.
 - A picture is only as tall as the rows that the pileup has, even if the window allows more.

@@ -47,7 +47,7 @@ A window's `rows` limits the stack, and its `first_row` scrolls it. The demo dra
 
 ## Reading the picture
 From the top:
-- **The depth graph** counts every read, with or without a row. Where letters share a pixel, it's darkest up to their lowest depth, paler up to their mean, and palest up to their highest. A colored bar is as tall as the support for that column's strongest difference.
+- **The depth graph** counts every read, with or without a row. Where letters share a pixel, it's darkest up to their lowest depth, paler up to their mean, and palest up to their highest. A colored bar is as tall as the support for that column's strongest difference, but never taller than the column's highest depth.
 - **The summary** is that strongest difference, taken from all the reads, so one shows even if all of its reads are left out.
 - **The reference,** which is a plain line once letters share pixels.
 - **The stack.** Matching letters are gray. A is green, C blue, G orange, T red and N slate. Gaps are black, and insertions purple. Once letters share pixels, a difference in one read is faint, and one in about a third of the reads at its position is solid.
@@ -64,7 +64,7 @@ These are from bench/sitting.stet on four cores. Each sample is added, packed, a
 
     stet build bench/sitting.stet -o tmp/sitting && tmp/sitting
 
-A picture takes from 0.3 ms zoomed in to about 1.5 ms zoomed out. bench/main.stet has a harder shape too: 3.7 million reads in 1.1 million rows take 0.4 s to pack. The slowest pictures that we know of have millions of differences that all have the same support, and take about 10 ms.
+A picture takes from 0.3 ms zoomed in to about 1.5 ms zoomed out. bench/main.stet has a harder shape too: 3.7 million reads in 1.1 million rows take 0.4 s to pack. Each row takes about 300 bytes. The slowest pictures that we know of have millions of different gaps that all recur and overlap, and take about 50 ms for each million.
 
 ## What's proved and what's tested
 These are proved of the code that ships, with its packed blocks and shortcuts, from `reads.add` to each answer. The claims are in core/reads.stet, core/stack.stet and core/window.stet.
@@ -77,7 +77,7 @@ These are proved of the code that ships, with its packed blocks and shortcuts, f
 - **Pixels.** While letters are under seven pixels wide, each pixel on the middle line of a row or of the summary has the color of such a winner. Once letters share pixels, a difference in one read gets 15% of its color, and one in more reads gets from 30% to all of it. That's all of it just when a third of the reads at its position have it, and two more, and under half when one in a hundred does, or fewer.
 - **Windows.** `view` and `draw` refuse a window just when it's out of range or empty, its width is out of range, or its `rows` or `first_row` is negative.
 
-The proofs are about calls that return. That none panics on valid input is only tested, and indexes and arithmetic that aren't proved safe are checked at run time. So are two limits that no input should reach: on the size of a shelf of packed blocks, and on the number of differences.
+The proofs are about calls that return. That none panics on valid input is only tested, and indexes and arithmetic that aren't proved safe are checked at run time, as is that no label is cut off. So are two limits that no input should reach: on the size of a shelf of packed blocks, and on the number of differences. Nothing limits the memory that a window asks for.
 
 Only tested, mostly against a slow, plain version on generated reads (tests/):
 - Which reason a refusal gives, other than `too_many`.
@@ -85,6 +85,6 @@ Only tested, mostly against a slow, plain version on generated reads (tests/):
 - That `row_count` has no rows to spare.
 - A view's `read_count` and `left_out`, and that neighboring runs with one winner are joined.
 - The rest of the picture: the depth graph's bars, the ruler, the reference, the count of reads left out, a row's other lines, and the whole stack once letters are seven pixels wide. So is a recurring difference's exact share of color between those limits.
-- The RGBA bytes and the PNG files. Python's zlib reads a file back too.
+- The RGBA bytes and the PNG files. Python's zlib reads two files back too.
 
 The tests also cover what's proved, including windows below row 64, where rows are packed and counted in another way. test/large.stet checks the three main rules and the counts on two million reads, on several cores.
