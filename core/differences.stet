@@ -147,12 +147,6 @@ internal fn Differences.new(
   known: ProofOnly<List<Section>> = proof_only(parts)
   prove every tally in recurring {
     1 < tally.support == support_of(all, tally.position, tally.change_number)
-  } by {
-    prove every at, each in censuses {
-      every own in each.recurring {
-        1 < own.support == support_of(all, own.position, own.change_number)
-      }
-    }
   }
 
   prove ranking.has_parts(censuses, parts, spans, first_ranks, packing.row_count)

@@ -255,17 +255,6 @@ simd fn Painter.new(scene: Scene, style: Style) -> Painter {
 
   var palette: Palette = [[0; 101]; 7], peak = 0
   for kind in 0..7 {
-    invariant every done in 0..kind {
-      every percent in 0..101 {
-        is_mix(
-          palette[done][percent],
-          color_of_kind(style.colors, done),
-          style.colors.matching,
-          percent,
-        )
-      }
-    }
-
     color = style.colors.of(u8(kind))
     for percent in 0..101 {
       palette[kind][percent] = blend(color, style.colors.matching, percent)
@@ -490,7 +479,6 @@ inline fn Painter.color_lone(self, edit pixels: [Color], line: Line) {
   percent = if @letters_share_pixels() { lone_percent } else { 100 }
   var inks = [Color(0); 8]
   for kind in 0..7 { inks[kind] = @palette[kind][percent] }
-  prove every kind in 0..7 { inks[kind] == @palette[kind][percent] }
 
   (background, gray) = (@style.colors.background, @style.colors.matching)
   (winners, kinds) = (line.winners[..pixels.size], line.kinds[..pixels.size])
