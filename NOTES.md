@@ -1,11 +1,6 @@
 # Notes
 
 ## Open questions about the spec
-- **Does a read count toward the depth inside its own gap?** Here it does, since the graph "counts every read". Some viewers leave gaps out.
-- **What's the depth of a pixel that many letters share?** Here it's three exact numbers: the lowest depth of those letters, the highest, and their total. So neither a hole nor a spike is averaged away.
-- **Which reads support a difference?** Here, every read with the same change at the same position, even one that's left out for lack of rows. A gap that an aligner put at two places in a repeat is two differences.
-- **Who wins a tie?** Here, the difference that starts furthest left, and at one position the one that was added first.
-- **Should a window show an insertion just after its last letter?** Here it doesn't, since an insertion goes with the letter after it. So one at the very end of the reference only shows in a window that goes a letter further. It could have the last column instead.
 - **Should a huge window be refused?** Here it isn't, so the caller has to limit `width` and `rows`. A million rows at 1,920 pixels would take 77 GB, and PNG doesn't allow 2^31 lines or more. A `BadWindow` for too many pixels would need a limit.
 
 ## Rules that must always hold
@@ -19,6 +14,11 @@
 
 ## Other rules
 - Positions fit in 32 bits, and a pileup holds just under 2^32 reads and as many edits. One pileup is for one reference sequence.
+- A read counts toward the depth inside its own gap.
+- A pixel that letters share has their lowest, highest and total depth, so neither a hole nor a spike is averaged away.
+- Support is the number of reads with the same change at the same position, even those left out for lack of rows. A gap that an aligner put at two places in a repeat is two differences.
+- A tie goes to the difference that starts furthest left, and then to the one added first.
+- An insertion goes with the letter after it, so windows that lie end to end show it just once.
 - Rows are chosen once for all the reads, so a read keeps its row as the window pans and zooms.
 - Neighbors in a row are at least one letter apart, but zoomed out they can share a pixel.
 - An insertion may be at either end of its read, and may have any ASCII letters, whose case is ignored. A read can't have two at one position.

@@ -41,7 +41,9 @@ That saves a picture, and prints `2 of 2 reads differ at 6`. If your package.ste
 | `stack.difference(rank)` | Returns a difference and its support. Rank 0 has the most, and there are `difference_count()`. |
 | `stack.depth_at(position)`, `row_of(index)`, `row_count()`, `read_count()` | Answer for the whole pileup. |
 
-A window's `rows` limits the stack, and its `first_row` scrolls it. The demo draws made-up reads at four zooms, into the current folder:
+A window's `rows` limits the stack, and its `first_row` scrolls it. An insertion is shown with the letter after it, so one at the very end of the reference needs a window one letter longer.
+
+The demo draws made-up reads at four zooms, into the current folder:
 
     stet build demo/main.stet -o tmp/demo && tmp/demo
 

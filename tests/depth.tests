@@ -1,4 +1,4 @@
-import pileup { Depth, Window }
+import pileup { Depth, Edit, Window }
 import ./plain
 import ./samples { Read, pileup_of, random_reads, random_window }
 
@@ -7,6 +7,12 @@ test "a read covers its start and not its end" {
     pileup_of([Read { start: 0, end: 3 }, Read { start: 2, end: 4 }, Read { start: 4, end: 5 }])
   expect List.filled_by(7, i => stack.depth_at(i - 1)) == [0, 1, 1, 2, 1, 1, 0]
   expect stack.depth_at(each(Int.min_value(), Int.max_value())) == 0
+}
+
+test "a read counts inside its own gap" {
+  stack = pileup_of([Read { start: 0, end: 5, edits: [Edit { position: 1, change: :gap(3) }] }])
+  depths = stack.view(Window { start: 0, end: 6, width: 6 }).depths
+  expect depths.map(depth => depth.lowest) == [1, 1, 1, 1, 1, 0]
 }
 
 test "reads with no row still count" {

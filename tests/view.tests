@@ -68,6 +68,24 @@ test "zoomed in, an insertion and the mismatch after it both show" {
   expect lines[1] == " ===+CCC====+   "
 }
 
+test "an insertion at the very end needs a window one letter longer" {
+  stack = pileup_of([Read { start: 0, end: 10, edits: [at(10, :insertion("GG"))] }])
+  expect stack.view(Window { start: 0, end: 10, width: 10 }).summary.is_empty()
+  expect stack.view(Window { start: 0, end: 11, width: 11 }).summary
+    == [Run { left: 10, right: 11, rank: 0 }]
+}
+
+test "windows that lie end to end show an insertion just once, at any zoom" {
+  (position, width) = (each(0..=10), each(1, 4, 40))
+  stack = pileup_of([Read { start: 0, end: 10, edits: [at(position, :insertion("GG"))] }])
+  for start in [0, 4, 8] {
+    view = stack.view(Window { start, end: start + 4, width })
+    for runs in [view.summary, view.rows[0]] {
+      expect runs.count(run => run.rank is not none) == Int(start <= position < start + 4)
+    }
+  }
+}
+
 test "a variant in two reads beats hundreds of errors at every zoom" {
   errors = List.filled_by(700, position => {
     at(position, :mismatch(if position == 555 { :g } else { :a }))
