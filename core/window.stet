@@ -42,9 +42,11 @@ internal type Scale {
 internal fn Scale.new(window: Window) -> Scale fails BadWindow {
   claim succeeds
     == (0 <= window.start < window.end <= 1 << 32
-      and 0 < window.width < 1 << 31
+      and 0 < window.width <= 16_777_216
       and window.rows >= 0
       and window.first_row >= 0)
+  claim fails :bad_width
+    == (0 <= window.start < window.end <= 1 << 32 and not 0 < window.width <= 16_777_216)
   claim if succeeds {
     result.start == window.start and result.end == window.end and result.width == window.width
   }
