@@ -43,6 +43,8 @@ That saves a picture, and prints `2 of 2 reads differ at 6`. If your package.ste
 
 A window's `rows` limits the stack, and its `first_row` scrolls it. An insertion is shown with the letter after it, so one at the very end of the reference needs a window one letter longer.
 
+A window can be up to 16,777,216 pixels wide. Both `view` and `draw` refuse a wider one, as `bad_width`.
+
 The demo draws made-up reads at four zooms, into the current folder:
 
     stet build demo/main.stet -o tmp/demo && tmp/demo

@@ -4,8 +4,9 @@ part proofs/window
 
 import ./reads { max_position }
 
-// The widest picture that PNG allows. It also keeps a position times a width within an Int.
-const max_width = 0x7fff_ffff
+// A view's depths take 40 bytes a column, which comes to 671 MB at this width. It also keeps a
+// position times a width within an Int.
+const max_width = 1 << 24
 
 // What to show: the letters from `start` up to, but not including, `end`, across `width` pixels.
 // The stack has room for `rows` rows, and can be scrolled down by raising `first_row`.

@@ -39,7 +39,8 @@ test "zoomed far in, an insertion goes between two letters" {
 test "the quick way finds the same columns, even at their very edges" (seed: u32) {
   var rng = random.new(seed)
   letters = [1 << 32, (1 << 32) - 1, 2 + rng.below(1 << (1 + rng.below(31)))][rng.below(3)]
-  width = [1, letters - 1, 1 + rng.below(letters - 1), 1920][rng.below(4)].clamp(1, max_width)
+  widest = min(letters - 1, max_width)
+  width = [1, widest, 1 + rng.below(widest), 1920][rng.below(4)]
   start = rng.below((1 << 32) - letters + 1)
   scale = scale_of(start, start + letters, width)
   squeeze = scale.squeeze() else {
