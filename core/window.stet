@@ -8,11 +8,14 @@ import ./reads { max_position }
 // position times a width within an Int.
 const max_width = 1 << 24
 
+// A picture takes four bytes a pixel, so this is 1 GiB.
+internal const max_pixels = 1 << 28
+
 // What to show: the letters from `start` up to, but not including, `end`, across `width` pixels.
 // The stack has room for `rows` rows, and can be scrolled down by raising `first_row`.
 pub data Window { start: Int, end: Int, width: Int, rows: Int = 60, first_row: Int = 0 }
 
-pub type BadWindow = out_of_range | empty | bad_width | negative_rows
+pub type BadWindow = out_of_range | empty | bad_width | negative_rows | too_large
 
 pub BadWindow is Shown {
   fn text(self) -> Text {
@@ -21,6 +24,7 @@ pub BadWindow is Shown {
       :empty => "the window doesn't end after it starts"
       :bad_width => "the window's width isn't from 1 to {max_width} pixels"
       :negative_rows => "the window's rows and first_row can't be negative"
+      :too_large => "the window's picture would have more than {max_pixels} pixels"
     }
   }
 }

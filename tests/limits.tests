@@ -1,4 +1,4 @@
-// Windows that are too large.
+// Windows that are too large. test/limits.stet has the largest ones that are allowed.
 
 import pileup { BadWindow, Picture, Pileup, Reference, Style, View, Window }
 import tasks
@@ -15,6 +15,12 @@ fn draw(stack: Pileup, window: Window, style: Style = Style {}) -> Picture {
   tasks.isolated(limits: little_memory, () => stack.draw(window, Reference { letters: "" }, style))
 }
 
+// The width and height of a picture that's allowed, whatever memory it takes.
+fn size_of(stack: Pileup, window: Window, style: Style = Style {}) -> (Int, Int) {
+  picture = stack.draw(window, Reference { letters: "" }, style)
+  (picture.width, picture.height)
+}
+
 // Reads that all run from 0 to 150, so each has a row of its own.
 fn amplicon(read_count: Size) -> Pileup {
   pileup_of(List.filled(read_count, Read { start: 0, end: 150 }))
@@ -25,4 +31,47 @@ test "a window over 16,777,216 pixels wide is refused" {
   expect view(amplicon(1), window) fails :bad_width
   expect draw(amplicon(1), window) fails :bad_width
   expect "{BadWindow.bad_width}" == "the window's width isn't from 1 to 16777216 pixels"
+}
+
+test "all rows of a deep pileup are too many to draw, and it can still be drawn in pages" {
+  stack = amplicon(200_000)
+  window = Window { start: 0, end: 150, width: 1920, rows: 200_000 }
+  expect draw(stack, window) fails :too_large
+  expect draw(stack, Window { ..window, rows: 13_969 }) fails :too_large
+  expect size_of(stack, Window { ..window, rows: 60 }) == (1920, 727)
+  expect "{BadWindow.too_large}" == "the window's picture would have more than 268435456 pixels"
+}
+
+test "only the rows that the pileup has from first_row down count toward the limit" {
+  window = Window { start: 0, end: 150, width: 1920, rows: 200_000, first_row: 199_990 }
+  expect size_of(amplicon(200_000), window) == (1920, 227)
+  expect size_of(amplicon(1), Window { ..window, rows: Int.max_value(), first_row: 0 })
+    == (1920, 137)
+}
+
+test "a picture of one read can be too wide to draw" {
+  window = Window { start: 0, end: 150, width: 2_097_153 }
+  expect draw(amplicon(1), window, Style { row_height: 1 }) fails :too_large
+  expect draw(amplicon(1), Window { ..window, width: 16_777_216 }) fails :too_large
+}
+
+test "the style's heights count toward the limit" {
+  window = Window { start: 0, end: 150, width: 1920, rows: 60 }
+  expect draw(amplicon(200_000), window, Style { row_height: 65_535 }) fails :too_large
+  expect draw(
+    amplicon(0),
+    Window { ..window, width: 5000 },
+    Style { graph_height: 65_535 },
+  ) fails :too_large
+}
+
+test "any other fault comes before a picture's size" {
+  stack = amplicon(200_000)
+  window = Window { start: 0, end: 150, width: 1920, rows: 200_000 }
+  expect draw(stack, Window { ..window, start: -1, end: -1, width: 1 << 25 }) fails :out_of_range
+  expect draw(stack, Window { ..window, start: 150 }) fails :empty
+  expect draw(stack, Window { ..window, start: 150, width: 1 << 25 }) fails :empty
+  expect draw(stack, Window { ..window, width: 1 << 25, rows: -1 }) fails :bad_width
+  expect draw(stack, Window { ..window, width: 1 << 24, rows: -1 }) fails :negative_rows
+  expect draw(stack, Window { ..window, first_row: -1 }) fails :negative_rows
 }
