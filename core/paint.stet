@@ -183,6 +183,7 @@ internal fn paint(scene: Scene, reference: Reference, style: Style) -> Picture {
     scene.shown.start <= scene.shown.end
   proved require scene.summary.shows(scene.differences.ranking, [], none, scene.scale)
   claim result.width == scene.scale.width
+  claim result.height == style.row_top(scene.shown.end - scene.shown.start) + text_line
   claim if is_unlettered(scene.scale) {
     is_stack_painted(
       scene.differences, scene.cover.reads, scene.shown, style, scene.scale, result.pixels,

@@ -250,22 +250,22 @@ proof fn stack_has_rival(stack: Pileup, runs: [Run], row: Int?, scale: Scale, ea
 // Draws a window. The picture is as wide as the window, and as tall as its rows need.
 pub fn Pileup.draw(self, window: Window, reference: Reference, style: Style = Style {}) -> Picture
     fails BadWindow {
-  claim succeeds == (Scale.new(window) succeeds)
+  spec first = min(window.first_row, @row_count())
+  spec wanted = Range { start: first, end: min(first + window.rows, @row_count()) }
+  spec height = 67 + style.graph_height + (wanted.end - wanted.start) * style.row_height
+
+  // A sound window is refused just when its whole picture would be over the limit.
+  claim succeeds == (Scale.new(window) succeeds and window.width * height <= 268_435_456)
+  claim fails :too_large == (Scale.new(window) succeeds and window.width * height > 268_435_456)
+
+  // No picture takes over 1 GiB, and none is cut down to fit.
+  claim if succeeds { 4 * result.pixels.size <= 1 << 30 }
+  claim if succeeds { result.width == window.width and result.height == height }
 
   // The summary and each row that the window asks for have the colors of their strongest
   // differences.
-  spec first = min(window.first_row, @row_count())
-  spec wanted = Range { start: first, end: min(first + window.rows, @row_count()) }
   claim if succeeds and paint.is_unlettered(Scale.new(window)) {
-    result.width == window.width
-      and paint.is_stack_painted(
-        @differences,
-        @reads,
-        wanted,
-        style,
-        Scale.new(window),
-        result.pixels,
-      )
+    paint.is_stack_painted(@differences, @reads, wanted, style, Scale.new(window), result.pixels)
   }
 
   scale = Scale.new(window)

@@ -75,3 +75,23 @@ test "any other fault comes before a picture's size" {
   expect draw(stack, Window { ..window, width: 1 << 24, rows: -1 }) fails :negative_rows
   expect draw(stack, Window { ..window, first_row: -1 }) fails :negative_rows
 }
+
+// The height is worked out as README.md says. No picture here is too tall to be one pixel wide.
+test "any window is drawn whole, or refused at once if it's over the limit" (
+  read_count: u8,
+  rows: Size,
+  first_row: u8,
+  style: Style,
+  excess: u32,
+) {
+  stack = amplicon(read_count)
+  shown = min(rows, max(Int(read_count) - first_row, 0))
+  height = 67 + Int(style.graph_height) + shown * style.row_height
+  window = Window { start: 0, end: 150, width: 1, rows, first_row }
+  expect size_of(stack, window, style) == (1, height)
+
+  narrowest = 268_435_456 / height + 1
+  for width in [narrowest, narrowest + excess % (16_777_216 - narrowest), 16_777_216] {
+    expect draw(stack, Window { ..window, width }, style) fails :too_large
+  }
+}
