@@ -1,7 +1,7 @@
 # Notes
 
 ## Open questions about the spec
-- **Should a huge window be refused?** Here it isn't, so the caller has to limit `width` and `rows`. A million rows at 1,920 pixels would take 77 GB, and PNG doesn't allow 2^31 lines or more. A `BadWindow` for too many pixels would need a limit.
+None.
 
 ## Rules that must always hold
 1. Reads in one row never overlap.
@@ -11,6 +11,8 @@
 5. No difference is lost at any zoom, except to one with at least as much support. That holds even if all of its reads are left out.
 6. Nothing is drawn that isn't in the reads.
 7. A read that makes no sense is refused, and changes nothing.
+8. A window is refused just when it's out of range or empty, its width isn't from 1 to 16,777,216, or its `rows` or `first_row` is negative, or when `draw` would make a picture of over 268,435,456 pixels, however far over that is.
+9. No picture is made smaller, or has rows dropped, to fit the limit.
 
 ## Other rules
 - Positions fit in 32 bits, and a pileup holds just under 2^32 reads and as many edits. One pileup is for one reference sequence.
@@ -31,4 +33,4 @@
 - An insertion at the end of its reads is over the next letter's depth, so it has no bar in the graph if no read covers that letter. The summary still shows it.
 - The ruler counts from 0, as the calls do.
 - A reference letter other than A, C, G or T is drawn as N, and nothing is drawn where no letters were given.
-- A picture is only as tall as the rows that the pileup has, even if the window allows more.
+- A window with several faults is refused for the first of these: out of range, empty, a bad width, negative rows, too large. A refusal comes at once, without taking the picture's memory.

@@ -43,11 +43,24 @@ That saves a picture, and prints `2 of 2 reads differ at 6`. If your package.ste
 
 A window's `rows` limits the stack, and its `first_row` scrolls it. An insertion is shown with the letter after it, so one at the very end of the reference needs a window one letter longer.
 
-A window can be up to 16,777,216 pixels wide. Both `view` and `draw` refuse a wider one, as `bad_width`.
-
 The demo draws made-up reads at four zooms, into the current folder:
 
     stet build demo/main.stet -o tmp/demo && tmp/demo
+
+## Limits
+- A window can be up to **16,777,216 pixels wide.** Both `view` and `draw` refuse a wider one, as `bad_width`.
+- A picture can have up to **268,435,456 pixels,** which take 1 GiB. `draw` refuses a larger one as `too_large`, if the window has no other fault. It never shrinks a picture to fit. `view` has no limit on rows or pixels.
+
+A picture is as wide as its window. Only the rows that the pileup really has add to its height:
+
+    shown  = min(window.rows, max(stack.row_count() - window.first_row, 0))
+    height = 67 + style.graph_height + shown * style.row_height
+
+So to draw a deep stack in pages, give each window at most this many `rows`, and raise `first_row` by as many each time:
+
+    (268_435_456 / window.width - 67 - style.graph_height) / style.row_height
+
+In the default style, the height is 127 and 10 more for each row, so a page that's 1,920 pixels wide holds 13,968 rows. If not even one row fits, use a narrower window or a lower style.
 
 ## Reading the picture
 From the top:
@@ -79,16 +92,17 @@ These are proved of the code that ships, with its packed blocks and shortcuts, f
 - **Winners.** A view has just the rows that its window asks for. In each column, a row shows one of its own reads' differences there, and none of the others there has more support. If there's none, it shows matching letters just where it has a read. The summary does the same for the differences of all the reads. So no difference is lost, except to one with at least as much support.
 - **Columns.** At any zoom, a read or a difference that reaches into the window gets at least one column, and one that doesn't gets none. It gets just the columns whose depth counts one of its letters, apart from the slot that's kept for an insertion. The quicker mapping that's used zoomed out gives the same columns.
 - **Pixels.** While letters are under seven pixels wide, each pixel on the middle line of a row or of the summary has the color of such a winner. Once letters share pixels, a difference in one read gets 15% of its color, and one in more reads gets from 30% to all of it. That's all of it just when a third of the reads at its position have it, and two more, and under half when one in a hundred does, or fewer.
-- **Windows.** `view` and `draw` refuse a window just when it's out of range or empty, its width is out of range, or its `rows` or `first_row` is negative.
+- **Windows.** `view` refuses a window just when it's out of range or empty, its width isn't from 1 to 16,777,216, or its `rows` or `first_row` is negative. `draw` refuses those too, and any other just when its picture would have over 268,435,456 pixels, which is the only time that it says `too_large`. A picture has its window's width, and the height given under Limits.
 
-The proofs are about calls that return. That none panics on valid input is only tested, and indexes and arithmetic that aren't proved safe are checked at run time, as is that no label is cut off. So are two limits that no input should reach: on the size of a shelf of packed blocks, and on the number of differences. Nothing limits the memory that a window asks for.
+The proofs are about calls that return. That none panics on valid input is only tested, and indexes and arithmetic that aren't proved safe are checked at run time, as is that no label is cut off. So are two limits that no input should reach: on the size of a shelf of packed blocks, and on the number of differences. A view's memory grows with the runs in its rows, and nothing limits those.
 
 Only tested, mostly against a slow, plain version on generated reads (tests/):
-- Which reason a refusal gives, other than `too_many`.
+- Which reason a refusal gives, other than `too_many` and `too_large`.
+- That a refused window takes next to no memory.
 - Who wins a tie, and that no difference is listed under two ranks.
 - That `row_count` has no rows to spare.
 - A view's `read_count` and `left_out`, and that neighboring runs with one winner are joined.
 - The rest of the picture: the depth graph's bars, the ruler, the reference, the count of reads left out, a row's other lines, and the whole stack once letters are seven pixels wide. So is a recurring difference's exact share of color between those limits.
 - The RGBA bytes and the PNG files. Python's zlib reads two files back too.
 
-The tests also cover what's proved, including windows below row 64, where rows are packed and counted in another way. test/large.stet checks the three main rules and the counts on two million reads, on several cores.
+The tests also cover what's proved, including windows below row 64, where rows are packed and counted in another way. test/large.stet checks the three main rules and the counts on two million reads, on several cores, and test/limits.stet tries the largest windows.

@@ -63,6 +63,9 @@ pub fn Style.row_top(self, row: Int) -> Int {
   @reference_top() + text_line + margin + row * @row_height
 }
 
+// The height of a picture whose stack has this many rows.
+internal fn Style.picture_height(self, row_count: Int) -> Int { @row_top(row_count) + text_line }
+
 // What to paint. `shown` is the rows in the stack.
 internal data Scene {
   cover: read Cover,
@@ -183,7 +186,7 @@ internal fn paint(scene: Scene, reference: Reference, style: Style) -> Picture {
     scene.shown.start <= scene.shown.end
   proved require scene.summary.shows(scene.differences.ranking, [], none, scene.scale)
   claim result.width == scene.scale.width
-  claim result.height == style.row_top(scene.shown.end - scene.shown.start) + text_line
+  claim result.height == style.picture_height(scene.shown.end - scene.shown.start)
   claim if is_unlettered(scene.scale) {
     is_stack_painted(
       scene.differences, scene.cover.reads, scene.shown, style, scene.scale, result.pixels,
@@ -192,7 +195,7 @@ internal fn paint(scene: Scene, reference: Reference, style: Style) -> Picture {
 
   painter = Painter.new(scene, style)
   (width, row_count) = (scene.scale.width, scene.shown.end - scene.shown.start)
-  height = style.row_top(row_count) + text_line
+  height = style.picture_height(row_count)
   bounds = band_bounds(style, width, row_count, height)
 
   // A list of zeros is the quickest to make, and every band paints all of its own pixels.

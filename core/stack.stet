@@ -15,7 +15,7 @@ import ./sections
 import ./stored { Span, StoredEdit, are_in_order }
 import ./track
 import ./view { Line, Run, View, are_runs, is_shown, winner_in }
-import ./window { BadWindow, Range, Scale, Window, covers_from_edge, covers_is }
+import ./window { BadWindow, Range, Scale, Window, covers_from_edge, covers_is, max_pixels }
 
 pub type Pileup {
   packing: Packing,
@@ -247,7 +247,8 @@ proof fn stack_has_rival(stack: Pileup, runs: [Run], row: Int?, scale: Scale, ea
   prove is_shown(ranking, stack.reads, row, scale, x, winner_in(runs, x))
 }
 
-// Draws a window. The picture is as wide as the window, and as tall as its rows need.
+// Draws a window. The picture is as wide as the window, and as tall as its rows need. One
+// that would have more than 268,435,456 pixels is refused.
 pub fn Pileup.draw(self, window: Window, reference: Reference, style: Style = Style {}) -> Picture
     fails BadWindow {
   spec first = min(window.first_row, @row_count())
@@ -270,6 +271,10 @@ pub fn Pileup.draw(self, window: Window, reference: Reference, style: Style = St
 
   scale = Scale.new(window)
   shown = @rows_in(window)
+
+  // This divides, since the number of pixels can be too large for an Int.
+  if style.picture_height(shown.end - shown.start) > max_pixels / scale.width { fail :too_large }
+
   is_all_shown = shown.end - shown.start == @row_count()
   ((summary, left_out), depths) = parallel.both_complete(
     () => parallel.both_complete(
