@@ -11,8 +11,10 @@ None.
 5. No difference is lost at any zoom, except to one with at least as much support. That holds even if all of its reads are left out.
 6. Nothing is drawn that isn't in the reads.
 7. A read that makes no sense is refused, and changes nothing.
-8. A window is refused just when it's out of range or empty, its width isn't from 1 to 16,777,216, or its `rows` or `first_row` is negative, or when `draw` would make a picture of over 268,435,456 pixels, however far over that is.
+8. A window is refused just when it's out of range or empty, its width isn't from 1 to 16,777,216, its `rows` or `first_row` is negative, or it sorts at a letter outside 0 to 4,294,967,295 or with a limit under 1, or when `draw` would make a picture of over 268,435,456 pixels, however far over that is.
 9. No picture is made smaller, or has rows dropped, to fit the limit.
+10. Sorting only reorders rows. Paging through a sorted stack shows every row exactly once, with just what it shows unsorted.
+11. The sorted order depends only on the pileup, the letter and the limit, so panning and zooming never change it.
 
 ## Other rules
 - Positions fit in 32 bits, and a pileup holds just under 2^32 reads and as many edits. One pileup is for one reference sequence.
@@ -33,4 +35,9 @@ None.
 - An insertion at the end of its reads is over the next letter's depth, so it has no bar in the graph if no read covers that letter. The summary still shows it.
 - The ruler counts from 0, as the calls do.
 - A reference letter other than A, C, G or T is drawn as N, and nothing is drawn where no letters were given.
-- A window with several faults is refused for the first of these: out of range, empty, a bad width, negative rows, too large. A refusal comes at once, without taking the picture's memory.
+- A window with several faults is refused for the first of these: out of range, empty, a bad width, negative rows, a bad sort, too large. A refusal comes at once, without taking the picture's memory.
+- A difference is at a letter if it's a mismatch there, a gap that covers it, or an insertion just before it, even one at the end of its read. A read matches there if it covers the letter and has none of those.
+- A sort puts first a group of rows for each difference at its letter, best rank first, then the other rows that cover the letter, and then the rest, each in its old order. A row with two differences there goes with the better one.
+- With a limit, only that many of each group's rows come first, the matching group's too. Those held back follow in the same order of groups, and rows with nothing at the letter still come last.
+- A sorted picture has a mark above the stack in just the columns whose depth counts its letter, and says "SORTED AT" and the letter on its bottom line, even if it has no rows or the sort moved none.
+- Those words end two pixels from the right edge. They're left out unless they fit whole, with at least a space between them and the count of reads left out, which never gives way to them.
