@@ -6,6 +6,7 @@ pub module
 
 import ./core/depth
 import ./core/differences
+import ./core/letter
 import ./core/paint
 import ./core/picture
 import ./core/reads
@@ -23,6 +24,7 @@ pub type BadRead = reads.BadRead
 pub type Pileup = stack.Pileup
 pub type Spacing = rows.Spacing
 pub type Difference = differences.Difference
+pub type Letter = letter.Letter
 
 pub type Window = window.Window
 pub type BadWindow = window.BadWindow

@@ -5,6 +5,7 @@ import ./census { support_of }
 import ./cover { Cover }
 import ./depth { Profile }
 import ./differences { Difference, Differences, is_in_line }
+import ./letter { Letter }
 import ./lone
 import ./paint { Reference, Scene, Style }
 import ./picture { Picture }
@@ -141,6 +142,12 @@ pub proof fn ranks_go_by_support(stack: Pileup, better: Int, worse: Int) {
   claim if stack.difference(better) returns first and stack.difference(worse) returns second {
     first.support >= second.support
   }
+}
+
+// Says what all the reads have at a letter. It looks in every row.
+pub fn Pileup.letter_at(self, position: Int) -> Letter {
+  own = u32.of(position) else return Letter { ranks: [], matching_count: 0 }
+  letter.sum_up(letter.cells_at(own, @row_count(), @cover, @differences))
 }
 
 // Works out what each pixel of a window shows.

@@ -64,6 +64,13 @@ internal fn Scale.new(window: Window) -> Scale fails BadWindow {
   Scale { start: window.start, end: window.end, width: window.width, slot }
 }
 
+// The fewest columns that give one letter a slot, which is then the first of them.
+internal const letter_width = 4
+
+internal fn Scale.of_letter(position: u32) -> Scale {
+  Scale { start: position, end: Int(position) + 1, width: letter_width, slot: 1 }
+}
+
 internal fn Scale.letter_count(self) -> Int { @end - @start }
 
 // The columns that a letter has, including its slot. That's just one if letters share pixels.

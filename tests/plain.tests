@@ -1,6 +1,6 @@
 // A slow and obvious version of the package. It shares only its types with the real one.
 
-import pileup { Depth, Difference, Edit, Run, View, Window }
+import pileup { Depth, Difference, Edit, Letter, Run, View, Window }
 import ./samples { Read }
 
 // Tries each row from the top, and adds one if none has room.
@@ -67,6 +67,30 @@ pub fn differences(sample: [Read]) -> List<Difference> {
   supports(sample)
     .map((one, support) => Difference { position: one.position, change: one.change, support })
     .sorted_by(difference => (-difference.support, difference.position))
+}
+
+fn is_at(position: Int, one: Edit) -> Bool {
+  match one.change {
+    :mismatch(_) | :insertion(_) => one.position == position
+    :gap(length) => one.position <= position < one.position + length
+  }
+}
+
+// The ranks of the differences that some reads have at a letter, best first.
+fn ranks_at(reads: [Read], ranked: [Difference], position: Int) -> List<Int> {
+  present = reads.flat_map(each => each.edits.filter(one => is_at(position, one)))
+  List.filled_by(ranked.size, rank => rank).filter(rank => {
+    present.has(Edit { position: ranked[rank].position, change: ranked[rank].change })
+  })
+}
+
+pub fn letter_at(sample: [Read], position: Int) -> Letter {
+  Letter {
+    ranks: ranks_at(sample, differences(sample), position),
+    matching_count: sample.count(each => {
+      each.start <= position < each.end and not each.edits.any(one => is_at(position, one))
+    }),
+  }
 }
 
 // What a pixel shows.

@@ -93,3 +93,56 @@ pub fn deep_window(seed: u32, sample: [Read]) -> Window {
     first_row: [0, 60, 63, 64, 65, 64 + rng.below(80)][rng.below(6)],
   }
 }
+
+// A letter of one of the reads, or one that's just outside it. It's often at one of the read's
+// ends.
+pub fn random_letter(seed: u32, sample: [Read]) -> Int {
+  var rng = random.stream(seed, 3)
+  Read { start, end, .. } = rng.choice(sample) else return rng.below(3)
+  inside = start + rng.below(end - start)
+  [max(start - 1, 0), start, end - 1, end, inside, inside][rng.below(6)]
+}
+
+fn read_with(start: Int, end: Int, position: Int, change: Change) -> Read {
+  Read { start, end, edits: [Edit { position, change }] }
+}
+
+// Seven rows, with three differences at 10. The last read shares row 1 with the second.
+pub fn small_sample() -> List<Read> {
+  [
+    Read { start: 0, end: 20 },
+    Read { start: 0, end: 8 },
+    read_with(1, 20, 10, :mismatch(:c)),
+    read_with(2, 20, 10, :mismatch(:t)),
+    read_with(3, 20, 8, :gap(4)),
+    read_with(4, 20, 10, :mismatch(:t)),
+    Read { start: 5, end: 20 },
+    read_with(12, 20, 15, :mismatch(:g)),
+  ]
+}
+
+// Six rows. One has an insertion at 10 at the end of its read, and one has a mismatch there too.
+pub fn insertion_sample() -> List<Read> {
+  both = [
+    Edit { position: 10, change: :insertion("gg") },
+    Edit { position: 10, change: :mismatch(:a) },
+  ]
+
+  [
+    Read { start: 0, end: 20 },
+    read_with(0, 10, 10, :insertion("GG")),
+    read_with(0, 20, 10, :mismatch(:a)),
+    Read { start: 0, end: 20, edits: both },
+    Read { start: 0, end: 10 },
+    read_with(0, 20, 10, :insertion("GG")),
+  ]
+}
+
+// 200,000 rows. At 75, every other one has a G, and one in a thousand has a T.
+pub fn amplicon_sample() -> List<Read> {
+  List.filled_by(200_000, index => {
+    if index % 2 == 0 { return read_with(0, 150, 75, :mismatch(:g)) }
+    if index % 1000 == 999 { return read_with(0, 150, 75, :mismatch(:t)) }
+    Read { start: 0, end: 150 }
+  })
+}
