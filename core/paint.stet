@@ -66,12 +66,12 @@ pub fn Style.row_top(self, row: Int) -> Int {
 // The height of a picture whose stack has this many rows.
 internal fn Style.picture_height(self, row_count: Int) -> Int { @row_top(row_count) + text_line }
 
-// What to paint. `shown` is the rows in the stack.
+// What to paint. `shown` is the rows in the stack, from the top.
 internal data Scene {
   cover: read Cover,
   differences: read Differences,
   scale: Scale,
-  shown: Range,
+  shown: List<Int>,
   depths: List<Depth>,
   summary: Line,
   left_out: Int,
@@ -131,7 +131,7 @@ internal spec fn is_line_painted(
 internal spec fn is_stack_painted(
   differences: Differences,
   reads: [Span],
-  shown: Range,
+  shown: [Int],
   style: Style,
   scale: Scale,
   pixels: [Color],
@@ -145,8 +145,8 @@ internal spec fn is_stack_painted(
     pixels,
     (style.summary_top() + summary_height / 2) * scale.width,
   )
-    and every row in shown.start..shown.end {
-      spec y = style.row_top(0) + (row - shown.start) * style.row_height + middle_of_row(style)
+    and every at, row in shown {
+      spec y = style.row_top(0) + at * style.row_height + middle_of_row(style)
       is_line_painted(differences, reads, row, style.colors, scale, pixels, y * scale.width)
     }
 }
@@ -182,11 +182,10 @@ type Painter {
 const header_bands = 4
 
 internal fn paint(scene: Scene, reference: Reference, style: Style) -> Picture {
-  proved require scene.cover.placed == scene.differences.ranking.placed,
-    scene.shown.start <= scene.shown.end
+  proved require scene.cover.placed == scene.differences.ranking.placed
   proved require scene.summary.shows(scene.differences.ranking, [], none, scene.scale)
   claim result.width == scene.scale.width
-  claim result.height == style.picture_height(scene.shown.end - scene.shown.start)
+  claim result.height == style.picture_height(scene.shown.size)
   claim if is_unlettered(scene.scale) {
     is_stack_painted(
       scene.differences, scene.cover.reads, scene.shown, style, scene.scale, result.pixels,
@@ -194,7 +193,7 @@ internal fn paint(scene: Scene, reference: Reference, style: Style) -> Picture {
   }
 
   painter = Painter.new(scene, style)
-  (width, row_count) = (scene.scale.width, scene.shown.end - scene.shown.start)
+  (width, row_count) = (scene.scale.width, scene.shown.size)
   height = style.picture_height(row_count)
   bounds = band_bounds(style, width, row_count, height)
 
@@ -249,7 +248,7 @@ fn Painter.band(self, edit band: [Color], index: Int, reference: Reference) {
     1 => @graph(edit band)
     2 => @summary(edit band)
     3 => @reference(edit band, reference)
-    _ if row < @scene.shown.end - @scene.shown.start => @row(edit band, row)
+    _ if row < @scene.shown.size => @row(edit band, row)
     else => @footer(edit band)
   }
 }
@@ -420,12 +419,12 @@ fn Painter.summary(self, edit band: [Color]) {
 
 fn Painter.row(self, edit band: [Color], index: Int) {
   proved require @scene.cover.placed == @scene.differences.ranking.placed
+  proved require 0 <= index < @scene.shown.size
   claim if is_unlettered(@scale) {
-    @has_line(@scene.shown.start + index, @scene.cover.reads, band, middle_of_row(@style))
+    @has_line(@scene.shown[index], @scene.cover.reads, band, middle_of_row(@style))
   }
 
-  row = @scene.shown.start + index
-  line = Line.of_row(row, @scene.cover, @scene.differences, @scale)
+  line = Line.of_row(@scene.shown[index], @scene.cover, @scene.differences, @scale)
   height = Int(if @style.row_height >= 3 { @style.row_height - 1 } else { @style.row_height })
   bottom = height * @scale.width
   @line(edit band[..bottom], line, height)

@@ -164,8 +164,9 @@ pub fn Pileup.view(self, window: Window) -> View fails BadWindow {
   claim if succeeds { @are_shown(result.summary, none, Scale.new(window)) }
   claim if succeeds {
     result.rows.size == max(min(window.rows, @row_count() - window.first_row), 0)
+      and result.row_numbers == @rows_in(window)
       and every at, runs in result.rows {
-        @are_shown(runs, window.first_row + at, Scale.new(window))
+        @are_shown(runs, result.row_numbers[at], Scale.new(window))
       }
   }
 
@@ -175,7 +176,8 @@ pub fn Pileup.view(self, window: Window) -> View fails BadWindow {
   View {
     depths: @profile.columns(scale),
     summary: Line.of_summary(@differences, scale).runs(),
-    rows: parallel.filled_by(shown.end - shown.start, at => @runs_of(shown.start + at, scale)),
+    rows: parallel.map(shown, row => @runs_of(row, scale)),
+    row_numbers: shown,
     read_count,
     left_out,
   }
@@ -202,7 +204,7 @@ pub proof fn no_difference_is_lost(stack: Pileup, window: Window, each: StoredEd
   claim if stack.view(window) returns shown {
     stack.has_rival(shown.summary, Scale.new(window), each, support)
       and every at, runs in shown.rows {
-        if stack.packing.rows().get(each.owner) == window.first_row + at {
+        if stack.packing.rows().get(each.owner) == shown.row_numbers[at] {
           stack.has_rival(runs, Scale.new(window), each, support)
         }
       }
@@ -210,11 +212,11 @@ pub proof fn no_difference_is_lost(stack: Pileup, window: Window, each: StoredEd
 
   if stack.view(window) returns shown {
     prove every at, runs in shown.rows {
-      if stack.packing.rows().get(each.owner) == window.first_row + at {
+      if stack.packing.rows().get(each.owner) == shown.row_numbers[at] {
         stack.has_rival(runs, Scale.new(window), each, support)
       }
     } by {
-      stack_has_rival(stack, runs, window.first_row + at, Scale.new(window), each)
+      stack_has_rival(stack, runs, shown.row_numbers[at], Scale.new(window), each)
     }
   }
 }
@@ -258,9 +260,8 @@ proof fn stack_has_rival(stack: Pileup, runs: [Run], row: Int?, scale: Scale, ea
 // that would have more than 268,435,456 pixels is refused.
 pub fn Pileup.draw(self, window: Window, reference: Reference, style: Style = Style {}) -> Picture
     fails BadWindow {
-  spec first = min(window.first_row, @row_count())
-  spec wanted = Range { start: first, end: min(first + window.rows, @row_count()) }
-  spec height = 67 + style.graph_height + (wanted.end - wanted.start) * style.row_height
+  spec row_count = max(min(window.rows, @row_count() - window.first_row), 0)
+  spec height = 67 + style.graph_height + row_count * style.row_height
 
   // A sound window is refused just when its whole picture would be over the limit.
   claim succeeds == (Scale.new(window) succeeds and window.width * height <= 268_435_456)
@@ -273,16 +274,24 @@ pub fn Pileup.draw(self, window: Window, reference: Reference, style: Style = St
   // The summary and each row that the window asks for have the colors of their strongest
   // differences.
   claim if succeeds and paint.is_unlettered(Scale.new(window)) {
-    paint.is_stack_painted(@differences, @reads, wanted, style, Scale.new(window), result.pixels)
+    paint.is_stack_painted(
+      @differences,
+      @reads,
+      @rows_in(window),
+      style,
+      Scale.new(window),
+      result.pixels,
+    )
   }
 
   scale = Scale.new(window)
-  shown = @rows_in(window)
+  places = @places_in(window)
 
   // This divides, since the number of pixels can be too large for an Int.
-  if style.picture_height(shown.end - shown.start) > max_pixels / scale.width { fail :too_large }
+  if style.picture_height(places.end - places.start) > max_pixels / scale.width { fail :too_large }
 
-  is_all_shown = shown.end - shown.start == @row_count()
+  shown = @rows_in(window)
+  is_all_shown = shown.size == @row_count()
   ((summary, left_out), depths) = parallel.both_complete(
     () => parallel.both_complete(
       () => Line.of_summary(@differences, scale),
@@ -304,23 +313,35 @@ pub fn Pileup.draw(self, window: Window, reference: Reference, style: Style = St
   paint.paint(scene, reference, style)
 }
 
-fn Pileup.rows_in(self, window: Window) -> Range {
+// How far down the stack a window's rows are.
+fn Pileup.places_in(self, window: Window) -> Range {
   start = min(window.first_row, @row_count())
   Range { start, end: start + min(window.rows, @row_count() - start) }
 }
 
+// The rows that a window shows, from the top.
+fn Pileup.rows_in(self, window: Window) -> List<Int> {
+  require window.rows >= 0, window.first_row >= 0
+  claim result.size == max(min(window.rows, @row_count() - window.first_row), 0)
+  claim every at, row in result { row == window.first_row + at }
+
+  Range { start, end } = @places_in(window)
+  List.filled_by(end - start, at => start + at)
+}
+
 // How many reads cover some of the window, and how many of those aren't in the rows that are shown.
 // A read in the window either covers its first letter or starts at a later one.
-fn Pileup.count_reads_in(self, scale: Scale, shown: Range) -> (Int, Int) {
-  var all = @depth_at(scale.start), shown_count = 0
+fn Pileup.count_reads_in(self, scale: Scale, shown: [Int]) -> (Int, Int) {
+  var all = @depth_at(scale.start), top_counts = [0; top_rows]
   all += search.count_below(@packing.deep_starts, scale.end, start => start)
   all -= search.count_below(@packing.deep_starts, scale.start + 1, start => start)
   for row in 0..min(@row_count(), top_rows) {
     (count, later) = @cover.count_in(row, scale)
     all += later
-    if shown.start <= row < shown.end { shown_count += count }
+    top_counts[row] = count
   }
 
-  for row in max(shown.start, top_rows)..shown.end { shown_count += @cover.count_in(row, scale).0 }
+  shown_count =
+    shown.sum(row => if row < top_rows { top_counts[row] } else { @cover.count_in(row, scale).0 })
   (all, all - shown_count)
 }

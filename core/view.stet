@@ -19,6 +19,8 @@ pub data View {
   // The rows from the window's `first_row` down, as far as the window and the pileup both go. Each
   // has its runs from left to right, and none where there's no read.
   rows: List<List<Run>>,
+  // Which of the pileup's rows each of those is (see Pileup.row_of).
+  row_numbers: List<Int>,
   // How many reads cover some of the window, and how many of those aren't in `rows`.
   read_count: Int,
   left_out: Int,

@@ -163,7 +163,7 @@ pub fn view(sample: [Read], window: Window, spacing: Int) -> View {
     stack[row].push(sample[index])
   }
 
-  var rows = List<List<Run>>(), left_out = 0
+  var rows = List<List<Run>>(), row_numbers = List<Int>(), left_out = 0
   for row, reads in stack {
     if not 0 <= row - window.first_row < window.rows {
       left_out += reads.count(each => is_in(window, each))
@@ -177,12 +177,14 @@ pub fn view(sample: [Read], window: Window, spacing: Int) -> View {
 
     draw_differences(edit cells, window, reads, ranked)
     rows.push(runs_of(cells))
+    row_numbers.push(row)
   }
 
   View {
     depths: depths(sample, window),
     summary: runs_of(summary),
     rows,
+    row_numbers,
     read_count: sample.count(each => is_in(window, each)),
     left_out,
   }

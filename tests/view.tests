@@ -62,6 +62,14 @@ test "a window can scroll down, even past the last row" {
   expect lines_of(three_reads(), Window { ..window, first_row: Int.max_value() }) == ["T-- "]
 }
 
+test "a view says which of the pileup's rows it has" {
+  stack = pileup_of(samples.small_sample())
+  window = Window { start: 0, end: 20, width: 400 }
+  expect stack.view(window).row_numbers == [0, 1, 2, 3, 4, 5, 6]
+  expect stack.view(Window { ..window, rows: 3, first_row: 5 }).row_numbers == [5, 6]
+  expect stack.view(Window { ..window, first_row: 7 }).row_numbers == []
+}
+
 test "zoomed in, an insertion and the mismatch after it both show" {
   edits = [at(1, :insertion("A")), at(1, :mismatch(:c)), at(3, :insertion("A"))]
   lines = lines_of([Read { start: 0, end: 3, edits }], Window { start: 0, end: 4, width: 16 })

@@ -28,9 +28,8 @@ spec fn Painter.has_band(self, index: Int, band: [Color]) -> Bool {
     return @has_line(none, [], band, margin + summary_height / 2)
   }
 
-  row = @scene.shown.start + index - header_bands
-  not @scene.shown.start <= row < @scene.shown.end
-    or @has_line(row, @scene.cover.reads, band, middle_of_row(@style))
+  row = @scene.shown.get(index - header_bands) else return true
+  @has_line(row, @scene.cover.reads, band, middle_of_row(@style))
 }
 
 spec fn are_bounds(bounds: [Int], style: Style, width: Int, row_count: Int) -> Bool {
@@ -55,8 +54,7 @@ proof fn bands_make_the_stack(painter: Painter, bounds: [Int], pixels: [Color]) 
   spec style = painter.style
   spec scale = painter.scale
 
-  require is_unlettered(scale),
-    are_bounds(bounds, style, scale.width, scene.shown.end - scene.shown.start)
+  require is_unlettered(scale), are_bounds(bounds, style, scale.width, scene.shown.size)
   require pixels.size == bounds[bounds.size - 1]
   require every index in 0..bounds.size - 1 {
     painter.has_band(index, pixels[bounds[index]..bounds[index + 1]])
@@ -65,11 +63,11 @@ proof fn bands_make_the_stack(painter: Painter, bounds: [Int], pixels: [Color]) 
   claim is_stack_painted(scene.differences, scene.cover.reads, scene.shown, style, scale, pixels)
 
   spec (differences, reads, width) = (scene.differences, scene.cover.reads, scale.width)
-  prove every row in scene.shown.start..scene.shown.end {
-    spec y = style.row_top(0) + (row - scene.shown.start) * style.row_height + middle_of_row(style)
+  prove every at, row in scene.shown {
+    spec y = style.row_top(0) + at * style.row_height + middle_of_row(style)
     is_line_painted(differences, reads, row, style.colors, scale, pixels, y * width)
   } by {
-    spec index = header_bands + row - scene.shown.start
+    spec index = header_bands + at
     spec (start, end) = (bounds[index], bounds[index + 1])
     line_is_in_picture(
       differences,
