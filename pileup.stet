@@ -27,6 +27,7 @@ pub type Difference = differences.Difference
 pub type Letter = letter.Letter
 
 pub type Window = window.Window
+pub type Sort = window.Sort
 pub type BadWindow = window.BadWindow
 pub type View = view.View
 pub type Depth = depth.Depth

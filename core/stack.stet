@@ -13,10 +13,11 @@ import ./reads { Intake, Reads }
 import ./rows { Packing, Spacing, top_rows }
 import ./search
 import ./sections
+import ./sorting
 import ./stored { Span, StoredEdit, are_in_order }
 import ./track
 import ./view { Line, Run, View, are_runs, is_shown, winner_in }
-import ./window { BadWindow, Range, Scale, Window, covers_from_edge, covers_is, max_pixels }
+import ./window { BadWindow, Range, Scale, Sort, Window, covers_from_edge, covers_is, max_pixels }
 
 pub type Pileup {
   packing: Packing,
@@ -323,10 +324,18 @@ fn Pileup.places_in(self, window: Window) -> Range {
 fn Pileup.rows_in(self, window: Window) -> List<Int> {
   require window.rows >= 0, window.first_row >= 0
   claim result.size == max(min(window.rows, @row_count() - window.first_row), 0)
-  claim every at, row in result { row == window.first_row + at }
+  claim if window.sort is none {
+    every at, row in result { row == window.first_row + at }
+  }
 
   Range { start, end } = @places_in(window)
-  List.filled_by(end - start, at => start + at)
+  sort = window.sort else return List.filled_by(end - start, at => start + at)
+  copy @sorted_rows(sort)[start..end]
+}
+
+fn Pileup.sorted_rows(self, sort: Sort) -> List<Int> {
+  cells = letter.cells_at(u32(sort.position), @row_count(), @cover, @differences)
+  sorting.order(cells.map(cell => cell.best()))
 }
 
 // How many reads cover some of the window, and how many of those aren't in the rows that are shown.

@@ -11,11 +11,23 @@ const max_width = 1 << 24
 // A picture takes four bytes a pixel, so this is 1 GiB.
 internal const max_pixels = 1 << 28
 
-// What to show: the letters from `start` up to, but not including, `end`, across `width` pixels.
-// The stack has room for `rows` rows, and can be scrolled down by raising `first_row`.
-pub data Window { start: Int, end: Int, width: Int, rows: Int = 60, first_row: Int = 0 }
+// Brings the rows with a difference at a letter to the top, grouped by rank, and then those whose
+// reads match there. The letter needn't be in the window.
+pub data Sort { position: Int }
 
-pub type BadWindow = out_of_range | empty | bad_width | negative_rows | too_large
+// What to show: the letters from `start` up to, but not including, `end`, across `width` pixels.
+// The stack has room for `rows` rows, and can be scrolled down by raising `first_row`. With a
+// `sort`, both count down the sorted order.
+pub data Window {
+  start: Int,
+  end: Int,
+  width: Int,
+  rows: Int = 60,
+  first_row: Int = 0,
+  sort: Sort? = none,
+}
+
+pub type BadWindow = out_of_range | empty | bad_width | negative_rows | too_large | bad_sort
 
 pub BadWindow is Shown {
   fn text(self) -> Text {
@@ -25,6 +37,7 @@ pub BadWindow is Shown {
       :bad_width => "the window's width isn't from 1 to {max_width} pixels"
       :negative_rows => "the window's rows and first_row can't be negative"
       :too_large => "the window's picture would have more than {max_pixels} pixels"
+      :bad_sort => "the letter to sort at isn't from 0 to {max_position}"
     }
   }
 }
@@ -49,7 +62,8 @@ internal fn Scale.new(window: Window) -> Scale fails BadWindow {
     == (0 <= window.start < window.end <= 1 << 32
       and 0 < window.width <= 16_777_216
       and window.rows >= 0
-      and window.first_row >= 0)
+      and window.first_row >= 0
+      and if window.sort is some(sort) { 0 <= sort.position <= 4_294_967_295 })
   claim fails :bad_width
     == (0 <= window.start < window.end <= 1 << 32 and not 0 < window.width <= 16_777_216)
   claim if succeeds {
@@ -60,6 +74,7 @@ internal fn Scale.new(window: Window) -> Scale fails BadWindow {
   if window.end <= window.start { fail :empty }
   if not 1 <= window.width <= max_width { fail :bad_width }
   if window.rows < 0 or window.first_row < 0 { fail :negative_rows }
+  if window.sort is some(sort) and not 0 <= sort.position <= max_position { fail :bad_sort }
   slot = window.width / (window.end - window.start) / 4
   Scale { start: window.start, end: window.end, width: window.width, slot }
 }

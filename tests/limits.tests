@@ -1,6 +1,6 @@
 // Windows that are too large. test/limits.stet has the largest ones that are allowed.
 
-import pileup { BadWindow, Picture, Pileup, Reference, Style, View, Window }
+import pileup { BadWindow, Picture, Pileup, Reference, Sort, Style, View, Window }
 import tasks
 import ./samples { Read, pileup_of }
 
@@ -74,6 +74,27 @@ test "any other fault comes before a picture's size" {
   expect draw(stack, Window { ..window, width: 1 << 25, rows: -1 }) fails :bad_width
   expect draw(stack, Window { ..window, width: 1 << 24, rows: -1 }) fails :negative_rows
   expect draw(stack, Window { ..window, first_row: -1 }) fails :negative_rows
+}
+
+test "a sort at a letter that's out of range is refused" {
+  stack = pileup_of(samples.small_sample())
+  window = Window { start: 0, end: 20, width: 400 }
+  sort = Sort { position: each(-1, 4_294_967_296, Int.min_value(), Int.max_value()) }
+  expect view(stack, Window { ..window, sort }) fails :bad_sort
+  expect draw(stack, Window { ..window, sort }) fails :bad_sort
+  expect view(stack, Window { ..window, sort, rows: -1 }) fails :negative_rows
+  expect draw(stack, Window { ..window, sort, rows: -1 }) fails :negative_rows
+  expect "{BadWindow.bad_sort}" == "the letter to sort at isn't from 0 to 4294967295"
+
+  allowed = Window { ..window, sort: Sort { position: each(0, 4_294_967_295) } }
+  expect stack.view(allowed).rows.size == 7 and size_of(stack, allowed) == (400, 197)
+}
+
+test "a bad sort comes before a picture's size, and neither refusal waits for the sorting" {
+  stack = pileup_of(samples.amplicon_sample())
+  window = Window { start: 0, end: 150, width: 1920, rows: 200_000, sort: Sort { position: 75 } }
+  expect draw(stack, window) fails :too_large
+  expect draw(stack, Window { ..window, sort: Sort { position: -1 } }) fails :bad_sort
 }
 
 // The height is worked out as README.md says. No picture here is too tall to be one pixel wide.

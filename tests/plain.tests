@@ -1,6 +1,6 @@
 // A slow and obvious version of the package. It shares only its types with the real one.
 
-import pileup { Depth, Difference, Edit, Letter, Run, View, Window }
+import pileup { Depth, Difference, Edit, Letter, Run, Sort, View, Window }
 import ./samples { Read }
 
 // Tries each row from the top, and adds one if none has room.
@@ -152,6 +152,23 @@ fn runs_of(cells: [Cell]) -> List<Run> {
   runs
 }
 
+// Each row goes to the first group that it fits: one for each difference, and then the matching
+// one.
+fn sorted_rows(stack: [List<Read>], ranked: [Difference], sort: Sort) -> List<Int> {
+  var groups = List.filled(ranked.size + 1, List<Int>()), remaining = List<Int>()
+  for row, reads in stack {
+    if ranks_at(reads, ranked, sort.position).first() is some(rank) {
+      groups[rank].push(row)
+    } else if reads.any(each => each.start <= sort.position < each.end) {
+      groups[ranked.size].push(row)
+    } else {
+      remaining.push(row)
+    }
+  }
+
+  groups.flatten() + remaining
+}
+
 pub fn view(sample: [Read], window: Window, spacing: Int) -> View {
   ranked = differences(sample)
   var summary = List.filled(window.width, Cell.nothing)
@@ -164,8 +181,14 @@ pub fn view(sample: [Read], window: Window, spacing: Int) -> View {
   }
 
   var rows = List<List<Run>>(), row_numbers = List<Int>(), left_out = 0
-  for row, reads in stack {
-    if not 0 <= row - window.first_row < window.rows {
+  order = match window.sort {
+    none => List.filled_by(stack.size, row => row)
+    some(sort) => sorted_rows(stack, ranked, sort)
+  }
+
+  for place, row in order {
+    reads = stack[row]
+    if not 0 <= place - window.first_row < window.rows {
       left_out += reads.count(each => is_in(window, each))
       continue
     }

@@ -1,6 +1,6 @@
 // Makes reads for the other tests.
 
-import pileup { Base, Change, Edit, Pileup, Reads, Spacing, Window }
+import pileup { Base, Change, Edit, Pileup, Reads, Sort, Spacing, Window }
 import random
 
 pub data Read { start: Int, end: Int, edits: List<Edit> = [] }
@@ -101,6 +101,10 @@ pub fn random_letter(seed: u32, sample: [Read]) -> Int {
   Read { start, end, .. } = rng.choice(sample) else return rng.below(3)
   inside = start + rng.below(end - start)
   [max(start - 1, 0), start, end - 1, end, inside, inside][rng.below(6)]
+}
+
+pub fn random_sort(seed: u32, sample: [Read]) -> Sort {
+  Sort { position: random_letter(seed, sample) }
 }
 
 fn read_with(start: Int, end: Int, position: Int, change: Change) -> Read {

@@ -1,0 +1,84 @@
+import pileup { Pileup, Sort, View, Window }
+import ./plain
+import ./samples { deep_reads, deep_window, pileup_of, random_reads, random_sort, random_window }
+
+const whole = Window { start: 0, end: 20, width: 400 }
+
+fn order_of(stack: Pileup, sort: Sort) -> List<Int> {
+  stack.view(Window { ..whole, rows: stack.row_count(), sort }).row_numbers
+}
+
+test "each difference's rows come first, then those that match, and then the rest" {
+  stack = pileup_of(samples.small_sample())
+  expect order_of(stack, Sort { position: 10 }) == [3, 5, 4, 2, 0, 6, 1]
+  expect order_of(stack, Sort { position: 11 }) == [4, 0, 2, 3, 5, 6, 1]
+  expect order_of(stack, Sort { position: each(12, 100) }) == [0, 1, 2, 3, 4, 5, 6]
+}
+
+test "a row with two differences at the letter goes with the better one" {
+  expect order_of(pileup_of(samples.insertion_sample()), Sort { position: 10 })
+    == [1, 3, 5, 2, 0, 4]
+}
+
+test "a window's rows count down the sorted order, wherever the letter is" {
+  stack = pileup_of(samples.small_sample())
+  pages: List<(Int, Int, List<Int>, Int, Int)> = [
+    (0, 0, [3, 5, 4], 5, 8),
+    (0, 3, [2, 0, 6], 5, 8),
+    (0, 6, [1], 6, 8),
+    (0, Int.max_value(), [], 8, 8),
+    (14, 0, [3, 5, 4], 4, 7),
+  ]
+
+  for (start, first_row, row_numbers, left_out, read_count) in pages {
+    view = stack.view(Window { ..whole, start, rows: 3, first_row, sort: Sort { position: 10 } })
+    expect view.row_numbers == row_numbers
+    expect view.left_out == left_out and view.read_count == read_count
+  }
+}
+
+test "a pileup with no reads can be sorted" {
+  view = pileup_of([]).view(Window { ..whole, sort: Sort { position: 10 } })
+  expect view.rows.is_empty() and view.row_numbers.is_empty()
+}
+
+// This goes by the unsorted view, and not by the plain version.
+test "paging shows each row once, as it is unsorted, and changes nothing else" (seed: u32) {
+  sample = random_reads(seed)
+  (stack, sort) = (pileup_of(sample), random_sort(seed, sample))
+  window = Window { ..random_window(seed, sample), rows: stack.row_count(), first_row: 0 }
+  unsorted = stack.view(window)
+  rows = 1 + Int(seed % 7)
+  var seen = List<Int>(), reads_seen = 0
+  for first_row in 0..stack.row_count() by rows {
+    page = stack.view(Window { ..window, rows, first_row, sort })
+    expect page == View {
+      ..unsorted,
+      rows: page.row_numbers.map(row => unsorted.rows[row]),
+      row_numbers: page.row_numbers,
+      left_out: page.left_out,
+    }
+
+    seen.extend(page.row_numbers)
+    reads_seen += page.read_count - page.left_out
+  }
+
+  expect seen.sorted() == unsorted.row_numbers and reads_seen == unsorted.read_count
+
+  // That's another place, zoom and size of page.
+  expect seen == order_of(stack, sort)
+}
+
+test "sorted views agree with the plain version" (seed: u32, is_tight: Bool) {
+  sample = random_reads(seed)
+  window = Window { ..random_window(seed, sample), sort: random_sort(seed, sample) }
+  spacing = if is_tight { 1 } else { 2 }
+  expect pileup_of(sample, spacing).view(window) == plain.view(sample, window, spacing)
+}
+
+test "sorted views of deep stacks agree with the plain version" (seed: u32) {
+  set_time_limit(120s)
+  sample = deep_reads(seed)
+  window = Window { ..deep_window(seed, sample), sort: random_sort(seed, sample) }
+  expect pileup_of(sample).view(window) == plain.view(sample, window, 2)
+}
