@@ -335,7 +335,7 @@ fn Pileup.rows_in(self, window: Window) -> List<Int> {
 
 fn Pileup.sorted_rows(self, sort: Sort) -> List<Int> {
   cells = letter.cells_at(u32(sort.position), @row_count(), @cover, @differences)
-  sorting.order(cells.map(cell => cell.best()))
+  sorting.order(cells.map(cell => cell.best()), sort.limit)
 }
 
 // How many reads cover some of the window, and how many of those aren't in the rows that are shown.

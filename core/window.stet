@@ -13,7 +13,11 @@ internal const max_pixels = 1 << 28
 
 // Brings the rows with a difference at a letter to the top, grouped by rank, and then those whose
 // reads match there. The letter needn't be in the window.
-pub data Sort { position: Int }
+//
+// With a `limit`, only that many rows of each group come first, so that a common variant leaves
+// room for the others. The rest of each group follow, and rows with nothing at the letter are still
+// last.
+pub data Sort { position: Int, limit: Int? = none }
 
 // What to show: the letters from `start` up to, but not including, `end`, across `width` pixels.
 // The stack has room for `rows` rows, and can be scrolled down by raising `first_row`. With a
@@ -37,7 +41,7 @@ pub BadWindow is Shown {
       :bad_width => "the window's width isn't from 1 to {max_width} pixels"
       :negative_rows => "the window's rows and first_row can't be negative"
       :too_large => "the window's picture would have more than {max_pixels} pixels"
-      :bad_sort => "the letter to sort at isn't from 0 to {max_position}"
+      :bad_sort => "the letter to sort at isn't from 0 to {max_position}, or the limit is under 1"
     }
   }
 }
@@ -63,7 +67,10 @@ internal fn Scale.new(window: Window) -> Scale fails BadWindow {
       and 0 < window.width <= 16_777_216
       and window.rows >= 0
       and window.first_row >= 0
-      and if window.sort is some(sort) { 0 <= sort.position <= 4_294_967_295 })
+      and if window.sort is some(sort) {
+        0 <= sort.position <= 4_294_967_295 and (sort.limit else 1) >= 1
+      })
+
   claim fails :bad_width
     == (0 <= window.start < window.end <= 1 << 32 and not 0 < window.width <= 16_777_216)
   claim if succeeds {
@@ -74,7 +81,11 @@ internal fn Scale.new(window: Window) -> Scale fails BadWindow {
   if window.end <= window.start { fail :empty }
   if not 1 <= window.width <= max_width { fail :bad_width }
   if window.rows < 0 or window.first_row < 0 { fail :negative_rows }
-  if window.sort is some(sort) and not 0 <= sort.position <= max_position { fail :bad_sort }
+  if window.sort is some(sort) {
+    if not 0 <= sort.position <= max_position { fail :bad_sort }
+    if sort.limit is some(limit) and limit < 1 { fail :bad_sort }
+  }
+
   slot = window.width / (window.end - window.start) / 4
   Scale { start: window.start, end: window.end, width: window.width, slot }
 }

@@ -76,15 +76,24 @@ test "any other fault comes before a picture's size" {
   expect draw(stack, Window { ..window, first_row: -1 }) fails :negative_rows
 }
 
-test "a sort at a letter that's out of range is refused" {
+test "a sort at a letter that's out of range, or with a limit under 1, is refused" {
   stack = pileup_of(samples.small_sample())
   window = Window { start: 0, end: 20, width: 400 }
-  sort = Sort { position: each(-1, 4_294_967_296, Int.min_value(), Int.max_value()) }
+  sort = each(
+    Sort { position: -1 },
+    Sort { position: 4_294_967_296 },
+    Sort { position: Int.min_value() },
+    Sort { position: Int.max_value(), limit: 1 },
+    Sort { position: 10, limit: 0 },
+    Sort { position: 10, limit: Int.min_value() },
+  )
+
   expect view(stack, Window { ..window, sort }) fails :bad_sort
   expect draw(stack, Window { ..window, sort }) fails :bad_sort
   expect view(stack, Window { ..window, sort, rows: -1 }) fails :negative_rows
   expect draw(stack, Window { ..window, sort, rows: -1 }) fails :negative_rows
-  expect "{BadWindow.bad_sort}" == "the letter to sort at isn't from 0 to 4294967295"
+  expect "{BadWindow.bad_sort}"
+    == "the letter to sort at isn't from 0 to 4294967295, or the limit is under 1"
 
   allowed = Window { ..window, sort: Sort { position: each(0, 4_294_967_295) } }
   expect stack.view(allowed).rows.size == 7 and size_of(stack, allowed) == (400, 197)
@@ -94,6 +103,8 @@ test "a bad sort comes before a picture's size, and neither refusal waits for th
   stack = pileup_of(samples.amplicon_sample())
   window = Window { start: 0, end: 150, width: 1920, rows: 200_000, sort: Sort { position: 75 } }
   expect draw(stack, window) fails :too_large
+  expect draw(stack, Window { ..window, sort: Sort { position: 75, limit: 20 } }) fails :too_large
+  expect draw(stack, Window { ..window, sort: Sort { position: 75, limit: 0 } }) fails :bad_sort
   expect draw(stack, Window { ..window, sort: Sort { position: -1 } }) fails :bad_sort
 }
 

@@ -166,7 +166,10 @@ fn sorted_rows(stack: [List<Read>], ranked: [Difference], sort: Sort) -> List<In
     }
   }
 
-  groups.flatten() + remaining
+  limit = sort.limit else stack.size
+  groups.flat_map(rows => copy rows.first_items(limit))
+    + groups.flat_map(rows => copy rows[min(limit, rows.size)..])
+    + remaining
 }
 
 pub fn view(sample: [Read], window: Window, spacing: Int) -> View {

@@ -104,7 +104,9 @@ pub fn random_letter(seed: u32, sample: [Read]) -> Int {
 }
 
 pub fn random_sort(seed: u32, sample: [Read]) -> Sort {
-  Sort { position: random_letter(seed, sample) }
+  var rng = random.stream(seed, 4)
+  limit = if rng.chance(0.3) { none } else { some(1 + rng.below([2, 5, 80][rng.below(3)])) }
+  Sort { position: random_letter(seed, sample), limit }
 }
 
 fn read_with(start: Int, end: Int, position: Int, change: Change) -> Read {

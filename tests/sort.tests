@@ -1,4 +1,4 @@
-import pileup { Pileup, Sort, View, Window }
+import pileup { Pileup, Reference, Sort, View, Window }
 import ./plain
 import ./samples { deep_reads, deep_window, pileup_of, random_reads, random_sort, random_window }
 
@@ -13,6 +13,28 @@ test "each difference's rows come first, then those that match, and then the res
   expect order_of(stack, Sort { position: 10 }) == [3, 5, 4, 2, 0, 6, 1]
   expect order_of(stack, Sort { position: 11 }) == [4, 0, 2, 3, 5, 6, 1]
   expect order_of(stack, Sort { position: each(12, 100) }) == [0, 1, 2, 3, 4, 5, 6]
+}
+
+test "rows over the limit follow in the same order of groups, and the rest are still last" {
+  stack = pileup_of(samples.small_sample())
+  expect order_of(stack, Sort { position: 10, limit: 1 }) == [3, 4, 2, 0, 5, 6, 1]
+  expect order_of(stack, Sort { position: 10, limit: each(2, Int.max_value()) })
+    == [3, 5, 4, 2, 0, 6, 1]
+}
+
+test "a limit leaves room for a rare variant and for matching reads, beside a common one" {
+  stack = pileup_of(samples.amplicon_sample())
+  window = Window { start: 0, end: 150, width: 1920, sort: Sort { position: 75, limit: 20 } }
+  view = stack.view(window)
+  expect view.row_numbers
+    == List.filled_by(20, k => 2 * k)
+      + List.filled_by(20, k => 1000 * k + 999)
+      + List.filled_by(20, k => 2 * k + 1)
+  expect view.left_out == 199_940
+  expect stack.view(Window { ..window, first_row: 60 }).row_numbers[..2] == [40, 42]
+
+  picture = stack.draw(window, Reference { letters: "" })
+  expect (picture.width, picture.height) == (1920, 727)
 }
 
 test "a row with two differences at the letter goes with the better one" {
