@@ -1,5 +1,5 @@
 // Paints a view. From the top, there's a ruler, the depth graph, the summary of differences, the
-// reference, the stack, and a count of the reads that were left out.
+// reference, the stack, and a line that says how many reads were left out and where it's sorted.
 //
 // Each of those, and each row, is a band of lines that one core works out and paints.
 
@@ -21,6 +21,9 @@ const text_line = glyph_height + 4
 const ruler_height = text_line + 5
 const summary_height = 9
 const margin = 3
+
+// How far a label is from the side of the picture.
+const label_margin = 2
 
 // Narrower than this, a gap is drawn solid, since a thin line would be too small to see.
 const narrowest_line = 4
@@ -72,6 +75,7 @@ internal data Scene {
   differences: read Differences,
   scale: Scale,
   shown: List<Int>,
+  sorted_at: Int?,
   depths: List<Depth>,
   summary: Line,
   left_out: Int,
@@ -247,7 +251,10 @@ fn Painter.band(self, edit band: [Color], index: Int, reference: Reference) {
     0 => @ruler(edit band)
     1 => @graph(edit band)
     2 => @summary(edit band)
-    3 => @reference(edit band, reference)
+    3 => {
+      @reference(edit band, reference)
+      @sort_mark(edit band)
+    }
     _ if row < @scene.shown.size => @row(edit band, row)
     else => @footer(edit band)
   }
@@ -278,12 +285,24 @@ fn Painter.write(self, edit band: [Color], left: Int, top: Int, text: Str) {
 }
 
 // Writes a count at the left, with its words if there's room for them, or not at all if there's
-// none for its digits.
-fn Painter.write_count(self, edit band: [Color], top: Int, before: Str, count: Int, after: Str) {
-  (left, digits) = (2, count.with_commas())
+// none for its digits. Returns the first column where other text could begin, after a space.
+fn Painter.write_count(
+  self,
+  edit band: [Color],
+  top: Int,
+  before: Str,
+  count: Int,
+  after: Str,
+) -> Int {
+  digits = count.with_commas()
   for text in [before + digits + after, digits] {
-    if left + text_width(text) <= @scale.width { return @write(edit band, left, top, text) }
+    if label_margin + text_width(text) <= @scale.width {
+      @write(edit band, label_margin, top, text)
+      return label_margin + (text.size + 1) * (glyph_width + 1)
+    }
   }
+
+  0
 }
 
 // The ruler, and under it the depth graph's label.
@@ -304,14 +323,25 @@ fn Painter.ruler(self, edit band: [Color]) {
     if 0 <= left <= @scale.width - text_width(label) { @write(edit band, left, 2, label) }
   }
 
-  @write_count(edit band, ruler_height + 2, "DEPTH ", @peak, "")
+  _ = @write_count(edit band, ruler_height + 2, "DEPTH ", @peak, "")
 }
 
 fn Painter.footer(self, edit band: [Color]) {
   band.fill(@style.colors.background)
   count = @scene.left_out
-  if count > 0 {
-    @write_count(edit band, 2, "", count, if count == 1 { " MORE READ" } else { " MORE READS" })
+  words = if count == 1 { " MORE READ" } else { " MORE READS" }
+  first_free = if count > 0 { @write_count(edit band, 2, "", count, words) } else { 0 }
+
+  position = @scene.sorted_at else return
+  label = "SORTED AT {position.with_commas()}"
+  left = @scale.width - label_margin - text_width(label)
+  if left >= first_free { @write(edit band, left, 2, label) }
+}
+
+// Marks the letter that the stack is sorted at, in the margin under the reference.
+fn Painter.sort_mark(self, edit band: [Color]) {
+  if @scene.sorted_at is some(position) and @scale.start <= position < @scale.end {
+    @fill(edit band, @scale.columns_of(position), text_line, text_line + margin, @style.colors.text)
   }
 }
 

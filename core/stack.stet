@@ -306,6 +306,7 @@ pub fn Pileup.draw(self, window: Window, reference: Reference, style: Style = St
     differences: @differences,
     scale,
     shown,
+    sorted_at: window.sort?.position,
     depths,
     summary,
     left_out,

@@ -45,6 +45,30 @@ pub fn pixels(sample: [Read], window: Window, reference: Reference, style: Style
     painter.label(edit picture, footer_top + 2, label, view.left_out)
   }
 
+  if window.sort is some(sort) { painter.sort(edit picture, sort.position, footer_top) }
+  picture.lines.flatten()
+}
+
+fn Painter.sort(self, edit picture: Canvas, position: Int, footer_top: Int) {
+  (color, stack_top) = (@style.colors.text, @style.row_top(0))
+  for x, depth in @view.depths {
+    if depth.start <= position < depth.end {
+      picture.fill(x, stack_top - 3, x + 1, stack_top, color)
+    }
+  }
+
+  // A space leaves seven blank columns between two words.
+  label = "SORTED AT {position.with_commas()}"
+  left = @window.width - 2 - text_width(label)
+  is_clear = picture.lines[footer_top..].all(line => not line[max(left - 7, 0)..].has(color))
+  if left >= 0 and is_clear { picture.write(left, footer_top + 2, label, color) }
+}
+
+// A bottom line with just this text, in the default colors.
+pub fn footer_with(text: Str, left: Int, width: Int) -> List<Color> {
+  colors = Style {}.colors
+  var picture = Canvas { lines: List.filled(text_line, List.filled(width, colors.background)) }
+  picture.write(left, 2, text, colors.text)
   picture.lines.flatten()
 }
 
