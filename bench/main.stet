@@ -1,10 +1,11 @@
-// Times the package on ten million reads of a genome, and on two harder shapes of data.
+// Times the package on ten million reads of a genome, and on three harder shapes of data.
 
-import pileup { Pileup, Reads, Reference, Window }
+import pileup { Pileup, Reads, Reference, Sort, Window }
 import ../demo/made_up { Genome, Sequencer }
 
 fn main() {
   time("short reads", 44_000_000, Sequencer {})
+  time("a deep panel", 100_000, Sequencer { depth: 2000 })
   time("one deep region", 600, Sequencer { depth: 1_000_000 })
   time("long noisy reads", 20_000_000, Sequencer { read_length: 20_000, error_rate: 0.02 })
 }
@@ -34,6 +35,29 @@ fn time(title: Str, size: Size, sequencer: Sequencer) {
   for letters in [200, 20_000, 2_000_000].filter(letters => letters < size) + [size] {
     time_drawing(stack, Reference { letters: genome.letters }, letters)
   }
+
+  time_sorting(stack, Reference { letters: genome.letters })
+}
+
+// Checks some of the strongest differences, as README.md does.
+fn time_sorting(stack: Pileup, reference: Reference) {
+  positions = List.filled_by(20, rank => stack.difference(rank).position)
+  var began = Clock.monotonic()
+  for position in positions {
+    if stack.letter_at(position).ranks.is_empty() { panic("a difference is at its own letter") }
+  }
+
+  report("say what's at a letter", (Clock.monotonic() - began) / positions.size)
+  began = Clock.monotonic()
+  for position in positions {
+    (start, sort) = (max(position - 100, 0), Sort { position, limit: 20 })
+    window = Window { start, end: start + 200, width: 1920, rows: 80, sort }
+    if stack.draw(window, reference).width != 1920 {
+      panic("the picture has to be used, or it might not be drawn")
+    }
+  }
+
+  report("draw 200 letters, sorted", (Clock.monotonic() - began) / positions.size)
 }
 
 // Pans across the genome, so that no window finds its reads in the cache.

@@ -1,7 +1,7 @@
 // Checks the rules on millions of reads, against counts that are kept letter by letter. The other
 // tests are too small to have full-sized sections or several tiers, and they run on one core.
 
-import pileup { Edit, Pileup, Reads, Reference, Run, Window }
+import pileup { Edit, Letter, Pileup, Reads, Reference, Run, Sort, Window }
 import ../demo/made_up { Genome, Sequencer }
 
 data Broken { rule: Text }
@@ -80,6 +80,59 @@ fn check(sample: Sample, size: Size) {
     window = Window { start: size / 3, end: size / 2, width: 61, rows: 25, first_row }
     check_winners(sample, stack, window)
     check_counts(sample, stack, window)
+  }
+
+  for position in [stack.difference(0).position, size / 2] { check_sort(sample, stack, position) }
+}
+
+fn is_at(position: Int, each: Edit) -> Bool {
+  each.position <= position < each.position + if each.change is :gap(length) { length } else { 1 }
+}
+
+// What's at a letter, and the order of all the rows when they're sorted there.
+fn check_sort(sample: Sample, stack: Pileup, position: Int) {
+  var ranks = Map<Edit, Int>()
+  for rank in 0..stack.difference_count() {
+    difference = stack.difference(rank)
+    each = Edit { position: difference.position, change: difference.change }
+    if is_at(position, each) { ranks[each] = rank }
+  }
+
+  (matches, nothing) = (1 << 32, 1 << 33)
+  var groups = List.filled(stack.row_count(), nothing)
+  for index, (start, end) in sample.spans {
+    if start <= position < end { groups[stack.row_of(index)] = matches }
+  }
+
+  for (owner, each) in sample.edits {
+    if not is_at(position, each) { continue }
+    edit group = groups[stack.row_of(owner)]
+    group = min(group, ranks[each])
+  }
+
+  expected = Letter {
+    ranks: ranks.values(),
+    matching_count: groups.count(group => group == matches),
+  }
+
+  if stack.letter_at(position) != expected { fail Broken { rule: "letter" } }
+
+  var sizes = Map<Int, Int>(), keys = List<(Bool, Int, Int)>()
+  for row, group in groups {
+    sizes.increment(group)
+    keys.push((group == nothing or sizes[group] > 20, group, row))
+  }
+
+  window = Window {
+    start: 0,
+    end: 1,
+    width: 1,
+    rows: groups.size,
+    sort: Sort { position, limit: 20 },
+  }
+
+  if stack.view(window).row_numbers != keys.sorted().map(key => key.2) {
+    fail Broken { rule: "order" }
   }
 }
 
