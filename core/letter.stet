@@ -33,6 +33,8 @@ internal fn cells_at(
 
 // It doesn't use a Line, whose lists would take longer to make than to fill.
 fn cell_of(row: Int, cover: Cover, differences: Differences, scale: Scale) -> Cell {
+  proved require scale.width == letter_width
+
   var winners = [blank; letter_width], kinds = [u8(0); letter_width]
   cover.fill(row, scale, edit winners)
   differences.compete(row, scale, edit winners, edit kinds)

@@ -171,6 +171,11 @@ pub fn Pileup.view(self, window: Window) -> View fails BadWindow {
       }
   }
 
+  // A row's runs don't depend on its place, even where two differences tie.
+  claim if succeeds {
+    every at, runs in result.rows { runs == @runs_of(result.row_numbers[at], Scale.new(window)) }
+  }
+
   scale = Scale.new(window)
   shown = @rows_in(window)
   (read_count, left_out) = @count_reads_in(scale, shown)
@@ -257,6 +262,45 @@ proof fn stack_has_rival(stack: Pileup, runs: [Run], row: Int?, scale: Scale, ea
   prove is_shown(ranking, stack.reads, row, scale, x, winner_in(runs, x))
 }
 
+// A row is the same wherever it is in the stack, whether or not that's sorted.
+pub proof fn sorting_only_moves_rows(
+  stack: Pileup,
+  window: Window,
+  sort: Sort?,
+  first_row: Int,
+  rows: Int,
+) {
+  spec other = Window { ..window, sort, first_row, rows }
+  claim if stack.view(window) returns a and stack.view(other) returns b {
+    every at, row in a.row_numbers {
+      every other_at, other_row in b.row_numbers {
+        if row == other_row { a.rows[at] == b.rows[other_at] }
+      }
+    }
+  }
+}
+
+// Two windows with one sort, at any place and zoom, have the same row just where they're equally
+// far down the stack.
+pub proof fn each_row_has_one_place(stack: Pileup, window: Window, other: Window) {
+  require window.sort == other.sort
+  claim if stack.view(window) returns a and stack.view(other) returns b {
+    every at, row in a.row_numbers {
+      every other_at, other_row in b.row_numbers {
+        (row == other_row) == (window.first_row + at == other.first_row + other_at)
+      }
+    }
+  }
+}
+
+// A window with room for them all has every row.
+pub proof fn sorting_loses_no_row(stack: Pileup, window: Window) {
+  require window.first_row == 0, window.rows >= stack.row_count()
+  claim if stack.view(window) returns shown {
+    sorting.has_each_row(shown.row_numbers, stack.row_count())
+  }
+}
+
 // Draws a window. The picture is as wide as the window, and as tall as its rows need. One
 // that would have more than 268,435,456 pixels is refused.
 pub fn Pileup.draw(self, window: Window, reference: Reference, style: Style = Style {}) -> Picture
@@ -329,14 +373,27 @@ fn Pileup.rows_in(self, window: Window) -> List<Int> {
     every at, row in result { row == window.first_row + at }
   }
 
+  claim if window.sort is some(sort) {
+    every at, row in result { row == @sorted_rows(sort)[window.first_row + at] }
+  }
+
   Range { start, end } = @places_in(window)
   sort = window.sort else return List.filled_by(end - start, at => start + at)
   copy @sorted_rows(sort)[start..end]
 }
 
+// It isn't given the window, so panning and zooming can't change the order.
 fn Pileup.sorted_rows(self, sort: Sort) -> List<Int> {
-  cells = letter.cells_at(u32(sort.position), @row_count(), @cover, @differences)
-  sorting.order(cells.map(cell => cell.best()), sort.limit)
+  claim sorting.has_each_row(result, @row_count())
+  claim sorting.is_in_order(result, @groups_at(sort.position), sort.limit)
+
+  sorting.order(@groups_at(sort.position), sort.limit)
+}
+
+fn Pileup.groups_at(self, position: Int) -> List<u32> {
+  claim result.size == @row_count()
+
+  letter.cells_at(u32(position), @row_count(), @cover, @differences).map(cell => cell.best())
 }
 
 // How many reads cover some of the window, and how many of those aren't in the rows that are shown.
