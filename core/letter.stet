@@ -1,9 +1,15 @@
 // Finds what each row has at one letter, by viewing just that letter.
 
+part proofs/letter
+
 import parallel
+import ./census { support_of }
 import ./cover { Cover }
-import ./differences { Differences }
+import ./differences { Differences, Ranking, is_in_line, is_tally_of }
+import ./lone
+import ./stored { Span, StoredEdit, are_in_order }
 import ./track { blank, matching }
+import ./view { is_shown }
 import ./window { Scale, letter_width }
 
 pub data Letter {
@@ -21,27 +27,96 @@ internal data Cell { before: u32, on: u32 }
 // The rank of the row's better difference, or else `matching` or `blank`.
 internal fn Cell.best(self) -> u32 { min(@before, @on) }
 
+// It's a mismatch at the letter, a gap that covers it, or an insertion just before it.
+internal spec fn is_at(ranking: Ranking, each: StoredEdit, position: Int) -> Bool {
+  each.position <= position <= each.position + ranking.shape_of(each.change_number).overhang
+}
+
+// A row, or any row if that's none, has the difference of this rank at the letter.
+internal spec fn has_rank_at(ranking: Ranking, row: Int?, position: Int, rank: Int) -> Bool {
+  0 <= rank < ranking.tallies.size and any each in ranking.edits {
+    is_in_line(each, ranking.placed, row)
+      and is_at(ranking, each, position)
+      and is_tally_of(ranking.tallies[rank], each)
+  }
+}
+
+// A row's group is one of its differences at the letter, and none of the others there has more
+// support. If it has none, it's `matching` just when one of its reads covers the letter.
+internal spec fn is_group(
+  ranking: Ranking,
+  reads: [Span],
+  row: Int,
+  position: Int,
+  group: u32,
+) -> Bool {
+  if group < matching {
+    return has_rank_at(ranking, row, position, group) and every each in ranking.edits {
+      if is_in_line(each, ranking.placed, row) and is_at(ranking, each, position) {
+        support_of(ranking.edits, each.position, each.change_number)
+          <= ranking.tallies[group].support
+      }
+    }
+  }
+
+  is_covered = any index, each in reads {
+    ranking.placed.get(index) == row and each.start <= position < each.end
+  }
+
+  (group == matching) == is_covered and every each in ranking.edits {
+    not (is_in_line(each, ranking.placed, row) and is_at(ranking, each, position))
+  }
+}
+
+internal spec fn is_cell(
+  ranking: Ranking,
+  reads: [Span],
+  row: Int,
+  position: Int,
+  cell: Cell,
+) -> Bool {
+  is_group(ranking, reads, row, position, cell.best())
+    and (cell.before >= matching or has_rank_at(ranking, row, position, cell.before))
+    and (cell.on >= matching or has_rank_at(ranking, row, position, cell.on))
+}
+
 internal fn cells_at(
   position: u32,
   row_count: Int,
   cover: Cover,
   differences: Differences,
 ) -> List<Cell> {
+  proved require cover.placed == differences.ranking.placed, are_in_order(cover.reads)
+  claim result.size == row_count and every row, cell in result {
+    is_cell(differences.ranking, cover.reads, row, position, cell)
+  }
+
   scale = Scale.of_letter(position)
   parallel.filled_by(row_count, row => cell_of(row, cover, differences, scale))
 }
 
 // It doesn't use a Line, whose lists would take longer to make than to fill.
 fn cell_of(row: Int, cover: Cover, differences: Differences, scale: Scale) -> Cell {
-  proved require scale.width == letter_width
+  proved require scale.width == letter_width, scale.letter_count() == 1
+  proved require cover.placed == differences.ranking.placed, are_in_order(cover.reads)
+  claim is_cell(differences.ranking, cover.reads, row, scale.start, result)
 
   var winners = [blank; letter_width], kinds = [u8(0); letter_width]
   cover.fill(row, scale, edit winners)
   differences.compete(row, scale, edit winners, edit kinds)
-  Cell { before: winners[0], on: winners[1] }
+  cell = Cell { before: winners[0], on: winners[1] }
+  proof winners_make_cell(differences.ranking, cover.reads, row, scale, cell)
+  cell
 }
 
 internal fn sum_up(cells: [Cell]) -> Letter {
+  claim every rank in result.ranks {
+    rank < matching and any cell in cells { rank == cell.before or rank == cell.on }
+  }
+
+  claim every cell in cells { cell.best() >= matching or result.ranks.has(cell.best()) }
+  claim every at in 1..result.ranks.size { result.ranks[at - 1] < result.ranks[at] }
+
   var ranks = List<Int>()
   for cell in cells {
     if cell.before < matching { ranks.push(cell.before) }

@@ -147,6 +147,20 @@ pub proof fn ranks_go_by_support(stack: Pileup, better: Int, worse: Int) {
 
 // Says what all the reads have at a letter. It looks in every row.
 pub fn Pileup.letter_at(self, position: Int) -> Letter {
+  // Each rank is a difference that some read has there, and they go from the best.
+  claim every rank in result.ranks {
+    letter.has_rank_at(@differences.ranking, none, position, rank)
+  }
+
+  claim every at in 1..result.ranks.size { result.ranks[at - 1] < result.ranks[at] }
+
+  // It agrees with a sort there: every group's difference is listed, and the count is the matching
+  // group's size.
+  claim if 0 <= position <= 4_294_967_295 {
+    result.matching_count == @groups_at(position).count(group => group == track.matching)
+      and every group in @groups_at(position) { group >= track.matching or result.ranks.has(group) }
+  }
+
   own = u32.of(position) else return Letter { ranks: [], matching_count: 0 }
   letter.sum_up(letter.cells_at(own, @row_count(), @cover, @differences))
 }
@@ -391,7 +405,9 @@ fn Pileup.sorted_rows(self, sort: Sort) -> List<Int> {
 }
 
 fn Pileup.groups_at(self, position: Int) -> List<u32> {
-  claim result.size == @row_count()
+  claim result.size == @row_count() and every row, group in result {
+    letter.is_group(@differences.ranking, @reads, row, position, group)
+  }
 
   letter.cells_at(u32(position), @row_count(), @cover, @differences).map(cell => cell.best())
 }
