@@ -6,7 +6,6 @@ import parallel
 import ./census { support_of }
 import ./cover { Cover }
 import ./differences { Differences, Ranking, is_in_line, is_tally_of }
-import ./lone
 import ./stored { Span, StoredEdit, are_in_order }
 import ./track { blank, matching }
 import ./view { is_shown }

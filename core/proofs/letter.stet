@@ -11,23 +11,9 @@ proof fn winners_make_cell(ranking: Ranking, reads: [Span], row: Int, scale: Sca
     is_shown(ranking, reads, row, scale, 1, cell.on)
   claim is_cell(ranking, reads, row, scale.start, cell)
 
+  // A difference is at the letter just when it shows in its slot or on the letter itself.
   prove every each in ranking.edits {
     is_at(ranking, each, scale.start)
       == (ranking.is_drawn(scale, each, 0) or ranking.is_drawn(scale, each, 1))
-  } by {
-    window.covers_one_letter(
-      scale,
-      each.position,
-      lone.end_of(each.position, ranking.shape_of(each.change_number)),
-    )
-  }
-
-  prove every each in reads {
-    scale.covers(each.start, each.end, 1) == (each.start <= scale.start < each.end)
-      and if scale.covers(each.start, each.end, 0) {
-        each.start == each.end or each.start <= scale.start < each.end
-      }
-  } by {
-    window.covers_one_letter(scale, each.start, each.end)
   }
 }

@@ -5,9 +5,6 @@ part of sorting
 proof fn reordering_keeps_rows(reordered: [Int], rows: [Int], row_count: Int) {
   require is_permutation(reordered, rows), has_each_row(rows, row_count)
   claim has_each_row(reordered, row_count)
-
-  permutation_has_same_items(reordered, rows)
-  permutation_distinct(reordered, rows, row => row)
 }
 
 // No row of a group is between two that are next to each other in the order.

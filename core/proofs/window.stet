@@ -147,10 +147,3 @@ proof fn rounding_is_harmless(offset: Int, ratio: Int, width: Int, count: Int) {
   prove offset * (width << 64) <= offset * (ratio * count) <= offset * ((width << 64) + count)
   prove (column << 64) * count <= (offset * ratio) * count < ((column + 1) << 64) * count
 }
-
-// In a view of one letter, the first column is its slot, and the second is on the letter itself.
-internal proof fn covers_one_letter(scale: Scale, start: u32, end: u32) {
-  require scale.width == letter_width, scale.letter_count() == 1
-  claim scale.covers(start, end, 0) == (start == end == scale.start or start < scale.start < end)
-  claim scale.covers(start, end, 1) == (start <= scale.start < end)
-}
