@@ -37,7 +37,8 @@ That saves a picture, and prints `2 of 2 reads differ at 6`. If your package.ste
 | `reads.add(start, end, edits)` | Adds a read, or fails with a `BadRead`. Edits go from left to right, at positions on the reference. An insertion comes before the letter at its position. |
 | `Pileup.new(reads, spacing)` | Gives each read the highest row with room, leaving `spacing` letters (2 by default) between neighbors. |
 | `stack.draw(window, reference, style)` | Returns a `Picture`, which has `pixels`, `rgba()` and `png()`, or fails with a `BadWindow`. The optional `Style` sets heights and colors, and its `row_top` says where a row is. |
-| `stack.view(window)` | Returns the same content as data, for your own renderer or a tooltip: each column's depth, each row's runs, and how many reads were left out. |
+| `stack.view(window)` | Returns the same content as data, for your own renderer or a tooltip: each column's depth, each row's runs, which of the pileup's rows each is (`row_numbers`), and how many reads were left out. |
+| `stack.letter_at(position)` | Returns the `ranks` of all the differences at a letter, best first, and the `matching_count` of reads that cover it with none. It counts the whole pileup, and takes any position. |
 | `stack.difference(rank)` | Returns a difference and its support. Rank 0 has the most, and there are `difference_count()`. |
 | `stack.depth_at(position)`, `row_of(index)`, `row_count()`, `read_count()` | Answer for the whole pileup. |
 
@@ -47,7 +48,33 @@ The demo draws made-up reads at four zooms, into the current folder:
 
     stet build demo/main.stet -o tmp/demo && tmp/demo
 
+## Check a variant
+In a deep stack, a rare variant may be in none of the rows that fit. Ask what's at its letter, and sort the window there. With the pileup above, and `Sort` added to the import:
+
+```stet
+here = stack.letter_at(6)
+for rank in here.ranks {
+  difference = stack.difference(rank)
+  Console.print("{difference.support} reads have {difference.change}")
+}
+
+Console.print("{here.matching_count} reads match")
+
+sorted = Window { ..window, sort: Sort { position: 6, limit: 20 } }
+io.save("pileup.png", stack.draw(sorted, Reference { letters: "" }).png())
+```
+
+A difference is at a letter if it's a mismatch there, a gap that covers it, or an insertion just before it, even one at the end of its read. The letter to sort at needn't be in the window. Whole rows move, in both `view` and `draw`:
+1. First comes a group of rows for each difference at the letter, best rank first. A row with two there goes with the better one.
+2. Next comes the matching group, whose reads cover the letter with no difference.
+3. The remaining rows come last.
+
+Rows keep their old order within each of those. A `limit` stops a common variant from filling the picture: only that many rows of each group come first, the matching group's too. Those held back follow in the same order of groups, ahead of the remaining rows. By default there's no limit.
+
+`first_row` and `rows` count down the sorted order, which doesn't change as you pan or zoom. The reads left out are those in the window that aren't in the rows now shown. Depths, the summary, ranks, support, boldness, `row_of` and the picture's size don't depend on the sort.
+
 ## Limits
+- A sort's letter has to be from 0 to 4,294,967,295, and its limit at least 1. Both `view` and `draw` refuse any other, as `bad_sort`.
 - A window can be up to **16,777,216 pixels wide.** Both `view` and `draw` refuse a wider one, as `bad_width`.
 - A picture can have up to **268,435,456 pixels,** which take 1 GiB. `draw` refuses a larger one as `too_large`, if the window has no other fault. It never shrinks a picture to fit. `view` has no limit on rows or pixels.
 
@@ -67,8 +94,9 @@ From the top:
 - **The depth graph** counts every read, with or without a row. Where letters share a pixel, it's darkest up to their lowest depth, paler up to their mean, and palest up to their highest. A colored bar is as tall as the support for that column's strongest difference, but never taller than the column's highest depth.
 - **The summary** is that strongest difference, taken from all the reads, so one shows even if all of its reads are left out.
 - **The reference,** which is a plain line once letters share pixels.
+- **A mark under the letter that the stack is sorted at,** if it's sorted and the letter is in the window.
 - **The stack.** Matching letters are gray. A is green, C blue, G orange, T red and N slate. Gaps are black, and insertions purple. Once letters share pixels, a difference in one read is faint, and one in about a third of the reads at its position is solid.
-- **How many reads were left out** of the window, if any.
+- **How many reads were left out** of the window, if any. A sorted stack makes a rare variant look common, so at the right it also says, for example, "SORTED AT 1,600", if there's room for all of that.
 
 ## Speed
 These are from bench/sitting.stet on four cores. Each sample is added, packed, and browsed in 1,000 pictures at every zoom, 1,920 pixels wide and up to 80 rows deep. The whole sitting spends about 3.6 s in the package, and peaks at 380 MB, including its own reference of 64 MB.
@@ -83,26 +111,31 @@ These are from bench/sitting.stet on four cores. Each sample is added, packed, a
 
 A picture takes from 0.3 ms zoomed in to about 1.5 ms zoomed out. bench/main.stet has a harder shape too: 3.7 million reads in 1.1 million rows take 0.4 s to pack. Each row takes about 300 bytes. The slowest pictures that we know of have millions of different gaps that all recur and overlap, and take about 50 ms for each million.
 
+`letter_at` and each sorted view or picture look in every row of the pileup, however few are shown. In bench/main.stet, a sorted picture takes about 3 ms at 2,000 deep, and 0.1 s with 1.1 million rows.
+
 ## What's proved and what's tested
-These are proved of the code that ships, with its packed blocks and shortcuts, from `reads.add` to each answer. The claims are in core/reads.stet, core/stack.stet and core/window.stet.
+These are proved of the code that ships, with its packed blocks and shortcuts, from `reads.add` to each answer. The claims are in core/reads.stet, core/stack.stet and core/window.stet, with their terms for sorting in core/letter.stet and core/sorting.stet.
 - **Adding.** A read is accepted just when it's in range, in order and not empty, there's room for it, and its edits have letters, lie inside it and go from left to right without overlapping. Its start, end and edits are stored as given, apart from the case of their letters. A read that's refused changes nothing.
 - **Rows.** Reads in one row never overlap, and are at least `spacing` letters apart. Each read has the highest row with room for it.
 - **Depth.** `depth_at` counts every read that covers the letter. Each column of a view has the exact lowest, highest and total depth of its letters, whichever rows are shown.
 - **Support.** A difference is one that some read has, and its support is the number of reads that have it. No difference has more support than one with a better rank.
 - **Winners.** A view has just the rows that its window asks for. In each column, a row shows one of its own reads' differences there, and none of the others there has more support. If there's none, it shows matching letters just where it has a read. The summary does the same for the differences of all the reads. So no difference is lost, except to one with at least as much support.
+- **Sorting.** Sorting only reorders rows. Each row has exactly one place in the order, which is the same for any window with that letter and limit, and its runs are just what they are unsorted. A row's group is one of its differences at the letter, and none of its others there has more support. If it has none, it's in the matching group just when one of its reads covers the letter. The groups, and the rows that a limit holds back, are in the order given under Check a variant.
+- **Letters.** Each rank from `letter_at` is a difference that some read has at that letter, and they go from the best, with none twice. They include each group's difference, and `matching_count` is the number of rows in the matching group.
 - **Columns.** At any zoom, a read or a difference that reaches into the window gets at least one column, and one that doesn't gets none. It gets just the columns whose depth counts one of its letters, apart from the slot that's kept for an insertion. The quicker mapping that's used zoomed out gives the same columns.
 - **Pixels.** While letters are under seven pixels wide, each pixel on the middle line of a row or of the summary has the color of such a winner. Once letters share pixels, a difference in one read gets 15% of its color, and one in more reads gets from 30% to all of it. That's all of it just when a third of the reads at its position have it, and two more, and under half when one in a hundred does, or fewer.
-- **Windows.** `view` refuses a window just when it's out of range or empty, its width isn't from 1 to 16,777,216, or its `rows` or `first_row` is negative. `draw` refuses those too, and any other just when its picture would have over 268,435,456 pixels, which is the only time that it says `too_large`. A picture has its window's width, and the height given under Limits.
+- **Windows.** `view` refuses a window just when it's out of range or empty, its width isn't from 1 to 16,777,216, its `rows` or `first_row` is negative, or its sort's letter or limit is out of range. `draw` refuses those too, and any other just when its picture would have over 268,435,456 pixels, which is the only time that it says `too_large`. A picture has its window's width, and the height given under Limits.
 
 The proofs are about calls that return. That none panics on valid input is only tested, and indexes and arithmetic that aren't proved safe are checked at run time, as is that no label is cut off. So are two limits that no input should reach: on the size of a shelf of packed blocks, and on the number of differences. A view's memory grows with the runs in its rows, and nothing limits those.
 
 Only tested, mostly against a slow, plain version on generated reads (tests/):
 - Which reason a refusal gives, other than `too_many` and `too_large`.
 - That a refused window takes next to no memory.
-- Who wins a tie, and that no difference is listed under two ranks.
+- Who wins a tie, for a pixel or for a row's group, and that no difference is listed under two ranks.
+- That `letter_at` lists a difference whose every read has a better one there too, and that counting rows there comes to the same as counting reads.
 - That `row_count` has no rows to spare.
 - A view's `read_count` and `left_out`, and that neighboring runs with one winner are joined.
-- The rest of the picture: the depth graph's bars, the ruler, the reference, the count of reads left out, a row's other lines, and the whole stack once letters are seven pixels wide. So is a recurring difference's exact share of color between those limits.
+- The rest of the picture: the depth graph's bars, the ruler, the reference, the count of reads left out, a sort's mark and words, a row's other lines, and the whole stack once letters are seven pixels wide. So is a recurring difference's exact share of color between those limits.
 - The RGBA bytes and the PNG files. Python's zlib reads two files back too.
 
-The tests also cover what's proved, including windows below row 64, where rows are packed and counted in another way. test/large.stet checks the three main rules and the counts on two million reads, on several cores, and test/limits.stet tries the largest windows.
+The tests also cover what's proved, including windows below row 64, where rows are packed and counted in another way. test/large.stet checks the three main rules, the counts and the sorted order on two million reads, on several cores, and test/limits.stet tries the largest windows.
