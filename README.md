@@ -30,7 +30,13 @@ fn main() {
 }
 ```
 
-That saves a picture, and prints `2 of 2 reads differ at 6`. If your package.stet has a `limits` block, add `may edit pileup.png` to it. The package itself needs no permissions.
+That saves a picture, and prints:
+
+```text
+2 of 2 reads differ at 6
+```
+
+If your package.stet has a `limits` block, add `may edit pileup.png` to it. The package itself needs no permissions.
 
 | Call | What it does |
 |-|-|
@@ -44,12 +50,12 @@ That saves a picture, and prints `2 of 2 reads differ at 6`. If your package.ste
 
 A window's `rows` limits the stack, and its `first_row` scrolls it. An insertion is shown with the letter after it, so one at the very end of the reference needs a window one letter longer.
 
-The demo draws made-up reads at four zooms, into the current folder:
+The demo draws made-up reads at four zooms, into the current folder. Run it in the package's own folder, since `stet add` doesn't copy the demo or the benchmarks:
 
     stet build demo/main.stet -o tmp/demo && tmp/demo
 
 ## Check a variant
-In a deep stack, a rare variant may be in none of the rows that fit. Ask what's at its letter, and sort the window there. With the pileup above, and `Sort` added to the import:
+In a deep stack, a rare variant may be in none of the rows that fit. Ask what's at its letter, and sort the window there. Put these lines at the end of the `main` above, with `Sort` added to the import:
 
 ```stet
 here = stack.letter_at(6)
@@ -62,6 +68,14 @@ Console.print("{here.matching_count} reads match")
 
 sorted = Window { ..window, sort: Sort { position: 6, limit: 20 } }
 io.save("pileup.png", stack.draw(sorted, Reference { letters: "" }).png())
+```
+
+The program now saves a picture that says "SORTED AT 6", and prints:
+
+```text
+2 of 2 reads differ at 6
+2 reads have mismatch T
+0 reads match
 ```
 
 A difference is at a letter if it's a mismatch there, a gap that covers it, or an insertion just before it, even one at the end of its read. The letter to sort at needn't be in the window. Whole rows move, in both `view` and `draw`:

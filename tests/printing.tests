@@ -61,3 +61,19 @@ test "a change that's in no read prints as it was given" {
   expect "{Change.gap(-1)}" == "gap -1"
   expect "{Change.gap(Int.min_value())}" == "gap -9223372036854775808"
 }
+
+// Reads a change back from one of the three forms.
+fn parse(printed: Str) -> Change? {
+  (kind, after) = printed.cut(' ')
+  rest = try after
+  match kind {
+    "mismatch" => :mismatch(Base.all[try ["A", "C", "G", "T", "N"].find(rest)])
+    "gap" => :gap(try rest.to_int())
+    "insertion" => :insertion(rest)
+    else => none
+  }
+}
+
+test "any change prints in a form that says just what it is" (change: Change) {
+  expect parse("{change}") == change
+}
