@@ -15,6 +15,8 @@ None.
 9. No picture is made smaller, or has rows dropped, to fit the limit.
 10. Sorting only reorders rows. Paging through a sorted stack shows every row exactly once, with just what it shows unsorted.
 11. The sorted order depends only on the pileup, the letter and the limit, so panning and zooming never change it.
+12. Every example in README.md builds and runs as shown, in a project of its own that has added the package, and prints what README.md says.
+13. Printing a change is never refused, even for one that no read could have.
 
 ## Other rules
 - Positions fit in 32 bits, and a pileup holds just under 2^32 reads and as many edits. One pileup is for one reference sequence.

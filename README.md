@@ -78,6 +78,13 @@ The program now saves a picture that says "SORTED AT 6", and prints:
 0 reads match
 ```
 
+A change prints in one of three forms:
+- `mismatch T`, with its letter in upper case.
+- `gap 2`, with its length, which has no commas.
+- `insertion GG`, with all of its letters, however many.
+
+One from a pileup has its letters in upper case. One that you made prints as you gave it, even if no read could have it, as in `insertion gg` or `gap -1`.
+
 A difference is at a letter if it's a mismatch there, a gap that covers it, or an insertion just before it, even one at the end of its read. The letter to sort at needn't be in the window. Whole rows move, in both `view` and `draw`:
 1. First comes a group of rows for each difference at the letter, best rank first. A row with two there goes with the better one.
 2. Next comes the matching group, whose reads cover the letter with no difference.
@@ -151,5 +158,6 @@ Only tested, mostly against a slow, plain version on generated reads (tests/):
 - A view's `read_count` and `left_out`, and that neighboring runs with one winner are joined.
 - The rest of the picture: the depth graph's bars, the ruler, the reference, the count of reads left out, a sort's mark and words, a row's other lines, and the whole stack once letters are seven pixels wide. So is a recurring difference's exact share of color between those limits.
 - The RGBA bytes and the PNG files. Python's zlib reads two files back too.
+- How a change prints, and that the examples on this page build and print what it says. test/installed.py and test/readme.py try those in a project of its own that has added the package.
 
 The tests also cover what's proved, including windows below row 64, where rows are packed and counted in another way. test/large.stet checks the three main rules, the counts and the sorted order on two million reads, on several cores, and test/limits.stet tries the largest windows.

@@ -19,6 +19,19 @@ pub type Change =
   | gap(Int)         // The read lacks this many letters, from here on.
   | insertion(Text)  // The read has these extra letters, just before this position.
 
+pub Change is Shown {
+  fn text(self) -> Text {
+    // Any change can be printed, even one that no read could have.
+    claim never panics
+
+    match self {
+      :mismatch(base) => "mismatch {base.name.upper_ascii()}"
+      :gap(length) => "gap {length}"
+      :insertion(letters) => "insertion {letters}"
+    }
+  }
+}
+
 // The position is on the reference, and not within the read.
 pub data Edit { position: Int, change: Change }
 
