@@ -13,6 +13,7 @@ readme = (package / "README.md").read_text()
 fenced = re.compile(r"^```(\w*)\n(.*?)^```\n", re.M | re.S)
 indented = re.findall(r"^    (.*)", fenced.sub("", readme), re.M)
 commands = [line for line in indented if line.startswith("stet ")]
+formulas = [line for line in indented if line not in commands]
 
 
 def extended(program, imported, lines):
@@ -74,6 +75,25 @@ def check_examples(project):
     assert pictures == [(480, 147, ""), (480, 147, sorted_at_6)], pictures
 
 
+def check_formulas(project):
+    """They give a picture's height and a page's rows, in the default style and the tallest."""
+    *height, page_rows = formulas
+    first_program, printed = next(examples())
+    for style, expected in [
+        ("Style {}", "147 147 55911\n"),
+        ("Style { row_height: 65_535, graph_height: 65_535 }", "196672 196672 7\n"),
+    ]:
+        lines = "\n".join([
+            f"style = {style}",
+            *height,
+            f"page_rows = {page_rows}",
+            'drawn = stack.draw(window, Reference { letters: "" }, style)',
+            'Console.print("{height} {drawn.height} {page_rows}")\n',
+        ])
+        output = build_and_run(project, extended(first_program, ["Style"], lines))
+        assert output == printed + expected, output
+
+
 def check_commands():
     """These are for the package's own folder, and they write there, so they get a copy of it."""
     assert commands
@@ -89,5 +109,6 @@ with new_project() as project:
     settings = project / "package.stet"
     settings.write_text(re.sub(r"\nlimits .*\n", rf"\g<0>  {permission}\n", settings.read_text()))
     check_examples(project)
+    check_formulas(project)
 
 check_commands()
