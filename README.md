@@ -102,7 +102,7 @@ Rows keep their old order within each of those. A `limit` stops a common variant
 A picture is as wide as its window. Only the rows that the pileup really has add to its height:
 
     shown  = min(window.rows, max(stack.row_count() - window.first_row, 0))
-    height = 67 + style.graph_height + shown * style.row_height
+    height = 67 + Int(style.graph_height) + shown * style.row_height
 
 So to draw a deep stack in pages, give each window at most this many `rows`, and raise `first_row` by as many each time:
 
