@@ -1,15 +1,16 @@
 # Notes
 
 ## Open questions about the spec
-None.
+- Should a long insertion's mark cover a neighboring difference that more reads have? The ticket asks for five pixels, but SPEC.md gives a pixel to the difference with the most reads (rules 4 and 5). For now the mark leaves that column as it was, so one read's insertion can't hide a real variant.
+- Should a long insertion that loses its own column have a mark? The ticket marks one only where it already shows, so for now it has none. With noisy reads that's common in the summary, where an error in any read can take the column.
 
 ## Rules that must always hold
 1. Reads in one row never overlap.
 2. A read is only left out for lack of rows: it always gets the highest row that has room for it.
 3. The depth graph counts every read exactly, including those left out for lack of rows.
-4. Where differences compete for a pixel, the one supported by the most reads wins.
+4. Where differences compete for a pixel, the one supported by the most reads wins. That goes for the pixels of a long insertion's mark too.
 5. No difference is lost at any zoom, except to one with at least as much support. That holds even if all of its reads are left out.
-6. Nothing is drawn that isn't in the reads.
+6. Nothing is drawn that isn't in the reads, though a long insertion's mark is wider than the insertion, and may stick out past its read.
 7. A read that makes no sense is refused, and changes nothing.
 8. A window is refused just when it's out of range or empty, its width isn't from 1 to 16,777,216, its `rows` or `first_row` is negative, or it sorts at a letter outside 0 to 4,294,967,295 or with a limit under 1, or when `draw` would make a picture of over 268,435,456 pixels, however far over that is.
 9. No picture is made smaller, or has rows dropped, to fit the limit.
@@ -23,7 +24,7 @@ None.
 - A read counts toward the depth inside its own gap.
 - A pixel that letters share has their lowest, highest and total depth, so neither a hole nor a spike is averaged away.
 - Support is the number of reads with the same change at the same position, even those left out for lack of rows. A gap that an aligner put at two places in a repeat is two differences.
-- A tie goes to the difference that starts furthest left, and then to the one added first.
+- A tie goes to the difference that starts furthest left, and then to the one added first. But beside a long insertion's own column, a tie goes to its mark.
 - An insertion goes with the letter after it, so windows that lie end to end show it just once.
 - Rows are chosen once for all the reads, so a read keeps its row as the window pans and zooms.
 - Neighbors in a row are at least one letter apart, but zoomed out they can share a pixel.
@@ -31,7 +32,10 @@ None.
 - Edits are taken as given. A mismatch isn't compared with the reference, and two gaps that touch aren't joined.
 - Once letters are four pixels wide, an insertion has its own columns between two letters. Below that, it competes for the columns of the letter after it.
 - A zoomed-out pixel shows a read if any of its letters has one. A gap of under four pixels is drawn solid.
-- A difference's share of the reads, which sets how bold it is zoomed out, is the same at every zoom. It's taken at a gap's first letter, and at the deeper of the two letters beside an insertion. Any difference in just two reads has 30% of its color, even if those are all the reads there.
+- A difference's share of the reads, which sets how bold it is zoomed out, is the same at every zoom. It's taken at a gap's first letter, and at the deeper of the two letters beside an insertion. Any difference in just two reads has 30% of its color, even if those are all the reads there, unless it's a long insertion.
+- An insertion of 50 letters or more is long. Once letters share pixels, one that wins its column in a row or in the summary has a mark there: that column and two on each side, as tall as a mismatch, in all of the color for insertions. It's cut off at the picture's edges, and isn't in the depth graph or in a view.
+- A mark skips just the columns whose difference has more support than its own insertion, and goes on beyond them. Marks that overlap don't add up their support.
+- What a mark leaves of a gap is drawn as it would be with no mark, so it can be a thin line of under four pixels.
 - The depth graph is scaled to the window's highest depth, which is written above it. Bars are rounded up to whole pixels, so one read always shows.
 - A number is never cut off. In a narrow picture, the highest depth and the count of reads left out lose their words, and then aren't written at all.
 - An insertion at the end of its reads is over the next letter's depth, so it has no bar in the graph if no read covers that letter. The summary still shows it.
