@@ -7,7 +7,7 @@ part proofs/lone
 
 import masks
 import ./packed { Lanes, block_size }
-import ./reads { Shape, insertion_kind }
+import ./reads { Shape, is_insertion }
 import ./search
 import ./shelves { Place, Shelves }
 import ./track { matching }
@@ -132,7 +132,7 @@ internal inline fn Store.mark_at(self, marks: Unpacked, k: Int) -> (u32, Shape) 
 }
 
 internal spec fn end_of(position: u32, shape: Shape) -> u32 {
-  u32(min(position + shape.overhang + Int(shape.kind != insertion_kind), 0xffff_ffff))
+  u32(min(position + shape.overhang + Int(not is_insertion(shape.kind)), 0xffff_ffff))
 }
 
 // Whether a change at a position is drawn in a column.

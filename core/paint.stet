@@ -11,7 +11,7 @@ import ./cover { Cover }
 import ./depth { Depth }
 import ./differences { Differences, is_strength }
 import ./picture { Color, Picture, Rectangle, blend, glyph_height, glyph_width, is_mix, text_width }
-import ./reads { Base, Change, gap_kind, insertion_kind }
+import ./reads { Base, Change, gap_kind, is_insertion, kind_count }
 import ./stored { Span }
 import ./track { blank, matching }
 import ./view { Line, is_shown }
@@ -161,7 +161,7 @@ spec fn middle_of_row(style: Style) -> Int { (style.row_height - Int(style.row_h
 internal spec fn is_unlettered(scale: Scale) -> Bool { scale.width / scale.letter_count() < 7 }
 
 // Each kind of change at each strength, from 0 to 100 percent.
-type Palette = [[Color; 101]; 7]
+type Palette = [[Color; 101]; kind_count]
 
 type Painter {
   scene: read Scene,
@@ -171,7 +171,7 @@ type Painter {
   // The highest depth in the window.
   peak: Int,
 }
-  claim every kind in 0..7 {
+  claim every kind in 0..kind_count {
     every percent in 0..101 {
       is_mix(
         @palette[kind][percent],
@@ -263,8 +263,8 @@ fn Painter.band(self, edit band: [Color], index: Int, reference: Reference) {
 simd fn Painter.new(scene: Scene, style: Style) -> Painter {
   claim identical(result.scene, scene) and result.scale == scene.scale and result.style == style
 
-  var palette: Palette = [[0; 101]; 7], peak = 0
-  for kind in 0..7 {
+  var palette: Palette = [[0; 101]; kind_count], peak = 0
+  for kind in 0..kind_count {
     color = style.colors.of(u8(kind))
     for percent in 0..101 {
       palette[kind][percent] = blend(color, style.colors.matching, percent)
@@ -510,8 +510,8 @@ inline fn Painter.color_lone(self, edit pixels: [Color], line: Line) {
   }
 
   percent = if @letters_share_pixels() { lone_percent } else { 100 }
-  var inks = [Color(0); 8]
-  for kind in 0..7 { inks[kind] = @palette[kind][percent] }
+  var inks = [Color(0); kind_count]
+  for kind in 0..kind_count { inks[kind] = @palette[kind][percent] }
 
   (background, gray) = (@style.colors.background, @style.colors.matching)
   (winners, kinds) = (line.winners[..pixels.size], line.kinds[..pixels.size])
@@ -580,7 +580,7 @@ fn Painter.decorate(self, edit band: [Color], run: Range, height: Int, kind: u8)
     inset = (height - 1) / 2 - height / 8
     @fill(edit band, run, 0, inset, background)
     @fill(edit band, run, height - inset, height, background)
-  } else if kind != insertion_kind and @has_room_for_letters(height) {
+  } else if not is_insertion(kind) and @has_room_for_letters(height) {
     @write_base(edit band, kind, run, height, background)
   }
 }
@@ -597,5 +597,5 @@ fn Painter.write_base(self, edit band: [Color], base: Int, cell: Range, height: 
 }
 
 fn Colors.of(self, kind: u8) -> Color {
-  if kind == gap_kind { @gap } else if kind == insertion_kind { @insertion } else { @bases[kind] }
+  if kind == gap_kind { @gap } else if is_insertion(kind) { @insertion } else { @bases[kind] }
 }

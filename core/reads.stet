@@ -337,23 +337,30 @@ fn Change.span(self) -> Int {
   }
 }
 
-// What drawing needs to know of a change. Its kind is a mismatch's Base, or one of the two below.
+// What drawing needs to know of a change. Its kind is a mismatch's Base, or one of the three below.
 // `overhang` is how many letters it covers after its first.
 internal data Shape { overhang: u32, kind: u8 }
-  where kind <= insertion_kind and (kind == gap_kind or overhang == 0)
+  where kind <= long_insertion_kind and (kind == gap_kind or overhang == 0)
 
 internal const gap_kind: u8 = 5
 internal const insertion_kind: u8 = 6
+internal const long_insertion_kind: u8 = 7
+internal const kind_count = 8
+
+// An insertion of this many letters or more is long.
+const long_insertion_letters = 50
+
+internal inline fn is_insertion(kind: u8) -> Bool { kind >= insertion_kind }
 
 internal spec fn Shape.is_of(self, change: Change) -> Bool {
-  @kind == kind_of(change) and @overhang + Int(@kind != insertion_kind) == letters_under(change)
+  @kind == kind_of(change) and @overhang + Int(not is_insertion(@kind)) == letters_under(change)
 }
 
 internal spec fn kind_of(change: Change) -> Int {
   match change {
     :mismatch(base) => Int(base)
     :gap(_) => gap_kind
-    :insertion(_) => insertion_kind
+    :insertion(letters) => if letters.size >= 50 { long_insertion_kind } else { insertion_kind }
   }
 }
 
@@ -363,8 +370,11 @@ internal fn Change.shape(self) -> Shape {
   match self {
     :mismatch(base) => Shape { overhang: 0, kind: u8(Int(base)) }
     :gap(length) => Shape { overhang: u32(length - 1), kind: gap_kind }
+    :insertion(letters) if letters.size >= long_insertion_letters => {
+      Shape { overhang: 0, kind: long_insertion_kind }
+    }
     :insertion(_) => Shape { overhang: 0, kind: insertion_kind }
   }
 }
 
-internal fn Shape.span(self) -> u32 { @overhang + u32(Int(@kind != insertion_kind)) }
+internal fn Shape.span(self) -> u32 { @overhang + u32(Int(not is_insertion(@kind))) }

@@ -18,21 +18,40 @@ pub fn random_reads(seed: u32, most: Int = 120) -> List<Read> {
   stride = [1, 2, 6, 40][rng.below(4)]
   longest = [1, 8, 30, 150][rng.below(4)]
   noise = [0.0, 0.02, 0.1, 0.6][rng.below(4)]
+  insertions = random_insertions(seed)
   var start = if rng.chance(0.2) { 0xffff_ffff - most * (stride - 1) - longest } else { 0 }
   for _ in 0..rng.below(most + 1) {
     end = start + 1 + rng.below(longest)
-    sample.push(Read { start, end, edits: random_edits(edit rng, start, end, noise) })
+    sample.push(Read { start, end, edits: random_edits(edit rng, start, end, noise, insertions) })
     start += rng.below(stride)
   }
 
   sample
 }
 
-fn random_edits(edit rng: random.Rng, start: Int, end: Int, noise: F64) -> List<Edit> {
+pub fn insertion_of(length: Size) -> Change { :insertion("A".repeat(length)) }
+
+// Half of the seeds have long insertions, and one that's a letter short of long.
+fn random_insertions(seed: u32) -> List<Change> {
+  var rng = random.stream(seed, 5)
+  if rng.chance(0.5) {
+    return [insertion_of(49), insertion_of(50), insertion_of(51)]
+  }
+
+  [:insertion("A"), :insertion("C"), :insertion("AC")]
+}
+
+fn random_edits(
+  edit rng: random.Rng,
+  start: Int,
+  end: Int,
+  noise: F64,
+  insertions: [Change],
+) -> List<Edit> {
   var edits = List<Edit>(), position = start
   while position <= end {
     if rng.chance(noise / 3.0) {
-      edits.push(Edit { position, change: :insertion(["A", "C", "AC"][rng.below(3)]) })
+      edits.push(Edit { position, change: insertions[rng.below(insertions.size)] })
     }
 
     var length = 1
@@ -71,11 +90,12 @@ pub fn random_window(seed: u32, sample: [Read]) -> Window {
 pub fn deep_reads(seed: u32) -> List<Read> {
   var rng = random.new(seed), sample = List<Read>(), start = rng.below(3)
   noise = [0.0, 0.03, 0.3][rng.below(3)]
+  insertions = random_insertions(seed)
   for _ in 0..1 + rng.below(3) {
     for _ in 0..110 + rng.below(150) {
       start += Int(rng.chance(0.05))
       end = start + 6 + rng.below(12)
-      sample.push(Read { start, end, edits: random_edits(edit rng, start, end, noise) })
+      sample.push(Read { start, end, edits: random_edits(edit rng, start, end, noise, insertions) })
     }
 
     start += rng.below(25)

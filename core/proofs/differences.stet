@@ -8,7 +8,7 @@ spec fn tally_of(mark: Mark) -> Tally {
 
 spec fn Ranking.letters_of(self, change_number: Int) -> Int { letters_in(@shape_of(change_number)) }
 
-spec fn letters_in(shape: Shape) -> Int { shape.overhang + Int(shape.kind != reads.insertion_kind) }
+spec fn letters_in(shape: Shape) -> Int { shape.overhang + Int(not reads.is_insertion(shape.kind)) }
 
 // The recurring differences of the first `count` sections.
 spec fn recurring_in(censuses: [Census], count: Int) -> [Tally] {

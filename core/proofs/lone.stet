@@ -224,7 +224,7 @@ spec fn shape_of(shapes: [Shape], mark: Mark) -> Shape {
 internal spec fn can_be_drawn(shapes: [Shape], mark: Mark) -> Bool {
   mark.number < matching
     and mark.change_number < shapes.size
-    and last_letter(shapes, mark) + Int(shape_of(shapes, mark).kind != insertion_kind)
+    and last_letter(shapes, mark) + Int(not is_insertion(shape_of(shapes, mark).kind))
       <= 0xffff_ffff
 }
 
