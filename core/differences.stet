@@ -10,7 +10,7 @@ import ./census { Census, Tally, is_row, support_of }
 import ./counting { below, seen }
 import ./depth { Profile, depth_of }
 import ./lone { Mark, Store, Unpacked }
-import ./reads { Change, Shape, are_edits }
+import ./reads { Change, Shape, are_edits, long_insertion_kind }
 import ./rows { Packing }
 import ./sections { Section }
 import ./shelves { Shelves }
@@ -33,6 +33,8 @@ internal type Differences {
   internal readonly recurring: List<Tally>,
   internal readonly looks: List<Look>,
   internal readonly size: Int,
+  // Without one, painting needn't look for any.
+  internal readonly has_long_insertion: Bool,
   rows: List<Marks>,
   // Every difference once, whichever rows its reads are in.
   summary: Marks,
@@ -166,11 +168,13 @@ internal fn Differences.new(
     Look { kind: shapes[tally.change_number].kind, percent }
   })
 
+  has_long_insertion = shapes.any(shape => shape.kind == long_insertion_kind)
   store = Store { shelves: Shelves { bytes }, shapes }
   Differences {
     recurring,
     looks,
     size,
+    has_long_insertion,
     rows,
     summary,
     store,
@@ -410,6 +414,11 @@ internal fn Differences.get(self, rank: Int) -> Difference {
     change: @changes[marks.changes[k]],
     support: 1,
   }
+}
+
+// The support of a difference, without unpacking it if it's a lone one.
+internal inline fn Differences.support(self, rank: u32) -> u32 {
+  @recurring.get(rank)?.support else 1
 }
 
 // An edit is in a row if its read is, and every edit is in the summary, whose row is none.

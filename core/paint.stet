@@ -11,7 +11,7 @@ import ./cover { Cover }
 import ./depth { Depth }
 import ./differences { Differences, is_strength }
 import ./picture { Color, Picture, Rectangle, blend, glyph_height, glyph_width, is_mix, text_width }
-import ./reads { Base, Change, gap_kind, is_insertion, kind_count }
+import ./reads { Base, Change, gap_kind, is_insertion, kind_count, long_insertion_kind }
 import ./stored { Span }
 import ./track { blank, matching }
 import ./view { Line, is_shown }
@@ -31,6 +31,9 @@ const narrowest_line = 4
 // How much of its color a difference in one read gets once letters share pixels. Otherwise stray
 // errors would fill a wide window, and hide the differences that recur.
 const lone_percent = 15
+
+// How many columns a long insertion's mark has on each side of its own.
+const mark_reach = 2
 
 // The reference's letters from `start` on, in either case. It can be just the part that's on show.
 pub data Reference { letters: [u8], start: u32 = 0 }
@@ -372,7 +375,7 @@ simd fn Painter.graph(self, edit band: [Color]) {
     (highests[x], means[x]) = (@height_of(depth.highest), @height_of(depth.mean_rounded_up()))
     lowests[x] = @height_of(depth.lowest)
     if @scene.summary.winners[x] < matching {
-      support = @scene.differences.recurring.get(@scene.summary.winners[x])?.support else 1
+      support = @scene.differences.support(@scene.summary.winners[x])
 
       // An insertion at the end of its reads can have more support than the next letter has depth,
       // and the graph mustn't show more reads than there are.
@@ -480,17 +483,53 @@ simd fn Painter.line(self, edit band: [Color], line: Line, height: Int) {
   picture.repeat_line(edit band, width)
   prove picture.has_line(band, height / 2, colored)
 
-  if height < 3 { return }
+  if height >= 3 { @decorate_wide_runs(edit band, line, height) }
+
+  // The marks go on last, so that they're solid over a gap's thin line.
+  if @scene.differences.has_long_insertion and @letters_share_pixels() {
+    picture.fill_columns(edit band, width, @marked_columns(line), @style.colors.insertion)
+  }
+}
+
+// The columns of the line's long insertions' marks. One that's in several marks may come more than
+// once.
+simd fn Painter.marked_columns(self, line: Line) -> List<u32> {
+  differences = @scene.differences
+  var columns = List<u32>()
+  recurring_count = u32(differences.recurring.size)
+  for group in 0..@scale.width.ceil_div(64) {
+    first = 64 * group
+    (winners, kinds) = (line.winners[first..first + 64], line.kinds[first..first + 64])
+    var maybe_long =
+      masks.bitmask_x64(k => (winners[k] < recurring_count) | (kinds[k] == long_insertion_kind))
+    while maybe_long != 0 {
+      own = first + masks.first_set_bit(maybe_long)
+      maybe_long = masks.clear_first_set_bit(maybe_long)
+      if @kind_at(line, own) == long_insertion_kind { @add_mark(edit columns, line, own) }
+    }
+  }
+
+  columns
+}
+
+// A mark skips any column whose difference has more support, since that one has won it.
+fn Painter.add_mark(self, edit columns: List<u32>, line: Line, own: Int) {
+  support = @scene.differences.support(line.winners[own])
+  for x in max(own - mark_reach, 0)..min(own + mark_reach + 1, @scale.width) {
+    winner = line.winners[x]
+    if winner >= matching or @scene.differences.support(winner) <= support { columns.push(u32(x)) }
+  }
+}
+
+inline fn Painter.decorate_wide_runs(self, edit band: [Color], line: Line, height: Int) {
   var right = 0
-  for group in 0..width.ceil_div(64) {
+  for group in 0..@scale.width.ceil_div(64) {
     first = 64 * group
     winners = line.winners[first..first + 64 + narrowest_line]
     var maybe_wide = masks.bitmask_x64(
       k => (winners[k] < matching) & (winners[k] == winners[k + narrowest_line - 1])
     )
     while maybe_wide != 0 {
-      invariant if is_unlettered(@scale) { picture.has_line(band, height / 2, colored) }
-
       left = first + masks.first_set_bit(maybe_wide)
       maybe_wide = masks.clear_first_set_bit(maybe_wide)
       if left < right { continue }

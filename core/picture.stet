@@ -58,6 +58,14 @@ internal fn fill(edit band: [Color], width: Int, area: Rectangle, color: Color) 
   for y in area.top..area.bottom { band.chunk(y, width)[area.left..area.right].fill(color) }
 }
 
+// Fills these columns from the top of the band to the bottom.
+internal fn fill_columns(edit band: [Color], width: Int, columns: [u32], color: Color) {
+  for y in 0..band.size / width {
+    edit pixels = band.chunk(y, width)
+    for x in columns { pixels[x] = color }
+  }
+}
+
 // Line `y` of the band has these pixels.
 internal spec fn has_line(band: [Color], y: Int, pixels: [Color]) -> Bool {
   at = y * pixels.size

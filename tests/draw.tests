@@ -58,6 +58,11 @@ test "each row's pixels show what the plain version says" (seed: u32, row_height
       column = List.filled_by(row_height, y => picture.line(top + y)[x])
       shown = column.filter(color => color != colors.background)
       expect shown.all(color => color == shown[0])
+      if plain_paint.is_marked(runs, ranked, window, x) {
+        expect shown[0] == colors.insertion
+        continue
+      }
+
       run = runs.first_where(each => each.left <= x < each.right) else {
         expect shown.is_empty()
         continue

@@ -189,6 +189,27 @@ fn Painter.band(self, edit picture: Canvas, runs: [Run], top: Int, height: Int) 
       else => {}
     }
   }
+
+  for x in 0..@window.width {
+    if is_marked(runs, @ranked, @window, x) {
+      picture.fill(x, top, x + 1, top + height, @style.colors.insertion)
+    }
+  }
+}
+
+// Zoomed out, a column is marked if an insertion of 50 letters or more shows within two columns of
+// it, unless more reads have what it shows itself.
+pub fn is_marked(runs: [Run], ranked: [Difference], window: Window, x: Int) -> Bool {
+  if window.end - window.start <= window.width { return false }
+  own_rank = runs.first_where(run => run.left <= x < run.right)?.rank
+  own_support = if own_rank is some(rank) { ranked[rank].support } else { 0 }
+  runs.any(run => {
+    Difference { change, support, .. } = ranked[run.rank else return false]
+    change is :insertion(letters)
+      and letters.size >= 50
+      and (x - run.left).abs() <= 2
+      and support >= own_support
+  })
 }
 
 fn Painter.letters_share_pixels(self) -> Bool { (@window.end - @window.start) > @window.width }
