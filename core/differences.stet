@@ -53,6 +53,7 @@ internal type Differences {
     @looks[rank].kind == @ranking.shape_of(tally.change_number).kind
       and is_strength(@reads, tally, @changes[tally.change_number], @looks[rank].percent)
   }
+  claim @has_long_insertion == @ranking.shapes.any(shape => shape.kind == long_insertion_kind)
   claim @ranking.are_marks(@summary, none) and @ranking.lists_all(@summary.lone, @size)
   claim every row, marks in @rows { @ranking.are_marks(marks, row) }
 

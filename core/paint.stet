@@ -10,7 +10,9 @@ import parallel
 import ./cover { Cover }
 import ./depth { Depth }
 import ./differences { Differences, is_strength }
-import ./picture { Color, Picture, Rectangle, blend, glyph_height, glyph_width, is_mix, text_width }
+import ./picture {
+  Color, Picture, Rectangle, blend, glyph_height, glyph_width, has_column, is_mix, text_width,
+}
 import ./reads { Base, Change, gap_kind, is_insertion, kind_count, long_insertion_kind }
 import ./stored { Span }
 import ./track { blank, matching }
@@ -115,6 +117,41 @@ spec fn color_for(colors: Colors, change: Change) -> Color {
   }
 }
 
+// The winner is an insertion of 50 letters or more.
+spec fn is_long(differences: Differences, winner: u32) -> Bool {
+  tally = differences.ranking.tallies.get(winner) else return false
+  differences.changes.get(tally.change_number) is some(:insertion(letters)) and letters.size >= 50
+}
+
+spec fn support_for(differences: Differences, winner: u32) -> Int {
+  differences.ranking.tallies.get(winner)?.support else 0
+}
+
+// A long insertion has won the column `own`, at most two from `x`, and what has won `x` has no more
+// support.
+spec fn is_in_mark(differences: Differences, winners: [u32], own: Int, x: Int) -> Bool {
+  0 <= own < winners.size
+    and 0 <= x < winners.size
+    and own - 2 <= x <= own + 2
+    and is_long(differences, winners[own])
+    and support_for(differences, winners[x]) <= support_for(differences, winners[own])
+}
+
+// Once letters share pixels, one in a long insertion's mark has all of the color for insertions.
+// Any other has its own winner's color.
+spec fn is_pixel(
+  differences: Differences,
+  colors: Colors,
+  scale: Scale,
+  winners: [u32],
+  x: Int,
+  pixel: Color,
+) -> Bool {
+  is_marked = any own in 0..scale.width { is_in_mark(differences, winners, own, x) }
+  if is_marked and scale.letter_count() > scale.width { return pixel == colors.insertion }
+  0 <= x < winners.size and is_painted(differences, colors, scale, winners[x], pixel)
+}
+
 // The line of pixels that begins at `at` shows a row, or the summary if that's none.
 internal spec fn is_line_painted(
   differences: Differences,
@@ -125,11 +162,24 @@ internal spec fn is_line_painted(
   pixels: [Color],
   at: Int,
 ) -> Bool {
-  0 <= at <= pixels.size - scale.width and every x in 0..scale.width {
-    any winner: u32 {
-      is_shown(differences.ranking, reads, row, scale, x, winner)
-        and is_painted(differences, colors, scale, winner, pixels[at + x])
+  0 <= at <= pixels.size - scale.width and any winners: List<u32> {
+    are_shown(differences, reads, row, scale, winners) and every x in 0..scale.width {
+      is_pixel(differences, colors, scale, winners, x, pixels[at + x])
     }
+  }
+}
+
+spec fn are_shown(
+  differences: Differences,
+  reads: [Span],
+  row: Int?,
+  scale: Scale,
+  winners: [u32],
+) -> Bool {
+  opaque
+
+  winners.size >= scale.width and every x in 0..scale.width {
+    is_shown(differences.ranking, reads, row, scale, x, winners[x])
   }
 }
 
@@ -472,7 +522,9 @@ simd fn Painter.line(self, edit band: [Color], line: Line, height: Int) {
     can_be_painted(@scene.differences, @scale, line)
   claim 0 <= middle <= band.size - @scale.width
   claim if is_unlettered(@scale) {
-    every x in 0..@scale.width { @is_ink(line.winners[x], band[middle + x]) }
+    every x in 0..@scale.width {
+      is_pixel(@scene.differences, @style.colors, @scale, line.winners, x, band[middle + x])
+    }
   }
 
   width = @scale.width
@@ -484,28 +536,54 @@ simd fn Painter.line(self, edit band: [Color], line: Line, height: Int) {
   prove picture.has_line(band, height / 2, colored)
 
   if height >= 3 { @decorate_wide_runs(edit band, line, height) }
+  prove if is_unlettered(@scale) {
+    every x in 0..width { @is_ink(line.winners[x], band[middle + x]) }
+  }
+
+  prove every own in 0..width {
+    if is_long(@scene.differences, line.winners[own]) { @scene.differences.has_long_insertion }
+  } by {
+    kind_says_if_long(@scene.differences, line.winners[own])
+  }
 
   // The marks go on last, so that they're solid over a gap's thin line.
   if @scene.differences.has_long_insertion and @letters_share_pixels() {
-    picture.fill_columns(edit band, width, @marked_columns(line), @style.colors.insertion)
+    columns = @marked_columns(line)
+    spec unmarked = band
+    picture.fill_columns(edit band, width, columns, @style.colors.insertion)
+    prove picture.is_filled(unmarked, band, middle, width, columns, @style.colors.insertion)
   }
 }
 
 // The columns of the line's long insertions' marks. One that's in several marks may come more than
 // once.
 simd fn Painter.marked_columns(self, line: Line) -> List<u32> {
+  proved require can_be_painted(@scene.differences, @scale, line)
+  claim every x in 0..@scale.width {
+    has_column(result, x)
+      == any own in 0..@scale.width { is_in_mark(@scene.differences, line.winners, own, x) }
+  }
+
   differences = @scene.differences
   var columns = List<u32>()
   recurring_count = u32(differences.recurring.size)
   for group in 0..@scale.width.ceil_div(64) {
+    invariant @has_marks(line, columns, 64 * group, 0)
+
     first = 64 * group
     (winners, kinds) = (line.winners[first..first + 64], line.kinds[first..first + 64])
     var maybe_long =
       masks.bitmask_x64(k => (winners[k] < recurring_count) | (kinds[k] == long_insertion_kind))
     while maybe_long != 0 {
+      invariant @has_marks(line, columns, first + 64, maybe_long)
+
       own = first + masks.first_set_bit(maybe_long)
       maybe_long = masks.clear_first_set_bit(maybe_long)
-      if @kind_at(line, own) == long_insertion_kind { @add_mark(edit columns, line, own) }
+      if own < @scale.width
+          and line.winners[own] < matching
+          and @kind_at(line, own) == long_insertion_kind {
+        @add_mark(edit columns, line, own)
+      }
     }
   }
 
@@ -514,6 +592,13 @@ simd fn Painter.marked_columns(self, line: Line) -> List<u32> {
 
 // A mark skips any column whose difference has more support, since that one has won it.
 fn Painter.add_mark(self, edit columns: List<u32>, line: Line, own: Int) {
+  proved require can_be_painted(@scene.differences, @scale, line)
+  proved require 0 <= own < @scale.width, is_long(@scene.differences, line.winners[own])
+  claim every x in 0..@scale.width {
+    has_column(columns, x)
+      == (has_column(old columns, x) or is_in_mark(@scene.differences, line.winners, own, x))
+  }
+
   support = @scene.differences.support(line.winners[own])
   for x in max(own - mark_reach, 0)..min(own + mark_reach + 1, @scale.width) {
     winner = line.winners[x]
@@ -522,6 +607,15 @@ fn Painter.add_mark(self, edit columns: List<u32>, line: Line, own: Int) {
 }
 
 inline fn Painter.decorate_wide_runs(self, edit band: [Color], line: Line, height: Int) {
+  proved require height >= 3
+
+  spec middle = height / 2 * @scale.width
+  claim if is_unlettered(@scale) {
+    every at, pixel in band {
+      not middle <= at < middle + @scale.width or pixel == (old band)[at]
+    }
+  }
+
   var right = 0
   for group in 0..@scale.width.ceil_div(64) {
     first = 64 * group

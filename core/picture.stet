@@ -60,9 +60,48 @@ internal fn fill(edit band: [Color], width: Int, area: Rectangle, color: Color) 
 
 // Fills these columns from the top of the band to the bottom.
 internal fn fill_columns(edit band: [Color], width: Int, columns: [u32], color: Color) {
+  proved require width > 0
+  claim every y in 0..band.size / width {
+    is_filled(old band, band, y * width, width, columns, color)
+  }
+
+  spec before = band
   for y in 0..band.size / width {
-    edit pixels = band.chunk(y, width)
-    for x in columns { pixels[x] = color }
+    invariant every done in 0..y { is_filled(before, band, done * width, width, columns, color) }
+    invariant every at in y * width..band.size { band[at] == before[at] }
+
+    fill_pixels(edit band.chunk(y, width), columns, color)
+  }
+}
+
+inline fn fill_pixels(edit pixels: [Color], columns: [u32], color: Color) {
+  claim is_filled(old pixels, pixels, 0, pixels.size, columns, color)
+
+  spec before = pixels
+  for at, x in columns {
+    invariant is_filled(before, pixels, 0, pixels.size, columns[..at], color)
+
+    pixels[x] = color
+  }
+}
+
+internal spec fn has_column(columns: [u32], x: Int) -> Bool {
+  any each in columns { each == x }
+}
+
+// In the line that begins at `at`, just these columns have changed, to this color.
+internal spec fn is_filled(
+  before: [Color],
+  after: [Color],
+  at: Int,
+  width: Int,
+  columns: [u32],
+  color: Color,
+) -> Bool {
+  opaque
+
+  0 <= at <= before.size - width and after.size == before.size and every x in 0..width {
+    after[at + x] == if has_column(columns, x) { color } else { before[at + x] }
   }
 }
 

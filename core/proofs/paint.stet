@@ -110,6 +110,29 @@ spec fn can_be_painted(differences: Differences, scale: Scale, line: Line) -> Bo
   }
 }
 
+proof fn kind_says_if_long(differences: Differences, winner: u32) {
+  spec ranking = differences.ranking
+  claim is_long(differences, winner)
+    == (winner < ranking.tallies.size and ranking.kind_of(winner) == long_insertion_kind)
+  claim if is_long(differences, winner) { differences.has_long_insertion }
+}
+
+// Each of the columns is in a mark. They have all of those of the long insertions before `end`,
+// apart from any among the last 64 whose bit is still set in `waiting`.
+spec fn Painter.has_marks(self, line: Line, columns: [u32], end: Int, waiting: u64) -> Bool {
+  spec differences = @scene.differences
+  every x in 0..@scale.width {
+    (if has_column(columns, x) {
+      any own in 0..@scale.width { is_in_mark(differences, line.winners, own, x) }
+    })
+      and every own in 0..min(end, @scale.width) {
+        if is_in_mark(differences, line.winners, own, x) {
+          has_column(columns, x) or has_bit(waiting, own - (end - 64))
+        }
+      }
+  }
+}
+
 proof fn palette_has_ink(painter: Painter, winner: u32, percent: Int) {
   spec differences = painter.scene.differences
   spec ranking = differences.ranking
