@@ -7,14 +7,15 @@ part proofs/paint
 
 import masks
 import parallel
+import ./census { support_of }
 import ./cover { Cover }
 import ./depth { Depth }
-import ./differences { Differences, is_strength }
+import ./differences { Differences, is_in_line, is_strength }
 import ./picture {
   Color, Picture, Rectangle, blend, glyph_height, glyph_width, has_column, is_mix, text_width,
 }
 import ./reads { Base, Change, gap_kind, is_insertion, kind_count, long_insertion_kind }
-import ./stored { Span }
+import ./stored { Span, StoredEdit }
 import ./track { blank, matching }
 import ./view { Line, is_shown }
 import ./window { Range, Scale }
@@ -180,6 +181,39 @@ spec fn are_shown(
 
   winners.size >= scale.width and every x in 0..scale.width {
     is_shown(differences.ranking, reads, row, scale, x, winners[x])
+  }
+}
+
+// Nothing is painted over by a difference that fewer reads have. Wherever one of a line's edits is
+// drawn, the pixel has the color of a difference with at least as much support, which shows either
+// there or, if it's a long insertion, at most two columns away.
+pub proof fn nothing_is_painted_over_by_fewer_reads(
+  differences: Differences,
+  reads: [Span],
+  row: Int?,
+  colors: Colors,
+  scale: Scale,
+  pixels: [Color],
+  at: Int,
+  each: StoredEdit,
+  x: Int,
+) {
+  spec ranking = differences.ranking
+
+  require is_line_painted(differences, reads, row, colors, scale, pixels, at)
+  require ranking.edits.has(each), is_in_line(each, ranking.placed, row)
+  require 0 <= x < scale.width, ranking.is_drawn(scale, each, x)
+
+  claim any near in 0..scale.width {
+    any winner: u32 {
+      is_shown(ranking, reads, row, scale, near, winner)
+        and support_for(differences, winner)
+          >= support_of(ranking.edits, each.position, each.change_number)
+        and ((near == x and is_painted(differences, colors, scale, winner, pixels[at + x]))
+          or ((near - x).abs() <= 2
+            and is_long(differences, winner)
+            and pixels[at + x] == colors.insertion))
+    }
   }
 }
 
