@@ -117,7 +117,10 @@ From the top:
 - **The reference,** which is a plain line once letters share pixels.
 - **A mark under the letter that the stack is sorted at,** if it's sorted and the letter is in the window.
 - **The stack.** Matching letters are gray. A is green, C blue, G orange, T red and N slate. Gaps are black, and insertions purple. Once letters share pixels, a difference in one read is faint, and one in about a third of the reads at its position is solid.
+- **A solid purple mark five pixels wide,** in a row or in the summary, is a long insertion: one of 50 letters or more. It's that bold even if just one read has it, so its width and color don't tell you its length or its support. See below.
 - **How many reads were left out** of the window, if any. A sorted stack makes a rare variant look common, so at the right it also says, for example, "SORTED AT 1,600", if there's room for all of that.
+
+A long insertion has its wide mark once letters share pixels, wherever it wins its own column. The mark is that column and two on each side, so it may stick out past its read, run into another mark, or be cut off at the picture's edge. It never hides a difference that more reads have, which shows through it. The depth graph and `view` give the insertion just its own column.
 
 ## Speed
 These are from bench/sitting.stet on four cores. Each sample is added, packed, and browsed in 1,000 pictures at every zoom, 1,920 pixels wide and up to 80 rows deep. The whole sitting spends about 3.6 s in the package, and peaks at 380 MB, including its own reference of 64 MB.
@@ -135,7 +138,7 @@ A picture takes from 0.3 ms zoomed in to about 1.5 ms zoomed out. bench/main.ste
 `letter_at` and each sorted view or picture look in every row of the pileup, however few are shown. In bench/main.stet, a sorted picture takes about 3 ms at 2,000 deep, and 0.1 s with 1.1 million rows.
 
 ## What's proved and what's tested
-These are proved of the code that ships, with its packed blocks and shortcuts, from `reads.add` to each answer. The claims are in core/reads.stet, core/stack.stet and core/window.stet, with their terms for sorting in core/letter.stet and core/sorting.stet.
+These are proved of the code that ships, with its packed blocks and shortcuts, from `reads.add` to each answer. The claims are in core/reads.stet, core/stack.stet and core/window.stet, with their terms for pixels in core/paint.stet, and for sorting in core/letter.stet and core/sorting.stet.
 - **Adding.** A read is accepted just when it's in range, in order and not empty, there's room for it, and its edits have letters, lie inside it and go from left to right without overlapping. Its start, end and edits are stored as given, apart from the case of their letters. A read that's refused changes nothing.
 - **Rows.** Reads in one row never overlap, and are at least `spacing` letters apart. Each read has the highest row with room for it.
 - **Depth.** `depth_at` counts every read that covers the letter. Each column of a view has the exact lowest, highest and total depth of its letters, whichever rows are shown.
@@ -144,7 +147,8 @@ These are proved of the code that ships, with its packed blocks and shortcuts, f
 - **Sorting.** Sorting only reorders rows. Each row has exactly one place in the order, which is the same for any window with that letter and limit, and its runs are just what they are unsorted. A row's group is one of its differences at the letter, and none of its others there has more support. If it has none, it's in the matching group just when one of its reads covers the letter. The groups, and the rows that a limit holds back, are in the order given under Check a variant.
 - **Letters.** Each rank from `letter_at` is a difference that some read has at that letter, and they go from the best, with none twice. They include each group's difference, and `matching_count` is the number of rows in the matching group.
 - **Columns.** At any zoom, a read or a difference that reaches into the window gets at least one column, and one that doesn't gets none. It gets just the columns whose depth counts one of its letters, apart from the slot that's kept for an insertion. The quicker mapping that's used zoomed out gives the same columns.
-- **Pixels.** While letters are under seven pixels wide, each pixel on the middle line of a row or of the summary has the color of such a winner. Once letters share pixels, a difference in one read gets 15% of its color, and one in more reads gets from 30% to all of it. That's all of it just when a third of the reads at its position have it, and two more, and under half when one in a hundred does, or fewer.
+- **Pixels.** While letters are under seven pixels wide, each pixel on the middle line of a row or of the summary has the color of such a winner, unless it's in a long insertion's mark. Once letters share pixels, a difference in one read gets 15% of its color, and one in more reads gets from 30% to all of it. That's all of it just when a third of the reads at its position have it, and two more, and under half when one in a hundred does, or fewer.
+- **Long insertions.** Once letters share pixels, a pixel on those middle lines is in a mark just when an insertion of 50 letters or more has won a column at most two away, and the pixel's own winner has no more support. It then has all of the color for insertions. So nothing there is painted over by a difference that fewer reads have.
 - **Windows.** `view` refuses a window just when it's out of range or empty, its width isn't from 1 to 16,777,216, its `rows` or `first_row` is negative, or its sort's letter or limit is out of range. `draw` refuses those too, and any other just when its picture would have over 268,435,456 pixels, which is the only time that it says `too_large`. A picture has its window's width, and the height given under Limits.
 
 Printing a change is proved never to panic. The other proofs are about calls that return. That none of those panics on valid input is only tested, and indexes and arithmetic that aren't proved safe are checked at run time, as is that no label is cut off. So are two limits that no input should reach: on the size of a shelf of packed blocks, and on the number of differences. A view's memory grows with the runs in its rows, and nothing limits those.
@@ -156,7 +160,7 @@ Only tested, mostly against a slow, plain version on generated reads (tests/):
 - That `letter_at` lists a difference whose every read has a better one there too, and that counting rows there comes to the same as counting reads.
 - That `row_count` has no rows to spare.
 - A view's `read_count` and `left_out`, and that neighboring runs with one winner are joined.
-- The rest of the picture: the depth graph's bars, the ruler, the reference, the count of reads left out, a sort's mark and words, a row's other lines, and the whole stack once letters are seven pixels wide. So is a recurring difference's exact share of color between those limits.
+- The rest of the picture: the depth graph's bars, the ruler, the reference, the count of reads left out, a sort's mark and words, the other lines of a row, of the summary and of their marks, and the whole stack once letters are seven pixels wide. So is a recurring difference's exact share of color between those limits.
 - The RGBA bytes and the PNG files. Python's zlib reads two files back too.
 - How a change prints, and that the examples on this page build and print what it says. test/installed.py and test/readme.py try those in a project of its own that has added the package.
 
