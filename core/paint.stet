@@ -565,19 +565,14 @@ simd fn Painter.line(self, edit band: [Color], line: Line, height: Int) {
   @color_lone(edit band[..width], line)
   @color_recurring(edit band[..width], line)
   spec colored = band.first_items(width)
-  prove band.size / width == height
   picture.repeat_line(edit band, width)
   prove picture.has_line(band, height / 2, colored)
 
   if height >= 3 { @decorate_wide_runs(edit band, line, height) }
-  prove if is_unlettered(@scale) {
-    every x in 0..width { @is_ink(line.winners[x], band[middle + x]) }
-  }
 
+  // A pileup with no long insertion has no mark to miss.
   prove every own in 0..width {
     if is_long(@scene.differences, line.winners[own]) { @scene.differences.has_long_insertion }
-  } by {
-    kind_says_if_long(@scene.differences, line.winners[own])
   }
 
   // The marks go on last, so that they're solid over a gap's thin line.

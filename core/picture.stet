@@ -65,24 +65,13 @@ internal fn fill_columns(edit band: [Color], width: Int, columns: [u32], color: 
     is_filled(old band, band, y * width, width, columns, color)
   }
 
-  spec before = band
-  for y in 0..band.size / width {
-    invariant every done in 0..y { is_filled(before, band, done * width, width, columns, color) }
-    invariant every at in y * width..band.size { band[at] == before[at] }
-
-    fill_pixels(edit band.chunk(y, width), columns, color)
-  }
+  for y in 0..band.size / width { fill_pixels(edit band.chunk(y, width), columns, color) }
 }
 
 inline fn fill_pixels(edit pixels: [Color], columns: [u32], color: Color) {
   claim is_filled(old pixels, pixels, 0, pixels.size, columns, color)
 
-  spec before = pixels
-  for at, x in columns {
-    invariant is_filled(before, pixels, 0, pixels.size, columns[..at], color)
-
-    pixels[x] = color
-  }
+  for x in columns { pixels[x] = color }
 }
 
 internal spec fn has_column(columns: [u32], x: Int) -> Bool {

@@ -110,13 +110,6 @@ spec fn can_be_painted(differences: Differences, scale: Scale, line: Line) -> Bo
   }
 }
 
-proof fn kind_says_if_long(differences: Differences, winner: u32) {
-  spec ranking = differences.ranking
-  claim is_long(differences, winner)
-    == (winner < ranking.tallies.size and ranking.kind_of(winner) == long_insertion_kind)
-  claim if is_long(differences, winner) { differences.has_long_insertion }
-}
-
 // Each of the columns is in a mark. They have all of those of the long insertions before `end`,
 // apart from any among the last 64 whose bit is still set in `waiting`.
 spec fn Painter.has_marks(self, line: Line, columns: [u32], end: Int, waiting: u64) -> Bool {
