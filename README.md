@@ -97,7 +97,7 @@ Rows keep their old order within each of those. A `limit` stops a common variant
 ## Limits
 - A sort's letter has to be from 0 to 4,294,967,295, and its limit at least 1. Both `view` and `draw` refuse any other, as `bad_sort`.
 - A window can be up to **16,777,216 pixels wide.** Both `view` and `draw` refuse a wider one, as `bad_width`.
-- A picture can have up to **268,435,456 pixels,** which take 1 GiB. `draw` refuses a larger one as `too_large`, if the window has no other fault. It never shrinks a picture to fit. `view` has no limit on rows or pixels.
+- A picture can have up to **268,435,456 pixels,** which take 1 GiB. `draw` refuses a larger one as `too_large`, if the window has no other fault. It never shrinks a picture to fit. `view` has no limit on rows or pixels, so its time and memory grow with the rows that you ask for.
 
 A picture is as wide as its window. Only the rows that the pileup really has add to its height:
 
@@ -116,11 +116,13 @@ From the top:
 - **The summary** is that strongest difference, taken from all the reads, so one shows even if all of its reads are left out.
 - **The reference,** which is a plain line once letters share pixels.
 - **A mark under the letter that the stack is sorted at,** if it's sorted and the letter is in the window.
-- **The stack.** Matching letters are gray. A is green, C blue, G orange, T red and N slate. Gaps are black, and insertions purple. Once letters share pixels, a difference in one read is faint, and one in about a third of the reads at its position is solid.
-- **A solid purple mark five pixels wide,** in a row or in the summary, is a long insertion: one of 50 letters or more. It's that bold even if just one read has it, so its width and color don't tell you its length or its support. See below.
+- **The stack.** Matching letters are gray. A is green, C blue, G orange, T red and N slate. Gaps are black, and insertions purple. Once letters share pixels, a difference in one or two reads is faint, even if those are all the reads there. It's solid once a third of the reads at its position have it, plus two more reads.
+- **A long insertion,** of 50 letters or more, is a solid purple mark five pixels wide once letters share pixels, in a row or in the summary. It's that bold even if just one read has it, so its width and color don't tell you its length or its support. Zoomed in, every insertion is solid purple, and a short one is as wide as a long one.
 - **How many reads were left out** of the window, if any. A sorted stack makes a rare variant look common, so at the right it also says, for example, "SORTED AT 1,600", if there's room for all of that.
 
 A long insertion has its wide mark once letters share pixels, wherever it wins its own column. The mark is that column and two on each side, so it may stick out past its read, run into another mark, or be cut off at the picture's edge. It never hides a difference that more reads have, which shows through it. The depth graph and `view` give the insertion just its own column.
+
+**A picture with no mark may still have long insertions.** One that no other read spells alike loses its column to any recurring difference there, and to any stray error further left in it. With noisy reads that's common in the summary, and in the rows too once a pixel has dozens of letters. Short insertions that recur in neighboring columns can also look like a mark.
 
 ## Speed
 These are from bench/sitting.stet on four cores. Each sample is added, packed, and browsed in 1,000 pictures at every zoom, 1,920 pixels wide and up to 80 rows deep. The whole sitting spends about 3.6 s in the package, and peaks at 380 MB, including its own reference of 64 MB.
@@ -139,29 +141,33 @@ A picture takes from 0.3 ms zoomed in to about 1.5 ms zoomed out. bench/main.ste
 
 ## What's proved and what's tested
 These are proved of the code that ships, with its packed blocks and shortcuts, from `reads.add` to each answer. The claims are in core/reads.stet, core/stack.stet and core/window.stet, with their terms for pixels in core/paint.stet, and for sorting in core/letter.stet and core/sorting.stet.
-- **Adding.** A read is accepted just when it's in range, in order and not empty, there's room for it, and its edits have letters, lie inside it and go from left to right without overlapping. Its start, end and edits are stored as given, apart from the case of their letters. A read that's refused changes nothing.
+- **Adding.** A read is accepted just when it's in range, in order and not empty, there's room for it, and its edits make sense. They have to lie inside it and go from left to right without overlapping, with at most one insertion at a position. No gap may be empty, and an insertion has to be one or more letters. The read is stored as given, apart from the case of its letters. A read that's refused changes nothing.
 - **Rows.** Reads in one row never overlap, and are at least `spacing` letters apart. Each read has the highest row with room for it.
 - **Depth.** `depth_at` counts every read that covers the letter. Each column of a view has the exact lowest, highest and total depth of its letters, whichever rows are shown.
 - **Support.** A difference is one that some read has, and its support is the number of reads that have it. No difference has more support than one with a better rank.
 - **Winners.** A view has just the rows that its window asks for. In each column, a row shows one of its own reads' differences there, and none of the others there has more support. If there's none, it shows matching letters just where it has a read. The summary does the same for the differences of all the reads. So no difference is lost, except to one with at least as much support.
-- **Sorting.** Sorting only reorders rows. Each row has exactly one place in the order, which is the same for any window with that letter and limit, and its runs are just what they are unsorted. A row's group is one of its differences at the letter, and none of its others there has more support. If it has none, it's in the matching group just when one of its reads covers the letter. The groups, and the rows that a limit holds back, are in the order given under Check a variant.
-- **Letters.** Each rank from `letter_at` is a difference that some read has at that letter, and they go from the best, with none twice. They include each group's difference, and `matching_count` is the number of rows in the matching group.
-- **Columns.** At any zoom, a read or a difference that reaches into the window gets at least one column, and one that doesn't gets none. It gets just the columns whose depth counts one of its letters, apart from the slot that's kept for an insertion. The quicker mapping that's used zoomed out gives the same columns.
-- **Pixels.** While letters are under seven pixels wide, each pixel on the middle line of a row or of the summary has the color of such a winner, unless it's in a long insertion's mark. Once letters share pixels, a difference in one read gets 15% of its color, and one in more reads gets from 30% to all of it. That's all of it just when a third of the reads at its position have it, and two more, and under half when one in a hundred does, or fewer.
-- **Long insertions.** Once letters share pixels, a pixel on those middle lines is in a mark just when an insertion of 50 letters or more has won a column at most two away, and the pixel's own winner has no more support. It then has all of the color for insertions. So nothing there is painted over by a difference that fewer reads have.
+- **Sorting.** Sorting only reorders rows. Each row has exactly one place in the order, however you pan or zoom, and its runs are just what they are unsorted. The order is the one given under Check a variant. A row is grouped by whichever of its differences at the letter has the most support. If it has none, it's in the matching group just when one of its reads covers the letter.
+- **Letters.** Each rank from `letter_at` is a difference that some read has at that letter. They go from the best, and none comes twice. Every difference that has a group in a sort there is among them, and `matching_count` is the number of rows in the matching group.
+- **Columns.** At any zoom, a read or a difference competes for at least one column if it reaches into the window, and for none if it doesn't. Those are the columns whose depth counts its letters, so the stack lines up with the graph. Once letters are four pixels wide, the first quarter of each is kept for an insertion before it.
+- **Pixels.** While letters are under seven pixels wide, each pixel on the middle line of a row or of the summary has the color of its column's winner, unless it's in a long insertion's mark.
+- **Boldness.** Once letters share pixels, those pixels have 15% of a difference's color if one read has it, and at least 30% if more do. They have all of it just when its support is at least a third of the depth at its position, plus two. They have under half when its support is at most 1% of that depth.
+- **Long insertions.** Once letters share pixels, a long insertion that wins its column has a mark on that middle line, in all of the color for insertions. The mark covers that column and two on each side, except any whose winner has more support. So it never hides a difference that more reads have. Nothing promises that a long insertion wins its column.
 - **Windows.** `view` refuses a window just when it's out of range or empty, its width isn't from 1 to 16,777,216, its `rows` or `first_row` is negative, or its sort's letter or limit is out of range. `draw` refuses those too, and any other just when its picture would have over 268,435,456 pixels, which is the only time that it says `too_large`. A picture has its window's width, and the height given under Limits.
 
-Printing a change is proved never to panic. The other proofs are about calls that return. That none of those panics on valid input is only tested, and indexes and arithmetic that aren't proved safe are checked at run time, as is that no label is cut off. So are two limits that no input should reach: on the size of a shelf of packed blocks, and on the number of differences. A view's memory grows with the runs in its rows, and nothing limits those.
+Printing a change is proved never to panic. The other proofs say what a call gives if it returns. That valid input never makes one panic is only tested.
+
+Some things are checked on every call, which panics rather than give a wrong answer: indexes and arithmetic that aren't proved safe, that no label is cut off, and two internal size limits that no input should reach.
 
 Only tested, mostly against a slow, plain version on generated reads (tests/):
 - Which reason a refusal gives, other than `too_many` and `too_large`.
 - That a refused window takes next to no memory.
-- Who wins a tie, for a pixel or for a row's group, and that no difference is listed under two ranks.
-- That `letter_at` lists a difference whose every read has a better one there too, and that counting rows there comes to the same as counting reads.
+- Who wins a tie, for a pixel or for a row's group. Ties are common, since stray errors and most long insertions all have a support of 1.
+- That no difference is listed under two ranks.
+- That `letter_at` also lists a difference that has no group, because each of its reads has a better one at that letter. And that `matching_count`, which counts rows, is the number of matching reads.
 - That `row_count` has no rows to spare.
 - A view's `read_count` and `left_out`, and that neighboring runs with one winner are joined.
-- The rest of the picture: the depth graph's bars, the ruler, the reference, the count of reads left out, a sort's mark and words, the other lines of a row, of the summary and of their marks, and the whole stack once letters are seven pixels wide. So is a recurring difference's exact share of color between those limits.
+- The rest of the picture: the depth graph's bars, the ruler, the reference, the count of reads left out, a sort's mark and words, the other lines of a row, of the summary and of their marks, and the whole stack once letters are seven pixels wide. So is a recurring difference's exact boldness, within the limits above.
 - The RGBA bytes and the PNG files. Python's zlib reads two files back too.
 - How a change prints, and that the examples on this page build and print what it says. test/installed.py and test/readme.py try those in a project of its own that has added the package.
 
-The tests also cover what's proved, including windows below row 64, where rows are packed and counted in another way. test/large.stet checks the three main rules, the counts and the sorted order on two million reads, on several cores, and test/limits.stet tries the largest windows.
+The tests also cover what's proved, including windows past the first 64 rows, where rows are packed and counted in another way. test/large.stet checks the three main rules, the counts and the sorted order on two million reads, on several cores, and test/limits.stet tries the largest windows.
