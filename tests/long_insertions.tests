@@ -174,3 +174,50 @@ test "a mark is solid over a gap with no more support, and the rest of the gap s
 
   expect marked.pixels == expected
 }
+
+fn rank_at(runs: [Run], column: Int) -> u32? {
+  runs.first_where(run => run.left <= column < run.right)?.rank
+}
+
+test "a stray error further left doesn't take a long insertion's column, or lose its own rank" {
+  sample = [read_with([at(501, :mismatch(:t)), at(505, insertion_of(300))])]
+  stack = pileup_of(sample)
+  expect stack.difference(0).position == 501 and stack.difference(1).position == 505
+
+  view = stack.view(wide)
+  expect rank_at(view.rows[0], 50) == 1 and rank_at(view.summary, 50) == 1
+
+  picture = draw(sample)
+  expect has_row(picture, 0, line_of(gray, [(48, 52, purple)]))
+  expect has_summary(picture, line_of(white, [(48, 52, purple)]))
+  expect bars_of(picture, purple) == [50]
+}
+
+test "the error keeps the column if the insertion is short, or a second read has the error" {
+  (length, others) = each((49, 0), (300, 1))
+  error = at(501, :mismatch(:t))
+  sample =
+    [read_with([error, at(505, insertion_of(length))])] + List.filled(others, read_with([error]))
+  view = pileup_of(sample).view(wide)
+  expect rank_at(view.rows[0], 50) == 0 and rank_at(view.summary, 50) == 0
+  expect not draw(sample).pixels.has(purple)
+}
+
+test "a tie between long insertions goes to the one further left" {
+  edits = [at(501, :mismatch(:t)), at(503, insertion_of(50)), at(507, insertion_of(70))]
+  stack = pileup_of(List.filled(2, read_with(edits)))
+  expect stack.difference(1).position == 503
+
+  view = stack.view(wide)
+  for runs in [view.summary] + view.rows { expect rank_at(runs, 50) == 1 }
+}
+
+test "zoomed in, a long insertion wins a tie with a short one, and each row shows its own" {
+  stack = pileup_of([read_with([at(505, :insertion("GG"))]), inserting(50, 505)])
+  expect stack.difference(1).change == insertion_of(50)
+
+  view = stack.view(Window { ..wide, start: 500, end: 510 })
+  expect view.summary == [Run { left: 50, right: 52, rank: 1 }]
+  column = each(50, 51)
+  expect rank_at(view.rows[0], column) == 0 and rank_at(view.rows[1], column) == 1
+}
