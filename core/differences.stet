@@ -443,9 +443,46 @@ internal spec fn Ranking.is_drawn(self, scale: Scale, each: StoredEdit, column: 
   lone.is_drawn(scale, each.position, @shape_of(each.change_number), column)
 }
 
-// A column's winner is one of the line's differences that are drawn there, and none of those has
-// more support. If there are none, it's `otherwise`.
+internal spec fn Ranking.is_long(self, rank: Int) -> Bool {
+  0 <= rank < @tallies.size and @kind_of(rank) == long_insertion_kind
+}
+
+// A column's winner is one of the strongest differences there, and a long insertion only loses to
+// one with more support, or to another long insertion.
 internal spec fn Ranking.is_winner(
+  self,
+  row: Int?,
+  scale: Scale,
+  column: Int,
+  winner: u32,
+  otherwise: u32,
+) -> Bool {
+  @is_strongest(row, scale, column, winner, otherwise)
+    and (@is_long(winner) or @beats_long_insertions(row, scale, column, winner))
+}
+
+// More reads have the winner than any of the line's long insertions that are drawn in the column.
+internal spec fn Ranking.beats_long_insertions(
+  self,
+  row: Int?,
+  scale: Scale,
+  column: Int,
+  winner: u32,
+) -> Bool {
+  opaque
+
+  every each in @edits {
+    if is_in_line(each, @placed, row)
+        and @is_drawn(scale, each, column)
+        and @shape_of(each.change_number).kind == long_insertion_kind {
+      support_of(@edits, each.position, each.change_number) < (@tallies.get(winner)?.support else 0)
+    }
+  }
+}
+
+// The winner is one of the line's differences that are drawn in the column, and none of those has
+// more support. If there are none, it's `otherwise`.
+internal spec fn Ranking.is_strongest(
   self,
   row: Int?,
   scale: Scale,
@@ -498,7 +535,7 @@ internal fn Differences.compete(
   spec with_recurring = winners
   @store.compete(marks.lone, scale, edit winners, edit kinds)
   prove every x, winner in winners {
-    @ranking.is_winner(row, scale, x, winner, before[x])
+    @ranking.is_strongest(row, scale, x, winner, before[x])
       and if @recurring.size <= winner < matching { kinds[x] == @ranking.kind_of(winner) }
   } by {
     strongest_wins(@ranking, marks, row, scale, before, with_recurring, winners, kinds, x)

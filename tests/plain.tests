@@ -1,6 +1,6 @@
 // A slow and obvious version of the package. It shares only its types with the real one.
 
-import pileup { Depth, Difference, Edit, Letter, Run, Sort, View, Window }
+import pileup { Change, Depth, Difference, Edit, Letter, Run, Sort, View, Window }
 import ./samples { Read }
 
 // Tries each row from the top, and adds one if none has room.
@@ -126,11 +126,17 @@ pub fn columns_of_edit(window: Window, one: Edit) -> List<Int> {
   }
 }
 
-// Draws the weakest difference first, so that each stronger one covers it.
+fn is_long(change: Change) -> Bool { change is :insertion(letters) and letters.size >= 50 }
+
+// Draws the weakest difference first, so that each stronger one covers it. Of those with equal
+// support, the long insertions are the stronger, and otherwise the better ranks.
 fn draw_differences(edit cells: [Cell], window: Window, reads: [Read], ranked: [Difference]) {
   present = Set.of(reads.flat_map(each => each.edits))
-  for rank, difference in reverse ranked {
-    one = Edit { position: difference.position, change: difference.change }
+  weakest_first = List
+    .filled_by(ranked.size, rank => rank)
+    .sorted_by(rank => (ranked[rank].support, is_long(ranked[rank].change), -rank))
+  for rank in weakest_first {
+    one = Edit { position: ranked[rank].position, change: ranked[rank].change }
     if not present.has(one) { continue }
     for column in columns_of_edit(window, one) { cells[column] = :differs(rank) }
   }

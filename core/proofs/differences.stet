@@ -398,7 +398,7 @@ proof fn strongest_wins(
     lone.are_beaten(scale, ranking.shapes, block.marks, block.marks.size, winners)
   }
 
-  claim ranking.is_winner(row, scale, x, winners[x], before[x])
+  claim ranking.is_strongest(row, scale, x, winners[x], before[x])
   claim if ranking.recurring_count <= winners[x] < matching {
     kinds[x] == ranking.kind_of(winners[x])
   }
