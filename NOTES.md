@@ -1,8 +1,7 @@
 # Notes
 
 ## Open questions about the spec
-- Should a long insertion's mark cover a neighboring difference that more reads have? The ticket asks for five pixels, but SPEC.md gives a pixel to the difference with the most reads (rules 4 and 5). For now the mark leaves that column as it was, so one read's insertion can't hide a real variant.
-- Should a long insertion that loses its own column have a mark? The ticket marks one only where it already shows, so for now it has none. With noisy reads that's common in the summary, where an error in any read can take the column.
+None.
 
 ## Rules that must always hold
 1. Reads in one row never overlap.
@@ -24,7 +23,8 @@
 - A read counts toward the depth inside its own gap.
 - A pixel that letters share has their lowest, highest and total depth, so neither a hole nor a spike is averaged away.
 - Support is the number of reads with the same change at the same position, even those left out for lack of rows. A gap that an aligner put at two places in a repeat is two differences.
-- A tie goes to the difference that starts furthest left, and then to the one added first. But beside a long insertion's own column, a tie goes to its mark.
+- Differences with equal support are ranked from the one that starts furthest left, and then as they were added.
+- A tie for a column goes to a long insertion over any other difference, at every zoom, and otherwise to the better rank. Beside a long insertion's own column, a tie goes to its mark. A tie for a row's group in a sort always goes to the better rank.
 - An insertion goes with the letter after it, so windows that lie end to end show it just once.
 - Rows are chosen once for all the reads, so a read keeps its row as the window pans and zooms.
 - Neighbors in a row are at least one letter apart, but zoomed out they can share a pixel.
@@ -34,7 +34,8 @@
 - A zoomed-out pixel shows a read if any of its letters has one. A gap of under four pixels is drawn solid.
 - A difference's share of the reads, which sets how bold it is zoomed out, is the same at every zoom. It's taken at a gap's first letter, and at the deeper of the two letters beside an insertion. Any difference in just two reads has 30% of its color, even if those are all the reads there, unless it's a long insertion.
 - An insertion of 50 letters or more is long. Once letters share pixels, one that wins its column in a row or in the summary has a mark there: that column and two on each side, as tall as a mismatch, in all of the color for insertions. It's cut off at the picture's edges, and isn't in the depth graph or in a view.
-- A mark skips just the columns whose difference has more support than its own insertion, and goes on beyond them. Marks that overlap don't add up their support.
+- A mark doesn't cover a difference that more reads have. It skips just those columns, and goes on beyond them. Marks that overlap don't add up their support.
+- A long insertion that loses its own column to more support has no mark.
 - What a mark leaves of a gap is drawn as it would be with no mark, so it can be a thin line of under four pixels.
 - The depth graph is scaled to the window's highest depth, which is written above it. Bars are rounded up to whole pixels, so one read always shows.
 - A number is never cut off. In a narrow picture, the highest depth and the count of reads left out lose their words, and then aren't written at all.

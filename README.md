@@ -120,9 +120,11 @@ From the top:
 - **A long insertion,** of 50 letters or more, is a solid purple mark five pixels wide once letters share pixels, in a row or in the summary. It's that bold even if just one read has it, so its width and color don't tell you its length or its support. Zoomed in, every insertion is solid purple, and a short one is as wide as a long one.
 - **How many reads were left out** of the window, if any. A sorted stack makes a rare variant look common, so at the right it also says, for example, "SORTED AT 1,600", if there's room for all of that.
 
+At every zoom, a long insertion wins its column from any other kind of difference with the same support, so a stray error can't hide it. Other ties go to the better rank.
+
 A long insertion has its wide mark once letters share pixels, wherever it wins its own column. The mark is that column and two on each side, so it may stick out past its read, run into another mark, or be cut off at the picture's edge. It never hides a difference that more reads have, which shows through it. The depth graph and `view` give the insertion just its own column.
 
-**A picture with no mark may still have long insertions.** One that no other read spells alike loses its column to any recurring difference there, and to any stray error further left in it. With noisy reads that's common in the summary, and in the rows too once a pixel has dozens of letters. Short insertions that recur in neighboring columns can also look like a mark.
+**A picture with no mark may still have long insertions.** One that loses its column to a difference that more reads have has no mark. So one that no other read spells alike is hidden by any recurring difference in its column, even an error that two reads happen to share. With noisy reads that's common in the summary, and in the rows too once a pixel has hundreds of letters. Short insertions that recur in neighboring columns can also look like a mark.
 
 ## Speed
 These are from bench/sitting.stet on four cores. Each sample is added, packed, and browsed in 1,000 pictures at every zoom, 1,920 pixels wide and up to 80 rows deep. The whole sitting spends about 3.6 s in the package, and peaks at 380 MB, including its own reference of 64 MB.
@@ -145,13 +147,13 @@ These are proved of the code that ships, with its packed blocks and shortcuts, f
 - **Rows.** Reads in one row never overlap, and are at least `spacing` letters apart. Each read has the highest row with room for it.
 - **Depth.** `depth_at` counts every read that covers the letter. Each column of a view has the exact lowest, highest and total depth of its letters, whichever rows are shown.
 - **Support.** A difference is one that some read has, and its support is the number of reads that have it. No difference has more support than one with a better rank.
-- **Winners.** A view has just the rows that its window asks for. In each column, a row shows one of its own reads' differences there, and none of the others there has more support. If there's none, it shows matching letters just where it has a read. The summary does the same for the differences of all the reads. So no difference is lost, except to one with at least as much support.
+- **Winners.** A view has just the rows that its window asks for. In each column, a row shows one of its own reads' differences there, and none of the others there has more support. If there's none, it shows matching letters just where it has a read. The summary does the same for the differences of all the reads. So no difference is lost, except to one with at least as much support. A long insertion is only lost to a difference with more, or to another long insertion.
 - **Sorting.** Sorting only reorders rows. Each row has exactly one place in the order, however you pan or zoom, and its runs are just what they are unsorted. The order is the one given under Check a variant. A row is grouped by whichever of its differences at the letter has the most support. If it has none, it's in the matching group just when one of its reads covers the letter.
 - **Letters.** Each rank from `letter_at` is a difference that some read has at that letter. They go from the best, and none comes twice. Every difference that has a group in a sort there is among them, and `matching_count` is the number of rows in the matching group.
 - **Columns.** At any zoom, a read or a difference competes for at least one column if it reaches into the window, and for none if it doesn't. Those are the columns whose depth counts its letters, so the stack lines up with the graph. Once letters are four pixels wide, the first quarter of each is kept for an insertion before it.
 - **Pixels.** While letters are under seven pixels wide, each pixel on the middle line of a row or of the summary has the color of its column's winner, unless it's in a long insertion's mark.
 - **Boldness.** Once letters share pixels, those pixels have 15% of a difference's color if one read has it, and at least 30% if more do. They have all of it just when its support is at least a third of the depth at its position, plus two. They have under half when its support is at most 1% of that depth.
-- **Long insertions.** Once letters share pixels, a long insertion that wins its column has a mark on that middle line, in all of the color for insertions. The mark covers that column and two on each side, except any whose winner has more support. So it never hides a difference that more reads have. Nothing promises that a long insertion wins its column.
+- **Long insertions.** Once letters share pixels, a long insertion that wins its column has a mark on that middle line, in all of the color for insertions. The mark covers that column and two on each side, except any whose winner has more support. So it never hides a difference that more reads have.
 - **Windows.** `view` refuses a window just when it's out of range or empty, its width isn't from 1 to 16,777,216, its `rows` or `first_row` is negative, or its sort's letter or limit is out of range. `draw` refuses those too, and any other just when its picture would have over 268,435,456 pixels, which is the only time that it says `too_large`. A picture has its window's width, and the height given under Limits.
 
 Printing a change is proved never to panic. The other proofs say what a call gives if it returns. That valid input never makes one panic is only tested.
@@ -161,7 +163,7 @@ Some things are checked on every call, which panics rather than give a wrong ans
 Only tested, mostly against a slow, plain version on generated reads (tests/):
 - Which reason a refusal gives, other than `too_many` and `too_large`.
 - That a refused window takes next to no memory.
-- Who wins a tie, for a pixel or for a row's group. Ties are common, since stray errors and most long insertions all have a support of 1.
+- Who wins a tie for a row's group, and for a column, unless it's between a long insertion and another kind of difference. Ties are common, since stray errors and most long insertions all have a support of 1.
 - That no difference is listed under two ranks.
 - That `letter_at` also lists a difference that has no group, because each of its reads has a better one at that letter. And that `matching_count`, which counts rows, is the number of matching reads.
 - That `row_count` has no rows to spare.

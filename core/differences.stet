@@ -1,7 +1,8 @@
 // Ranks the differences by how many reads support them, and finds the strongest in each column.
 //
-// Rank 0 is the strongest, and no two differences share a rank. So every contest for a pixel is
-// settled by taking the smaller of two numbers.
+// Rank 0 is the strongest, and no two differences share a rank. So a contest for a pixel is settled
+// by taking the smaller of two numbers. The one exception is that a long insertion wins a tie in
+// support whatever its rank, so those have a second contest of their own.
 
 part proofs/differences
 
@@ -10,12 +11,13 @@ import ./census { Census, Tally, is_row, support_of }
 import ./counting { below, seen }
 import ./depth { Profile, depth_of }
 import ./lone { Mark, Store, Unpacked }
+import ./packed { block_size }
 import ./reads { Change, Shape, are_edits, long_insertion_kind }
 import ./rows { Packing }
 import ./sections { Section }
 import ./shelves { Shelves }
 import ./stored { StoredEdit, StoredEdits }
-import ./track { Span, Track, matching }
+import ./track { Span, Track, blank, matching }
 import ./window { Scale }
 
 // A change at one position, and how many reads have it.
@@ -28,16 +30,22 @@ internal data Look { kind: u8, percent: u8 }
 // The differences in one row, or in all of them.
 type Marks { recurring: Track, lone: List<lone.Block> }
 
+// It's quick to look through this many for long insertions each time that they're drawn. A deep
+// stack has millions of such rows, so keeping a track for each would take far more memory.
+fn Marks.are_few(self) -> Bool { @recurring.size() + block_size * @lone.size <= 256 }
+
 internal type Differences {
   // The differences that several reads have, by rank. The lone ones' ranks come after these.
   internal readonly recurring: List<Tally>,
   internal readonly looks: List<Look>,
   internal readonly size: Int,
-  // Without one, painting needn't look for any.
+  // Without one, drawing needn't look for any.
   internal readonly has_long_insertion: Bool,
   rows: List<Marks>,
   // Every difference once, whichever rows its reads are in.
   summary: Marks,
+  // The long insertions of the summary, whose row is none, and of each row with many marks.
+  long_tracks: Map<Int?, Track>,
   store: Store,
   internal readonly changes: List<Change>,
   internal readonly ranking: ProofOnly<Ranking>,
@@ -56,6 +64,7 @@ internal type Differences {
   claim @has_long_insertion == @ranking.shapes.any(shape => shape.kind == long_insertion_kind)
   claim @ranking.are_marks(@summary, none) and @ranking.lists_all(@summary.lone, @size)
   claim every row, marks in @rows { @ranking.are_marks(marks, row) }
+  claim every row, long in @long_tracks { @ranking.are_long_insertions(long.spans, row) }
 
 // What the claims on Differences are about: all the edits, each read's row, and every difference by
 // rank, including the lone ones.
@@ -171,18 +180,49 @@ internal fn Differences.new(
 
   has_long_insertion = shapes.any(shape => shape.kind == long_insertion_kind)
   store = Store { shelves: Shelves { bytes }, shapes }
-  Differences {
+  var differences = Differences {
     recurring,
     looks,
     size,
     has_long_insertion,
     rows,
     summary,
+    long_tracks: Map(),
     store,
     changes,
     ranking,
     reads: proof_only(profile.reads),
   }
+
+  if has_long_insertion { differences.long_tracks = differences.long_tracks_to_keep() }
+  differences
+}
+
+fn Differences.long_tracks_to_keep(self) -> Map<Int?, Track> {
+  claim every row, long in result { @ranking.are_long_insertions(long.spans, row) }
+
+  var lines: List<Int?> = [none]
+  for row, marks in @rows {
+    if not marks.are_few() { lines.push(row) }
+  }
+
+  tracks = parallel.map(lines, row => @long_track(row))
+  var kept = Map<Int?, Track>()
+  for at, long in take tracks { kept[lines[at]] = long }
+  kept
+}
+
+// The long insertions in a row or, if that's none, in all of them.
+fn Differences.long_track(self, row: Int?) -> Track {
+  claim @ranking.are_long_insertions(result.spans, row)
+
+  marks = if row is some(own) { @rows[own] } else { @summary }
+  var spans = marks.recurring.insertions()
+  spans.retain(span => @looks[span.rank].kind == long_insertion_kind)
+  spans.append(@store.long_insertions(marks.lone))
+  spans.sort_by_int(span => span.start)
+  proof long_insertions_are_found(@ranking, marks, row, spans)
+  Track.new(spans)
 }
 
 // How much of its color a recurring difference gets once letters share pixels, in percent.
@@ -524,6 +564,81 @@ internal fn Differences.compete(
 ) {
   proved require every winner in winners { winner >= matching }
   claim every x, winner in winners { @ranking.is_winner(row, scale, x, winner, (old winners)[x]) }
+  claim every x, winner in winners {
+    if @recurring.size <= winner < matching { kinds[x] == @ranking.kind_of(winner) }
+  }
+
+  spec before = winners
+  @compete_by_rank(row, scale, edit winners, edit kinds)
+  if not @has_long_insertion { return }
+
+  spec by_rank = winners
+  if @long_tracks.get(row) is some(long) {
+    @break_ties(long, scale, edit winners, edit kinds)
+    proof ties_are_broken(self, long.spans, row, scale, before, by_rank, winners)
+  } else {
+    long = @long_track(row)
+    @break_ties(long, scale, edit winners, edit kinds)
+    proof ties_are_broken(self, long.spans, row, scale, before, by_rank, winners)
+  }
+}
+
+// Gives each column to its best long insertion, if as many reads have that as have its winner.
+simd fn Differences.break_ties(
+  self,
+  long: Track,
+  scale: Scale,
+  edit winners: [u32],
+  edit kinds: [u8],
+) {
+  proved require winners.size == kinds.size == scale.width
+  proved require every span in long.spans { span.rank < matching }
+  claim every x, winner in winners {
+    @is_tie_broken(long.spans, scale, x, (old winners)[x], winner)
+  }
+
+  claim every x, kind in kinds {
+    (winners[x] == (old winners)[x] and kind == (old kinds)[x])
+      or (kind == long_insertion_kind and any span in long.spans { span.rank == winners[x] })
+  }
+
+  if long.size() == 0 { return }
+
+  var best = List.filled(scale.width, blank), x = 0
+  long.compete(scale, edit best)
+  spec (old_winners, old_kinds) = (winners, kinds)
+  while best[x..].find_where(rank => rank != blank) is some(skipped) {
+    invariant 0 <= x <= best.size and every other, rank in best {
+      if other < x and rank != blank and @support(rank) == @support(old_winners[other]) {
+        winners[other] == rank and kinds[other] == long_insertion_kind
+      } else {
+        winners[other] == old_winners[other] and kinds[other] == old_kinds[other]
+      }
+    }
+
+    x += skipped
+    if @support(best[x]) == @support(winners[x]) {
+      (winners[x], kinds[x]) = (best[x], long_insertion_kind)
+    }
+
+    x += 1
+  }
+}
+
+// It's like `compete`, but every tie goes to the better rank.
+internal fn Differences.compete_by_rank(
+  self,
+  row: Int?,
+  scale: Scale,
+  edit winners: [u32],
+  edit kinds: [u8],
+) {
+  proved require every winner in winners { winner >= matching }
+  claim winners.size == kinds.size == scale.width
+  claim every x, winner in winners {
+    @ranking.is_strongest(row, scale, x, winner, (old winners)[x])
+  }
+
   claim every x, winner in winners {
     if @recurring.size <= winner < matching { kinds[x] == @ranking.kind_of(winner) }
   }

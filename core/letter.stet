@@ -4,11 +4,10 @@ part proofs/letter
 
 import parallel
 import ./census { support_of }
-import ./cover { Cover }
+import ./cover { Cover, has_read }
 import ./differences { Differences, Ranking, is_in_line, is_tally_of }
 import ./stored { Span, StoredEdit, are_in_order }
 import ./track { blank, matching }
-import ./view { is_shown }
 import ./window { Scale, letter_width }
 
 pub data Letter {
@@ -102,7 +101,7 @@ fn cell_of(row: Int, cover: Cover, differences: Differences, scale: Scale) -> Ce
 
   var winners = [blank; letter_width], kinds = [u8(0); letter_width]
   cover.fill(row, scale, edit winners)
-  differences.compete(row, scale, edit winners, edit kinds)
+  differences.compete_by_rank(row, scale, edit winners, edit kinds)
   cell = Cell { before: winners[0], on: winners[1] }
   proof winners_make_cell(differences.ranking, cover.reads, row, scale, cell)
   cell

@@ -7,10 +7,10 @@ part proofs/lone
 
 import masks
 import ./packed { Lanes, block_size }
-import ./reads { Shape, is_insertion }
+import ./reads { Shape, is_insertion, long_insertion_kind }
 import ./search
 import ./shelves { Place, Shelves }
-import ./track { matching }
+import ./track { Span, matching }
 import ./stored
 import ./window { Scale, Squeeze }
 
@@ -24,6 +24,7 @@ internal data Block {
   first: u32,
   reach: u32,
   first_rank: u32,
+  has_long_insertion: Bool,
   marks: ProofOnly<List<Mark>>,
 }
 
@@ -54,17 +55,20 @@ internal simd fn shelve(
   for index in 0..marks.size.ceil_div(block_size) {
     some_marks = marks[index * block_size..min((index + 1) * block_size, marks.size)]
     first = some_marks[0]
-    var reach: u32 = 0
+    var reach: u32 = 0, has_long_insertion = false
     for k, mark in some_marks {
       invariant every j in 0..k {
         some_marks[j].change_number < shapes.size
           and lasts[j] == last_letter(shapes, some_marks[j]) <= reach
+          and (has_long_insertion or not is_long(shapes, some_marks[j]))
           and changes[j] == some_marks[j].change_number
           and skipped[j] == some_marks[j].number -% first.number -% u32(j)
       }
 
-      lasts[k] = mark.position + shapes[mark.change_number].overhang
+      shape = shapes[mark.change_number]
+      lasts[k] = mark.position + shape.overhang
       reach = max(reach, lasts[k])
+      has_long_insertion = has_long_insertion | (shape.kind == long_insertion_kind)
       changes[k] = mark.change_number
       skipped[k] = mark.number -% first.number -% u32(k)
     }
@@ -75,6 +79,7 @@ internal simd fn shelve(
       first: first.position,
       reach,
       first_rank: first.number,
+      has_long_insertion,
       marks: proof_only(some_marks),
     }
 
@@ -129,6 +134,51 @@ internal inline fn Store.get(self, block: Block, edit marks: Unpacked) {
 internal inline fn Store.mark_at(self, marks: Unpacked, k: Int) -> (u32, Shape) {
   shape = @shapes[marks.changes[k]]
   (marks.lasts[k] - shape.overhang, shape)
+}
+
+// The first of the blocks' long insertions at each position, since the others can't win a column.
+internal simd fn Store.long_insertions(self, blocks: [Block]) -> List<Span> {
+  proved require is_line(@shelves.bytes, @shapes, blocks)
+  claim every span in result {
+    any mark: Mark {
+      lists(blocks, mark) and is_long(@shapes, mark) and span == span_of(mark)
+    }
+  }
+
+  claim every mark: Mark {
+    if lists(blocks, mark) and is_long(@shapes, mark) {
+      any span in result { span.start == mark.position }
+    }
+  }
+
+  proof line_is_sorted(@shelves.bytes, @shapes, blocks)
+  var spans = List<Span>(), marks = Unpacked {}
+  for at, block in blocks {
+    invariant every done in blocks[..at] { has_long_positions(spans, @shapes, done.marks) }
+
+    if not block.has_long_insertion { continue }
+    @get(block, edit marks)
+    for k in 0..marks.count {
+      invariant every done in blocks[..at] { has_long_positions(spans, @shapes, done.marks) }
+      invariant has_long_positions(spans, @shapes, block.marks[..k])
+
+      (position, shape) = @mark_at(marks, k)
+      if shape.kind == long_insertion_kind and spans.last()?.start != position {
+        spans.push(Span { start: position, end: position, rank: marks.ranks[k] })
+      }
+    }
+  }
+
+  spans
+}
+
+internal spec fn is_long(shapes: [Shape], mark: Mark) -> Bool {
+  shape_of(shapes, mark).kind == long_insertion_kind
+}
+
+// An insertion's span.
+internal spec fn span_of(mark: Mark) -> Span {
+  Span { start: mark.position, end: mark.position, rank: mark.number }
 }
 
 internal spec fn end_of(position: u32, shape: Shape) -> u32 {

@@ -136,6 +136,38 @@ internal fn Track.new(take spans: List<Span>, few: Int = 2048) -> Track {
   Track { tiers, spans: all }
 }
 
+internal fn Track.size(self) -> Int {
+  claim if result == 0 { @spans.size == 0 }
+
+  @tiers.sum(tier => Int(tier.count))
+}
+
+spec fn has_insertions(found: [Span], spans: [Span]) -> Bool {
+  every span in spans { span.start < span.end or found.has(span) }
+}
+
+// The spans that cover no letters, in any order.
+internal fn Track.insertions(self) -> List<Span> {
+  claim every span in result { @spans.has(span) }
+  claim has_insertions(result, @spans)
+
+  var found = List<Span>()
+  for index, tier in @tiers {
+    count = Int(tier.count)
+    for at in 0..count {
+      invariant every done in @tiers[..index] { has_insertions(found, done.spans) }
+      invariant has_insertions(found, tier.spans[..at])
+
+      (start, end) = (tier.numbers[at], tier.numbers[count + at])
+      if start == end {
+        found.push(Span { start, end, rank: tier.numbers[2 * count + at] })
+      }
+    }
+  }
+
+  found
+}
+
 // Says of each span whether any column of this many letters that it touches has a stronger one.
 simd fn find_hidden(spans: [Span], letters: u32) -> List<Bool> {
   proved require are_spans(spans), letters < 0xffff_ffff

@@ -1,7 +1,7 @@
 // Checks the rules on millions of reads, against counts that are kept letter by letter. The other
 // tests are too small to have full-sized sections or several tiers, and they run on one core.
 
-import pileup { Edit, Letter, Pileup, Reads, Reference, Run, Sort, Window }
+import pileup { Change, Edit, Letter, Pileup, Reads, Reference, Run, Sort, Window }
 import ../demo/made_up { Genome, Sequencer }
 
 data Broken { rule: Text }
@@ -34,6 +34,23 @@ fn main() {
   }
 
   check(pairs, 620_002)
+
+  // Each long insertion ties with the mismatch before it, both in one read and in two.
+  var ties = Sample {}
+  for index in 0..300_000 {
+    start = (index - Int(index % 3 == 2)) * 5
+    edits = [
+      Edit { position: start + 1, change: :mismatch(:t) },
+      Edit {
+        position: start + 2,
+        change: :insertion("A".repeat(if start % 7 == 0 { 50 } else { 49 })),
+      },
+    ]
+
+    ties.add(start, start + 150, edits)
+  }
+
+  check(ties, 1_500_150)
 }
 
 fn made_up_sample(size: Size, sequencer: Sequencer) -> Sample {
@@ -179,35 +196,41 @@ fn check_depths(sample: Sample, size: Size, stack: Pileup, window: Window) {
   if depths != expected { fail Broken { rule: "depth" } }
 }
 
+// Support counts first, and then being a long insertion.
+fn strength_of(change: Change, support: Int) -> Int { 2 * support + Int(is_long(change)) }
+
+fn is_long(change: Change) -> Bool { change is :insertion(letters) and letters.size >= 50 }
+
 fn check_winners(sample: Sample, stack: Pileup, window: Window) {
   var summary = List.filled(window.width, 0), rows = List.filled(window.rows, summary)
   for (owner, each) in sample.edits {
     first = max(each.position, window.start)
     last = min(each.position + if each.change is :gap(length) { length } else { 1 }, window.end) - 1
     if first > last { continue }
-    support = sample.supports[each]
+    strength = strength_of(each.change, sample.supports[each])
     for column in column_of(window, first)..=column_of(window, last) {
-      summary[column] = max(summary[column], support)
+      summary[column] = max(summary[column], strength)
       if edit rows.get(stack.row_of(owner) - window.first_row) is some(row) {
-        row[column] = max(row[column], support)
+        row[column] = max(row[column], strength)
       }
     }
   }
 
   view = stack.view(window)
-  if supports_in(stack, view.summary, window) != summary { fail Broken { rule: "summary" } }
-  if view.rows.map(runs => supports_in(stack, runs, window)) != rows {
+  if strengths_in(stack, view.summary, window) != summary { fail Broken { rule: "summary" } }
+  if view.rows.map(runs => strengths_in(stack, runs, window)) != rows {
     fail Broken { rule: "rows" }
   }
 }
 
-fn supports_in(stack: Pileup, runs: [Run], window: Window) -> List<Int> {
-  var supports = List.filled(window.width, 0)
+fn strengths_in(stack: Pileup, runs: [Run], window: Window) -> List<Int> {
+  var strengths = List.filled(window.width, 0)
   for run in runs {
     if run.rank is some(rank) {
-      supports[run.left..run.right].fill(stack.difference(rank).support)
+      winner = stack.difference(rank)
+      strengths[run.left..run.right].fill(strength_of(winner.change, winner.support))
     }
   }
 
-  supports
+  strengths
 }

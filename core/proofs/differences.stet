@@ -221,6 +221,27 @@ spec fn Ranking.are_marks(self, marks: Marks, row: Int?) -> Bool {
     and @has_blocks(marks.lone, row, 1 << 32, @tallies.size)
 }
 
+// Each span is one of the line's long insertions, and each of those has a span at its position with
+// at least as much support.
+spec fn Ranking.are_long_insertions(self, spans: [Span], row: Int?) -> Bool {
+  opaque
+
+  (every span in spans {
+    @is_long(span.rank)
+      and @has_rank(row, span.rank)
+      and is_span_of(span, @tallies[span.rank], @shapes)
+  })
+    and every each in @edits {
+      if is_in_line(each, @placed, row)
+          and @shape_of(each.change_number).kind == long_insertion_kind {
+        any span in spans {
+          span.start == each.position
+            and @tallies[span.rank].support >= support_of(@edits, each.position, each.change_number)
+        }
+      }
+    }
+}
+
 // The blocks have every lone rank below `end_rank`.
 spec fn Ranking.lists_all(self, blocks: [lone.Block], end_rank: Int) -> Bool {
   lone.are_dense(blocks) and every rank in @recurring_count..end_rank {
@@ -421,4 +442,120 @@ proof fn strongest_wins(
         and ranking.is_drawn(scale, each, x)
         and is_tally_of(ranking.tallies[winners[x]], each)
     })
+}
+
+// The column has gone to the best of the spans that cover it if that has as much support as the
+// winner by rank, and otherwise hasn't changed hands.
+spec fn Differences.is_tie_broken(
+  self,
+  spans: [Span],
+  scale: Scale,
+  x: Int,
+  by_rank: u32,
+  winner: u32,
+) -> Bool {
+  (winner == by_rank and every span in spans { not scale.covers(span.start, span.end, x) })
+    or any best in spans {
+      scale.covers(best.start, best.end, x)
+        and (every span in spans {
+          best.rank <= span.rank or not scale.covers(span.start, span.end, x)
+        })
+        and winner == if @support(best.rank) == @support(by_rank) { best.rank } else { by_rank }
+    }
+}
+
+proof fn ties_are_broken(
+  differences: Differences,
+  spans: [Span],
+  row: Int?,
+  scale: Scale,
+  before: [u32],
+  by_rank: [u32],
+  winners: [u32],
+) {
+  spec ranking = differences.ranking
+
+  require ranking.are_long_insertions(spans, row), before.size == by_rank.size == winners.size
+  require every x, winner in winners {
+    ranking.is_strongest(row, scale, x, by_rank[x], before[x])
+      and differences.is_tie_broken(spans, scale, x, by_rank[x], winner)
+  }
+
+  claim every x, winner in winners { ranking.is_winner(row, scale, x, winner, before[x]) } by {
+    tie_is_broken(differences, spans, row, scale, x, before[x], by_rank[x], winner)
+  }
+}
+
+proof fn tie_is_broken(
+  differences: Differences,
+  spans: [Span],
+  row: Int?,
+  scale: Scale,
+  x: Int,
+  otherwise: u32,
+  by_rank: u32,
+  winner: u32,
+) {
+  spec ranking = differences.ranking
+
+  require ranking.are_long_insertions(spans, row),
+    ranking.is_strongest(row, scale, x, by_rank, otherwise)
+  require differences.is_tie_broken(spans, scale, x, by_rank, winner)
+
+  claim ranking.is_winner(row, scale, x, winner, otherwise)
+
+  prove every rank in 0..ranking.tallies.size {
+    differences.support(u32(rank)) == ranking.tallies[rank].support
+  }
+
+  prove every span in spans {
+    if scale.covers(span.start, span.end, x) {
+      any each in ranking.edits {
+        is_in_line(each, ranking.placed, row)
+          and ranking.is_drawn(scale, each, x)
+          and is_tally_of(ranking.tallies[span.rank], each)
+      }
+    }
+  }
+}
+
+proof fn long_insertions_are_found(ranking: Ranking, marks: Marks, row: Int?, spans: [Span]) {
+  require ranking.is_right(), ranking.are_marks(marks, row)
+  require every span in spans {
+    (marks.recurring.spans.has(span) and ranking.is_long(span.rank)) or any mark: Mark {
+      lone.lists(marks.lone, mark)
+        and lone.is_long(ranking.shapes, mark)
+        and span == lone.span_of(mark)
+    }
+  }
+
+  require every span in marks.recurring.spans {
+    if span.start == span.end and ranking.is_long(span.rank) { spans.has(span) }
+  }
+
+  require every mark: Mark {
+    if lone.lists(marks.lone, mark) and lone.is_long(ranking.shapes, mark) {
+      any span in spans { span.start == mark.position }
+    }
+  }
+
+  claim ranking.are_long_insertions(spans, row)
+
+  prove every span in spans {
+    ranking.is_long(span.rank)
+      and ranking.has_rank(row, span.rank)
+      and is_span_of(span, ranking.tallies[span.rank], ranking.shapes)
+  }
+
+  prove every each in ranking.edits {
+    spec support = support_of(ranking.edits, each.position, each.change_number)
+    if is_in_line(each, ranking.placed, row)
+        and ranking.shape_of(each.change_number).kind == long_insertion_kind {
+      any span in spans {
+        span.start == each.position and ranking.tallies[span.rank].support >= support
+      }
+    }
+  } by {
+    cases support_of(ranking.edits, each.position, each.change_number) == 1
+  }
 }

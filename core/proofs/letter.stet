@@ -2,13 +2,27 @@
 
 part of letter
 
+// The winner is one of the row's strongest differences in the column, or else says if a read is
+// there.
+spec fn is_best(
+  ranking: Ranking,
+  reads: [Span],
+  row: Int,
+  scale: Scale,
+  x: Int,
+  winner: u32,
+) -> Bool {
+  otherwise = if has_read(reads, ranking.placed, row, scale, x) { matching } else { blank }
+  ranking.is_strongest(row, scale, x, winner, otherwise)
+}
+
 proof fn winners_make_cell(ranking: Ranking, reads: [Span], row: Int, scale: Scale, cell: Cell) {
   require ranking.is_right(),
     are_in_order(reads),
     scale.width == letter_width,
     scale.letter_count() == 1
-  require is_shown(ranking, reads, row, scale, 0, cell.before),
-    is_shown(ranking, reads, row, scale, 1, cell.on)
+  require is_best(ranking, reads, row, scale, 0, cell.before),
+    is_best(ranking, reads, row, scale, 1, cell.on)
   claim is_cell(ranking, reads, row, scale.start, cell)
 
   // A difference is at the letter just when it shows in its slot or on the letter itself.

@@ -32,7 +32,9 @@ spec fn is_on_shelf(bytes: [u8], shelf: Int, shapes: [Shape], block: Block) -> B
   shelves.shelf_of(block.place) == shelf
     and holds_marks(bytes, shelves.offset_of(block.place), shapes, block.marks)
     and every mark in block.marks {
-      mark.change_number < shapes.size and last_letter(shapes, mark) <= block.reach
+      mark.change_number < shapes.size
+        and last_letter(shapes, mark) <= block.reach
+        and (block.has_long_insertion or not is_long(shapes, mark))
     }
 }
 
@@ -119,6 +121,7 @@ spec fn is_moved(block: Block, first_rank: u32, moved: Block) -> Bool {
   moved.place == block.place
     and moved.first == block.first
     and moved.reach >= block.reach
+    and moved.has_long_insertion == block.has_long_insertion
     and moved.first_rank == block.first_rank + first_rank
     and moved.marks.size == block.marks.size
     and every k, mark in moved.marks { mark == shifted(block.marks[k], first_rank) }
@@ -552,4 +555,11 @@ proof fn one_squeezed(
 
   ready_for_next(scale, own, k, old_winners, old_filled)
   is_in_squeezed(scale, shapes, own, k)
+}
+
+// A span starts at each of the marks that's a long insertion.
+spec fn has_long_positions(spans: [Span], shapes: [Shape], marks: [Mark]) -> Bool {
+  every mark in marks {
+    not is_long(shapes, mark) or any span in spans { span.start == mark.position }
+  }
 }
