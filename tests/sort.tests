@@ -1,6 +1,8 @@
-import pileup { Pileup, Reference, Sort, View, Window }
+import pileup { Change, Edit, Pileup, Reference, Sort, View, Window }
 import ./plain
-import ./samples { deep_reads, deep_window, pileup_of, random_reads, random_sort, random_window }
+import ./samples {
+  Read, deep_reads, deep_window, insertion_of, pileup_of, random_reads, random_sort, random_window,
+}
 
 const whole = Window { start: 0, end: 20, width: 400 }
 
@@ -35,6 +37,47 @@ test "a limit leaves room for a rare variant and for matching reads, beside a co
 
   picture = stack.draw(window, Reference { letters: "" })
   expect (picture.width, picture.height) == (1920, 727)
+}
+
+// Each read runs from 0 to 1,000, and has its change, if any, at 500.
+fn pileup_with(changes: [Change?]) -> Pileup {
+  pileup_of(changes.map(own => {
+    change = own else return Read { start: 0, end: 1000 }
+    Read { start: 0, end: 1000, edits: [Edit { position: 500, change }] }
+  }))
+}
+
+test "a limit leaves room for matching reads, beside long insertions that all differ" {
+  stack = pileup_with(List.filled_by(200, row => if row % 2 == 1 {
+    some(insertion_of(200 + row))
+  } else {
+    none
+  }))
+
+  window = Window { start: 0, end: 1000, width: 100, sort: Sort { position: 500, limit: 20 } }
+  expect stack.view(window).row_numbers
+    == List.filled_by(20, k => 2 * k + 1)
+      + List.filled_by(20, k => 2 * k)
+      + List.filled_by(20, k => 2 * k + 41)
+  expect stack.view(Window { ..window, sort: Sort { position: 500 } }).row_numbers
+    == List.filled_by(60, k => 2 * k + 1)
+}
+
+test "long insertions share one limit, and their groups keep their places" {
+  stack = pileup_with([
+    insertion_of(50),
+    none,
+    Change.mismatch(:t),
+    insertion_of(60),
+    insertion_of(60),
+    Change.mismatch(:t),
+    insertion_of(49),
+    insertion_of(70),
+  ])
+
+  expect order_of(stack, Sort { position: 500 }) == [2, 5, 3, 4, 0, 6, 7, 1]
+  expect order_of(stack, Sort { position: 500, limit: 1 }) == [2, 3, 6, 1, 5, 4, 0, 7]
+  expect order_of(stack, Sort { position: 500, limit: 3 }) == [2, 5, 3, 4, 0, 6, 1, 7]
 }
 
 test "a row with two differences at the letter goes with the better one" {
