@@ -159,7 +159,7 @@ fn runs_of(cells: [Cell]) -> List<Run> {
 }
 
 // Each row goes to the first group that it fits: one for each difference, and then the matching
-// one.
+// one. The groups for long insertions have one limit between them.
 fn sorted_rows(stack: [List<Read>], ranked: [Difference], sort: Sort) -> List<Int> {
   var groups = List.filled(ranked.size + 1, List<Int>()), remaining = List<Int>()
   for row, reads in stack {
@@ -173,9 +173,16 @@ fn sorted_rows(stack: [List<Read>], ranked: [Difference], sort: Sort) -> List<In
   }
 
   limit = sort.limit else stack.size
-  groups.flat_map(rows => copy rows.first_items(limit))
-    + groups.flat_map(rows => copy rows[min(limit, rows.size)..])
-    + remaining
+  var first = List<Int>(), held_back = List<Int>(), room_for_long = limit
+  for rank, rows in groups {
+    is_shared = ranked.get(rank) is some(difference) and is_long(difference.change)
+    count = min(if is_shared { room_for_long } else { limit }, rows.size)
+    if is_shared { room_for_long -= count }
+    first.extend(rows[..count])
+    held_back.extend(rows[count..])
+  }
+
+  first + held_back + remaining
 }
 
 pub fn view(sample: [Read], window: Window, spacing: Int) -> View {

@@ -80,6 +80,21 @@ test "long insertions share one limit, and their groups keep their places" {
   expect order_of(stack, Sort { position: 500, limit: 3 }) == [2, 5, 3, 4, 0, 6, 1, 7]
 }
 
+// Insertions of 48 to 55 letters, so some are spelled alike, and some aren't long.
+type Length = Int where 48 <= it <= 55
+type Limit = Int where 1 <= it <= 4
+
+// This goes by the reads, and not by their groups or the plain version.
+test "just the limit's worth of long insertions come before a matching read" (
+  lengths: List<Length>,
+  limit: Limit,
+) {
+  stack = pileup_with(lengths.map(length => some(insertion_of(length))) + [none])
+  order = order_of(stack, Sort { position: 500, limit })
+  ahead = order[..try order.find(lengths.size)]
+  expect ahead.count(row => lengths[row] >= 50) == min(lengths.count(length => length >= 50), limit)
+}
+
 test "a row with two differences at the letter goes with the better one" {
   expect order_of(pileup_of(samples.insertion_sample()), Sort { position: 10 })
     == [1, 3, 5, 2, 0, 4]
