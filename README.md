@@ -92,6 +92,8 @@ A difference is at a letter if it's a mismatch there, a gap that covers it, or a
 
 Rows keep their old order within each of those. A `limit` stops a common variant from filling the picture: only that many rows of each group come first, the matching group's too. Those held back follow in the same order of groups, ahead of the remaining rows. By default there's no limit.
 
+Reads seldom spell a long insertion (50 letters or more) alike, so all the groups for those share one limit. Going down the order that has no limit, only that many of their rows come first. Gaps that begin or end differently still have a limit each, so a long gap with ragged ends can still fill the picture.
+
 `first_row` and `rows` count down the sorted order, which doesn't change as you pan or zoom. The reads left out are those in the window that aren't in the rows now shown. Depths, the summary, ranks, support, boldness, `row_of` and the picture's size don't depend on the sort.
 
 ## Limits

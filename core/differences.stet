@@ -462,6 +462,11 @@ internal inline fn Differences.support(self, rank: u32) -> u32 {
   @recurring.get(rank)?.support else 1
 }
 
+// The kind of the difference that has won a column. `lone_kind` is what `compete` set there.
+internal inline fn Differences.kind_of(self, winner: u32, lone_kind: u8) -> u8 {
+  @looks.get(winner)?.kind else lone_kind
+}
+
 // An edit is in a row if its read is, and every edit is in the summary, whose row is none.
 internal spec fn is_in_line(each: StoredEdit, placed: [Int], row: Int?) -> Bool {
   row is none or placed.get(each.owner) == row

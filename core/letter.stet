@@ -6,6 +6,8 @@ import parallel
 import ./census { support_of }
 import ./cover { Cover, has_read }
 import ./differences { Differences, Ranking, is_in_line, is_tally_of }
+import ./reads { long_insertion_kind }
+import ./sorting { Group }
 import ./stored { Span, StoredEdit, are_in_order }
 import ./track { blank, matching }
 import ./window { Scale, letter_width }
@@ -20,10 +22,13 @@ pub data Letter {
 
 // A row's winners in the slot before a letter, and on the letter itself. Reads in a row are at
 // least a letter apart, so both are from one read, and it can't have a third difference there.
-internal data Cell { before: u32, on: u32 }
+// `is_long` says whether the better one is a long insertion.
+internal data Cell { before: u32, on: u32, is_long: Bool }
 
 // The rank of the row's better difference, or else `matching` or `blank`.
 internal fn Cell.best(self) -> u32 { min(@before, @on) }
+
+internal fn Cell.group(self) -> Group { Group { number: @best(), is_long: @is_long } }
 
 // It's a mismatch at the letter, a gap that covers it, or an insertion just before it.
 internal spec fn is_at(ranking: Ranking, each: StoredEdit, position: Int) -> Bool {
@@ -74,6 +79,7 @@ internal spec fn is_cell(
   cell: Cell,
 ) -> Bool {
   is_group(ranking, reads, row, position, cell.best())
+    and cell.is_long == ranking.is_long(cell.best())
     and (cell.before >= matching or has_rank_at(ranking, row, position, cell.before))
     and (cell.on >= matching or has_rank_at(ranking, row, position, cell.on))
 }
@@ -102,7 +108,10 @@ fn cell_of(row: Int, cover: Cover, differences: Differences, scale: Scale) -> Ce
   var winners = [blank; letter_width], kinds = [u8(0); letter_width]
   cover.fill(row, scale, edit winners)
   differences.compete_by_rank(row, scale, edit winners, edit kinds)
-  cell = Cell { before: winners[0], on: winners[1] }
+  (before, on) = (winners[0], winners[1])
+  is_long =
+    before < min(on, matching) and differences.kind_of(before, kinds[0]) == long_insertion_kind
+  cell = Cell { before, on, is_long }
   proof winners_make_cell(differences.ranking, cover.reads, row, scale, cell)
   cell
 }

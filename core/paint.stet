@@ -487,7 +487,7 @@ fn Painter.height_of(self, count: Int) -> u32 { u32((count * @style.graph_height
 
 // The kind of the difference that has won a column.
 inline fn Painter.kind_at(self, line: Line, x: Int) -> u8 {
-  @scene.differences.looks.get(line.winners[x])?.kind else line.kinds[x]
+  @scene.differences.kind_of(line.winners[x], line.kinds[x])
 }
 
 fn Painter.reference(self, edit band: [Color], reference: Reference) {

@@ -13,7 +13,7 @@ import ./reads { Intake, Reads }
 import ./rows { Packing, Spacing, top_rows }
 import ./search
 import ./sections
-import ./sorting
+import ./sorting { Group }
 import ./stored { Span, StoredEdit, are_in_order }
 import ./track
 import ./view { Line, Run, View, are_runs, is_shown, winner_in }
@@ -157,8 +157,10 @@ pub fn Pileup.letter_at(self, position: Int) -> Letter {
   // It agrees with a sort there: every group's difference is listed, and the count is the matching
   // group's size.
   claim if 0 <= position <= 4_294_967_295 {
-    result.matching_count == @groups_at(position).count(group => group == track.matching)
-      and every group in @groups_at(position) { group >= track.matching or result.ranks.has(group) }
+    result.matching_count == @groups_at(position).count(group => group.number == track.matching)
+      and every group in @groups_at(position) {
+        group.number >= track.matching or result.ranks.has(group.number)
+      }
   }
 
   own = u32.of(position) else return Letter { ranks: [], matching_count: 0 }
@@ -404,12 +406,13 @@ fn Pileup.sorted_rows(self, sort: Sort) -> List<Int> {
   sorting.order(@groups_at(sort.position), sort.limit)
 }
 
-fn Pileup.groups_at(self, position: Int) -> List<u32> {
+fn Pileup.groups_at(self, position: Int) -> List<Group> {
   claim result.size == @row_count() and every row, group in result {
-    letter.is_group(@differences.ranking, @reads, row, position, group)
+    letter.is_group(@differences.ranking, @reads, row, position, group.number)
+      and group.is_long == @differences.ranking.is_long(group.number)
   }
 
-  letter.cells_at(u32(position), @row_count(), @cover, @differences).map(cell => cell.best())
+  letter.cells_at(u32(position), @row_count(), @cover, @differences).map(cell => cell.group())
 }
 
 // How many reads cover some of the window, and how many of those aren't in the rows that are shown.

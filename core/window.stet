@@ -15,8 +15,8 @@ internal const max_pixels = 1 << 28
 // reads match there. The letter needn't be in the window.
 //
 // With a `limit`, only that many rows of each group come first, so that a common variant leaves
-// room for the others. The rest of each group follow, and rows with nothing at the letter are still
-// last.
+// room for the others. The groups for long insertions share one limit. The rest of each group
+// follow, and rows with nothing at the letter are still last.
 pub data Sort { position: Int, limit: Int? = none }
 
 // What to show: the letters from `start` up to, but not including, `end`, across `width` pixels.

@@ -51,6 +51,20 @@ fn main() {
   }
 
   check(ties, 1_500_150)
+
+  // Half of a deep stack has a long insertion, and hardly any two reads spell it alike.
+  var spellings = Sample {}
+  for index in 0..200_000 {
+    letters =
+      "{index % 150_000}".bytes.map(digit => "{Char(digit - '0' + 'A')}").join("").pad_end(50, 'T')
+    spellings.add(
+      0,
+      400,
+      if index % 2 == 0 { [Edit { position: 200, change: :insertion(letters) }] } else { [] },
+    )
+  }
+
+  check(spellings, 400)
 }
 
 fn made_up_sample(size: Size, sequencer: Sequencer) -> Sample {
@@ -115,7 +129,7 @@ fn check_sort(sample: Sample, stack: Pileup, position: Int) {
     if is_at(position, each) { ranks[each] = rank }
   }
 
-  (matches, nothing) = (1 << 32, 1 << 33)
+  (matches, nothing, long) = (1 << 32, 1 << 33, -1)
   var groups = List.filled(stack.row_count(), nothing)
   for index, (start, end) in sample.spans {
     if start <= position < end { groups[stack.row_of(index)] = matches }
@@ -135,9 +149,12 @@ fn check_sort(sample: Sample, stack: Pileup, position: Int) {
   if stack.letter_at(position) != expected { fail Broken { rule: "letter" } }
 
   var sizes = Map<Int, Int>(), keys = List<(Bool, Int, Int)>()
-  for row, group in groups {
-    sizes.increment(group)
-    keys.push((group == nothing or sizes[group] > 20, group, row))
+  for row in List.filled_by(groups.size, row => row).sorted_by(row => groups[row]) {
+    group = groups[row]
+    is_shared = group < matches and is_long(stack.difference(group).change)
+    counted_as = if is_shared { long } else { group }
+    sizes.increment(counted_as)
+    keys.push((group == nothing or sizes[counted_as] > 20, group, row))
   }
 
   window = Window {

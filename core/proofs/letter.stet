@@ -23,6 +23,7 @@ proof fn winners_make_cell(ranking: Ranking, reads: [Span], row: Int, scale: Sca
     scale.letter_count() == 1
   require is_best(ranking, reads, row, scale, 0, cell.before),
     is_best(ranking, reads, row, scale, 1, cell.on)
+  require cell.is_long == (cell.before < cell.on and ranking.is_long(cell.before))
   claim is_cell(ranking, reads, row, scale.start, cell)
 
   // A difference is at the letter just when it shows in its slot or on the letter itself.
