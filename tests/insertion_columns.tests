@@ -1,0 +1,58 @@
+// Which columns an insertion has, beside the letter after it.
+
+import pileup { Color, Edit, Reference, Style, Window }
+import ./samples { Read, pileup_of }
+
+const purple: Color = 0x9333ea
+const red: Color = 0xdc2626
+const gray: Color = 0xd5d9df
+const white: Color = 0xffffff
+
+fn inserted() -> Edit { Edit { position: 500, change: :insertion("GG") } }
+
+fn mismatch() -> Edit { Edit { position: 500, change: :mismatch(:t) } }
+
+fn reads_with(count: Size, take edits: List<Edit>) -> List<Read> {
+  List.filled(count, Read { start: 0, end: 1000, edits })
+}
+
+// The top line of the summary, and then that of each row, in the window from 400 to 600.
+fn lines_of(sample: [Read], width: Int) -> List<List<Color>> {
+  picture =
+    pileup_of(sample).draw(Window { start: 400, end: 600, width }, Reference { letters: "" })
+  tops = [Style {}.summary_top()] + List.filled_by(sample.size, row => Style {}.row_top(row))
+  tops.map(y => copy picture.line(y))
+}
+
+fn columns_with(color: Color, line: [Color]) -> List<Int> {
+  List.filled_by(line.size, x => x).filter(x => line[x] == color)
+}
+
+test "an insertion takes just the first column from the mismatch after it" {
+  cases: List<(Int, Int, List<Int>)> = [
+    (799, 399, [400, 401, 402]),
+    (400, 200, [201]),
+    (200, 100, []),
+    (800, 400, [401, 402, 403]),
+  ]
+
+  for (width, purple_column, red_columns) in cases {
+    for line in lines_of(reads_with(30, [inserted(), mismatch()]), width) {
+      expect columns_with(purple, line) == [purple_column]
+      expect columns_with(red, line) == red_columns
+    }
+  }
+}
+
+test "the rest of the letter after an insertion is drawn as if it had none" {
+  lines = lines_of(reads_with(30, [inserted()]), 600)
+  expect lines[0][300..303] == [purple, white, white]
+  for line in lines[1..] { expect line[300..303] == [purple, gray, gray] }
+}
+
+test "under four pixels a letter, a stronger mismatch still hides an insertion" {
+  sample = reads_with(30, [inserted(), mismatch()]) + reads_with(1, [mismatch()])
+  for line in lines_of(sample, 600) {
+    expect columns_with(red, line) == [300, 301, 302] and not line.has(purple)
+  }
+}
