@@ -187,6 +187,22 @@ pub proof fn marks_are_over_their_letters(scale: Scale, start: u32, end: u32, co
   }
 }
 
+// However an insertion fares, it can't hide a mismatch or a gap that starts at the letter after it,
+// so long as that letter has more than one column.
+pub proof fn an_insertion_leaves_room(scale: Scale, position: u32, end: u32) {
+  require scale.start <= position < scale.end, position < end
+
+  spec letter = scale.columns_of(position)
+  claim if letter.end - letter.start > 1 {
+    scale.covers(position, end, letter.end - 1)
+      and not scale.covers(position, position, letter.end - 1)
+  }
+
+  column_near_rises(scale, position, end - 1)
+  unfold scale.column_after(position)
+  unfold scale.column_after(end - 1)
+}
+
 // The first column of a letter, or of the window's nearest letter if it's outside.
 internal spec fn Scale.column_near(self, position: Int) -> Int {
   opaque

@@ -97,12 +97,12 @@ pub fn letter_at(sample: [Read], position: Int) -> Letter {
 type Cell = nothing | matches | differs(Int)
 
 // Each letter's columns are split into a slot for an insertion before it, and the rest. If there's
-// no room for a slot, both have all of them.
+// no room for a slot, an insertion has the first column, and the letter has them all.
 fn parts_of(window: Window, position: Int) -> (List<Int>, List<Int>) {
   (left, right) = columns_of(window, position)
   all = List.filled_by(right - left, offset => left + offset)
   slot = window.width / (window.end - window.start) / 4
-  if slot == 0 { (all, all) } else { (copy all[..slot], copy all[slot..]) }
+  if slot == 0 { (copy all[..1], all) } else { (copy all[..slot], copy all[slot..]) }
 }
 
 // A stretch of letters covers the slots between them, but not the one before its first.
