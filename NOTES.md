@@ -30,7 +30,7 @@ None.
 - Neighbors in a row are at least one letter apart, but zoomed out they can share a pixel.
 - An insertion may be at either end of its read, and may have any ASCII letters, whose case is ignored. A read can't have two at one position.
 - Edits are taken as given. A mismatch isn't compared with the reference, and two gaps that touch aren't joined.
-- Once letters are four pixels wide, an insertion has its own columns between two letters. Below that, it competes for the columns of the letter after it.
+- Once letters are four pixels wide, an insertion has its own columns between two letters. Below that, it competes for only the first column of the letter after it, while a mismatch or a gap competes for all of its own.
 - A zoomed-out pixel shows a read if any of its letters has one. A gap of under four pixels is drawn solid.
 - A difference's share of the reads, which sets how bold it is zoomed out, is the same at every zoom. It's taken at a gap's first letter, and at the deeper of the two letters beside an insertion. Any difference in just two reads has 30% of its color, even if those are all the reads there, unless it's a long insertion.
 - An insertion of 50 letters or more is long. Once letters share pixels, one that wins its column in a row or in the summary has a mark there: that column and two on each side, as tall as a mismatch, in all of the color for insertions. It's cut off at the picture's edges, and isn't in the depth graph or in a view.

@@ -122,6 +122,8 @@ From the top:
 - **A long insertion,** of 50 letters or more, is a solid purple mark five pixels wide once letters share pixels, in a row or in the summary. It's that bold even if just one read has it, so its width and color don't tell you its length or its support. Zoomed in, every insertion is solid purple, and a short one is as wide as a long one.
 - **How many reads were left out** of the window, if any. A sorted stack makes a rare variant look common, so at the right it also says, for example, "SORTED AT 1,600", if there's room for all of that.
 
+Once letters are four pixels wide, an insertion has columns of its own. Under that, it competes for only the first column of the letter after it, so a mismatch there shows in the rest. At those zooms a stronger difference can still hide an insertion, and a letter with one column shows just one difference.
+
 At every zoom, a long insertion wins its column from any other kind of difference with the same support, so a stray error can't hide it. Other ties go to the better rank.
 
 A long insertion has its wide mark once letters share pixels, wherever it wins its own column. The mark is that column and two on each side, so it may stick out past its read, run into another mark, or be cut off at the picture's edge. It never hides a difference that more reads have, which shows through it. The depth graph and `view` give the insertion just its own column.
@@ -152,7 +154,7 @@ These are proved of the code that ships, with its packed blocks and shortcuts, f
 - **Winners.** A view has just the rows that its window asks for. In each column, a row shows one of its own reads' differences there, and none of the others there has more support. If there's none, it shows matching letters just where it has a read. The summary does the same for the differences of all the reads. So no difference is lost, except to one with at least as much support. A long insertion is only lost to a difference with more, or to another long insertion.
 - **Sorting.** Sorting only reorders rows. Each row has exactly one place in the order, however you pan or zoom, and its runs are just what they are unsorted. The order is the one given under Check a variant. A row is grouped by whichever of its differences at the letter has the most support. If it has none, it's in the matching group just when one of its reads covers the letter.
 - **Letters.** Each rank from `letter_at` is a difference that some read has at that letter. They go from the best, and none comes twice. Every difference that has a group in a sort there is among them, and `matching_count` is the number of rows in the matching group.
-- **Columns.** At any zoom, a read or a difference competes for at least one column if it reaches into the window, and for none if it doesn't. Those are the columns whose depth counts its letters, so the stack lines up with the graph. Once letters are four pixels wide, the first quarter of each is kept for an insertion before it.
+- **Columns.** At any zoom, a read or a difference competes for at least one column if it reaches into the window, and for none if it doesn't. Those are the columns whose depth counts its letters, so the stack lines up with the graph. Once letters are four pixels wide, the first quarter of each is kept for an insertion before it. Under that, an insertion competes for just the letter's first column. So it never takes all the columns of a letter that has more than one.
 - **Pixels.** While letters are under seven pixels wide, each pixel on the middle line of a row or of the summary has the color of its column's winner, unless it's in a long insertion's mark.
 - **Boldness.** Once letters share pixels, those pixels have 15% of a difference's color if one read has it, and at least 30% if more do. They have all of it just when its support is at least a third of the depth at its position, plus two. They have under half when its support is at most 1% of that depth.
 - **Long insertions.** Once letters share pixels, a long insertion that wins its column has a mark on that middle line, in all of the color for insertions. The mark covers that column and two on each side, except any whose winner has more support. So it never hides a difference that more reads have.

@@ -54,7 +54,7 @@ internal type Scale {
   internal readonly end: Int,
   internal readonly width: Int,
   // Once letters are four pixels wide, the first quarter of each is kept for an insertion before
-  // it. Otherwise no zoom could show both an insertion and the mismatch that follows it.
+  // it. Otherwise a stronger mismatch there would hide the insertion at every zoom.
   internal readonly slot: Int,
 }
   where 0 <= start < end <= max_position + 1
@@ -114,6 +114,10 @@ internal fn Scale.columns_of(self, position: Int) -> Range {
   }
 }
 
+// An insertion has the slot of the letter after it, or if there's none, competes for that letter's
+// first column.
+internal fn Scale.insertion_width(self) -> Int { max(@slot, 1) }
+
 // The columns in which to draw the letters from `start` up to `end`, or an insertion if the two are
 // equal. It's none if they're outside the window.
 internal fn Scale.columns_covered(self, start: u32, end: u32) -> Range? {
@@ -125,12 +129,8 @@ internal fn Scale.columns_covered(self, start: u32, end: u32) -> Range? {
 
   if start >= @end or (start < @start and end <= @start) { return none }
   if start == end {
-    letter = @columns_of(start)
-    return if @slot == 0 {
-      letter
-    } else {
-      Range { start: letter.start, end: letter.start + @slot }
-    }
+    left = @columns_of(start).start
+    return Range { start: left, end: left + @insertion_width() }
   }
 
   last = min(Int(end), @end) - 1
@@ -167,8 +167,9 @@ internal spec fn Scale.covers(self, start: u32, end: u32, column: Int) -> Bool {
   start <= end and @columns_covered(start, end) is some(own) and own.start <= column < own.end
 }
 
-// At any zoom, a mark is drawn in just the columns whose depth counts one of its letters. The one
-// exception is its first letter's slot, which an insertion has in place of the rest.
+// At any zoom, a mark is drawn in just the columns whose depth counts one of its letters, apart
+// from its first letter's slot. An insertion has only that slot, or else that letter's first
+// column.
 pub proof fn marks_are_over_their_letters(scale: Scale, start: u32, end: u32, column: Int) {
   require start <= end, 0 <= column < scale.width
 
@@ -176,8 +177,9 @@ pub proof fn marks_are_over_their_letters(scale: Scale, start: u32, end: u32, co
   spec is_over = start < letters.end and letters.start <= last_of(start, end)
   spec is_in_slot =
     scale.start <= start < scale.end and column < scale.columns_of(start).start + scale.slot
+  spec is_first = scale.start <= start < scale.end and column == scale.columns_of(start).start
   claim scale.covers(start, end, column)
-    == (is_over and (scale.slot == 0 or is_in_slot == (start == end)))
+    == (is_over and if start == end { is_in_slot or is_first } else { not is_in_slot })
 
   if scale.letter_count() > scale.width {
     covers_letters(scale, start, end, column)
