@@ -25,6 +25,7 @@ internal data Block {
   reach: u32,
   first_rank: u32,
   has_long_insertion: Bool,
+  has_only_insertions: Bool,
   marks: ProofOnly<List<Mark>>,
 }
 
@@ -55,12 +56,13 @@ internal simd fn shelve(
   for index in 0..marks.size.ceil_div(block_size) {
     some_marks = marks[index * block_size..min((index + 1) * block_size, marks.size)]
     first = some_marks[0]
-    var reach: u32 = 0, has_long_insertion = false
+    var reach: u32 = 0, has_long_insertion = false, has_only_insertions = true
     for k, mark in some_marks {
       invariant every j in 0..k {
         some_marks[j].change_number < shapes.size
           and lasts[j] == last_letter(shapes, some_marks[j]) <= reach
           and (has_long_insertion or not is_long(shapes, some_marks[j]))
+          and (not has_only_insertions or is_insertion(shape_of(shapes, some_marks[j]).kind))
           and changes[j] == some_marks[j].change_number
           and skipped[j] == some_marks[j].number -% first.number -% u32(j)
       }
@@ -69,6 +71,7 @@ internal simd fn shelve(
       lasts[k] = mark.position + shape.overhang
       reach = max(reach, lasts[k])
       has_long_insertion = has_long_insertion | (shape.kind == long_insertion_kind)
+      has_only_insertions = has_only_insertions & is_insertion(shape.kind)
       changes[k] = mark.change_number
       skipped[k] = mark.number -% first.number -% u32(k)
     }
@@ -80,6 +83,7 @@ internal simd fn shelve(
       reach,
       first_rank: first.number,
       has_long_insertion,
+      has_only_insertions,
       marks: proof_only(some_marks),
     }
 
@@ -264,6 +268,20 @@ internal simd fn Store.compete(
         closed_columns_are_won(scale, @shapes, block, blocks[later], winners, filled, open)
       }
 
+      proof if at < blocks.size {
+        window.column_near_rises(scale, block.first, blocks[at].first)
+      }
+
+      continue
+    }
+
+    // A deep stack can have a great many insertions at one letter. They leave the rest of its
+    // columns open, but can't win those.
+    if block.has_only_insertions
+        and block.reach == letter
+        and scale.columns_of(letter).start + scale.insertion_width() <= open {
+      proof insertions_are_too_late(scale, @shapes, block, winners, filled, open)
+      at += 1
       proof if at < blocks.size {
         window.column_near_rises(scale, block.first, blocks[at].first)
       }

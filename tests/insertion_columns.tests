@@ -1,7 +1,8 @@
 // Which columns an insertion has, beside the letter after it.
 
 import pileup { Color, Edit, Reference, Style, Window }
-import ./samples { Read, pileup_of }
+import ./plain
+import ./samples { Read, insertion_of, pileup_of }
 
 const purple: Color = 0x9333ea
 const red: Color = 0xdc2626
@@ -55,4 +56,17 @@ test "under four pixels a letter, a stronger mismatch still hides an insertion" 
   for line in lines_of(sample, 600) {
     expect columns_with(red, line) == [300, 301, 302] and not line.has(purple)
   }
+}
+
+// The differences that one read has are kept in blocks of 64, and those that can't win are skipped.
+test "a mismatch and the next insertion show among hundreds of insertions that all differ" {
+  var sample = List.filled_by(300, row => Read {
+    start: 0,
+    end: 1000,
+    edits: [Edit { position: 500 + row / 150, change: insertion_of(1 + row) }],
+  })
+
+  sample[each(0, 64, 149)].edits.push(mismatch())
+  window = Window { start: 499, end: 503, width: each(2, 4, 7, 12, 40), rows: 1 }
+  expect pileup_of(sample).view(window) == plain.view(sample, window, 2)
 }

@@ -35,6 +35,7 @@ spec fn is_on_shelf(bytes: [u8], shelf: Int, shapes: [Shape], block: Block) -> B
       mark.change_number < shapes.size
         and last_letter(shapes, mark) <= block.reach
         and (block.has_long_insertion or not is_long(shapes, mark))
+        and (not block.has_only_insertions or is_insertion(shape_of(shapes, mark).kind))
     }
 }
 
@@ -122,6 +123,7 @@ spec fn is_moved(block: Block, first_rank: u32, moved: Block) -> Bool {
     and moved.first == block.first
     and moved.reach >= block.reach
     and moved.has_long_insertion == block.has_long_insertion
+    and moved.has_only_insertions == block.has_only_insertions
     and moved.first_rank == block.first_rank + first_rank
     and moved.marks.size == block.marks.size
     and every k, mark in moved.marks { mark == shifted(block.marks[k], first_rank) }
@@ -419,6 +421,36 @@ proof fn closed_columns_are_won(
     spec end = end_of(mark.position, shape_of(shapes, mark))
     window.covers_within(scale, mark.position, end, next.first, block.reach)
     if open < scale.width { window.covers_before(scale, mark.position, end, open) }
+  }
+}
+
+// So can a block of insertions whose last letter has no open column for one.
+proof fn insertions_are_too_late(
+  scale: Scale,
+  shapes: [Shape],
+  block: Block,
+  winners: [u32],
+  filled: Int,
+  open: Int,
+) {
+  require winners.size == scale.width, is_bounded(shapes, block)
+  require every mark in block.marks { is_insertion(shape_of(shapes, mark).kind) }
+  require is_ready(scale, winners, filled, block.first, block.first_rank),
+    are_closed(scale, winners, open, block.first)
+  require scale.start <= block.reach < scale.end,
+    scale.columns_of(block.reach).start + scale.insertion_width() <= open
+  claim are_beaten(scale, shapes, block.marks, block.marks.size, winners)
+
+  prove every mark in block.marks {
+    every x: Int {
+      if is_in(scale, shapes, mark, x) { scale.column_near(block.first) <= x < open }
+    }
+  } by {
+    window.covers_is(scale, mark.position, mark.position)
+    window.column_near_rises(scale, block.first, mark.position)
+    window.column_near_rises(scale, mark.position, block.reach)
+    unfold scale.column_near(mark.position)
+    unfold scale.column_near(block.reach)
   }
 }
 
