@@ -44,6 +44,7 @@ None.
 - A reference letter other than A, C, G or T is drawn as N, and nothing is drawn where no letters were given.
 - A window with several faults is refused for the first of these: out of range, empty, a bad width, negative rows, a bad sort, too large. A refusal comes at once, without taking the picture's memory.
 - A difference is at a letter if it's a mismatch there, a gap that covers it, or an insertion just before it, even one at the end of its read. A read matches there if it covers the letter and has none of those.
+- Asking what's at a letter takes about as long with a deep spot elsewhere as without it. A sorted view or picture may look in every row.
 - A sort puts first a group of rows for each difference at its letter, best rank first, then the other rows that cover the letter, and then the rest, each in its old order. A row with two differences there goes with the better one.
 - With a limit, only that many of each group's rows come first, the matching group's too. The groups for long insertions share one limit, which goes to their first rows in the order that has no limit. Those held back follow in the same order of groups, and rows with nothing at the letter still come last.
 - A sorted picture has a mark above the stack in just the columns whose depth counts its letter, and says "SORTED AT" and the letter on its bottom line, even if it has no rows or the sort moved none.

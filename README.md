@@ -143,7 +143,9 @@ These are from bench/sitting.stet on four cores. Each sample is added, packed, a
 
 A picture takes from 0.3 ms zoomed in to about 1.5 ms zoomed out. bench/main.stet has a harder shape too: 3.7 million reads in 1.1 million rows take 0.4 s to pack. Each row takes about 300 bytes. The slowest pictures that we know of have millions of different gaps that all recur and overlap, and take about 50 ms for each million.
 
-`letter_at` and each sorted view or picture look in every row of the pileup, however few are shown. In bench/main.stet, a sorted picture takes about 3 ms at 2,000 deep, and 0.1 s with 1.1 million rows.
+The time for `letter_at` depends on how many reads cover the letter or end there, and not on how deep the pileup is elsewhere. It takes about 5 µs at 30 deep, and 30 ms at a million deep.
+
+Each sorted view or picture looks in every row of the pileup, however few are shown, so one deep spot slows them all. In bench/main.stet, a sorted picture takes about 3 ms at 2,000 deep, and 0.1 s with 1.1 million rows.
 
 ## What's proved and what's tested
 These are proved of the code that ships, with its packed blocks and shortcuts, from `reads.add` to each answer. The claims are in core/reads.stet, core/stack.stet and core/window.stet, with their terms for pixels in core/paint.stet, and for sorting in core/letter.stet and core/sorting.stet.
@@ -166,7 +168,7 @@ Some things are checked on every call, which panics rather than give a wrong ans
 
 Only tested, mostly against a slow, plain version on generated reads (tests/):
 - Which reason a refusal gives, other than `too_many` and `too_large`.
-- That a refused window takes next to no memory.
+- That a refused window takes next to no memory, and that a deep spot doesn't slow `letter_at` elsewhere (test/deep_spots.stet).
 - Who wins a tie for a row's group, and for a column, unless it's between a long insertion and another kind of difference. Ties are common, since stray errors and most long insertions all have a support of 1.
 - That no difference is listed under two ranks.
 - That `letter_at` also lists a difference that has no group, because each of its reads has a better one at that letter. And that `matching_count`, which counts rows, is the number of matching reads.

@@ -1,8 +1,7 @@
-// Finds what each row has at one letter, by viewing just that letter.
+// Finds what a row has at one letter, by viewing just that letter.
 
 part proofs/letter
 
-import parallel
 import ./census { support_of }
 import ./cover { Cover, has_read }
 import ./differences { Differences, Ranking, is_in_line, is_tally_of }
@@ -84,27 +83,12 @@ internal spec fn is_cell(
     and (cell.on >= matching or has_rank_at(ranking, row, position, cell.on))
 }
 
-internal fn cells_at(
-  position: u32,
-  row_count: Int,
-  cover: Cover,
-  differences: Differences,
-) -> List<Cell> {
+// It doesn't use a Line, whose lists would take longer to make than to fill.
+internal fn cell_at(position: u32, row: Int, cover: Cover, differences: Differences) -> Cell {
   proved require cover.placed == differences.ranking.placed, are_in_order(cover.reads)
-  claim result.size == row_count and every row, cell in result {
-    is_cell(differences.ranking, cover.reads, row, position, cell)
-  }
+  claim is_cell(differences.ranking, cover.reads, row, position, result)
 
   scale = Scale.of_letter(position)
-  parallel.filled_by(row_count, row => cell_of(row, cover, differences, scale))
-}
-
-// It doesn't use a Line, whose lists would take longer to make than to fill.
-fn cell_of(row: Int, cover: Cover, differences: Differences, scale: Scale) -> Cell {
-  proved require scale.width == letter_width, scale.letter_count() == 1
-  proved require cover.placed == differences.ranking.placed, are_in_order(cover.reads)
-  claim is_cell(differences.ranking, cover.reads, row, scale.start, result)
-
   var winners = [blank; letter_width], kinds = [u8(0); letter_width]
   cover.fill(row, scale, edit winners)
   differences.compete_by_rank(row, scale, edit winners, edit kinds)
@@ -122,6 +106,7 @@ internal fn sum_up(cells: [Cell]) -> Letter {
   }
 
   claim every cell in cells { cell.best() >= matching or result.ranks.has(cell.best()) }
+  claim result.matching_count == cells.count(cell => cell.best() == matching)
   claim every at in 1..result.ranks.size { result.ranks[at - 1] < result.ranks[at] }
 
   var ranks = List<Int>()

@@ -70,6 +70,7 @@ pub type Reads {
 }
   claim @spans.can_grow() and @edits.can_grow()
   claim are_edits(@edits.all(), @numbering.changes, @spans.size)
+  claim are_in_their_reads(@edits.all(), @numbering.changes, @spans.all)
 
 // Each edit has a change and a read, and ends at a position.
 internal spec fn are_edits(edits: [StoredEdit], changes: [Change], read_count: Int) -> Bool {
@@ -78,6 +79,16 @@ internal spec fn are_edits(edits: [StoredEdit], changes: [Change], read_count: I
       and each.owner < read_count
       and has_letters(changes[each.change_number])
       and each.position + letters_under(changes[each.change_number]) <= max_position
+  }
+}
+
+// Each edit is within its read, or at its end.
+internal spec fn are_in_their_reads(edits: [StoredEdit], changes: [Change], reads: [Span]) -> Bool {
+  every each in edits {
+    each.change_number < changes.size
+      and each.owner < reads.size
+      and reads[each.owner].start <= each.position
+      and each.position + letters_under(changes[each.change_number]) <= reads[each.owner].end
   }
 }
 
@@ -293,6 +304,7 @@ internal fn Reads.finish(take self) -> Intake {
   claim result.edits.in_blocks == (old self).all_edits()
     and result.changes == (old self).all_changes()
   claim are_edits(result.edits.in_blocks, result.changes, result.spans.size)
+  claim are_in_their_reads(result.edits.in_blocks, result.changes, result.spans.all)
 
   var intake = Intake { spans: take @spans, edits: take @edits, changes: @numbering.into_changes() }
   intake.spans.flush()

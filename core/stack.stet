@@ -1,15 +1,18 @@
 // Holds what's worked out once for a set of reads, so that any window is quick to draw.
 
+part proofs/stack
+
 import parallel
 import ./census { support_of }
 import ./cover { Cover }
 import ./depth { Profile }
 import ./differences { Difference, Differences, is_in_line }
-import ./letter { Letter }
+import ./letter { Cell, Letter }
+import ./locator { Locator, touches }
 import ./lone
 import ./paint { Reference, Scene, Style }
 import ./picture { Picture }
-import ./reads { Intake, Reads }
+import ./reads { Intake, Reads, are_in_their_reads }
 import ./rows { Packing, Spacing, top_rows }
 import ./search
 import ./sections
@@ -22,6 +25,7 @@ import ./window { BadWindow, Range, Scale, Sort, Window, covers_from_edge, cover
 pub type Pileup {
   packing: Packing,
   cover: Cover,
+  locator: Locator,
   profile: Profile,
   differences: Differences,
   // What it was made from, which the claims on its answers are about.
@@ -31,6 +35,8 @@ pub type Pileup {
   claim @spacing >= 1 and are_in_order(@reads) and rows.is_packed(@reads, @spacing, @packing.rows())
   claim @differences.ranking.placed == @packing.rows() and @differences.reads == @reads
   claim @profile.reads == @reads and @cover.reads == @reads and @cover.placed == @packing.rows()
+  claim @locator.reads == @reads
+    and are_in_their_reads(@differences.ranking.edits, @differences.changes, @reads)
 
 spec fn Pileup.edits(self) -> [StoredEdit] { @differences.ranking.edits }
 
@@ -42,6 +48,7 @@ pub fn Pileup.new(take reads: Reads, spacing: Spacing = 2) -> Pileup {
 
   Intake { spans, edits, changes } = reads.finish()
   all: ProofOnly<List<Span>> = proof_only(spans.all)
+  locator = Locator.new(spans)
   (packing, profile) =
     parallel.both_complete(() => rows.pack(spans, spacing), () => Profile.new(spans))
 
@@ -56,6 +63,7 @@ pub fn Pileup.new(take reads: Reads, spacing: Spacing = 2) -> Pileup {
     return Pileup {
       packing,
       cover,
+      locator,
       profile,
       differences: own_differences,
       reads: all,
@@ -67,6 +75,7 @@ pub fn Pileup.new(take reads: Reads, spacing: Spacing = 2) -> Pileup {
   Pileup {
     cover: Cover.new(spans, packing),
     packing,
+    locator,
     profile,
     differences,
     reads: all,
@@ -145,7 +154,8 @@ pub proof fn ranks_go_by_support(stack: Pileup, better: Int, worse: Int) {
   }
 }
 
-// Says what all the reads have at a letter. It looks in every row.
+// Says what all the reads have at a letter. Its time grows with the number of reads there, and not
+// with the number of rows.
 pub fn Pileup.letter_at(self, position: Int) -> Letter {
   // Each rank is a difference that some read has there, and they go from the best.
   claim every rank in result.ranks {
@@ -156,15 +166,27 @@ pub fn Pileup.letter_at(self, position: Int) -> Letter {
 
   // It agrees with a sort there: every group's difference is listed, and the count is the matching
   // group's size.
-  claim if 0 <= position <= 4_294_967_295 {
-    result.matching_count == @groups_at(position).count(group => group.number == track.matching)
-      and every group in @groups_at(position) {
+  claim if 0 <= position <= 4_294_967_295 and @groups_at(position) returns groups {
+    result.matching_count == groups.count(group => group.number == track.matching)
+      and every group in groups {
         group.number >= track.matching or result.ranks.has(group.number)
       }
   }
 
   own = u32.of(position) else return Letter { ranks: [], matching_count: 0 }
-  letter.sum_up(letter.cells_at(own, @row_count(), @cover, @differences))
+  near = @locator.rows_at(own, @packing)
+  cells = parallel.map(near, row => @cell_at(own, row))
+  proof if @groups_at(position) returns groups {
+    cells_are_all_the_groups(self, own, near, cells, groups)
+  }
+
+  letter.sum_up(cells)
+}
+
+fn Pileup.cell_at(self, position: u32, row: Int) -> Cell {
+  claim letter.is_cell(@differences.ranking, @reads, row, position, result)
+
+  letter.cell_at(position, row, @cover, @differences)
 }
 
 // Works out what each pixel of a window shows.
@@ -412,7 +434,10 @@ fn Pileup.groups_at(self, position: Int) -> List<Group> {
       and group.is_long == @differences.ranking.is_long(group.number)
   }
 
-  letter.cells_at(u32(position), @row_count(), @cover, @differences).map(cell => cell.group())
+  claim every row, group in result { group == @cell_at(u32(position), row).group() }
+
+  own = u32(position)
+  parallel.filled_by(@row_count(), row => @cell_at(own, row).group())
 }
 
 // How many reads cover some of the window, and how many of those aren't in the rows that are shown.

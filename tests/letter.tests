@@ -57,3 +57,17 @@ test "letters agree with the plain version" (seed: u32, is_deep: Bool, is_tight:
     expect stack.letter_at(position) == plain.letter_at(sample, position)
   }
 }
+
+// With this many rows, a letter outside the spot only looks in some of them.
+test "letters agree with the plain version around a deep spot" (seed: u32, is_tight: Bool) {
+  set_time_limit(120s)
+  others = random_reads(seed)
+  start = min(random_letter(seed ^ 1, others), 0xffff_fffc)
+  spot = List.filled(1100, Read { start, end: start + 3 })
+  sample = (spot + others).sorted_by(each => each.start)
+  stack = pileup_of(sample, if is_tight { 1 } else { 2 })
+  near = random_letter(seed, others)
+  for position in [near - 1, near, near + 1, start + 3, start + 4] {
+    expect stack.letter_at(position) == plain.letter_at(sample, position)
+  }
+}

@@ -1,0 +1,60 @@
+// Why a letter can be summed up from just the rows that the locator finds.
+
+part of stack
+
+// Those rows go down the stack, each cell has its row's group, and every other row is blank.
+spec fn are_all_the_groups(near: [Int], cells: [Cell], groups: [Group]) -> Bool {
+  near.size == cells.size
+    and (every later, row in near {
+      0 <= row < groups.size
+        and groups[row].number == cells[later].best()
+        and every earlier in 0..later { near[earlier] < row }
+    })
+    and every row, group in groups { group.number == track.blank or near.has(row) }
+}
+
+proof fn cells_are_all_the_groups(
+  stack: Pileup,
+  position: u32,
+  near: [Int],
+  cells: [Cell],
+  groups: [Group],
+) {
+  spec ranking = stack.differences.ranking
+
+  require near.size == cells.size, every at in 1..near.size { near[at - 1] < near[at] }
+  require every at, row in near {
+    0 <= row < groups.size and groups[row].number == cells[at].best()
+  }
+
+  require every row, group in groups {
+    letter.is_group(ranking, stack.reads, row, position, group.number)
+  }
+
+  require every index, each in stack.reads {
+    not touches(each, position) or near.has(stack.packing.rows()[index])
+  }
+
+  claim are_all_the_groups(near, cells, groups)
+  claim cells.count(cell => cell.best() == track.matching)
+    == groups.count(group => group.number == track.matching)
+
+  prove every each in ranking.edits {
+    if letter.is_at(ranking, each, position) { touches(stack.reads[each.owner], position) }
+  }
+
+  matching_counts_agree(near, cells, groups)
+}
+
+proof fn matching_counts_agree(near: [Int], cells: [Cell], groups: [Group]) {
+  require are_all_the_groups(near, cells, groups)
+  decreases groups.size
+  claim cells.count(cell => cell.best() == track.matching)
+    == groups.count(group => group.number == track.matching)
+
+  if groups.size > 0 {
+    spec last = groups.size - 1
+    spec count = near.size - Int(near.last() == last)
+    matching_counts_agree(near[..count], cells[..count], groups[..last])
+  }
+}
