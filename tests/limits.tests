@@ -65,6 +65,18 @@ test "the style's heights count toward the limit" {
   ) fails :too_large
 }
 
+test "a window with either end out of range is refused for that, even if it's empty too" {
+  (start, end) = each((5_000_000_000, 100), (4_294_967_297, 100), (100, -5))
+  expect view(amplicon(1), Window { start, end, width: 100 }) fails :out_of_range
+  expect draw(amplicon(1), Window { start, end, width: 100 }) fails :out_of_range
+}
+
+test "a window that's in range is refused as empty if it doesn't end after it starts" {
+  (start, end) = each((100, 100), (100, 0), (4_294_967_296, 4_294_967_296))
+  expect view(amplicon(1), Window { start, end, width: 100 }) fails :empty
+  expect draw(amplicon(1), Window { start, end, width: 100 }) fails :empty
+}
+
 test "any other fault comes before a picture's size" {
   stack = amplicon(200_000)
   window = Window { start: 0, end: 150, width: 1920, rows: 200_000 }
