@@ -71,8 +71,17 @@ internal fn Scale.new(window: Window) -> Scale fails BadWindow {
         0 <= sort.position <= 4_294_967_295 and (sort.limit else 1) >= 1
       })
 
-  claim fails :bad_width
-    == (0 <= window.start < window.end <= 1 << 32 and not 0 < window.width <= 16_777_216)
+  // It's refused for the first fault that it has.
+  spec is_in_range = 0 <= window.start <= 1 << 32 and 0 <= window.end <= 1 << 32
+  spec has_letters = is_in_range and window.start < window.end
+  spec has_columns = has_letters and 0 < window.width <= 16_777_216
+  spec has_rows = has_columns and window.rows >= 0 and window.first_row >= 0
+  claim fails :out_of_range == not is_in_range
+  claim fails :empty == (is_in_range and not has_letters)
+  claim fails :bad_width == (has_letters and not has_columns)
+  claim fails :negative_rows == (has_columns and not has_rows)
+  claim fails :bad_sort == (has_rows and fails)
+
   claim if succeeds {
     result.start == window.start and result.end == window.end and result.width == window.width
   }
