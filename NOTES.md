@@ -42,6 +42,7 @@ None.
 - An insertion at the end of its reads is over the next letter's depth, so it has no bar in the graph if no read covers that letter. The summary still shows it.
 - The ruler counts from 0, as the calls do.
 - A reference letter other than A, C, G or T is drawn as N, and nothing is drawn where no letters were given.
+- A window is out of range if either its start or its end is under 0 or over 4,294,967,296.
 - A window with several faults is refused for the first of these: out of range, empty, a bad width, negative rows, a bad sort, too large. A refusal comes at once, without taking the picture's memory.
 - A difference is at a letter if it's a mismatch there, a gap that covers it, or an insertion just before it, even one at the end of its read. A read matches there if it covers the letter and has none of those.
 - Asking what's at a letter takes about as long with a deep spot elsewhere as without it. A sorted view or picture may look in every row.

@@ -97,6 +97,7 @@ Reads seldom spell a long insertion (50 letters or more) alike, so all the group
 `first_row` and `rows` count down the sorted order, which doesn't change as you pan or zoom. The reads left out are those in the window that aren't in the rows now shown. Depths, the summary, ranks, support, boldness, `row_of` and the picture's size don't depend on the sort.
 
 ## Limits
+- A window's start and end each have to be from 0 to 4,294,967,296. Both `view` and `draw` refuse any other as `out_of_range`, even if it's empty too.
 - A sort's letter has to be from 0 to 4,294,967,295, and its limit at least 1. Both `view` and `draw` refuse any other, as `bad_sort`.
 - A window can be up to **16,777,216 pixels wide.** Both `view` and `draw` refuse a wider one, as `bad_width`.
 - A picture can have up to **268,435,456 pixels,** which take 1 GiB. `draw` refuses a larger one as `too_large`, if the window has no other fault. It never shrinks a picture to fit. `view` has no limit on rows or pixels, so its time and memory grow with the rows that you ask for.
@@ -160,14 +161,14 @@ These are proved of the code that ships, with its packed blocks and shortcuts, f
 - **Pixels.** While letters are under seven pixels wide, each pixel on the middle line of a row or of the summary has the color of its column's winner, unless it's in a long insertion's mark.
 - **Boldness.** Once letters share pixels, those pixels have 15% of a difference's color if one read has it, and at least 30% if more do. They have all of it just when its support is at least a third of the depth at its position, plus two. They have under half when its support is at most 1% of that depth.
 - **Long insertions.** Once letters share pixels, a long insertion that wins its column has a mark on that middle line, in all of the color for insertions. The mark covers that column and two on each side, except any whose winner has more support. So it never hides a difference that more reads have.
-- **Windows.** `view` refuses a window just when it's out of range or empty, its width isn't from 1 to 16,777,216, its `rows` or `first_row` is negative, or its sort's letter or limit is out of range. `draw` refuses those too, and any other just when its picture would have over 268,435,456 pixels, which is the only time that it says `too_large`. A picture has its window's width, and the height given under Limits.
+- **Windows.** `view` refuses a window just when it's out of range or empty, its width isn't from 1 to 16,777,216, its `rows` or `first_row` is negative, or its sort's letter or limit is out of range. `draw` refuses those too, and any other just when its picture would have over 268,435,456 pixels, which is the only time that it says `too_large`. The reason that either gives is the first of those faults that the window has. A picture has its window's width, and the height given under Limits.
 
 Printing a change is proved never to panic. The other proofs say what a call gives if it returns. That valid input never makes one panic is only tested.
 
 Some things are checked on every call, which panics rather than give a wrong answer: indexes and arithmetic that aren't proved safe, that no label is cut off, and two internal size limits that no input should reach.
 
 Only tested, mostly against a slow, plain version on generated reads (tests/):
-- Which reason a refusal gives, other than `too_many` and `too_large`.
+- Which reason a refused read gets, other than `too_many`.
 - That a refused window takes next to no memory, and that a deep spot doesn't slow `letter_at` elsewhere (test/deep_spots.stet).
 - Who wins a tie for a row's group, and for a column, unless it's between a long insertion and another kind of difference. Ties are common, since stray errors and most long insertions all have a support of 1.
 - That no difference is listed under two ranks.

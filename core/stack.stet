@@ -192,6 +192,7 @@ fn Pileup.cell_at(self, position: u32, row: Int) -> Cell {
 // Works out what each pixel of a window shows.
 pub fn Pileup.view(self, window: Window) -> View fails BadWindow {
   claim succeeds == (Scale.new(window) succeeds)
+  claim if Scale.new(window) fails fault { fails reason and reason == fault }
 
   // The depth counts every read, whichever rows the window has room for.
   claim if succeeds {
@@ -349,6 +350,7 @@ pub fn Pileup.draw(self, window: Window, reference: Reference, style: Style = St
   // A sound window is refused just when its whole picture would be over the limit.
   claim succeeds == (Scale.new(window) succeeds and window.width * height <= 268_435_456)
   claim fails :too_large == (Scale.new(window) succeeds and window.width * height > 268_435_456)
+  claim if Scale.new(window) fails fault { fails reason and reason == fault }
 
   // No picture takes over 1 GiB, and none is cut down to fit.
   claim if succeeds { 4 * result.pixels.size <= 1 << 30 }

@@ -86,7 +86,8 @@ internal fn Scale.new(window: Window) -> Scale fails BadWindow {
     result.start == window.start and result.end == window.end and result.width == window.width
   }
 
-  if window.start < 0 or window.end > max_position + 1 { fail :out_of_range }
+  if not 0 <= window.start <= max_position + 1 { fail :out_of_range }
+  if not 0 <= window.end <= max_position + 1 { fail :out_of_range }
   if window.end <= window.start { fail :empty }
   if not 1 <= window.width <= max_width { fail :bad_width }
   if window.rows < 0 or window.first_row < 0 { fail :negative_rows }

@@ -5,7 +5,8 @@ fn scale_of(start: Int, end: Int, width: Int) -> Scale { Scale.new(Window { star
 test "a window has to be in range and not empty" {
   expect scale_of(-1, 5, 10) fails :out_of_range
   expect scale_of(0, max_position + 2, 10) fails :out_of_range
-  expect scale_of(5, each(5, 4, Int.min_value()), 10) fails :empty
+  expect scale_of(5, Int.min_value(), 10) fails :out_of_range
+  expect scale_of(5, each(5, 4), 10) fails :empty
   expect scale_of(0, 5, each(0, -1, max_width + 1)) fails :bad_width
   expect Scale.new(Window { start: 0, end: 1, width: 1, rows: -1 }) fails :negative_rows
   expect Scale.new(Window { start: 0, end: 1, width: 1, first_row: -1 }) fails :negative_rows
