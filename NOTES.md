@@ -26,7 +26,7 @@ None.
 - Differences with equal support are ranked from the one that starts furthest left, and then as they were added.
 - A tie for a column goes to a long insertion over any other difference, at every zoom, and otherwise to the better rank. Beside a long insertion's own column, a tie goes to its mark. A tie for a row's group in a sort always goes to the better rank.
 - An insertion goes with the letter after it, so windows that lie end to end show it just once.
-- Rows are chosen once for all the reads, so a read keeps its row as the window pans and zooms.
+- Rows are chosen once for all the reads, so a read keeps its row as the window pans and zooms. That holds even after a deep spot, where it can leave all of a window's rows blank and its reads left out.
 - Neighbors in a row are at least one letter apart, but zoomed out they can share a pixel.
 - An insertion may be at either end of its read, and may have any ASCII letters, whose case is ignored. A read can't have two at one position.
 - Edits are taken as given. A mismatch isn't compared with the reference, and two gaps that touch aren't joined.

@@ -131,6 +131,8 @@ A long insertion has its wide mark once letters share pixels, wherever it wins i
 
 **A picture with no mark may still have long insertions.** One that loses its column to a difference that more reads have has no mark. So one that no other read spells alike is hidden by any recurring difference in its column, even an error that two reads happen to share. With noisy reads that's common in the summary, and in the rows too once a pixel has hundreds of letters. Short insertions that recur in neighboring columns can also look like a mark.
 
+**Blank rows don't mean that a window has no reads.** A read keeps its row for its whole length, so one that starts in a deep spot stays below it. After that spot, a window's rows can all be blank while its reads are left out. Sorting at a letter in the window brings up those that cover it.
+
 ## Speed
 These are from bench/sitting.stet on four cores. Each sample is added, packed, and browsed in 1,000 pictures at every zoom, 1,920 pixels wide and up to 80 rows deep. The whole sitting spends about 3.6 s in the package, and peaks at 380 MB, including its own reference of 64 MB.
 

@@ -117,6 +117,18 @@ test "a window's rows count down the sorted order, wherever the letter is" {
   }
 }
 
+test "after a deep spot every row can be blank, and sorting brings up the reads" {
+  stack = pileup_of(
+    List.filled(60, Read { start: 0, end: 150 }) + List.filled(20, Read { start: 100, end: 20_000 })
+  )
+  window = Window { start: 10_000, end: 11_000, width: 100 }
+  unsorted = stack.view(window)
+  expect unsorted.rows.all(runs => runs.is_empty()) and unsorted.left_out == 20
+
+  sorted = stack.view(Window { ..window, sort: Sort { position: 10_500 } })
+  expect sorted.row_numbers[..20] == List.filled_by(20, k => 60 + k) and sorted.left_out == 0
+}
+
 test "a pileup with no reads can be sorted" {
   view = pileup_of([]).view(Window { ..whole, sort: Sort { position: 10 } })
   expect view.rows.is_empty() and view.row_numbers.is_empty()
