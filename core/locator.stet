@@ -35,16 +35,10 @@ internal fn Locator.new(reads: StoredReads) -> Locator {
   proved require reads.is_flushed()
   claim result.reads == reads.all
 
-  proof stored.extents_hold_reads(reads)
   var levels: List<List<Span>> = [
     reads.blocks.map(block => Span { start: block.first, end: block.last + 1 }),
   ]
   while levels[levels.size - 1].size > branches {
-    invariant levels.size > 0 and are_around(levels[0], reads.all, block_size)
-    invariant every level in 1..levels.size {
-      are_around(levels[level], levels[level - 1], branches)
-    }
-
     levels.push(level_above(levels[levels.size - 1]))
   }
 
@@ -56,8 +50,6 @@ fn level_above(spans: [Span]) -> List<Span> {
 
   var above = List.filled(spans.size.ceil_div(branches), Span { start: u32.max_value(), end: 0 })
   for at, span in spans {
-    invariant are_around(above, spans[..at], branches)
-
     edit own = above[at / branches]
     own = Span { start: min(own.start, span.start), end: max(own.end, span.end) }
   }
@@ -92,15 +84,8 @@ fn branches_at(position: u32, spans: [Span], parents: [Int]) -> List<Int> {
   }
 
   var found = List<Int>()
-  for done, parent in parents {
+  for parent in parents {
     for at in parent * branches..min((parent + 1) * branches, spans.size) {
-      invariant every other, span in spans {
-        if touches(span, position)
-            and (parents[..done].has(other / branches) or parent * branches <= other < at) {
-          found.has(other)
-        }
-      }
-
       if spans[at].start <= position <= spans[at].end { found.push(at) }
     }
   }

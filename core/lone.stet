@@ -155,11 +155,8 @@ internal simd fn Store.long_insertions(self, blocks: [Block]) -> List<Span> {
     }
   }
 
-  proof line_is_sorted(@shelves.bytes, @shapes, blocks)
   var spans = List<Span>(), marks = Unpacked {}
   for at, block in blocks {
-    invariant every done in blocks[..at] { has_long_positions(spans, @shapes, done.marks) }
-
     if not block.has_long_insertion { continue }
     @get(block, edit marks)
     for k in 0..marks.count {

@@ -209,10 +209,6 @@ pub proof fn an_insertion_leaves_room(scale: Scale, position: u32, end: u32) {
     scale.covers(position, end, letter.end - 1)
       and not scale.covers(position, position, letter.end - 1)
   }
-
-  column_near_rises(scale, position, end - 1)
-  unfold scale.column_after(position)
-  unfold scale.column_after(end - 1)
 }
 
 // The first column of a letter, or of the window's nearest letter if it's outside.

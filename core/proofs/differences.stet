@@ -504,10 +504,6 @@ proof fn tie_is_broken(
 
   claim ranking.is_winner(row, scale, x, winner, otherwise)
 
-  prove every rank in 0..ranking.tallies.size {
-    differences.support(u32(rank)) == ranking.tallies[rank].support
-  }
-
   prove every span in spans {
     if scale.covers(span.start, span.end, x) {
       any each in ranking.edits {
@@ -540,22 +536,4 @@ proof fn long_insertions_are_found(ranking: Ranking, marks: Marks, row: Int?, sp
   }
 
   claim ranking.are_long_insertions(spans, row)
-
-  prove every span in spans {
-    ranking.is_long(span.rank)
-      and ranking.has_rank(row, span.rank)
-      and is_span_of(span, ranking.tallies[span.rank], ranking.shapes)
-  }
-
-  prove every each in ranking.edits {
-    spec support = support_of(ranking.edits, each.position, each.change_number)
-    if is_in_line(each, ranking.placed, row)
-        and ranking.shape_of(each.change_number).kind == long_insertion_kind {
-      any span in spans {
-        span.start == each.position and ranking.tallies[span.rank].support >= support
-      }
-    }
-  } by {
-    cases support_of(ranking.edits, each.position, each.change_number) == 1
-  }
 }

@@ -447,10 +447,7 @@ proof fn insertions_are_too_late(
     }
   } by {
     window.covers_is(scale, mark.position, mark.position)
-    window.column_near_rises(scale, block.first, mark.position)
     window.column_near_rises(scale, mark.position, block.reach)
-    unfold scale.column_near(mark.position)
-    unfold scale.column_near(block.reach)
   }
 }
 

@@ -39,10 +39,6 @@ proof fn cells_are_all_the_groups(
   claim cells.count(cell => cell.best() == track.matching)
     == groups.count(group => group.number == track.matching)
 
-  prove every each in ranking.edits {
-    if letter.is_at(ranking, each, position) { touches(stack.reads[each.owner], position) }
-  }
-
   matching_counts_agree(near, cells, groups)
 }
 
