@@ -144,7 +144,7 @@ These are from bench/sitting.stet on four cores. Each sample is added, packed, a
 
     stet build bench/sitting.stet -o tmp/sitting && tmp/sitting
 
-A picture takes from 0.3 ms zoomed in to about 1.5 ms zoomed out. bench/main.stet has a harder shape too: 3.7 million reads in 1.1 million rows take 0.4 s to pack. Each row takes about 300 bytes. The slowest pictures that we know of have millions of different gaps that all recur and overlap, and take about 50 ms for each million.
+A picture takes from 0.3 ms zoomed in to about 1.5 ms zoomed out. bench/main.stet has a harder shape too: 3.7 million reads in 1.1 million rows take 0.4 s to pack. Each row takes about 300 bytes. Long insertions have a contest of their own for each column, so a picture with a million of them takes about 3.5 ms. The slowest pictures that we know of have millions of different gaps that all recur and overlap, and take about 50 ms for each million.
 
 The time for `letter_at` depends on how many reads cover the letter or end there, and not on how deep the pileup is elsewhere. It takes about 5 µs at 30 deep, and 30 ms at a million deep.
 
