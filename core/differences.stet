@@ -7,7 +7,7 @@
 part proofs/differences
 
 import parallel
-import ./census { Census, Tally, is_row, support_of }
+import ./census { Census, Tally, support_of }
 import ./counting { below, seen }
 import ./depth { Profile, depth_of }
 import ./lone { Mark, Store, Unpacked }

@@ -20,7 +20,7 @@ import ./sorting { Group }
 import ./stored { Span, StoredEdit, are_in_order }
 import ./track
 import ./view { Line, Run, View, are_runs, is_shown, winner_in }
-import ./window { BadWindow, Range, Scale, Sort, Window, covers_from_edge, covers_is, max_pixels }
+import ./window { BadWindow, Range, Scale, Sort, Window, covers_is, max_pixels }
 
 pub type Pileup {
   packing: Packing,

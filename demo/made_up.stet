@@ -1,6 +1,6 @@
 // Makes up a genome, and the reads that a sequencer might give for it.
 
-import pileup { Base, Change, Edit }
+import pileup { Base, Edit }
 import random { Rng }
 
 // A real difference from the reference, which this share of the reads have.

@@ -2,14 +2,6 @@
 
 part of window
 
-// A column shows the same letter as the one before, or the letters that come next.
-internal proof fn letters_follow(scale: Scale, column: Int) {
-  require 0 < column < scale.width
-
-  spec (left, right) = (scale.letters_of(column - 1), scale.letters_of(column))
-  claim left == right or left.end == right.start
-}
-
 internal proof fn covers_is(scale: Scale, start: u32, end: u32) {
   require start <= end
   claim every x: Int {
