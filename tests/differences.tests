@@ -1,28 +1,25 @@
 import pileup { Change, Difference, Edit, Pileup }
 import random
 import ./plain
-import ./samples { Read, pileup_of, random_reads }
+import ./samples { Read, at, pileup_of, random_reads, read_with }
 
 fn differences_in(stack: Pileup) -> List<Difference> {
   List.filled_by(stack.difference_count(), rank => stack.difference(rank))
 }
 
-fn read_with(position: Int, change: Change) -> Read {
-  Read { start: 0, end: 20, edits: [Edit { position, change }] }
-}
-
 test "only the same change at the same position adds support" {
-  stack = pileup_of([
-    read_with(6, :mismatch(:t)),
-    read_with(5, :mismatch(:t)),
-    read_with(5, :gap(2)),
-    read_with(5, :insertion("AC")),
-    read_with(5, :mismatch(:a)),
-    read_with(5, :gap(3)),
-    read_with(5, :insertion("CA")),
-    read_with(5, :insertion("ac")),
-  ])
+  edits = [
+    at(6, :mismatch(:t)),
+    at(5, :mismatch(:t)),
+    at(5, :gap(2)),
+    at(5, :insertion("AC")),
+    at(5, :mismatch(:a)),
+    at(5, :gap(3)),
+    at(5, :insertion("CA")),
+    at(5, :insertion("ac")),
+  ]
 
+  stack = pileup_of(edits.map(one => read_with([one], end: 20)))
   expect differences_in(stack) == [
     Difference { position: 5, change: :insertion("AC"), support: 2 },
     Difference { position: 5, change: :mismatch(:t), support: 1 },

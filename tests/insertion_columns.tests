@@ -2,20 +2,16 @@
 
 import pileup { Color, Edit, Reference, Style, Window }
 import ./plain
-import ./samples { Read, insertion_of, pileup_of }
+import ./samples { Read, at, insertion_of, pileup_of, read_with }
 
 const purple: Color = 0x9333ea
 const red: Color = 0xdc2626
 const gray: Color = 0xd5d9df
 const white: Color = 0xffffff
 
-fn inserted() -> Edit { Edit { position: 500, change: :insertion("GG") } }
+fn inserted() -> Edit { at(500, :insertion("GG")) }
 
-fn mismatch() -> Edit { Edit { position: 500, change: :mismatch(:t) } }
-
-fn reads_with(count: Size, take edits: List<Edit>) -> List<Read> {
-  List.filled(count, Read { start: 0, end: 1000, edits })
-}
+fn mismatch() -> Edit { at(500, :mismatch(:t)) }
 
 // The top line of the summary, and then that of each row, in the window from 400 to 600.
 fn lines_of(sample: [Read], width: Int) -> List<List<Color>> {
@@ -38,7 +34,7 @@ test "an insertion takes just the first column from the mismatch after it" {
   ]
 
   for (width, purple_column, red_columns) in cases {
-    for line in lines_of(reads_with(30, [inserted(), mismatch()]), width) {
+    for line in lines_of(List.filled(30, read_with([inserted(), mismatch()])), width) {
       expect columns_with(purple, line) == [purple_column]
       expect columns_with(red, line) == red_columns
     }
@@ -46,13 +42,13 @@ test "an insertion takes just the first column from the mismatch after it" {
 }
 
 test "the rest of the letter after an insertion is drawn as if it had none" {
-  lines = lines_of(reads_with(30, [inserted()]), 600)
+  lines = lines_of(List.filled(30, read_with([inserted()])), 600)
   expect lines[0][300..303] == [purple, white, white]
   for line in lines[1..] { expect line[300..303] == [purple, gray, gray] }
 }
 
 test "under four pixels a letter, a stronger mismatch still hides an insertion" {
-  sample = reads_with(30, [inserted(), mismatch()]) + reads_with(1, [mismatch()])
+  sample = List.filled(30, read_with([inserted(), mismatch()])) + [read_with([mismatch()])]
   for line in lines_of(sample, 600) {
     expect columns_with(red, line) == [300, 301, 302] and not line.has(purple)
   }
@@ -60,12 +56,7 @@ test "under four pixels a letter, a stronger mismatch still hides an insertion" 
 
 // The differences that one read has are kept in blocks of 64, and those that can't win are skipped.
 test "a mismatch and the next insertion show among hundreds of insertions that all differ" {
-  var sample = List.filled_by(300, row => Read {
-    start: 0,
-    end: 1000,
-    edits: [Edit { position: 500 + row / 150, change: insertion_of(1 + row) }],
-  })
-
+  var sample = List.filled_by(300, row => read_with([at(500 + row / 150, insertion_of(1 + row))]))
   sample[each(0, 64, 149)].edits.push(mismatch())
   window = Window { start: 499, end: 503, width: each(2, 4, 7, 12, 40), rows: 1 }
   expect pileup_of(sample).view(window) == plain.view(sample, window, 2)

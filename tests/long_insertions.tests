@@ -1,5 +1,5 @@
-import pileup { Change, Color, Colors, Edit, Picture, Reference, Run, Sort, Style, Window }
-import ./samples { Read, insertion_of, pileup_of }
+import pileup { Color, Colors, Picture, Reference, Run, Sort, Style, Window }
+import ./samples { Read, at, insertion_of, pileup_of, read_with }
 
 const wide = Window { start: 0, end: 1000, width: 100 }
 
@@ -10,10 +10,6 @@ const red: Color = 0xdc2626
 
 // 15% of the way from gray to purple.
 const faint: Color = 0xcbc0e0
-
-fn at(position: Int, take change: Change) -> Edit { Edit { position, change } }
-
-fn read_with(take edits: List<Edit>) -> Read { Read { start: 0, end: 1000, edits } }
 
 fn inserting(length: Size, position: Int) -> Read {
   read_with([at(position, insertion_of(length))])

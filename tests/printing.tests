@@ -1,15 +1,10 @@
 // test/installed.py runs these again in a project of its own, where less can be printed.
 
 import pileup { Base, Change, Edit, Pileup }
-import ./samples { Read, pileup_of }
+import ./samples { Read, pileup_of, pileup_with }
 
 fn printed_at(stack: Pileup, position: Int) -> List<Text> {
   stack.letter_at(position).ranks.map(rank => "{stack.difference(rank).change}")
-}
-
-// Reads from 0 to `end`, one with each of the changes at `position`.
-fn pileup_with(changes: [Change], position: Int, end: Int) -> Pileup {
-  pileup_of(changes.map(change => Read { start: 0, end, edits: [Edit { position, change }] }))
 }
 
 test "the README's pileup prints its mismatch, its gap and its insertion" {
@@ -33,7 +28,7 @@ test "the README's pileup prints its mismatch, its gap and its insertion" {
 
 test "a mismatch prints its letter in upper case" {
   bases: List<Base> = [:a, :c, :g, :t, :n]
-  stack = pileup_with(bases.map(base => Change.mismatch(base)), 5, end: 9)
+  stack = pileup_with(bases.map(base => some(Change.mismatch(base))), 5, end: 9)
   expect printed_at(stack, 5)
     == ["mismatch A", "mismatch C", "mismatch G", "mismatch T", "mismatch N"]
 }

@@ -5,10 +5,26 @@ import random
 
 pub data Read { start: Int, end: Int, edits: List<Edit> = [] }
 
+pub fn at(position: Int, take change: Change) -> Edit { Edit { position, change } }
+
+pub fn insertion_of(length: Size) -> Change { :insertion("A".repeat(length)) }
+
+pub fn read_with(take edits: List<Edit>, start: Int = 0, end: Int = 1000) -> Read {
+  Read { start, end, edits }
+}
+
 pub fn pileup_of(sample: [Read], spacing: Spacing = 2) -> Pileup {
   var reads = Reads.new()
   for each in sample { reads.add(each.start, each.end, each.edits) }
   Pileup.new(reads, spacing)
+}
+
+// Each read runs from 0 to `end`, and has its change, if any, at `position`.
+pub fn pileup_with(changes: [Change?], position: Int, end: Int = 1000) -> Pileup {
+  pileup_of(changes.map(own => {
+    change = own else return read_with([], 0, end)
+    read_with([at(position, change)], 0, end)
+  }))
 }
 
 // Each seed has its own mix: deep or sparse, short or long, clean or noisy, and at either end of
@@ -28,8 +44,6 @@ pub fn random_reads(seed: u32, most: Int = 120) -> List<Read> {
 
   sample
 }
-
-pub fn insertion_of(length: Size) -> Change { :insertion("A".repeat(length)) }
 
 // Half of the seeds have long insertions, and one that's a letter short of long.
 fn random_insertions(seed: u32) -> List<Change> {
@@ -129,21 +143,17 @@ pub fn random_sort(seed: u32, sample: [Read]) -> Sort {
   Sort { position: random_letter(seed, sample), limit }
 }
 
-fn read_with(start: Int, end: Int, position: Int, change: Change) -> Read {
-  Read { start, end, edits: [Edit { position, change }] }
-}
-
 // Seven rows, with three differences at 10. The last read shares row 1 with the second.
 pub fn small_sample() -> List<Read> {
   [
     Read { start: 0, end: 20 },
     Read { start: 0, end: 8 },
-    read_with(1, 20, 10, :mismatch(:c)),
-    read_with(2, 20, 10, :mismatch(:t)),
-    read_with(3, 20, 8, :gap(4)),
-    read_with(4, 20, 10, :mismatch(:t)),
+    read_with([at(10, :mismatch(:c))], start: 1, end: 20),
+    read_with([at(10, :mismatch(:t))], start: 2, end: 20),
+    read_with([at(8, :gap(4))], start: 3, end: 20),
+    read_with([at(10, :mismatch(:t))], start: 4, end: 20),
     Read { start: 5, end: 20 },
-    read_with(12, 20, 15, :mismatch(:g)),
+    read_with([at(15, :mismatch(:g))], start: 12, end: 20),
   ]
 }
 
@@ -156,19 +166,19 @@ pub fn insertion_sample() -> List<Read> {
 
   [
     Read { start: 0, end: 20 },
-    read_with(0, 10, 10, :insertion("GG")),
-    read_with(0, 20, 10, :mismatch(:a)),
+    read_with([at(10, :insertion("GG"))], end: 10),
+    read_with([at(10, :mismatch(:a))], end: 20),
     Read { start: 0, end: 20, edits: both },
     Read { start: 0, end: 10 },
-    read_with(0, 20, 10, :insertion("GG")),
+    read_with([at(10, :insertion("GG"))], end: 20),
   ]
 }
 
 // 200,000 rows. At 75, every other one has a G, and one in a thousand has a T.
 pub fn amplicon_sample() -> List<Read> {
   List.filled_by(200_000, index => {
-    if index % 2 == 0 { return read_with(0, 150, 75, :mismatch(:g)) }
-    if index % 1000 == 999 { return read_with(0, 150, 75, :mismatch(:t)) }
+    if index % 2 == 0 { return read_with([at(75, :mismatch(:g))], end: 150) }
+    if index % 1000 == 999 { return read_with([at(75, :mismatch(:t))], end: 150) }
     Read { start: 0, end: 150 }
   })
 }

@@ -1,7 +1,8 @@
-import pileup { Change, Edit, Pileup, Reference, Sort, View, Window }
+import pileup { Change, Pileup, Reference, Sort, View, Window }
 import ./plain
 import ./samples {
-  Read, deep_reads, deep_window, insertion_of, pileup_of, random_reads, random_sort, random_window,
+  Read, deep_reads, deep_window, insertion_of, pileup_of, pileup_with, random_reads, random_sort,
+  random_window,
 }
 
 const whole = Window { start: 0, end: 20, width: 400 }
@@ -39,21 +40,10 @@ test "a limit leaves room for a rare variant and for matching reads, beside a co
   expect (picture.width, picture.height) == (1920, 727)
 }
 
-// Each read runs from 0 to 1,000, and has its change, if any, at 500.
-fn pileup_with(changes: [Change?]) -> Pileup {
-  pileup_of(changes.map(own => {
-    change = own else return Read { start: 0, end: 1000 }
-    Read { start: 0, end: 1000, edits: [Edit { position: 500, change }] }
-  }))
-}
-
 test "a limit leaves room for matching reads, beside long insertions that all differ" {
-  stack = pileup_with(List.filled_by(200, row => if row % 2 == 1 {
-    some(insertion_of(200 + row))
-  } else {
-    none
-  }))
-
+  changes =
+    List.filled_by(200, row => if row % 2 == 1 { some(insertion_of(200 + row)) } else { none })
+  stack = pileup_with(changes, 500)
   window = Window { start: 0, end: 1000, width: 100, sort: Sort { position: 500, limit: 20 } }
   expect stack.view(window).row_numbers
     == List.filled_by(20, k => 2 * k + 1)
@@ -64,7 +54,7 @@ test "a limit leaves room for matching reads, beside long insertions that all di
 }
 
 test "long insertions share one limit, and their groups keep their places" {
-  stack = pileup_with([
+  changes: List<Change?> = [
     insertion_of(50),
     none,
     Change.mismatch(:t),
@@ -73,8 +63,9 @@ test "long insertions share one limit, and their groups keep their places" {
     Change.mismatch(:t),
     insertion_of(49),
     insertion_of(70),
-  ])
+  ]
 
+  stack = pileup_with(changes, 500)
   expect order_of(stack, Sort { position: 500 }) == [2, 5, 3, 4, 0, 6, 7, 1]
   expect order_of(stack, Sort { position: 500, limit: 1 }) == [2, 3, 6, 1, 5, 4, 0, 7]
   expect order_of(stack, Sort { position: 500, limit: 3 }) == [2, 5, 3, 4, 0, 6, 1, 7]
@@ -89,7 +80,7 @@ test "just the limit's worth of long insertions come before a matching read" (
   lengths: List<Length>,
   limit: Limit,
 ) {
-  stack = pileup_with(lengths.map(length => some(insertion_of(length))) + [none])
+  stack = pileup_with(lengths.map(length => some(insertion_of(length))) + [none], 500)
   order = order_of(stack, Sort { position: 500, limit })
   ahead = order[..try order.find(lengths.size)]
   expect ahead.count(row => lengths[row] >= 50) == min(lengths.count(length => length >= 50), limit)

@@ -1,6 +1,6 @@
-import pileup { Change, Edit, Pileup, Run, Window }
+import pileup { Pileup, Run, Window }
 import ./plain
-import ./samples { Read, deep_reads, deep_window, pileup_of, random_reads, random_window }
+import ./samples { Read, at, deep_reads, deep_window, pileup_of, random_reads, random_window }
 
 // Spells out a line of runs, with = for matching letters, - for a gap and + for an insertion.
 fn spell(stack: Pileup, runs: [Run], width: Int) -> Text {
@@ -26,8 +26,6 @@ fn lines_of(sample: [Read], window: Window) -> List<Text> {
   [spell(stack, view.summary, window.width)]
     + view.rows.map(runs => spell(stack, runs, window.width))
 }
-
-fn at(position: Int, change: Change) -> Edit { Edit { position, change } }
 
 fn three_reads() -> List<Read> {
   [
