@@ -1,13 +1,8 @@
 import pileup { Base, Change, Color, Colors, Edit, Picture, Reference, Style, Window }
+import ./pictures { RowHeight, colors, columns_with, draw, footer_of, ruler_of }
 import ./plain
 import ./plain_paint
 import ./samples { Read, deep_reads, deep_window, pileup_of, random_reads, random_window }
-
-const colors = Colors {}
-
-fn draw(sample: [Read], window: Window, style: Style = Style {}) -> Picture {
-  pileup_of(sample).draw(window, Reference { letters: "" }, style)
-}
 
 fn color_of(change: Change) -> Color {
   match change {
@@ -22,16 +17,10 @@ fn distance(a: Color, b: Color) -> Int {
   [0, 8, 16].sum(shift => (Int((a >> shift) & 0xff) - Int((b >> shift) & 0xff)).abs())
 }
 
-// The pixels above the depth graph.
-fn ruler_of(sample: [Read], width: Int) -> List<Color> {
-  picture = draw(sample, Window { start: 0, end: 9, width, rows: 0 })
-  copy picture.pixels[..Style {}.graph_top() * width]
-}
-
-// The pixels below a stack that has no room for any rows.
-fn footer_of(sample: [Read], width: Int) -> List<Color> {
-  picture = draw(sample, Window { start: 0, end: 9, width, rows: 0 })
-  copy picture.pixels[Style {}.row_top(0) * width..]
+// A picture of reads from 0 to 9 that has no room for any of their rows.
+fn all_left_out(read_count: Size, width: Int) -> Picture {
+  sample = List.filled(read_count, Read { start: 0, end: 9 })
+  draw(sample, Window { start: 0, end: 9, width, rows: 0 })
 }
 
 // The first column that's to the right of all the text in these lines.
@@ -42,8 +31,6 @@ fn end_of_text(pixels: [Color], width: Int) -> Int {
       .max()
     else 0
 }
-
-type RowHeight = u16 where 1 <= it <= 12
 
 test "each row's pixels show what the plain version says" (seed: u32, row_height: RowHeight) {
   sample = random_reads(seed, most: 40)
@@ -166,24 +153,20 @@ test "the picture says so if reads were left out" {
   sample = List.filled(3, Read { start: 0, end: 9 })
   for rows in [2, 3] {
     picture = draw(sample, Window { start: 0, end: 9, width: 90, rows })
-    footer = picture.pixels[Style {}.row_top(rows) * picture.width..]
-    expect footer.has(colors.text) == (rows == 2)
+    expect footer_of(picture).has(colors.text) == (rows == 2)
   }
 }
 
 test "a narrow picture doesn't label a depth of 123 as 12" {
-  ruler_of_12 = ruler_of(List.filled(12, Read { start: 0, end: 9 }), width: 50)
-  expect ruler_of(List.filled(123, Read { start: 0, end: 9 }), width: 50) != ruler_of_12
+  expect ruler_of(all_left_out(123, width: 50)) != ruler_of(all_left_out(12, width: 50))
 }
 
 test "a narrow picture doesn't say 12 when 123 reads were left out" {
-  footer_of_12 = footer_of(List.filled(12, Read { start: 0, end: 9 }), width: 14)
-  expect footer_of(List.filled(123, Read { start: 0, end: 9 }), width: 14) != footer_of_12
+  expect footer_of(all_left_out(123, width: 14)) != footer_of(all_left_out(12, width: 14))
 }
 
 // "123" is 17 pixels wide, "DEPTH 123" 53 and "123 MORE READS" 83, after a margin of 2.
 test "a count keeps its words while they fit, and then its digits while those do" {
-  sample = List.filled(123, Read { start: 0, end: 9 })
   for (width, depth_end, left_out_end) in [
     (18, 0, 0),
     (19, 19, 19),
@@ -192,8 +175,9 @@ test "a count keeps its words while they fit, and then its digits while those do
     (84, 55, 19),
     (85, 55, 85),
   ] {
-    expect end_of_text(ruler_of(sample, width).last_items(11 * width), width) == depth_end
-    expect end_of_text(footer_of(sample, width), width) == left_out_end
+    picture = all_left_out(123, width)
+    expect end_of_text(ruler_of(picture).last_items(11 * width), width) == depth_end
+    expect end_of_text(footer_of(picture), width) == left_out_end
   }
 }
 
@@ -219,7 +203,7 @@ test "a pixel's bar is in three shades, for its lowest, mean and highest depth" 
 
 test "a tick is over the letter that it numbers" {
   picture = draw([], Window { start: 95, end: 115, width: 60 })
-  expect List.filled_by(60, x => x).filter(x => picture.line(12)[x] == colors.text) == [16]
+  expect columns_with(colors.text, picture.line(12)) == [16]
 }
 
 // The middle line of each letter is enough to tell the five apart.
@@ -242,7 +226,7 @@ test "every pixel is the plain painter's" (seed: u32, row_height: RowHeight, is_
   }
 
   style = Style { row_height, graph_height: 7, colors: Colors { background: 0x102030 } }
-  picture = pileup_of(sample).draw(window, reference, style)
+  picture = draw(sample, window, style, reference)
   expect picture.pixels == plain_paint.pixels(sample, window, reference, style)
 }
 
@@ -254,7 +238,7 @@ test "every pixel is the plain painter's below the 64th row too" (seed: u32) {
   // The picture is wide enough to show how many reads were left out.
   window = Window { ..some_window, width: 20 + some_window.width }
   (reference, style) = (Reference { letters: "" }, Style { row_height: 1, graph_height: 3 })
-  picture = pileup_of(sample).draw(window, reference, style)
+  picture = draw(sample, window, style, reference)
   expect picture.pixels == plain_paint.pixels(sample, window, reference, style)
 }
 

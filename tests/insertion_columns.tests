@@ -1,28 +1,19 @@
 // Which columns an insertion has, beside the letter after it.
 
-import pileup { Color, Edit, Reference, Style, Window }
+import pileup { Color, Edit, Style, Window }
+import ./pictures { columns_with, draw, gray, purple, red, white }
 import ./plain
 import ./samples { Read, at, insertion_of, pileup_of, read_with }
-
-const purple: Color = 0x9333ea
-const red: Color = 0xdc2626
-const gray: Color = 0xd5d9df
-const white: Color = 0xffffff
 
 fn inserted() -> Edit { at(500, :insertion("GG")) }
 
 fn mismatch() -> Edit { at(500, :mismatch(:t)) }
 
 // The top line of the summary, and then that of each row, in the window from 400 to 600.
-fn lines_of(sample: [Read], width: Int) -> List<List<Color>> {
-  picture =
-    pileup_of(sample).draw(Window { start: 400, end: 600, width }, Reference { letters: "" })
+fn top_lines(sample: [Read], width: Int) -> List<List<Color>> {
+  picture = draw(sample, Window { start: 400, end: 600, width })
   tops = [Style {}.summary_top()] + List.filled_by(sample.size, row => Style {}.row_top(row))
   tops.map(y => copy picture.line(y))
-}
-
-fn columns_with(color: Color, line: [Color]) -> List<Int> {
-  List.filled_by(line.size, x => x).filter(x => line[x] == color)
 }
 
 test "an insertion takes just the first column from the mismatch after it" {
@@ -34,7 +25,7 @@ test "an insertion takes just the first column from the mismatch after it" {
   ]
 
   for (width, purple_column, red_columns) in cases {
-    for line in lines_of(List.filled(30, read_with([inserted(), mismatch()])), width) {
+    for line in top_lines(List.filled(30, read_with([inserted(), mismatch()])), width) {
       expect columns_with(purple, line) == [purple_column]
       expect columns_with(red, line) == red_columns
     }
@@ -42,14 +33,14 @@ test "an insertion takes just the first column from the mismatch after it" {
 }
 
 test "the rest of the letter after an insertion is drawn as if it had none" {
-  lines = lines_of(List.filled(30, read_with([inserted()])), 600)
+  lines = top_lines(List.filled(30, read_with([inserted()])), 600)
   expect lines[0][300..303] == [purple, white, white]
   for line in lines[1..] { expect line[300..303] == [purple, gray, gray] }
 }
 
 test "under four pixels a letter, a stronger mismatch still hides an insertion" {
   sample = List.filled(30, read_with([inserted(), mismatch()])) + [read_with([mismatch()])]
-  for line in lines_of(sample, 600) {
+  for line in top_lines(sample, 600) {
     expect columns_with(red, line) == [300, 301, 302] and not line.has(purple)
   }
 }

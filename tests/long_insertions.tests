@@ -1,22 +1,12 @@
-import pileup { Color, Colors, Picture, Reference, Run, Sort, Style, Window }
+import pileup { Color, Colors, Picture, Run, Sort, Style, Window }
+import ./pictures { columns_with, draw, gray, purple, red, white, wide }
 import ./samples { Read, at, insertion_of, pileup_of, read_with }
-
-const wide = Window { start: 0, end: 1000, width: 100 }
-
-const purple: Color = 0x9333ea
-const gray: Color = 0xd5d9df
-const white: Color = 0xffffff
-const red: Color = 0xdc2626
 
 // 15% of the way from gray to purple.
 const faint: Color = 0xcbc0e0
 
 fn inserting(length: Size, position: Int) -> Read {
   read_with([at(position, insertion_of(length))])
-}
-
-fn draw(sample: [Read], window: Window = wide, style: Style = Style {}) -> Picture {
-  pileup_of(sample).draw(window, Reference { letters: "" }, style)
 }
 
 // A line of 100 pixels. Each stretch has its first column, its last and its color.
@@ -46,7 +36,7 @@ fn has_row(picture: Picture, row: Int, line: [Color]) -> Bool {
 
 // The columns that have this color on the depth graph's bottom line.
 fn bars_of(picture: Picture, color: Color) -> List<Int> {
-  List.filled_by(100, x => x).filter(x => picture.line(Style {}.graph_top() + 59)[x] == color)
+  columns_with(color, picture.line(Style {}.graph_top() + 59))
 }
 
 test "an insertion of 50 letters has a mark five pixels wide, but not in the graph or the view" {

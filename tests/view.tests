@@ -20,7 +20,7 @@ fn spell(stack: Pileup, runs: [Run], width: Int) -> Text {
 }
 
 // The summary, and then each row.
-fn lines_of(sample: [Read], window: Window) -> List<Text> {
+fn spell_view(sample: [Read], window: Window) -> List<Text> {
   stack = pileup_of(sample)
   view = stack.view(window)
   [spell(stack, view.summary, window.width)]
@@ -36,7 +36,7 @@ fn three_reads() -> List<Read> {
 }
 
 test "at one letter a pixel, everything shows" {
-  expect lines_of(three_reads(), Window { start: 0, end: 16, width: 16 }) == [
+  expect spell_view(three_reads(), Window { start: 0, end: 16, width: 16 }) == [
     " A T  --- +     ",
     "=A=T==---=  ====",
     "  =T======+=    ",
@@ -44,20 +44,21 @@ test "at one letter a pixel, everything shows" {
 }
 
 test "zoomed out, the difference with the most reads wins its pixel" {
-  expect lines_of(three_reads(), Window { start: 0, end: 16, width: 4 }) == ["T-- ", "T--=", "T=+ "]
+  expect spell_view(three_reads(), Window { start: 0, end: 16, width: 4 })
+    == ["T-- ", "T--=", "T=+ "]
 }
 
 test "reads that are left out still lend their support, and still reach the summary" {
   window = Window { start: 0, end: 16, width: 16, rows: 1 }
-  expect lines_of(three_reads(), window) == [" A T  --- +     ", "=A=T==---=  ===="]
-  expect lines_of(three_reads(), Window { ..window, width: 1 }) == ["T", "T"]
+  expect spell_view(three_reads(), window) == [" A T  --- +     ", "=A=T==---=  ===="]
+  expect spell_view(three_reads(), Window { ..window, width: 1 }) == ["T", "T"]
   expect pileup_of(three_reads()).view(window).left_out == 1
 }
 
 test "a window can scroll down, even past the last row" {
   window = Window { start: 0, end: 16, width: 4, rows: Int.max_value(), first_row: 1 }
-  expect lines_of(three_reads(), window) == ["T-- ", "T=+ "]
-  expect lines_of(three_reads(), Window { ..window, first_row: Int.max_value() }) == ["T-- "]
+  expect spell_view(three_reads(), window) == ["T-- ", "T=+ "]
+  expect spell_view(three_reads(), Window { ..window, first_row: Int.max_value() }) == ["T-- "]
 }
 
 test "a view says which of the pileup's rows it has" {
@@ -70,7 +71,7 @@ test "a view says which of the pileup's rows it has" {
 
 test "zoomed in, an insertion and the mismatch after it both show" {
   edits = [at(1, :insertion("A")), at(1, :mismatch(:c)), at(3, :insertion("A"))]
-  lines = lines_of([Read { start: 0, end: 3, edits }], Window { start: 0, end: 4, width: 16 })
+  lines = spell_view([Read { start: 0, end: 3, edits }], Window { start: 0, end: 4, width: 16 })
   expect lines[1] == " ===+CCC====+   "
 }
 
@@ -104,7 +105,7 @@ test "a variant in two reads beats hundreds of errors at every zoom" {
 
   for end in [700, 5000, 1 << 32] {
     for width in [1, 2, 13, 699, 700, 701] {
-      lines = lines_of(sample, Window { start: 0, end, width })
+      lines = spell_view(sample, Window { start: 0, end, width })
       expect lines.all(line => line[555 * width / end] == 'G')
     }
   }
@@ -161,7 +162,7 @@ test "a lone gap shows far to the right of the blocks of differences around it" 
     Read { start: 0, end: 400, edits: errors },
   ]
 
-  expect lines_of(sample, Window { start: 900, end: 1100, width: 4 }) == ["--  ", "--  ", "    "]
+  expect spell_view(sample, Window { start: 900, end: 1100, width: 4 }) == ["--  ", "--  ", "    "]
 }
 
 // From row 64 down, reads are packed and counted in another way.
@@ -171,7 +172,7 @@ test "each row below the 64th shows its own read, and only the others are left o
   })
 
   window = Window { start: 0, end: 8, width: 8, rows: 4, first_row: 63 }
-  expect lines_of(sample, window)[1..] == ["=======A", "C=======", "=C======", "==C====="]
+  expect spell_view(sample, window)[1..] == ["=======A", "C=======", "=C======", "==C====="]
   for (first_row, rows, left_out) in [(63, 4, 66), (65, 2, 68), (66, 9, 66), (0, 70, 0)] {
     view = pileup_of(sample).view(Window { ..window, first_row, rows })
     expect view.read_count == 70 and view.left_out == left_out
