@@ -4,73 +4,84 @@
 import pileup { Change, Edit, Letter, Pileup, Reads, Reference, Run, Sort, Window }
 import ../demo/made_up { Genome, Sequencer }
 
-data Broken { rule: Text }
+data Broken { sample: Text, rule: Text }
 
-// `edits` has each edit with the index of its read.
+// `size` is how many letters the reference has, and `edits` has each edit with the index of its
+// read.
 type Sample {
+  name: Text,
+  size: Size,
   spans: List<(Int, Int)> = [],
   edits: List<(Int, Edit)> = [],
   supports: Map<Edit, Int> = Map(),
 }
 
 fn main() {
-  check(made_up_sample(9_000_000, Sequencer {}), 9_000_000)
-  check(made_up_sample(400, Sequencer { depth: 500_000 }), 400)
+  check(sequenced("a genome", 9_000_000, Sequencer {}))
+  check(sequenced("one deep region", 400, Sequencer { depth: 500_000 }))
+  check(overlapping_gaps())
+  check(gaps_in_pairs())
+  check(tied_insertions())
+  check(many_spellings())
+}
 
-  // Long gaps that all differ and all overlap are the worst case for the summary.
-  var gaps = Sample {}
+fn sequenced(name: Str, size: Size, sequencer: Sequencer) -> Sample {
+  var sample = Sample { name, size }
+  genome = Genome.new(size, spread: 1000, seed: 2)
+  genome.sequence(sequencer, (start, end, edits) => sample.add(start, end, edits))
+  sample
+}
+
+// Long gaps that all differ and all overlap are the worst case for the summary.
+fn overlapping_gaps() -> Sample {
+  var sample = Sample { name: "overlapping gaps", size: 300_002 }
   for start in 0..200_000 {
-    gaps.add(start, start + 100_002, [Edit { position: start + 1, change: :gap(100_000) }])
+    sample.add(start, start + 100_002, [Edit { position: start + 1, change: :gap(100_000) }])
   }
 
-  check(gaps, 300_002)
+  sample
+}
 
-  // Differences that all have the same support hide nothing, whether they're short or long.
-  var pairs = Sample {}
+// Differences that all have the same support hide nothing, whether they're short or long.
+fn gaps_in_pairs() -> Sample {
+  var sample = Sample { name: "gaps in pairs", size: 620_002 }
   for index in 0..400_000 {
     start = index / 2 * 3
     length = if start % 999 == 0 { 20_000 } else { 1 }
-    pairs.add(start, start + length + 2, [Edit { position: start + 1, change: :gap(length) }])
+    sample.add(start, start + length + 2, [Edit { position: start + 1, change: :gap(length) }])
   }
 
-  check(pairs, 620_002)
+  sample
+}
 
-  // Each long insertion ties with the mismatch before it, both in one read and in two.
-  var ties = Sample {}
+// Each long insertion ties with the mismatch before it, both in one read and in two.
+fn tied_insertions() -> Sample {
+  var sample = Sample { name: "tied insertions", size: 1_500_150 }
   for index in 0..300_000 {
     start = (index - Int(index % 3 == 2)) * 5
-    edits = [
+    letters = "A".repeat(if start % 7 == 0 { 50 } else { 49 })
+    sample.add(start, start + 150, [
       Edit { position: start + 1, change: :mismatch(:t) },
-      Edit {
-        position: start + 2,
-        change: :insertion("A".repeat(if start % 7 == 0 { 50 } else { 49 })),
-      },
-    ]
-
-    ties.add(start, start + 150, edits)
+      Edit { position: start + 2, change: :insertion(letters) },
+    ])
   }
 
-  check(ties, 1_500_150)
+  sample
+}
 
-  // Half of a deep stack has a long insertion, and hardly any two reads spell it alike.
-  var spellings = Sample {}
+// Half of a deep stack has a long insertion, and hardly any two reads spell it alike.
+fn many_spellings() -> Sample {
+  var sample = Sample { name: "many spellings", size: 400 }
   for index in 0..200_000 {
     letters =
       "{index % 150_000}".bytes.map(digit => "{Char(digit - '0' + 'A')}").join("").pad_end(50, 'T')
-    spellings.add(
+    sample.add(
       0,
       400,
       if index % 2 == 0 { [Edit { position: 200, change: :insertion(letters) }] } else { [] },
     )
   }
 
-  check(spellings, 400)
-}
-
-fn made_up_sample(size: Size, sequencer: Sequencer) -> Sample {
-  var sample = Sample {}
-  genome = Genome.new(size, spread: 1000, seed: 2)
-  genome.sequence(sequencer, (start, end, edits) => sample.add(start, end, edits))
   sample
 }
 
@@ -83,7 +94,9 @@ fn Sample.add(edit self, start: Int, end: Int, edits: [Edit]) {
   @spans.push((start, end))
 }
 
-fn check(sample: Sample, size: Size) {
+fn Sample.breaks(self, rule: Str) -> Broken { Broken { sample: @name, rule } }
+
+fn check(sample: Sample) {
   var reads = Reads.new(), next_edit = 0
   for index, (start, end) in sample.spans {
     var edits = List<Edit>()
@@ -95,11 +108,11 @@ fn check(sample: Sample, size: Size) {
     reads.add(start, end, edits)
   }
 
-  stack = Pileup.new(reads)
+  (stack, size) = (Pileup.new(reads), sample.size)
   check_rows(sample, stack)
   for (start, end, width) in [(0, size, 197), (size / 3, size / 2, 61), (7, size - 7, 1)] {
     window = Window { start, end, width, rows: 25, first_row: 3 }
-    check_depths(sample, size, stack, window)
+    check_depths(sample, stack, window)
     check_winners(sample, stack, window)
     check_counts(sample, stack, window)
     _ = stack.draw(window, Reference { letters: "" })
@@ -146,7 +159,7 @@ fn check_sort(sample: Sample, stack: Pileup, position: Int) {
     matching_count: groups.count(group => group == matches),
   }
 
-  if stack.letter_at(position) != expected { fail Broken { rule: "letter" } }
+  if stack.letter_at(position) != expected { fail sample.breaks("letter") }
 
   var sizes = Map<Int, Int>(), keys = List<(Bool, Int, Int)>()
   for row in List.filled_by(groups.size, row => row).sorted_by(row => groups[row]) {
@@ -166,14 +179,14 @@ fn check_sort(sample: Sample, stack: Pileup, position: Int) {
   }
 
   if stack.view(window).row_numbers != keys.sorted().map(key => key.2) {
-    fail Broken { rule: "order" }
+    fail sample.breaks("order")
   }
 }
 
 fn check_rows(sample: Sample, stack: Pileup) {
   var row_ends = List.filled(stack.row_count(), 0)
   for index, (start, end) in sample.spans {
-    if replace(edit row_ends[stack.row_of(index)], end) > start { fail Broken { rule: "overlap" } }
+    if replace(edit row_ends[stack.row_of(index)], end) > start { fail sample.breaks("overlap") }
   }
 }
 
@@ -186,7 +199,7 @@ fn check_counts(sample: Sample, stack: Pileup, window: Window) {
   }
 
   view = stack.view(window)
-  if (view.read_count, view.left_out) != (count, left_out) { fail Broken { rule: "counts" } }
+  if (view.read_count, view.left_out) != (count, left_out) { fail sample.breaks("counts") }
 }
 
 // The windows here have at least one letter for each pixel.
@@ -194,8 +207,8 @@ fn column_of(window: Window, position: Int) -> Int {
   (position - window.start) * window.width / (window.end - window.start)
 }
 
-fn check_depths(sample: Sample, size: Size, stack: Pileup, window: Window) {
-  var changes = List.filled(size + 1, 0)
+fn check_depths(sample: Sample, stack: Pileup, window: Window) {
+  var changes = List.filled(sample.size + 1, 0)
   for (start, end) in sample.spans {
     changes[start] += 1
     changes[end] -= 1
@@ -210,7 +223,7 @@ fn check_depths(sample: Sample, size: Size, stack: Pileup, window: Window) {
   }
 
   depths = stack.view(window).depths.map(each => (each.lowest, each.highest, Int(each.total)))
-  if depths != expected { fail Broken { rule: "depth" } }
+  if depths != expected { fail sample.breaks("depth") }
 }
 
 // Support counts first, and then being a long insertion.
@@ -234,10 +247,8 @@ fn check_winners(sample: Sample, stack: Pileup, window: Window) {
   }
 
   view = stack.view(window)
-  if strengths_in(stack, view.summary, window) != summary { fail Broken { rule: "summary" } }
-  if view.rows.map(runs => strengths_in(stack, runs, window)) != rows {
-    fail Broken { rule: "rows" }
-  }
+  if strengths_in(stack, view.summary, window) != summary { fail sample.breaks("summary") }
+  if view.rows.map(runs => strengths_in(stack, runs, window)) != rows { fail sample.breaks("rows") }
 }
 
 fn strengths_in(stack: Pileup, runs: [Run], window: Window) -> List<Int> {
