@@ -161,3 +161,22 @@ test "reads and edits are read back as they were given" (seed: u32) {
     }) == expected
   }
 }
+
+test "a refused read's message says what's wrong with it" {
+  var reads = Reads.new()
+  reads.add(10, 20)
+  refusals: List<(Int, Int, List<Edit>, Text)> = [
+    (-1, -5, [], "the read isn't between positions 0 and 4294967295"),
+    (-1, 20, [], "the read isn't between positions 0 and 4294967295"),
+    (5, 4_294_967_296, [], "the read isn't between positions 0 and 4294967295"),
+    (5_000_000_000, 100, [], "the read doesn't end after it starts"),
+    (5, 5, [], "the read doesn't end after it starts"),
+    (5, 9, [mismatch(30)], "the read starts before the one that was added last"),
+  ]
+
+  for (start, end, edits, message) in refusals {
+    expect reads.add(start, end, edits) fails reason and "{reason}" == message
+  }
+
+  expect reads.size() == 1
+}

@@ -1,8 +1,12 @@
 import pileup { Base, Change, Color, Colors, Edit, Picture, Reference, Style, Window }
-import ./pictures { RowHeight, colors, columns_with, draw, footer_of, ruler_of }
+import ./pictures {
+  RowHeight, black, colors, columns_with, draw, footer_of, pale_red, ruler_of, white,
+}
 import ./plain
 import ./plain_paint
-import ./samples { Read, deep_reads, deep_window, pileup_of, random_reads, random_window }
+import ./samples {
+  Read, at, deep_reads, deep_window, pileup_of, random_reads, random_window, read_with,
+}
 
 fn color_of(change: Change) -> Color {
   match change {
@@ -109,6 +113,26 @@ test "a difference in two reads of thousands is still bolder than one in a singl
   picture = draw(sample, Window { start: 0, end: 4, width: 2, rows: 0 })
   summary = picture.line(Style {}.summary_top())
   expect 2 * distance(summary[1], colors.matching) > 3 * distance(summary[0], colors.matching)
+}
+
+test "a difference in two reads has 30% of its color, even if those are all the reads there" {
+  picture = draw(List.filled(2, read_with([at(505, :mismatch(:t))])))
+  for top in [Style {}.summary_top(), Style {}.row_top(0), Style {}.row_top(1)] {
+    for y in top..top + 9 { expect picture.line(y)[50] == pale_red }
+  }
+}
+
+test "two narrow gaps that touch are each solid, where one gap as long as both is a thin line" {
+  window = Window { start: 0, end: 20, width: 20 }
+  two = [read_with([at(5, :gap(2)), at(7, :gap(3))], end: 20)]
+  expect pileup_of(two).difference_count() == 2
+
+  (solid, thin) = (draw(two, window), draw([read_with([at(5, :gap(5))], end: 20)], window))
+  for offset in 0..9 {
+    y = Style {}.row_top(0) + offset
+    expect solid.line(y)[5..10] == [black; 5]
+    expect thin.line(y)[5..10] == [if 3 <= offset <= 5 { black } else { white }; 5]
+  }
 }
 
 // The summary's pixel, in a picture that's one pixel wide.

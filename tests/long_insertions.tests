@@ -1,5 +1,5 @@
 import pileup { Color, Colors, Picture, Run, Sort, Style, Window }
-import ./pictures { columns_with, draw, gray, purple, red, white, wide }
+import ./pictures { columns_with, draw, gray, pale_red, purple, red, white, wide }
 import ./samples { Read, at, insertion_of, pileup_of, read_with }
 
 // 15% of the way from gray to purple.
@@ -206,4 +206,54 @@ test "zoomed in, a long insertion wins a tie with a short one, and each row show
   expect view.summary == [Run { left: 50, right: 52, rank: 1 }]
   column = each(50, 51)
   expect rank_at(view.rows[0], column) == 0 and rank_at(view.rows[1], column) == 1
+}
+
+test "a long insertion wins a tie for its row's column, but not for its row's group" {
+  (t, long) = (at(500, :mismatch(:t)), at(500, insertion_of(60)))
+  stack = pileup_of([read_with([t]), read_with([long, t]), read_with([long]), read_with([])])
+  expect stack.difference(0).change == t.change and stack.difference(1).change == long.change
+
+  view = stack.view(wide)
+  expect rank_at(view.rows[0], 50) == 0
+  for runs in [view.rows[1], view.rows[2], view.summary] { expect rank_at(runs, 50) == 1 }
+  expect stack.view(Window { ..wide, sort: Sort { position: 500, limit: 1 } }).row_numbers
+    == [0, 2, 3, 1]
+}
+
+// One read has A from `start` up to `end`, and 60 letters inserted at 505.
+fn among_errors(start: Int, end: Int) -> List<Read> {
+  var edits = List.filled_by(end - start, offset => at(start + offset, :mismatch(:a)))
+  edits.insert(505 - start, at(505, insertion_of(60)))
+  [read_with(edits)]
+}
+
+// The long insertions of a row with this many differences are kept, and not looked for each time.
+test "a long insertion wins its column in a row that has an error at every letter" {
+  sample = among_errors(0, 1000)
+  view = pileup_of(sample).view(wide)
+  for runs in [view.summary, view.rows[0]] {
+    expect rank_at(runs, 49) == 490 and rank_at(runs, 50) == 505 and rank_at(runs, 51) == 511
+  }
+
+  (picture, line) = (draw(sample), line_of(0xb8d0c8, [(48, 52, purple)]))
+  expect has_row(picture, 0, line) and has_summary(picture, line)
+}
+
+test "a long insertion wins its column in a row that has errors only there" {
+  sample = among_errors(500, 510)
+  view = pileup_of(sample).view(wide)
+  expect rank_at(view.rows[0], 50) == 5 and rank_at(view.summary, 50) == 5
+
+  picture = draw(sample)
+  expect has_row(picture, 0, line_of(gray, [(48, 52, purple)]))
+  expect has_summary(picture, line_of(white, [(48, 52, purple)]))
+}
+
+test "errors that two reads share can cut a mark down to one column" {
+  errors = [485, 495, 515, 525].map(position => at(position, :mismatch(:t)))
+  first = read_with(errors[..2] + [at(505, insertion_of(60))] + errors[2..])
+  picture = draw([first, read_with(errors)] + List.filled(46, read_with([])))
+  stretches: List<(Int, Int, Color)> = [(48, 52, pale_red), (50, 50, purple)]
+  expect has_row(picture, 0, line_of(gray, stretches))
+  expect has_summary(picture, line_of(white, stretches))
 }

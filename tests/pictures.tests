@@ -8,8 +8,12 @@ pub const colors = Colors {}
 // Some of those default colors are spelled out, so that a change to one fails a test.
 pub const purple: Color = 0x9333ea
 pub const red: Color = 0xdc2626
+pub const black: Color = 0x111827
 pub const gray: Color = 0xd5d9df
 pub const white: Color = 0xffffff
+
+// 30% of the way from gray to red.
+pub const pale_red: Color = 0xd7a3a7
 
 // Ten letters share each pixel.
 pub const wide = Window { start: 0, end: 1000, width: 100 }

@@ -1,6 +1,8 @@
 import pileup { Pileup, Run, Window }
 import ./plain
-import ./samples { Read, at, deep_reads, deep_window, pileup_of, random_reads, random_window }
+import ./samples {
+  Read, at, deep_reads, deep_window, pileup_of, random_reads, random_window, read_with,
+}
 
 // Spells out a line of runs, with = for matching letters, - for a gap and + for an insertion.
 fn spell(stack: Pileup, runs: [Run], width: Int) -> Text {
@@ -80,6 +82,16 @@ test "an insertion at the very end needs a window one letter longer" {
   expect stack.view(Window { start: 0, end: 10, width: 10 }).summary.is_empty()
   expect stack.view(Window { start: 0, end: 11, width: 11 }).summary
     == [Run { left: 10, right: 11, rank: 0 }]
+}
+
+test "a window that starts at the end of a read shows its insertion there, but doesn't count it" {
+  stack = pileup_of([read_with([at(500, :insertion("GG"))], end: 500)])
+  (rows, run) = (each(0, 60), Run { left: 0, right: 1, rank: 0 })
+  view = stack.view(Window { start: 500, end: 510, width: 10, rows })
+  expect view.summary == [run] and view.rows.size == min(rows, 1)
+  for runs in view.rows { expect runs == [run] }
+  expect view.depths.all(depth => depth.lowest == 0 and depth.highest == 0 and depth.total == 0)
+  expect view.read_count == 0 and view.left_out == 0
 }
 
 test "windows that lie end to end show an insertion just once, at any zoom" {
