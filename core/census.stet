@@ -3,7 +3,7 @@
 part proofs/census
 
 import ./counting { below, seen }
-import ./lone { Mark }
+import ./lone { Entry }
 import ./packed { Lanes, block_size }
 import ./reads { Shape }
 import ./rows { Packing }
@@ -50,7 +50,7 @@ internal data Census {
   lone: List<lone.Block>,
   lone_by_row: ByRow<lone.Block>,
   bytes: List<u8>,
-  lone_marks: ProofOnly<List<Mark>>,
+  lone_entries: ProofOnly<List<Entry>>,
 }
 
 // All that later steps rely on.
@@ -65,7 +65,7 @@ internal spec fn Census.is_of(
 ) -> Bool {
   @has_supports(edits, section.start, section.end)
     and lone.are_on_shelf(@bytes, shelf, shapes, @lone)
-    and lone.have_marks(@lone, @lone_marks)
+    and lone.have_entries(@lone, @lone_entries)
     and every row in 0..row_count {
       @has_row(edits, placed, row, section.start, section.end)
         and lone.are_on_shelf(@bytes, shelf, shapes, @lone_by_row.row(row))
@@ -91,9 +91,9 @@ internal fn Census.new(
   edits = sort(unsorted, section)
   proof sorting_keeps_edits(gathered_edits, edits, all, placed, start, end)
   (tallies, tally_of_edit) = count(edits, shapes.size)
-  (lone_marks, recurring, numbers) = part(tallies)
+  (lone_entries, recurring, numbers) = part(tallies)
   proof supports_are_true(
-    edits, all, placed, start, end, tallies, tally_of_edit, lone_marks, recurring, numbers,
+    edits, all, placed, start, end, tallies, tally_of_edit, lone_entries, recurring, numbers,
   )
 
   // Each row has two bins, and the second is for its recurring differences.
@@ -103,30 +103,32 @@ internal fn Census.new(
 
   prove every each in edits { each.row < packing.row_count }
   var dealer =
-    Dealer.new(bins, 2 * packing.row_count, Mark { position: 0, change_number: 0, number: 0 })
+    Dealer.new(bins, 2 * packing.row_count, Entry { position: 0, change_number: 0, number: 0 })
   for at, RowEdit { position, change_number, .. } in edits {
     invariant dealer.rows == bins
       and dealer.given.size == at
       and dealer.row_count() == 2 * packing.row_count
     invariant every done in 0..at {
-      dealer.given[done] == mark_of(edits[done], numbers[tally_of_edit[done]])
+      dealer.given[done] == entry_of(edits[done], numbers[tally_of_edit[done]])
     }
 
-    dealer.put(bins[at], Mark { position, change_number, number: numbers[tally_of_edit[at]] })
+    dealer.put(bins[at], Entry { position, change_number, number: numbers[tally_of_edit[at]] })
   }
 
   spec given = dealer.given
-  proof edits_are_binned(edits, tallies, tally_of_edit, lone_marks, recurring, numbers, bins, given)
+  proof edits_are_binned(
+    edits, tallies, tally_of_edit, lone_entries, recurring, numbers, bins, given,
+  )
   dealt = dealer.finish()
 
   var bytes = List<u8>(), all_lone = List<lone.Block>()
-  bytes.reserve(10 * lone_marks.size)
-  lone.shelve(lone_marks, shapes, shelf, edit bytes, edit all_lone)
+  bytes.reserve(10 * lone_entries.size)
+  lone.shelve(lone_entries, shapes, shelf, edit bytes, edit all_lone)
   prove all_lone[0..] == all_lone
 
   var lone_by_row = ByRow { items: List<lone.Block>(), bounds: [0] }
   var recurring_by_row = ByRow { items: List<u32>(), bounds: [0] }
-  recurring_by_row.items.reserve_exact(edits.size - lone_marks.size)
+  recurring_by_row.items.reserve_exact(edits.size - lone_entries.size)
   for row in 0..packing.row_count {
     invariant lone_by_row.has_rows(row)
       and recurring_by_row.has_rows(row)
@@ -134,7 +136,7 @@ internal fn Census.new(
     invariant every done in 0..row {
       is_row(
         recurring,
-        lone_marks,
+        lone_entries,
         recurring_by_row.row(done),
         lone_by_row.row(done),
         all,
@@ -148,7 +150,7 @@ internal fn Census.new(
     (own_lone, own_recurring) = (dealt.of_row(2 * row), dealt.of_row(2 * row + 1))
     lone_before: ProofOnly<ByRow<lone.Block>> = proof_only(lone_by_row)
     spec bytes_before = bytes
-    proof lone_bin_is_in_order(edits, lone_marks, recurring, bins, given, row, own_lone)
+    proof lone_bin_is_in_order(edits, lone_entries, recurring, bins, given, row, own_lone)
     lone.shelve(own_lone, shapes, shelf, edit bytes, edit lone_by_row.items)
     lone_by_row.end_row(lone_before)
     proof lone.blocks_stay(bytes_before, bytes, shelf, shapes, all_lone)
@@ -159,12 +161,12 @@ internal fn Census.new(
     }
 
     recurring_before: ProofOnly<ByRow<u32>> = proof_only(recurring_by_row)
-    for at, mark in own_recurring {
+    for at, entry in own_recurring {
       invariant recurring_by_row.bounds == recurring_before.bounds
       invariant recurring_by_row.items
         == recurring_before.items + own_recurring[..at].map(each => each.number)
 
-      recurring_by_row.items.push(mark.number)
+      recurring_by_row.items.push(entry.number)
     }
 
     recurring_by_row.end_row(recurring_before)
@@ -174,7 +176,7 @@ internal fn Census.new(
       placed,
       start,
       end,
-      lone_marks,
+      lone_entries,
       recurring,
       bins,
       given,
@@ -189,11 +191,11 @@ internal fn Census.new(
   census = Census {
     recurring,
     recurring_by_row,
-    lone_count: lone_marks.size,
+    lone_count: lone_entries.size,
     lone: all_lone,
     lone_by_row,
     bytes: copy bytes[..],
-    lone_marks: proof_only(lone_marks),
+    lone_entries: proof_only(lone_entries),
   }
 
   proof unfold census.has_supports(all, start, end)
@@ -338,21 +340,21 @@ fn count(edits: [RowEdit], change_count: Int) -> (List<Tally>, List<u32>) {
 
 // Returns the lone differences, the recurring ones, and each tally's index among its own kind. Each
 // is written to both lists and kept by one, since a branch would often be mispredicted.
-fn part(tallies: [Tally]) -> (List<Mark>, List<Tally>, List<u32>) {
+fn part(tallies: [Tally]) -> (List<Entry>, List<Tally>, List<u32>) {
   claim are_parted(
     tallies, tallies.size, result.0, result.0.size, result.1, result.1.size, result.2,
   )
 
   lone_count = tallies.count(tally => tally.support == 1)
-  var marks = List.filled(lone_count + 1, Mark { position: 0, change_number: 0, number: 0 })
+  var entries = List.filled(lone_count + 1, Entry { position: 0, change_number: 0, number: 0 })
   var recurring =
     List.filled(tallies.size - lone_count + 1, Tally { position: 0, change_number: 0, support: 0 })
   var numbers = List.filled(tallies.size, u32(0)), next = [u32(0); 2]
   for at, tally in tallies {
     invariant next[0] == tallies[..at].count(each => each.support == 1) and next[0] + next[1] == at
-    invariant are_parted(tallies, at, marks, next[0], recurring, next[1], numbers)
+    invariant are_parted(tallies, at, entries, next[0], recurring, next[1], numbers)
 
-    marks[next[0]] = Mark {
+    entries[next[0]] = Entry {
       position: tally.position,
       change_number: tally.change_number,
       number: next[0],
@@ -364,7 +366,7 @@ fn part(tallies: [Tally]) -> (List<Mark>, List<Tally>, List<u32>) {
     next = [next[0] + u32(Int(is_lone)), next[1] + u32(Int(not is_lone))]
   }
 
-  marks.pop()
+  entries.pop()
   recurring.pop()
-  (marks, recurring, numbers)
+  (entries, recurring, numbers)
 }

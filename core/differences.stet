@@ -10,7 +10,7 @@ import parallel
 import ./census { Census, Tally, support_of }
 import ./counting { below, seen }
 import ./depth { Profile, depth_of }
-import ./lone { Mark, Store, Unpacked }
+import ./lone { Entry, Store, Unpacked }
 import ./packed { block_size }
 import ./reads { Change, Shape, are_edits, long_insertion_kind }
 import ./rows { Packing }
@@ -27,12 +27,12 @@ pub data Difference { position: Int, change: Change, support: Int }
 // Painting looks these up at random, so they're small.
 internal data Look { kind: u8, percent: u8 }
 
-// The differences in one row, or in all of them.
-type Marks { recurring: Track, lone: List<lone.Block> }
+// The differences in one line, which is a row or the summary.
+type LineDifferences { recurring: Track, lone: List<lone.Block> }
 
 // It's quick to look through this many for long insertions each time that they're drawn. A deep
 // stack has millions of such rows, so keeping a track for each would take far more memory.
-fn Marks.are_few(self) -> Bool { @recurring.size() + block_size * @lone.size <= 256 }
+fn LineDifferences.are_few(self) -> Bool { @recurring.size() + block_size * @lone.size <= 256 }
 
 internal type Differences {
   // The differences that several reads have, by rank. The lone ones' ranks come after these.
@@ -41,10 +41,10 @@ internal type Differences {
   internal readonly size: Int,
   // Without one, drawing needn't look for any.
   internal readonly has_long_insertion: Bool,
-  rows: List<Marks>,
+  rows: List<LineDifferences>,
   // Every difference once, whichever rows its reads are in.
-  summary: Marks,
-  // The long insertions of the summary, whose row is none, and of each row with many marks.
+  summary: LineDifferences,
+  // The long insertions of the summary, whose row is none, and of each row with many differences.
   long_tracks: Map<Int?, Track>,
   store: Store,
   internal readonly changes: List<Change>,
@@ -62,8 +62,8 @@ internal type Differences {
       and is_strength(@reads, tally, @changes[tally.change_number], @looks[rank].percent)
   }
   claim @has_long_insertion == @ranking.shapes.any(shape => shape.kind == long_insertion_kind)
-  claim @ranking.are_marks(@summary, none) and @ranking.lists_all(@summary.lone, @size)
-  claim every row, marks in @rows { @ranking.are_marks(marks, row) }
+  claim @ranking.has_differences(@summary, none) and @ranking.lists_all(@summary.lone, @size)
+  claim every row, line in @rows { @ranking.has_differences(line, row) }
   claim every row, long in @long_tracks { @ranking.are_long_insertions(long.spans, row) }
 
 // What the claims on Differences are about: all the edits, each read's row, and every difference by
@@ -142,7 +142,7 @@ internal fn Differences.new(
     proof unfold each.has_supports(all, parts[at].start, parts[at].end)
     first_ranks.push(u32(size))
     size += each.lone_count
-    spec tallies = tallies + each.lone_marks.map(mark => tally_of(mark))
+    spec tallies = tallies + each.lone_entries.map(entry => tally_of(entry))
   }
 
   if size > matching { panic("there are more differences than edits") }
@@ -163,10 +163,10 @@ internal fn Differences.new(
 
   prove ranking.has_parts(censuses, parts, spans, first_ranks, packing.row_count)
   (summary, rows) = parallel.both_complete(
-    () => all_marks(censuses, spans, first_ranks, ranking, known),
+    () => gather_summary(censuses, spans, first_ranks, ranking, known),
     () => parallel.filled_by(
       packing.row_count,
-      row => marks_in(row, censuses, spans, first_ranks, ranking, known),
+      row => gather_row(row, censuses, spans, first_ranks, ranking, known),
     ),
   )
 
@@ -202,8 +202,8 @@ fn Differences.long_tracks_to_keep(self) -> Map<Int?, Track> {
   claim every row, long in result { @ranking.are_long_insertions(long.spans, row) }
 
   var lines: List<Int?> = [none]
-  for row, marks in @rows {
-    if not marks.are_few() { lines.push(row) }
+  for row, line in @rows {
+    if not line.are_few() { lines.push(row) }
   }
 
   tracks = parallel.map(lines, row => @long_track(row))
@@ -216,12 +216,12 @@ fn Differences.long_tracks_to_keep(self) -> Map<Int?, Track> {
 fn Differences.long_track(self, row: Int?) -> Track {
   claim @ranking.are_long_insertions(result.spans, row)
 
-  marks = if row is some(own) { @rows[own] } else { @summary }
-  var spans = marks.recurring.insertions()
+  line = if row is some(own) { @rows[own] } else { @summary }
+  var spans = line.recurring.insertions()
   spans.retain(span => @looks[span.rank].kind == long_insertion_kind)
-  spans.append(@store.long_insertions(marks.lone))
+  spans.append(@store.long_insertions(line.lone))
   spans.sort_by_int(span => span.start)
-  proof long_insertions_are_found(@ranking, marks, row, spans)
+  proof long_insertions_are_found(@ranking, line, row, spans)
   Track.new(spans)
 }
 
@@ -346,15 +346,16 @@ fn rank(censuses: [Census], shapes: [Shape]) -> (List<Tally>, List<List<Span>>) 
   (by_rank, spans)
 }
 
-fn all_marks(
+fn gather_summary(
   censuses: [Census],
   spans: [List<Span>],
   first_ranks: [u32],
   ranking: ProofOnly<Ranking>,
   parts: ProofOnly<List<Section>>,
-) -> Marks {
+) -> LineDifferences {
   proved require ranking.is_right(), ranking.has_parts(censuses, parts, spans, first_ranks, 0)
-  claim ranking.are_marks(result, none) and ranking.lists_all(result.lone, ranking.tallies.size)
+  claim ranking.has_differences(result, none)
+    and ranking.lists_all(result.lone, ranking.tallies.size)
 
   var all_spans = List<Span>(), blocks = List<lone.Block>()
   all_spans.reserve_exact(spans.sum(own => own.size))
@@ -380,23 +381,23 @@ fn all_marks(
     )
   }
 
-  marks = Marks { recurring: Track.new(all_spans), lone: blocks }
-  proof nothing_is_left(ranking, marks, none, edge(parts, parts.size))
-  marks
+  line = LineDifferences { recurring: Track.new(all_spans), lone: blocks }
+  proof nothing_is_left(ranking, line, none, edge(parts, parts.size))
+  line
 }
 
-fn marks_in(
+fn gather_row(
   row: Int,
   censuses: [Census],
   spans: [List<Span>],
   first_ranks: [u32],
   ranking: ProofOnly<Ranking>,
   parts: ProofOnly<List<Section>>,
-) -> Marks {
+) -> LineDifferences {
   proved require row >= 0,
     ranking.is_right(),
     ranking.has_parts(censuses, parts, spans, first_ranks, row + 1)
-  claim ranking.are_marks(result, row)
+  claim ranking.has_differences(result, row)
 
   var own_spans = List<Span>(), blocks = List<lone.Block>()
   own_spans.reserve_exact(censuses.sum(each => each.recurring_by_row.of_row(row).size))
@@ -428,9 +429,9 @@ fn marks_in(
     )
   }
 
-  marks = Marks { recurring: Track.new(own_spans), lone: blocks }
-  proof nothing_is_left(ranking, marks, row, edge(parts, parts.size))
-  marks
+  line = LineDifferences { recurring: Track.new(own_spans), lone: blocks }
+  proof nothing_is_left(ranking, line, row, edge(parts, parts.size))
+  line
 }
 
 internal fn Differences.get(self, rank: Int) -> Difference {
@@ -447,12 +448,12 @@ internal fn Differences.get(self, rank: Int) -> Difference {
   at = @summary.lone.partition_point(each => each.first_rank <= rank) - 1
   block = @summary.lone[at]
   proof lone_rank_is_found(@ranking, @summary, rank, at)
-  var marks = Unpacked {}
-  @store.get(block, edit marks)
+  var unpacked = Unpacked {}
+  @store.get(block, edit unpacked)
   k = rank - block.first_rank
   Difference {
-    position: @store.mark_at(marks, k).0,
-    change: @changes[marks.changes[k]],
+    position: @store.entry_at(unpacked, k).0,
+    change: @changes[unpacked.changes[k]],
     support: 1,
   }
 }
@@ -648,16 +649,16 @@ internal fn Differences.compete_by_rank(
     if @recurring.size <= winner < matching { kinds[x] == @ranking.kind_of(winner) }
   }
 
-  marks = if row is some(own) { @rows[own] } else { @summary }
-  prove @ranking.are_marks(marks, row)
+  line = if row is some(own) { @rows[own] } else { @summary }
+  prove @ranking.has_differences(line, row)
   spec before = winners
-  marks.recurring.compete(scale, edit winners)
+  line.recurring.compete(scale, edit winners)
   spec with_recurring = winners
-  @store.compete(marks.lone, scale, edit winners, edit kinds)
+  @store.compete(line.lone, scale, edit winners, edit kinds)
   prove every x, winner in winners {
     @ranking.is_strongest(row, scale, x, winner, before[x])
       and if @recurring.size <= winner < matching { kinds[x] == @ranking.kind_of(winner) }
   } by {
-    strongest_wins(@ranking, marks, row, scale, before, with_recurring, winners, kinds, x)
+    strongest_wins(@ranking, line, row, scale, before, with_recurring, winners, kinds, x)
   }
 }

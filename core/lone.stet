@@ -14,11 +14,12 @@ import ./track { Span, matching }
 import ./stored
 import ./window { Scale, Squeeze }
 
-// `number` counts the differences of its kind in its section, from left to right.
-internal data Mark { position: u32, change_number: u32, number: u32 }
+// A difference as a list has it. `number` counts the differences of its kind in its section, from
+// left to right.
+internal data Entry { position: u32, change_number: u32, number: u32 }
 
-// Its bytes have the marks' last letters, their changes, and how many ranks have been skipped
-// before each. `reach` is the last letter of any mark in this block or an earlier one.
+// Its bytes have the entries' last letters, their changes, and how many ranks have been skipped
+// before each. `reach` is the last letter of any entry in this block or an earlier one.
 internal data Block {
   place: Place,
   first: u32,
@@ -26,54 +27,54 @@ internal data Block {
   first_rank: u32,
   has_long_insertion: Bool,
   has_only_insertions: Bool,
-  marks: ProofOnly<List<Mark>>,
+  entries: ProofOnly<List<Entry>>,
 }
 
-// Whether one of the blocks has this mark.
-internal spec fn lists(blocks: [Block], mark: Mark) -> Bool {
-  any block in blocks { block.marks.has(mark) }
+// Whether one of the blocks has this entry.
+internal spec fn lists(blocks: [Block], entry: Entry) -> Bool {
+  any block in blocks { block.entries.has(entry) }
 }
 
-// Packs marks onto a shelf. Until `join`, a block's rank and reach only go by its own marks.
+// Packs entries onto a shelf. Until `join`, a block's rank and reach only go by its own entries.
 internal simd fn shelve(
-  marks: [Mark],
+  entries: [Entry],
   shapes: [Shape],
   shelf: Int,
   edit bytes: List<u8>,
   edit blocks: List<Block>,
 ) {
-  proved require are_in_order(marks)
+  proved require are_in_order(entries)
 
   spec old_size = old blocks.size
   claim (old bytes).is_prefix_of(bytes) and (old blocks).is_prefix_of(blocks)
   claim are_on_shelf(bytes, shelf, shapes, blocks[old_size..])
-    and have_marks(blocks[old_size..], marks)
+    and have_entries(blocks[old_size..], entries)
 
   var lasts: Lanes = [0; block_size], changes: Lanes = [0; block_size]
   var skipped: Lanes = [0; block_size]
   spec (bytes_before, blocks_before) = (bytes, blocks)
   spec var so_far = List<Block>()
-  for index in 0..marks.size.ceil_div(block_size) {
-    some_marks = marks[index * block_size..min((index + 1) * block_size, marks.size)]
-    first = some_marks[0]
+  for index in 0..entries.size.ceil_div(block_size) {
+    some_entries = entries[index * block_size..min((index + 1) * block_size, entries.size)]
+    first = some_entries[0]
     var reach: u32 = 0, has_long_insertion = false, has_only_insertions = true
-    for k, mark in some_marks {
+    for k, entry in some_entries {
       invariant every j in 0..k {
-        some_marks[j].change_number < shapes.size
-          and lasts[j] == last_letter(shapes, some_marks[j]) <= reach
-          and (has_long_insertion or not is_long(shapes, some_marks[j]))
-          and (not has_only_insertions or is_insertion(shape_of(shapes, some_marks[j]).kind))
-          and changes[j] == some_marks[j].change_number
-          and skipped[j] == some_marks[j].number -% first.number -% u32(j)
+        some_entries[j].change_number < shapes.size
+          and lasts[j] == last_letter(shapes, some_entries[j]) <= reach
+          and (has_long_insertion or not is_long(shapes, some_entries[j]))
+          and (not has_only_insertions or is_insertion(shape_of(shapes, some_entries[j]).kind))
+          and changes[j] == some_entries[j].change_number
+          and skipped[j] == some_entries[j].number -% first.number -% u32(j)
       }
 
-      shape = shapes[mark.change_number]
-      lasts[k] = mark.position + shape.overhang
+      shape = shapes[entry.change_number]
+      lasts[k] = entry.position + shape.overhang
       reach = max(reach, lasts[k])
       has_long_insertion = has_long_insertion | (shape.kind == long_insertion_kind)
       has_only_insertions = has_only_insertions & is_insertion(shape.kind)
-      changes[k] = mark.change_number
-      skipped[k] = mark.number -% first.number -% u32(k)
+      changes[k] = entry.change_number
+      skipped[k] = entry.number -% first.number -% u32(k)
     }
 
     place = shelves.place_of(shelf, bytes.size)
@@ -84,20 +85,20 @@ internal simd fn shelve(
       first_rank: first.number,
       has_long_insertion,
       has_only_insertions,
-      marks: proof_only(some_marks),
+      entries: proof_only(some_entries),
     }
 
     blocks.push(block)
-    count = some_marks.size
+    count = some_entries.size
     spec earlier_bytes = bytes
     packed.put_three(edit bytes, lasts[..count], changes[..count], skipped[..count])
-    proof unfold holds_marks(bytes, earlier_bytes.size, shapes, some_marks)
+    proof unfold holds_entries(bytes, earlier_bytes.size, shapes, some_entries)
     proof blocks_stay(earlier_bytes, bytes, shelf, shapes, so_far)
     spec so_far = so_far + [block]
   }
 
   prove blocks[blocks_before.size..] == so_far
-  proof chunks_have_marks(so_far, marks)
+  proof chunks_have_entries(so_far, entries)
 }
 
 // Appends the next section's blocks. Its first lone difference has the rank `first_rank`.
@@ -107,8 +108,9 @@ internal fn join(edit blocks: List<Block>, more: [Block], first_rank: u32) {
   var reach = blocks.last()?.reach else 0
   for block in more {
     reach = max(reach, block.reach)
-    marks: ProofOnly<List<Mark>> = proof_only(block.marks.map(mark => shifted(mark, first_rank)))
-    blocks.push(Block { ..block, reach, first_rank: first_rank + block.first_rank, marks })
+    entries: ProofOnly<List<Entry>> =
+      proof_only(block.entries.map(entry => shifted(entry, first_rank)))
+    blocks.push(Block { ..block, reach, first_rank: first_rank + block.first_rank, entries })
   }
 }
 
@@ -122,50 +124,50 @@ internal data Unpacked {
   ranks: Lanes = [0; block_size],
 }
 
-internal inline fn Store.get(self, block: Block, edit marks: Unpacked) {
+internal inline fn Store.get(self, block: Block, edit unpacked: Unpacked) {
   proved require is_shelved(@shelves.bytes, @shapes, block), starts_well(block)
-  claim are_unpacked(@shapes, block.marks, marks)
+  claim are_unpacked(@shapes, block.entries, unpacked)
 
   bytes = @shelves.around(block.place)
   var at = shelves.offset_of(block.place)
-  packed.get(bytes, edit at, edit marks.lasts)
-  packed.get(bytes, edit at, edit marks.changes)
-  marks.count = packed.get(bytes, edit at, edit marks.ranks)
-  for k in 0..block_size { marks.ranks[k] +%= block.first_rank +% u32(k) }
+  packed.get(bytes, edit at, edit unpacked.lasts)
+  packed.get(bytes, edit at, edit unpacked.changes)
+  unpacked.count = packed.get(bytes, edit at, edit unpacked.ranks)
+  for k in 0..block_size { unpacked.ranks[k] +%= block.first_rank +% u32(k) }
 }
 
-// A mark's position and shape.
-internal inline fn Store.mark_at(self, marks: Unpacked, k: Int) -> (u32, Shape) {
-  shape = @shapes[marks.changes[k]]
-  (marks.lasts[k] - shape.overhang, shape)
+// An entry's position and shape.
+internal inline fn Store.entry_at(self, unpacked: Unpacked, k: Int) -> (u32, Shape) {
+  shape = @shapes[unpacked.changes[k]]
+  (unpacked.lasts[k] - shape.overhang, shape)
 }
 
 // The first of the blocks' long insertions at each position, since the others can't win a column.
 internal simd fn Store.long_insertions(self, blocks: [Block]) -> List<Span> {
   proved require is_line(@shelves.bytes, @shapes, blocks)
   claim every span in result {
-    any mark: Mark {
-      lists(blocks, mark) and is_long(@shapes, mark) and span == span_of(mark)
+    any entry: Entry {
+      lists(blocks, entry) and is_long(@shapes, entry) and span == span_of(entry)
     }
   }
 
-  claim every mark: Mark {
-    if lists(blocks, mark) and is_long(@shapes, mark) {
-      any span in result { span.start == mark.position }
+  claim every entry: Entry {
+    if lists(blocks, entry) and is_long(@shapes, entry) {
+      any span in result { span.start == entry.position }
     }
   }
 
-  var spans = List<Span>(), marks = Unpacked {}
+  var spans = List<Span>(), unpacked = Unpacked {}
   for at, block in blocks {
     if not block.has_long_insertion { continue }
-    @get(block, edit marks)
-    for k in 0..marks.count {
-      invariant every done in blocks[..at] { has_long_positions(spans, @shapes, done.marks) }
-      invariant has_long_positions(spans, @shapes, block.marks[..k])
+    @get(block, edit unpacked)
+    for k in 0..unpacked.count {
+      invariant every done in blocks[..at] { has_long_positions(spans, @shapes, done.entries) }
+      invariant has_long_positions(spans, @shapes, block.entries[..k])
 
-      (position, shape) = @mark_at(marks, k)
+      (position, shape) = @entry_at(unpacked, k)
       if shape.kind == long_insertion_kind and spans.last()?.start != position {
-        spans.push(Span { start: position, end: position, rank: marks.ranks[k] })
+        spans.push(Span { start: position, end: position, rank: unpacked.ranks[k] })
       }
     }
   }
@@ -173,13 +175,13 @@ internal simd fn Store.long_insertions(self, blocks: [Block]) -> List<Span> {
   spans
 }
 
-internal spec fn is_long(shapes: [Shape], mark: Mark) -> Bool {
-  shape_of(shapes, mark).kind == long_insertion_kind
+internal spec fn is_long(shapes: [Shape], entry: Entry) -> Bool {
+  shape_of(shapes, entry).kind == long_insertion_kind
 }
 
 // An insertion's span.
-internal spec fn span_of(mark: Mark) -> Span {
-  Span { start: mark.position, end: mark.position, rank: mark.number }
+internal spec fn span_of(entry: Entry) -> Span {
+  Span { start: entry.position, end: entry.position, rank: entry.number }
 }
 
 internal spec fn end_of(position: u32, shape: Shape) -> u32 {
@@ -191,8 +193,8 @@ internal spec fn is_drawn(scale: Scale, position: u32, shape: Shape, column: Int
   scale.covers(position, end_of(position, shape), column)
 }
 
-// Gives each column that has no difference yet to the first mark that covers it, and sets its kind.
-// It may set the kind of a column that a recurring difference has, too.
+// Gives each column that has no difference yet to the first entry that covers it, and sets its
+// kind. It may set the kind of a column that a recurring difference has, too.
 internal simd fn Store.compete(
   self,
   blocks: [Block],
@@ -202,15 +204,15 @@ internal simd fn Store.compete(
 ) {
   require winners.size == scale.width, kinds.size == scale.width
   proved require is_line(@shelves.bytes, @shapes, blocks)
-  proved require every mark: Mark {
-    if lists(blocks, mark) {
-      can_be_drawn(@shapes, mark)
-        and every winner in winners { winner < mark.number or winner >= matching }
+  proved require every entry: Entry {
+    if lists(blocks, entry) {
+      can_be_drawn(@shapes, entry)
+        and every winner in winners { winner < entry.number or winner >= matching }
     }
   }
 
   claim every block in blocks {
-    are_beaten(scale, @shapes, block.marks, block.marks.size, winners)
+    are_beaten(scale, @shapes, block.entries, block.entries.size, winners)
   }
 
   claim are_won(scale, @shapes, blocks, old winners, winners, kinds)
@@ -218,23 +220,24 @@ internal simd fn Store.compete(
   spec before = winners
   proof line_is_sorted(@shelves.bytes, @shapes, blocks)
   prove every block in blocks {
-    every mark in block.marks { lists(blocks, mark) }
+    every entry in block.entries { lists(blocks, entry) }
   }
 
-  var at = search.count_below(blocks, scale.start, block => block.reach), marks = Unpacked {}
+  var at = search.count_below(blocks, scale.start, block => block.reach), unpacked = Unpacked {}
   prove every done in 0..at {
-    are_beaten(scale, @shapes, blocks[done].marks, blocks[done].marks.size, winners)
+    are_beaten(scale, @shapes, blocks[done].entries, blocks[done].entries.size, winners)
   } by {
     are_outside(scale, @shapes, blocks[done], winners)
   }
 
-  // No later mark can win a column before `open`, and none that covers letters one before `filled`.
+  // No later entry can win a column before `open`, and none that covers letters one before
+  // `filled`.
   var open = 0, filled = 0
   squeezed = scale.squeeze()
   while blocks.get(at) is some(block) and block.first < scale.end {
     invariant 0 <= at <= blocks.size and 0 <= open <= scale.width and 0 <= filled <= scale.width
     invariant every done in 0..at {
-      are_beaten(scale, @shapes, blocks[done].marks, blocks[done].marks.size, winners)
+      are_beaten(scale, @shapes, blocks[done].entries, blocks[done].entries.size, winners)
     }
 
     invariant every x in filled..winners.size { winners[x] == before[x] }
@@ -246,7 +249,7 @@ internal simd fn Store.compete(
     open = max(open, scale.columns_of(max(Int(block.first), scale.start)).start)
     open += winners[open..].find_where(winner => winner >= matching) else {
       prove every later in at..blocks.size {
-        are_beaten(scale, @shapes, blocks[later].marks, blocks[later].marks.size, winners)
+        are_beaten(scale, @shapes, blocks[later].entries, blocks[later].entries.size, winners)
       } by {
         closed_columns_are_won(scale, @shapes, block, blocks[later], winners, filled, scale.width)
       }
@@ -260,7 +263,7 @@ internal simd fn Store.compete(
     if block.reach < letter {
       at += search.count_below(blocks[at..], letter, each => each.reach)
       prove every later in from..at {
-        are_beaten(scale, @shapes, blocks[later].marks, blocks[later].marks.size, winners)
+        are_beaten(scale, @shapes, blocks[later].entries, blocks[later].entries.size, winners)
       } by {
         closed_columns_are_won(scale, @shapes, block, blocks[later], winners, filled, open)
       }
@@ -291,48 +294,52 @@ internal simd fn Store.compete(
       @shelves.prefetch(next.place, 6)
     }
 
-    @get(block, edit marks)
+    @get(block, edit unpacked)
     at += 1
     if squeezed is some(squeeze) {
-      @compete_squeezed(marks, squeeze, edit filled, edit winners, edit kinds, block.marks)
+      @compete_squeezed(unpacked, squeeze, edit filled, edit winners, edit kinds, block.entries)
     } else {
-      @compete_spread(marks, scale, edit filled, edit winners, edit kinds, block.marks)
+      @compete_spread(unpacked, scale, edit filled, edit winners, edit kinds, block.entries)
     }
 
     proof if at < blocks.size {
       window.column_near_rises(scale, block.first, blocks[at].first)
-      window.column_near_rises(scale, block.marks[block.marks.size - 1].position, blocks[at].first)
+      window.column_near_rises(
+        scale,
+        block.entries[block.entries.size - 1].position,
+        blocks[at].first,
+      )
     }
   }
 }
 
 inline fn Store.compete_squeezed(
   self,
-  marks: Unpacked,
+  unpacked: Unpacked,
   squeeze: Squeeze,
   edit filled: Int,
   edit winners: [u32],
   edit kinds: [u8],
-  own: ProofOnly<List<Mark>>,
+  own: ProofOnly<List<Entry>>,
 ) {
   spec scale = squeeze.scale
-  proved require can_compete(scale, @shapes, own, marks, winners, kinds, filled)
+  proved require can_compete(scale, @shapes, own, unpacked, winners, kinds, filled)
   claim are_beaten(scale, @shapes, own, own.size, winners)
     and is_ready_after(scale, own, own.size, winners, filled)
   claim are_taken(scale, @shapes, own, old winners, old kinds, old filled, winners, kinds, filled)
 
   spec (old_winners, old_kinds, old_filled) = (winners, kinds, filled)
 
-  // Each mark's columns end at the next index, or at 0 if it's before the window.
+  // Each entry's columns end at the next index, or at 0 if it's before the window.
   var ends = [u32(0); block_size + 1]
   for k in 0..block_size {
     invariant every j in 0..k + 1 { ends[j] == end_column(scale, @shapes, own, j - 1) }
 
-    is_in = (marks.lasts[k] >= squeeze.start) & (u32(k) < u32(marks.count))
-    ends[k + 1] = if is_in { squeeze.column_of(marks.lasts[k]) +% 1 } else { 0 }
+    is_in = (unpacked.lasts[k] >= squeeze.start) & (u32(k) < u32(unpacked.count))
+    ends[k + 1] = if is_in { squeeze.column_of(unpacked.lasts[k]) +% 1 } else { 0 }
   }
 
-  // A mark that goes no further than the one before it has no column of its own.
+  // An entry that goes no further than the one before it has no column of its own.
   var going_further = masks.bitmask_x64(k => ends[k + 1] > ends[k])
   spec var from = 0
   while going_further != 0 {
@@ -348,9 +355,9 @@ inline fn Store.compete_squeezed(
     k = masks.first_set_bit(going_further)
     prove from <= k < own.size
 
-    proof passed_marks_lose(scale, @shapes, own, from, k, winners, filled)
+    proof passed_entries_lose(scale, @shapes, own, from, k, winners, filled)
     going_further = masks.clear_first_set_bit(going_further)
-    (position, shape) = @mark_at(marks, k)
+    (position, shape) = @entry_at(unpacked, k)
     if position > squeeze.last {
       proof rest_are_outside(scale, @shapes, own, k, winners, filled)
       return
@@ -372,7 +379,7 @@ inline fn Store.compete_squeezed(
         kinds,
       )
 
-      (winners[filled], kinds[filled]) = (min(winners[filled], marks.ranks[k]), shape.kind)
+      (winners[filled], kinds[filled]) = (min(winners[filled], unpacked.ranks[k]), shape.kind)
       filled += 1
     }
 
@@ -382,37 +389,37 @@ inline fn Store.compete_squeezed(
     spec from = k + 1
   }
 
-  proof passed_marks_lose(scale, @shapes, own, from, own.size, winners, filled)
+  proof passed_entries_lose(scale, @shapes, own, from, own.size, winners, filled)
 }
 
 fn Store.compete_spread(
   self,
-  marks: Unpacked,
+  unpacked: Unpacked,
   scale: Scale,
   edit filled: Int,
   edit winners: [u32],
   edit kinds: [u8],
-  own: ProofOnly<List<Mark>>,
+  own: ProofOnly<List<Entry>>,
 ) {
-  proved require can_compete(scale, @shapes, own, marks, winners, kinds, filled)
+  proved require can_compete(scale, @shapes, own, unpacked, winners, kinds, filled)
   claim are_beaten(scale, @shapes, own, own.size, winners)
     and is_ready_after(scale, own, own.size, winners, filled)
   claim are_taken(scale, @shapes, own, old winners, old kinds, old filled, winners, kinds, filled)
 
   spec (old_winners, old_kinds, old_filled) = (winners, kinds, filled)
-  for k in 0..marks.count {
+  for k in 0..unpacked.count {
     invariant are_beaten(scale, @shapes, own, k, winners)
       and is_ready_after(scale, own, k, winners, filled)
     invariant are_taken(
       scale, @shapes, own, old_winners, old_kinds, old_filled, winners, kinds, filled,
     )
 
-    (position, shape) = @mark_at(marks, k)
+    (position, shape) = @entry_at(unpacked, k)
     proof ready_for_next(scale, own, k, winners, filled)
     proof window.covers_from_edge(scale, position, end_of(position, shape))
     columns = scale.columns_covered(position, position + shape.span()) else continue
 
-    // An insertion's slot comes before the marks at its position, so it may be open still.
+    // An insertion's slot comes before the entries at its position, so it may be open still.
     left = if shape.span() == 0 { columns.start } else { max(columns.start, filled) }
     spec (last_winners, last_kinds, last_filled) = (winners, kinds, filled)
     for x in left..columns.end {
@@ -424,7 +431,7 @@ fn Store.compete_spread(
         }
       }
 
-      if marks.ranks[k] < winners[x] { (winners[x], kinds[x]) = (marks.ranks[k], shape.kind) }
+      if unpacked.ranks[k] < winners[x] { (winners[x], kinds[x]) = (unpacked.ranks[k], shape.kind) }
     }
 
     filled = max(filled, columns.end)

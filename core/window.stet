@@ -160,7 +160,7 @@ internal fn Scale.letters_of(self, column: Int) -> Range {
   Range { start: min(@start + (column * @letter_count()).ceil_div(@width), end - 1), end }
 }
 
-// The depth graph goes from columns to letters, and the marks from letters to columns. They agree.
+// The depth graph goes from columns to letters, and the stack from letters to columns. They agree.
 pub proof fn both_directions_agree(scale: Scale, position: Int, column: Int) {
   require scale.start <= position < scale.end, 0 <= column < scale.width
 
@@ -177,10 +177,10 @@ internal spec fn Scale.covers(self, start: u32, end: u32, column: Int) -> Bool {
   start <= end and @columns_covered(start, end) is some(own) and own.start <= column < own.end
 }
 
-// At any zoom, a mark is drawn in just the columns whose depth counts one of its letters, apart
+// At any zoom, a stretch is drawn in just the columns whose depth counts one of its letters, apart
 // from its first letter's slot. An insertion has only that slot, or else that letter's first
 // column.
-pub proof fn marks_are_over_their_letters(scale: Scale, start: u32, end: u32, column: Int) {
+pub proof fn stretches_are_over_their_letters(scale: Scale, start: u32, end: u32, column: Int) {
   require start <= end, 0 <= column < scale.width
 
   spec letters = scale.letters_of(column)
@@ -278,8 +278,8 @@ internal inline fn last_of(start: u32, end: u32) -> u32 {
   if end > start { end -% 1 } else { start }
 }
 
-// Zoomed out, drawing goes from the column of a mark's first letter to that of its last. Those are
-// the columns that the exact mapping gives it, and those whose depth counts one of its letters.
+// Zoomed out, drawing goes from the column of a stretch's first letter to that of its last. Those
+// are the columns that the exact mapping gives it, and those whose depth counts one of its letters.
 pub proof fn squeezing_is_exact(squeeze: Squeeze, start: u32, end: u32, column: Int) {
   require start <= end, 0 <= column < squeeze.scale.width
 

@@ -219,32 +219,32 @@ spec fn are_latest(
     }
 }
 
-// The first `count` tallies are numbered in order, as lone marks or as recurring ones.
+// The first `count` tallies are numbered in order, as lone differences or as recurring ones.
 spec fn are_parted(
   tallies: [Tally],
   count: Int,
-  marks: [Mark],
-  mark_count: Int,
+  entries: [Entry],
+  entry_count: Int,
   recurring: [Tally],
   recurring_count: Int,
   numbers: [u32],
 ) -> Bool {
   count <= tallies.size == numbers.size
-    and 0 <= mark_count <= marks.size
+    and 0 <= entry_count <= entries.size
     and 0 <= recurring_count <= recurring.size
     and (every at in 0..count {
       spec (own, number) = (tallies[at], numbers[at])
       if own.support == 1 {
-        number < mark_count
-          and marks[number]
-            == Mark { position: own.position, change_number: own.change_number, number }
+        number < entry_count
+          and entries[number]
+            == Entry { position: own.position, change_number: own.change_number, number }
       } else {
         number < recurring_count and recurring[number] == own
       }
     })
-    and (every k in 0..mark_count {
+    and (every k in 0..entry_count {
       any at in 0..count {
-        tallies[at].support == 1 and numbers[at] == marks[k].number == k
+        tallies[at].support == 1 and numbers[at] == entries[k].number == k
       }
     })
     and (every k in 0..recurring_count {
@@ -285,18 +285,20 @@ proof fn supports_are_true(
   end: Int,
   tallies: [Tally],
   tally_of: [u32],
-  marks: [Mark],
+  entries: [Entry],
   recurring: [Tally],
   numbers: [u32],
 ) {
   require has_edits(edits, all, placed, start, end),
     are_counted(edits, edits.size, tallies, tallies.size, tally_of)
-  require are_parted(tallies, tallies.size, marks, marks.size, recurring, recurring.size, numbers)
-  claim lone.are_in_order(marks) and are_all_found(all, marks, recurring, start, end)
-  claim every k, mark in marks {
-    mark.number == k
-      and start <= mark.position < end
-      and support_of(all, mark.position, mark.change_number) == 1
+  require are_parted(
+    tallies, tallies.size, entries, entries.size, recurring, recurring.size, numbers,
+  )
+  claim lone.are_in_order(entries) and are_all_found(all, entries, recurring, start, end)
+  claim every k, entry in entries {
+    entry.number == k
+      and start <= entry.position < end
+      and support_of(all, entry.position, entry.change_number) == 1
   }
 
   claim every tally in recurring {
@@ -316,25 +318,25 @@ proof fn supports_are_true(
   }
 }
 
-spec fn mark_of(each: RowEdit, number: u32) -> Mark {
-  Mark { position: each.position, change_number: each.change_number, number }
+spec fn entry_of(each: RowEdit, number: u32) -> Entry {
+  Entry { position: each.position, change_number: each.change_number, number }
 }
 
 // Each edit goes to one of its row's two bins, with its number among the differences of that kind.
 spec fn are_binned(
   edits: [RowEdit],
-  marks: [Mark],
+  entries: [Entry],
   recurring: [Tally],
   bins: [Int],
-  given: [Mark],
+  given: [Entry],
 ) -> Bool {
   go_right(edits)
     and bins.size == edits.size == given.size
     and (every at, each in edits {
       spec number = given[at].number
-      given[at] == mark_of(each, number)
+      given[at] == entry_of(each, number)
         and if bins[at] == 2 * each.row {
-          marks.get(number) == given[at]
+          entries.get(number) == given[at]
         } else {
           bins[at] == 2 * each.row + 1
             and number < recurring.size
@@ -354,33 +356,35 @@ proof fn edits_are_binned(
   edits: [RowEdit],
   tallies: [Tally],
   tally_of: [u32],
-  marks: [Mark],
+  entries: [Entry],
   recurring: [Tally],
   numbers: [u32],
   bins: [Int],
-  given: [Mark],
+  given: [Entry],
 ) {
   require go_right(edits), are_counted(edits, edits.size, tallies, tallies.size, tally_of)
-  require are_parted(tallies, tallies.size, marks, marks.size, recurring, recurring.size, numbers)
+  require are_parted(
+    tallies, tallies.size, entries, entries.size, recurring, recurring.size, numbers,
+  )
   require bins.size == edits.size == given.size,
     every at, each in edits {
       bins[at] == 2 * each.row + Int(tallies[tally_of[at]].support > 1)
-        and given[at] == mark_of(each, numbers[tally_of[at]])
+        and given[at] == entry_of(each, numbers[tally_of[at]])
     }
 
-  claim are_binned(edits, marks, recurring, bins, given)
+  claim are_binned(edits, entries, recurring, bins, given)
 }
 
 proof fn lone_bin_is_in_order(
   edits: [RowEdit],
-  marks: [Mark],
+  entries: [Entry],
   recurring: [Tally],
   bins: [Int],
-  given: [Mark],
+  given: [Entry],
   row: Int,
-  own: [Mark],
+  own: [Entry],
 ) {
-  require are_binned(edits, marks, recurring, bins, given),
+  require are_binned(edits, entries, recurring, bins, given),
     counting.are_picked(bins, given, 2 * row, own)
   claim lone.are_in_order(own)
 }
@@ -391,41 +395,41 @@ proof fn bins_make_a_row(
   placed: [Int],
   start: Int,
   end: Int,
-  marks: [Mark],
+  entries: [Entry],
   recurring: [Tally],
   bins: [Int],
-  given: [Mark],
+  given: [Entry],
   row: Int,
-  own_lone: [Mark],
-  own_recurring: [Mark],
+  own_lone: [Entry],
+  own_recurring: [Entry],
   blocks: [lone.Block],
   indexes: [u32],
 ) {
   require has_edits(edits, all, placed, start, end),
-    are_binned(edits, marks, recurring, bins, given)
+    are_binned(edits, entries, recurring, bins, given)
   require every each in all {
     each.owner < placed.size and 0 <= placed[each.owner] < 1 << 32
   }
 
   require counting.are_picked(bins, given, 2 * row, own_lone),
     counting.are_picked(bins, given, 2 * row + 1, own_recurring)
-  require lone.have_marks(blocks, own_lone), indexes == own_recurring.map(each => each.number)
-  claim is_row(recurring, marks, indexes, blocks, all, placed, row, start, end)
+  require lone.have_entries(blocks, own_lone), indexes == own_recurring.map(each => each.number)
+  claim is_row(recurring, entries, indexes, blocks, all, placed, row, start, end)
 
   prove every index in indexes {
     index < recurring.size
       and is_in_row(all, placed, row, recurring[index].position, recurring[index].change_number)
   }
 
-  prove every mark in own_lone {
-    marks.get(mark.number) == mark
-      and is_in_row(all, placed, row, mark.position, mark.change_number)
+  prove every entry in own_lone {
+    entries.get(entry.number) == entry
+      and is_in_row(all, placed, row, entry.position, entry.change_number)
   }
 
   prove every at, each in edits {
     if each.row == row {
       if bins[at] == 2 * row {
-        marks.has(given[at]) and lone.lists(blocks, given[at])
+        entries.has(given[at]) and lone.lists(blocks, given[at])
       } else {
         indexes.has(given[at].number)
       }
@@ -437,13 +441,13 @@ proof fn bins_make_a_row(
 internal spec fn Census.has_supports(self, edits: [StoredEdit], start: Int, end: Int) -> Bool {
   opaque
 
-  @lone_count == @lone_marks.size
-    and lone.are_in_order(@lone_marks)
-    and are_all_found(edits, @lone_marks, @recurring, start, end)
-    and (every k, mark in @lone_marks {
-      mark.number == k
-        and start <= mark.position < end
-        and support_of(edits, mark.position, mark.change_number) == 1
+  @lone_count == @lone_entries.size
+    and lone.are_in_order(@lone_entries)
+    and are_all_found(edits, @lone_entries, @recurring, start, end)
+    and (every k, entry in @lone_entries {
+      entry.number == k
+        and start <= entry.position < end
+        and support_of(edits, entry.position, entry.change_number) == 1
     })
     and (every tally in @recurring {
       start <= tally.position < end
@@ -456,7 +460,7 @@ internal spec fn Census.has_supports(self, edits: [StoredEdit], start: Int, end:
 
 internal spec fn are_all_found(
   edits: [StoredEdit],
-  marks: [Mark],
+  entries: [Entry],
   recurring: [Tally],
   start: Int,
   end: Int,
@@ -466,8 +470,8 @@ internal spec fn are_all_found(
       (any tally in recurring {
         tally.position == each.position and tally.change_number == each.change_number
       })
-        or any mark in marks {
-          mark.position == each.position and mark.change_number == each.change_number
+        or any entry in entries {
+          entry.position == each.position and entry.change_number == each.change_number
         }
     }
   }
@@ -484,7 +488,7 @@ internal spec fn Census.has_row(
 ) -> Bool {
   is_row(
     @recurring,
-    @lone_marks,
+    @lone_entries,
     @recurring_by_row.row(row),
     @lone_by_row.row(row),
     edits,
@@ -497,7 +501,7 @@ internal spec fn Census.has_row(
 
 internal spec fn is_row(
   recurring: [Tally],
-  marks: [Mark],
+  entries: [Entry],
   indexes: [u32],
   blocks: [lone.Block],
   edits: [StoredEdit],
@@ -518,10 +522,10 @@ internal spec fn is_row(
         recurring[indexes[earlier]].position <= recurring[indexes[later]].position
       }
     })
-    and (every mark: Mark {
-      if lone.lists(blocks, mark) {
-        marks.get(mark.number) == mark
-          and is_in_row(edits, placed, row, mark.position, mark.change_number)
+    and (every entry: Entry {
+      if lone.lists(blocks, entry) {
+        entries.get(entry.number) == entry
+          and is_in_row(edits, placed, row, entry.position, entry.change_number)
       }
     })
     and every each in edits {
@@ -530,10 +534,10 @@ internal spec fn is_row(
           recurring[index].position == each.position
             and recurring[index].change_number == each.change_number
         })
-          or any mark in marks {
-            mark.position == each.position
-              and mark.change_number == each.change_number
-              and lone.lists(blocks, mark)
+          or any entry in entries {
+            entry.position == each.position
+              and entry.change_number == each.change_number
+              and lone.lists(blocks, entry)
           }
       }
     }

@@ -2,8 +2,8 @@
 
 part of differences
 
-spec fn tally_of(mark: Mark) -> Tally {
-  Tally { position: mark.position, change_number: mark.change_number, support: 1 }
+spec fn tally_of(entry: Entry) -> Tally {
+  Tally { position: entry.position, change_number: entry.change_number, support: 1 }
 }
 
 spec fn Ranking.letters_of(self, change_number: Int) -> Int { letters_in(@shape_of(change_number)) }
@@ -80,9 +80,9 @@ spec fn are_ranked(tallies: [Tally], spans: [Span], by_rank: [Tally], shapes: [S
   }
 }
 
-spec fn has_lone_ranks(marks: [Mark], first_rank: Int, tallies: [Tally]) -> Bool {
-  0 <= first_rank <= tallies.size - marks.size
-    and every k, mark in marks { tallies[first_rank + k] == tally_of(mark) }
+spec fn has_lone_ranks(entries: [Entry], first_rank: Int, tallies: [Tally]) -> Bool {
+  0 <= first_rank <= tallies.size - entries.size
+    and every k, entry in entries { tallies[first_rank + k] == tally_of(entry) }
 }
 
 // Each section's lone differences take the ranks after the section before it.
@@ -97,8 +97,8 @@ spec fn are_lone_ranks(
     and 0 <= recurring_count == (first_ranks.get(0).map(first => Int(first)) else tallies.size)
     and (every at, first in first_ranks {
       recurring_count <= first
-        and has_lone_ranks(censuses[at].lone_marks, first, tallies)
-        and first + censuses[at].lone_marks.size
+        and has_lone_ranks(censuses[at].lone_entries, first, tallies)
+        and first + censuses[at].lone_entries.size
           == if at + 1 < first_ranks.size { first_ranks[at + 1] } else { tallies.size }
     })
     and every rank in recurring_count..tallies.size {
@@ -131,7 +131,7 @@ spec fn Ranking.has_part(
     and @shelves.get(shelf) == census.bytes
     and census.is_of(@edits, @placed, row_count, @shapes, shelf, part)
     and are_ranked(census.recurring, spans, @tallies, @shapes)
-    and has_lone_ranks(census.lone_marks, first_rank, @tallies)
+    and has_lone_ranks(census.lone_entries, first_rank, @tallies)
 }
 
 spec fn Ranking.has_parts(
@@ -148,7 +148,7 @@ spec fn Ranking.has_parts(
     and every at, census in censuses {
       @has_part(census, at, parts[at], spans[at], first_ranks[at], row_count)
         and parts[at].start == edge(parts, at)
-        and first_ranks[at] + census.lone_marks.size == @rank_at(first_ranks, at + 1)
+        and first_ranks[at] + census.lone_entries.size == @rank_at(first_ranks, at + 1)
     }
 }
 
@@ -199,26 +199,26 @@ spec fn Ranking.has_blocks(self, blocks: [lone.Block], row: Int?, end: Int, end_
   claim if blocks.size == 0 and every each in @edits { end <= each.position } { result }
 
   lone.is_line(@shelves, @shapes, blocks)
-    and (every mark: Mark {
-      if lone.lists(blocks, mark) {
-        mark.position < end
-          and @recurring_count <= mark.number < end_rank
-          and @has_rank(row, mark.number)
-          and @tallies[mark.number] == tally_of(mark)
+    and (every entry: Entry {
+      if lone.lists(blocks, entry) {
+        entry.position < end
+          and @recurring_count <= entry.number < end_rank
+          and @has_rank(row, entry.number)
+          and @tallies[entry.number] == tally_of(entry)
       }
     })
     and every each in @edits {
       if @is_wanted(each, row, 0, end, true) {
-        any mark: Mark {
-          lone.lists(blocks, mark) and is_tally_of(tally_of(mark), each)
+        any entry: Entry {
+          lone.lists(blocks, entry) and is_tally_of(tally_of(entry), each)
         }
       }
     }
 }
 
-spec fn Ranking.are_marks(self, marks: Marks, row: Int?) -> Bool {
-  @has_spans(marks.recurring.spans, row, 0, 1 << 32)
-    and @has_blocks(marks.lone, row, 1 << 32, @tallies.size)
+spec fn Ranking.has_differences(self, line: LineDifferences, row: Int?) -> Bool {
+  @has_spans(line.recurring.spans, row, 0, 1 << 32)
+    and @has_blocks(line.lone, row, 1 << 32, @tallies.size)
 }
 
 // Each span is one of the line's long insertions, and each of those has a span at its position with
@@ -245,15 +245,15 @@ spec fn Ranking.are_long_insertions(self, spans: [Span], row: Int?) -> Bool {
 // The blocks have every lone rank below `end_rank`.
 spec fn Ranking.lists_all(self, blocks: [lone.Block], end_rank: Int) -> Bool {
   lone.are_dense(blocks) and every rank in @recurring_count..end_rank {
-    any mark: Mark { lone.lists(blocks, mark) and mark.number == rank }
+    any entry: Entry { lone.lists(blocks, entry) and entry.number == rank }
   }
 }
 
-proof fn nothing_is_left(ranking: Ranking, marks: Marks, row: Int?, end: Int) {
-  require ranking.has_spans(marks.recurring.spans, row, 0, end),
-    ranking.has_blocks(marks.lone, row, end, ranking.tallies.size)
+proof fn nothing_is_left(ranking: Ranking, line: LineDifferences, row: Int?, end: Int) {
+  require ranking.has_spans(line.recurring.spans, row, 0, end),
+    ranking.has_blocks(line.lone, row, end, ranking.tallies.size)
   require every each in ranking.edits { each.position < end }
-  claim ranking.are_marks(marks, row)
+  claim ranking.has_differences(line, row)
 }
 
 // `more` has just the line's lone differences in one section, numbered from that section's first.
@@ -265,18 +265,20 @@ spec fn Ranking.are_more_blocks(
   first_rank: Int,
   end_rank: Int,
 ) -> Bool {
-  (every mark: Mark {
-    spec rank = first_rank + mark.number
-    if lone.lists(more, mark) {
-      part.start <= mark.position < part.end
+  (every entry: Entry {
+    spec rank = first_rank + entry.number
+    if lone.lists(more, entry) {
+      part.start <= entry.position < part.end
         and rank < end_rank
         and @has_rank(row, rank)
-        and @tallies[rank] == tally_of(mark)
+        and @tallies[rank] == tally_of(entry)
     }
   })
     and every each in @edits {
       if @is_wanted(each, row, part.start, part.end, true) {
-        any mark: Mark { lone.lists(more, mark) and is_tally_of(tally_of(mark), each) }
+        any entry: Entry {
+          lone.lists(more, entry) and is_tally_of(tally_of(entry), each)
+        }
       }
     }
 }
@@ -299,12 +301,12 @@ proof fn blocks_join(
   require 0 <= shelf < ranking.shelves.size,
     lone.are_on_shelf(ranking.shelves[shelf], shelf, ranking.shapes, more)
   claim ranking.has_blocks(joined, row, part.end, end_rank)
-  claim every mark: Mark {
-    if lone.lists(blocks, mark) { lone.lists(joined, mark) }
+  claim every entry: Entry {
+    if lone.lists(blocks, entry) { lone.lists(joined, entry) }
   }
 
-  claim every mark: Mark {
-    if lone.lists(more, mark) { lone.lists(joined, lone.shifted(mark, first_rank)) }
+  claim every entry: Entry {
+    if lone.lists(more, entry) { lone.lists(joined, lone.shifted(entry, first_rank)) }
   }
 
   claim if lone.are_dense(blocks) and lone.are_dense(more) { lone.are_dense(joined) }
@@ -331,14 +333,14 @@ proof fn section_joins_summary(
   require ranking.lists_all(blocks, first_rank),
     lone.are_joined(blocks, census.lone, first_rank, joined)
 
-  spec end_rank = first_rank + census.lone_marks.size
+  spec end_rank = first_rank + census.lone_entries.size
   claim ranking.has_spans(spans + more, none, 0, part.end)
     and ranking.has_blocks(joined, none, part.end, end_rank)
   claim ranking.lists_all(joined, end_rank)
 
   unfold census.has_supports(ranking.edits, part.start, part.end)
 
-  prove every mark in census.lone_marks { lone.lists(census.lone, mark) }
+  prove every entry in census.lone_entries { lone.lists(census.lone, entry) }
   blocks_join(ranking, shelf, part, none, first_rank, end_rank, blocks, census.lone, joined)
 }
 
@@ -360,7 +362,7 @@ proof fn section_joins_row(
 ) {
   spec more = chosen(all_spans, census.recurring_by_row.row(row))
   spec more_blocks = census.lone_by_row.row(row)
-  spec end_rank = first_rank + census.lone_marks.size
+  spec end_rank = first_rank + census.lone_entries.size
 
   require row >= 0,
     ranking.is_right(),
@@ -378,10 +380,10 @@ proof fn section_joins_row(
   blocks_join(ranking, shelf, part, row, first_rank, end_rank, blocks, more_blocks, joined)
 }
 
-proof fn lone_rank_is_found(ranking: Ranking, summary: Marks, rank: Int, at: Int) {
+proof fn lone_rank_is_found(ranking: Ranking, summary: LineDifferences, rank: Int, at: Int) {
   spec blocks = summary.lone
 
-  require ranking.are_marks(summary, none), ranking.lists_all(blocks, ranking.tallies.size)
+  require ranking.has_differences(summary, none), ranking.lists_all(blocks, ranking.tallies.size)
   require ranking.recurring_count <= rank < ranking.tallies.size,
     0 <= at < blocks.size,
     blocks[at].first_rank <= rank
@@ -390,14 +392,14 @@ proof fn lone_rank_is_found(ranking: Ranking, summary: Marks, rank: Int, at: Int
   spec k = rank - blocks[at].first_rank
   claim lone.is_shelved(ranking.shelves, ranking.shapes, blocks[at])
     and lone.starts_well(blocks[at])
-  claim k < blocks[at].marks.size and ranking.tallies[rank] == tally_of(blocks[at].marks[k])
+  claim k < blocks[at].entries.size and ranking.tallies[rank] == tally_of(blocks[at].entries[k])
 
   lone.line_is_sorted(ranking.shelves, ranking.shapes, blocks)
 }
 
 proof fn strongest_wins(
   ranking: Ranking,
-  marks: Marks,
+  line: LineDifferences,
   row: Int?,
   scale: Scale,
   before: [u32],
@@ -406,17 +408,17 @@ proof fn strongest_wins(
   kinds: [u8],
   x: Int,
 ) {
-  spec spans = marks.recurring.spans
+  spec spans = line.recurring.spans
 
   require ranking.is_right(),
-    ranking.are_marks(marks, row),
+    ranking.has_differences(line, row),
     0 <= x < before.size,
     before[x] >= matching
   require track.is_lowered(scale, spans, before, with_recurring),
     every span in spans { track.is_beaten(scale, span, with_recurring) }
-  require lone.are_won(scale, ranking.shapes, marks.lone, with_recurring, winners, kinds)
-  require every block in marks.lone {
-    lone.are_beaten(scale, ranking.shapes, block.marks, block.marks.size, winners)
+  require lone.are_won(scale, ranking.shapes, line.lone, with_recurring, winners, kinds)
+  require every block in line.lone {
+    lone.are_beaten(scale, ranking.shapes, block.entries, block.entries.size, winners)
   }
 
   claim ranking.is_strongest(row, scale, x, winners[x], before[x])
@@ -424,8 +426,8 @@ proof fn strongest_wins(
     kinds[x] == ranking.kind_of(winners[x])
   }
 
-  prove every block in marks.lone {
-    every mark in block.marks { lone.lists(marks.lone, mark) }
+  prove every block in line.lone {
+    every entry in block.entries { lone.lists(line.lone, entry) }
   }
 
   prove every each in ranking.edits {
@@ -515,23 +517,28 @@ proof fn tie_is_broken(
   }
 }
 
-proof fn long_insertions_are_found(ranking: Ranking, marks: Marks, row: Int?, spans: [Span]) {
-  require ranking.is_right(), ranking.are_marks(marks, row)
+proof fn long_insertions_are_found(
+  ranking: Ranking,
+  line: LineDifferences,
+  row: Int?,
+  spans: [Span],
+) {
+  require ranking.is_right(), ranking.has_differences(line, row)
   require every span in spans {
-    (marks.recurring.spans.has(span) and ranking.is_long(span.rank)) or any mark: Mark {
-      lone.lists(marks.lone, mark)
-        and lone.is_long(ranking.shapes, mark)
-        and span == lone.span_of(mark)
+    (line.recurring.spans.has(span) and ranking.is_long(span.rank)) or any entry: Entry {
+      lone.lists(line.lone, entry)
+        and lone.is_long(ranking.shapes, entry)
+        and span == lone.span_of(entry)
     }
   }
 
-  require every span in marks.recurring.spans {
+  require every span in line.recurring.spans {
     if span.start == span.end and ranking.is_long(span.rank) { spans.has(span) }
   }
 
-  require every mark: Mark {
-    if lone.lists(marks.lone, mark) and lone.is_long(ranking.shapes, mark) {
-      any span in spans { span.start == mark.position }
+  require every entry: Entry {
+    if lone.lists(line.lone, entry) and lone.is_long(ranking.shapes, entry) {
+      any span in spans { span.start == entry.position }
     }
   }
 

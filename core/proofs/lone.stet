@@ -1,41 +1,41 @@
-// Why the blocks hold each lone mark, and why the first one that covers a column gets it.
+// Why the blocks hold each lone difference, and why the first one that covers a column gets it.
 
 part of lone
 
-// The marks go from left to right, and are numbered in that order.
-internal spec fn are_in_order(marks: [Mark]) -> Bool {
-  every later in 0..marks.size {
+// The entries go from left to right, and are numbered in that order.
+internal spec fn are_in_order(entries: [Entry]) -> Bool {
+  every later in 0..entries.size {
     every earlier in 0..later {
-      marks[earlier].position <= marks[later].position
-        and marks[earlier].number < marks[later].number
+      entries[earlier].position <= entries[later].position
+        and entries[earlier].number < entries[later].number
     }
   }
 }
 
-spec fn last_letter(shapes: [Shape], mark: Mark) -> Int {
-  mark.position + (shapes.get(mark.change_number)?.overhang else 0)
+spec fn last_letter(shapes: [Shape], entry: Entry) -> Int {
+  entry.position + (shapes.get(entry.change_number)?.overhang else 0)
 }
 
-spec fn holds_marks(bytes: [u8], at: Int, shapes: [Shape], marks: [Mark]) -> Bool {
+spec fn holds_entries(bytes: [u8], at: Int, shapes: [Shape], entries: [Entry]) -> Bool {
   opaque
 
   changes_at = packed.after(bytes, at)
-  packed.are_three(bytes, at, marks.size) and every k, mark in marks {
-    packed.number_at(bytes, at, k) == last_letter(shapes, mark)
-      and packed.number_at(bytes, changes_at, k) == mark.change_number
+  packed.are_three(bytes, at, entries.size) and every k, entry in entries {
+    packed.number_at(bytes, at, k) == last_letter(shapes, entry)
+      and packed.number_at(bytes, changes_at, k) == entry.change_number
       and packed.number_at(bytes, packed.after(bytes, changes_at), k)
-        == (mark.number - marks[0].number - k).floor_mod(1 << 32)
+        == (entry.number - entries[0].number - k).floor_mod(1 << 32)
   }
 }
 
 spec fn is_on_shelf(bytes: [u8], shelf: Int, shapes: [Shape], block: Block) -> Bool {
   shelves.shelf_of(block.place) == shelf
-    and holds_marks(bytes, shelves.offset_of(block.place), shapes, block.marks)
-    and every mark in block.marks {
-      mark.change_number < shapes.size
-        and last_letter(shapes, mark) <= block.reach
-        and (block.has_long_insertion or not is_long(shapes, mark))
-        and (not block.has_only_insertions or is_insertion(shape_of(shapes, mark).kind))
+    and holds_entries(bytes, shelves.offset_of(block.place), shapes, block.entries)
+    and every entry in block.entries {
+      entry.change_number < shapes.size
+        and last_letter(shapes, entry) <= block.reach
+        and (block.has_long_insertion or not is_long(shapes, entry))
+        and (not block.has_only_insertions or is_insertion(shape_of(shapes, entry).kind))
     }
 }
 
@@ -55,7 +55,7 @@ internal proof fn blocks_stay(
 
   prove every block in blocks { is_on_shelf(longer, shelf, shapes, block) } by {
     spec at = shelves.offset_of(block.place)
-    unfold holds_marks(bytes, at, shapes, block.marks)
+    unfold holds_entries(bytes, at, shapes, block.entries)
     packed.block_stays(bytes, longer, at)
     packed.block_stays(bytes, longer, packed.after(bytes, at))
     packed.block_stays(bytes, longer, packed.after(bytes, packed.after(bytes, at)))
@@ -63,13 +63,13 @@ internal proof fn blocks_stay(
 }
 
 internal spec fn starts_well(block: Block) -> Bool {
-  block.marks.size > 0
-    and block.first == block.marks[0].position
-    and block.first_rank == block.marks[0].number
-    and are_in_order(block.marks)
+  block.entries.size > 0
+    and block.first == block.entries[0].position
+    and block.first_rank == block.entries[0].number
+    and are_in_order(block.entries)
 }
 
-// All of the blocks' marks together are in order.
+// All of the blocks' entries together are in order.
 internal spec fn are_in_line(blocks: [Block]) -> Bool {
   opaque
 
@@ -77,8 +77,8 @@ internal spec fn are_in_line(blocks: [Block]) -> Bool {
 
   every later in 0..blocks.size {
     starts_well(blocks[later]) and every earlier in 0..later {
-      every mark in blocks[earlier].marks {
-        mark.position <= blocks[later].first and mark.number < blocks[later].first_rank
+      every entry in blocks[earlier].entries {
+        entry.position <= blocks[later].first and entry.number < blocks[later].first_rank
       }
     }
   }
@@ -87,35 +87,36 @@ internal spec fn are_in_line(blocks: [Block]) -> Bool {
 // No rank is skipped inside any of the blocks.
 internal spec fn are_dense(blocks: [Block]) -> Bool {
   every block in blocks {
-    every k, mark in block.marks { mark.number == block.first_rank + k }
+    every k, entry in block.entries { entry.number == block.first_rank + k }
   }
 }
 
-internal spec fn have_marks(blocks: [Block], marks: [Mark]) -> Bool {
+internal spec fn have_entries(blocks: [Block], entries: [Entry]) -> Bool {
   are_in_line(blocks)
-    and (every mark: Mark { lists(blocks, mark) == marks.has(mark) })
-    and if every k, mark in marks { mark.number == k } { are_dense(blocks) }
+    and (every entry: Entry { lists(blocks, entry) == entries.has(entry) })
+    and if every k, entry in entries { entry.number == k } { are_dense(blocks) }
 }
 
-spec fn are_chunks(blocks: [Block], marks: [Mark], count: Int) -> Bool {
+spec fn are_chunks(blocks: [Block], entries: [Entry], count: Int) -> Bool {
   blocks.size == count and every at, block in blocks {
-    at * block_size < marks.size
-      and block.marks == stored.in_block(marks, at)
+    at * block_size < entries.size
+      and block.entries == stored.in_block(entries, at)
       and starts_well(block)
   }
 }
 
-proof fn chunks_have_marks(blocks: [Block], marks: [Mark]) {
-  require are_chunks(blocks, marks, (marks.size + block_size - 1) / block_size), are_in_order(marks)
-  claim have_marks(blocks, marks)
+proof fn chunks_have_entries(blocks: [Block], entries: [Entry]) {
+  require are_chunks(blocks, entries, (entries.size + block_size - 1) / block_size),
+    are_in_order(entries)
+  claim have_entries(blocks, entries)
 
-  prove every at, mark in marks { lists(blocks, mark) } by {
-    prove blocks[at / block_size].marks[at % block_size] == mark
+  prove every at, entry in entries { lists(blocks, entry) } by {
+    prove blocks[at / block_size].entries[at % block_size] == entry
   }
 }
 
-internal spec fn shifted(mark: Mark, first_rank: u32) -> Mark {
-  Mark { ..mark, number: mark.number +% first_rank }
+internal spec fn shifted(entry: Entry, first_rank: u32) -> Entry {
+  Entry { ..entry, number: entry.number +% first_rank }
 }
 
 spec fn is_moved(block: Block, first_rank: u32, moved: Block) -> Bool {
@@ -125,8 +126,8 @@ spec fn is_moved(block: Block, first_rank: u32, moved: Block) -> Bool {
     and moved.has_long_insertion == block.has_long_insertion
     and moved.has_only_insertions == block.has_only_insertions
     and moved.first_rank == block.first_rank + first_rank
-    and moved.marks.size == block.marks.size
-    and every k, mark in moved.marks { mark == shifted(block.marks[k], first_rank) }
+    and moved.entries.size == block.entries.size
+    and every k, entry in moved.entries { entry == shifted(block.entries[k], first_rank) }
 }
 
 internal spec fn are_joined(
@@ -159,7 +160,7 @@ internal spec fn is_line(all_bytes: [List<u8>], shapes: [Shape], blocks: [Block]
     and every at in 1..blocks.size { blocks[at - 1].reach <= blocks[at].reach }
 }
 
-// A section's marks all come after those of the sections before it.
+// A section's entries all come after those of the sections before it.
 internal proof fn lines_join(
   all_bytes: [List<u8>],
   shapes: [Shape],
@@ -174,39 +175,40 @@ internal proof fn lines_join(
     are_joined(blocks, more, first_rank, joined),
     are_in_line(more)
   require 0 <= shelf < all_bytes.size, are_on_shelf(all_bytes[shelf], shelf, shapes, more)
-  require every mark: Mark {
-    if lists(blocks, mark) { mark.position <= start and mark.number < first_rank }
+  require every entry: Entry {
+    if lists(blocks, entry) { entry.position <= start and entry.number < first_rank }
   }
 
-  require every mark: Mark {
-    if lists(more, mark) {
-      start <= mark.position and mark.number + first_rank < 1 << 32
+  require every entry: Entry {
+    if lists(more, entry) {
+      start <= entry.position and entry.number + first_rank < 1 << 32
     }
   }
 
   claim is_line(all_bytes, shapes, joined)
-  claim every mark: Mark {
-    if lists(blocks, mark) { lists(joined, mark) }
+  claim every entry: Entry {
+    if lists(blocks, entry) { lists(joined, entry) }
   }
 
-  claim every mark: Mark {
-    if lists(more, mark) { lists(joined, shifted(mark, first_rank)) }
+  claim every entry: Entry {
+    if lists(more, entry) { lists(joined, shifted(entry, first_rank)) }
   }
 
-  claim every mark: Mark {
-    if lists(joined, mark) {
-      lists(blocks, mark) or any own: Mark { lists(more, own) and mark == shifted(own, first_rank) }
+  claim every entry: Entry {
+    if lists(joined, entry) {
+      lists(blocks, entry)
+        or any own: Entry { lists(more, own) and entry == shifted(own, first_rank) }
     }
   }
 
   claim if are_dense(blocks) and are_dense(more) { are_dense(joined) }
 
   prove every block in more {
-    every mark in block.marks { lists(more, mark) }
+    every entry in block.entries { lists(more, entry) }
   }
 
   prove every block in blocks {
-    every mark in block.marks { lists(blocks, mark) }
+    every entry in block.entries { lists(blocks, entry) }
   }
 
   prove every at, block in more { is_moved(block, first_rank, joined[blocks.size + at]) }
@@ -215,47 +217,47 @@ internal proof fn lines_join(
   }
 
   prove every at, block in more {
-    every k, mark in block.marks {
-      joined[blocks.size + at].marks[k] == shifted(mark, first_rank)
+    every k, entry in block.entries {
+      joined[blocks.size + at].entries[k] == shifted(entry, first_rank)
     }
   }
 }
 
-spec fn shape_of(shapes: [Shape], mark: Mark) -> Shape {
-  shapes.get(mark.change_number) else Shape { overhang: 0, kind: 0 }
+spec fn shape_of(shapes: [Shape], entry: Entry) -> Shape {
+  shapes.get(entry.change_number) else Shape { overhang: 0, kind: 0 }
 }
 
 // Its end is a position, and its rank beats letters that match.
-internal spec fn can_be_drawn(shapes: [Shape], mark: Mark) -> Bool {
-  mark.number < matching
-    and mark.change_number < shapes.size
-    and last_letter(shapes, mark) + Int(not is_insertion(shape_of(shapes, mark).kind))
+internal spec fn can_be_drawn(shapes: [Shape], entry: Entry) -> Bool {
+  entry.number < matching
+    and entry.change_number < shapes.size
+    and last_letter(shapes, entry) + Int(not is_insertion(shape_of(shapes, entry).kind))
       <= 0xffff_ffff
 }
 
-spec fn is_in(scale: Scale, shapes: [Shape], mark: Mark, x: Int) -> Bool {
-  is_drawn(scale, mark.position, shape_of(shapes, mark), x)
+spec fn is_in(scale: Scale, shapes: [Shape], entry: Entry, x: Int) -> Bool {
+  is_drawn(scale, entry.position, shape_of(shapes, entry), x)
 }
 
-internal spec fn are_unpacked(shapes: [Shape], own: [Mark], marks: Unpacked) -> Bool {
-  marks.count == own.size and every k, mark in own {
-    marks.lasts[k] == last_letter(shapes, mark)
-      and marks.changes[k] == mark.change_number
-      and marks.ranks[k] == mark.number
+internal spec fn are_unpacked(shapes: [Shape], own: [Entry], unpacked: Unpacked) -> Bool {
+  unpacked.count == own.size and every k, entry in own {
+    unpacked.lasts[k] == last_letter(shapes, entry)
+      and unpacked.changes[k] == entry.change_number
+      and unpacked.ranks[k] == entry.number
   }
 }
 
-// Each column of the first `count` marks has gone to that mark, or to a stronger difference.
+// Each column of the first `count` entries has gone to that entry, or to a stronger difference.
 internal spec fn are_beaten(
   scale: Scale,
   shapes: [Shape],
-  marks: [Mark],
+  entries: [Entry],
   count: Int,
   winners: [u32],
 ) -> Bool {
-  count <= marks.size and every k in 0..count {
+  count <= entries.size and every k in 0..count {
     every x, winner in winners {
-      if is_in(scale, shapes, marks[k], x) { winner <= marks[k].number }
+      if is_in(scale, shapes, entries[k], x) { winner <= entries[k].number }
     }
   }
 }
@@ -263,17 +265,20 @@ internal spec fn are_beaten(
 spec fn has_taken(
   scale: Scale,
   shapes: [Shape],
-  marks: [Mark],
+  entries: [Entry],
   x: Int,
   winner: u32,
   kind: u8,
 ) -> Bool {
-  any mark in marks {
-    mark.number == winner and shape_of(shapes, mark).kind == kind and is_in(scale, shapes, mark, x)
+  any entry in entries {
+    entry.number == winner
+      and shape_of(shapes, entry).kind == kind
+      and is_in(scale, shapes, entry, x)
   }
 }
 
-// A column has only changed hands if a stronger mark that covers it has taken it, and set its kind.
+// A column has only changed hands if a stronger entry that covers it has taken it, and set its
+// kind.
 internal spec fn are_won(
   scale: Scale,
   shapes: [Shape],
@@ -285,15 +290,15 @@ internal spec fn are_won(
   before.size == winners.size == kinds.size and every x, winner in winners {
     winner == before[x]
       or (winner < before[x]
-        and any block in blocks { has_taken(scale, shapes, block.marks, x, winner, kinds[x]) })
+        and any block in blocks { has_taken(scale, shapes, block.entries, x, winner, kinds[x]) })
   }
 }
 
-// The same of one block's marks, which only write before `filled`.
+// The same of one block's entries, which only write before `filled`.
 spec fn are_taken(
   scale: Scale,
   shapes: [Shape],
-  own: [Mark],
+  own: [Entry],
   old_winners: [u32],
   old_kinds: [u8],
   old_filled: Int,
@@ -314,7 +319,7 @@ spec fn are_taken(
     }
 }
 
-// The marks still to come have at least this position and rank. A column that has a difference is
+// The entries still to come have at least this position and rank. A column that has a difference is
 // lost to them, and so is each that they cover before `filled`, apart from an insertion's slot.
 spec fn is_ready(scale: Scale, winners: [u32], filled: Int, position: Int, rank: Int) -> Bool {
   every x, winner in winners {
@@ -322,7 +327,13 @@ spec fn is_ready(scale: Scale, winners: [u32], filled: Int, position: Int, rank:
   }
 }
 
-spec fn is_ready_after(scale: Scale, own: [Mark], count: Int, winners: [u32], filled: Int) -> Bool {
+spec fn is_ready_after(
+  scale: Scale,
+  own: [Entry],
+  count: Int,
+  winners: [u32],
+  filled: Int,
+) -> Bool {
   0 <= count <= own.size
     and own.size > 0
     and if count == 0 {
@@ -332,7 +343,7 @@ spec fn is_ready_after(scale: Scale, own: [Mark], count: Int, winners: [u32], fi
     }
 }
 
-proof fn ready_for_next(scale: Scale, own: [Mark], k: Int, winners: [u32], filled: Int) {
+proof fn ready_for_next(scale: Scale, own: [Entry], k: Int, winners: [u32], filled: Int) {
   require are_in_order(own), k < own.size, is_ready_after(scale, own, k, winners, filled)
   claim is_ready(scale, winners, filled, own[k].position, own[k].number)
 }
@@ -340,15 +351,15 @@ proof fn ready_for_next(scale: Scale, own: [Mark], k: Int, winners: [u32], fille
 spec fn can_compete(
   scale: Scale,
   shapes: [Shape],
-  own: [Mark],
-  marks: Unpacked,
+  own: [Entry],
+  unpacked: Unpacked,
   winners: [u32],
   kinds: [u8],
   filled: Int,
 ) -> Bool {
   are_in_order(own)
-    and are_unpacked(shapes, own, marks)
-    and (every mark in own { can_be_drawn(shapes, mark) })
+    and are_unpacked(shapes, own, unpacked)
+    and (every entry in own { can_be_drawn(shapes, entry) })
     and winners.size == kinds.size == scale.width
     and 0 <= filled <= scale.width
     and is_ready_after(scale, own, 0, winners, filled)
@@ -362,10 +373,10 @@ spec fn are_closed(scale: Scale, winners: [u32], open: Int, position: Int) -> Bo
 }
 
 spec fn is_bounded(shapes: [Shape], block: Block) -> Bool {
-  every mark in block.marks {
-    block.first <= mark.position
-      and block.first_rank <= mark.number
-      and last_letter(shapes, mark) <= block.reach
+  every entry in block.entries {
+    block.first <= entry.position
+      and block.first_rank <= entry.number
+      and last_letter(shapes, entry) <= block.reach
   }
 }
 
@@ -381,8 +392,8 @@ internal proof fn line_is_sorted(all_bytes: [List<u8>], shapes: [Shape], blocks:
       left.reach <= right.reach
         and left.first <= right.first
         and left.first_rank < right.first_rank
-        and every mark in left.marks {
-          mark.position <= right.first and mark.number < right.first_rank
+        and every entry in left.entries {
+          entry.position <= right.first and entry.number < right.first_rank
         }
     }
   }
@@ -390,7 +401,7 @@ internal proof fn line_is_sorted(all_bytes: [List<u8>], shapes: [Shape], blocks:
 
 proof fn are_outside(scale: Scale, shapes: [Shape], block: Block, winners: [u32]) {
   require is_bounded(shapes, block), block.reach < scale.start or scale.end <= block.first
-  claim are_beaten(scale, shapes, block.marks, block.marks.size, winners)
+  claim are_beaten(scale, shapes, block.entries, block.entries.size, winners)
 }
 
 // A block that ends before the first open column can be skipped, and so can all if there's none.
@@ -411,16 +422,16 @@ proof fn closed_columns_are_won(
     are_closed(scale, winners, open, next.first)
   require open == scale.width
     or (0 <= open < scale.width and block.reach < scale.letters_of(open).start)
-  claim are_beaten(scale, shapes, block.marks, block.marks.size, winners)
+  claim are_beaten(scale, shapes, block.entries, block.entries.size, winners)
 
-  prove every mark in block.marks {
+  prove every entry in block.entries {
     every x: Int {
-      if is_in(scale, shapes, mark, x) { scale.column_near(next.first) <= x < open }
+      if is_in(scale, shapes, entry, x) { scale.column_near(next.first) <= x < open }
     }
   } by {
-    spec end = end_of(mark.position, shape_of(shapes, mark))
-    window.covers_within(scale, mark.position, end, next.first, block.reach)
-    if open < scale.width { window.covers_before(scale, mark.position, end, open) }
+    spec end = end_of(entry.position, shape_of(shapes, entry))
+    window.covers_within(scale, entry.position, end, next.first, block.reach)
+    if open < scale.width { window.covers_before(scale, entry.position, end, open) }
   }
 }
 
@@ -434,34 +445,34 @@ proof fn insertions_are_too_late(
   open: Int,
 ) {
   require winners.size == scale.width, is_bounded(shapes, block)
-  require every mark in block.marks { is_insertion(shape_of(shapes, mark).kind) }
+  require every entry in block.entries { is_insertion(shape_of(shapes, entry).kind) }
   require is_ready(scale, winners, filled, block.first, block.first_rank),
     are_closed(scale, winners, open, block.first)
   require scale.start <= block.reach < scale.end,
     scale.columns_of(block.reach).start + scale.insertion_width() <= open
-  claim are_beaten(scale, shapes, block.marks, block.marks.size, winners)
+  claim are_beaten(scale, shapes, block.entries, block.entries.size, winners)
 
-  prove every mark in block.marks {
+  prove every entry in block.entries {
     every x: Int {
-      if is_in(scale, shapes, mark, x) { scale.column_near(block.first) <= x < open }
+      if is_in(scale, shapes, entry, x) { scale.column_near(block.first) <= x < open }
     }
   } by {
-    window.covers_is(scale, mark.position, mark.position)
-    window.column_near_rises(scale, mark.position, block.reach)
+    window.covers_is(scale, entry.position, entry.position)
+    window.column_near_rises(scale, entry.position, block.reach)
   }
 }
 
-// Zoomed out, the column after a mark's last, or 0 if it's before the window.
-spec fn end_column(scale: Scale, shapes: [Shape], own: [Mark], k: Int) -> Int {
-  mark = own.get(k) else return 0
-  if last_letter(shapes, mark) < scale.start {
+// Zoomed out, the column after an entry's last, or 0 if it's before the window.
+spec fn end_column(scale: Scale, shapes: [Shape], own: [Entry], k: Int) -> Int {
+  entry = own.get(k) else return 0
+  if last_letter(shapes, entry) < scale.start {
     0
   } else {
-    scale.column_near(last_letter(shapes, mark)) + 1
+    scale.column_near(last_letter(shapes, entry)) + 1
   }
 }
 
-proof fn is_in_squeezed(scale: Scale, shapes: [Shape], own: [Mark], k: Int) {
+proof fn is_in_squeezed(scale: Scale, shapes: [Shape], own: [Entry], k: Int) {
   require scale.letter_count() > scale.width, 0 <= k < own.size, can_be_drawn(shapes, own[k])
 
   spec position = own[k].position
@@ -476,11 +487,11 @@ proof fn is_in_squeezed(scale: Scale, shapes: [Shape], own: [Mark], k: Int) {
   }
 }
 
-// Marks that go no further than the one before them have lost all of their columns already.
-proof fn passed_marks_lose(
+// Entries that go no further than the one before them have lost all of their columns already.
+proof fn passed_entries_lose(
   scale: Scale,
   shapes: [Shape],
-  own: [Mark],
+  own: [Entry],
   from: Int,
   to: Int,
   winners: [u32],
@@ -488,7 +499,7 @@ proof fn passed_marks_lose(
 ) {
   require scale.letter_count() > scale.width,
     are_in_order(own),
-    every mark in own { can_be_drawn(shapes, mark) }
+    every entry in own { can_be_drawn(shapes, entry) }
   require from <= to <= own.size,
     are_beaten(scale, shapes, own, from, winners),
     is_ready_after(scale, own, from, winners, filled)
@@ -504,14 +515,14 @@ proof fn passed_marks_lose(
   if from < to {
     ready_for_next(scale, own, from, winners, filled)
     is_in_squeezed(scale, shapes, own, from)
-    passed_marks_lose(scale, shapes, own, from + 1, to, winners, filled)
+    passed_entries_lose(scale, shapes, own, from + 1, to, winners, filled)
   }
 }
 
 proof fn rest_are_outside(
   scale: Scale,
   shapes: [Shape],
-  own: [Mark],
+  own: [Entry],
   k: Int,
   winners: [u32],
   filled: Int,
@@ -546,7 +557,7 @@ spec fn are_painted(
 proof fn one_squeezed(
   scale: Scale,
   shapes: [Shape],
-  own: [Mark],
+  own: [Entry],
   k: Int,
   old_winners: [u32],
   old_kinds: [u8],
@@ -586,9 +597,9 @@ proof fn one_squeezed(
   is_in_squeezed(scale, shapes, own, k)
 }
 
-// A span starts at each of the marks that's a long insertion.
-spec fn has_long_positions(spans: [Span], shapes: [Shape], marks: [Mark]) -> Bool {
-  every mark in marks {
-    not is_long(shapes, mark) or any span in spans { span.start == mark.position }
+// A span starts at each of the entries that's a long insertion.
+spec fn has_long_positions(spans: [Span], shapes: [Shape], entries: [Entry]) -> Bool {
+  every entry in entries {
+    not is_long(shapes, entry) or any span in spans { span.start == entry.position }
   }
 }

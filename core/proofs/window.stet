@@ -30,7 +30,8 @@ internal proof fn column_near_rises(scale: Scale, left: Int, right: Int) {
   claim scale.column_after(left) <= scale.column_after(right)
 }
 
-// A mark is only drawn in the columns of its own letters, and only if it reaches into the window.
+// A stretch is only drawn in the columns of its own letters, and only if it reaches into the
+// window.
 internal proof fn covers_within(scale: Scale, start: u32, end: u32, first: Int, last: Int) {
   require first <= start, last_of(start, end) <= last
   claim every x: Int {
@@ -57,7 +58,7 @@ internal proof fn covers_from_edge(scale: Scale, start: u32, end: u32) {
   }
 }
 
-// A mark that ends before a column's first letter is only in earlier columns.
+// A stretch that ends before a column's first letter is only in earlier columns.
 internal proof fn covers_before(scale: Scale, start: u32, end: u32, column: Int) {
   require 0 <= column < scale.width, last_of(start, end) < scale.letters_of(column).start
 
@@ -107,7 +108,7 @@ internal proof fn columns_and_letters(scale: Scale, position: Int, column: Int) 
   claim (column <= scale.column_near(position)) == (scale.letters_of(column).start <= near)
 }
 
-// Zoomed out, a mark is in the columns that have one of its letters.
+// Zoomed out, a stretch is in the columns that have one of its letters.
 internal proof fn covers_letters(scale: Scale, start: u32, end: u32, column: Int) {
   require start <= end, 0 <= column < scale.width, scale.letter_count() > scale.width
 
