@@ -109,7 +109,7 @@ fn groups_in(reads: StoredReads, section: Section) -> List<Group> {
 type Steps { edges: List<u32>, depths: List<u32> }
 
 // The steps give the depth of every letter from `start` up to `end`.
-spec fn Steps.span(self, reads: [Span], start: Int, end: Int) -> Bool {
+spec fn Steps.have_depths(self, reads: [Span], start: Int, end: Int) -> Bool {
   @depths.size > 0
     and are_flat(reads, @edges, @depths, @depths.size)
     and @edges[0] == start
@@ -118,7 +118,7 @@ spec fn Steps.span(self, reads: [Span], start: Int, end: Int) -> Bool {
 
 simd fn count_steps(reads: StoredReads, section: Section) -> Steps {
   proved require reads.is_flushed(), lists_blocks(section, reads.blocks, reads.blocks.size)
-  claim result.span(reads.all, section.start, section.end)
+  claim result.have_depths(reads.all, section.start, section.end)
 
   (first, end) = (u32(section.start), u32(section.end))
 
@@ -171,7 +171,7 @@ simd fn count_steps(reads: StoredReads, section: Section) -> Steps {
 
 fn sort_steps(reads: StoredReads, section: Section) -> Steps {
   proved require reads.is_flushed(), lists_blocks(section, reads.blocks, reads.blocks.size)
-  claim result.span(reads.all, section.start, section.end)
+  claim result.have_depths(reads.all, section.start, section.end)
 
   (first, end) = (u32(section.start), u32(section.end))
   var all_starts = List<u32>(), all_ends = List<u32>()
@@ -243,7 +243,7 @@ inline fn merge(
   proved require first < end,
     reads.size < 1 << 32,
     are_sorted_edges(reads, first, end, starts, ends)
-  claim result.span(reads, first, end)
+  claim result.have_depths(reads, first, end)
 
   // Whether a start or an end comes next is a coin toss, so the loop doesn't branch on it. A depth
   // only wraps between two reads at one position, and then it's overwritten.

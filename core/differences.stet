@@ -16,8 +16,8 @@ import ./reads { Change, Shape, are_edits, long_insertion_kind }
 import ./rows { Packing }
 import ./sections { Section }
 import ./shelves { Shelves }
-import ./stored { StoredEdit, StoredEdits }
-import ./track { Span, Track, blank, matching }
+import ./stored { Span, StoredEdit, StoredEdits }
+import ./track { Contender, Track, blank, matching }
 import ./window { Scale }
 
 // A change at one position, and how many reads have it.
@@ -49,7 +49,7 @@ internal type Differences {
   store: Store,
   internal readonly changes: List<Change>,
   internal readonly ranking: ProofOnly<Ranking>,
-  internal readonly reads: ProofOnly<List<stored.Span>>,
+  internal readonly reads: ProofOnly<List<Span>>,
 }
   claim @ranking.is_right() and @size == @ranking.tallies.size
   claim @recurring == @ranking.tallies[..@ranking.recurring_count]
@@ -64,7 +64,7 @@ internal type Differences {
   claim @has_long_insertion == @ranking.shapes.any(shape => shape.kind == long_insertion_kind)
   claim @ranking.has_differences(@summary, none) and @ranking.lists_all(@summary.lone, @size)
   claim every row, line in @rows { @ranking.has_differences(line, row) }
-  claim every row, long in @long_tracks { @ranking.are_long_insertions(long.spans, row) }
+  claim every row, long in @long_tracks { @ranking.are_long_insertions(long.contenders, row) }
 
 // What the claims on Differences are about: all the edits, each read's row, and every difference by
 // rank, including the lone ones.
@@ -96,12 +96,7 @@ internal spec fn Ranking.is_right(self) -> Bool {
 // Whether a recurring difference may have this much of its color once letters share pixels. That
 // goes by its share of the reads at its own position, whatever else is in the pixel. It's solid
 // just when a third of them have it, and two more, and it's under half if one in a hundred does.
-internal spec fn is_strength(
-  reads: [stored.Span],
-  tally: Tally,
-  change: Change,
-  percent: Int,
-) -> Bool {
+internal spec fn is_strength(reads: [Span], tally: Tally, change: Change, percent: Int) -> Bool {
   opaque
 
   here = depth_of(reads, tally.position)
@@ -131,7 +126,7 @@ internal fn Differences.new(
   parts = sections.divide(edits.blocks, sections.count_for(edits.blocks.size, packing.row_count))
   proof stored.extents_hold_edits(edits)
   censuses = take_censuses(edits, parts, packing, shapes)
-  (recurring, spans) = rank(censuses, shapes)
+  (recurring, contenders) = rank(censuses, shapes)
 
   var size = recurring.size, first_ranks = List<u32>()
   spec var tallies = recurring
@@ -161,12 +156,12 @@ internal fn Differences.new(
     1 < tally.support == support_of(all, tally.position, tally.change_number)
   }
 
-  prove ranking.has_parts(censuses, parts, spans, first_ranks, packing.row_count)
+  prove ranking.has_parts(censuses, parts, contenders, first_ranks, packing.row_count)
   (summary, rows) = parallel.both_complete(
-    () => gather_summary(censuses, spans, first_ranks, ranking, known),
+    () => gather_summary(censuses, contenders, first_ranks, ranking, known),
     () => parallel.filled_by(
       packing.row_count,
-      row => gather_row(row, censuses, spans, first_ranks, ranking, known),
+      row => gather_row(row, censuses, contenders, first_ranks, ranking, known),
     ),
   )
 
@@ -199,7 +194,7 @@ internal fn Differences.new(
 }
 
 fn Differences.long_tracks_to_keep(self) -> Map<Int?, Track> {
-  claim every row, long in result { @ranking.are_long_insertions(long.spans, row) }
+  claim every row, long in result { @ranking.are_long_insertions(long.contenders, row) }
 
   var lines: List<Int?> = [none]
   for row, line in @rows {
@@ -214,15 +209,15 @@ fn Differences.long_tracks_to_keep(self) -> Map<Int?, Track> {
 
 // The long insertions in a row or, if that's none, in all of them.
 fn Differences.long_track(self, row: Int?) -> Track {
-  claim @ranking.are_long_insertions(result.spans, row)
+  claim @ranking.are_long_insertions(result.contenders, row)
 
   line = if row is some(own) { @rows[own] } else { @summary }
-  var spans = line.recurring.insertions()
-  spans.retain(span => @looks[span.rank].kind == long_insertion_kind)
-  spans.append(@store.long_insertions(line.lone))
-  spans.sort_by_int(span => span.start)
-  proof long_insertions_are_found(@ranking, line, row, spans)
-  Track.new(spans)
+  var contenders = line.recurring.insertions()
+  contenders.retain(contender => @looks[contender.rank].kind == long_insertion_kind)
+  contenders.append(@store.long_insertions(line.lone))
+  contenders.sort_by_int(contender => contender.start)
+  proof long_insertions_are_found(@ranking, line, row, contenders)
+  Track.new(contenders)
 }
 
 // How much of its color a recurring difference gets once letters share pixels, in percent.
@@ -260,7 +255,7 @@ fn take_censuses(
 
 // Returns the recurring differences by rank, and each section's from left to right. It's a counting
 // sort, which keeps ties in the order they came in.
-fn rank(censuses: [Census], shapes: [Shape]) -> (List<Tally>, List<List<Span>>) {
+fn rank(censuses: [Census], shapes: [Shape]) -> (List<Tally>, List<List<Contender>>) {
   claim every later in 0..result.0.size {
     every earlier in 0..later { result.0[earlier].support >= result.0[later].support }
   }
@@ -299,15 +294,15 @@ fn rank(censuses: [Census], shapes: [Shape]) -> (List<Tally>, List<List<Span>>) 
   }
 
   var by_rank = List.filled(stronger, Tally { position: 0, change_number: 0, support: 0 })
-  var spans = List<List<Span>>()
+  var contenders = List<List<Contender>>()
   for at, each in censuses {
     spec first = recurring_in(censuses, at).size
 
-    invariant are_ranks_given(all, first, next_rank, by_rank) and spans.size == at
+    invariant are_ranks_given(all, first, next_rank, by_rank) and contenders.size == at
     invariant every done in 0..at {
       are_slotted(
         censuses[done].recurring,
-        spans[done],
+        contenders[done],
         keys,
         recurring_in(censuses, done).size,
         shapes,
@@ -315,21 +310,21 @@ fn rank(censuses: [Census], shapes: [Shape]) -> (List<Tally>, List<List<Span>>) 
     }
 
     proof census_is_in_all(censuses, at, censuses.size)
-    var own_spans = List<Span>()
-    own_spans.reserve_exact(each.recurring.size)
+    var own_contenders = List<Contender>()
+    own_contenders.reserve_exact(each.recurring.size)
     for k, tally in each.recurring {
       invariant are_ranks_given(all, first + k, next_rank, by_rank)
-      invariant are_slotted(each.recurring[..k], own_spans, keys, first, shapes)
+      invariant are_slotted(each.recurring[..k], own_contenders, keys, first, shapes)
 
       proof counting.slot_is_new(keys, first + k)
       own = next_rank[tally.support]
       next_rank[tally.support] += 1
       by_rank[own] = tally
-      end = tally.position + shapes[tally.change_number].span()
-      own_spans.push(Span { start: tally.position, end, rank: own })
+      end = tally.position + shapes[tally.change_number].letter_count()
+      own_contenders.push(Contender { start: tally.position, end, rank: own })
     }
 
-    spans.push(own_spans)
+    contenders.push(own_contenders)
   }
 
   prove every later in 0..by_rank.size {
@@ -339,49 +334,51 @@ fn rank(censuses: [Census], shapes: [Shape]) -> (List<Tally>, List<List<Span>>) 
   }
 
   prove every slot, tally in by_rank { all.has(tally) } by { counting.slot_has_source(keys, slot) }
-  prove every at, each in censuses { are_ranked(each.recurring, spans[at], by_rank, shapes) } by {
+  prove every at, each in censuses {
+    are_ranked(each.recurring, contenders[at], by_rank, shapes)
+  } by {
     census_is_in_all(censuses, at, censuses.size)
   }
 
-  (by_rank, spans)
+  (by_rank, contenders)
 }
 
 fn gather_summary(
   censuses: [Census],
-  spans: [List<Span>],
+  contenders: [List<Contender>],
   first_ranks: [u32],
   ranking: ProofOnly<Ranking>,
   parts: ProofOnly<List<Section>>,
 ) -> LineDifferences {
-  proved require ranking.is_right(), ranking.has_parts(censuses, parts, spans, first_ranks, 0)
+  proved require ranking.is_right(), ranking.has_parts(censuses, parts, contenders, first_ranks, 0)
   claim ranking.has_differences(result, none)
     and ranking.lists_all(result.lone, ranking.tallies.size)
 
-  var all_spans = List<Span>(), blocks = List<lone.Block>()
-  all_spans.reserve_exact(spans.sum(own => own.size))
+  var all_contenders = List<Contender>(), blocks = List<lone.Block>()
+  all_contenders.reserve_exact(contenders.sum(own => own.size))
   blocks.reserve_exact(censuses.sum(each => each.lone.size))
   for at, each in censuses {
-    invariant ranking.has_spans(all_spans, none, 0, edge(parts, at))
+    invariant ranking.has_contenders(all_contenders, none, 0, edge(parts, at))
     invariant ranking.has_blocks(blocks, none, edge(parts, at), ranking.rank_at(first_ranks, at))
     invariant ranking.lists_all(blocks, ranking.rank_at(first_ranks, at))
 
-    spec (spans_before, blocks_before) = (all_spans, blocks)
-    all_spans.extend(spans[at])
+    spec (contenders_before, blocks_before) = (all_contenders, blocks)
+    all_contenders.extend(contenders[at])
     lone.join(edit blocks, each.lone, first_ranks[at])
     proof section_joins_summary(
       ranking,
       each,
       at,
       parts[at],
-      spans[at],
+      contenders[at],
       first_ranks[at],
-      spans_before,
+      contenders_before,
       blocks_before,
       blocks,
     )
   }
 
-  line = LineDifferences { recurring: Track.new(all_spans), lone: blocks }
+  line = LineDifferences { recurring: Track.new(all_contenders), lone: blocks }
   proof nothing_is_left(ranking, line, none, edge(parts, parts.size))
   line
 }
@@ -389,29 +386,29 @@ fn gather_summary(
 fn gather_row(
   row: Int,
   censuses: [Census],
-  spans: [List<Span>],
+  contenders: [List<Contender>],
   first_ranks: [u32],
   ranking: ProofOnly<Ranking>,
   parts: ProofOnly<List<Section>>,
 ) -> LineDifferences {
   proved require row >= 0,
     ranking.is_right(),
-    ranking.has_parts(censuses, parts, spans, first_ranks, row + 1)
+    ranking.has_parts(censuses, parts, contenders, first_ranks, row + 1)
   claim ranking.has_differences(result, row)
 
-  var own_spans = List<Span>(), blocks = List<lone.Block>()
-  own_spans.reserve_exact(censuses.sum(each => each.recurring_by_row.of_row(row).size))
+  var own_contenders = List<Contender>(), blocks = List<lone.Block>()
+  own_contenders.reserve_exact(censuses.sum(each => each.recurring_by_row.of_row(row).size))
   blocks.reserve_exact(censuses.sum(each => each.lone_by_row.of_row(row).size))
   for at, each in censuses {
-    invariant ranking.has_spans(own_spans, row, 0, edge(parts, at))
+    invariant ranking.has_contenders(own_contenders, row, 0, edge(parts, at))
     invariant ranking.has_blocks(blocks, row, edge(parts, at), ranking.rank_at(first_ranks, at))
 
-    spec (spans_before, blocks_before) = (own_spans, blocks)
+    spec (contenders_before, blocks_before) = (own_contenders, blocks)
     indexes = each.recurring_by_row.of_row(row)
     for k, index in indexes {
-      invariant own_spans == spans_before + chosen(spans[at], indexes[..k])
+      invariant own_contenders == contenders_before + chosen(contenders[at], indexes[..k])
 
-      own_spans.push(spans[at][index])
+      own_contenders.push(contenders[at][index])
     }
 
     lone.join(edit blocks, each.lone_by_row.of_row(row), first_ranks[at])
@@ -420,16 +417,16 @@ fn gather_row(
       each,
       at,
       parts[at],
-      spans[at],
+      contenders[at],
       first_ranks[at],
       row,
-      spans_before,
+      contenders_before,
       blocks_before,
       blocks,
     )
   }
 
-  line = LineDifferences { recurring: Track.new(own_spans), lone: blocks }
+  line = LineDifferences { recurring: Track.new(own_contenders), lone: blocks }
   proof nothing_is_left(ranking, line, row, edge(parts, parts.size))
   line
 }
@@ -581,11 +578,11 @@ internal fn Differences.compete(
   spec by_rank = winners
   if @long_tracks.get(row) is some(long) {
     @break_ties(long, scale, edit winners, edit kinds)
-    proof ties_are_broken(self, long.spans, row, scale, before, by_rank, winners)
+    proof ties_are_broken(self, long.contenders, row, scale, before, by_rank, winners)
   } else {
     long = @long_track(row)
     @break_ties(long, scale, edit winners, edit kinds)
-    proof ties_are_broken(self, long.spans, row, scale, before, by_rank, winners)
+    proof ties_are_broken(self, long.contenders, row, scale, before, by_rank, winners)
   }
 }
 
@@ -598,14 +595,15 @@ simd fn Differences.break_ties(
   edit kinds: [u8],
 ) {
   proved require winners.size == kinds.size == scale.width
-  proved require every span in long.spans { span.rank < matching }
+  proved require every contender in long.contenders { contender.rank < matching }
   claim every x, winner in winners {
-    @is_tie_broken(long.spans, scale, x, (old winners)[x], winner)
+    @is_tie_broken(long.contenders, scale, x, (old winners)[x], winner)
   }
 
   claim every x, kind in kinds {
     (winners[x] == (old winners)[x] and kind == (old kinds)[x])
-      or (kind == long_insertion_kind and any span in long.spans { span.rank == winners[x] })
+      or (kind == long_insertion_kind
+        and any contender in long.contenders { contender.rank == winners[x] })
   }
 
   if long.size() == 0 { return }

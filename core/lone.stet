@@ -10,7 +10,7 @@ import ./packed { Lanes, block_size }
 import ./reads { Shape, is_insertion, long_insertion_kind }
 import ./search
 import ./shelves { Place, Shelves }
-import ./track { Span, matching }
+import ./track { Contender, matching }
 import ./stored
 import ./window { Scale, Squeeze }
 
@@ -143,45 +143,45 @@ internal inline fn Store.entry_at(self, unpacked: Unpacked, k: Int) -> (u32, Sha
 }
 
 // The first of the blocks' long insertions at each position, since the others can't win a column.
-internal simd fn Store.long_insertions(self, blocks: [Block]) -> List<Span> {
+internal simd fn Store.long_insertions(self, blocks: [Block]) -> List<Contender> {
   proved require is_line(@shelves.bytes, @shapes, blocks)
-  claim every span in result {
+  claim every contender in result {
     any entry: Entry {
-      lists(blocks, entry) and is_long(@shapes, entry) and span == span_of(entry)
+      lists(blocks, entry) and is_long(@shapes, entry) and contender == contender_of(entry)
     }
   }
 
   claim every entry: Entry {
     if lists(blocks, entry) and is_long(@shapes, entry) {
-      any span in result { span.start == entry.position }
+      any contender in result { contender.start == entry.position }
     }
   }
 
-  var spans = List<Span>(), unpacked = Unpacked {}
+  var contenders = List<Contender>(), unpacked = Unpacked {}
   for at, block in blocks {
     if not block.has_long_insertion { continue }
     @get(block, edit unpacked)
     for k in 0..unpacked.count {
-      invariant every done in blocks[..at] { has_long_positions(spans, @shapes, done.entries) }
-      invariant has_long_positions(spans, @shapes, block.entries[..k])
+      invariant every done in blocks[..at] { has_long_positions(contenders, @shapes, done.entries) }
+      invariant has_long_positions(contenders, @shapes, block.entries[..k])
 
       (position, shape) = @entry_at(unpacked, k)
-      if shape.kind == long_insertion_kind and spans.last()?.start != position {
-        spans.push(Span { start: position, end: position, rank: unpacked.ranks[k] })
+      if shape.kind == long_insertion_kind and contenders.last()?.start != position {
+        contenders.push(Contender { start: position, end: position, rank: unpacked.ranks[k] })
       }
     }
   }
 
-  spans
+  contenders
 }
 
 internal spec fn is_long(shapes: [Shape], entry: Entry) -> Bool {
   shape_of(shapes, entry).kind == long_insertion_kind
 }
 
-// An insertion's span.
-internal spec fn span_of(entry: Entry) -> Span {
-  Span { start: entry.position, end: entry.position, rank: entry.number }
+// An insertion's contender.
+internal spec fn contender_of(entry: Entry) -> Contender {
+  Contender { start: entry.position, end: entry.position, rank: entry.number }
 }
 
 internal spec fn end_of(position: u32, shape: Shape) -> u32 {
@@ -417,10 +417,10 @@ fn Store.compete_spread(
     (position, shape) = @entry_at(unpacked, k)
     proof ready_for_next(scale, own, k, winners, filled)
     proof window.covers_from_edge(scale, position, end_of(position, shape))
-    columns = scale.columns_covered(position, position + shape.span()) else continue
+    columns = scale.columns_covered(position, position + shape.letter_count()) else continue
 
     // An insertion's slot comes before the entries at its position, so it may be open still.
-    left = if shape.span() == 0 { columns.start } else { max(columns.start, filled) }
+    left = if shape.letter_count() == 0 { columns.start } else { max(columns.start, filled) }
     spec (last_winners, last_kinds, last_filled) = (winners, kinds, filled)
     for x in left..columns.end {
       invariant every other, winner in winners {

@@ -251,24 +251,24 @@ inline fn push_edits(
     invariant have_passed(edits[..at], start, first_free, last_insertion)
 
     position = each.position
-    var change_number: u32 = 0, span = 1
+    var change_number: u32 = 0, covered = 1
     match each.change {
       :mismatch(base) => change_number = numbering.of_base(base)
       :gap(length) => {
         if length <= 0 { return none }
-        (change_number, span) = (numbering.quick_number(each.change), length)
+        (change_number, covered) = (numbering.quick_number(each.change), length)
       }
       :insertion(letters) => {
-        (change_number, span) = (numbering.quick_number(each.change), 0)
+        (change_number, covered) = (numbering.quick_number(each.change), 0)
         if change_number == unnumbered and not are_letters(letters) { return none }
         if replace(edit last_insertion, position) == position { return none }
       }
     }
 
-    if not first_free <= position <= end - span { return none }
+    if not first_free <= position <= end - covered { return none }
     pending.push(StoredEdit { position: u32(position), change_number, owner })
     has_unnumbered = has_unnumbered | (change_number == unnumbered)
-    first_free = position + span
+    first_free = position + covered
   }
 
   has_unnumbered
@@ -335,13 +335,13 @@ fn check_edits(start: u32, end: u32, edits: [Edit]) fails BadRead {
       }
     }
 
-    if each.change.span() > end - position { fail :edit_outside_read(index) }
-    first_free = position + each.change.span()
+    if each.change.letter_count() > end - position { fail :edit_outside_read(index) }
+    first_free = position + each.change.letter_count()
   }
 }
 
 // How many of the reference's letters the change covers.
-fn Change.span(self) -> Int {
+fn Change.letter_count(self) -> Int {
   match self {
     :mismatch(_) => 1
     :gap(length) => length
@@ -389,4 +389,4 @@ internal fn Change.shape(self) -> Shape {
   }
 }
 
-internal fn Shape.span(self) -> u32 { @overhang + u32(Int(not is_insertion(@kind))) }
+internal fn Shape.letter_count(self) -> u32 { @overhang + u32(Int(not is_insertion(@kind))) }

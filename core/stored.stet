@@ -7,6 +7,7 @@ import ./packed { Lanes, block_size }
 // Where a block's numbers are, and the lowest and highest positions in it.
 internal data Extent { at: Int, first: u32, last: u32 }
 
+// The letters from `start` up to, but not including, `end`: those of a read, or of several.
 internal data Span { start: u32, end: u32 }
 
 // `owner` is the index of the edit's read.

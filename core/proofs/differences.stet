@@ -54,29 +54,35 @@ spec fn are_ranks_given(all: [Tally], count: Int, next_rank: [u32], by_rank: [Ta
   }
 }
 
-spec fn is_span_of(span: Span, tally: Tally, shapes: [Shape]) -> Bool {
+spec fn is_contender_of(contender: Contender, tally: Tally, shapes: [Shape]) -> Bool {
   tally.change_number < shapes.size
-    and span.start == tally.position
-    and span.end == span.start + letters_in(shapes[tally.change_number])
+    and contender.start == tally.position
+    and contender.end == contender.start + letters_in(shapes[tally.change_number])
 }
 
 spec fn are_slotted(
   tallies: [Tally],
-  spans: [Span],
+  contenders: [Contender],
   keys: [Int],
   first: Int,
   shapes: [Shape],
 ) -> Bool {
-  spans.size == tallies.size and every k, span in spans {
-    is_span_of(span, tallies[k], shapes) and span.rank == counting.slot_of(keys, first + k)
+  contenders.size == tallies.size and every k, contender in contenders {
+    is_contender_of(contender, tallies[k], shapes)
+      and contender.rank == counting.slot_of(keys, first + k)
   }
 }
 
-spec fn are_ranked(tallies: [Tally], spans: [Span], by_rank: [Tally], shapes: [Shape]) -> Bool {
-  spans.size == tallies.size and every k, span in spans {
-    is_span_of(span, tallies[k], shapes)
-      and span.rank < by_rank.size
-      and by_rank[span.rank] == tallies[k]
+spec fn are_ranked(
+  tallies: [Tally],
+  contenders: [Contender],
+  by_rank: [Tally],
+  shapes: [Shape],
+) -> Bool {
+  contenders.size == tallies.size and every k, contender in contenders {
+    is_contender_of(contender, tallies[k], shapes)
+      and contender.rank < by_rank.size
+      and by_rank[contender.rank] == tallies[k]
   }
 }
 
@@ -122,7 +128,7 @@ spec fn Ranking.has_part(
   census: Census,
   shelf: Int,
   part: Section,
-  spans: [Span],
+  contenders: [Contender],
   first_rank: Int,
   row_count: Int,
 ) -> Bool {
@@ -130,7 +136,7 @@ spec fn Ranking.has_part(
     and 0 <= part.start <= part.end
     and @shelves.get(shelf) == census.bytes
     and census.is_of(@edits, @placed, row_count, @shapes, shelf, part)
-    and are_ranked(census.recurring, spans, @tallies, @shapes)
+    and are_ranked(census.recurring, contenders, @tallies, @shapes)
     and has_lone_ranks(census.lone_entries, first_rank, @tallies)
 }
 
@@ -138,15 +144,15 @@ spec fn Ranking.has_parts(
   self,
   censuses: [Census],
   parts: [Section],
-  spans: [List<Span>],
+  contenders: [List<Contender>],
   first_ranks: [u32],
   row_count: Int,
 ) -> Bool {
-  censuses.size == parts.size == spans.size == first_ranks.size
+  censuses.size == parts.size == contenders.size == first_ranks.size
     and @rank_at(first_ranks, 0) == @recurring_count
     and (every each in @edits { edge(parts, 0) <= each.position < edge(parts, parts.size) })
     and every at, census in censuses {
-      @has_part(census, at, parts[at], spans[at], first_ranks[at], row_count)
+      @has_part(census, at, parts[at], contenders[at], first_ranks[at], row_count)
         and parts[at].start == edge(parts, at)
         and first_ranks[at] + census.lone_entries.size == @rank_at(first_ranks, at + 1)
     }
@@ -172,22 +178,28 @@ spec fn Ranking.is_wanted(
     and (support_of(@edits, each.position, each.change_number) == 1) == is_lone
 }
 
-// The spans are just the line's recurring differences from `start` up to `end`.
-spec fn Ranking.has_spans(self, spans: [Span], row: Int?, start: Int, end: Int) -> Bool {
+// The contenders are just the line's recurring differences from `start` up to `end`.
+spec fn Ranking.has_contenders(
+  self,
+  contenders: [Contender],
+  row: Int?,
+  start: Int,
+  end: Int,
+) -> Bool {
   opaque
 
-  claim if spans.size == 0 and every each in @edits { end <= each.position } { result }
+  claim if contenders.size == 0 and every each in @edits { end <= each.position } { result }
 
-  track.are_spans(spans)
-    and (every span in spans {
-      start <= span.start < end
-        and span.rank < @recurring_count
-        and @has_rank(row, span.rank)
-        and is_span_of(span, @tallies[span.rank], @shapes)
+  track.are_contenders(contenders)
+    and (every contender in contenders {
+      start <= contender.start < end
+        and contender.rank < @recurring_count
+        and @has_rank(row, contender.rank)
+        and is_contender_of(contender, @tallies[contender.rank], @shapes)
     })
     and every each in @edits {
       if @is_wanted(each, row, start, end, false) {
-        any span in spans { is_tally_of(@tallies[span.rank], each) }
+        any contender in contenders { is_tally_of(@tallies[contender.rank], each) }
       }
     }
 }
@@ -217,26 +229,27 @@ spec fn Ranking.has_blocks(self, blocks: [lone.Block], row: Int?, end: Int, end_
 }
 
 spec fn Ranking.has_differences(self, line: LineDifferences, row: Int?) -> Bool {
-  @has_spans(line.recurring.spans, row, 0, 1 << 32)
+  @has_contenders(line.recurring.contenders, row, 0, 1 << 32)
     and @has_blocks(line.lone, row, 1 << 32, @tallies.size)
 }
 
-// Each span is one of the line's long insertions, and each of those has a span at its position with
-// at least as much support.
-spec fn Ranking.are_long_insertions(self, spans: [Span], row: Int?) -> Bool {
+// Each contender is one of the line's long insertions, and each of those has a contender at its
+// position with at least as much support.
+spec fn Ranking.are_long_insertions(self, contenders: [Contender], row: Int?) -> Bool {
   opaque
 
-  (every span in spans {
-    @is_long(span.rank)
-      and @has_rank(row, span.rank)
-      and is_span_of(span, @tallies[span.rank], @shapes)
+  (every contender in contenders {
+    @is_long(contender.rank)
+      and @has_rank(row, contender.rank)
+      and is_contender_of(contender, @tallies[contender.rank], @shapes)
   })
     and every each in @edits {
       if is_in_line(each, @placed, row)
           and @shape_of(each.change_number).kind == long_insertion_kind {
-        any span in spans {
-          span.start == each.position
-            and @tallies[span.rank].support >= support_of(@edits, each.position, each.change_number)
+        any contender in contenders {
+          contender.start == each.position
+            and @tallies[contender.rank].support
+              >= support_of(@edits, each.position, each.change_number)
         }
       }
     }
@@ -250,7 +263,7 @@ spec fn Ranking.lists_all(self, blocks: [lone.Block], end_rank: Int) -> Bool {
 }
 
 proof fn nothing_is_left(ranking: Ranking, line: LineDifferences, row: Int?, end: Int) {
-  require ranking.has_spans(line.recurring.spans, row, 0, end),
+  require ranking.has_contenders(line.recurring.contenders, row, 0, end),
     ranking.has_blocks(line.lone, row, end, ranking.tallies.size)
   require every each in ranking.edits { each.position < end }
   claim ranking.has_differences(line, row)
@@ -321,20 +334,20 @@ proof fn section_joins_summary(
   census: Census,
   shelf: Int,
   part: Section,
-  more: [Span],
+  more: [Contender],
   first_rank: u32,
-  spans: [Span],
+  contenders: [Contender],
   blocks: [lone.Block],
   joined: [lone.Block],
 ) {
   require ranking.is_right(), ranking.has_part(census, shelf, part, more, first_rank, 0)
-  require ranking.has_spans(spans, none, 0, part.start),
+  require ranking.has_contenders(contenders, none, 0, part.start),
     ranking.has_blocks(blocks, none, part.start, first_rank)
   require ranking.lists_all(blocks, first_rank),
     lone.are_joined(blocks, census.lone, first_rank, joined)
 
   spec end_rank = first_rank + census.lone_entries.size
-  claim ranking.has_spans(spans + more, none, 0, part.end)
+  claim ranking.has_contenders(contenders + more, none, 0, part.end)
     and ranking.has_blocks(joined, none, part.end, end_rank)
   claim ranking.lists_all(joined, end_rank)
 
@@ -344,8 +357,8 @@ proof fn section_joins_summary(
   blocks_join(ranking, shelf, part, none, first_rank, end_rank, blocks, census.lone, joined)
 }
 
-spec fn chosen(spans: [Span], indexes: [u32]) -> [Span] {
-  indexes.map(index => spans.get(index) else Span { start: 0, end: 0, rank: 0 })
+spec fn chosen(contenders: [Contender], indexes: [u32]) -> [Contender] {
+  indexes.map(index => contenders.get(index) else Contender { start: 0, end: 0, rank: 0 })
 }
 
 proof fn section_joins_row(
@@ -353,25 +366,25 @@ proof fn section_joins_row(
   census: Census,
   shelf: Int,
   part: Section,
-  all_spans: [Span],
+  all_contenders: [Contender],
   first_rank: u32,
   row: Int,
-  spans: [Span],
+  contenders: [Contender],
   blocks: [lone.Block],
   joined: [lone.Block],
 ) {
-  spec more = chosen(all_spans, census.recurring_by_row.row(row))
+  spec more = chosen(all_contenders, census.recurring_by_row.row(row))
   spec more_blocks = census.lone_by_row.row(row)
   spec end_rank = first_rank + census.lone_entries.size
 
   require row >= 0,
     ranking.is_right(),
-    ranking.has_part(census, shelf, part, all_spans, first_rank, row + 1)
-  require ranking.has_spans(spans, row, 0, part.start),
+    ranking.has_part(census, shelf, part, all_contenders, first_rank, row + 1)
+  require ranking.has_contenders(contenders, row, 0, part.start),
     ranking.has_blocks(blocks, row, part.start, first_rank)
   require lone.are_joined(blocks, more_blocks, first_rank, joined)
 
-  claim ranking.has_spans(spans + more, row, 0, part.end)
+  claim ranking.has_contenders(contenders + more, row, 0, part.end)
     and ranking.has_blocks(joined, row, part.end, end_rank)
 
   unfold census.has_supports(ranking.edits, part.start, part.end)
@@ -408,14 +421,14 @@ proof fn strongest_wins(
   kinds: [u8],
   x: Int,
 ) {
-  spec spans = line.recurring.spans
+  spec contenders = line.recurring.contenders
 
   require ranking.is_right(),
     ranking.has_differences(line, row),
     0 <= x < before.size,
     before[x] >= matching
-  require track.is_lowered(scale, spans, before, with_recurring),
-    every span in spans { track.is_beaten(scale, span, with_recurring) }
+  require track.is_lowered(scale, contenders, before, with_recurring),
+    every contender in contenders { track.is_beaten(scale, contender, with_recurring) }
   require lone.are_won(scale, ranking.shapes, line.lone, with_recurring, winners, kinds)
   require every block in line.lone {
     lone.are_beaten(scale, ranking.shapes, block.entries, block.entries.size, winners)
@@ -446,21 +459,22 @@ proof fn strongest_wins(
     })
 }
 
-// The column has gone to the best of the spans that cover it if that has as much support as the
-// winner by rank, and otherwise hasn't changed hands.
+// The column has gone to the best of the contenders that cover it if that has as much support as
+// the winner by rank, and otherwise hasn't changed hands.
 spec fn Differences.is_tie_broken(
   self,
-  spans: [Span],
+  contenders: [Contender],
   scale: Scale,
   x: Int,
   by_rank: u32,
   winner: u32,
 ) -> Bool {
-  (winner == by_rank and every span in spans { not scale.covers(span.start, span.end, x) })
-    or any best in spans {
+  (winner == by_rank
+      and every contender in contenders { not scale.covers(contender.start, contender.end, x) })
+    or any best in contenders {
       scale.covers(best.start, best.end, x)
-        and (every span in spans {
-          best.rank <= span.rank or not scale.covers(span.start, span.end, x)
+        and (every contender in contenders {
+          best.rank <= contender.rank or not scale.covers(contender.start, contender.end, x)
         })
         and winner == if @support(best.rank) == @support(by_rank) { best.rank } else { by_rank }
     }
@@ -468,7 +482,7 @@ spec fn Differences.is_tie_broken(
 
 proof fn ties_are_broken(
   differences: Differences,
-  spans: [Span],
+  contenders: [Contender],
   row: Int?,
   scale: Scale,
   before: [u32],
@@ -477,20 +491,20 @@ proof fn ties_are_broken(
 ) {
   spec ranking = differences.ranking
 
-  require ranking.are_long_insertions(spans, row), before.size == by_rank.size == winners.size
+  require ranking.are_long_insertions(contenders, row), before.size == by_rank.size == winners.size
   require every x, winner in winners {
     ranking.is_strongest(row, scale, x, by_rank[x], before[x])
-      and differences.is_tie_broken(spans, scale, x, by_rank[x], winner)
+      and differences.is_tie_broken(contenders, scale, x, by_rank[x], winner)
   }
 
   claim every x, winner in winners { ranking.is_winner(row, scale, x, winner, before[x]) } by {
-    tie_is_broken(differences, spans, row, scale, x, before[x], by_rank[x], winner)
+    tie_is_broken(differences, contenders, row, scale, x, before[x], by_rank[x], winner)
   }
 }
 
 proof fn tie_is_broken(
   differences: Differences,
-  spans: [Span],
+  contenders: [Contender],
   row: Int?,
   scale: Scale,
   x: Int,
@@ -500,18 +514,18 @@ proof fn tie_is_broken(
 ) {
   spec ranking = differences.ranking
 
-  require ranking.are_long_insertions(spans, row),
+  require ranking.are_long_insertions(contenders, row),
     ranking.is_strongest(row, scale, x, by_rank, otherwise)
-  require differences.is_tie_broken(spans, scale, x, by_rank, winner)
+  require differences.is_tie_broken(contenders, scale, x, by_rank, winner)
 
   claim ranking.is_winner(row, scale, x, winner, otherwise)
 
-  prove every span in spans {
-    if scale.covers(span.start, span.end, x) {
+  prove every contender in contenders {
+    if scale.covers(contender.start, contender.end, x) {
       any each in ranking.edits {
         is_in_line(each, ranking.placed, row)
           and ranking.is_drawn(scale, each, x)
-          and is_tally_of(ranking.tallies[span.rank], each)
+          and is_tally_of(ranking.tallies[contender.rank], each)
       }
     }
   }
@@ -521,26 +535,29 @@ proof fn long_insertions_are_found(
   ranking: Ranking,
   line: LineDifferences,
   row: Int?,
-  spans: [Span],
+  contenders: [Contender],
 ) {
   require ranking.is_right(), ranking.has_differences(line, row)
-  require every span in spans {
-    (line.recurring.spans.has(span) and ranking.is_long(span.rank)) or any entry: Entry {
-      lone.lists(line.lone, entry)
-        and lone.is_long(ranking.shapes, entry)
-        and span == lone.span_of(entry)
-    }
+  require every contender in contenders {
+    (line.recurring.contenders.has(contender) and ranking.is_long(contender.rank))
+      or any entry: Entry {
+        lone.lists(line.lone, entry)
+          and lone.is_long(ranking.shapes, entry)
+          and contender == lone.contender_of(entry)
+      }
   }
 
-  require every span in line.recurring.spans {
-    if span.start == span.end and ranking.is_long(span.rank) { spans.has(span) }
+  require every contender in line.recurring.contenders {
+    if contender.start == contender.end and ranking.is_long(contender.rank) {
+      contenders.has(contender)
+    }
   }
 
   require every entry: Entry {
     if lone.lists(line.lone, entry) and lone.is_long(ranking.shapes, entry) {
-      any span in spans { span.start == entry.position }
+      any contender in contenders { contender.start == entry.position }
     }
   }
 
-  claim ranking.are_long_insertions(spans, row)
+  claim ranking.are_long_insertions(contenders, row)
 }

@@ -597,9 +597,9 @@ proof fn one_squeezed(
   is_in_squeezed(scale, shapes, own, k)
 }
 
-// A span starts at each of the entries that's a long insertion.
-spec fn has_long_positions(spans: [Span], shapes: [Shape], entries: [Entry]) -> Bool {
+// A contender starts at each of the entries that's a long insertion.
+spec fn has_long_positions(contenders: [Contender], shapes: [Shape], entries: [Entry]) -> Bool {
   every entry in entries {
-    not is_long(shapes, entry) or any span in spans { span.start == entry.position }
+    not is_long(shapes, entry) or any contender in contenders { contender.start == entry.position }
   }
 }
