@@ -1,6 +1,6 @@
 // Counts the reads over each letter. It never looks at rows, so it can't miss a read that has none.
 //
-// The depth is kept as steps, in packed blocks. Blocks and groups of blocks are summed up, so that
+// The depth is kept as steps, in packed blocks. Blocks and bundles of blocks are summed up, so that
 // a column which covers one whole needn't look inside it.
 
 part proofs/depth
@@ -13,7 +13,7 @@ import ./sections { Section, lists_blocks }
 import ./stored { Span, StoredReads }
 import ./window { Range, Scale }
 
-const blocks_per_group = 16
+const blocks_per_bundle = 16
 
 // Counting letter by letter beats sorting the reads' ends, up to this many letters for each read.
 const most_letters_to_count = 8
@@ -50,10 +50,11 @@ internal spec fn is_depth(
 internal fn Depth.mean_rounded_up(self) -> Int { Int(@total.ceil_div(u64(@end - @start))) }
 
 // Sums up the letters from the previous sum's end to this one's. For a block, `at` is where its
-// steps are in its group's bytes.
+// steps are in its bundle's bytes.
 type Sum { total: u64 = 0, end: u32 = 0, lowest: u32 = 0xffff_ffff, highest: u32 = 0, at: u32 = 0 }
 
-type Group {
+// A run of blocks, whose steps share one list of bytes.
+type Bundle {
   sum: Sum,
   blocks: List<Sum>,
   bytes: List<u8>,
@@ -65,15 +66,15 @@ type Group {
     and are_blocks(@reads, @bytes, @blocks, @start, @sum.end)
   claim sums_up(@reads, @start, @sum.end, @sum.total, @sum.lowest, @sum.highest)
 
-// The depth is 0 before `start`, and after the last group.
+// The depth is 0 before `start`, and after the last bundle.
 internal type Profile {
   start: Int,
-  groups: List<Group>,
+  bundles: List<Bundle>,
   internal readonly reads: ProofOnly<List<Span>>,
 }
-  claim are_groups(@reads, @groups, @start)
+  claim are_bundles(@reads, @bundles, @start)
   claim every each in @reads {
-    @start <= each.start and each.end <= end_of(@groups, @groups.size, @start)
+    @start <= each.start and each.end <= end_of(@bundles, @bundles.size, @start)
   }
 
 internal fn Profile.new(reads: StoredReads) -> Profile {
@@ -81,28 +82,29 @@ internal fn Profile.new(reads: StoredReads) -> Profile {
   claim result.reads == reads.all
 
   parts = sections.divide(reads.blocks, sections.count_for(reads.blocks.size))
-  found = parallel.filled_by(parts.size, at => groups_in(reads, parts[at]))
+  found = parallel.filled_by(parts.size, at => bundles_in(reads, parts[at]))
   start = parts.first()?.start else 0
   spec all_found = found
-  var groups = List<Group>()
-  for at, some_groups in take found {
-    invariant end_of(groups, groups.size, start) == if at == 0 { start } else { parts[at - 1].end }
+  var bundles = List<Bundle>()
+  for at, some_bundles in take found {
+    invariant end_of(bundles, bundles.size, start)
+      == if at == 0 { start } else { parts[at - 1].end }
 
-    groups.append(some_groups)
+    bundles.append(some_bundles)
   }
 
   proof stored.extents_hold_reads(reads)
-  Profile { start, groups, reads: proof_only(reads.all) }
+  Profile { start, bundles, reads: proof_only(reads.all) }
 }
 
-fn groups_in(reads: StoredReads, section: Section) -> List<Group> {
+fn bundles_in(reads: StoredReads, section: Section) -> List<Bundle> {
   proved require reads.is_flushed(), lists_blocks(section, reads.blocks, reads.blocks.size)
-  claim are_groups(reads.all, result, section.start)
+  claim are_bundles(reads.all, result, section.start)
   claim end_of(result, result.size, section.start) == section.end
 
   is_dense = section.end - section.start <= most_letters_to_count * block_size * section.blocks.size
   steps = if is_dense { count_steps(reads, section) } else { sort_steps(reads, section) }
-  groups_of(steps, proof_only(reads.all))
+  bundles_of(steps, proof_only(reads.all))
 }
 
 // Each depth holds from the edge at its own index up to the next edge.
@@ -273,19 +275,19 @@ inline fn merge(
   Steps { edges, depths }
 }
 
-simd fn groups_of(steps: Steps, reads: ProofOnly<List<Span>>) -> List<Group> {
+simd fn bundles_of(steps: Steps, reads: ProofOnly<List<Span>>) -> List<Bundle> {
   proved require are_flat(reads, steps.edges, steps.depths, steps.depths.size)
-  claim are_groups(reads, result, steps.edges[0])
+  claim are_bundles(reads, result, steps.edges[0])
   claim end_of(result, result.size, steps.edges[0]) == steps.edges[steps.depths.size]
 
-  var groups = List<Group>(), bytes = List<u8>(), lanes: Lanes = [0; block_size]
-  steps_per_group = blocks_per_group * block_size
-  for group in 0..steps.depths.size.ceil_div(steps_per_group) {
-    invariant end_of(groups, groups.size, steps.edges[0])
-      == steps.edges[min(group * steps_per_group, steps.depths.size)]
+  var bundles = List<Bundle>(), bytes = List<u8>(), lanes: Lanes = [0; block_size]
+  steps_per_bundle = blocks_per_bundle * block_size
+  for bundle in 0..steps.depths.size.ceil_div(steps_per_bundle) {
+    invariant end_of(bundles, bundles.size, steps.edges[0])
+      == steps.edges[min(bundle * steps_per_bundle, steps.depths.size)]
 
-    first_step = group * steps_per_group
-    end_step = min(first_step + steps_per_group, steps.depths.size)
+    first_step = bundle * steps_per_bundle
+    end_step = min(first_step + steps_per_bundle, steps.depths.size)
     block_count = (end_step - first_step).ceil_div(block_size)
     var blocks = List<Sum>(), whole = Sum {}
     blocks.reserve_exact(block_count)
@@ -313,11 +315,11 @@ simd fn groups_of(steps: Steps, reads: ProofOnly<List<Span>>) -> List<Group> {
       whole.join(sum)
     }
 
-    own = Group { sum: whole, blocks, bytes: copy bytes[..], reads, start: proof_only(start) }
-    groups.push(own)
+    own = Bundle { sum: whole, blocks, bytes: copy bytes[..], reads, start: proof_only(start) }
+    bundles.push(own)
   }
 
-  groups
+  bundles
 }
 
 // A block has each step's end, less its index so that close steps pack tightly, and then its depth.
@@ -360,7 +362,7 @@ inline fn Sum.join(edit self, next: Sum) {
 }
 
 // Returns how many steps the block has.
-inline fn Group.get(self, block: Int, edit ends: Lanes, edit depths: Lanes) -> Int {
+inline fn Bundle.get(self, block: Int, edit ends: Lanes, edit depths: Lanes) -> Int {
   claim 0 <= block < @blocks.size
     and are_steps(@reads, start_of(@blocks, block, @start), ends, depths, result)
   claim ends[result - 1] == @blocks[block].end
@@ -381,10 +383,10 @@ internal fn Profile.depth_at(self, position: Int) -> Int {
   claim result == depth_of(@reads, position)
 
   if position < @start { return 0 }
-  group = @groups.get(@groups.partition_point(each => each.sum.end <= position)) else return 0
-  block = group.blocks.partition_point(each => each.end <= position)
+  bundle = @bundles.get(@bundles.partition_point(each => each.sum.end <= position)) else return 0
+  block = bundle.blocks.partition_point(each => each.end <= position)
   var ends: Lanes = [0; block_size], depths: Lanes = [0; block_size]
-  count = group.get(block, edit ends, edit depths)
+  count = bundle.get(block, edit ends, edit depths)
   depths[ends[..count].partition_point(end => end <= position)]
 }
 
@@ -416,11 +418,11 @@ simd fn Profile.fill(self, scale: Scale, first_column: Int, edit columns: [Depth
 
   var position = scale.letters_of(first_column).start
 
-  // The group and the block that `position` is in. If `count` isn't 0, that block is unpacked, and
+  // The bundle and the block that `position` is in. If `count` isn't 0, that block is unpacked, and
   // `position` is in the step `step`.
-  var group = search.count_below(@groups, position + 1, each => each.sum.end), block = 0
+  var bundle = search.count_below(@bundles, position + 1, each => each.sum.end), block = 0
   var ends: Lanes = [0; block_size], depths: Lanes = [0; block_size], count = 0, step = 0
-  if @groups.get(group) is some(own) and position >= @start {
+  if @bundles.get(bundle) is some(own) and position >= @start {
     block = own.blocks.partition_point(each => each.end <= position)
     count = own.get(block, edit ends, edit depths)
     step = ends[..count].partition_point(end => end <= position)
@@ -438,7 +440,7 @@ simd fn Profile.fill(self, scale: Scale, first_column: Int, edit columns: [Depth
         scale.letters_of(first_column + offset - 1).end
       }
 
-    invariant @is_at(position, group, block, ends, depths, count, step)
+    invariant @is_at(position, bundle, block, ends, depths, count, step)
 
     (start, end) = (position, scale.letters_of(first_column + offset).end)
     proof if offset > 0 {
@@ -455,9 +457,9 @@ simd fn Profile.fill(self, scale: Scale, first_column: Int, edit columns: [Depth
     while position < end {
       invariant start <= position <= end
       invariant sums_up(@reads, start, position, sum.total, sum.lowest, sum.highest)
-      invariant @is_at(position, group, block, ends, depths, count, step)
+      invariant @is_at(position, bundle, block, ends, depths, count, step)
 
-      if position < @start or group == @groups.size {
+      if position < @start or bundle == @bundles.size {
         spec (from, before) = (position, sum)
         sum.lowest = 0
         position = if position < @start { min(@start, end) } else { end }
@@ -465,7 +467,7 @@ simd fn Profile.fill(self, scale: Scale, first_column: Int, edit columns: [Depth
         continue
       }
 
-      own = @groups[group]
+      own = @bundles[bundle]
       if count > 0 {
         if end - position < 8 {
           (depth, step_end) = (depths[step], Int(ends[step]))
@@ -503,11 +505,11 @@ simd fn Profile.fill(self, scale: Scale, first_column: Int, edit columns: [Depth
 
         if step == count { (count, block) = (0, block + 1) }
       } else if block == own.blocks.size {
-        (group, block) = (group + 1, 0)
+        (bundle, block) = (bundle + 1, 0)
       } else if block == 0 and own.sum.end <= end {
         proof sums_join(@reads, start, position, own.sum.end, sum, own.sum)
         sum.join(own.sum)
-        (position, group) = (own.sum.end, group + 1)
+        (position, bundle) = (own.sum.end, bundle + 1)
       } else if own.blocks[block].end <= end {
         proof sums_join(@reads, start, position, own.blocks[block].end, sum, own.blocks[block])
         sum.join(own.blocks[block])

@@ -4,8 +4,8 @@ import ./window { Window }
 // Billions of reads would take hundreds of gigabytes to pack, so these tests begin with the steps
 // that they'd add up to. Returns each column's total.
 fn totals_of(steps: Steps, window: Window) -> List<i128> {
-  groups = groups_of(steps, proof_only([]))
-  profile = Profile { start: steps.edges[0], groups, reads: proof_only([]) }
+  bundles = bundles_of(steps, proof_only([]))
+  profile = Profile { start: steps.edges[0], bundles, reads: proof_only([]) }
   profile.columns(Scale.new(window)).map(column => i128(column.total))
 }
 
@@ -15,7 +15,7 @@ test "over two billion reads that span the whole reference are counted" {
     == [i128(0x8000_0001) * 0xffff_ffff]
 }
 
-// A total is summed within a block, then over blocks and groups, and again within a column.
+// A total is summed within a block, then over blocks and bundles, and again within a column.
 test "totals are exact for any depths, up to the most reads that there's room for" (seed: u32) {
   var rng = random.new(seed)
   cuts = List.filled_by(rng.below([3, 200, 2500][rng.below(3)]), _ => u32(rng.below(1 << 32)))

@@ -59,7 +59,7 @@ internal type Differences {
   }
   claim @looks.size == @recurring.size and every rank, tally in @recurring {
     @looks[rank].kind == @ranking.shape_of(tally.change_number).kind
-      and is_strength(@reads, tally, @changes[tally.change_number], @looks[rank].percent)
+      and is_boldness(@reads, tally, @changes[tally.change_number], @looks[rank].percent)
   }
   claim @has_long_insertion == @ranking.shapes.any(shape => shape.kind == long_insertion_kind)
   claim @ranking.has_differences(@summary, none) and @ranking.lists_all(@summary.lone, @size)
@@ -96,7 +96,7 @@ internal spec fn Ranking.is_right(self) -> Bool {
 // Whether a recurring difference may have this much of its color once letters share pixels. That
 // goes by its share of the reads at its own position, whatever else is in the pixel. It's solid
 // just when a third of them have it, and two more, and it's under half if one in a hundred does.
-internal spec fn is_strength(reads: [Span], tally: Tally, change: Change, percent: Int) -> Bool {
+internal spec fn is_boldness(reads: [Span], tally: Tally, change: Change, percent: Int) -> Bool {
   opaque
 
   here = depth_of(reads, tally.position)
@@ -169,7 +169,7 @@ internal fn Differences.new(
   for each in take censuses { bytes.push(take each.bytes) }
 
   looks = parallel.map(recurring, tally => {
-    percent = strength(tally, changes[tally.change_number], profile)
+    percent = boldness(tally, changes[tally.change_number], profile)
     Look { kind: shapes[tally.change_number].kind, percent }
   })
 
@@ -221,9 +221,9 @@ fn Differences.long_track(self, row: Int?) -> Track {
 }
 
 // How much of its color a recurring difference gets once letters share pixels, in percent.
-fn strength(tally: Tally, change: Change, profile: Profile) -> u8 {
+fn boldness(tally: Tally, change: Change, profile: Profile) -> u8 {
   proved require tally.support > 1
-  claim is_strength(profile.reads, tally, change, result)
+  claim is_boldness(profile.reads, tally, change, result)
 
   // An insertion is between two letters, and may be at the end of its reads.
   var depth = profile.depth_at(tally.position)

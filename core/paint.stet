@@ -10,7 +10,7 @@ import parallel
 import ./census { support_of }
 import ./cover { Cover }
 import ./depth { Depth }
-import ./differences { Differences, is_in_line, is_strength }
+import ./differences { Differences, is_in_line, is_boldness }
 import ./picture {
   Color, Picture, Rectangle, blend, glyph_height, glyph_width, has_column, is_mix, text_width,
 }
@@ -105,7 +105,7 @@ internal spec fn is_painted(
   if scale.letter_count() <= scale.width { return pixel == color }
   if tally.support == 1 { return is_mix(pixel, color, colors.matching, 15) }
   any percent in 30..101 {
-    is_strength(differences.reads, tally, change, percent)
+    is_boldness(differences.reads, tally, change, percent)
       and is_mix(pixel, color, colors.matching, percent)
   }
 }
@@ -247,7 +247,7 @@ spec fn middle_of_row(style: Style) -> Int { (style.row_height - Int(style.row_h
 // Letters are too narrow to have their names written over them.
 internal spec fn is_unlettered(scale: Scale) -> Bool { scale.width / scale.letter_count() < 7 }
 
-// Each kind of change at each strength, from 0 to 100 percent.
+// Each kind of change at each boldness, from 0 to 100 percent.
 type Palette = [[Color; 101]; kind_count]
 
 type Painter {
@@ -596,10 +596,10 @@ simd fn Painter.marked_columns(self, line: Line) -> List<u32> {
   differences = @scene.differences
   var columns = List<u32>()
   recurring_count = u32(differences.recurring.size)
-  for group in 0..@scale.width.ceil_div(64) {
-    invariant @has_marks(line, columns, 64 * group, 0)
+  for batch in 0..@scale.width.ceil_div(64) {
+    invariant @has_marks(line, columns, 64 * batch, 0)
 
-    first = 64 * group
+    first = 64 * batch
     (winners, kinds) = (line.winners[first..first + 64], line.kinds[first..first + 64])
     var maybe_long =
       masks.bitmask_x64(k => (winners[k] < recurring_count) | (kinds[k] == long_insertion_kind))
@@ -646,8 +646,8 @@ inline fn Painter.decorate_wide_runs(self, edit band: [Color], line: Line, heigh
   }
 
   var right = 0
-  for group in 0..@scale.width.ceil_div(64) {
-    first = 64 * group
+  for batch in 0..@scale.width.ceil_div(64) {
+    first = 64 * batch
     winners = line.winners[first..first + 64 + narrowest_line]
     var maybe_wide = masks.bitmask_x64(
       k => (winners[k] < matching) & (winners[k] == winners[k + narrowest_line - 1])
@@ -696,12 +696,12 @@ inline fn Painter.color_recurring(self, edit pixels: [Color], line: Line) {
 
   differences = @scene.differences
   (count, fades) = (u32(differences.recurring.size), @letters_share_pixels())
-  for group in 0..pixels.size.ceil_div(64) {
+  for batch in 0..pixels.size.ceil_div(64) {
     invariant every x, pixel in pixels {
-      (x >= 64 * group and line.winners[x] < count) or @is_ink(line.winners[x], pixel)
+      (x >= 64 * batch and line.winners[x] < count) or @is_ink(line.winners[x], pixel)
     }
 
-    first = 64 * group
+    first = 64 * batch
     winners = line.winners[first..first + 64]
     var found = masks.bitmask_x64(k => winners[k] < count)
     while found != 0 {

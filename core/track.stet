@@ -52,12 +52,13 @@ internal spec fn is_lowered(
   }
 }
 
-const group_size = 64
+// A tier's contenders compete, or are skipped, this many at a time.
+const batch_size = 64
 
 // `count` contenders in order of their starts, which may overlap. None wins a column of
 // `hidden_from` letters or more, or is longer than `longest`.
 //
-// `numbers` has their starts, then their ends, then their ranks, and then each group's best rank
+// `numbers` has their starts, then their ends, then their ranks, and then each batch's best rank
 // and last letter. So vector code can read them, and a short tier is only one allocation.
 type Tier {
   numbers: List<u32>,
@@ -68,7 +69,7 @@ type Tier {
 }
   claim @count == @contenders.size
     and are_contenders(@contenders)
-    and @numbers.size == 3 * @count + 2 * ((@count + group_size - 1) / group_size)
+    and @numbers.size == 3 * @count + 2 * ((@count + batch_size - 1) / batch_size)
   claim are_stored(@numbers, @contenders, @count, @longest)
     and are_summed_up(@numbers, @contenders, @count)
 
@@ -77,17 +78,17 @@ fn Tier.new(contenders: [Contender], hidden_from: Int) -> Tier {
   claim result.contenders == contenders and result.hidden_from == hidden_from
 
   count = contenders.size
-  var numbers = List.filled(3 * count + 2 * count.ceil_div(group_size), u32(0)), longest: u32 = 0
+  var numbers = List.filled(3 * count + 2 * count.ceil_div(batch_size), u32(0)), longest: u32 = 0
   spec size = numbers.size
-  for group in 0..count.ceil_div(group_size) {
-    spec done = min(group * group_size, count)
+  for batch in 0..count.ceil_div(batch_size) {
+    spec done = min(batch * batch_size, count)
 
     invariant numbers.size == size
       and are_stored(numbers, contenders, done, longest)
       and are_summed_up(numbers, contenders, done)
 
     var best = blank, reach: u32 = 0
-    for at in group * group_size..min((group + 1) * group_size, count) {
+    for at in batch * batch_size..min((batch + 1) * batch_size, count) {
       invariant numbers.size == size
         and are_stored(numbers, contenders, at, longest)
         and are_summed_up(numbers, contenders, done)
@@ -100,7 +101,7 @@ fn Tier.new(contenders: [Contender], hidden_from: Int) -> Tier {
       longest = max(longest, contender.end - contender.start)
     }
 
-    (numbers[3 * count + 2 * group], numbers[3 * count + 2 * group + 1]) = (best, reach)
+    (numbers[3 * count + 2 * batch], numbers[3 * count + 2 * batch + 1]) = (best, reach)
   }
 
   Tier { numbers, hidden_from, count: u32(count), longest, contenders: proof_only(contenders) }
@@ -261,7 +262,7 @@ internal simd fn Track.compete(self, scale: Scale, edit winners: [u32]) {
   claim is_lowered(scale, @contenders, old winners, winners)
   claim every contender in @contenders { is_beaten(scale, contender, winners) }
 
-  // The strongest tiers go first, so that the most groups can be skipped.
+  // The strongest tiers go first, so that the most batches can be skipped.
   squeezed = scale.squeeze()
   for at, tier in reverse @tiers {
     // Only a skipped tier can have a contender that hasn't had its chance.
@@ -298,16 +299,16 @@ inline fn Tier.compete(self, scale: Scale, squeezed: Squeeze?, edit winners: [u3
 
   if first == end { return }
 
-  for group in first / group_size..end.ceil_div(group_size) {
-    invariant every at in 0..min(group * group_size, count) {
+  for batch in first / batch_size..end.ceil_div(batch_size) {
+    invariant every at in 0..min(batch * batch_size, count) {
       is_beaten(scale, @contenders[at], winners)
     }
 
-    (from, to) = (max(first, group * group_size), min(end, (group + 1) * group_size))
-    (best, reach) = (@numbers[3 * count + 2 * group], @numbers[3 * count + 2 * group + 1])
+    (from, to) = (max(first, batch * batch_size), min(end, (batch + 1) * batch_size))
+    (best, reach) = (@numbers[3 * count + 2 * batch], @numbers[3 * count + 2 * batch + 1])
     if not can_win(best, @numbers[from], reach, scale, winners) {
       prove every at in from..to { is_beaten(scale, @contenders[at], winners) } by {
-        prove at / group_size == group
+        prove at / batch_size == batch
         window.covers_within(
           scale,
           @contenders[at].start,

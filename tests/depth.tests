@@ -52,7 +52,7 @@ test "depths are exact wherever a column meets a block" {
   }
 }
 
-test "depths agree with the plain version over many sections and groups" (seed: u32) {
+test "depths agree with the plain version over many sections and bundles" (seed: u32) {
   sample = random_reads(seed, most: 3000).map(each => Read { start: each.start, end: each.end })
   window = Window { ..random_window(seed, sample), width: 1 + seed % 300 }
   stack = pileup_of(sample)

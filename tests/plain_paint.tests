@@ -230,14 +230,14 @@ fn Painter.color_of(self, run: Run) -> Color {
   if not @letters_share_pixels() { return color }
   Difference { position, change, support } = @ranked[rank]
   before = if change is :insertion(_) { @depth_at(position - 1) } else { 0 }
-  blend(color, @style.colors.matching, strength(support, max(before, @depth_at(position))))
+  blend(color, @style.colors.matching, boldness(support, max(before, @depth_at(position))))
 }
 
 fn Painter.depth_at(self, position: Int) -> Int {
   @sample.count(each => each.start <= position < each.end)
 }
 
-fn strength(support: Int, depth: Int) -> Int {
+fn boldness(support: Int, depth: Int) -> Int {
   if support <= 1 { return 15 }
   30 + min((3 * (support - 2) * 70 * 70 / depth).isqrt(), 70)
 }

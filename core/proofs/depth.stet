@@ -400,14 +400,14 @@ proof fn blocks_grow(
   }
 }
 
-// Where the first `count` groups end.
-spec fn end_of(groups: [Group], count: Int, start: Int) -> Int {
-  if 0 < count <= groups.size { groups[count - 1].sum.end } else { start }
+// Where the first `count` bundles end.
+spec fn end_of(bundles: [Bundle], count: Int, start: Int) -> Int {
+  if 0 < count <= bundles.size { bundles[count - 1].sum.end } else { start }
 }
 
-spec fn are_groups(reads: [Span], groups: [Group], start: Int) -> Bool {
-  every at, group in groups {
-    group.reads == reads and group.start == end_of(groups, at, start) and start < group.sum.end
+spec fn are_bundles(reads: [Span], bundles: [Bundle], start: Int) -> Bool {
+  every at, bundle in bundles {
+    bundle.reads == reads and bundle.start == end_of(bundles, at, start) and start < bundle.sum.end
   }
 }
 
@@ -415,16 +415,16 @@ spec fn are_groups(reads: [Span], groups: [Group], start: Int) -> Bool {
 spec fn Profile.is_at(
   self,
   position: Int,
-  group: Int,
+  bundle: Int,
   block: Int,
   ends: [u32],
   depths: [u32],
   count: Int,
   step: Int,
 ) -> Bool {
-  if position < @start { return group == 0 and block == 0 and count == 0 }
-  own = @groups.get(group)
-    else return group == @groups.size and end_of(@groups, group, @start) <= position
+  if position < @start { return bundle == 0 and block == 0 and count == 0 }
+  own = @bundles.get(bundle)
+    else return bundle == @bundles.size and end_of(@bundles, bundle, @start) <= position
 
   block_start = start_of(own.blocks, block, own.start)
   if count == 0 {
@@ -441,7 +441,8 @@ spec fn Profile.is_at(
 
 proof fn outside_adds_zero(profile: Profile, start: Int, from: Int, to: Int, sum: Sum) {
   require sums_up(profile.reads, start, from, sum.total, sum.lowest, sum.highest), from < to
-  require to <= profile.start or end_of(profile.groups, profile.groups.size, profile.start) <= from
+  require to <= profile.start
+    or end_of(profile.bundles, profile.bundles.size, profile.start) <= from
   claim sums_up(profile.reads, start, to, sum.total, 0, sum.highest)
 
   flat_sums_up(profile.reads, from, to, 0)

@@ -140,7 +140,7 @@ proof fn palette_has_ink(painter: Painter, winner: u32, percent: Int) {
     percent == 15
   } else {
     30 <= percent <= 100
-      and is_strength(differences.reads, tally, differences.changes[tally.change_number], percent)
+      and is_boldness(differences.reads, tally, differences.changes[tally.change_number], percent)
   }
 
   claim painter.is_ink(winner, painter.palette[ranking.kind_of(winner)][percent])

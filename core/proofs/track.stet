@@ -12,13 +12,13 @@ spec fn are_stored(numbers: [u32], contenders: [Contender], done: Int, longest: 
   }
 }
 
-// None of the first `done` contenders is stronger, or goes further, than its group says.
+// None of the first `done` contenders is stronger, or goes further, than its batch says.
 spec fn are_summed_up(numbers: [u32], contenders: [Contender], done: Int) -> Bool {
   done <= contenders.size and every at in 0..done {
-    spec group_at = 3 * contenders.size + 2 * (at / group_size)
-    group_at + 1 < numbers.size
-      and numbers[group_at] <= contenders[at].rank
-      and last_of(contenders[at].start, contenders[at].end) <= numbers[group_at + 1]
+    spec batch_at = 3 * contenders.size + 2 * (at / batch_size)
+    batch_at + 1 < numbers.size
+      and numbers[batch_at] <= contenders[at].rank
+      and last_of(contenders[at].start, contenders[at].end) <= numbers[batch_at + 1]
   }
 }
 
