@@ -28,19 +28,16 @@ internal type Differences {
   internal readonly size: Int,
   // Without one, drawing needn't look for any.
   internal readonly has_long_insertion: Bool,
-  rows: List<LineDifferences>,
-  // Every difference once, whichever rows its reads are in.
-  summary: LineDifferences,
+  lines: Lines,
   // The long insertions of the summary, whose row is none, and of each row with many differences.
   long_tracks: Map<Int?, Track>,
-  store: Store,
   internal readonly changes: List<Change>,
   internal readonly ranking: ProofOnly<Ranking>,
   internal readonly reads: ProofOnly<List<Span>>,
 }
   claim @ranking.is_right() and @size == @ranking.tallies.size
   claim @recurring == @ranking.tallies[..@ranking.recurring_count]
-  claim @store.shelves.bytes == @ranking.shelves and @store.shapes == @ranking.shapes
+  claim @lines.ranking == @ranking
   claim @changes.size == @ranking.shapes.size and every each in @ranking.edits {
     @ranking.shapes[each.change_number].is_of(@changes[each.change_number])
   }
@@ -49,8 +46,6 @@ internal type Differences {
       and is_boldness(@reads, tally, @changes[tally.change_number], @looks[rank].percent)
   }
   claim @has_long_insertion == @ranking.shapes.any(shape => shape.kind == long_insertion_kind)
-  claim @ranking.has_differences(@summary, none) and @ranking.lists_all(@summary.lone, @size)
-  claim every row, line in @rows { @ranking.has_differences(line, row) }
   claim every row, long in @long_tracks { @ranking.are_long_insertions(long.contenders, row) }
 
 internal fn Differences.new(
@@ -99,33 +94,20 @@ internal fn Differences.new(
   }
 
   prove ranking.has_parts(censuses, parts, contenders, first_ranks, packing.row_count)
-  (summary, rows) = parallel.both_complete(
-    () => gather_summary(censuses, contenders, first_ranks, ranking, known),
-    () => parallel.filled_by(
-      packing.row_count,
-      row => gather_row(row, censuses, contenders, first_ranks, ranking, known),
-    ),
-  )
-
-  var bytes = List<List<u8>>()
-  for each in take censuses { bytes.push(take each.bytes) }
-
+  has_long_insertion = shapes.any(shape => shape.kind == long_insertion_kind)
+  lines = Lines.new(censuses, contenders, first_ranks, packing.row_count, shapes, ranking, known)
   looks = parallel.map(recurring, tally => {
     percent = boldness(tally, changes[tally.change_number], profile)
-    Look { kind: shapes[tally.change_number].kind, percent }
+    Look { kind: lines.store.shapes[tally.change_number].kind, percent }
   })
 
-  has_long_insertion = shapes.any(shape => shape.kind == long_insertion_kind)
-  store = Store { shelves: Shelves { bytes }, shapes }
   var differences = Differences {
     recurring,
     looks,
     size,
     has_long_insertion,
-    rows,
-    summary,
+    lines,
     long_tracks: Map(),
-    store,
     changes,
     ranking,
     reads: proof_only(profile.reads),
@@ -162,14 +144,14 @@ internal fn Differences.get(self, rank: Int) -> Difference {
     return Difference { position, change: @changes[change_number], support }
   }
 
-  at = @summary.lone.partition_point(each => each.first_rank <= rank) - 1
-  block = @summary.lone[at]
-  proof lone_rank_is_found(@ranking, @summary, rank, at)
+  at = @lines.summary.lone.partition_point(each => each.first_rank <= rank) - 1
+  block = @lines.summary.lone[at]
+  proof lone_rank_is_found(@ranking, @lines.summary, rank, at)
   var unpacked = Unpacked {}
-  @store.get(block, edit unpacked)
+  @lines.store.get(block, edit unpacked)
   k = rank - block.first_rank
   Difference {
-    position: @store.entry_at(unpacked, k).0,
+    position: @lines.store.entry_at(unpacked, k).0,
     change: @changes[unpacked.changes[k]],
     support: 1,
   }

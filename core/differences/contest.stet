@@ -52,12 +52,11 @@ internal fn Differences.compete_by_rank(
     if @recurring.size <= winner < matching { kinds[x] == @ranking.kind_of(winner) }
   }
 
-  line = if row is some(own) { @rows[own] } else { @summary }
-  prove @ranking.has_differences(line, row)
+  line = @lines.of(row)
   spec before = winners
   line.recurring.compete(scale, edit winners)
   spec with_recurring = winners
-  @store.compete(line.lone, scale, edit winners, edit kinds)
+  @lines.store.compete(line.lone, scale, edit winners, edit kinds)
   prove every x, winner in winners {
     @ranking.is_strongest(row, scale, x, winner, before[x])
       and if @recurring.size <= winner < matching { kinds[x] == @ranking.kind_of(winner) }

@@ -3,8 +3,57 @@
 
 part of differences
 
-// The differences in one line, which is a row or the summary.
 type LineDifferences { recurring: Track, lone: List<lone.Block> }
+
+type Lines {
+  rows: List<LineDifferences>,
+  // Every difference once, whichever rows its reads are in.
+  summary: LineDifferences,
+  store: Store,
+  ranking: ProofOnly<Ranking>,
+}
+  claim @ranking.is_right()
+  claim @store.shelves.bytes == @ranking.shelves and @store.shapes == @ranking.shapes
+  claim @ranking.has_differences(@summary, none)
+    and @ranking.lists_all(@summary.lone, @ranking.tallies.size)
+  claim every row, line in @rows { @ranking.has_differences(line, row) }
+
+// `contenders` has each section's recurring differences, and `first_ranks` the rank of its first
+// lone one.
+fn Lines.new(
+  take censuses: List<Census>,
+  contenders: [List<Contender>],
+  first_ranks: [u32],
+  row_count: Int,
+  take shapes: List<Shape>,
+  ranking: ProofOnly<Ranking>,
+  parts: ProofOnly<List<Section>>,
+) -> Lines {
+  proved require row_count >= 0,
+    ranking.is_right(),
+    ranking.has_parts(censuses, parts, contenders, first_ranks, row_count)
+  proved require ranking.shapes == shapes, ranking.shelves == censuses.map(each => each.bytes)
+  claim result.ranking == ranking
+
+  (summary, rows) = parallel.both_complete(
+    () => gather_summary(censuses, contenders, first_ranks, ranking, parts),
+    () => parallel.filled_by(
+      row_count,
+      row => gather_row(row, censuses, contenders, first_ranks, ranking, parts),
+    ),
+  )
+
+  var bytes = List<List<u8>>()
+  for each in take censuses { bytes.push(take each.bytes) }
+
+  Lines { rows, summary, store: Store { shelves: Shelves { bytes }, shapes }, ranking }
+}
+
+inline fn Lines.of(self, row: Int?) -> read LineDifferences {
+  claim @ranking.has_differences(result, row)
+
+  if row is some(own) { @rows[own] } else { @summary }
+}
 
 fn gather_summary(
   censuses: [Census],

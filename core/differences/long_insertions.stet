@@ -11,7 +11,7 @@ fn Differences.long_tracks_to_keep(self) -> Map<Int?, Track> {
   claim every row, long in result { @ranking.are_long_insertions(long.contenders, row) }
 
   var lines: List<Int?> = [none]
-  for row, line in @rows {
+  for row, line in @lines.rows {
     if not line.are_few() { lines.push(row) }
   }
 
@@ -25,10 +25,10 @@ fn Differences.long_tracks_to_keep(self) -> Map<Int?, Track> {
 fn Differences.long_track(self, row: Int?) -> Track {
   claim @ranking.are_long_insertions(result.contenders, row)
 
-  line = if row is some(own) { @rows[own] } else { @summary }
+  line = @lines.of(row)
   var contenders = line.recurring.insertions()
   contenders.retain(contender => @looks[contender.rank].kind == long_insertion_kind)
-  contenders.append(@store.long_insertions(line.lone))
+  contenders.append(@lines.store.long_insertions(line.lone))
   contenders.sort_by_int(contender => contender.start)
   proof long_insertions_are_found(@ranking, line, row, contenders)
   Track.new(contenders)
