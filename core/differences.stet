@@ -29,15 +29,14 @@ internal type Differences {
   // Without one, drawing needn't look for any.
   internal readonly has_long_insertion: Bool,
   lines: Lines,
-  // The long insertions of the summary, whose row is none, and of each row with many differences.
-  long_tracks: Map<Int?, Track>,
+  long_insertions: LongInsertions,
   internal readonly changes: List<Change>,
   internal readonly ranking: ProofOnly<Ranking>,
   internal readonly reads: ProofOnly<List<Span>>,
 }
   claim @ranking.is_right() and @size == @ranking.tallies.size
   claim @recurring == @ranking.tallies[..@ranking.recurring_count]
-  claim @lines.ranking == @ranking
+  claim @lines.ranking == @ranking and @long_insertions.ranking == @ranking
   claim @changes.size == @ranking.shapes.size and every each in @ranking.edits {
     @ranking.shapes[each.change_number].is_of(@changes[each.change_number])
   }
@@ -46,7 +45,6 @@ internal type Differences {
       and is_boldness(@reads, tally, @changes[tally.change_number], @looks[rank].percent)
   }
   claim @has_long_insertion == @ranking.shapes.any(shape => shape.kind == long_insertion_kind)
-  claim every row, long in @long_tracks { @ranking.are_long_insertions(long.contenders, row) }
 
 internal fn Differences.new(
   take edits: StoredEdits,
@@ -101,20 +99,18 @@ internal fn Differences.new(
     Look { kind: lines.store.shapes[tally.change_number].kind, percent }
   })
 
-  var differences = Differences {
+  long_insertions = LongInsertions.new(lines, looks, has_long_insertion)
+  Differences {
     recurring,
     looks,
     size,
     has_long_insertion,
     lines,
-    long_tracks: Map(),
+    long_insertions,
     changes,
     ranking,
     reads: proof_only(profile.reads),
   }
-
-  if has_long_insertion { differences.long_tracks = differences.long_tracks_to_keep() }
-  differences
 }
 
 // It takes the edits, so that they're freed as soon as they've been counted.

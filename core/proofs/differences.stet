@@ -233,6 +233,11 @@ spec fn Ranking.has_differences(self, line: LineDifferences, row: Int?) -> Bool 
     and @has_blocks(line.lone, row, 1 << 32, @tallies.size)
 }
 
+// There's a look for each recurring difference, which has its kind.
+spec fn Ranking.has_kinds(self, looks: [Look]) -> Bool {
+  looks.size == @recurring_count and every rank, look in looks { look.kind == @kind_of(rank) }
+}
+
 // Each contender is one of the line's long insertions, and each of those has a contender at its
 // position with at least as much support.
 spec fn Ranking.are_long_insertions(self, contenders: [Contender], row: Int?) -> Bool {
