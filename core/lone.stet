@@ -1,7 +1,8 @@
 // Keeps the differences that only one read has, which are most of them, in packed blocks.
 //
-// They rank below all the others, and from left to right among themselves. So one only wins a
-// column that nothing else has, and a block whose columns are all taken is never unpacked.
+// They rank below all the others, and from left to right among themselves. So in the contest by
+// rank, one only wins a column that nothing else has, and a block whose columns are all taken is
+// never unpacked. A long insertion can still win a tie afterward (see differences/contest.stet).
 
 part proofs/lone
 
@@ -25,7 +26,10 @@ internal data Block {
   first: u32,
   reach: u32,
   first_rank: u32,
+  // The search for long insertions only unpacks the blocks that have one.
   has_long_insertion: Bool,
+  // An insertion leaves most of its letter's columns open, so this lets the contest skip a block
+  // that can't win those.
   has_only_insertions: Bool,
   entries: ProofOnly<List<Entry>>,
 }
@@ -245,43 +249,10 @@ internal simd fn Store.compete(
       or is_ready(scale, winners, filled, blocks[at].first, blocks[at].first_rank)
     invariant at == blocks.size or are_closed(scale, winners, open, blocks[at].first)
 
-    proof unfold scale.column_near(block.first)
-    open = max(open, scale.columns_of(max(Int(block.first), scale.start)).start)
-    open += winners[open..].find_where(winner => winner >= matching) else {
-      prove every later in at..blocks.size {
-        are_beaten(scale, @shapes, blocks[later].entries, blocks[later].entries.size, winners)
-      } by {
-        closed_columns_are_won(scale, @shapes, block, blocks[later], winners, filled, scale.width)
-      }
-
-      return
-    }
-
-    prove are_closed(scale, winners, open, block.first)
-    letter = scale.letters_of(open).start
-    spec from = at
-    if block.reach < letter {
-      at += search.count_below(blocks[at..], letter, each => each.reach)
-      prove every later in from..at {
-        are_beaten(scale, @shapes, blocks[later].entries, blocks[later].entries.size, winners)
-      } by {
-        closed_columns_are_won(scale, @shapes, block, blocks[later], winners, filled, open)
-      }
-
-      proof if at < blocks.size {
-        window.column_near_rises(scale, block.first, blocks[at].first)
-      }
-
-      continue
-    }
-
-    // A deep stack can have a great many insertions at one letter. They leave the rest of its
-    // columns open, but can't win those.
-    if block.has_only_insertions
-        and block.reach == letter
-        and scale.columns_of(letter).start + scale.insertion_width() <= open {
-      proof insertions_are_too_late(scale, @shapes, block, winners, filled, open)
-      at += 1
+    open = first_open(scale, winners, open, block.first)
+    next = @skip_losers(blocks, at, scale, open, proof_only(winners), proof_only(filled))
+    if next > at {
+      at = next
       proof if at < blocks.size {
         window.column_near_rises(scale, block.first, blocks[at].first)
       }
@@ -290,12 +261,12 @@ internal simd fn Store.compete(
     }
 
     // The next block is the likeliest to be needed after this one.
-    if blocks.get(at + 1) is some(next) and next.first < scale.end {
-      @shelves.prefetch(next.place, 6)
+    at += 1
+    if blocks.get(at) is some(after) and after.first < scale.end {
+      @shelves.prefetch(after.place, 6)
     }
 
     @get(block, edit unpacked)
-    at += 1
     if squeezed is some(squeeze) {
       @compete_squeezed(unpacked, squeeze, edit filled, edit winners, edit kinds, block.entries)
     } else {
@@ -311,6 +282,66 @@ internal simd fn Store.compete(
       )
     }
   }
+}
+
+// The first column from `from` on that has no difference and isn't before this position's. It's the
+// width if there's none.
+inline fn first_open(scale: Scale, winners: [u32], from: Int, position: u32) -> Int {
+  proved require 0 <= from <= winners.size == scale.width, position < scale.end
+  proved require are_closed(scale, winners, from, position)
+  claim from <= result <= scale.width and are_closed(scale, winners, result, position)
+
+  proof unfold scale.column_near(position)
+  left = max(from, scale.columns_of(max(Int(position), scale.start)).start)
+  left + (winners[left..].find_where(winner => winner >= matching) else scale.width - left)
+}
+
+// Skips some blocks from `at` on that can't win the column `open` or a later one. Returns the index
+// after them, which is `at` if that block has to compete.
+inline fn Store.skip_losers(
+  self,
+  blocks: [Block],
+  at: Int,
+  scale: Scale,
+  open: Int,
+  winners: ProofOnly<List<u32>>,
+  filled: ProofOnly<Int>,
+) -> Int {
+  proved require is_line(@shelves.bytes, @shapes, blocks), 0 <= at < blocks.size
+  proved require 0 <= open <= winners.size == scale.width,
+    are_closed(scale, winners, open, blocks[at].first)
+  proved require is_ready(scale, winners, filled, blocks[at].first, blocks[at].first_rank)
+  claim at <= result <= blocks.size and every later in at..result {
+    are_beaten(scale, @shapes, blocks[later].entries, blocks[later].entries.size, winners)
+  }
+
+  block = blocks[at]
+  proof line_is_sorted(@shelves.bytes, @shapes, blocks)
+  prove every later in at..blocks.size {
+    if open == scale.width or blocks[later].reach < scale.letters_of(open).start {
+      are_beaten(scale, @shapes, blocks[later].entries, blocks[later].entries.size, winners)
+    }
+  } by {
+    closed_columns_are_won(scale, @shapes, block, blocks[later], winners, filled, open)
+  }
+
+  if open == scale.width { return blocks.size }
+
+  letter = scale.letters_of(open).start
+  if block.reach < letter {
+    return at + search.count_below(blocks[at..], letter, each => each.reach)
+  }
+
+  // A deep stack can have a great many insertions at one letter. They leave the rest of its columns
+  // open, but can't win those.
+  if block.has_only_insertions
+      and block.reach == letter
+      and scale.columns_of(letter).start + scale.insertion_width() <= open {
+    proof insertions_are_too_late(scale, @shapes, block, winners, filled, open)
+    return at + 1
+  }
+
+  at
 }
 
 inline fn Store.compete_squeezed(

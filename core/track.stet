@@ -11,7 +11,8 @@ import masks
 import ./search
 import ./window { Scale, Squeeze, last_of }
 
-// The smaller rank wins a pixel. These two lose to every difference.
+// The smaller rank wins a column here, though a long insertion may then take it on a tie in support
+// (see differences/contest.stet). These two lose to every difference.
 internal const matching: u32 = 0xffff_fffe
 internal const blank: u32 = 0xffff_ffff
 
