@@ -12,6 +12,7 @@ import ./core/picture
 import ./core/reads
 import ./core/rows
 import ./core/stack
+import ./core/style
 import ./core/view
 import ./core/window
 
@@ -34,7 +35,7 @@ pub type Depth = depth.Depth
 pub type Run = view.Run
 
 pub type Reference = paint.Reference
-pub type Style = paint.Style
-pub type Colors = paint.Colors
+pub type Style = style.Style
+pub type Colors = style.Colors
 pub type Picture = picture.Picture
 pub type Color = picture.Color

@@ -10,7 +10,7 @@ import ./differences { Difference, Differences, is_in_line }
 import ./letter { Cell, Letter }
 import ./locator { Locator, touches }
 import ./lone
-import ./paint { Reference, Scene, Style }
+import ./paint { Reference, Scene }
 import ./picture { Picture }
 import ./reads { Intake, Reads, are_in_their_reads }
 import ./rows { Packing, Spacing, top_rows }
@@ -18,6 +18,7 @@ import ./search
 import ./sections
 import ./sorting { Group }
 import ./stored { Span, StoredEdit, are_in_order }
+import ./style { Style }
 import ./track
 import ./view { Line, Run, View, are_runs, is_shown, winner_in }
 import ./window { BadWindow, Range, Scale, Sort, Window, covers_is, max_pixels }
