@@ -14,7 +14,9 @@ import ./picture {
 }
 import ./reads { Base, Change, gap_kind, is_insertion, kind_count, long_insertion_kind }
 import ./stored { Span, StoredEdit }
-import ./style { Colors, Style, margin, ruler_height, summary_height, text_line }
+import ./style {
+  Band, Colors, Style, band_at, header, margin, ruler_height, summary_height, text_line,
+}
 import ./track { blank, matching }
 import ./view { Line, is_shown }
 import ./window { Range, Scale }
@@ -56,9 +58,6 @@ type Painter {
     }
   }
 
-// The bands above the stack.
-const header_bands = 4
-
 internal fn paint(scene: Scene, reference: Reference, style: Style) -> Picture {
   proved require scene.cover.placed == scene.differences.ranking.placed
   proved require scene.summary.shows(scene.differences.ranking, [], none, scene.scale)
@@ -73,64 +72,38 @@ internal fn paint(scene: Scene, reference: Reference, style: Style) -> Picture {
   painter = Painter.new(scene, style)
   (width, row_count) = (scene.scale.width, scene.shown.size)
   height = style.picture_height(row_count)
-  bounds = band_bounds(style, width, row_count, height)
+  bounds = style.band_bounds(width, row_count)
 
   // A list of zeros is the quickest to make, and every band paints all of its own pixels.
   var pixels = List.filled(bounds[bounds.size - 1], Color(0))
   parallel.parts(edit pixels, bounds, (index, edit band) => {
     invariant every done in 0..index {
-      painter.has_band(done, pixels[bounds[done]..bounds[done + 1]])
+      painter.has_band(band_at(done, row_count), pixels[bounds[done]..bounds[done + 1]])
     }
 
-    painter.band(edit band, index, reference)
+    painter.band(edit band, band_at(index, row_count), reference)
   })
 
   proof if is_unlettered(scene.scale) { bands_make_the_stack(painter, bounds, pixels) }
   Picture.new(width, height, pixels)
 }
 
-// Where each band's pixels begin, and then where the last one's end.
-fn band_bounds(style: Style, width: Int, row_count: Int, height: Int) -> List<Int> {
-  proved require width > 0,
-    row_count >= 0,
-    height >= style.row_top(0) + row_count * style.row_height
-  claim are_bounds(result, style, width, row_count)
-
-  var tops: List<Int> = [0, style.graph_top(), style.summary_top() - margin, style.reference_top()]
-  for row in 0..row_count + 1 {
-    invariant every done in 0..row {
-      tops[header_bands + done] == style.row_top(0) + done * style.row_height
-    }
-
-    tops.push(style.row_top(row))
-  }
-
-  tops.push(height)
-  bounds = tops.map(top => top * width)
-  prove every at in 1..tops.size { 0 <= bounds[at - 1] <= bounds[at] }
-  prove every later in 0..bounds.size {
-    every earlier in 0..later { bounds[earlier] <= bounds[later] }
-  }
-
-  bounds
-}
-
-fn Painter.band(self, edit band: [Color], index: Int, reference: Reference) {
-  proved require index >= 0, @scene.cover.placed == @scene.differences.ranking.placed
+fn Painter.band(self, edit pixels: [Color], band: Band, reference: Reference) {
+  proved require @scene.cover.placed == @scene.differences.ranking.placed
   proved require @scene.summary.shows(@scene.differences.ranking, [], none, @scale)
-  claim @has_band(index, band)
+  proved require if band is :row(index) { 0 <= index < @scene.shown.size }
+  claim @has_band(band, pixels)
 
-  row = index - header_bands
-  match index {
-    0 => @ruler(edit band)
-    1 => @graph(edit band)
-    2 => @summary(edit band)
-    3 => {
-      @reference(edit band, reference)
-      @sort_mark(edit band)
+  match band {
+    :ruler => @ruler(edit pixels)
+    :graph => @graph(edit pixels)
+    :summary => @summary(edit pixels)
+    :reference => {
+      @reference(edit pixels, reference)
+      @sort_mark(edit pixels)
     }
-    _ if row < @scene.shown.size => @row(edit band, row)
-    else => @footer(edit band)
+    :row(index) => @row(edit pixels, index)
+    :footer => @footer(edit pixels)
   }
 }
 

@@ -20,33 +20,16 @@ spec fn Painter.has_line(self, row: Int?, reads: [Span], band: [Color], y: Int) 
   is_line_painted(@scene.differences, reads, row, @style.colors, @scale, band, y * @scale.width)
 }
 
-spec fn Painter.has_band(self, index: Int, band: [Color]) -> Bool {
+spec fn Painter.has_band(self, band: Band, pixels: [Color]) -> Bool {
   opaque
 
   if not is_unlettered(@scale) { return true }
-  if index == 2 {
-    return @has_line(none, [], band, margin + summary_height / 2)
+  match band {
+    :summary => @has_line(none, [], pixels, margin + summary_height / 2)
+    :row(index) => @scene.shown.get(index) is some(row)
+      and @has_line(row, @scene.cover.reads, pixels, middle_of_row(@style))
+    else => true
   }
-
-  row = @scene.shown.get(index - header_bands) else return true
-  @has_line(row, @scene.cover.reads, band, middle_of_row(@style))
-}
-
-spec fn are_bounds(bounds: [Int], style: Style, width: Int, row_count: Int) -> Bool {
-  row_count >= 0
-    and bounds.size == header_bands + row_count + 2
-    and bounds[0] == 0
-    and (every later in 0..bounds.size {
-      every earlier in 0..later { bounds[earlier] <= bounds[later] }
-    })
-    and bounds[2] == (style.summary_top() - margin) * width
-    and every row in 0..row_count { bounds[header_bands + row] == row_at(style, width, row) }
-}
-
-spec fn row_at(style: Style, width: Int, row: Int) -> Int {
-  opaque
-
-  (style.row_top(0) + row * style.row_height) * width
 }
 
 proof fn bands_make_the_stack(painter: Painter, bounds: [Int], pixels: [Color]) {
@@ -54,10 +37,10 @@ proof fn bands_make_the_stack(painter: Painter, bounds: [Int], pixels: [Color]) 
   spec style = painter.style
   spec scale = painter.scale
 
-  require is_unlettered(scale), are_bounds(bounds, style, scale.width, scene.shown.size)
+  require is_unlettered(scale), style.are_bounds(bounds, scale.width, scene.shown.size)
   require pixels.size == bounds[bounds.size - 1]
   require every index in 0..bounds.size - 1 {
-    painter.has_band(index, pixels[bounds[index]..bounds[index + 1]])
+    painter.has_band(band_at(index, scene.shown.size), pixels[bounds[index]..bounds[index + 1]])
   }
 
   claim is_stack_painted(scene.differences, scene.cover.reads, scene.shown, style, scale, pixels)
@@ -67,7 +50,7 @@ proof fn bands_make_the_stack(painter: Painter, bounds: [Int], pixels: [Color]) 
     spec y = style.row_top(0) + at * style.row_height + middle_of_row(style)
     is_line_painted(differences, reads, row, style.colors, scale, pixels, y * width)
   } by {
-    spec index = header_bands + at
+    spec index = header.size + at
     spec (start, end) = (bounds[index], bounds[index + 1])
     line_is_in_picture(
       differences,
