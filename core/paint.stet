@@ -18,7 +18,7 @@ import ./style {
   Band, Colors, Style, band_at, header, margin, ruler_height, summary_height, text_line,
 }
 import ./track { blank, matching }
-import ./view { Line, is_shown }
+import ./view { Line, batch_size, is_shown, look_ahead, padding }
 import ./window { Range, Scale }
 
 // The reference's letters from `start` on, in either case. It can be just the part that's on show.

@@ -26,9 +26,17 @@ pub data View {
   left_out: Int,
 }
 
+// Painting reads a line this many columns at a time, one for each bit of a mask.
+internal const batch_size = 64
+
+// It may also look this far beyond a batch, to see how wide a run is or to prefetch a color.
+internal const look_ahead = 64
+
+// The last batch can begin at the last column, so a line has this many blanks after that.
+internal const padding = batch_size + look_ahead
+
 // One row, or the summary. A column's winner is a rank, `matching` or `blank`. Where it's the rank
-// of a lone difference, `kinds` has that one's kind. Both lists go on past `width`, with blanks, so
-// that they can be read 64 columns at a time.
+// of a lone difference, `kinds` has that one's kind. Both lists go on past `width`, by `padding`.
 internal data Line { width: Int, winners: List<u32>, kinds: List<u8> }
 
 // What a row, or the summary if that's none, has to show in a column: the strongest difference
@@ -53,12 +61,14 @@ internal spec fn Line.shows(
   row: Int?,
   scale: Scale,
 ) -> Bool {
-  @width == scale.width and @winners.size == @kinds.size == @width + 128 and every x in 0..@width {
-    is_shown(ranking, reads, row, scale, x, @winners[x])
-      and if ranking.recurring_count <= @winners[x] < matching {
-        @kinds[x] == ranking.kind_of(@winners[x])
-      }
-  }
+  @width == scale.width
+    and @winners.size == @kinds.size == @width + padding
+    and every x in 0..@width {
+      is_shown(ranking, reads, row, scale, x, @winners[x])
+        and if ranking.recurring_count <= @winners[x] < matching {
+          @kinds[x] == ranking.kind_of(@winners[x])
+        }
+    }
 }
 
 // The winner of a column, going by a line's runs.
@@ -77,7 +87,11 @@ internal spec fn are_runs(runs: [Run], width: Int) -> Bool {
 }
 
 fn Line.new(width: Int) -> Line {
-  Line { width, winners: List.filled(width + 128, blank), kinds: List.filled(width + 128, u8(0)) }
+  Line {
+    width,
+    winners: List.filled(width + padding, blank),
+    kinds: List.filled(width + padding, u8(0)),
+  }
 }
 
 internal fn Line.of_row(row: Int, cover: Cover, differences: Differences, scale: Scale) -> Line {

@@ -5,6 +5,9 @@ part of paint
 // Narrower than this, a gap is drawn solid, since a thin line would be too small to see.
 const narrowest_line = 4
 
+// Finding the runs that are this wide looks past a batch.
+claim narrowest_line <= look_ahead
+
 // How much of its color a difference in one read gets once letters share pixels. Otherwise stray
 // errors would fill a wide window, and hide the differences that recur.
 const lone_percent = 15
@@ -84,7 +87,10 @@ inline fn Painter.color_lone(self, edit pixels: [Color], line: Line) {
   (winners, kinds) = (line.winners[..pixels.size], line.kinds[..pixels.size])
   for x in 0..pixels.size {
     plain = if winners[x] == blank { background } else { gray }
-    pixels[x] = if winners[x] < matching { inks[kinds[x] & 7] } else { plain }
+
+    // Every kind is under `kind_count`, so the remainder changes nothing. It shows the compiler
+    // that the index is safe, which saves a guard for each pixel.
+    pixels[x] = if winners[x] < matching { inks[kinds[x] % kind_count] } else { plain }
     proof if @scene.differences.recurring.size <= winners[x] < matching {
       palette_has_ink(self, winners[x], percent)
     }
@@ -101,28 +107,28 @@ inline fn Painter.color_recurring(self, edit pixels: [Color], line: Line) {
 
   differences = @scene.differences
   (count, fades) = (u32(differences.recurring.size), @letters_share_pixels())
-  for batch in 0..pixels.size.ceil_div(64) {
+  for batch in 0..pixels.size.ceil_div(batch_size) {
     invariant every x, pixel in pixels {
-      (x >= 64 * batch and line.winners[x] < count) or @is_ink(line.winners[x], pixel)
+      (x >= batch_size * batch and line.winners[x] < count) or @is_ink(line.winners[x], pixel)
     }
 
-    first = 64 * batch
-    winners = line.winners[first..first + 64]
+    first = batch_size * batch
+    winners = line.winners[first..first + batch_size]
     var found = masks.bitmask_x64(k => winners[k] < count)
     while found != 0 {
-      invariant every k in 0..64 {
+      invariant every k in 0..batch_size {
         if has_bit(found, k) { winners[k] < count }
       }
 
       invariant every other, pixel in pixels {
         has_bit(found, other - first)
-          or (other >= first + 64 and line.winners[other] < count)
+          or (other >= first + batch_size and line.winners[other] < count)
           or @is_ink(line.winners[other], pixel)
       }
 
       x = first + masks.first_set_bit(found)
       found = masks.clear_first_set_bit(found)
-      differences.looks.prefetch(line.winners[x + 64])
+      differences.looks.prefetch(line.winners[x + look_ahead])
       look = differences.looks[line.winners[x]]
       percent = if fades { Int(look.percent) } else { 100 }
       proof palette_has_ink(self, line.winners[x], percent)
@@ -142,9 +148,9 @@ inline fn Painter.decorate_wide_runs(self, edit band: [Color], line: Line, heigh
   }
 
   var right = 0
-  for batch in 0..@scale.width.ceil_div(64) {
-    first = 64 * batch
-    winners = line.winners[first..first + 64 + narrowest_line]
+  for batch in 0..@scale.width.ceil_div(batch_size) {
+    first = batch_size * batch
+    winners = line.winners[first..first + batch_size + narrowest_line]
     var maybe_wide = masks.bitmask_x64(
       k => (winners[k] < matching) & (winners[k] == winners[k + narrowest_line - 1])
     )

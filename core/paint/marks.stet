@@ -17,15 +17,16 @@ simd fn Painter.marked_columns(self, line: Line) -> List<u32> {
   differences = @scene.differences
   var columns = List<u32>()
   recurring_count = u32(differences.recurring.size)
-  for batch in 0..@scale.width.ceil_div(64) {
-    invariant @has_marks(line, columns, 64 * batch, 0)
+  for batch in 0..@scale.width.ceil_div(batch_size) {
+    invariant @has_marks(line, columns, batch_size * batch, 0)
 
-    first = 64 * batch
-    (winners, kinds) = (line.winners[first..first + 64], line.kinds[first..first + 64])
+    first = batch_size * batch
+    (winners, kinds) =
+      (line.winners[first..first + batch_size], line.kinds[first..first + batch_size])
     var maybe_long =
       masks.bitmask_x64(k => (winners[k] < recurring_count) | (kinds[k] == long_insertion_kind))
     while maybe_long != 0 {
-      invariant @has_marks(line, columns, first + 64, maybe_long)
+      invariant @has_marks(line, columns, first + batch_size, maybe_long)
 
       own = first + masks.first_set_bit(maybe_long)
       maybe_long = masks.clear_first_set_bit(maybe_long)

@@ -85,7 +85,7 @@ proof fn line_is_in_picture(
 // Each winner is a rank or nothing, and each lone one has its kind.
 spec fn can_be_painted(differences: Differences, scale: Scale, line: Line) -> Bool {
   ranking = differences.ranking
-  line.winners.size == line.kinds.size == scale.width + 128 and every x in 0..scale.width {
+  line.winners.size == line.kinds.size == scale.width + padding and every x in 0..scale.width {
     spec winner = line.winners[x]
     winner >= matching
       or winner < ranking.recurring_count
@@ -94,7 +94,7 @@ spec fn can_be_painted(differences: Differences, scale: Scale, line: Line) -> Bo
 }
 
 // Each of the columns is in a mark. They have all of those of the long insertions before `end`,
-// apart from any among the last 64 whose bit is still set in `waiting`.
+// apart from any in the last batch whose bit is still set in `waiting`.
 spec fn Painter.has_marks(self, line: Line, columns: [u32], end: Int, waiting: u64) -> Bool {
   spec differences = @scene.differences
   every x in 0..@scale.width {
@@ -103,7 +103,7 @@ spec fn Painter.has_marks(self, line: Line, columns: [u32], end: Int, waiting: u
     })
       and every own in 0..min(end, @scale.width) {
         if is_in_mark(differences, line.winners, own, x) {
-          has_column(columns, x) or has_bit(waiting, own - (end - 64))
+          has_column(columns, x) or has_bit(waiting, own - (end - batch_size))
         }
       }
   }
