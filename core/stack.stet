@@ -55,33 +55,16 @@ pub fn Pileup.new(take reads: Reads, spacing: Spacing = 2) -> Pileup {
 
   // A very deep stack has too few sections to keep the cores busy, so its two jobs run side by
   // side. Otherwise they take turns, which frees the edits before the reads are dealt out.
-  if sections.is_too_deep_to_share(spans.blocks.size, packing.row_count) {
-    (own_differences, cover) = parallel.both_complete(
+  (differences, cover) = if sections.is_too_deep_to_share(spans.blocks.size, packing.row_count) {
+    parallel.both_complete(
       () => Differences.new(edits, changes, packing, profile),
       () => Cover.new(spans, packing),
     )
-
-    return Pileup {
-      packing,
-      cover,
-      locator,
-      profile,
-      differences: own_differences,
-      reads: all,
-      spacing: proof_only(spacing),
-    }
+  } else {
+    (Differences.new(edits, changes, packing, profile), Cover.new(spans, packing))
   }
 
-  differences = Differences.new(edits, changes, packing, profile)
-  Pileup {
-    cover: Cover.new(spans, packing),
-    packing,
-    locator,
-    profile,
-    differences,
-    reads: all,
-    spacing: proof_only(spacing),
-  }
+  Pileup { packing, cover, locator, profile, differences, reads: all, spacing: proof_only(spacing) }
 }
 
 pub fn Pileup.read_count(self) -> Int { @packing.read_count() }
