@@ -10,6 +10,7 @@ import parallel
 import sorted/numbers
 import ./free_rows { FreeRows }
 import ./packed { Lanes, block_size }
+import ./search
 import ./stored { Span, StoredReads, are_in_order }
 
 // The fewest blank letters between two reads in a row. With none, two reads would look like one,
@@ -17,7 +18,7 @@ import ./stored { Span, StoredReads, are_in_order }
 pub type Spacing = Int where 1 <= it <= 0xffff_ffff
 
 // The top rows are the bits of one word. A read that finds no room there is called deep.
-internal const top_rows = 64
+const top_rows = 64
 
 internal type Packing {
   // Each read's row, or for a deep one, `top_rows` plus how many in its block were deep before it.
@@ -25,13 +26,23 @@ internal type Packing {
   // How many reads were deep before each block.
   deep_before: List<u32>,
   deep_rows: List<u32>,
-  internal readonly deep_starts: List<u32>,
+  // Where each deep read starts, in order.
+  deep_starts: List<u32>,
   internal readonly row_count: Int,
 }
   claim 0 <= @row_count <= 1 << 32
   claim every row in rows_from(@places, @deep_before, @deep_rows) { 0 <= row < @row_count }
 
 internal fn Packing.read_count(self) -> Int { @places.size }
+
+// The reads in the rows after these are the deep ones.
+internal fn Packing.top_row_count(self) -> Int { min(@row_count, top_rows) }
+
+// How many deep reads start from `start` up to, but not including, `end`.
+internal fn Packing.count_deep_starts(self, start: Int, end: Int) -> Int {
+  search.count_below(@deep_starts, end, each => each)
+    - search.count_below(@deep_starts, start, each => each)
+}
 
 // Each read's row.
 internal spec fn Packing.rows(self) -> [Int] { rows_from(@places, @deep_before, @deep_rows) }

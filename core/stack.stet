@@ -12,9 +12,9 @@ import ./locator { Locator, touches }
 import ./lone
 import ./paint { Reference, Scene }
 import ./picture { Picture }
+import ./read_count { count_reads }
 import ./reads { Intake, Reads, are_in_their_reads }
-import ./rows { Packing, Spacing, top_rows }
-import ./search
+import ./rows { Packing, Spacing }
 import ./sections
 import ./sorting { Group }
 import ./stored { Span, StoredEdit, are_in_order }
@@ -201,14 +201,14 @@ pub fn Pileup.view(self, window: Window) -> View fails BadWindow {
 
   scale = Scale.new(window)
   shown = @rows_in(window)
-  (read_count, left_out) = @count_reads_in(scale, shown)
+  count = count_reads(scale, shown, @packing, @cover, @profile)
   View {
     depths: @profile.columns(scale),
     summary: Line.of_summary(@differences, scale).runs(),
     rows: parallel.map(shown, row => @runs_of(row, scale)),
     row_numbers: shown,
-    read_count,
-    left_out,
+    read_count: count.all,
+    left_out: count.left_out,
   }
 }
 
@@ -364,7 +364,11 @@ pub fn Pileup.draw(self, window: Window, reference: Reference, style: Style = St
   ((summary, left_out), depths) = parallel.both_complete(
     () => parallel.both_complete(
       () => Line.of_summary(@differences, scale),
-      () => if is_all_shown { 0 } else { @count_reads_in(scale, shown).1 },
+      () => if is_all_shown {
+        0
+      } else {
+        count_reads(scale, shown, @packing, @cover, @profile).left_out
+      },
     ),
     () => @profile.columns(scale),
   )
@@ -424,21 +428,4 @@ fn Pileup.groups_at(self, position: Int) -> List<Group> {
 
   own = u32(position)
   parallel.filled_by(@row_count(), row => @cell_at(own, row).group())
-}
-
-// How many reads cover some of the window, and how many of those aren't in the rows that are shown.
-// A read in the window either covers its first letter or starts at a later one.
-fn Pileup.count_reads_in(self, scale: Scale, shown: [Int]) -> (Int, Int) {
-  var all = @depth_at(scale.start), top_counts = [0; top_rows]
-  all += search.count_below(@packing.deep_starts, scale.end, start => start)
-  all -= search.count_below(@packing.deep_starts, scale.start + 1, start => start)
-  for row in 0..min(@row_count(), top_rows) {
-    (count, later) = @cover.count_in(row, scale)
-    all += later
-    top_counts[row] = count
-  }
-
-  shown_count =
-    shown.sum(row => if row < top_rows { top_counts[row] } else { @cover.count_in(row, scale).0 })
-  (all, all - shown_count)
 }
