@@ -9,7 +9,7 @@ import ./reads { long_insertion_kind }
 import ./sorting { Group }
 import ./stored { Span, StoredEdit, are_in_order }
 import ./track { blank, matching }
-import ./window { Scale, letter_width }
+import ./window { Scale, letter_column, letter_width, slot_column }
 
 pub data Letter {
   // The differences at the letter (see Pileup.difference), best first. Those are the mismatches
@@ -19,15 +19,11 @@ pub data Letter {
   matching_count: Int,
 }
 
-// A row's winners in the slot before a letter, and on the letter itself. Reads in a row are at
-// least a letter apart, so both are from one read, and it can't have a third difference there.
-// `is_long` says whether the better one is a long insertion.
-internal data Cell { before: u32, on: u32, is_long: Bool }
-
-// The rank of the row's better difference, or else `matching` or `blank`.
-internal fn Cell.best(self) -> u32 { min(@before, @on) }
-
-internal fn Cell.group(self) -> Group { Group { number: @best(), is_long: @is_long } }
+// What a row has at a letter. It has a winner in the slot before the letter, and one on the letter
+// itself. The better of the two makes its group, which is all that a sort keeps, and the worse is
+// `other`. Reads in a row are at least a letter apart, so both are from one read, and it can't have
+// a third difference there.
+internal data Cell { group: Group, other: u32 }
 
 // It's a mismatch at the letter, a gap that covers it, or an insertion just before it.
 internal spec fn is_at(ranking: Ranking, each: StoredEdit, position: Int) -> Bool {
@@ -77,10 +73,9 @@ internal spec fn is_cell(
   position: Int,
   cell: Cell,
 ) -> Bool {
-  is_group(ranking, reads, row, position, cell.best())
-    and cell.is_long == ranking.is_long(cell.best())
-    and (cell.before >= matching or has_rank_at(ranking, row, position, cell.before))
-    and (cell.on >= matching or has_rank_at(ranking, row, position, cell.on))
+  is_group(ranking, reads, row, position, cell.group.number)
+    and cell.group.is_long == ranking.is_long(cell.group.number)
+    and (cell.other >= matching or has_rank_at(ranking, row, position, cell.other))
 }
 
 // It doesn't use a Line, whose lists would take longer to make than to fill.
@@ -92,30 +87,33 @@ internal fn cell_at(position: u32, row: Int, cover: Cover, differences: Differen
   var winners = [blank; letter_width], kinds = [u8(0); letter_width]
   cover.fill(row, scale, edit winners)
   differences.compete_by_rank(row, scale, edit winners, edit kinds)
-  (before, on) = (winners[0], winners[1])
-  is_long =
-    before < min(on, matching) and differences.kind_of(before, kinds[0]) == long_insertion_kind
-  cell = Cell { before, on, is_long }
-  proof winners_make_cell(differences.ranking, cover.reads, row, scale, cell)
+  (before, on) = (winners[slot_column], winners[letter_column])
+  is_long = before < min(on, matching)
+    and differences.kind_of(before, kinds[slot_column]) == long_insertion_kind
+  cell = Cell { group: Group { number: min(before, on), is_long }, other: max(before, on) }
+  proof winners_make_cell(differences.ranking, cover.reads, row, scale, before, on, cell)
   cell
 }
 
 internal fn sum_up(cells: [Cell]) -> Letter {
   claim every rank in result.ranks {
-    rank < matching and any cell in cells { rank == cell.before or rank == cell.on }
+    rank < matching and any cell in cells { rank == cell.group.number or rank == cell.other }
   }
 
-  claim every cell in cells { cell.best() >= matching or result.ranks.has(cell.best()) }
-  claim result.matching_count == cells.count(cell => cell.best() == matching)
+  claim every cell in cells {
+    cell.group.number >= matching or result.ranks.has(cell.group.number)
+  }
+
+  claim result.matching_count == cells.count(cell => cell.group.number == matching)
   claim every at in 1..result.ranks.size { result.ranks[at - 1] < result.ranks[at] }
 
   var ranks = List<Int>()
   for cell in cells {
-    if cell.before < matching { ranks.push(cell.before) }
-    if cell.on < matching { ranks.push(cell.on) }
+    if cell.group.number < matching { ranks.push(cell.group.number) }
+    if cell.other < matching { ranks.push(cell.other) }
   }
 
   ranks.sort_by_int(rank => rank)
   ranks.dedup()
-  Letter { ranks, matching_count: cells.count(cell => cell.best() == matching) }
+  Letter { ranks, matching_count: cells.count(cell => cell.group.number == matching) }
 }

@@ -424,8 +424,8 @@ fn Pileup.groups_at(self, position: Int) -> List<Group> {
       and group.is_long == @differences.ranking.is_long(group.number)
   }
 
-  claim every row, group in result { group == @cell_at(u32(position), row).group() }
+  claim every row, group in result { group == @cell_at(u32(position), row).group }
 
   own = u32(position)
-  parallel.filled_by(@row_count(), row => @cell_at(own, row).group())
+  parallel.filled_by(@row_count(), row => @cell_at(own, row).group)
 }

@@ -103,6 +103,10 @@ internal fn Scale.new(window: Window) -> Scale fails BadWindow {
 // The fewest columns that give one letter a slot, which is then the first of them.
 internal const letter_width = 4
 
+// In the scale of one letter, the column of its slot, and the first of its own.
+internal const slot_column = 0
+internal const letter_column = 1
+
 internal fn Scale.of_letter(position: u32) -> Scale {
   Scale { start: position, end: Int(position) + 1, width: letter_width, slot: 1 }
 }

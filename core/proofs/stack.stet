@@ -7,7 +7,7 @@ spec fn are_all_the_groups(near: [Int], cells: [Cell], groups: [Group]) -> Bool 
   near.size == cells.size
     and (every later, row in near {
       0 <= row < groups.size
-        and groups[row].number == cells[later].best()
+        and groups[row].number == cells[later].group.number
         and every earlier in 0..later { near[earlier] < row }
     })
     and every row, group in groups { group.number == track.blank or near.has(row) }
@@ -24,7 +24,7 @@ proof fn cells_are_all_the_groups(
 
   require near.size == cells.size, every at in 1..near.size { near[at - 1] < near[at] }
   require every at, row in near {
-    0 <= row < groups.size and groups[row].number == cells[at].best()
+    0 <= row < groups.size and groups[row].number == cells[at].group.number
   }
 
   require every row, group in groups {
@@ -36,7 +36,7 @@ proof fn cells_are_all_the_groups(
   }
 
   claim are_all_the_groups(near, cells, groups)
-  claim cells.count(cell => cell.best() == track.matching)
+  claim cells.count(cell => cell.group.number == track.matching)
     == groups.count(group => group.number == track.matching)
 
   matching_counts_agree(near, cells, groups)
@@ -45,7 +45,7 @@ proof fn cells_are_all_the_groups(
 proof fn matching_counts_agree(near: [Int], cells: [Cell], groups: [Group]) {
   require are_all_the_groups(near, cells, groups)
   decreases groups.size
-  claim cells.count(cell => cell.best() == track.matching)
+  claim cells.count(cell => cell.group.number == track.matching)
     == groups.count(group => group.number == track.matching)
 
   if groups.size > 0 {
