@@ -1,6 +1,6 @@
 // Holds what's worked out once for a set of reads, so that any window is quick to draw.
 
-part proofs/stack
+part stack/order, proofs/stack
 
 import parallel
 import ./census { support_of }
@@ -167,12 +167,6 @@ pub fn Pileup.letter_at(self, position: Int) -> Letter {
   letter.sum_up(cells)
 }
 
-fn Pileup.cell_at(self, position: u32, row: Int) -> Cell {
-  claim letter.is_cell(@differences.ranking, @reads, row, position, result)
-
-  letter.cell_at(position, row, @cover, @differences)
-}
-
 // Works out what each pixel of a window shows.
 pub fn Pileup.view(self, window: Window) -> View fails BadWindow {
   claim succeeds == (Scale.new(window) succeeds)
@@ -261,28 +255,6 @@ spec fn Pileup.has_rival(self, runs: [Run], scale: Scale, each: StoredEdit, supp
       and rank < tallies.size
       and tallies[rank].support >= support
   }
-}
-
-proof fn stack_has_rival(stack: Pileup, runs: [Run], row: Int?, scale: Scale, each: StoredEdit) {
-  spec ranking = stack.differences.ranking
-
-  require stack.are_shown(runs, row, scale),
-    stack.edits().has(each),
-    scale.start <= each.position < scale.end
-  require is_in_line(each, ranking.placed, row)
-
-  claim stack.has_rival(
-    runs,
-    scale,
-    each,
-    support_of(stack.edits(), each.position, each.change_number),
-  )
-
-  spec end = lone.end_of(each.position, ranking.shape_of(each.change_number))
-  spec x = scale.column_near(each.position) + if end == each.position { 0 } else { scale.slot }
-  covers_is(scale, each.position, end)
-  unfold scale.column_near(each.position)
-  prove is_shown(ranking, stack.reads, row, scale, x, winner_in(runs, x))
 }
 
 // A row is the same wherever it is in the stack, whether or not that's sorted.
@@ -385,47 +357,4 @@ pub fn Pileup.draw(self, window: Window, reference: Reference, style: Style = St
   }
 
   paint.paint(scene, reference, style)
-}
-
-// How far down the stack a window's rows are.
-fn Pileup.places_in(self, window: Window) -> Range {
-  start = min(window.first_row, @row_count())
-  Range { start, end: start + min(window.rows, @row_count() - start) }
-}
-
-// The rows that a window shows, from the top.
-fn Pileup.rows_in(self, window: Window) -> List<Int> {
-  require window.rows >= 0, window.first_row >= 0
-  claim result.size == max(min(window.rows, @row_count() - window.first_row), 0)
-  claim if window.sort is none {
-    every at, row in result { row == window.first_row + at }
-  }
-
-  claim if window.sort is some(sort) {
-    every at, row in result { row == @sorted_rows(sort)[window.first_row + at] }
-  }
-
-  Range { start, end } = @places_in(window)
-  sort = window.sort else return List.filled_by(end - start, at => start + at)
-  copy @sorted_rows(sort)[start..end]
-}
-
-// It isn't given the window, so panning and zooming can't change the order.
-fn Pileup.sorted_rows(self, sort: Sort) -> List<Int> {
-  claim sorting.has_each_row(result, @row_count())
-  claim sorting.is_in_order(result, @groups_at(sort.position), sort.limit)
-
-  sorting.order(@groups_at(sort.position), sort.limit)
-}
-
-fn Pileup.groups_at(self, position: Int) -> List<Group> {
-  claim result.size == @row_count() and every row, group in result {
-    letter.is_group(@differences.ranking, @reads, row, position, group.number)
-      and group.is_long == @differences.ranking.is_long(group.number)
-  }
-
-  claim every row, group in result { group == @cell_at(u32(position), row).group }
-
-  own = u32(position)
-  parallel.filled_by(@row_count(), row => @cell_at(own, row).group)
 }

@@ -1,4 +1,5 @@
-// Why a letter can be summed up from just the rows that the locator finds.
+// Why a letter can be summed up from just the rows that the locator finds, and why a line
+// has a rival for each of its differences.
 
 part of stack
 
@@ -53,4 +54,26 @@ proof fn matching_counts_agree(near: [Int], cells: [Cell], groups: [Group]) {
     spec count = near.size - Int(near.last() == last)
     matching_counts_agree(near[..count], cells[..count], groups[..last])
   }
+}
+
+proof fn stack_has_rival(stack: Pileup, runs: [Run], row: Int?, scale: Scale, each: StoredEdit) {
+  spec ranking = stack.differences.ranking
+
+  require stack.are_shown(runs, row, scale),
+    stack.edits().has(each),
+    scale.start <= each.position < scale.end
+  require is_in_line(each, ranking.placed, row)
+
+  claim stack.has_rival(
+    runs,
+    scale,
+    each,
+    support_of(stack.edits(), each.position, each.change_number),
+  )
+
+  spec end = lone.end_of(each.position, ranking.shape_of(each.change_number))
+  spec x = scale.column_near(each.position) + if end == each.position { 0 } else { scale.slot }
+  covers_is(scale, each.position, end)
+  unfold scale.column_near(each.position)
+  prove is_shown(ranking, stack.reads, row, scale, x, winner_in(runs, x))
 }
