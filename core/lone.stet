@@ -337,8 +337,15 @@ inline fn Store.skip_losers(
   if block.has_only_insertions
       and block.reach == letter
       and scale.columns_of(letter).start + scale.insertion_width() <= open {
-    proof insertions_are_too_late(scale, @shapes, block, winners, filled, open)
-    return at + 1
+    count = blocks[at..].find_where(each => not each.has_only_insertions or each.reach != letter)
+      else blocks.size - at
+    prove every later in at..at + count {
+      are_beaten(scale, @shapes, blocks[later].entries, blocks[later].entries.size, winners)
+    } by {
+      insertions_are_too_late(scale, @shapes, block, blocks[later], winners, filled, open)
+    }
+
+    return at + count
   }
 
   at

@@ -439,22 +439,26 @@ proof fn closed_columns_are_won(
 proof fn insertions_are_too_late(
   scale: Scale,
   shapes: [Shape],
+  next: Block,
   block: Block,
   winners: [u32],
   filled: Int,
   open: Int,
 ) {
-  require winners.size == scale.width, is_bounded(shapes, block)
+  require winners.size == scale.width,
+    is_bounded(shapes, block),
+    next.first <= block.first,
+    next.first_rank <= block.first_rank
   require every entry in block.entries { is_insertion(shape_of(shapes, entry).kind) }
-  require is_ready(scale, winners, filled, block.first, block.first_rank),
-    are_closed(scale, winners, open, block.first)
+  require is_ready(scale, winners, filled, next.first, next.first_rank),
+    are_closed(scale, winners, open, next.first)
   require scale.start <= block.reach < scale.end,
     scale.columns_of(block.reach).start + scale.insertion_width() <= open
   claim are_beaten(scale, shapes, block.entries, block.entries.size, winners)
 
   prove every entry in block.entries {
     every x: Int {
-      if is_in(scale, shapes, entry, x) { scale.column_near(block.first) <= x < open }
+      if is_in(scale, shapes, entry, x) { scale.column_near(next.first) <= x < open }
     }
   } by {
     window.covers_is(scale, entry.position, entry.position)
