@@ -24,9 +24,10 @@ internal fn Differences.compete(
   if not @has_long_insertion { return }
 
   spec by_rank = winners
-  long = @long_insertions.of(row, @lines, @looks)
-  @break_ties(long, scale, edit winners, edit kinds)
-  proof ties_are_broken(self, long.contenders, row, scale, before, by_rank, winners)
+  @long_insertions.lend(row, @lines, @looks, long => {
+    @break_ties(long, scale, edit winners, edit kinds)
+    proof ties_are_broken(self, long.contenders, row, scale, before, by_rank, winners)
+  })
 }
 
 // It's like `compete`, but every tie goes to the better rank.

@@ -7,7 +7,7 @@ part of differences
 const most_to_search = 256
 
 // It keeps the summary's, and those of each row that has more differences than that.
-type LongInsertions { kept: Map<Int?, Frozen<Track>>, ranking: ProofOnly<Ranking> }
+type LongInsertions { kept: Map<Int?, Track>, ranking: ProofOnly<Ranking> }
   claim every row, long in @kept { @ranking.are_long_insertions(long.contenders, row) }
 
 fn LongInsertions.new(lines: Lines, looks: [Look], has_any: Bool) -> LongInsertions {
@@ -24,20 +24,20 @@ fn LongInsertions.new(lines: Lines, looks: [Look], has_any: Bool) -> LongInserti
   }
 
   tracks = parallel.map(rows, row => find_long_insertions(row, lines, looks))
-  var kept = Map<Int?, Frozen<Track>>()
+  var kept = Map<Int?, Track>()
   for at, long in take tracks { kept[rows[at]] = long }
   LongInsertions { kept, ranking: lines.ranking }
 }
 
-// The long insertions in a row or, if that's none, in all of them.
-fn LongInsertions.of(self, row: Int?, lines: Lines, looks: [Look]) -> Frozen<Track> {
+// Calls `use` with the long insertions in a row or, if that's none, in all of them. Returning them
+// would copy any that are kept.
+inline fn LongInsertions.lend(self, row: Int?, lines: Lines, looks: [Look], use: fn(Track)) {
   proved require lines.ranking == @ranking, @ranking.has_kinds(looks)
-  claim @ranking.are_long_insertions(result.contenders, row)
 
-  @kept.get(row) else find_long_insertions(row, lines, looks)
+  use(@kept.get(row) else find_long_insertions(row, lines, looks))
 }
 
-fn find_long_insertions(row: Int?, lines: Lines, looks: [Look]) -> Frozen<Track> {
+fn find_long_insertions(row: Int?, lines: Lines, looks: [Look]) -> Track {
   proved require lines.ranking.has_kinds(looks)
   claim lines.ranking.are_long_insertions(result.contenders, row)
 
@@ -47,5 +47,5 @@ fn find_long_insertions(row: Int?, lines: Lines, looks: [Look]) -> Frozen<Track>
   contenders.append(lines.store.long_insertions(line.lone))
   contenders.sort_by_int(contender => contender.start)
   proof long_insertions_are_found(lines.ranking, line, row, contenders)
-  Frozen.of(Track.new(contenders))
+  Track.new(contenders)
 }
