@@ -19,7 +19,6 @@ None.
 - Positions fit in 32 bits, and a pileup holds just under 2^32 reads and as many edits. One pileup is for one reference sequence.
 - Edits are taken as given. A mismatch isn't compared with the reference, two gaps that touch aren't joined, and a gap that an aligner put at two places in a repeat is two differences.
 - An insertion may be at either end of its read, and may have any ASCII letters, whose case is ignored.
-- Support is the number of reads with the same change at the same position, even those left out for lack of rows. Differences with equal support are ranked from the one that starts furthest left, and then as they were added.
 - A read counts toward the depth inside its own gap.
 - Windows that lie end to end show an insertion just once. One at the end of its reads has no bar in the graph if no read covers the next letter, though the summary still shows it.
 - A zoomed-out pixel shows a read if any of its letters has one, so neighbors in a row can share a pixel, though they're at least one letter apart.
