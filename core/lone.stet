@@ -291,7 +291,6 @@ inline fn first_open(scale: Scale, winners: [u32], from: Int, position: u32) -> 
   proved require are_closed(scale, winners, from, position)
   claim from <= result <= scale.width and are_closed(scale, winners, result, position)
 
-  proof unfold scale.column_near(position)
   left = max(from, scale.columns_of(max(Int(position), scale.start)).start)
   left + (winners[left..].find_where(winner => winner >= matching) else scale.width - left)
 }
